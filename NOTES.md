@@ -1,0 +1,36 @@
+# Notes
+
+## Open questions
+
+1. **Which half of a conflict is left out?** The brief says "a younger result below an older one", so
+   only the younger, deeper result is flagged and left out, whichever was reported first. The older
+   one still counts. That's right if the cause is caving. If the older one is the mistake, as with
+   reworked fossils, a boundary is drawn too high until the lab corrects that result. So each
+   conflict names both samples. Should both be left out?
+2. **Who sets the budget, and for what?** Here it belongs to the team, covers all its wells, and is
+   set by the lab's manager. A team that could raise its own budget wouldn't have one.
+3. **What if a sample can't be dated?** The brief gives each examined sample an age. Here a specialist
+   may also report "No age", as for a barren sample. That uses an examination and narrows nothing.
+
+## Rules that must always hold
+
+| Who | May see | May do |
+|-|-|-|
+| A visitor, or someone on no team | Nothing but their own account | Join, and sign in |
+| A team member | Their team's wells, budget and teammates' names | Add wells and samples, and order or cancel examinations |
+| A specialist | Every team's wells and budget, and all the accounts | Report and correct results, and change a well's name and ages |
+| The lab's manager | The same | The same, and add teams, set budgets, give roles and put people on teams |
+
+- A team's orders never exceed its budget, even when two teammates order at once.
+- Nobody pays twice for a sample.
+- Only a team can spend its budget, and only the lab's manager can change it.
+- A team sees and changes only its own wells.
+- Only the lab reports results. A correction never erases what was reported before.
+- An order can't be canceled once the lab has started on it.
+- A result always has its sample, and its age is on its well's list.
+- A younger result below an older one is flagged as a conflict, and never narrows a boundary.
+- A boundary's range runs from the deepest usable result on its younger side to the shallowest on its
+  older side.
+- The sample that's suggested for a boundary is the stored one nearest the middle of its range.
+
+## Other rules
