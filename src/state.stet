@@ -20,7 +20,8 @@ pub data Team { name: Name, budget: Budget }
 pub type State {
   // By user id. Show these to others, and not email addresses.
   pub names: store.Table<Text, UserName> = store.Table(),
-  pub teams: store.Table<Text, Team> = store.Table(),  // by id
+  pub teams: store.Table<Text, Team> = store.Table(),        // by id
+  pub memberships: store.Table<Text, Text> = store.Table(),  // each person's team, by user id
 }
 
 pub State is store.Tables
@@ -46,7 +47,7 @@ pub State is saved_state.Stored {
   // This runs after every change, whichever mutation, job or sign-up made it. If a rule is broken,
   // nothing is saved. Each `proved require` shows that no mutation can break its rule.
   fn rules(before: State, after: State, edit tx: saved_state.Tx) {
-    State { names, teams } = after
+    State { names, teams, memberships } = after
 
     only_own_name = names.all_changes(before.names, (member_id, _, _) => member_id == tx.user_id)
     tx.guard_rule(
@@ -60,5 +61,12 @@ pub State is saved_state.Stored {
       teams_untouched or tx.role >= Role.admin.rank(),
     )
     proved require kept_budgets
+
+    memberships_untouched = memberships.all_changes(before.memberships, (_, _, _) => false)
+    kept_memberships = tx.keeps_rule(
+      "only the lab's manager says who is on a team",
+      memberships_untouched or tx.role >= Role.admin.rank(),
+    )
+    proved require kept_memberships
   }
 }

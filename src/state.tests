@@ -4,6 +4,9 @@
 fn sample_state() -> State {
   var sample = State {}
   sample.teams.insert("skua", Team { name: "Skua", budget: 2 })
+  sample.teams.insert("tern", Team { name: "Tern", budget: 2 })
+  sample.memberships.insert("ann", "skua")
+  sample.memberships.insert("tom", "tern")
   sample
 }
 
@@ -27,4 +30,11 @@ test "only the manager changes a budget" {
   expect broken_rule("max", :admin, db => db.teams.put("skua", richer)) == ""
   expect broken_rule("ann", each(:member, :staff), db => db.teams.put("skua", richer))
     .contains("only the lab's manager")
+}
+
+test "only the manager says who is on a team" {
+  expect broken_rule("max", :admin, db => db.memberships.put("tom", "skua")) == ""
+  expect broken_rule("tom", each(:member, :staff), db => db.memberships.put("tom", "skua"))
+    .contains("who is on a team")
+  expect broken_rule("tom", db => db.memberships.remove("ann")).contains("who is on a team")
 }
