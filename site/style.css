@@ -15,3 +15,15 @@
 .sign-in-again > .row { order: -1 }
 .sign-in-again::backdrop { background: var(--background) }
 fieldset[name=code] { display: contents }
+
+/* The ages' colors are the same in dark mode, so the text on them is always dark. */
+.age-0 { --age: #f7e07a }
+.age-1 { --age: #f5b277 }
+.age-2 { --age: #a9d18e }
+.age-3 { --age: #8ecae6 }
+.age-4 { --age: #d9b3e6 }
+.age-5 { --age: #f2a7a7 }
+.age-6 { --age: #86d5c3 }
+.age-7 { --age: #cfc2a3 }
+.age-chip { padding: .1em .55em; border-radius: .35em; background: var(--age); color: #1c1917; font-weight: 500 }
+.adding { flex-wrap: nowrap }

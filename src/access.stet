@@ -1,8 +1,47 @@
 // Who may see and do what. Queries and mutations get their rows from these functions, and don't
 // test the user themselves.
 import calls
+import server/backend { User }
+import server/private_rows { Private }
 import ./roles { Role }
+import ./state { State, Well }
 
 pub fn check_is_manager(rank: Int) {
   if rank < Role.admin.rank() { fail calls.forbidden("Only the lab's manager can do that.") }
+}
+
+fn is_lab(user: User) -> Bool { user.role >= Role.staff.rank() }
+
+// This is the only way to look inside a team's row (see main.stet).
+pub fn open<T>(db: State, user: User, stored: Private<T>) -> read T? {
+  from stored
+
+  // A row opens for its own team and for the lab, and for nobody else.
+  claim (result is not none)
+    == (db.memberships.row(user.id) == stored.owner or user.role >= Role.staff.rank())
+
+  if not is_lab(user) and db.memberships.get(user.id) != stored.owner { return none }
+  stored.read(private_rows.read_as(stored.owner))
+}
+
+pub fn own_team(db: State, user: User) -> Text {
+  db.memberships.get(user.id) else fail calls.forbidden("You aren't on a team.")
+}
+
+// ## Wells
+
+// A well that the user may see.
+pub check OpenWell { pub readonly id: Text, pub readonly team_id: Text, pub readonly row: Well }
+
+// Another team's well gets the same answer as one that doesn't exist.
+pub fn well(db: State, user: User, id: Str) -> OpenWell {
+  missing = calls.not_found("There's no such well. It may have been deleted.")
+  stored = db.wells.get(id) else fail missing
+  OpenWell { id, team_id: stored.owner, row: open(db, user, stored) else fail missing }
+}
+
+pub fn visible_well_ids(db: State, user: User) -> List<Text> {
+  if is_lab(user) { return db.wells.all().keys() }
+  team_id = db.memberships.get(user.id) else return []
+  db.wells.all_with_key(it => it.team, team_id).keys()
 }

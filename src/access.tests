@@ -1,15 +1,18 @@
+import calls { Edit }
 import server/access_test { Customer }
 import server/scenarios { anonymous }
 import server/two_worlds
 import ./account { joined, signed_in }
 import ./main { play }
 import ./people { invited }
+import ./teams { new_team }
+import ./wells { member_of, new_well, specialist }
 
-// This fails if a user can see or change what's another's, or use what's only for staff. It finds
+// This fails if a team can see or change what's another's, or use what's only for staff. It finds
 // each export by itself.
-test "each route keeps users apart" with scenarios {
+test "each route keeps teams apart" with scenarios {
   set_time_limit(5m)
-  access_test.run(play, set_up_users, [
+  access_test.run(play, set_up_team, [
     :shared("/_calls/account/join"),
     :shared("/_calls/reset/*"),
   ])
@@ -34,21 +37,22 @@ test "only staff can tell what a member's email address is" with scenarios {
 // List what a lower role may use after `except`, so that a route that's added later is refused too.
 const only_for_admins = """
   /_calls/people/* /_calls/teams/* except /_calls/people/list /_calls/people/invite
-  /_calls/people/withdraw /_calls/people/set_disabled /_calls/teams/list
+  /_calls/people/withdraw /_calls/people/set_disabled /_calls/teams/list /_calls/teams/mine
   """
 
-// This is called for each of two users, on one server. If the test can't make an export work, it
-// prints a line to add here, and a release waits for that.
-fn set_up_users(name: Str) -> Customer {
-  (user, signed_out, admin) = (joined(name), joined("old-{name}"), signed_in("admin"))
+// This is called for each of two teams, on one server.
+fn set_up_team(name: Str) -> Customer {
+  (admin, signed_out, team_id) = (signed_in("admin"), joined("old-{name}"), new_team(name, 5))
   expect signed_out.post("/_calls/sign_out", "").status() == 204
-  ((clerk, _), (leaver, leaver_id)) =
-    (invited("clerk-{name}", :staff), invited("left-{name}", :staff))
+  (member, sam) = (member_of(team_id, name), specialist("lab-{name}"))
+  (leaver, leaver_id) = invited("left-{name}", :member, team_id)
+  _ = new_well(member, "{name}-1")
+
   Customer {
-    people: [user],
-    staff: [copy admin, copy clerk],  // They may see every user's data.
-    staff_only: ["/_calls/people/*", "/_calls/teams/*"],
-    refused: [(signed_out, "/_calls/account/my_name"), (clerk, only_for_admins)],
-    leavers: [(leaver, admin.new_call(Server.people.set_disabled(leaver_id, true)))],
+    people: [member],
+    staff: [copy admin, copy sam],  // They may see every team's data.
+    staff_only: ["/_calls/people/*", "/_calls/teams/list", "/_calls/teams/add"],
+    refused: [(signed_out, "/_calls/account/my_name"), (sam, only_for_admins)],
+    leavers: [(leaver, admin.new_call(Server.people.set_team(leaver_id, Edit.of(team_id, none))))],
   }
 }

@@ -1,6 +1,7 @@
 // What the server saves, and the rules that it follows. Rows are held in memory, and each change is
 // synced to a log on disk before the reply is sent.
 import server/members
+import server/private_rows { Private }
 import server/saved_state
 import server/store
 import ./roles { Role }
@@ -17,14 +18,37 @@ pub type Budget = Int where 0 <= it <= 100_000, "Enter a whole number from 0 to 
 
 pub data Team { name: Name, budget: Budget }
 
+pub table Unit | symbol: Str {
+  metres       | "m"
+  feet         | "ft"
+}
+
+// The youngest comes first.
+pub type Ages = List<Name>
+  where 2 <= it.size <= 60 and it.all(age => it.count(other => other == age) == 1),
+    "List 2 to 60 ages, each of them once."
+
+pub data Well { name: Name, unit: Unit, ages: Ages }
+
+pub data WellIndexes { team: store.Index<Text> }
+
+pub WellIndexes is store.Indexes<Text, Private<Well>> {
+  fn add_keys(edit self, _id: Text, stored: Private<Well>) { @team.add(stored.owner) }
+}
+
+// A private row's owner is the id of its team.
 pub type State {
   // By user id. Show these to others, and not email addresses.
   pub names: store.Table<Text, UserName> = store.Table(),
   pub teams: store.Table<Text, Team> = store.Table(),        // by id
   pub memberships: store.Table<Text, Text> = store.Table(),  // each person's team, by user id
+  // by id
+  pub wells: store.Table<Text, Private<Well>, store.InMemory, WellIndexes> = store.Table(),
 }
 
 pub State is store.Tables
+
+pub fn State.team(self, id: Str) -> Team { @teams.get(id) else panic("teams are never removed") }
 
 pub const database = saved_state.Database<State>.new()
 
@@ -47,7 +71,7 @@ pub State is saved_state.Stored {
   // This runs after every change, whichever mutation, job or sign-up made it. If a rule is broken,
   // nothing is saved. Each `proved require` shows that no mutation can break its rule.
   fn rules(before: State, after: State, edit tx: saved_state.Tx) {
-    State { names, teams, memberships } = after
+    State { names, teams, memberships, wells } = after
 
     only_own_name = names.all_changes(before.names, (member_id, _, _) => member_id == tx.user_id)
     tx.guard_rule(
@@ -68,5 +92,13 @@ pub State is saved_state.Stored {
       memberships_untouched or tx.role >= Role.admin.rank(),
     )
     proved require kept_memberships
+
+    own_team = before.memberships.get(tx.user_id)
+    is_lab = tx.role >= Role.staff.rank()
+
+    only_own_wells = wells.all_old_rows(before.wells, well => is_lab or well.owner == own_team)
+      and wells.all_new_values(before.wells, well => well.owner, team => team == own_team)
+    kept_own_wells = tx.keeps_rule("only its team or the lab changes a well", only_own_wells)
+    proved require kept_own_wells
   }
 }

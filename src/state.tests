@@ -7,7 +7,12 @@ fn sample_state() -> State {
   sample.teams.insert("tern", Team { name: "Tern", budget: 2 })
   sample.memberships.insert("ann", "skua")
   sample.memberships.insert("tom", "tern")
+  sample.wells.insert("north", well_of("skua"))
   sample
+}
+
+fn well_of(team_id: Str, name: Name = "North-1") -> Private<Well> {
+  Private(team_id, Well { name, unit: :metres, ages: ["Miocene", "Eocene"] })
 }
 
 // Returns the name of the rule that stops this user from making this edit, or "" if none does.
@@ -37,4 +42,14 @@ test "only the manager says who is on a team" {
   expect broken_rule("tom", each(:member, :staff), db => db.memberships.put("tom", "skua"))
     .contains("who is on a team")
   expect broken_rule("tom", db => db.memberships.remove("ann")).contains("who is on a team")
+}
+
+test "only its team or the lab changes a well" {
+  renamed = well_of("skua", "South-1")
+  expect broken_rule("ann", db => db.wells.put(each("north", "south"), renamed)) == ""
+  expect broken_rule("sam", :staff, db => db.wells.put("north", renamed)) == ""
+
+  rule = "only its team or the lab changes a well"
+  expect broken_rule("tom", db => db.wells.put(each("north", "south"), renamed)) == rule
+  expect broken_rule(each("ann", "tom"), db => db.wells.put("north", well_of("tern"))) == rule
 }

@@ -1,7 +1,7 @@
 // The drilling teams and their budgets, which the lab's manager sets.
 import calls
 import unicode
-import server/backend { Staff, Tx }
+import server/backend { Staff, Tx, User }
 import ./access
 import ./state { Budget, Name, State, Team }
 
@@ -10,6 +10,11 @@ pub data Terms { name: Name, budget: Budget }
 fn Terms.new(team: Team) -> Terms { Terms { name: team.name, budget: team.budget } }
 
 pub data ListedTeam { key id: Text, terms: Terms }
+
+// The user's own team, if they're on one.
+export query mine(user: User, db: State) -> Terms? {
+  Terms(db.team(try db.memberships.get(user.id)))
+}
 
 export query list(_: Staff, db: State) -> List<ListedTeam> {
   teams = db.teams.all().map(row => ListedTeam { id: row.key(), terms: Terms(row.value()) })

@@ -36,6 +36,7 @@ pub view Shell(children: view()) in Layout {
     <header>
       <a class="brand" href="/"><Icon name={icons.microscope}/>"Which Sample Next"</a>
       <nav>
+        <a href="/" aria-current={current_if("wells")}><Icon name={icons.drill}/>"Wells"</a>
         if @is_lab {
           <a href="/teams" aria-current={current_if("teams")}>
             <Icon name={icons.hard_hat}/>"Teams"
@@ -65,7 +66,7 @@ pub view Shell(children: view()) in Layout {
 }
 
 fn current_if(section: Str) -> Literal? {
-  if router.segments().first() == section { "page" } else { none }
+  if (router.segments().first() else "wells") == section { "page" } else { none }
 }
 
 // An input and its label. If what's typed is refused, Stet puts the reason after the label, inside
