@@ -34,3 +34,9 @@
 - The sample that's suggested for a boundary is the stored one nearest the middle of its range.
 
 ## Other rules
+
+- A person is on one team at most. Teams are never removed.
+- Team names are unique, and so are the names of a team's wells, ignoring case.
+- A well has 2 to 60 ages, and its depths are all in metres or all in feet, which can't be changed.
+- A sample is known by its depth, from 0 to 50000 with up to two decimals. A well has at most 5,000.
+  Listing a depth again changes nothing.

@@ -30,15 +30,37 @@ pub fn own_team(db: State, user: User) -> Text {
 
 // ## Wells
 
+pub type Action = see | list_samples
+
+// The first row that matches wins. Anyone who gets this far is on the well's team, or in the lab.
+table refusal(action: Action, is_on_team: Bool) -> Str? {
+  :list_samples | false => "Only the well's team can change its samples."
+  _             | _     => none
+}
+
 // A well that the user may see.
-pub check OpenWell { pub readonly id: Text, pub readonly team_id: Text, pub readonly row: Well }
+pub check OpenWell {
+  pub readonly id: Text,
+  pub readonly team_id: Text,
+  pub readonly row: Well,
+  is_on_team: Bool,
+}
 
 // Another team's well gets the same answer as one that doesn't exist.
-pub fn well(db: State, user: User, id: Str) -> OpenWell {
+pub fn well(db: State, user: User, id: Str, action: Action = :see) -> OpenWell {
   missing = calls.not_found("There's no such well. It may have been deleted.")
   stored = db.wells.get(id) else fail missing
-  OpenWell { id, team_id: stored.owner, row: open(db, user, stored) else fail missing }
+  row = open(db, user, stored) else fail missing
+  is_on_team = db.memberships.get(user.id) == stored.owner
+  if refusal(action, is_on_team) is some(reason) { fail calls.forbidden(reason) }
+  OpenWell { id, team_id: stored.owner, row, is_on_team }
 }
+
+// Queries ask this, so that the page offers only what the server would allow.
+pub fn OpenWell.allows(self, action: Action) -> Bool { refusal(action, @is_on_team) is none }
+
+// Wraps a row for saving, so that it belongs to the well's team.
+pub fn OpenWell.holding<T>(self, take row: T) -> Private<T> { Private(@team_id, row) }
 
 pub fn visible_well_ids(db: State, user: User) -> List<Text> {
   if is_lab(user) { return db.wells.all().keys() }

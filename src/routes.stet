@@ -5,6 +5,7 @@ import ./account
 import ./account_mail
 import ./people
 import ./reset
+import ./samples
 import ./state { database }
 import ./teams
 import ./wells
@@ -21,6 +22,7 @@ pub fn add(edit router: backend.Router) {
   account.add_routes(edit router)
   people.add_routes(edit router)
   reset.add_routes(edit router)
+  samples.add_routes(edit router)
   teams.add_routes(edit router)
   wells.add_routes(edit router)
   backend.add_sign_out(edit router, database)

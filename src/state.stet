@@ -4,6 +4,7 @@ import server/members
 import server/private_rows { Private }
 import server/saved_state
 import server/store
+import ../share/depths { Depth, Unit, max_samples }
 import ./roles { Role }
 
 // A form shows the message that follows each `where`.
@@ -18,17 +19,22 @@ pub type Budget = Int where 0 <= it <= 100_000, "Enter a whole number from 0 to 
 
 pub data Team { name: Name, budget: Budget }
 
-pub table Unit | symbol: Str {
-  metres       | "m"
-  feet         | "ft"
-}
-
 // The youngest comes first.
 pub type Ages = List<Name>
   where 2 <= it.size <= 60 and it.all(age => it.count(other => other == age) == 1),
     "List 2 to 60 ages, each of them once."
 
-pub data Well { name: Name, unit: Unit, ages: Ages }
+pub type SampleDepths = List<Depth> where it.size <= max_samples and goes_down(it)
+
+fn goes_down(depths: [Depth]) -> Bool {
+  for i in 1..depths.size {
+    if depths[i - 1] >= depths[i] { return false }
+  }
+
+  true
+}
+
+pub data Well { name: Name, unit: Unit, ages: Ages, depths: SampleDepths = [] }
 
 pub data WellIndexes { team: store.Index<Text> }
 

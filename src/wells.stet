@@ -3,8 +3,9 @@ import calls
 import unicode
 import server/backend { Tx, User }
 import server/private_rows { Private }
+import ../share/depths { Depth, Unit }
 import ./access
-import ./state { Ages, Name, State, Unit, Well }
+import ./state { Ages, Name, State, Well }
 
 pub data Details { name: Name, ages: Ages }
 
@@ -19,6 +20,29 @@ export query list(user: User, db: State) -> List<ListedWell> {
   }
 
   wells.sorted_by(well => (unicode.name_key(well.team), unicode.name_key(well.name)))
+}
+
+pub data Sample { key depth: Depth }
+
+pub data ShownWell {
+  id: Text,
+  details: Details,
+  unit: Unit,
+  team: Text,
+  is_own: Bool,
+  samples: List<Sample>,
+}
+
+export query one(user: User, db: State, id: Text) -> ShownWell {
+  well = access.well(db, user, id)
+  ShownWell {
+    id,
+    details: Details { name: well.row.name, ages: well.row.ages },
+    unit: well.row.unit,
+    team: db.team(well.team_id).name,
+    is_own: well.allows(:list_samples),
+    samples: well.row.depths.map(depth => Sample { depth }),
+  }
 }
 
 export mutation add(user: User, edit db: State, edit tx: Tx, details: Details, unit: Unit) -> Text {

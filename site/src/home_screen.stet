@@ -17,6 +17,8 @@ view HomeScreen() at "/" in Shell {
   </header>
   if @all_wells.is_empty() { <p class="empty">"There are no wells yet."</p> }
   <div class="cards">
-    for well in @all_wells { <article class="card"><h2>{well.name}</h2></article> }
+    for well in @all_wells {
+      <article class="card"><h2><a href="/wells/{well.id}">{well.name}</a></h2></article>
+    }
   </div>
 }

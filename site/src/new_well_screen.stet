@@ -1,7 +1,7 @@
 // The form that adds a well.
 import editing { Draft }
 import router
-import ../../src/state { Unit }
+import ../../share/depths { Unit }
 import ../../src/wells { Details }
 import ./ages_field { AgesField }
 import ./layout { Field, Shell }
@@ -16,8 +16,8 @@ view NewWellScreen() at "/new-well" in Shell {
     edits={edit @draft}
     key={1}
     on.submit={
-      _ = await Server.wells.add(form)
-      router.push("/")
+      id = await Server.wells.add(form)
+      router.push("/wells/{id}")
     }
   >
     <Field label="Well name" value={edit @draft.name} required autocomplete="off"/>
