@@ -40,3 +40,6 @@
 - A well has 2 to 60 ages, and its depths are all in metres or all in feet, which can't be changed.
 - A sample is known by its depth, from 0 to 50000 with up to two decimals. A well has at most 5,000.
   Listing a depth again changes nothing.
+- An order uses one examination from the budget at once. Canceling it gives that back, and anyone on
+  the team may cancel. A sample that has been ordered can't be removed.
+- A budget can't be lowered below what the team has already ordered.

@@ -3,8 +3,9 @@
 import calls
 import server/backend { User }
 import server/private_rows { Private }
+import ../share/depths { Depth }
 import ./roles { Role }
-import ./state { State, Well }
+import ./state { Examination, SampleKey, State, Well }
 
 pub fn check_is_manager(rank: Int) {
   if rank < Role.admin.rank() { fail calls.forbidden("Only the lab's manager can do that.") }
@@ -30,11 +31,12 @@ pub fn own_team(db: State, user: User) -> Text {
 
 // ## Wells
 
-pub type Action = see | list_samples
+pub type Action = see | list_samples | order
 
 // The first row that matches wins. Anyone who gets this far is on the well's team, or in the lab.
 table refusal(action: Action, is_on_team: Bool) -> Str? {
   :list_samples | false => "Only the well's team can change its samples."
+  :order        | false => "Only the well's team can spend its budget."
   _             | _     => none
 }
 
@@ -66,4 +68,15 @@ pub fn visible_well_ids(db: State, user: User) -> List<Text> {
   if is_lab(user) { return db.wells.all().keys() }
   team_id = db.memberships.get(user.id) else return []
   db.wells.all_with_key(it => it.team, team_id).keys()
+}
+
+// ## Examinations
+
+pub fn OpenWell.key(self, depth: Depth) -> SampleKey { (@id, depth.units) }
+
+// Returns none if the sample hasn't been ordered.
+pub fn examination(db: State, user: User, well: OpenWell, depth: Depth) -> Examination? {
+  stored = try db.examinations.get(well.key(depth))
+  if stored.owner != well.team_id { panic("an examination belongs to its well's team") }
+  open(db, user, stored)
 }

@@ -6,7 +6,9 @@ import ./account { joined, signed_in }
 import ./main { play }
 import ./people { invited }
 import ./teams { new_team }
-import ./wells { member_of, new_well, specialist }
+import ./wells { Details, epochs, member_of, new_well, specialist }
+import ./samples
+import ./orders
 
 // This fails if a team can see or change what's another's, or use what's only for staff. It finds
 // each export by itself.
@@ -46,12 +48,17 @@ fn set_up_team(name: Str) -> Customer {
   expect signed_out.post("/_calls/sign_out", "").status() == 204
   (member, sam) = (member_of(team_id, name), specialist("lab-{name}"))
   (leaver, leaver_id) = invited("left-{name}", :member, team_id)
-  _ = new_well(member, "{name}-1")
+  well = new_well(member, "{name}-1")
+  _ = member.send(Server.wells.add(Details { name: "{name}-2", ages: epochs }, :feet))
+  _ = member.send(Server.samples.add(well, [1, 2, 3, 4, 5]))
+  member.send(Server.orders.place(well, 1))
 
   Customer {
     people: [member],
     staff: [copy admin, copy sam],  // They may see every team's data.
-    staff_only: ["/_calls/people/*", "/_calls/teams/list", "/_calls/teams/add"],
+    staff_only: [
+      "/_calls/people/*", "/_calls/teams/list", "/_calls/teams/add", "/_calls/teams/update",
+    ],
     refused: [(signed_out, "/_calls/account/my_name"), (sam, only_for_admins)],
     leavers: [(leaver, admin.new_call(Server.people.set_team(leaver_id, Edit.of(team_id, none))))],
   }

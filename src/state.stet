@@ -42,6 +42,21 @@ pub WellIndexes is store.Indexes<Text, Private<Well>> {
   fn add_keys(edit self, _id: Text, stored: Private<Well>) { @team.add(stored.owner) }
 }
 
+// Who did something, and when.
+pub data Stamp { user_id: Text, at: Moment }
+
+// A sample that has been ordered. Each one counts against its team's budget.
+pub data Examination { ordered: Stamp }
+
+// A well's id, and a depth in hundredths. A key can be used once, so no sample is paid for twice.
+pub type SampleKey = (Text, Int)
+
+pub data ExaminationIndexes { team: store.Index<Text> }
+
+pub ExaminationIndexes is store.Indexes<SampleKey, Private<Examination>> {
+  fn add_keys(edit self, _key: SampleKey, stored: Private<Examination>) { @team.add(stored.owner) }
+}
+
 // A private row's owner is the id of its team.
 pub type State {
   // By user id. Show these to others, and not email addresses.
@@ -50,11 +65,19 @@ pub type State {
   pub memberships: store.Table<Text, Text> = store.Table(),  // each person's team, by user id
   // by id
   pub wells: store.Table<Text, Private<Well>, store.InMemory, WellIndexes> = store.Table(),
+  pub examinations: store.Table<SampleKey, Private<Examination>, store.InMemory, ExaminationIndexes> =
+    store.Table(),
 }
 
 pub State is store.Tables
 
 pub fn State.team(self, id: Str) -> Team { @teams.get(id) else panic("teams are never removed") }
+
+pub fn State.used_by(self, team_id: Str) -> Int { @examinations.count_by(it => it.team, team_id) }
+
+fn State.is_within_budget(self, team_id: Str) -> Bool {
+  @used_by(team_id) <= (@teams.get(team_id)?.budget else 0)
+}
 
 pub const database = saved_state.Database<State>.new()
 
@@ -77,7 +100,7 @@ pub State is saved_state.Stored {
   // This runs after every change, whichever mutation, job or sign-up made it. If a rule is broken,
   // nothing is saved. Each `proved require` shows that no mutation can break its rule.
   fn rules(before: State, after: State, edit tx: saved_state.Tx) {
-    State { names, teams, memberships, wells } = after
+    State { names, teams, memberships, wells, examinations } = after
 
     only_own_name = names.all_changes(before.names, (member_id, _, _) => member_id == tx.user_id)
     tx.guard_rule(
@@ -106,5 +129,52 @@ pub State is saved_state.Stored {
       and wells.all_new_values(before.wells, well => well.owner, team => team == own_team)
     kept_own_wells = tx.keeps_rule("only its team or the lab changes a well", only_own_wells)
     proved require kept_own_wells
+
+    only_own_orders = examinations.all_changes(before.examinations, (_, was, now) => {
+      was?.owner == now?.owner
+        or ((was is none or was?.owner == own_team) and (now is none or now?.owner == own_team))
+    })
+
+    kept_own_orders = tx.keeps_rule("only a team places or cancels its orders", only_own_orders)
+    proved require kept_own_orders
   }
+
+  // These run after every change too, and a new release tests them on all the rows it starts with.
+  fn invariants(before: State, after: State, edit checks: saved_state.Checks) {
+    State { teams, wells, examinations, .. } = after
+
+    // The budget could be broken by adding an order, or by lowering the budget.
+    within_budget = examinations.all_new_values(
+      before.examinations,
+      it => it.owner,
+      team => after.is_within_budget(team),
+    )
+      and teams.all_changes(before.teams, (team, was, now) => {
+        (now?.budget else 0) >= (was?.budget else 0) or after.is_within_budget(team)
+      })
+
+    kept_budget = checks.keeps_rule("a team's orders never exceed its budget", within_budget)
+    proved require kept_budget
+
+    fits_well = examinations.all_changes(before.examinations, (key, _, changed) => {
+      stored = changed else return true
+      after.fits_its_well(key, private_rows.read_as(stored.owner))
+    })
+      and wells.all_changes(before.wells, (id, _, _) => {
+        examinations.all()
+          .under(id)
+          .to_list()
+          .all(((key, stored)) => { after.fits_its_well(key, private_rows.read_as(stored.owner)) })
+      })
+
+    checks.guard_rule("an examination is of a sample in its team's well", fits_well)
+  }
+}
+
+fn State.fits_its_well(self, key: SampleKey, reader: private_rows.Reader) -> Bool {
+  (well_id, units) = key
+  @wells.read(well_id, stored => {
+    well = stored.read(reader) else return false
+    well.depths.any(depth => depth.units == units)
+  }) else false
 }

@@ -8,11 +8,16 @@ fn sample_state() -> State {
   sample.memberships.insert("ann", "skua")
   sample.memberships.insert("tom", "tern")
   sample.wells.insert("north", well_of("skua"))
+  sample.examinations.insert(("north", 100), order_of("skua"))
   sample
 }
 
+fn order_of(team_id: Str) -> Private<Examination> {
+  Private(team_id, Examination { ordered: Stamp { user_id: "ann", at: Moment.epoch() } })
+}
+
 fn well_of(team_id: Str, name: Name = "North-1") -> Private<Well> {
-  Private(team_id, Well { name, unit: :metres, ages: ["Miocene", "Eocene"] })
+  Private(team_id, Well { name, unit: :metres, ages: ["Miocene", "Eocene"], depths: [1, 2, 3] })
 }
 
 // Returns the name of the rule that stops this user from making this edit, or "" if none does.
@@ -52,4 +57,32 @@ test "only its team or the lab changes a well" {
   rule = "only its team or the lab changes a well"
   expect broken_rule("tom", db => db.wells.put(each("north", "south"), renamed)) == rule
   expect broken_rule(each("ann", "tom"), db => db.wells.put("north", well_of("tern"))) == rule
+}
+
+test "only a team places or cancels its orders" {
+  expect broken_rule("ann", db => db.examinations.put(("north", 200), order_of("skua"))) == ""
+  expect broken_rule("ann", db => db.examinations.remove(("north", 100))) == ""
+
+  (rule, role) = ("only a team places or cancels its orders", each(Role.member, Role.admin))
+  expect broken_rule("tom", role, db => db.examinations.put(("north", 200), order_of("skua")))
+    == rule
+  expect broken_rule("tom", role, db => db.examinations.remove(("north", 100))) == rule
+}
+
+test "a team's orders never exceed its budget" {
+  rule = "a team's orders never exceed its budget"
+  expect rule == broken_rule("ann", db => {
+    for units in [200, 300] { db.examinations.put(("north", units), order_of("skua")) }
+  })
+
+  expect rule
+    == broken_rule("max", :admin, db => db.teams.put("skua", Team { name: "Skua", budget: 0 }))
+  expect rule == broken_rule("max", :admin, db => db.teams.remove("skua"))
+}
+
+test "an examination is of a sample in its team's well" {
+  rule = "an examination is of a sample in its team's well"
+  expect broken_rule("ann", db => db.examinations.put(("north", 150), order_of("skua"))) == rule
+  expect broken_rule("tom", db => db.examinations.put(("north", 200), order_of("tern"))) == rule
+  expect broken_rule("ann", db => db.wells.remove("north")) == rule
 }

@@ -1,23 +1,37 @@
 // The drilling teams and their budgets, which the lab's manager sets.
-import calls
+import calls { Edit }
 import unicode
 import server/backend { Staff, Tx, User }
 import ./access
+import ./account
 import ./state { Budget, Name, State, Team }
 
 pub data Terms { name: Name, budget: Budget }
 
 fn Terms.new(team: Team) -> Terms { Terms { name: team.name, budget: team.budget } }
 
-pub data ListedTeam { key id: Text, terms: Terms }
+pub data Funds { budget: Int, used: Int, left: Int }
+
+pub fn Funds.new(db: State, team_id: Str) -> Funds {
+  (budget, used) = (db.team(team_id).budget, db.used_by(team_id))
+  Funds { budget, used, left: budget - used }
+}
+
+pub data ListedTeam { key id: Text, terms: Terms, funds: Funds, members: List<Text> }
+
+fn ListedTeam.new(db: State, id: Str) -> ListedTeam {
+  on_team = db.memberships.all().to_list().filter(((_, team_id)) => team_id == id)
+  members = on_team.map(((user_id, _)) => account.name_of(db, user_id))
+  ListedTeam { id, terms: Terms(db.team(id)), funds: Funds(db, id), members }
+}
 
 // The user's own team, if they're on one.
-export query mine(user: User, db: State) -> Terms? {
-  Terms(db.team(try db.memberships.get(user.id)))
+export query mine(user: User, db: State) -> ListedTeam? {
+  ListedTeam(db, try db.memberships.get(user.id))
 }
 
 export query list(_: Staff, db: State) -> List<ListedTeam> {
-  teams = db.teams.all().map(row => ListedTeam { id: row.key(), terms: Terms(row.value()) })
+  teams = db.teams.all().keys().map(id => ListedTeam(db, id))
   teams.sorted_by(listed => unicode.name_key(listed.terms.name))
 }
 
@@ -27,6 +41,22 @@ export mutation add(staff: Staff, edit db: State, edit tx: Tx, terms: Terms) -> 
   check_name_is_free(db, id, terms.name)
   db.teams.insert(id, Team { name: terms.name, budget: terms.budget })
   id
+}
+
+export mutation update(staff: Staff, edit db: State, id: Text, change: Edit<Terms>) -> Terms {
+  access.check_is_manager(staff.role)
+  terms = change.over(Terms(db.teams.get(id) else fail calls.not_found()))
+  check_name_is_free(db, id, terms.name)
+  used = db.used_by(id)
+  if terms.budget < used {
+    fail calls.invalid(
+      "The team has already ordered {used}, so its budget can't be less.",
+      field: "budget",
+    )
+  }
+
+  db.teams.put(id, Team { name: terms.name, budget: terms.budget })
+  terms
 }
 
 // People are put on a team by its name, so two that look alike could give away a team's wells.

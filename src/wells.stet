@@ -3,9 +3,11 @@ import calls
 import unicode
 import server/backend { Tx, User }
 import server/private_rows { Private }
-import ../share/depths { Depth, Unit }
+import ../share/depths { Unit }
 import ./access
+import ./samples { Sample }
 import ./state { Ages, Name, State, Well }
+import ./teams { Funds }
 
 pub data Details { name: Name, ages: Ages }
 
@@ -22,13 +24,12 @@ export query list(user: User, db: State) -> List<ListedWell> {
   wells.sorted_by(well => (unicode.name_key(well.team), unicode.name_key(well.name)))
 }
 
-pub data Sample { key depth: Depth }
-
 pub data ShownWell {
   id: Text,
   details: Details,
   unit: Unit,
   team: Text,
+  funds: Funds,
   is_own: Bool,
   samples: List<Sample>,
 }
@@ -40,8 +41,9 @@ export query one(user: User, db: State, id: Text) -> ShownWell {
     details: Details { name: well.row.name, ages: well.row.ages },
     unit: well.row.unit,
     team: db.team(well.team_id).name,
-    is_own: well.allows(:list_samples),
-    samples: well.row.depths.map(depth => Sample { depth }),
+    funds: Funds(db, well.team_id),
+    is_own: well.allows(:order),
+    samples: samples.in_well(db, user, well),
   }
 }
 

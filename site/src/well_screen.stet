@@ -2,6 +2,7 @@
 import icons { Icon }
 import ../../src/wells
 import ./add_samples { AddSamplesDialog }
+import ./funds { FundsMeter }
 import ./layout { Shell }
 import ./samples_table { SamplesTable }
 
@@ -15,6 +16,7 @@ view WellScreen(id: Text) at "/wells/{id}" in Shell {
       <h1>{@well.details.name}</h1>
       <p>"{@well.team} · {@well.samples.size.with_noun("sample", "samples")}"</p>
     </hgroup>
+    <FundsMeter funds={@well.funds}/>
     if @well.is_own {
       <button on.click={@is_adding = true}><Icon name={icons.plus}/>"Add samples"</button>
     }

@@ -1,0 +1,144 @@
+import calls { Edit }
+import tasks
+import test_tabs { css }
+import server/scenarios { TestClient, becomes_true, kill, start, wait }
+import ./account { signed_in }
+import ./main { play }
+import ./teams { Terms, new_team }
+import ./wells { member_of, new_well, specialist }
+import ./samples
+
+with scenarios
+
+// Ann and the well of her team, which has a sample every 10 m from 100 to 200.
+pub data Site { team: Text, well: Text, ann: TestClient }
+
+pub fn new_site(budget: Int) -> Site {
+  team = new_team("Skua", budget)
+  ann = member_of(team, "ann")
+  well = new_well(ann, "North-1")
+  _ = ann.send(Server.samples.add(well, [100, 110, 120, 130, 140, 150, 160, 170, 180, 190, 200]))
+  Site { team, well, ann }
+}
+
+pub fn Site.order(self, depth: Depth) { @ann.send(Server.orders.place(@well, depth)) }
+pub fn Site.used(self) -> Int { @ann.send(Server.wells.one(@well)).funds.used }
+
+test "a member orders until the budget is used up, and a canceled order frees it" with test_tabs {
+  play(() => {
+    site = new_site(budget: 2)
+    tab = site.ann.open_tab("/wells/{site.well}?tab=samples")
+    tab.click("Order 100 m")
+    expect tab.texts(css(".funds p")) == ["1 of 2 examinations left"]
+    tab.click("Order 120 m")
+    expect tab.texts(css("td.state"))[..3] == ["Ordered", "In store", "Ordered"]
+    expect tab.is_disabled("Order 110 m")
+    expect site.order(110) fails e and e.message.contains("no examinations left")
+
+    tab.click("Cancel the order for 100 m")
+    tab.click("Order 110 m")
+    expect tab.texts(css("td.state"))[..3] == ["In store", "Ordered", "Ordered"]
+    expect tab.texts(css(".funds p")) == ["0 of 2 examinations left"]
+  })
+}
+
+test "five teammates order at once from two wells, and only the budget's three succeed" {
+  play(() => {
+    simulate(only: [], () => {
+      site = new_site(budget: 3)
+      second = new_well(site.ann, "North-2")
+      _ = site.ann.send(Server.samples.add(second, [100, 110]))
+      orders = [
+        Server.orders.place(site.well, 100),
+        Server.orders.place(second, 100),
+        Server.orders.place(site.well, 110),
+        Server.orders.place(second, 110),
+        Server.orders.place(site.well, 120),
+      ]
+      mates = ["bo", "cy", "di", "ed", "flo"].map(name => member_of(site.team, name))
+      statuses = tasks.map_index(mates.size, i => mates[i].post_call(orders[i]).status())
+      expect statuses.sorted() == [200, 200, 200, 400, 400] and site.used() == 3
+    })
+  })
+}
+
+test "a teammate whose order is overtaken is told, and the sample is paid for once" with test_tabs {
+  play(() => {
+    site = new_site(budget: 5)
+    slow = member_of(site.team, "bo").open_tab("/wells/{site.well}?tab=samples")
+    slow.set_network(:late_request(2s))
+    slow.click("Order 150 m")
+    site.order(150)
+    told = "ann has already ordered that sample, so you weren't charged again."
+    expect becomes_true(10s, () => slow.is_visible(told)) and site.used() == 1
+  })
+}
+
+test "an order is placed once, whatever the network does" with test_tabs {
+  play(() => {
+    site = new_site(budget: 5)
+    tab = site.ann.open_tab("/wells/{site.well}?tab=samples")
+    tab.set_network(each(:lost_request(1), :lost_reply(1), :repeat(5s)))
+    tab.click("Order 150 m")
+    wait(45s)
+    expect site.used() == 1 and not tab.has_text(css("body"), "already ordered")
+  })
+}
+
+test "the last examination is spent once, even if the server crashes or its disk fails" {
+  play(() => {
+    site = new_site(budget: 1)
+    same_call = site.ann.with_header("idempotency-key", "last-order")
+    _ = simulate(() => same_call.post_call(Server.orders.place(site.well, 150)))
+    same_call.send(Server.orders.place(site.well, 150))
+    kill()
+    start([])
+    expect site.used() == 1
+    expect site.order(160) fails e and e.message.contains("no examinations left")
+  })
+}
+
+test "neither another team nor the lab can place or cancel a team's order" {
+  play(() => {
+    (site, tom, sam) =
+      (new_site(budget: 5), member_of(new_team("Tern", 5), "tom"), specialist("sam"))
+    site.order(100)
+    for call in [Server.orders.place(site.well, 150), Server.orders.cancel(site.well, 100)] {
+      expect tom.send(call) fails e and e.kind is :not_found
+      expect sam.send(call) fails e and e.kind is :forbidden
+    }
+
+    expect site.used() == 1
+  })
+}
+
+test "only a listed sample is ordered, and one that's ordered stays listed" {
+  play(() => {
+    site = new_site(budget: 5)
+    expect site.order(105) fails e and e.message == "That sample is no longer listed."
+    site.order(110)
+    expect site.ann.send(Server.samples.remove(site.well, [100, 110])) fails e
+      and e.message == "110 m has been ordered, so it can't be removed."
+    expect site.ann.send(Server.wells.one(site.well)).samples.size == 11
+  })
+}
+
+test "the manager changes a budget, but not to less than has been ordered" with test_tabs {
+  play(() => {
+    site = new_site(budget: 3)
+    tab = signed_in("admin").open_tab("/teams")
+    tab.click("Edit Skua")
+    tab.type("Budget", "1")
+    for depth in [100, 110] { site.order(Depth.units(depth * 100)) }
+    tab.click("Save")
+    expect tab.is_visible("The team has already ordered 2, so its budget can't be less.")
+    tab.type("Budget", "7")
+    tab.click("Save")
+    expect tab.texts(css(".funds p")) == ["5 of 7 examinations left"]
+
+    raising = Edit.of(Terms { name: "Skua", budget: 7 }, Terms { name: "Skua", budget: 70 })
+    for outsider in [copy site.ann, specialist("sam")] {
+      expect outsider.send(Server.teams.update(site.team, raising)) fails e and e.kind is :forbidden
+    }
+  })
+}
