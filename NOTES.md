@@ -43,3 +43,4 @@
 - An order uses one examination from the budget at once. Canceling it gives that back, and anyone on
   the team may cancel. A sample that has been ordered can't be removed.
 - A budget can't be lowered below what the team has already ordered.
+- Of two samples that are equally near the middle of a range, the shallower is suggested.
