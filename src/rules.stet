@@ -1,0 +1,92 @@
+// The rules run after every change, whichever mutation made it. If one is broken, nothing is saved.
+// Each `proved require` also shows that no mutation can break its rule.
+part of state
+
+pub State is saved_state.Stored {
+  keeps_members = true
+  keeps_jobs = true
+  staff_role = Role.staff.rank()  // The lowest rank for an export that takes `Staff`.
+
+  // Who may change what.
+  fn rules(before: State, after: State, edit tx: saved_state.Tx) {
+    State { names, teams, memberships, wells, examinations } = after
+    (is_lab, is_manager) = (tx.role >= Role.staff.rank(), tx.role >= Role.admin.rank())
+    own_team = before.memberships.get(tx.user_id)
+
+    only_own_name = names.all_changes(before.names, (id, _, _) => is_lab or id == tx.user_id)
+    tx.guard_rule("only staff can set someone else's name", only_own_name)
+
+    sets_budgets = teams.all_changes(before.teams, (_, _, _) => is_manager)
+    kept_budgets =
+      tx.keeps_rule("only the lab's manager adds a team or changes its budget", sets_budgets)
+    proved require kept_budgets
+
+    sets_teams = memberships.all_changes(before.memberships, (_, _, _) => is_manager)
+    kept_memberships = tx.keeps_rule("only the lab's manager says who is on a team", sets_teams)
+    proved require kept_memberships
+
+    only_own_wells = wells.all_old_rows(before.wells, well => is_lab or well.owner == own_team)
+      and wells.all_new_values(before.wells, well => well.owner, team => team == own_team)
+    kept_own_wells = tx.keeps_rule("only its team or the lab changes a well", only_own_wells)
+    proved require kept_own_wells
+
+    only_own_orders = examinations.all_changes(before.examinations, (_, was, now) => {
+      match (was?.owner, now?.owner) {
+        (some(team), some(new_team)) => new_team == team
+        (some(team), none) | (none, some(team)) => team == own_team
+        (none, none) => true
+      }
+    })
+
+    kept_own_orders = tx.keeps_rule("only a team places or cancels its orders", only_own_orders)
+    proved require kept_own_orders
+  }
+
+  // How rows agree with one another. A new release tests these on all the rows it starts with, too.
+  fn invariants(before: State, after: State, edit checks: saved_state.Checks) {
+    State { teams, wells, examinations, .. } = after
+
+    orders_fit = examinations.all_new_values(
+      before.examinations,
+      it => it.owner,
+      team => after.is_within_budget(team),
+    )
+    budgets_cover = teams.all_changes(before.teams, (team, was, now) => {
+      (now?.budget else 0) >= (was?.budget else 0) or after.is_within_budget(team)
+    })
+
+    kept_budget =
+      checks.keeps_rule("a team's orders never exceed its budget", orders_fit and budgets_cover)
+    proved require kept_budget
+
+    examinations_fit =
+      examinations.all_changes(before.examinations, (key, _, _) => after.fits_its_well(key))
+    wells_fit = wells.all_changes(before.wells, (id, _, _) => {
+      examinations.all().under(id).keys().all(key => after.fits_its_well(key))
+    })
+
+    checks.guard_rule(
+      "an examination is of a sample in its team's well",
+      examinations_fit and wells_fit,
+    )
+  }
+}
+
+fn State.is_within_budget(self, team_id: Str) -> Bool {
+  @used_by(team_id) <= (@teams.get(team_id)?.budget else 0)
+}
+
+fn State.fits_its_well(self, key: SampleKey) -> Bool {
+  (well_id, units) = key
+  stored = @examinations.get(key) else return true
+  stored_well = @wells.get(well_id) else return false
+  well = inside(stored_well)
+  stored_well.owner == stored.owner and well.depths.any(depth => depth.units == units)
+}
+
+// The rules look at every team's rows. main.stet's claim keeps any other code from calling this.
+fn inside<T>(stored: Private<T>) -> read T {
+  from stored
+
+  stored.read(private_rows.read_as(stored.owner)) else never
+}
