@@ -44,3 +44,6 @@
   the team may cancel. A sample that has been ordered can't be removed.
 - A budget can't be lowered below what the team has already ordered.
 - Of two samples that are equally near the middle of a range, the shallower is suggested.
+- A specialist may start on a sample, which tells the others that it's taken, or report on it at once.
+  Any specialist can put a started sample back in the queue, and the team can then cancel it again.
+- A correction needs a note that says why, and costs the team nothing. Only the last report counts.

@@ -109,6 +109,8 @@ pub fn best_sample(stored: [Depth], top: Depth, base: Depth) -> Depth? {
 // The most examinations that it can take, by following the suggestions, until no stored sample is
 // left inside the range. That's if each gives one of the two ages at its ends.
 pub fn examinations_needed(stored: [Depth], top: Depth, base: Depth) -> Int {
+  claim terminates
+
   inside = stored.filter(depth => top < depth < base)
   best = best_sample(inside, top, base) else return 0
   1 + max(examinations_needed(inside, top, best), examinations_needed(inside, best, base))

@@ -31,13 +31,14 @@ pub fn own_team(db: State, user: User) -> Text {
 
 // ## Wells
 
-pub type Action = see | list_samples | order
+pub type Action = see | list_samples | order | examine
 
 // The first row that matches wins. Anyone who gets this far is on the well's team, or in the lab.
-table refusal(action: Action, is_on_team: Bool) -> Str? {
-  :list_samples | false => "Only the well's team can change its samples."
-  :order        | false => "Only the well's team can spend its budget."
-  _             | _     => none
+table refusal(action: Action, is_on_team: Bool, is_lab: Bool) -> Str? {
+  :list_samples | false | _     => "Only the well's team can change its samples."
+  :order        | false | _     => "Only the well's team can spend its budget."
+  :examine      | _     | false => "Only the lab examines samples."
+  _             | _     | _     => none
 }
 
 // A well that the user may see.
@@ -46,6 +47,7 @@ pub check OpenWell {
   pub readonly team_id: Text,
   pub readonly row: Well,
   is_on_team: Bool,
+  is_lab: Bool,
 }
 
 // Another team's well gets the same answer as one that doesn't exist.
@@ -54,12 +56,14 @@ pub fn well(db: State, user: User, id: Str, action: Action = :see) -> OpenWell {
   stored = db.wells.get(id) else fail missing
   row = open(db, user, stored) else fail missing
   is_on_team = db.memberships.get(user.id) == stored.owner
-  if refusal(action, is_on_team) is some(reason) { fail calls.forbidden(reason) }
-  OpenWell { id, team_id: stored.owner, row, is_on_team }
+  if refusal(action, is_on_team, is_lab(user)) is some(reason) { fail calls.forbidden(reason) }
+  OpenWell { id, team_id: stored.owner, row, is_on_team, is_lab: is_lab(user) }
 }
 
 // Queries ask this, so that the page offers only what the server would allow.
-pub fn OpenWell.allows(self, action: Action) -> Bool { refusal(action, @is_on_team) is none }
+pub fn OpenWell.allows(self, action: Action) -> Bool {
+  refusal(action, @is_on_team, @is_lab) is none
+}
 
 // Wraps a row for saving, so that it belongs to the well's team.
 pub fn OpenWell.holding<T>(self, take row: T) -> Private<T> { Private(@team_id, row) }
@@ -79,4 +83,10 @@ pub fn examination(db: State, user: User, well: OpenWell, depth: Depth) -> Exami
   stored = try db.examinations.get(well.key(depth))
   if stored.owner != well.team_id { panic("an examination belongs to its well's team") }
   open(db, user, stored)
+}
+
+// Every team's orders that have no result yet, the oldest first.
+pub fn waiting_keys(db: State, user: User) -> List<SampleKey> {
+  if not is_lab(user) { fail calls.forbidden("Only the lab can see its queue.") }
+  db.examinations.all_by(it => it.waiting_since).keys()
 }

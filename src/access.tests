@@ -1,8 +1,10 @@
-import calls { Edit }
+import calls { Edit, Seen }
 import server/access_test { Customer }
 import server/scenarios { anonymous }
 import server/two_worlds
+import ../share/depths { Depth }
 import ./account { joined, signed_in }
+import ./lab { Finding }
 import ./main { play }
 import ./people { invited }
 import ./teams { new_team }
@@ -51,13 +53,19 @@ fn set_up_team(name: Str) -> Customer {
   well = new_well(member, "{name}-1")
   _ = member.send(Server.wells.add(Details { name: "{name}-2", ages: epochs }, :feet))
   _ = member.send(Server.samples.add(well, [1, 2, 3, 4, 5]))
-  member.send(Server.orders.place(well, 1))
+  for depth in [1, 2, 5] {
+    member.send(Server.orders.place(well, Depth.units(depth * 100)))
+  }
+
+  sam.send(Server.lab.report(well, 1, Seen.of(0), Finding { age: "Miocene", note: "{name} forms" }))
+  sam.send(Server.lab.report(well, 5, Seen.of(0), Finding { age: "Eocene" }))
 
   Customer {
     people: [member],
     staff: [copy admin, copy sam],  // They may see every team's data.
     staff_only: [
-      "/_calls/people/*", "/_calls/teams/list", "/_calls/teams/add", "/_calls/teams/update",
+      "/_calls/lab/*", "/_calls/people/*", "/_calls/teams/list", "/_calls/teams/add",
+      "/_calls/teams/update",
     ],
     refused: [(signed_out, "/_calls/account/my_name"), (sam, only_for_admins)],
     leavers: [(leaver, admin.new_call(Server.people.set_team(leaver_id, Edit.of(team_id, none))))],

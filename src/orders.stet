@@ -28,6 +28,10 @@ export mutation place(user: User, edit db: State, now: Now, well_id: Text, depth
 // Gives the examination back to the budget. Anyone on the team may cancel any of its orders.
 export mutation cancel(user: User, edit db: State, well_id: Text, depth: Depth) {
   well = access.well(db, user, well_id, :order)
-  if access.examination(db, user, well, depth) is none { return }
+  examination = access.examination(db, user, well, depth) else return
+  if examination.started is not none {
+    fail calls.invalid("The lab has started on that sample, so it's too late to cancel.")
+  }
+
   db.examinations.remove(well.key(depth))
 }

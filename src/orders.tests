@@ -3,26 +3,13 @@ import tasks
 import test_tabs { css }
 import server/scenarios { TestClient, becomes_true, kill, start, wait }
 import ./account { signed_in }
+import ./helpers { new_site }
 import ./main { play }
 import ./teams { Terms, new_team }
 import ./wells { member_of, new_well, specialist }
 import ./samples
 
 with scenarios
-
-// Ann and the well of her team, which has a sample every 10 m from 100 to 200.
-pub data Site { team: Text, well: Text, ann: TestClient }
-
-pub fn new_site(budget: Int) -> Site {
-  team = new_team("Skua", budget)
-  ann = member_of(team, "ann")
-  well = new_well(ann, "North-1")
-  _ = ann.send(Server.samples.add(well, [100, 110, 120, 130, 140, 150, 160, 170, 180, 190, 200]))
-  Site { team, well, ann }
-}
-
-pub fn Site.order(self, depth: Depth) { @ann.send(Server.orders.place(@well, depth)) }
-pub fn Site.used(self) -> Int { @ann.send(Server.wells.one(@well)).funds.used }
 
 test "a member orders until the budget is used up, and a canceled order frees it" with test_tabs {
   play(() => {

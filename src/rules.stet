@@ -40,6 +40,24 @@ pub State is saved_state.Stored {
 
     kept_own_orders = tx.keeps_rule("only a team places or cancels its orders", only_own_orders)
     proved require kept_own_orders
+
+    only_lab_examines = examinations.all_changes(before.examinations, (_, was, now) => {
+      changed = now else return true
+      if was is none { inside(changed).started is none } else { is_lab }
+    })
+
+    kept_lab_work =
+      tx.keeps_rule("only the lab starts on a sample or reports on it", only_lab_examines)
+    proved require kept_lab_work
+
+    work_stays = examinations.all_changes(before.examinations, (_, was, now) => {
+      earlier = was else return true
+      later = now else return inside(earlier).started is none
+      goes_on_from(inside(later), inside(earlier))
+    })
+
+    kept_work = tx.keeps_rule("no report is erased, and no started order is canceled", work_stays)
+    proved require kept_work
   }
 
   // How rows agree with one another. A new release tests these on all the rows it starts with, too.
@@ -66,7 +84,7 @@ pub State is saved_state.Stored {
     })
 
     checks.guard_rule(
-      "an examination is of a sample in its team's well",
+      "an examination has a sample and an age from its team's well",
       examinations_fit and wells_fit,
     )
   }
@@ -81,7 +99,16 @@ fn State.fits_its_well(self, key: SampleKey) -> Bool {
   stored = @examinations.get(key) else return true
   stored_well = @wells.get(well_id) else return false
   well = inside(stored_well)
-  stored_well.owner == stored.owner and well.depths.any(depth => depth.units == units)
+  stored_well.owner == stored.owner
+    and well.depths.any(depth => depth.units == units)
+    and (inside(stored).age().map(age => well.ages.has(age)) else true)
+}
+
+fn goes_on_from(later: Examination, earlier: Examination) -> Bool {
+  count = earlier.reports.size
+  later.ordered == earlier.ordered
+    and later.reports.size >= count
+    and later.reports[..count] == earlier.reports
 }
 
 // The rules look at every team's rows. main.stet's claim keeps any other code from calling this.

@@ -3,21 +3,29 @@
 
 fn sample_state() -> State {
   var sample = State {}
-  sample.teams.insert("skua", Team { name: "Skua", budget: 2 })
+  sample.teams.insert("skua", Team { name: "Skua", budget: 3 })
   sample.teams.insert("tern", Team { name: "Tern", budget: 2 })
   sample.memberships.insert("ann", "skua")
   sample.memberships.insert("tom", "tern")
   sample.wells.insert("north", well_of("skua"))
   sample.examinations.insert(("north", 100), order_of("skua"))
+  sample.examinations.insert(("north", 400), reported(["Eocene"]))
   sample
 }
 
+const stamp = Stamp { user_id: "ann", at: Moment.epoch() }
+
+fn reported(ages: List<Name>) -> Private<Examination> {
+  reports = ages.map(age => Report { age, note: "", stamp })
+  Private("skua", Examination { ordered: stamp, started: stamp, reports })
+}
+
 fn order_of(team_id: Str) -> Private<Examination> {
-  Private(team_id, Examination { ordered: Stamp { user_id: "ann", at: Moment.epoch() } })
+  Private(team_id, Examination { ordered: stamp })
 }
 
 fn well_of(team_id: Str, name: Name = "North-1") -> Private<Well> {
-  Private(team_id, Well { name, unit: :metres, ages: ["Miocene", "Eocene"], depths: [1, 2, 3] })
+  Private(team_id, Well { name, unit: :metres, ages: ["Miocene", "Eocene"], depths: [1, 2, 3, 4] })
 }
 
 // Returns the name of the rule that stops this user from making this edit, or "" if none does.
@@ -80,9 +88,29 @@ test "a team's orders never exceed its budget" {
   expect rule == broken_rule("max", :admin, db => db.teams.remove("skua"))
 }
 
-test "an examination is of a sample in its team's well" {
-  rule = "an examination is of a sample in its team's well"
+test "an examination has a sample and an age from its team's well" {
+  rule = "an examination has a sample and an age from its team's well"
   expect broken_rule("ann", db => db.examinations.put(("north", 150), order_of("skua"))) == rule
   expect broken_rule("tom", db => db.examinations.put(("north", 200), order_of("tern"))) == rule
   expect broken_rule("ann", db => db.wells.remove("north")) == rule
+  expect broken_rule("sam", :staff, db => db.examinations.put(("north", 100), reported(["Albian"])))
+    == rule
+}
+
+test "only the lab starts on a sample or reports on it" {
+  expect broken_rule("sam", :staff, db => db.examinations.put(("north", 100), reported(["Eocene"])))
+    == ""
+  key = ("north", each(100, 200))
+  work = each(reported([]), reported(["Eocene"]))
+  expect broken_rule("ann", db => db.examinations.put(key, work)).starts_with("only the lab starts")
+}
+
+test "no report is erased, and no started order is canceled" {
+  key = ("north", 400)
+  rule = "no report is erased, and no started order is canceled"
+  expect broken_rule("sam", :staff, db => db.examinations.put(key, reported(["Eocene", "Miocene"])))
+    == ""
+  rewritten = each(reported([]), reported(["Miocene"]), reported(["Miocene", "Eocene"]))
+  expect broken_rule("sam", :staff, db => db.examinations.put(key, rewritten)) == rule
+  expect broken_rule("ann", db => db.examinations.remove(key)) == rule
 }

@@ -2,13 +2,18 @@
 import calls
 import server/backend { User }
 import ../share/depths { Depth, max_samples }
+import ../share/ranges { Dated }
 import ./access { OpenWell }
 import ./account
-import ./state { SampleDepths, Stamp, State, Well }
+import ./state { Examination, SampleDepths, Stamp, State, Well }
 
 pub table Status | title: Str {
   stored         | "In store"
   ordered        | "Ordered"
+  started        | "Being examined"
+  dated          | "Dated"
+  no_age         | "No age"
+  conflict       | "Conflict"
 }
 
 pub data Signature { name: Text, at: Moment }
@@ -17,14 +22,62 @@ pub fn Signature.new(db: State, stamp: Stamp) -> Signature {
   Signature { name: account.name_of(db, stamp.user_id), at: stamp.at }
 }
 
-pub data Sample { key depth: Depth, status: Status = :stored, ordered: Signature? = none }
+pub data ShownReport { age: Text?, note: Text, signed: Signature }
+
+pub data Sample {
+  key depth: Depth,
+  status: Status = :stored,
+  age: Int? = none,            // a position in the well's list
+  older_above: Dated? = none,  // what it conflicts with
+  ordered: Signature? = none,
+  started: Signature? = none,
+  reports: List<ShownReport> = [],
+}
 
 // The shallowest comes first.
 pub fn in_well(db: State, user: User, well: OpenWell) -> List<Sample> {
-  well.row.depths.map(depth => {
-    examination = access.examination(db, user, well, depth) else return Sample { depth }
-    Sample { depth, status: :ordered, ordered: Signature(db, examination.ordered) }
+  var samples = well.row.depths.map(depth => match access.examination(db, user, well, depth) {
+    some(examination) => describe(db, well.row, depth, examination)
+    none => Sample { depth }
   })
+
+  results = results_of(samples)
+  for edit sample in samples {
+    age = sample.age else continue
+    sample.older_above = ranges.older_above(results, Dated { depth: sample.depth, age })
+    if sample.older_above is not none { sample.status = :conflict }
+  }
+
+  samples
+}
+
+pub fn results_of(samples: [Sample]) -> List<Dated> {
+  samples.filter_map(sample => Dated { depth: sample.depth, age: try sample.age })
+}
+
+fn describe(db: State, well: Well, depth: Depth, examination: Examination) -> Sample {
+  age = examination.age().map(name => well.ages.find(name) else panic("a result's age is listed"))
+  Sample {
+    depth,
+    status: status_of(
+      examination.started is not none,
+      not examination.reports.is_empty(),
+      age is not none,
+    ),
+    age,
+    ordered: Signature(db, examination.ordered),
+    started: examination.started.map(stamp => Signature(db, stamp)),
+    reports: examination.reports.map(report => {
+      ShownReport { age: report.age, note: report.note, signed: Signature(db, report.stamp) }
+    }),
+  }
+}
+
+table status_of(is_started: Bool, is_reported: Bool, has_age: Bool) -> Status {
+  _    | _    | true => :dated
+  _    | true | _    => :no_age
+  true | _    | _    => :started
+  _    | _    | _    => :ordered
 }
 
 // Skips any depth that's already listed, and returns how many were new.

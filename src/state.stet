@@ -47,16 +47,29 @@ pub WellIndexes is store.Indexes<Text, Private<Well>> {
 // Who did something, and when.
 pub data Stamp { user_id: Text, at: Moment }
 
-// A sample that has been ordered. Each one counts against its team's budget.
-pub data Examination { ordered: Stamp }
+pub type Note = Text where it.char_count() <= 1_000, "Keep the note to 1,000 characters."
+
+// `age` is none if the sample couldn't be dated.
+pub data Report { age: Name?, note: Note, stamp: Stamp }
+
+// A sample that has been ordered. Each one counts against its team's budget. Its last report is
+// its result, and any before that were corrected.
+pub data Examination { ordered: Stamp, started: Stamp? = none, reports: List<Report> = [] }
+  where started is not none or reports.is_empty()
+
+pub fn Examination.age(self) -> Name? { @reports.last()?.age }
 
 // A well's id, and a depth in hundredths. A key can be used once, so no sample is paid for twice.
 pub type SampleKey = (Text, Int)
 
-pub data ExaminationIndexes { team: store.Index<Text> }
+pub data ExaminationIndexes { team: store.Index<Text>, waiting_since: store.Index<Moment> }
 
 pub ExaminationIndexes is store.Indexes<SampleKey, Private<Examination>> {
-  fn add_keys(edit self, _key: SampleKey, stored: Private<Examination>) { @team.add(stored.owner) }
+  fn add_keys(edit self, _key: SampleKey, stored: Private<Examination>) {
+    @team.add(stored.owner)
+    examination = stored.read_for_index(@waiting_since)
+    if examination.reports.is_empty() { @waiting_since.add(examination.ordered.at) }
+  }
 }
 
 // A private row's owner is the id of its team.

@@ -64,8 +64,11 @@ pub view SamplesTable(well: ShownWell) {
 }
 
 table tone(status: Status) -> Literal {
-  :stored  => "muted"
-  :ordered => "warning"
+  :stored              => "muted"
+  :ordered or :started => "warning"
+  :dated               => "success"
+  :no_age              => "muted"
+  :conflict            => "danger"
 }
 
 view RowActions(well: ShownWell, row: Row) {

@@ -1,0 +1,35 @@
+// The well that most scenes start from.
+import calls { Seen }
+import server/scenarios { TestClient }
+import ../share/depths { Depth }
+import ./lab { Finding }
+import ./orders
+import ./samples { Sample }
+import ./state { Name }
+import ./teams { new_team }
+import ./wells { member_of, new_well }
+
+// Ann and the well of her team, which has a sample every 10 m from 100 to 200.
+pub data Site { team: Text, well: Text, ann: TestClient }
+
+pub fn new_site(budget: Int) -> Site {
+  team = new_team("Skua", budget)
+  ann = member_of(team, "ann")
+  well = new_well(ann, "North-1")
+  _ = ann.send(Server.samples.add(well, [100, 110, 120, 130, 140, 150, 160, 170, 180, 190, 200]))
+  Site { team, well, ann }
+}
+
+pub fn Site.order(self, depth: Depth) { @ann.send(Server.orders.place(@well, depth)) }
+pub fn Site.used(self) -> Int { @ann.send(Server.wells.one(@well)).funds.used }
+
+pub fn Site.sample(self, depth: Depth) -> Sample {
+  all_samples = @ann.send(Server.wells.one(@well)).samples
+  all_samples.first_where(sample => sample.depth == depth) else panic("it isn't listed")
+}
+
+// Has Ann order a sample, and a specialist report its age.
+pub fn Site.examine(self, sam: TestClient, depth: Depth, age: Name?) {
+  @order(depth)
+  sam.send(Server.lab.report(@well, depth, Seen.of(0), Finding { age }))
+}

@@ -1,0 +1,96 @@
+// The specialists' work: taking samples from the queue, and reporting their ages.
+import calls { Seen }
+import server/backend { Now, User }
+import ../share/depths { Depth, Unit }
+import ./access { OpenWell }
+import ./account
+import ./samples { Signature }
+import ./state { Examination, Name, Note, Report, Stamp, State }
+
+pub data QueuedSample {
+  well_id: Text,
+  depth: Depth,
+  unit: Unit,
+  well: Text,
+  team: Text,
+  ordered: Signature,
+  started: Signature?,
+}
+
+// The orders that have no result yet, the oldest first.
+export query queue(user: User, db: State) -> List<QueuedSample> {
+  access.waiting_keys(db, user).map(((well_id, units)) => {
+    (well, depth) = (access.well(db, user, well_id), Depth(Depth.units(units)))
+    examination = ordered(db, user, well, depth)
+    QueuedSample {
+      well_id,
+      depth,
+      unit: well.row.unit,
+      well: well.row.name,
+      team: db.team(well.team_id).name,
+      ordered: Signature(db, examination.ordered),
+      started: examination.started.map(stamp => Signature(db, stamp)),
+    }
+  })
+}
+
+// Tells the other specialists that this sample is taken, and stops the team from canceling it.
+export mutation start(user: User, edit db: State, now: Now, well_id: Text, depth: Depth) {
+  well = access.well(db, user, well_id, :examine)
+  var examination = ordered(db, user, well, depth)
+  if examination.started is some(stamp) {
+    fail calls.invalid("{account.name_of(db, stamp.user_id)} has already started on that sample.")
+  }
+
+  examination.started = Stamp { user_id: user.id, at: now }
+  db.examinations.put(well.key(depth), well.holding(examination))
+}
+
+// Undoes `start`. Any specialist may, since whoever started may have left.
+export mutation put_back(user: User, edit db: State, well_id: Text, depth: Depth) {
+  well = access.well(db, user, well_id, :examine)
+  var examination = ordered(db, user, well, depth)
+  if not examination.reports.is_empty() { fail calls.invalid("That sample already has a result.") }
+  examination.started = none
+  db.examinations.put(well.key(depth), well.holding(examination))
+}
+
+// `age` is none for a sample that can't be dated.
+pub data Finding { age: Name?, note: Note = "" }
+
+// Reports a sample's result, or corrects it. `seen` is how many reports the specialist could see,
+// so that nobody replaces a colleague's without having read it.
+export mutation report(
+  user: User,
+  edit db: State,
+  now: Now,
+  well_id: Text,
+  depth: Depth,
+  seen: Seen<Int>,
+  finding: Finding,
+) {
+  well = access.well(db, user, well_id, :examine)
+  var examination = ordered(db, user, well, depth)
+  seen.check_unchanged(
+    examination.reports.size,
+    "Someone has just reported on this sample. Read their result first.",
+  )
+
+  if finding.age is some(age) and not well.row.ages.has(age) {
+    fail calls.invalid("{age} isn't one of this well's ages.")
+  }
+
+  if not examination.reports.is_empty() and finding.note.is_blank() {
+    fail calls.invalid("Tell the team why the result has changed.", field: "note")
+  }
+
+  stamp = Stamp { user_id: user.id, at: now }
+  if examination.started is none { examination.started = stamp }
+  examination.reports.push(Report { age: finding.age, note: finding.note, stamp })
+  db.examinations.put(well.key(depth), well.holding(examination))
+}
+
+fn ordered(db: State, user: User, well: OpenWell, depth: Depth) -> Examination {
+  access.examination(db, user, well, depth)
+    else fail calls.invalid("There's no order for that sample. The team may have canceled it.")
+}

@@ -1,0 +1,109 @@
+import tasks
+import server/scenarios { TestClient, wait }
+import ./helpers { new_site }
+import ./main { play }
+import ./orders
+import ./wells { specialist }
+
+with scenarios
+
+test "the queue has the orders that are waiting, the oldest first" {
+  play(() => {
+    (site, sam) = (new_site(budget: 5), specialist("sam"))
+    for depth in [150, 100, 120, 110] {
+      site.order(Depth.units(depth * 100))
+      wait(1m)
+    }
+
+    site.ann.send(Server.orders.cancel(site.well, 120))
+    sam.send(Server.lab.start(site.well, 110))
+    site.examine(sam, 200, "Eocene")
+    expect sam.send(Server.lab.queue()).map(it => (it.depth, it.started?.name else ""))
+      == [(150, ""), (100, ""), (110, "sam")]
+  })
+}
+
+test "a team can't see the queue, or do the lab's work on its own sample" {
+  play(() => {
+    site = new_site(budget: 5)
+    site.order(100)
+    expect site.ann.send(Server.lab.queue()) fails e and e.kind is :forbidden
+    for call in [
+      Server.lab.start(site.well, 100),
+      Server.lab.put_back(site.well, 100),
+      Server.lab.report(site.well, 100, Seen.of(0), Finding { age: "Eocene" }),
+    ] {
+      expect site.ann.send(call) fails e and e.message == "Only the lab examines samples."
+    }
+  })
+}
+
+test "an order can't be canceled once it's started, unless the lab puts it back" {
+  play(() => {
+    (site, sam, sue) = (new_site(budget: 5), specialist("sam"), specialist("sue"))
+    site.order(100)
+    sam.send(Server.lab.start(site.well, 100))
+    expect sue.send(Server.lab.start(site.well, 100)) fails e
+      and e.message == "sam has already started on that sample."
+
+    cancel = Server.orders.cancel(site.well, 100)
+    expect site.ann.send(cancel) fails e and e.message.contains("has started")
+    sue.send(Server.lab.put_back(site.well, 100))
+    site.ann.send(cancel)
+    expect site.used() == 0
+  })
+}
+
+test "a result is never free, even if the order is canceled as it's reported" {
+  play(() => {
+    simulate(only: [], () => {
+      (site, sam) = (new_site(budget: 5), specialist("sam"))
+      site.order(100)
+      racing = [
+        (copy site.ann, Server.orders.cancel(site.well, 100)),
+        (copy sam, Server.lab.report(site.well, 100, Seen.of(0), Finding { age: "Eocene" })),
+      ]
+      statuses = tasks.map_index(2, i => racing[i].0.post_call(racing[i].1).status())
+      expect statuses.sorted() == [200, 400]
+      expect site.used() == site.sample(100).reports.size
+    })
+  })
+}
+
+test "a result needs an order, and an age from the well's list" {
+  play(() => {
+    (site, sam) = (new_site(budget: 5), specialist("sam"))
+    reporting = Server.lab.report(site.well, 100, Seen.of(0), Finding { age: "Jurassic" })
+    expect sam.send(reporting) fails e and e.message.contains("There's no order")
+    site.order(100)
+    expect sam.send(reporting) fails e and e.message == "Jurassic isn't one of this well's ages."
+  })
+}
+
+test "a correction needs a reason, keeps the first result, and costs the team nothing" {
+  play(() => {
+    (site, sam, sue) = (new_site(budget: 1), specialist("sam"), specialist("sue"))
+    site.examine(sam, 100, "Eocene")
+    second_look = Finding { age: "Miocene", note: "The Eocene forms are reworked." }
+    expect sue.send(Server.lab.report(site.well, 100, Seen.of(0), second_look)) fails e
+      and e.message.contains("Read their result first")
+    expect sue.send(Server.lab.report(site.well, 100, Seen.of(1), Finding { age: none })) fails e
+      and e.field == "note"
+    expect sue.send(Server.lab.put_back(site.well, 100)) fails e and e.kind is :invalid
+
+    sue.send(Server.lab.report(site.well, 100, Seen.of(1), second_look))
+    expect site.sample(100).age == 1 and site.used() == 1
+    expect site.sample(100).reports.map(it => it.signed.name) == ["sam", "sue"]
+  })
+}
+
+test "the younger, deeper result is the conflict, whichever came first" {
+  play(() => {
+    (site, sam) = (new_site(budget: 5), specialist("sam"))
+    results: List<(Depth, Name)> = [(120, "Eocene"), (160, "Miocene")]
+    for (depth, age) in each(results, results.reversed()) { site.examine(sam, depth, age) }
+    site.examine(sam, 180, none)
+    expect site.sample(120).status is :dated and site.sample(180).status is :no_age
+    expect site.sample(160).status is :conflict and site.sample(160).older_above?.depth == 120
+  })
+}
