@@ -110,8 +110,11 @@ pub fn best_sample(stored: [Depth], top: Depth, base: Depth) -> Depth? {
 // left inside the range. That's if each gives one of the two ages at its ends.
 pub fn examinations_needed(stored: [Depth], top: Depth, base: Depth) -> Int {
   claim terminates
+  decreases max(base.units - top.units, 0)
 
   inside = stored.filter(depth => top < depth < base)
   best = best_sample(inside, top, base) else return 0
+
+  // allow(deep-input): any two steps halve the range, so this goes fewer than 50 calls deep.
   1 + max(examinations_needed(inside, top, best), examinations_needed(inside, best, base))
 }

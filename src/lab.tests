@@ -1,5 +1,6 @@
 import tasks
-import server/scenarios { TestClient, wait }
+import test_tabs { css }
+import server/scenarios { becomes_true, wait }
 import ./helpers { new_site }
 import ./main { play }
 import ./orders
@@ -105,5 +106,68 @@ test "the younger, deeper result is the conflict, whichever came first" {
     site.examine(sam, 180, none)
     expect site.sample(120).status is :dated and site.sample(180).status is :no_age
     expect site.sample(160).status is :conflict and site.sample(160).older_above?.depth == 120
+  })
+}
+
+// ## Through the page
+
+test "a specialist takes a sample from the queue and reports it, and the team sees that"
+    with test_tabs {
+  play(() => {
+    site = new_site(budget: 5)
+    site.order(150)
+    (team, bench) =
+      (site.ann.open_tab("/wells/{site.well}/150"), specialist("sam").open_tab("/queue"))
+    expect bench.is_visible("1 sample is waiting for a result.")
+    bench.click("Start on North-1 150 m")
+    expect becomes_true(15s, () => team.is_visible("Being examined"))
+    expect not team.is_visible("Cancel the order for 150 m") and team.count(css("form")) == 0
+
+    bench.click("Report on North-1 150 m")
+    bench.click("Send the result")
+    expect bench.is_visible("Choose an age first.")
+    bench.click("Oligocene")
+    bench.type("Note for the team", "Common S. ciperoensis.")
+    bench.click("Send the result")
+    expect bench.is_visible("0 samples are waiting for a result.")
+
+    expect becomes_true(15s, () => team.is_visible("Common S. ciperoensis."))
+    expect team.texts(css(".what")) == ["Ordered", "Started", "Reported as Oligocene"]
+  })
+}
+
+test "a specialist is warned of a conflict either way, and a correction clears one" with test_tabs {
+  play(() => {
+    (site, sam) = (new_site(budget: 5), specialist("sam"))
+    site.examine(sam, 120, "Miocene")
+    site.examine(sam, 180, "Oligocene")
+    site.examine(sam, 150, "Pliocene")
+    bench = sam.open_tab("/wells/{site.well}/150")
+    expect bench.has_text(css(".alert"), "150 m is Pliocene, but lies below Miocene at 120 m.")
+
+    bench.click("Pliocene")
+    expect bench.has_text(css("form .alert"), "younger than the Miocene at 120 m")
+    bench.click("Eocene")
+    expect bench.has_text(css("form .alert"), "older than what was found at 180 m,")
+    bench.click("Miocene")
+    bench.type("Why it has changed", "The Pliocene forms had caved.")
+    bench.click("Send the correction")
+    expect bench.count(css(".alert")) == 0
+    expect bench.texts(css(".what")) == ["Ordered", "Reported as Pliocene", "Corrected to Miocene"]
+  })
+}
+
+test "a result doesn't replace one that a colleague has just sent" with test_tabs {
+  play(() => {
+    (site, sam) = (new_site(budget: 5), specialist("sam"))
+    site.order(150)
+    slow = specialist("sue").open_tab("/wells/{site.well}/150")
+    slow.click("Miocene")
+    slow.type("Note for the team", "Sparse.")
+    slow.set_network(:late_request(2s))
+    slow.click("Send the result")
+    sam.send(Server.lab.report(site.well, 150, Seen.of(0), Finding { age: "Eocene" }))
+    expect becomes_true(15s, () => slow.has_text(css("body"), "Read their result first."))
+    expect site.sample(150).reports.map(report => report.age) == ["Eocene"]
   })
 }

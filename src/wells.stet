@@ -31,6 +31,7 @@ pub data ShownWell {
   team: Text,
   funds: Funds,
   is_own: Bool,
+  may_examine: Bool,
   samples: List<Sample>,
 }
 
@@ -43,6 +44,7 @@ export query one(user: User, db: State, id: Text) -> ShownWell {
     team: db.team(well.team_id).name,
     funds: Funds(db, well.team_id),
     is_own: well.allows(:order),
+    may_examine: well.allows(:examine),
     samples: samples.in_well(db, user, well),
   }
 }

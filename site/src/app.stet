@@ -6,7 +6,9 @@ import ./account_screen
 import ./home_screen
 import ./new_well_screen
 import ./people_screen
+import ./queue_screen
 import ./reset_screens
+import ./sample_screen
 import ./teams_screen
 import ./welcome { Welcome }
 import ./well_screen

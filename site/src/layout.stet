@@ -5,6 +5,7 @@ import router
 import widgets/dialog
 import widgets/toasts
 import ../../src/account
+import ../../src/lab
 import ./sign_in { SignInAgain }
 
 // Goes around every screen.
@@ -38,6 +39,7 @@ pub view Shell(children: view()) in Layout {
       <nav>
         <a href="/" aria-current={current_if("wells")}><Icon name={icons.drill}/>"Wells"</a>
         if @is_lab {
+          <QueueLink/>
           <a href="/teams" aria-current={current_if("teams")}>
             <Icon name={icons.hard_hat}/>"Teams"
           </a>
@@ -63,6 +65,17 @@ pub view Shell(children: view()) in Layout {
     </header>
     <main class="flow">children()</main>
   </div>
+}
+
+view QueueLink() {
+  live queue = Server.lab.queue()
+
+  <a href="/queue" aria-current={current_if("queue")}>
+    <Icon name={icons.inbox}/>"Queue"
+    if @queue is some(waiting) and not waiting.is_empty() {
+      <span class="badge primary wide-only">"{waiting.size}"</span>
+    }
+  </a>
 }
 
 fn current_if(section: Str) -> Literal? {

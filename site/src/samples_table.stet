@@ -3,11 +3,20 @@ import fields
 import extra/data_table { DataTable }
 import widgets/dialog
 import ../../share/depths { Depth }
-import ../../src/orders
 import ../../src/samples { Sample, Status }
 import ../../src/wells { ShownWell }
+import ./ages { AgeChip }
+import ./sample_parts { OrderButton, SampleLink, StatusLabel }
 
-data Row { depth: Depth, state: Text, ordered_by: Text, status: Status }
+data Row {
+  depth: Depth,
+  state: Text,
+  age: Text,
+  age_position: Int?,
+  note: Text,
+  ordered_by: Text,
+  status: Status,
+}
 
 Row is fields.Fields
 
@@ -15,6 +24,9 @@ fn Row.new(sample: Sample) -> Row {
   Row {
     depth: sample.depth,
     state: sample.status.title,
+    age: sample.reports.last()?.age else "",
+    age_position: sample.age,
+    note: sample.reports.last()?.note else "",
     ordered_by: sample.ordered?.name else "",
     status: sample.status,
   }
@@ -24,6 +36,8 @@ pub view SamplesTable(well: ShownWell) {
   live columns = [
     data_table.column("depth", "Depth", width: 120, cell_class: "depth"),
     data_table.column("state", "Status", filter: true, cell_class: "state"),
+    data_table.column("age", "Age", sortable: false, cell_class: "age"),
+    data_table.column("note", "Lab's note", sortable: false, cell_class: "wrap"),
     data_table.column("ordered_by", "Ordered by"),
     data_table.actions_column("Actions", width: 130),
   ]
@@ -47,9 +61,12 @@ pub view SamplesTable(well: ShownWell) {
   <DataTable table={@table} label="Samples" empty="No samples have been listed yet.">
     view cell(row, field) {
       match field {
-        "depth" => "{well.unit.text(row.depth)}"
-        "state" => <span class="status {tone(row.status)}">{row.state}</span>
-        "actions" => <RowActions well={well} row={row}/>
+        "depth" => <SampleLink well={well} depth={row.depth}/>
+        "state" => <StatusLabel status={row.status}/>
+        "age" => if row.age_position is some(position) {
+          <AgeChip name={row.age} position={position}/>
+        }
+        "actions" => <OrderButton well={well} depth={row.depth} status={row.status}/>
         else => "{@table.cell_text(row, field)}"
       }
     }
@@ -61,35 +78,4 @@ pub view SamplesTable(well: ShownWell) {
       }
     }
   </DataTable>
-}
-
-table tone(status: Status) -> Literal {
-  :stored              => "muted"
-  :ordered or :started => "warning"
-  :dated               => "success"
-  :no_age              => "muted"
-  :conflict            => "danger"
-}
-
-view RowActions(well: ShownWell, row: Row) {
-  depth = well.unit.text(row.depth)
-
-  if well.is_own and row.status is :stored {
-    <button
-      class="small"
-      aria-label="Order {depth}"
-      disabled={well.funds.left == 0}
-      on.click={await Server.orders.place(well.id, row.depth)}
-    >
-      "Order"
-    </button>
-  } else if well.is_own and row.status is :ordered {
-    <button
-      class="small ghost"
-      aria-label="Cancel the order for {depth}"
-      on.click={await Server.orders.cancel(well.id, row.depth)}
-    >
-      "Cancel order"
-    </button>
-  }
 }

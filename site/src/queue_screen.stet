@@ -1,0 +1,79 @@
+// The orders that are waiting for the lab.
+import fields
+import extra/data_table { DataTable }
+import widgets/relative_time { RelativeTime }
+import ../../share/depths { Depth, Unit }
+import ../../src/lab { QueuedSample }
+import ./layout { Shell }
+
+data Row {
+  well_id: Text,
+  well: Text,
+  depth: Depth,
+  unit: Unit,
+  team: Text,
+  ordered: Moment,
+  started_by: Text,
+}
+
+Row is fields.Fields
+
+fn Row.new(queued: QueuedSample) -> Row {
+  QueuedSample { well_id, well, depth, unit, team, ordered, started } = queued
+  Row { well_id, well, depth, unit, team, ordered: ordered.at, started_by: started?.name else "" }
+}
+
+view QueueScreen() at "/queue" in Shell {
+  live queue = await Server.lab.queue()
+  live rows = @queue.map(queued => Row(queued))
+  live columns = [
+    data_table.column("well", "Well", filter: true),
+    data_table.column("depth", "Depth"),
+    data_table.column("team", "Team", filter: true),
+    data_table.column("ordered", "Ordered"),
+    data_table.column("started_by", "With"),
+    data_table.actions_column("Actions", width: 180),
+  ]
+  live table =
+    data_table.table(@rows, row => "{row.well_id} {row.depth}", @columns, default_sort: "ordered")
+
+  <title>"Queue"</title>
+  <header>
+    <hgroup>
+      <h1>"Queue"</h1>
+      <p>"{@queue.size.with_noun("sample is", "samples are")} waiting for a result."</p>
+    </hgroup>
+  </header>
+  <DataTable table={@table} label="Queue" empty="Nothing is waiting. New orders appear here.">
+    view cell(row, field) {
+      match field {
+        "well" => <a href="/wells/{row.well_id}">{row.well}</a>
+        "depth" => "{row.unit.text(row.depth)}"
+        "ordered" => <RelativeTime at={row.ordered} is_past={true}/>
+        "actions" => <RowActions row={row}/>
+        else => "{@table.cell_text(row, field)}"
+      }
+    }
+  </DataTable>
+}
+
+view RowActions(row: Row) {
+  name = "{row.well} {row.unit.text(row.depth)}"
+
+  if row.started_by.is_empty() {
+    <button
+      class="small ghost"
+      aria-label="Start on {name}"
+      on.click={await Server.lab.start(row.well_id, row.depth)}
+    >
+      "Start"
+    </button>
+  }
+  <a
+    class="button small"
+    aria-label="Report on {name}"
+    href="/wells/{row.well_id}/{depths.number(row.depth)}"
+  >
+    "Report"
+  </a>
+}

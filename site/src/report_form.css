@@ -1,0 +1,1 @@
+.choices { display: grid; gap: .5rem; justify-items: start }

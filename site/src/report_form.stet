@@ -1,0 +1,109 @@
+// The form in which a specialist reports a sample's age, or corrects it.
+import calls
+import router
+import widgets/toasts
+import ../../share/ranges { Dated }
+import ../../src/lab { Finding }
+import ../../src/samples { Sample }
+import ../../src/state { Note }
+import ../../src/wells { ShownWell }
+import ./ages { AgeChip }
+
+// Nothing is chosen at first, so that no result is sent by accident.
+type Choice = undecided | age(Text) | no_age
+
+pub view ReportForm(well: ShownWell, sample: Sample) {
+  live decision = calls.deciding_on(sample.reports.size)
+  live is_correction = not sample.reports.is_empty()
+  var choice = Choice.undecided
+
+  fn send(note: Note) {
+    finding = match @choice {
+      :undecided => fail calls.invalid("Choose an age first.")
+      :age(name) => Finding { age: name, note }
+      :no_age => Finding { age: none, note }
+    }
+
+    was_correction = @is_correction
+    await Server.lab.report(well.id, sample.depth, @decision.seen, finding)
+    @choice = :undecided
+    toasts.show(
+      "{well.team} can now see the result for {well.unit.text(sample.depth)}.",
+      kind: :success,
+    )
+    if not was_correction { router.push("/queue") }
+  }
+
+  <form
+    class="card"
+    on.submit={
+      await send(form)
+      form.reset()
+    }
+  >
+    <h2>
+      if @is_correction { "Correct the result" } else { "Report the result" }
+    </h2>
+    <fieldset class="choices">
+      <legend>"Age, youngest first"</legend>
+      for position, name in well.details.ages key name {
+        <label>
+          <input
+            type="radio"
+            name="age"
+            checked={@choice == :age(name)}
+            on.change={@choice = :age(name)}
+          />
+          <AgeChip name={name} position={position}/>
+        </label>
+      }
+      <label>
+        <input type="radio" name="age" checked={@choice is :no_age} on.change={@choice = :no_age}/>
+        "No age (barren, or can't be told)"
+      </label>
+    </fieldset>
+    if @choice is :age(name) and warning(well, sample, name) is some(text) {
+      <p class="alert warning" role="status">{text}</p>
+    }
+    <div>
+      <label>
+        if @is_correction { "Why it has changed" } else { "Note for the team" }
+        <textarea
+          name="note"
+          rows="3"
+          placeholder="Marker species, preservation, any sign of caving"
+        ></textarea>
+      </label>
+    </div>
+    <footer>
+      <button class="primary">
+        if @is_correction { "Send the correction" } else { "Send the result" }
+      </button>
+    </footer>
+  </form>
+}
+
+// Says what would conflict if the sample were given this age. It can still be sent.
+fn warning(well: ShownWell, sample: Sample, age_name: Str) -> Text? {
+  ages = well.details.ages
+  proposed = Dated { depth: sample.depth, age: try ages.find(age_name) }
+  others = well.samples.filter_map(other => {
+    if other.depth == sample.depth {
+      none
+    } else {
+      Dated { depth: other.depth, age: try other.age }
+    }
+  })
+
+  if ranges.older_above(others, proposed) is some(older) {
+    return "That's younger than the {ages[older.age]} at {well.unit.text(older.depth)}, so it will be flagged as a conflict."
+  }
+
+  displaced = others.filter(other => {
+    ranges.older_above([proposed], other) is not none and ranges.older_above(others, other) is none
+  })
+
+  if displaced.is_empty() { return none }
+  listed = displaced.map(other => well.unit.text(other.depth)).join(", ")
+  "That's older than what was found at {listed}, which will then be flagged as a conflict."
+}

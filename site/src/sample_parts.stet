@@ -1,0 +1,52 @@
+// The ways of showing a sample that several screens share.
+import ../../share/depths { Depth }
+import ../../src/orders
+import ../../src/samples { Sample, Status }
+import ../../src/wells { ShownWell }
+
+pub view SampleLink(well: ShownWell, depth: Depth) {
+  <a href="/wells/{well.id}/{depths.number(depth)}">{well.unit.text(depth)}</a>
+}
+
+pub view StatusLabel(status: Status) { <span class="status {tone(status)}">{status.title}</span> }
+
+table tone(status: Status) -> Literal {
+  :stored or :no_age   => "muted"
+  :ordered or :started => "warning"
+  :dated               => "success"
+  :conflict            => "danger"
+}
+
+// Draws nothing unless the sample is a conflict.
+pub view ConflictText(well: ShownWell, sample: Sample) {
+  (age, older) = (sample.age else return, sample.older_above else return)
+
+  <SampleLink well={well} depth={sample.depth}/>
+  " is {well.details.ages[age]}, but lies below {well.details.ages[older.age]} at "
+  <SampleLink well={well} depth={older.depth}/>
+  ". It isn't used to narrow any boundary."
+}
+
+// Orders a sample or cancels its order, if this person can do either.
+pub view OrderButton(well: ShownWell, depth: Depth, status: Status) {
+  name = well.unit.text(depth)
+
+  if well.is_own and status is :stored {
+    <button
+      class="small"
+      aria-label="Order {name}"
+      disabled={well.funds.left == 0}
+      on.click={await Server.orders.place(well.id, depth)}
+    >
+      "Order"
+    </button>
+  } else if well.is_own and status is :ordered {
+    <button
+      class="small ghost"
+      aria-label="Cancel the order for {name}"
+      on.click={await Server.orders.cancel(well.id, depth)}
+    >
+      "Cancel order"
+    </button>
+  }
+}

@@ -1,0 +1,79 @@
+// One sample: its history, and for the lab, the form that reports its age.
+import icons { Icon }
+import locale
+import ../../share/depths { Depth }
+import ../../src/lab
+import ../../src/samples { Sample, Signature }
+import ../../src/wells { ShownWell }
+import ./ages { AgeChip }
+import ./layout { Shell }
+import ./report_form { ReportForm }
+import ./sample_parts { ConflictText, OrderButton, StatusLabel }
+
+view SampleScreen(id: Text, depth: Depth) at "/wells/{id}/{depth}" in Shell {
+  live well = await Server.wells.one(id)
+
+  <title>"{@well.unit.text(depth)} in {@well.details.name}"</title>
+  <a class="back" href="/wells/{id}">
+    <Icon name={icons.arrow_left}/>"{@well.details.name} · {@well.team}"
+  </a>
+  if @well.samples.first_where(it => it.depth == depth) is some(sample) {
+    <SampleDetails well={@well} sample={sample}/>
+  } else {
+    <p class="empty">"This well has no sample at {@well.unit.text(depth)}."</p>
+  }
+}
+
+view SampleDetails(well: ShownWell, sample: Sample) {
+  <header>
+    <hgroup>
+      <h1>"Sample at {well.unit.text(sample.depth)}"</h1>
+      <p><StatusLabel status={sample.status}/></p>
+    </hgroup>
+    <OrderButton well={well} depth={sample.depth} status={sample.status}/>
+    if well.may_examine and sample.status is :started {
+      <button on.click={await Server.lab.put_back(well.id, sample.depth)}>
+        "Put back in the queue"
+      </button>
+    }
+  </header>
+  if sample.status is :conflict {
+    <div class="alert danger"><p><ConflictText well={well} sample={sample}/></p></div>
+  }
+  <div class="columns">
+    if well.may_examine and sample.status is not :stored {
+      <ReportForm well={well} sample={sample}/>
+    }
+    <History well={well} sample={sample}/>
+  </div>
+}
+
+view History(well: ShownWell, sample: Sample) {
+  <section class="history">
+    <h2>"History"</h2>
+    if sample.ordered is none { <p class="empty">"This sample hasn't been ordered."</p> }
+    <ol>
+      if sample.ordered is some(signed) { <Event signed={signed}>"Ordered"</Event> }
+      if sample.started is some(signed) and signed.at != sample.reports.first()?.signed.at {
+        <Event signed={signed}>"Started"</Event>
+      }
+      for i, report in sample.reports key i {
+        <Event signed={report.signed} note={report.note}>
+          if i == 0 { "Reported as " } else { "Corrected to " }
+          match report.age {
+            some(age) => <AgeChip name={age} position={well.details.ages.find(age) else 0}/>
+            none => <strong>"no age"</strong>
+          }
+        </Event>
+      }
+    </ol>
+  </section>
+}
+
+view Event(signed: Signature, note: Str = "", children: view()) {
+  <li>
+    <p class="what">children()</p>
+    if not note.is_blank() { <blockquote>{note}</blockquote> }
+    <small class="muted">"{signed.name} · {locale.date_time(signed.at)}"</small>
+  </li>
+}
