@@ -47,3 +47,8 @@
 - A specialist may start on a sample, which tells the others that it's taken, or report on it at once.
   Any specialist can put a started sample back in the queue, and the team can then cancel it again.
 - A correction needs a note that says why, and costs the team nothing. Only the last report counts.
+- If no result has an age between two that were found, its boundaries are shown as one range.
+- A well's "next sample" is the suggestion that's sure to take the most depth off its range, leaving
+  out any range that has a sample at the lab. If there's none, it's the well's top sample, and then
+  its bottom one, for as long as that could show another age. Any stored sample can still be ordered.
+- Ordering a suggestion is refused if it's no longer made for the same range.

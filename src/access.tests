@@ -46,7 +46,7 @@ const only_for_admins = """
 
 // This is called for each of two teams, on one server.
 fn set_up_team(name: Str) -> Customer {
-  (admin, signed_out, team_id) = (signed_in("admin"), joined("old-{name}"), new_team(name, 5))
+  (admin, signed_out, team_id) = (signed_in("admin"), joined("old-{name}"), new_team(name, 9))
   expect signed_out.post("/_calls/sign_out", "").status() == 204
   (member, sam) = (member_of(team_id, name), specialist("lab-{name}"))
   (leaver, leaver_id) = invited("left-{name}", :member, team_id)
@@ -59,6 +59,8 @@ fn set_up_team(name: Str) -> Customer {
 
   sam.send(Server.lab.report(well, 1, Seen.of(0), Finding { age: "Miocene", note: "{name} forms" }))
   sam.send(Server.lab.report(well, 5, Seen.of(0), Finding { age: "Eocene" }))
+  suggestion = member.send(Server.wells.one(well)).survey.boundaries[0].suggestion else never
+  member.send(Server.orders.follow(well, suggestion))
 
   Customer {
     people: [member],

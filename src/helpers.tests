@@ -6,6 +6,7 @@ import ./lab { Finding }
 import ./orders
 import ./samples { Sample }
 import ./state { Name }
+import ./survey { Suggestion }
 import ./teams { new_team }
 import ./wells { member_of, new_well }
 
@@ -22,6 +23,10 @@ pub fn new_site(budget: Int) -> Site {
 
 pub fn Site.order(self, depth: Depth) { @ann.send(Server.orders.place(@well, depth)) }
 pub fn Site.used(self) -> Int { @ann.send(Server.wells.one(@well)).funds.used }
+
+pub fn Site.suggestion(self) -> Suggestion {
+  @ann.send(Server.wells.one(@well)).survey.next else panic("nothing is suggested")
+}
 
 pub fn Site.sample(self, depth: Depth) -> Sample {
   all_samples = @ann.send(Server.wells.one(@well)).samples

@@ -90,7 +90,11 @@ test "neither another team nor the lab can place or cancel a team's order" {
     (site, tom, sam) =
       (new_site(budget: 5), member_of(new_team("Tern", 5), "tom"), specialist("sam"))
     site.order(100)
-    for call in [Server.orders.place(site.well, 150), Server.orders.cancel(site.well, 100)] {
+    for call in [
+      Server.orders.place(site.well, 150),
+      Server.orders.follow(site.well, site.suggestion()),
+      Server.orders.cancel(site.well, 100),
+    ] {
       expect tom.send(call) fails e and e.kind is :not_found
       expect sam.send(call) fails e and e.kind is :forbidden
     }
@@ -127,5 +131,22 @@ test "the manager changes a budget, but not to less than has been ordered" with 
     for outsider in [copy site.ann, specialist("sam")] {
       expect outsider.send(Server.teams.update(site.team, raising)) fails e and e.kind is :forbidden
     }
+  })
+}
+
+test "a suggestion isn't ordered once a result has changed its range, or with no budget left" {
+  play(() => {
+    (site, sam) = (new_site(budget: 4), specialist("sam"))
+    site.examine(sam, 100, "Pliocene")
+    site.examine(sam, 200, "Miocene")
+    stale = site.suggestion()
+    site.examine(sam, 120, "Miocene")
+    expect stale.depth == 150 and site.suggestion().depth == 110
+    expect site.ann.send(Server.orders.follow(site.well, stale)) fails e
+      and e.message.contains("nothing was ordered")
+
+    site.order(190)
+    expect site.ann.send(Server.orders.follow(site.well, site.suggestion())) fails e
+      and e.message.contains("no examinations left")
   })
 }

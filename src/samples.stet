@@ -41,14 +41,17 @@ pub fn in_well(db: State, user: User, well: OpenWell) -> List<Sample> {
     none => Sample { depth }
   })
 
+  flag_conflicts(edit samples)
+  samples
+}
+
+pub fn flag_conflicts(edit samples: List<Sample>) {
   results = results_of(samples)
   for edit sample in samples {
     age = sample.age else continue
     sample.older_above = ranges.older_above(results, Dated { depth: sample.depth, age })
     if sample.older_above is not none { sample.status = :conflict }
   }
-
-  samples
 }
 
 pub fn results_of(samples: [Sample]) -> List<Dated> {

@@ -7,6 +7,7 @@ import ../share/depths { Unit }
 import ./access
 import ./samples { Sample }
 import ./state { Ages, Name, State, Well }
+import ./survey { Survey }
 import ./teams { Funds }
 
 pub data Details { name: Name, ages: Ages }
@@ -33,10 +34,12 @@ pub data ShownWell {
   is_own: Bool,
   may_examine: Bool,
   samples: List<Sample>,
+  survey: Survey,
 }
 
 export query one(user: User, db: State, id: Text) -> ShownWell {
   well = access.well(db, user, id)
+  all_samples = samples.in_well(db, user, well)
   ShownWell {
     id,
     details: Details { name: well.row.name, ages: well.row.ages },
@@ -45,7 +48,8 @@ export query one(user: User, db: State, id: Text) -> ShownWell {
     funds: Funds(db, well.team_id),
     is_own: well.allows(:order),
     may_examine: well.allows(:examine),
-    samples: samples.in_well(db, user, well),
+    samples: all_samples,
+    survey: Survey(all_samples, well.row.ages.size),
   }
 }
 

@@ -1,0 +1,78 @@
+// Surveys a well with four ages and a sample every metre from 0. A digit is a result's age, `.` is
+// in store, `o` is on order, and `x` has no age.
+fn survey_of(picture: Str) -> Survey {
+  var all_samples = List.filled_by(picture.size, i => {
+    depth = Depth(Depth.units(i * 100))
+    match picture[i] {
+      '.' => Sample { depth }
+      'o' => Sample { depth, status: :ordered }
+      'x' => Sample { depth, status: :no_age }
+      else => Sample { depth, status: :dated, age: Int(picture[i] - '0') }
+    }
+  })
+
+  samples.flag_conflicts(edit all_samples)
+  Survey(all_samples, 4)
+}
+
+fn ranges_in(picture: Str) -> List<(Depth, Depth)> {
+  survey_of(picture).boundaries.map(it => (it.range.top.depth, it.range.base.depth))
+}
+
+fn next_in(picture: Str) -> Depth? { survey_of(picture).next?.depth }
+fn ends_in(picture: Str) -> List<Depth> { survey_of(picture).ends.map(it => it.depth) }
+
+test "each change of age is listed once, from the top down" {
+  expect ranges_in("0.0..1.1..3.3") == [(2, 5), (7, 10)]
+  expect ranges_in(each("", "....", "1..1", "2..1")).is_empty()
+}
+
+test "neither a conflict nor a sample with no age narrows a range, or is suggested" {
+  expect ranges_in("1..0x..2") == [(0, 7)] and next_in("1..0x..2") == 2
+}
+
+test "a well starts with its top and bottom samples" {
+  expect ends_in(".....") == [0, 4] and next_in(".....") == 0
+  expect next_in("o....") == 4 and next_in("o...o") is none
+  expect ends_in(".") == [0] and ends_in("").is_empty()
+}
+
+test "an end is suggested only while it could show another age" {
+  expect ends_in("..1.2..") == [0, 6] and ends_in("..0.3..").is_empty()
+  expect ends_in("x.1..0") == [1, 4] and ends_in("..0.1..") == [6]
+}
+
+test "the next sample is the one that's sure to take the most off a range" {
+  expect next_in("0...1.....2") == 7
+
+  // The lower range is wider, but its only sample is near one end.
+  expect next_in("0...1.xxxx2") == 2
+  expect next_in("0...1...2") == 2
+  expect next_in(".1...2.") == 3
+}
+
+test "a range that's waiting for the lab keeps its suggestion, but another comes first" {
+  survey = survey_of("0...1..o..3")
+  expect survey.boundaries[1].at_lab == [7] and survey.boundaries[1].suggestion?.depth == 6
+  expect survey.next?.depth == 2 and next_in("01..o..3") is none
+}
+
+type Thickness = Int where 0 <= it <= 30
+
+test "following the suggestions finds every boundary, and then stops" (
+  a: Thickness,
+  b: Thickness,
+  c: Thickness,
+  d: Thickness,
+) {
+  rock = "0".repeat(a) + "1".repeat(b) + "2".repeat(c) + "3".repeat(d)
+  var known = ".".repeat(rock.size).into_bytes()
+  while next_in(known.utf8_lossy()) is some(depth) {
+    at = depth.units / 100
+    expect known[at] == '.'
+    known[at] = rock[at]
+  }
+
+  expect ranges_in(known.utf8_lossy()) == ranges_in(rock)
+  expect known.count(mark => mark != '.') <= 2 + 3 * 7
+}
