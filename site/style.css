@@ -3,7 +3,10 @@
 /* Slate on warm paper leaves the bright colors to the geologic ages. */
 @palette { color: #1f4e79; gray: warm }
 
-:root { --font-heading: "Iowan Old Style", Charter, Georgia, "Liberation Serif", serif }
+:root {
+  --font-heading: "Iowan Old Style", Charter, Georgia, "Liberation Serif", serif;
+  --at-lab: #d97706;
+}
 
 .form-card { max-width: 30rem }
 .cards { display: grid; grid-template-columns: repeat(auto-fill, minmax(min(21rem, 100%), 1fr)); gap: 1rem }

@@ -30,6 +30,7 @@ test "a member pastes depths, adds a series, and removes a mistake" with test_ta
     tab.click("Add these samples")
     expect tab.is_visible("Added 2 samples. The rest were already listed.")
 
+    tab.click("Samples")
     tab.click(css("tbody tr:first-child input"))
     tab.click("Remove 1 sample")
     tab.click("Remove")

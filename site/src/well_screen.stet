@@ -1,12 +1,19 @@
-// One well.
+// One well, with a tab for its boundaries and one for its samples.
 import icons { Icon }
-import ../../src/wells
+import widgets/tabs
+import ../../src/wells { ShownWell }
 import ./add_samples { AddSamplesDialog }
+import ./boundaries_panel { BoundariesPanel }
 import ./funds { FundsMeter }
 import ./layout { Shell }
 import ./samples_table { SamplesTable }
 
-view WellScreen(id: Text) at "/wells/{id}" in Shell {
+table Tab    | title: Str {
+  boundaries | "Boundaries"
+  samples    | "Samples"
+}
+
+view WellScreen(id: Text, edit tab: Tab = :boundaries) at "/wells/{id}" in Shell {
   live well = await Server.wells.one(id)
   var is_adding = false
 
@@ -14,15 +21,43 @@ view WellScreen(id: Text) at "/wells/{id}" in Shell {
   <header>
     <hgroup>
       <h1>{@well.details.name}</h1>
-      <p>"{@well.team} · {@well.samples.size.with_noun("sample", "samples")}"</p>
+      <p class="summary">{summary(@well)}</p>
     </hgroup>
     <FundsMeter funds={@well.funds}/>
     if @well.is_own {
-      <button on.click={@is_adding = true}><Icon name={icons.plus}/>"Add samples"</button>
+      <button class.primary={@well.samples.is_empty()} on.click={@is_adding = true}>
+        <Icon name={icons.plus}/>"Add samples"
+      </button>
     }
   </header>
-  <SamplesTable well={@well}/>
+  if @well.samples.is_empty() {
+    <p class="empty">
+      "Once the team has listed the depths of its samples, this shows which to examine first."
+    </p>
+  } else {
+    <tabs.Tabs
+      id="well"
+      aria-label="Views"
+      items={Tab.all}
+      selected={@tab}
+      on.select={@tab = value}
+    >
+      view label(choice) { {choice.title} }
+    </tabs.Tabs>
+    <tabs.Panel id="well">
+      match @tab {
+        :boundaries => <BoundariesPanel well={@well}/>
+        :samples => <SamplesTable well={@well}/>
+      }
+    </tabs.Panel>
+  }
   if @is_adding {
     <AddSamplesDialog well_id={id} unit={@well.unit} on.close={@is_adding = false}/>
   }
+}
+
+fn summary(well: ShownWell) -> Text {
+  examined = well.samples.count(sample => not sample.reports.is_empty())
+  at_lab = well.samples.count(sample => sample.status is :ordered | :started)
+  "{well.team} · {well.samples.size.with_noun("sample", "samples")} · {examined} examined · {at_lab} at the lab"
 }

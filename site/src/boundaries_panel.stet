@@ -1,0 +1,61 @@
+// What's known about a well's boundaries, and what to do about each.
+import icons { Icon }
+import ../../src/survey { Suggestion }
+import ../../src/wells { ShownWell }
+import ./boundary_card { BoundaryCard }
+import ./sample_parts { ConflictText }
+import ./suggestions { FollowButton, NextSample }
+
+pub view BoundariesPanel(well: ShownWell) {
+  other_ends = well.survey.ends.filter(end => end != well.survey.next)
+
+  <div class="stack">
+    <NextSample well={well}/>
+    <Conflicts well={well}/>
+    for end in other_ends if end.aim is :date_top key end.depth { <OpenEnd well={well} end={end}/> }
+    for boundary in well.survey.boundaries key boundary.range.top.age {
+      <BoundaryCard well={well} boundary={boundary}/>
+    }
+    for end in other_ends if end.aim is :date_bottom key end.depth {
+      <OpenEnd well={well} end={end}/>
+    }
+    if well.survey.boundaries.is_empty() {
+      <p class="empty">
+        "A boundary appears here once the lab has found an older age below a younger one."
+      </p>
+    }
+  </div>
+}
+
+view Conflicts(well: ShownWell) {
+  conflicts = well.samples.filter(sample => sample.status is :conflict)
+
+  if conflicts.is_empty() { return }
+  <div class="alert danger conflicts">
+    <Icon name={icons.triangle_alert}/>
+    <div>
+      <strong>{conflicts.size.with_noun("conflict", "conflicts")}</strong>
+      for sample in conflicts {
+        <p class="conflict"><ConflictText well={well} sample={sample}/></p>
+      }
+      <p class="muted">
+        "If it's the older result that's wrong, the ranges may be too. The lab can correct either."
+      </p>
+    </div>
+  </div>
+}
+
+view OpenEnd(well: ShownWell, end: Suggestion) {
+  depth = well.unit.text(end.depth)
+
+  <div class="card row open-end">
+    <p class="muted">
+      if end.aim is :date_top {
+        "The top of the well isn't dated. There may be younger rock up to {depth}."
+      } else {
+        "The bottom of the well isn't dated. There may be older rock down to {depth}."
+      }
+    </p>
+    <FollowButton well={well} suggestion={end} class="small end">"Order {depth}"</FollowButton>
+  </div>
+}

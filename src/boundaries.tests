@@ -1,0 +1,94 @@
+// What a team is shown about its boundaries. The answers here were worked out by hand.
+import calls { Seen }
+import test_tabs { BrowserTab, css }
+import server/scenarios { becomes_true }
+import ../share/depths { Depth }
+import ./helpers { Site, new_site }
+import ./lab { Finding }
+import ./main { play }
+import ./wells { specialist }
+
+with scenarios, test_tabs
+
+fn next_sample(tab: BrowserTab) -> List<Text> { tab.texts(css(".next p")) }
+
+test "a team pins a boundary by following the suggestions" {
+  play(() => {
+    (site, sam) = (new_site(budget: 9), specialist("sam"))
+    tab = site.ann.open_tab("/wells/{site.well}")
+    steps = [
+      (100, "Pliocene"), (200, "Miocene"), (150, "Miocene"), (120, "Pliocene"), (130, "Miocene"),
+    ]
+    for (metres, age) in steps {
+      expect becomes_true(15s, () => next_sample(tab)[0] == "{metres} m")
+      tab.click("Order this sample")
+      depth = Depth.units(metres * 100)
+      sam.send(Server.lab.report(site.well, depth, Seen.of(0), Finding { age }))
+    }
+
+    pinned = "Every boundary is pinned as tightly as the stored samples allow."
+    expect becomes_true(15s, () => next_sample(tab) == [pinned])
+    expect tab.texts(css(".range")) == ["120–130 m · 10 m wide"]
+    expect tab.texts(css(".funds p")) == ["4 of 9 examinations left"]
+  })
+}
+
+// The Pliocene result at 160 m is a conflict, and the sample at 170 m has no age.
+fn site_with_results() -> Site {
+  (site, sam) = (new_site(budget: 9), specialist("sam"))
+  site.examine(sam, 100, "Pliocene")
+  site.examine(sam, 130, "Miocene")
+  site.examine(sam, 160, "Pliocene")
+  site.examine(sam, 170, none)
+  site.examine(sam, 200, "Eocene")
+  site
+}
+
+test "each range is shown with its best sample, and a conflict narrows none of them" {
+  play(() => {
+    site = site_with_results()
+    tab = site.ann.open_tab("/wells/{site.well}")
+    expect tab.texts(css(".summary")) == ["Skua · 11 samples · 5 examined · 0 at the lab"]
+    expect tab.texts(css(".boundary h3")) == ["Pliocene over Miocene", "Miocene over Eocene"]
+    expect tab.texts(css(".range")) == ["100–130 m · 30 m wide", "130–200 m · 70 m wide"]
+    expect tab.texts(css(".advice p")) == [
+      "Nearest the middle: 110 m. 2 in store here, and up to 2 to examine.",
+      "Nearest the middle: 150 m. 4 in store here.",
+    ]
+    expect tab.has_text(css(".unseen"), "Not found yet: Oligocene.")
+    expect tab.texts(css(".conflict")) == [
+      "160 m is Pliocene, but lies below Miocene at 130 m. It isn't used to narrow any boundary.",
+    ]
+    expect next_sample(tab)
+      == ["150 m", "It narrows the Miocene–Eocene range from 70 m to 50 m or less."]
+
+    // That's 20 m into a range of 70.
+    expect tab.attribute(css(".boundary:last-child .suggested"), "style")?.contains("28.57%")
+      == true
+  })
+}
+
+test "a range with a sample at the lab says so, and the next sample is from another" {
+  play(() => {
+    site = site_with_results()
+    tab = site.ann.open_tab("/wells/{site.well}")
+    tab.click("Order 150 m")
+    expect tab.is_visible("Waiting for the lab's result at 150 m.")
+      and next_sample(tab)[0] == "110 m"
+    expect tab.is_enabled("Order 180 m too")
+    tab.click("Order this sample")
+    expect next_sample(tab) == ["Wait for the lab, which has 2 samples from this well."]
+    expect tab.texts(css(".summary")) == ["Skua · 11 samples · 5 examined · 2 at the lab"]
+  })
+}
+
+test "a suggestion is shown but can't be ordered by the lab, or with no budget left" {
+  play(() => {
+    site = new_site(budget: 0)
+    (team, bench) =
+      (site.ann.open_tab("/wells/{site.well}"), specialist("sam").open_tab("/wells/{site.well}"))
+    expect team.is_disabled("Order this sample") and team.is_disabled("Order 200 m")
+    expect team.has_text(css(".next"), "The budget is used up.")
+    expect next_sample(bench)[0] == "100 m" and not bench.is_visible("Order this sample")
+  })
+}
