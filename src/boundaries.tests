@@ -92,3 +92,18 @@ test "a suggestion is shown but can't be ordered by the lab, or with no budget l
     expect next_sample(bench)[0] == "100 m" and not bench.is_visible("Order this sample")
   })
 }
+
+test "the column draws each age and sample at its depth, and no rock for a conflict" {
+  play(() => {
+    site = site_with_results()
+    tab = site.ann.open_tab("/wells/{site.well}")
+    expect tab.texts(css(".column .label")) == ["Pliocene", "Miocene", "Next: 150 m", "Eocene"]
+
+    // The column has 5.4 pixels to the metre, from 100 m.
+    expect tab.attribute(css(".band.age-0"), "d") == "M56 0H128V0H56z"
+    expect tab.attribute(css(".band.age-1"), "d") == "M56 162H128V162H56z"
+    expect tab.attribute(css(".wedge.age-3"), "d") == "M128 162V540H56z"
+    expect tab.attribute(css(".mark.is-conflict"), "transform") == "translate(142 324)"
+    expect tab.attribute(css(".column .suggested"), "cy") == "270"
+  })
+}

@@ -5,7 +5,7 @@ import ../share/depths { Depth, max_samples }
 import ../share/ranges { Dated }
 import ./access { OpenWell }
 import ./account
-import ./state { Examination, SampleDepths, Stamp, State, Well }
+import ./state { Examination, Name, SampleDepths, Stamp, State, Well }
 
 pub table Status | title: Str {
   stored         | "In store"
@@ -22,7 +22,7 @@ pub fn Signature.new(db: State, stamp: Stamp) -> Signature {
   Signature { name: account.name_of(db, stamp.user_id), at: stamp.at }
 }
 
-pub data ShownReport { age: Text?, note: Text, signed: Signature }
+pub data ShownReport { age: Name?, note: Text, signed: Signature }
 
 pub data Sample {
   key depth: Depth,

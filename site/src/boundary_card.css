@@ -1,4 +1,5 @@
 .boundary { display: grid; gap: .85rem }
+.boundary > * { margin: 0 }
 h3, p { margin: 0 }
 h3 { font: 400 1rem/1.8 var(--font-sans) }
 .heading, .advice { display: flex; flex-wrap: wrap; gap: .5rem 1rem; align-items: center; justify-content: space-between }
@@ -15,4 +16,4 @@ svg { position: absolute; top: 32%; width: 100%; height: 36% }
 path { stroke: var(--muted-foreground); vector-effect: non-scaling-stroke }
 .mark { position: absolute; top: 50%; width: 1rem; height: 1rem; border-radius: 50%; translate: -50% -50% }
 .suggested { border: 3px solid var(--primary); background: var(--card) }
-.at-lab { background: var(--at-lab) }
+.at-lab { border-radius: 2px; background: var(--at-lab) }

@@ -22,7 +22,9 @@ pub view BoundaryCard(well: ShownWell, boundary: Boundary) {
         <span class="muted">" · {well.unit.text(base.depth - top.depth)} wide"</span>
       </p>
     </div>
-    <RangeBar well={well} boundary={boundary}/>
+    if boundary.suggestion is not none or not boundary.at_lab.is_empty() {
+      <RangeBar well={well} boundary={boundary}/>
+    }
     if not unseen.is_empty() {
       <p class="unseen">
         "Not found yet: {unseen.join(", ")}. That rock is inside this range, or missing from the well."

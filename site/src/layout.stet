@@ -37,7 +37,7 @@ pub view Shell(children: view()) in Layout {
     <header>
       <a class="brand" href="/"><Icon name={icons.microscope}/>"Which Sample Next"</a>
       <nav>
-        <a href="/" aria-current={current_if("wells")}><Icon name={icons.drill}/>"Wells"</a>
+        <a href="/" aria-current={current_if("wells")}><Icon name={icons.layers}/>"Wells"</a>
         if @is_lab {
           <QueueLink/>
           <a href="/teams" aria-current={current_if("teams")}>
@@ -73,7 +73,7 @@ view QueueLink() {
   <a href="/queue" aria-current={current_if("queue")}>
     <Icon name={icons.inbox}/>"Queue"
     if @queue is some(waiting) and not waiting.is_empty() {
-      <span class="badge primary wide-only">"{waiting.size}"</span>
+      <span class="badge wide-only">"{waiting.size}"</span>
     }
   </a>
 }

@@ -31,7 +31,7 @@ view QueueScreen() at "/queue" in Shell {
     data_table.column("depth", "Depth"),
     data_table.column("team", "Team", filter: true),
     data_table.column("ordered", "Ordered"),
-    data_table.column("started_by", "With"),
+    data_table.column("started_by", "Started by"),
     data_table.actions_column("Actions", width: 180),
   ]
   live table =

@@ -5,12 +5,12 @@ import widgets/toasts
 import ../../share/ranges { Dated }
 import ../../src/lab { Finding }
 import ../../src/samples { Sample }
-import ../../src/state { Note }
+import ../../src/state { Name, Note }
 import ../../src/wells { ShownWell }
 import ./ages { AgeChip }
 
 // Nothing is chosen at first, so that no result is sent by accident.
-type Choice = undecided | age(Text) | no_age
+type Choice = undecided | age(Name) | no_age
 
 pub view ReportForm(well: ShownWell, sample: Sample) {
   live decision = calls.deciding_on(sample.reports.size)
@@ -34,6 +34,7 @@ pub view ReportForm(well: ShownWell, sample: Sample) {
     if not was_correction { router.push("/queue") }
   }
 
+  // allow(unchecked-edit): it starts blank, and adds a report without replacing any.
   <form
     class="card"
     on.submit={
@@ -84,7 +85,7 @@ pub view ReportForm(well: ShownWell, sample: Sample) {
 }
 
 // Says what would conflict if the sample were given this age. It can still be sent.
-fn warning(well: ShownWell, sample: Sample, age_name: Str) -> Text? {
+fn warning(well: ShownWell, sample: Sample, age_name: Name) -> Text? {
   ages = well.details.ages
   proposed = Dated { depth: sample.depth, age: try ages.find(age_name) }
   others = well.samples.filter_map(other => {

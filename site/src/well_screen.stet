@@ -4,6 +4,7 @@ import widgets/tabs
 import ../../src/wells { ShownWell }
 import ./add_samples { AddSamplesDialog }
 import ./boundaries_panel { BoundariesPanel }
+import ./depth_column { DepthColumn }
 import ./funds { FundsMeter }
 import ./layout { Shell }
 import ./samples_table { SamplesTable }
@@ -46,7 +47,9 @@ view WellScreen(id: Text, edit tab: Tab = :boundaries) at "/wells/{id}" in Shell
     </tabs.Tabs>
     <tabs.Panel id="well">
       match @tab {
-        :boundaries => <BoundariesPanel well={@well}/>
+        :boundaries => <div class="overview">
+          <BoundariesPanel well={@well}/><DepthColumn well={@well}/>
+        </div>
         :samples => <SamplesTable well={@well}/>
       }
     </tabs.Panel>
