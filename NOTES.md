@@ -52,3 +52,5 @@
   out any range that has a sample at the lab. If there's none, it's the well's top sample, and then
   its bottom one, for as long as that could show another age. Any stored sample can still be ordered.
 - Ordering a suggestion is refused if it's no longer made for the same range.
+- A team can change a well's ages, or delete it, only while it has no orders. The lab can change the
+  ages at any time, but can't remove one that's a current result. Ranges and conflicts follow at once.

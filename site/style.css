@@ -8,7 +8,7 @@
   --at-lab: #d97706;
 }
 
-.form-card { max-width: 30rem }
+.form-card { max-width: 34rem }
 .cards { display: grid; grid-template-columns: repeat(auto-fill, minmax(min(21rem, 100%), 1fr)); gap: 1rem }
 
 .sign-in { width: 100%; max-width: 24rem; margin-inline: auto }
@@ -29,4 +29,3 @@ fieldset[name=code] { display: contents }
 .age-6 { --age: #86d5c3 }
 .age-7 { --age: #cfc2a3 }
 .age-chip { padding: .1em .55em; border-radius: .35em; background: var(--age); color: #1c1917; font-weight: 500 }
-.adding { flex-wrap: nowrap }

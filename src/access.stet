@@ -31,14 +31,17 @@ pub fn own_team(db: State, user: User) -> Text {
 
 // ## Wells
 
-pub type Action = see | list_samples | order | examine
+pub type Action = see | rename | change_ages | delete | list_samples | order | examine
 
 // The first row that matches wins. Anyone who gets this far is on the well's team, or in the lab.
-table refusal(action: Action, is_on_team: Bool, is_lab: Bool) -> Str? {
-  :list_samples | false | _     => "Only the well's team can change its samples."
-  :order        | false | _     => "Only the well's team can spend its budget."
-  :examine      | _     | false => "Only the lab examines samples."
-  _             | _     | _     => none
+table refusal(action: Action, is_on_team: Bool, is_lab: Bool, has_orders: Bool) -> Str? {
+  :change_ages  | _     | false | true => "Samples have been ordered, so only the lab can change the ages."
+  :delete       | false | _     | _    => "Only the well's team can delete it."
+  :delete       | _     | _     | true => "Samples have been ordered, so the well can't be deleted."
+  :list_samples | false | _     | _    => "Only the well's team can change its samples."
+  :order        | false | _     | _    => "Only the well's team can spend its budget."
+  :examine      | _     | false | _    => "Only the lab examines samples."
+  _             | _     | _     | _    => none
 }
 
 // A well that the user may see.
@@ -48,21 +51,35 @@ pub check OpenWell {
   pub readonly row: Well,
   is_on_team: Bool,
   is_lab: Bool,
+  has_orders: Bool,
 }
 
 // Another team's well gets the same answer as one that doesn't exist.
 pub fn well(db: State, user: User, id: Str, action: Action = :see) -> OpenWell {
   missing = calls.not_found("There's no such well. It may have been deleted.")
   stored = db.wells.get(id) else fail missing
-  row = open(db, user, stored) else fail missing
-  is_on_team = db.memberships.get(user.id) == stored.owner
-  if refusal(action, is_on_team, is_lab(user)) is some(reason) { fail calls.forbidden(reason) }
-  OpenWell { id, team_id: stored.owner, row, is_on_team, is_lab: is_lab(user) }
+  opened = OpenWell {
+    id,
+    team_id: stored.owner,
+    row: open(db, user, stored) else fail missing,
+    is_on_team: db.memberships.get(user.id) == stored.owner,
+    is_lab: is_lab(user),
+    has_orders: db.examinations.count_under(id) > 0,
+  }
+
+  opened.permit(action)
+  opened
+}
+
+pub fn OpenWell.permit(self, action: Action) {
+  if refusal(action, @is_on_team, @is_lab, @has_orders) is some(reason) {
+    fail calls.forbidden(reason)
+  }
 }
 
 // Queries ask this, so that the page offers only what the server would allow.
 pub fn OpenWell.allows(self, action: Action) -> Bool {
-  refusal(action, @is_on_team, @is_lab) is none
+  refusal(action, @is_on_team, @is_lab, @has_orders) is none
 }
 
 // Wraps a row for saving, so that it belongs to the well's team.

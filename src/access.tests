@@ -8,7 +8,7 @@ import ./lab { Finding }
 import ./main { play }
 import ./people { invited }
 import ./teams { new_team }
-import ./wells { Details, epochs, member_of, new_well, specialist }
+import ./wells { Details, Outline, epochs, member_of, new_well, specialist }
 import ./samples
 import ./orders
 
@@ -51,7 +51,12 @@ fn set_up_team(name: Str) -> Customer {
   (member, sam) = (member_of(team_id, name), specialist("lab-{name}"))
   (leaver, leaver_id) = invited("left-{name}", :member, team_id)
   well = new_well(member, "{name}-1")
-  _ = member.send(Server.wells.add(Details { name: "{name}-2", ages: epochs }, :feet))
+  for spare in ["{name}-2", "{name}-3"] {
+    id = member.send(Server.wells.add(Details { name: spare, ages: epochs }, :feet))
+    outline = Outline { id, name: spare, sample_count: 0 }
+    if spare == "{name}-3" { member.send(Server.wells.delete(Seen.of(outline))) }
+  }
+
   _ = member.send(Server.samples.add(well, [1, 2, 3, 4, 5]))
   for depth in [1, 2, 5] {
     member.send(Server.orders.place(well, Depth.units(depth * 100)))

@@ -1,5 +1,5 @@
 // A team's wells.
-import calls
+import calls { Edit, Seen }
 import unicode
 import server/backend { Tx, User }
 import server/private_rows { Private }
@@ -11,6 +11,8 @@ import ./survey { Survey }
 import ./teams { Funds }
 
 pub data Details { name: Name, ages: Ages }
+
+fn Details.new(well: Well) -> Details { Details { name: well.name, ages: well.ages } }
 
 pub data ListedWell { key id: Text, name: Text, team: Text, ages: List<Text> }
 
@@ -33,6 +35,8 @@ pub data ShownWell {
   funds: Funds,
   is_own: Bool,
   may_examine: Bool,
+  may_change_ages: Bool,
+  may_delete: Bool,
   samples: List<Sample>,
   survey: Survey,
 }
@@ -42,12 +46,14 @@ export query one(user: User, db: State, id: Text) -> ShownWell {
   all_samples = samples.in_well(db, user, well)
   ShownWell {
     id,
-    details: Details { name: well.row.name, ages: well.row.ages },
+    details: Details(well.row),
     unit: well.row.unit,
     team: db.team(well.team_id).name,
     funds: Funds(db, well.team_id),
     is_own: well.allows(:order),
     may_examine: well.allows(:examine),
+    may_change_ages: well.allows(:change_ages),
+    may_delete: well.allows(:delete),
     samples: all_samples,
     survey: Survey(all_samples, well.row.ages.size),
   }
@@ -59,6 +65,39 @@ export mutation add(user: User, edit db: State, edit tx: Tx, details: Details, u
   check_name_is_free(db, user, team_id, id, details.name)
   db.wells.insert(id, Private(team_id, Well { name: details.name, unit, ages: details.ages }))
   id
+}
+
+export mutation update(user: User, edit db: State, id: Text, change: Edit<Details>) -> Details {
+  well = access.well(db, user, id, :rename)
+  details = change.over(Details(well.row))
+  check_name_is_free(db, user, well.team_id, id, details.name)
+  if details.ages != well.row.ages { well.permit(:change_ages) }
+
+  for sample in samples.in_well(db, user, well) {
+    age = sample.reports.last()?.age else continue
+    if not details.ages.has(age) {
+      fail calls.invalid(
+        "{age} has to stay on the list, since it's the result at {well.row.unit.text(sample.depth)}."
+      )
+    }
+  }
+
+  db.wells.put(id, well.holding(Well { ..well.row, name: details.name, ages: details.ages }))
+  details
+}
+
+// What someone knows of a well when they decide to delete it.
+pub data Outline { id: Text, name: Text, sample_count: Int }
+
+export mutation delete(user: User, edit db: State, seen: Seen<Outline>) {
+  well = access.well(db, user, seen.value.id, :delete)
+  seen.check_unchanged(Outline {
+    id: well.id,
+    name: well.row.name,
+    sample_count: well.row.depths.size,
+  })
+
+  db.wells.remove(well.id)
 }
 
 // The lab finds a sample by its team, well and depth, so a team's wells need different names.

@@ -1,9 +1,11 @@
 import test_tabs { css }
 import server/scenarios { TestClient, anonymous }
 import ./account { joined }
+import ./helpers { new_site }
 import ./main { play }
 import ./people { invited }
 import ./teams { new_team }
+import ./orders
 
 with scenarios
 
@@ -50,7 +52,7 @@ test "a member adds a well, starting from a standard list of ages" with test_tab
     tab.click("Add well")
     expect tab.has_text(css("form"), "List 2 to 60 ages")
 
-    tab.click("Use a standard list")
+    tab.click("Add a standard list")
     tab.click("Cenozoic epochs")
     for age in ["Holocene", "Pleistocene", "Pliocene"] { tab.click("Remove {age}") }
     for age in ["Maastrichtian", "eocene"] {
@@ -62,5 +64,68 @@ test "a member adds a well, starting from a standard list of ages" with test_tab
     tab.click("Add well")
     expect ann.send(Server.wells.list())[0].ages
       == ["Miocene", "Oligocene", "Eocene", "Paleocene", "Maastrichtian"]
+  })
+}
+
+fn set_ages(person: TestClient, well_id: Str, ages: Ages) {
+  before = person.send(Server.wells.one(well_id)).details
+  _ = person.send(Server.wells.update(well_id, Edit.of(before, Details { ..before, ages })))
+}
+
+test "after the first order only the lab changes the ages, and results keep theirs" {
+  play(() => {
+    (site, sam) = (new_site(budget: 5), specialist("sam"))
+    set_ages(site.ann, site.well, ["Miocene", "Eocene"])
+    site.examine(sam, 150, "Eocene")
+    longer: Ages = ["Miocene", "Oligocene", "Eocene"]
+    expect set_ages(site.ann, site.well, longer) fails e and e.kind is :forbidden
+    expect set_ages(sam, site.well, ["Miocene", "Oligocene"]) fails e
+      and e.message == "Eocene has to stay on the list, since it's the result at 150 m."
+
+    set_ages(sam, site.well, longer)
+    expect site.sample(150).age == 2
+  })
+}
+
+test "a specialist reorders the ages, which clears a conflict, and the team renames the well"
+    with test_tabs {
+  play(() => {
+    (site, sam) = (new_site(budget: 5), specialist("sam"))
+    site.examine(sam, 100, "Miocene")
+    site.examine(sam, 200, "Pliocene")
+    bench = sam.open_tab("/wells/{site.well}")
+    bench.click("Edit")
+    bench.press_in("Move Pliocene", "space")
+    bench.press("arrowdown")
+    bench.press("space")
+    bench.click("Save")
+    expect bench.texts(css(".boundary h3")) == ["Miocene over Pliocene"]
+    expect bench.count(css(".conflict")) == 0
+
+    team = site.ann.open_tab("/wells/{site.well}/edit")
+    expect not team.is_visible("Add age") and not team.is_visible("Delete well")
+    team.type("Well name", "North-1A")
+    team.click("Save")
+    expect team.texts(css("h1")) == ["North-1A"]
+  })
+}
+
+test "only its team deletes a well, as they saw it, and only while it has no orders"
+    with test_tabs {
+  play(() => {
+    site = new_site(budget: 5)
+    deleting =
+      Server.wells.delete(Seen.of(Outline { id: site.well, name: "North-1", sample_count: 11 }))
+    expect specialist("sam").send(deleting) fails e and e.kind is :forbidden
+    site.order(100)
+    expect site.ann.send(deleting) fails e and e.message.contains("can't be deleted")
+    site.ann.send(Server.orders.cancel(site.well, 100))
+    _ = site.ann.send(Server.samples.add(site.well, [300]))
+    expect site.ann.send(deleting) fails e and e.code == "changed_elsewhere"
+
+    tab = site.ann.open_tab("/wells/{site.well}/edit")
+    tab.click("Delete well")
+    tab.click("Delete")
+    expect tab.address() == "/" and well_names(site.ann).is_empty()
   })
 }

@@ -33,15 +33,9 @@ pub view AgesField(edit list: Draft<Ages>) {
 
   <fieldset class="stack ages" form-part={edit @list}>
     <legend>"Ages, youngest first"</legend>
-    <div class="row">
-      <small class="muted">"Each sample is assigned to one of these. Drag them into order."</small>
-      <Menu class="small end">
-        view label() { "Use a standard list" }
-        for standard in standard_lists {
-          <MenuItem on.click={replace(standard.ages)}>{standard.title}</MenuItem>
-        }
-      </Menu>
-    </div>
+    <small class="muted">
+      "The lab assigns each sample to one of these. Drag them into order."
+    </small>
     <Sortable
       items={@names}
       id={name => name}
@@ -73,6 +67,14 @@ pub view AgesField(edit list: Draft<Ages>) {
         }
       />
       <button type="button" on.click={add_typed()}>"Add age"</button>
+      <Menu>
+        view label() { "Add a standard list" }
+        for standard in standard_lists {
+          <MenuItem on.click={replace(@names + standard.ages.filter(age => not @names.has(age)))}>
+            {standard.title}
+          </MenuItem>
+        }
+      </Menu>
     </div>
     if not @problem.is_empty() { <p class="danger" role="alert">{@problem}</p> }
   </fieldset>

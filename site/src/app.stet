@@ -4,13 +4,13 @@ import site
 import ./layout { Layout }
 import ./account_screen
 import ./home_screen
-import ./new_well_screen
 import ./people_screen
 import ./queue_screen
 import ./reset_screens
 import ./sample_screen
 import ./teams_screen
 import ./welcome { Welcome }
+import ./well_form_screens
 import ./well_screen
 
 // The page's settings, which an ordinary app leaves as they are.

@@ -12,7 +12,7 @@ view HomeScreen() at "/" in Shell {
   <header>
     <h1>"Wells"</h1>
     if @team is not none {
-      <a class="button primary" href="/new-well"><Icon name={icons.plus}/>"Add a well"</a>
+      <a class="button primary" href="/wells/new"><Icon name={icons.plus}/>"Add a well"</a>
     }
   </header>
   if @all_wells.is_empty() { <p class="empty">"There are no wells yet."</p> }

@@ -60,9 +60,11 @@ view History(well: ShownWell, sample: Sample) {
       for i, report in sample.reports key i {
         <Event signed={report.signed} note={report.note}>
           if i == 0 { "Reported as " } else { "Corrected to " }
-          match report.age {
-            some(age) => <AgeChip name={age} position={well.details.ages.find(age) else 0}/>
-            none => <strong>"no age"</strong>
+          if report.age is some(age) and well.details.ages.find(age) is some(position) {
+            <AgeChip name={age} position={position}/>
+          } else {
+            // A corrected result's age may since have left the list.
+            <strong>{report.age else "no age"}</strong>
           }
         </Event>
       }

@@ -25,6 +25,7 @@ view WellScreen(id: Text, edit tab: Tab = :boundaries) at "/wells/{id}" in Shell
       <p class="summary">{summary(@well)}</p>
     </hgroup>
     <FundsMeter funds={@well.funds}/>
+    <a class="button ghost" href="/wells/{id}/edit"><Icon name={icons.pencil}/>"Edit"</a>
     if @well.is_own {
       <button class.primary={@well.samples.is_empty()} on.click={@is_adding = true}>
         <Icon name={icons.plus}/>"Add samples"
