@@ -3,10 +3,12 @@ import calls { Seen }
 import test_tabs { BrowserTab, css }
 import server/scenarios { becomes_true }
 import ../share/depths { Depth }
+import ./account { joined }
 import ./helpers { Site, new_site }
 import ./lab { Finding }
 import ./main { play }
-import ./wells { specialist }
+import ./teams { new_team }
+import ./wells { member_of, new_well, specialist }
 
 with scenarios, test_tabs
 
@@ -105,5 +107,31 @@ test "the column draws each age and sample at its depth, and no rock for a confl
     expect tab.attribute(css(".wedge.age-3"), "d") == "M128 162V540H56z"
     expect tab.attribute(css(".mark.is-conflict"), "transform") == "translate(142 324)"
     expect tab.attribute(css(".column .suggested"), "cy") == "270"
+  })
+}
+
+test "the first screen sums up each well that a person may see" {
+  play(() => {
+    site = site_with_results()
+    site.order(180)
+    _ = new_well(member_of(new_team("Tern", 5), "tom"), "East-2")
+    tab = site.ann.open_tab("/")
+    expect tab.texts(css(".well small")) == ["5 of 11 samples examined"]
+    expect tab.texts(css(".well .age-chip")) == ["Pliocene", "Miocene", "Miocene", "Eocene"]
+    expect tab.texts(css(".well .number")) == ["100–130 m", "130–200 m"]
+    expect tab.texts(css(".well .badge")) == ["Next: 110 m", "1 at the lab", "1 conflict"]
+    expect tab.texts(css(".funds p")) == ["3 of 9 examinations left"]
+    expect tab.texts(css(".members")) == ["ann"]
+
+    bench = specialist("sue").open_tab("/")
+    expect bench.texts(css(".well h2")) == ["North-1", "East-2"]
+      and not bench.is_visible("Add a well")
+    bench.type("Find a well", "tern")
+    expect bench.texts(css(".well h2")) == ["East-2"]
+
+    stranger = joined("mal").open_tab("/")
+    expect stranger.has_text(css(".empty"), "You aren't on a team yet.")
+    stranger.visit("/wells/{site.well}")
+    expect stranger.texts(css("h1")) == ["There's no such well. It may have been deleted."]
   })
 }

@@ -54,6 +54,17 @@ pub fn flag_conflicts(edit samples: List<Sample>) {
   }
 }
 
+pub data Tally { samples: Int, examined: Int, at_lab: Int, conflicts: Int }
+
+pub fn Tally.new(samples: [Sample]) -> Tally {
+  Tally {
+    samples: samples.size,
+    examined: samples.count(sample => not sample.reports.is_empty()),
+    at_lab: samples.count(sample => sample.status is :ordered | :started),
+    conflicts: samples.count(sample => sample.status is :conflict),
+  }
+}
+
 pub fn results_of(samples: [Sample]) -> List<Dated> {
   samples.filter_map(sample => Dated { depth: sample.depth, age: try sample.age })
 }

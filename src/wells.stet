@@ -3,9 +3,10 @@ import calls { Edit, Seen }
 import unicode
 import server/backend { Tx, User }
 import server/private_rows { Private }
-import ../share/depths { Unit }
+import ../share/depths { Depth, Unit }
+import ../share/ranges { Range }
 import ./access
-import ./samples { Sample }
+import ./samples { Sample, Tally }
 import ./state { Ages, Name, State, Well }
 import ./survey { Survey }
 import ./teams { Funds }
@@ -14,16 +15,32 @@ pub data Details { name: Name, ages: Ages }
 
 fn Details.new(well: Well) -> Details { Details { name: well.name, ages: well.ages } }
 
-pub data ListedWell { key id: Text, name: Text, team: Text, ages: List<Text> }
+pub data ListedWell {
+  key id: Text,
+  name: Text,
+  team: Text,
+  unit: Unit,
+  ages: List<Text>,
+  tally: Tally,
+  ranges: List<Range>,
+  next: Depth?,
+}
+
+fn ListedWell.new(well: ShownWell) -> ListedWell {
+  ListedWell {
+    id: well.id,
+    name: well.details.name,
+    team: well.team,
+    unit: well.unit,
+    ages: well.details.ages,
+    tally: well.tally,
+    ranges: well.survey.boundaries.map(boundary => boundary.range),
+    next: well.survey.next?.depth,
+  }
+}
 
 export query list(user: User, db: State) -> List<ListedWell> {
-  var wells = List<ListedWell>()
-  for id in access.visible_well_ids(db, user) {
-    well = access.well(db, user, id)
-    team = db.team(well.team_id).name
-    wells.push(ListedWell { id, name: well.row.name, team, ages: well.row.ages })
-  }
-
+  wells = access.visible_well_ids(db, user).map(id => ListedWell(ShownWell(db, user, id)))
   wells.sorted_by(well => (unicode.name_key(well.team), unicode.name_key(well.name)))
 }
 
@@ -38,10 +55,13 @@ pub data ShownWell {
   may_change_ages: Bool,
   may_delete: Bool,
   samples: List<Sample>,
+  tally: Tally,
   survey: Survey,
 }
 
-export query one(user: User, db: State, id: Text) -> ShownWell {
+export query one(user: User, db: State, id: Text) -> ShownWell { ShownWell(db, user, id) }
+
+pub fn ShownWell.new(db: State, user: User, id: Str) -> ShownWell {
   well = access.well(db, user, id)
   all_samples = samples.in_well(db, user, well)
   ShownWell {
@@ -55,6 +75,7 @@ export query one(user: User, db: State, id: Text) -> ShownWell {
     may_change_ages: well.allows(:change_ages),
     may_delete: well.allows(:delete),
     samples: all_samples,
+    tally: Tally(all_samples),
     survey: Survey(all_samples, well.row.ages.size),
   }
 }

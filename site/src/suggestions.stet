@@ -58,9 +58,8 @@ pub fn reason(well: ShownWell, suggestion: Suggestion) -> Text {
 }
 
 fn why_none(well: ShownWell) -> Text {
-  waiting = well.samples.count(sample => sample.status is :ordered | :started)
-  if waiting > 0 {
-    "Wait for the lab, which has {waiting.with_noun("sample", "samples")} from this well."
+  if well.tally.at_lab > 0 {
+    "Wait for the lab, which has {well.tally.at_lab.with_noun("sample", "samples")} from this well."
   } else if well.survey.boundaries.is_empty() {
     "No change of age has been found, and no stored sample is likely to show one."
   } else {

@@ -61,7 +61,6 @@ view WellScreen(id: Text, edit tab: Tab = :boundaries) at "/wells/{id}" in Shell
 }
 
 fn summary(well: ShownWell) -> Text {
-  examined = well.samples.count(sample => not sample.reports.is_empty())
-  at_lab = well.samples.count(sample => sample.status is :ordered | :started)
+  (examined, at_lab) = (well.tally.examined, well.tally.at_lab)
   "{well.team} · {well.samples.size.with_noun("sample", "samples")} · {examined} examined · {at_lab} at the lab"
 }
