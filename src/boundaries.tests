@@ -4,7 +4,7 @@ import test_tabs { BrowserTab, css }
 import server/scenarios { becomes_true }
 import ../share/depths { Depth }
 import ./account { joined }
-import ./helpers { Site, new_site }
+import ./helpers { new_site, site_with_results }
 import ./lab { Finding }
 import ./main { play }
 import ./teams { new_team }
@@ -33,17 +33,6 @@ test "a team pins a boundary by following the suggestions" {
     expect tab.texts(css(".range")) == ["120–130 m · 10 m wide"]
     expect tab.texts(css(".funds p")) == ["4 of 9 examinations left"]
   })
-}
-
-// The Pliocene result at 160 m is a conflict, and the sample at 170 m has no age.
-fn site_with_results() -> Site {
-  (site, sam) = (new_site(budget: 9), specialist("sam"))
-  site.examine(sam, 100, "Pliocene")
-  site.examine(sam, 130, "Miocene")
-  site.examine(sam, 160, "Pliocene")
-  site.examine(sam, 170, none)
-  site.examine(sam, 200, "Eocene")
-  site
 }
 
 test "each range is shown with its best sample, and a conflict narrows none of them" {

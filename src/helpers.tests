@@ -8,7 +8,7 @@ import ./samples { Sample }
 import ./state { Name }
 import ./survey { Suggestion }
 import ./teams { new_team }
-import ./wells { member_of, new_well }
+import ./wells { member_of, new_well, specialist }
 
 // Ann and the well of her team, which has a sample every 10 m from 100 to 200.
 pub data Site { team: Text, well: Text, ann: TestClient }
@@ -37,4 +37,15 @@ pub fn Site.sample(self, depth: Depth) -> Sample {
 pub fn Site.examine(self, sam: TestClient, depth: Depth, age: Name?) {
   @order(depth)
   sam.send(Server.lab.report(@well, depth, Seen.of(0), Finding { age }))
+}
+
+// The Pliocene result at 160 m is a conflict, and the sample at 170 m has no age.
+pub fn site_with_results() -> Site {
+  (site, sam) = (new_site(budget: 9), specialist("sam"))
+  site.examine(sam, 100, "Pliocene")
+  site.examine(sam, 130, "Miocene")
+  site.examine(sam, 160, "Pliocene")
+  site.examine(sam, 170, none)
+  site.examine(sam, 200, "Eocene")
+  site
 }

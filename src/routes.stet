@@ -3,6 +3,7 @@ import server/backend
 import server/http
 import ./account
 import ./account_mail
+import ./downloads
 import ./lab
 import ./orders
 import ./people
@@ -29,6 +30,7 @@ pub fn add(edit router: backend.Router) {
   samples.add_routes(edit router)
   teams.add_routes(edit router)
   wells.add_routes(edit router)
+  downloads.add_sheets(edit router)
   backend.add_sign_out(edit router, database)
   router.background(() => account_mail.send_codes(database))
   router.background(() => account_mail.send_links(database))

@@ -94,7 +94,8 @@ test "a specialist reorders the ages, which clears a conflict, and the team rena
     site.examine(sam, 100, "Miocene")
     site.examine(sam, 200, "Pliocene")
     bench = sam.open_tab("/wells/{site.well}")
-    bench.click("Edit")
+    bench.click("More")
+    bench.click("Edit the name and ages")
     bench.press_in("Move Pliocene", "space")
     bench.press("arrowdown")
     bench.press("space")

@@ -1,5 +1,6 @@
 // One well, with a tab for its boundaries and one for its samples.
 import icons { Icon }
+import widgets/menus { Menu, MenuLink }
 import widgets/tabs
 import ../../src/wells { ShownWell }
 import ./add_samples { AddSamplesDialog }
@@ -25,12 +26,19 @@ view WellScreen(id: Text, edit tab: Tab = :boundaries) at "/wells/{id}" in Shell
       <p class="summary">{summary(@well)}</p>
     </hgroup>
     <FundsMeter funds={@well.funds}/>
-    <a class="button ghost" href="/wells/{id}/edit"><Icon name={icons.pencil}/>"Edit"</a>
     if @well.is_own {
       <button class.primary={@well.samples.is_empty()} on.click={@is_adding = true}>
         <Icon name={icons.plus}/>"Add samples"
       </button>
     }
+    <Menu class="icon" aria-label="More">
+      view label() { <Icon name={icons.ellipsis}/> }
+      <MenuLink href="/wells/{id}/edit">"Edit the name and ages"</MenuLink>
+      <MenuLink href="/sheets/{id}/boundaries.csv" download="">
+        "Download the boundaries (CSV)"
+      </MenuLink>
+      <MenuLink href="/sheets/{id}/samples.csv" download="">"Download the samples (CSV)"</MenuLink>
+    </Menu>
   </header>
   if @well.samples.is_empty() {
     <p class="empty">
