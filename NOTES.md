@@ -54,3 +54,4 @@
 - Ordering a suggestion is refused if it's no longer made for the same range.
 - A team can change a well's ages, or delete it, only while it has no orders. The lab can change the
   ages at any time, but can't remove one that's a current result. Ranges and conflicts follow at once.
+- Someone from the lab may also be on a team, and then has the rights of both.

@@ -124,3 +124,12 @@ test "the first screen sums up each well that a person may see" {
     expect stranger.texts(css("h1")) == ["There's no such well. It may have been deleted."]
   })
 }
+
+test "a double click orders one sample, though another suggestion takes its place" {
+  play(() => {
+    site = new_site(budget: 9)
+    tab = site.ann.open_tab("/wells/{site.well}")
+    tab.double_click("Order this sample")
+    expect site.used() == 1 and next_sample(tab)[0] == "200 m"
+  })
+}

@@ -100,7 +100,10 @@ data Label { text: Text, y: F64, is_next: Bool = false }
 
 fn labels_for(well: ShownWell, bands: [Band], scale: Scale) -> List<Label> {
   var labels = bands.map(band => {
-    Label { text: well.details.ages[band.age], y: (scale.y(band.top) + scale.y(band.base)) / 2.0 }
+    Label {
+      text: shortened(well.details.ages[band.age]),
+      y: (scale.y(band.top) + scale.y(band.base)) / 2.0,
+    }
   })
 
   if well.survey.next is some(next) {
@@ -113,6 +116,10 @@ fn labels_for(well: ShownWell, bands: [Band], scale: Scale) -> List<Label> {
   }
 
   labels
+}
+
+fn shortened(name: Str) -> Text {
+  if name.char_count() <= 17 { name } else { "{name.first_bytes(16)}…" }
 }
 
 view Labels(well: ShownWell, bands: [Band], scale: Scale) {

@@ -1,4 +1,4 @@
-.funds { display: grid; gap: .3rem; min-width: 12rem }
+.funds { display: grid; gap: .3rem; min-width: 10.5rem }
 p { margin: 0; color: var(--muted-foreground) }
 strong { color: var(--foreground) }
 .spent p, .spent strong { color: var(--destructive) }

@@ -4,7 +4,7 @@ input { max-width: 20rem }
 .well { position: relative; display: flex; flex-direction: column; gap: .75rem }
 .well > * { margin: 0 }
 .well:hover { border-color: var(--primary) }
-h2 { font: 600 1.25rem var(--font-heading); overflow-wrap: anywhere }
+h2 { font: 600 1.25rem var(--font-heading); margin: 0; overflow-wrap: anywhere }
 h2 a { color: inherit; text-decoration: none }
 /* The link covers the whole card. */
 h2 a::after { content: ""; position: absolute; inset: 0 }

@@ -55,7 +55,11 @@ view WellCard(well: ListedWell, shows_team: Bool) {
       <h2><a href="/wells/{well.id}">{well.name}</a></h2>
       <small class="muted">
         if shows_team { "{well.team} · " }
-        "{well.tally.examined} of {well.tally.samples.with_noun("sample", "samples")} examined"
+        if well.tally.samples == 0 {
+          "No samples yet"
+        } else {
+          "{well.tally.examined} of {well.tally.samples.with_noun("sample", "samples")} examined"
+        }
       </small>
     </div>
     if well.ranges.is_empty() { <p class="muted">"No boundary has been found yet."</p> }

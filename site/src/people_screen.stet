@@ -74,24 +74,26 @@ view NameCell(person: Person) {
 }
 
 view PersonMenu(person: Person, is_manager: Bool, on.move) {
-  if not person.may_change { return }
+  if not person.may_change and not is_manager { return }
   <Menu class="ghost icon small" aria-label="Change {person.email}">
     view label() { <Icon name={icons.ellipsis}/> }
-    if is_manager {
-      <MenuItem on.click={on.move()}>"Change team…"</MenuItem>
-      for role in Role.all if role != person.role {
-        <MenuItem on.click={await Server.people.set_role(person.id, role)}>
-          "Make a {role.title.lower_ascii()}"
-        </MenuItem>
-      }
-    }
-    <MenuItem on.click={await Server.people.set_disabled(person.id, not person.is_disabled)}>
-      if person.is_disabled { "Enable" } else { "Disable" }
-    </MenuItem>
-    if person.is_invited and (is_manager or person.team_id is none) {
-      <MenuItem on.click={await Server.people.withdraw(person.id)}>
-        "Withdraw the invitation"
-      </MenuItem>
-    }
+    if is_manager { <MenuItem on.click={on.move()}>"Change team…"</MenuItem> }
+    if person.may_change { <AccountItems person={person} is_manager={is_manager}/> }
   </Menu>
+}
+
+view AccountItems(person: Person, is_manager: Bool) {
+  for role in Role.all if is_manager and role != person.role {
+    <MenuItem on.click={await Server.people.set_role(person.id, role)}>
+      "Make a {role.title.lower_ascii()}"
+    </MenuItem>
+  }
+  <MenuItem on.click={await Server.people.set_disabled(person.id, not person.is_disabled)}>
+    if person.is_disabled { "Enable" } else { "Disable" }
+  </MenuItem>
+  if person.is_invited and (is_manager or person.team_id is none) {
+    <MenuItem on.click={await Server.people.withdraw(person.id)}>
+      "Withdraw the invitation"
+    </MenuItem>
+  }
 }

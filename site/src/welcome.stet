@@ -6,7 +6,7 @@ pub view Welcome() {
   <main class="welcome">
     <div class="stack">
       <p class="name"><Icon name={icons.microscope}/>"Which Sample Next"</p>
-      <p class="pitch">"Pin down each boundary with the fewest examinations."</p>
+      <p class="pitch">"Pin down each boundary, one sample at a time."</p>
       <p class="muted">
         "List your well's samples, see the depths between which each change of age must lie, and order the one that narrows it most."
       </p>

@@ -26,19 +26,23 @@ view WellScreen(id: Text, edit tab: Tab = :boundaries) at "/wells/{id}" in Shell
       <p class="summary">{summary(@well)}</p>
     </hgroup>
     <FundsMeter funds={@well.funds}/>
-    if @well.is_own {
-      <button class.primary={@well.samples.is_empty()} on.click={@is_adding = true}>
-        <Icon name={icons.plus}/>"Add samples"
-      </button>
-    }
-    <Menu class="icon" aria-label="More">
-      view label() { <Icon name={icons.ellipsis}/> }
-      <MenuLink href="/wells/{id}/edit">"Edit the name and ages"</MenuLink>
-      <MenuLink href="/sheets/{id}/boundaries.csv" download="">
-        "Download the boundaries (CSV)"
-      </MenuLink>
-      <MenuLink href="/sheets/{id}/samples.csv" download="">"Download the samples (CSV)"</MenuLink>
-    </Menu>
+    <div class="row">
+      if @well.is_own {
+        <button class.primary={@well.samples.is_empty()} on.click={@is_adding = true}>
+          <Icon name={icons.plus}/>"Add samples"
+        </button>
+      }
+      <Menu class="icon" aria-label="More">
+        view label() { <Icon name={icons.ellipsis}/> }
+        <MenuLink href="/wells/{id}/edit">"Edit the name and ages"</MenuLink>
+        <MenuLink href="/sheets/{id}/boundaries.csv" download="">
+          "Download the boundaries (CSV)"
+        </MenuLink>
+        <MenuLink href="/sheets/{id}/samples.csv" download="">
+          "Download the samples (CSV)"
+        </MenuLink>
+      </Menu>
+    </div>
   </header>
   if @well.samples.is_empty() {
     <p class="empty">
