@@ -1,5 +1,6 @@
 import calls { Edit, Seen }
 import server/access_test { Customer }
+import server/request_search
 import server/scenarios { anonymous }
 import server/two_worlds
 import ../share/depths { Depth }
@@ -22,9 +23,8 @@ test "each route keeps teams apart" with scenarios {
   ])
 }
 
-// The test above lets a `:shared` route send anything. This one plays a scene twice, changing only
-// a secret, and fails if any route then sends an outsider something different. Copy it for each
-// thing that your app hides, such as a private title or a bid.
+// These two play a scene twice, changing only a secret, and fail if any route then sends an
+// outsider something different.
 test "only staff can tell what a member's email address is" with scenarios {
   set_time_limit(5m)
   two_worlds.run(play, worlds => {
@@ -36,6 +36,33 @@ test "only staff can tell what a member's email address is" with scenarios {
       () => admin.post_call(Server.people.invite("Ann", "amy@example.com", :member)),
     )
   })
+}
+
+// Tom's team has a well of its own, and he tries to take the secret one's name.
+test "another team can't tell that a well exists, or what was found in it" with scenarios {
+  set_time_limit(5m)
+  two_worlds.run(play, worlds => {
+    (ann, tom) = (member_of(new_team("Skua", 5), "ann"), member_of(new_team("Tern", 5), "tom"))
+    (sam, toms_well) = (specialist("sam"), new_well(tom, "East-2"))
+    _ = worlds.secretly(owner: ann, outsiders: [tom, anonymous()], () => {
+      well = new_well(ann, "North-1")
+      _ = ann.send(Server.samples.add(well, [100, 200]))
+      ann.send(Server.orders.place(well, 100))
+      sam.post_call(Server.lab.report(well, 100, Seen.of(0), Finding { age: "Eocene" }))
+    })
+
+    (east, north) =
+      (Details { name: "East-2", ages: epochs }, Details { name: "North-1", ages: epochs })
+    _ = tom.send(Server.wells.update(toms_well, Edit.of(east, north)))
+    expect new_well(tom, "North-1") fails _
+  })
+}
+
+// Thousands of generated requests, with restarts between them, never get a 500. One that broke a
+// rule would, so each mutation refuses in its own words first.
+test "no request breaks a rule or panics" (seed: request_search.Seed) with scenarios {
+  set_time_limit(10m)
+  request_search.run(play, seed, set_up_team)
 }
 
 // List what a lower role may use after `except`, so that a route that's added later is refused too.
