@@ -1,0 +1,93 @@
+#!/usr/bin/env python3
+"""Runs the built server on the largest well: 5,000 samples and 60 ages, nearly all of them examined.
+
+Eight clients order at once, and together they try to spend more than the budget.
+"""
+import json
+import os
+import subprocess
+import time
+import urllib.error
+import urllib.request
+import uuid
+from concurrent.futures import ThreadPoolExecutor
+
+URL = os.environ["URL"]
+SAMPLES, BUDGET = 5000, 4990
+AGES = [f"Zone {number}" for number in range(60)]
+LOGIN = {"email": "manager@example.com", "password": "a-password"}
+headers = {"content-type": "application/json"}
+
+
+def post(export, arguments):
+    unique = {"idempotency-key": str(uuid.uuid4())}
+    body = json.dumps(arguments).encode()
+    request = urllib.request.Request(f"{URL}/_calls/{export}", body, headers | unique)
+    return urllib.request.urlopen(request, timeout=60)
+
+
+def call(export, **arguments):
+    with post(export, arguments) as reply:
+        return json.load(reply)
+
+
+def sign_in():
+    for _ in range(300):
+        try:
+            with post("account/sign_in", LOGIN) as reply:
+                headers["cookie"] = reply.headers["set-cookie"].split(";")[0]
+                return reply.headers["stet-signed-in"]
+        except OSError:
+            time.sleep(0.1)
+    raise SystemExit("the server didn't start")
+
+
+def examine(well, depth):
+    """Returns whether the order was accepted. Each age is 84 m thick."""
+    try:
+        call("orders/place", well_id=well, depth=depth)
+    except urllib.error.HTTPError as refusal:
+        assert "no examinations left" in refusal.read().decode(), refusal
+        return False
+    finding = {"age": AGES[depth // 84], "note": ""}
+    call("lab/report", well_id=well, depth=depth, seen=0, finding=finding)
+    return True
+
+
+def timed(export, **arguments):
+    began = time.monotonic()
+    result = call(export, **arguments)
+    print(f"{export}: {time.monotonic() - began:.2f} s")
+    return result
+
+
+def check_largest_well():
+    me = sign_in()
+    team = call("teams/add", terms={"name": "Skua", "budget": BUDGET})
+    call("people/set_team", id=me, team_id={"was": None, "now": team})
+    well = call("wells/add", details={"name": "Deep-1", "ages": AGES}, unit="metres")
+    assert call("samples/add", well_id=well, depths=list(range(SAMPLES))) == SAMPLES
+
+    with ThreadPoolExecutor(8) as clients:
+        answers = clients.map(lambda depth: examine(well, depth), range(SAMPLES))
+        dated = [depth for depth, is_accepted in enumerate(answers) if is_accepted]
+    assert len(dated) == BUDGET, len(dated)
+
+    shown = timed("wells/one", id=well)
+    ranges = [boundary["range"] for boundary in shown["survey"]["boundaries"]]
+    found = [(it["top"]["depth"], it["base"]["depth"]) for it in ranges]
+    assert found == [(a, b) for a, b in zip(dated, dated[1:]) if a // 84 != b // 84], found
+
+    # Changing the well has the rules look at every examination in it.
+    renaming = {"was": shown["details"], "now": shown["details"] | {"name": "Deep-2"}}
+    assert timed("wells/update", id=well, change=renaming)["name"] == "Deep-2"
+
+
+settings = {"ADMIN_EMAIL": LOGIN["email"], "ADMIN_PASSWORD": LOGIN["password"]}
+with open("server.log", "w") as log:
+    server = subprocess.Popen([os.environ["PROGRAM"]], env=os.environ | settings, stderr=log)
+    try:
+        check_largest_well()
+    finally:
+        server.terminate()
+        server.wait()
