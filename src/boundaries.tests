@@ -51,7 +51,7 @@ test "each range is shown with its best sample, and a conflict narrows none of t
       "160 m is Pliocene, but lies below Miocene at 130 m. It isn't used to narrow any boundary.",
     ]
     expect next_sample(tab)
-      == ["150 m", "It narrows the Miocene–Eocene range from 70 m to 50 m or less."]
+      == ["150 m", "It should narrow the Miocene–Eocene range from 70 m to 50 m or less."]
 
     // That's 20 m into a range of 70.
     expect tab.attribute(css(".boundary:last-child .suggested"), "style")?.contains("28.57%")

@@ -76,9 +76,8 @@ pub ExaminationIndexes is store.Indexes<SampleKey, Private<Examination>> {
 pub type State {
   // By user id. Show these to others, and not email addresses.
   pub names: store.Table<Text, UserName> = store.Table(),
-  pub teams: store.Table<Text, Team> = store.Table(),        // by id
+  pub teams: store.Table<Text, Team> = store.Table(),
   pub memberships: store.Table<Text, Text> = store.Table(),  // each person's team, by user id
-  // by id
   pub wells: store.Table<Text, Private<Well>, store.InMemory, WellIndexes> = store.Table(),
   pub examinations: store.Table<SampleKey, Private<Examination>, store.InMemory, ExaminationIndexes> =
     store.Table(),

@@ -52,7 +52,7 @@ pub fn reason(well: ShownWell, suggestion: Suggestion) -> Text {
     :narrow(range) => {
       (top, base, ages) = (range.top.depth, range.base.depth, well.details.ages)
       left = well.unit.text(ranges.left_after(top, base, suggestion.depth))
-      "It narrows the {ages[range.top.age]}–{ages[range.base.age]} range from {well.unit.text(base - top)} to {left} or less."
+      "It should narrow the {ages[range.top.age]}–{ages[range.base.age]} range from {well.unit.text(base - top)} to {left} or less."
     }
   }
 }
