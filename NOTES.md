@@ -18,7 +18,7 @@
 |-|-|-|
 | A visitor, or someone on no team | Nothing but their own account | Join, and sign in |
 | A team member | Their team's wells, budget and teammates' names | Add wells and samples, and order or cancel examinations |
-| A specialist | Every team's wells and budget, and all the accounts | Report and correct results, and change a well's name and ages |
+| A specialist | Every team's wells and budget, and all the accounts | Report and correct results, change a well's name and ages, and invite or disable team members' accounts |
 | The lab's manager | The same | The same, and add teams, set budgets, give roles and put people on teams |
 
 - A team's orders never exceed its budget, even when two teammates order at once.
