@@ -57,13 +57,13 @@ test "an order can't be canceled once it's started, unless the lab puts it back"
 
 test "a result is never free, even if the order is canceled as it's reported" {
   play(() => {
+    (site, sam) = (new_site(budget: 5), specialist("sam"))
+    site.order(100)
+    racing = [
+      (copy site.ann, Server.orders.cancel(site.well, 100)),
+      (copy sam, Server.lab.report(site.well, 100, Seen.of(0), Finding { age: "Eocene" })),
+    ]
     simulate(only: [], () => {
-      (site, sam) = (new_site(budget: 5), specialist("sam"))
-      site.order(100)
-      racing = [
-        (copy site.ann, Server.orders.cancel(site.well, 100)),
-        (copy sam, Server.lab.report(site.well, 100, Seen.of(0), Finding { age: "Eocene" })),
-      ]
       statuses = tasks.map_index(2, i => racing[i].0.post_call(racing[i].1).status())
       expect statuses.sorted() == [200, 400]
       expect site.used() == site.sample(100).reports.size

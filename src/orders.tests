@@ -31,18 +31,18 @@ test "a member orders until the budget is used up, and a canceled order frees it
 
 test "five teammates order at once from two wells, and only the budget's three succeed" {
   play(() => {
+    site = new_site(budget: 3)
+    second = new_well(site.ann, "North-2")
+    _ = site.ann.send(Server.samples.add(second, [100, 110]))
+    orders = [
+      Server.orders.place(site.well, 100),
+      Server.orders.place(second, 100),
+      Server.orders.place(site.well, 110),
+      Server.orders.place(second, 110),
+      Server.orders.place(site.well, 120),
+    ]
+    mates = ["bo", "cy", "di", "ed", "flo"].map(name => member_of(site.team, name))
     simulate(only: [], () => {
-      site = new_site(budget: 3)
-      second = new_well(site.ann, "North-2")
-      _ = site.ann.send(Server.samples.add(second, [100, 110]))
-      orders = [
-        Server.orders.place(site.well, 100),
-        Server.orders.place(second, 100),
-        Server.orders.place(site.well, 110),
-        Server.orders.place(second, 110),
-        Server.orders.place(site.well, 120),
-      ]
-      mates = ["bo", "cy", "di", "ed", "flo"].map(name => member_of(site.team, name))
       statuses = tasks.map_index(mates.size, i => mates[i].post_call(orders[i]).status())
       expect statuses.sorted() == [200, 200, 200, 400, 400] and site.used() == 3
     })
