@@ -91,6 +91,7 @@ test "the column draws each age and sample at its depth, and no rock for a confl
     expect tab.texts(css(".column .label")) == ["Pliocene", "Miocene", "Next: 150 m", "Eocene"]
 
     // The column has 5.4 pixels to the metre, from 100 m.
+    expect tab.attribute(css(".tick", text: "150"), "y") == "270"
     expect tab.attribute(css(".band.age-0"), "d") == "M56 0H128V0H56z"
     expect tab.attribute(css(".band.age-1"), "d") == "M56 162H128V162H56z"
     expect tab.attribute(css(".wedge.age-3"), "d") == "M128 162V540H56z"

@@ -171,3 +171,27 @@ test "a result doesn't replace one that a colleague has just sent" with test_tab
     expect site.sample(150).reports.map(report => report.age) == ["Eocene"]
   })
 }
+
+test "the queue and the well's table show where each sample has got to" with test_tabs {
+  play(() => {
+    (site, sam) = (new_site(budget: 5), specialist("sam"))
+    site.examine(sam, 100, "Eocene")
+    corrected = Finding { age: "Miocene", note: "Reworked." }
+    sam.send(Server.lab.report(site.well, 100, Seen.of(1), corrected))
+    site.order(120)
+    wait(5m)
+    site.order(110)
+    sam.send(Server.lab.start(site.well, 110))
+
+    bench = sam.open_tab("/queue")
+    cells = bench.texts(css("tbody td"))
+    expect cells[..5] == ["North-1", "120 m", "Skua", "5 minutes ago", ""]
+    expect cells[6..11] == ["North-1", "110 m", "Skua", "now", "sam"]
+
+    bench.visit("/wells/{site.well}?tab=samples")
+    expect bench.texts(css(".summary")) == ["Skua · 11 samples · 1 examined · 2 at the lab"]
+    expect bench.texts(css("td.state"))[..4] == ["Dated", "Being examined", "Ordered", "In store"]
+    expect bench.texts(css("td .age-chip")) == ["Miocene"] and bench.is_visible("Reworked.")
+    expect bench.count(css("tbody button, tbody input")) == 0
+  })
+}
