@@ -103,6 +103,13 @@ pub fn best_sample(stored: [Depth], top: Depth, base: Depth) -> Depth? {
     every depth in stored { off_middle(top, base, best) <= off_middle(top, base, depth) }
   }
 
+  // Of two that are equally near, it's the shallower.
+  claim if result is some(best) {
+    every depth in stored {
+      if off_middle(top, base, depth) == off_middle(top, base, best) { best <= depth }
+    }
+  }
+
   stored.filter(depth => top < depth < base).min_by(depth => (left_after(top, base, depth), depth))
 }
 
