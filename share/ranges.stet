@@ -114,9 +114,13 @@ pub fn best_sample(stored: [Depth], top: Depth, base: Depth) -> Depth? {
 }
 
 // The most examinations that it can take, by following the suggestions, until no stored sample is
-// left inside the range. That's if each gives one of the two ages at its ends.
+// left inside the range. That's if each gives one of the two ages at its ends. The two lemmas
+// below show that it's exact.
 pub fn examinations_needed(stored: [Depth], top: Depth, base: Depth) -> Int {
   claim terminates
+
+  // It never counts more samples than there are to examine.
+  claim 0 <= result <= stored.count(depth => top < depth < base)
   decreases max(base.units - top.units, 0)
 
   inside = stored.filter(depth => top < depth < base)
@@ -124,4 +128,77 @@ pub fn examinations_needed(stored: [Depth], top: Depth, base: Depth) -> Int {
 
   // allow(deep-input): any two steps halve the range, so this goes fewer than 50 calls deep.
   1 + max(examinations_needed(inside, top, best), examinations_needed(inside, best, base))
+}
+
+// How many samples a team has examined, if it orders the best one until none is left inside the
+// range, and the older rock really begins at `real`.
+spec fn examinations_taken(stored: [Depth], top: Depth, base: Depth, real: Depth) -> Int {
+  decreases max(base.units - top.units, 0)
+
+  best = best_sample(stored, top, base) else return 0
+  if best < real {
+    1 + examinations_taken(stored, best, base, real)
+  } else {
+    1 + examinations_taken(stored, top, best, real)
+  }
+}
+
+// A team that budgets for `examinations_needed` doesn't run short, wherever the boundary really is.
+pub proof fn needed_is_enough(stored: [Depth], top: Depth, base: Depth, real: Depth) {
+  claim examinations_taken(stored, top, base, real) <= examinations_needed(stored, top, base)
+  decreases max(base.units - top.units, 0)
+
+  inside = stored.filter(depth => top < depth < base)
+  only_the_inside_counts(stored, inside, top, base, real)
+  best = best_sample(inside, top, base) else return
+  needed_is_enough(inside, top, best, real)
+  needed_is_enough(inside, best, base, real)
+}
+
+// Nor is it told to budget for more than it could need.
+pub proof fn needed_can_happen(stored: [Depth], top: Depth, base: Depth) {
+  require top < base
+  claim any real: Depth {
+    top < real <= base
+      and examinations_taken(stored, top, base, real) == examinations_needed(stored, top, base)
+  }
+
+  decreases max(base.units - top.units, 0)
+
+  inside = stored.filter(depth => top < depth < base)
+  prove every real: Depth {
+    examinations_taken(stored, top, base, real) == examinations_taken(inside, top, base, real)
+  } by {
+    only_the_inside_counts(stored, inside, top, base, real)
+  }
+
+  if best_sample(inside, top, base) is some(best) {
+    needed_can_happen(inside, top, best)
+    needed_can_happen(inside, best, base)
+  } else {
+    prove examinations_taken(stored, top, base, base) == 0
+  }
+}
+
+// Leaving out samples that are outside the range makes no difference.
+proof fn only_the_inside_counts(
+  stored: [Depth],
+  kept: [Depth],
+  top: Depth,
+  base: Depth,
+  real: Depth,
+) {
+  require every depth in stored {
+    if top < depth < base { kept.has(depth) }
+  }
+
+  require every depth in kept { stored.has(depth) }
+  claim examinations_taken(stored, top, base, real) == examinations_taken(kept, top, base, real)
+  decreases max(base.units - top.units, 0)
+
+  prove best_sample(stored, top, base) == best_sample(kept, top, base)
+
+  best = best_sample(stored, top, base) else return
+  only_the_inside_counts(stored, kept, top, best, real)
+  only_the_inside_counts(stored, kept, best, base, real)
 }
