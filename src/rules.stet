@@ -30,6 +30,35 @@ pub State is saved_state.Stored {
     kept_own_wells = tx.keeps_rule("only its team or the lab changes a well", only_own_wells)
     proved require kept_own_wells
 
+    stays_as_added = wells.all_changes(before.wells, (_, was, now) => {
+      (earlier, later) = (was else return true, now else return true)
+      later.owner == earlier.owner and inside(later).unit == inside(earlier).unit
+    })
+
+    kept_as_added = tx.keeps_rule("a well's team and unit never change", stays_as_added)
+    proved require kept_as_added
+
+    only_team_lists = wells.all_changes(before.wells, (_, was, now) => {
+      earlier = was else return true
+      earlier.owner == own_team
+        or (now is some(later) and inside(later).depths == inside(earlier).depths)
+    })
+
+    kept_samples =
+      tx.keeps_rule("only its team lists a well's samples or deletes it", only_team_lists)
+    proved require kept_samples
+
+    // Otherwise a team could clear its own conflicts, by putting the ages in another order.
+    ages_stay = wells.all_changes(before.wells, (id, was, now) => {
+      (earlier, later) = (was else return true, now else return true)
+      is_lab
+        or inside(later).ages == inside(earlier).ages
+        or before.examinations.count_under(id) == 0
+    })
+
+    kept_ages = tx.keeps_rule("once a well has orders, only the lab changes its ages", ages_stay)
+    proved require kept_ages
+
     only_own_orders = examinations.all_changes(before.examinations, (_, was, now) => {
       match (was?.owner, now?.owner) {
         (some(team), some(new_team)) => new_team == team

@@ -8,6 +8,7 @@ fn sample_state() -> State {
   sample.memberships.insert("ann", "skua")
   sample.memberships.insert("tom", "tern")
   sample.wells.insert("north", well_of("skua"))
+  sample.wells.insert("spare", well_of("skua", "Spare-1"))  // This one has no orders.
   sample.examinations.insert(("north", 100), order_of("skua"))
   sample.examinations.insert(("north", 400), reported(["Eocene"]))
   sample
@@ -24,8 +25,14 @@ fn order_of(team_id: Str) -> Private<Examination> {
   Private(team_id, Examination { ordered: stamp })
 }
 
-fn well_of(team_id: Str, name: Name = "North-1") -> Private<Well> {
-  Private(team_id, Well { name, unit: :metres, ages: ["Miocene", "Eocene"], depths: [1, 2, 3, 4] })
+fn well_of(
+  team_id: Str,
+  name: Name = "North-1",
+  unit: Unit = :metres,
+  ages: Ages = ["Miocene", "Eocene"],
+  depths: SampleDepths = [1, 2, 3, 4],
+) -> Private<Well> {
+  Private(team_id, Well { name, unit, ages, depths })
 }
 
 // Returns the name of the rule that stops this user from making this edit, or "" if none does.
@@ -65,6 +72,33 @@ test "only its team or the lab changes a well" {
   rule = "only its team or the lab changes a well"
   expect broken_rule("tom", db => db.wells.put(each("north", "south"), renamed)) == rule
   expect broken_rule(each("ann", "tom"), db => db.wells.put("north", well_of("tern"))) == rule
+}
+
+test "a well's team and unit never change" {
+  (rule, in_feet) = ("a well's team and unit never change", well_of("skua", unit: :feet))
+  expect broken_rule("ann", db => db.wells.put("south", in_feet)) == ""
+  expect broken_rule("ann", each(:member, :admin), db => db.wells.put("spare", in_feet)) == rule
+
+  // Someone from the lab who is on a team can't take a well for it.
+  expect broken_rule("tom", :admin, db => db.wells.put("spare", well_of("tern"))) == rule
+}
+
+test "only its team lists a well's samples or deletes it" {
+  relisted = well_of("skua", depths: each([1, 4], [1, 2, 3, 4, 5]))
+  expect broken_rule("ann", db => db.wells.put("north", relisted)) == ""
+  expect broken_rule("ann", db => db.wells.remove("spare")) == ""
+
+  (rule, outsider) = ("only its team lists a well's samples or deletes it", each("max", "tom"))
+  expect broken_rule(outsider, :admin, db => db.wells.put("north", relisted)) == rule
+  expect broken_rule(outsider, :admin, db => db.wells.remove("spare")) == rule
+}
+
+test "once a well has orders, only the lab changes its ages" {
+  changed = well_of("skua", ages: each(["Eocene", "Miocene"], ["Miocene", "Eocene", "Albian"]))
+  expect broken_rule("ann", db => db.wells.put("spare", changed)) == ""
+  expect broken_rule("sam", :staff, db => db.wells.put("north", changed)) == ""
+  expect broken_rule("ann", db => db.wells.put("north", changed))
+    == "once a well has orders, only the lab changes its ages"
 }
 
 test "only a team places or cancels its orders" {
