@@ -120,6 +120,8 @@ pub State is saved_state.Stored {
 }
 
 fn State.is_within_budget(self, team_id: Str) -> Bool {
+  claim result == (@orders_of(team_id) <= @budget_of(team_id))
+
   @used_by(team_id) <= (@teams.get(team_id)?.budget else 0)
 }
 

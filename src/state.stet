@@ -85,9 +85,27 @@ pub type State {
 
 pub State is store.Tables
 
+// What's inside a team's row. Only claims can call this, so it gives a query no way to look.
+pub spec fn held<T>(stored: Private<T>) -> T {
+  stored.read(private_rows.read_as(stored.owner)) else never
+}
+
 pub fn State.team(self, id: Str) -> Team { @teams.get(id) else panic("teams are never removed") }
 
-pub fn State.used_by(self, team_id: Str) -> Int { @examinations.count_by(it => it.team, team_id) }
+// How many examinations a team has ordered. This counts the rows themselves, and reads no index.
+pub spec fn State.orders_of(self, team_id: Str) -> Int {
+  @examinations.contents().filter((_, stored) => stored.owner == team_id).size()
+}
+
+// A team that doesn't exist has none.
+pub spec fn State.budget_of(self, team_id: Str) -> Int { @teams.row(team_id)?.budget else 0 }
+
+pub fn State.used_by(self, team_id: Str) -> Int {
+  // The store stops counting at 2^50, which is far beyond any budget.
+  claim result == min(@orders_of(team_id), 1 << 50)
+
+  @examinations.count_by(it => it.team, team_id)
+}
 
 pub const database = saved_state.Database<State>.new()
 

@@ -13,6 +13,10 @@ fn Terms.new(team: Team) -> Terms { Terms { name: team.name, budget: team.budget
 pub data Funds { budget: Int, used: Int, left: Int }
 
 pub fn Funds.new(db: State, team_id: Str) -> Funds {
+  // The meter shows the team's budget, and counts every one of its orders.
+  claim result.budget == db.budget_of(team_id) and result.left == result.budget - result.used
+  claim result.used == min(db.orders_of(team_id), 1 << 50)
+
   (budget, used) = (db.team(team_id).budget, db.used_by(team_id))
   Funds { budget, used, left: budget - used }
 }
