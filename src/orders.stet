@@ -5,10 +5,13 @@ import ../share/depths { Depth }
 import ./access { OpenWell }
 import ./account
 import ./samples
-import ./state { Examination, Stamp, State }
+import ./state { Examination, SampleKey, Stamp, State, held }
 import ./survey { Suggestion, Survey }
 
 export mutation place(user: User, edit db: State, now: Now, well_id: Text, depth: Depth) {
+  claim succeeds == may_order(old db, user, well_id, depth)
+  claim if succeeds { is_placed(old db, db, user, now, well_id, depth) }
+
   well = access.well(db, user, well_id, :order)
   check_can_order(db, user, well, depth)
   save(edit db, well, depth, Stamp { user_id: user.id, at: now })
@@ -23,6 +26,9 @@ export mutation follow(
   well_id: Text,
   suggestion: Suggestion,
 ) {
+  claim if succeeds { may_order(old db, user, well_id, suggestion.depth) }
+  claim if succeeds { is_placed(old db, db, user, now, well_id, suggestion.depth) }
+
   well = access.well(db, user, well_id, :order)
   check_can_order(db, user, well, suggestion.depth)
   if not Survey(samples.in_well(db, user, well), well.row.ages.size).suggests(suggestion) {
@@ -53,6 +59,12 @@ fn save(edit db: State, well: OpenWell, depth: Depth, ordered: Stamp) {
 
 // Gives the examination back to the budget. Anyone on the team may cancel any of its orders.
 export mutation cancel(user: User, edit db: State, well_id: Text, depth: Depth) {
+  spec key = (well_id, depth.units)
+  claim succeeds == may_cancel(old db, user, well_id, depth)
+  claim if succeeds {
+    db.examinations.row(key) is none and db.examinations.differs_only_at((old db).examinations, key)
+  }
+
   well = access.well(db, user, well_id, :order)
   examination = access.examination(db, user, well, depth) else return
   if examination.started is not none {
@@ -60,4 +72,41 @@ export mutation cancel(user: User, edit db: State, well_id: Text, depth: Depth) 
   }
 
   db.examinations.remove(well.key(depth))
+}
+
+// ## What the claims above mean
+// The rules would all hold if every order were refused, so these say exactly when one is accepted.
+
+// The sample is listed in a well of the user's team, nobody has ordered it, and there's budget
+// left.
+spec fn may_order(db: State, user: User, well_id: Str, depth: Depth) -> Bool {
+  stored = db.wells.row(well_id) else return false
+  db.memberships.row(user.id) == stored.owner
+    and held(stored).depths.has(depth)
+    and db.examinations.row((well_id, depth.units)) is none
+    and db.orders_of(stored.owner) < db.budget_of(stored.owner)
+}
+
+// That sample is now on order for the user's team, in their name, and no other order has changed.
+spec fn is_placed(
+  before: State,
+  after: State,
+  user: User,
+  now: Moment,
+  well_id: Str,
+  depth: Depth,
+) -> Bool {
+  key: SampleKey = (well_id, depth.units)
+  after.examinations.differs_only_at(before.examinations, key)
+    and after.examinations.row(key) is some(stored)
+    and stored.owner == before.memberships.row(user.id)
+    and held(stored) == Examination { ordered: Stamp { user_id: user.id, at: now } }
+}
+
+// The well is the user's team's, and the lab hasn't started on the sample.
+spec fn may_cancel(db: State, user: User, well_id: Str, depth: Depth) -> Bool {
+  stored = db.wells.row(well_id) else return false
+  db.memberships.row(user.id) == stored.owner
+    and not (db.examinations.row((well_id, depth.units)) is some(order)
+      and held(order).started is not none)
 }
