@@ -5,7 +5,7 @@ import server/backend { User }
 import server/private_rows { Private }
 import ../share/depths { Depth }
 import ./roles { Role }
-import ./state { Examination, SampleKey, State, Well }
+import ./state { Examination, SampleKey, State, Well, held }
 
 pub fn check_is_manager(rank: Int) {
   if rank < Role.admin.rank() { fail calls.forbidden("Only the lab's manager can do that.") }
@@ -13,13 +13,17 @@ pub fn check_is_manager(rank: Int) {
 
 fn is_lab(user: User) -> Bool { user.role >= Role.staff.rank() }
 
+// A team's rows are for that team and the lab, and for nobody else.
+pub spec fn may_see(db: State, user: User, team_id: Str) -> Bool {
+  db.memberships.row(user.id) == team_id or user.role >= Role.staff.rank()
+}
+
 // This is the only way to look inside a team's row (see main.stet).
 pub fn open<T>(db: State, user: User, stored: Private<T>) -> read T? {
   from stored
 
-  // A row opens for its own team and for the lab, and for nobody else.
-  claim (result is not none)
-    == (db.memberships.row(user.id) == stored.owner or user.role >= Role.staff.rank())
+  claim (result is not none) == may_see(db, user, stored.owner)
+  claim if result is some(row) { identical(row, held(stored)) }
 
   if not is_lab(user) and db.memberships.get(user.id) != stored.owner { return none }
   stored.read(private_rows.read_as(stored.owner))

@@ -5,7 +5,7 @@ import ../share/depths { Depth, max_samples }
 import ../share/ranges { Dated }
 import ./access { OpenWell }
 import ./account
-import ./state { Examination, Name, SampleDepths, Stamp, State, Well }
+import ./state { Examination, Name, SampleDepths, Stamp, State, Well, held }
 
 pub table Status | title: Str {
   stored         | "In store"
@@ -36,6 +36,10 @@ pub data Sample {
 
 // The shallowest comes first.
 pub fn in_well(db: State, user: User, well: OpenWell) -> List<Sample> {
+  proved require access.may_see(db, user, well.team_id)
+  claim shows_the_well(result, db, well.id, well.row)
+  claim conflicts_are_flagged(result)
+
   var samples = well.row.depths.map(depth => match access.examination(db, user, well, depth) {
     some(examination) => describe(db, well.row, depth, examination)
     none => Sample { depth }
@@ -46,6 +50,17 @@ pub fn in_well(db: State, user: User, well: OpenWell) -> List<Sample> {
 }
 
 pub fn flag_conflicts(edit samples: List<Sample>) {
+  proved require every sample in samples {
+    sample.status is not :conflict and sample.older_above is none
+  }
+
+  claim conflicts_are_flagged(samples)
+  claim samples.size == (old samples).size
+  claim every i, sample in samples {
+    sample == Sample { ..(old samples)[i], status: sample.status, older_above: sample.older_above }
+      and (sample.status is :conflict or sample.status == (old samples)[i].status)
+  }
+
   results = results_of(samples)
   for edit sample in samples {
     age = sample.age else continue
@@ -66,6 +81,8 @@ pub fn Tally.new(samples: [Sample]) -> Tally {
 }
 
 pub fn results_of(samples: [Sample]) -> List<Dated> {
+  claim every dated: Dated { result.has(dated) == has_result(samples, dated) }
+
   samples.filter_map(sample => Dated { depth: sample.depth, age: try sample.age })
 }
 
@@ -122,4 +139,57 @@ fn merged(listed: [Depth], added: [Depth]) -> List<Depth> {
   }
 
   depths
+}
+
+// ## What the claims above mean
+
+// Each listed sample is there once, in order, as it's saved.
+pub spec fn shows_the_well(samples: [Sample], db: State, well_id: Str, well: Well) -> Bool {
+  samples.size == well.depths.size and every i, sample in samples {
+    sample.depth == well.depths[i] and match db.examinations.row((well_id, sample.depth.units)) {
+      none => sample.status is :stored and sample.age is none and sample.reports.is_empty()
+      some(stored) =>
+        shows_the_order(sample, well, held(stored)) and shows_the_reports(sample, held(stored))
+    }
+  }
+}
+
+// Only the last report counts, and it's shown with the age that it names.
+spec fn shows_the_order(sample: Sample, well: Well, order: Examination) -> Bool {
+  last = order.reports.last()
+    else return sample.age is none
+      and sample.status == if order.started is none { Status.ordered } else { Status.started }
+  name = last.age else return sample.age is none and sample.status is :no_age
+  sample.status is :dated | :conflict and sample.age is some(age) and well.ages.get(age) == name
+}
+
+spec fn shows_the_reports(sample: Sample, order: Examination) -> Bool {
+  sample.reports.size == order.reports.size and every i, report in order.reports {
+    sample.reports[i].age == report.age and sample.reports[i].note == report.note
+  }
+}
+
+pub spec fn has_result(samples: [Sample], dated: Dated) -> Bool {
+  any sample in samples { sample.depth == dated.depth and sample.age == dated.age }
+}
+
+pub spec fn is_below_older(samples: [Sample], depth: Depth, age: Int) -> Bool {
+  any other in samples {
+    other.depth < depth and other.age is some(other_age) and other_age > age
+  }
+}
+
+// A sample is flagged exactly when it's younger than one above it, and then names such a one.
+pub spec fn conflicts_are_flagged(samples: [Sample]) -> Bool {
+  every sample in samples {
+    if sample.age is some(age) and is_below_older(samples, sample.depth, age) {
+      sample.status is :conflict
+        and sample.older_above is some(older)
+        and has_result(samples, older)
+        and older.depth < sample.depth
+        and older.age > age
+    } else {
+      sample.status is not :conflict and sample.older_above is none
+    }
+  }
 }

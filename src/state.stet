@@ -29,6 +29,10 @@ pub type Ages = List<Name>
 pub type SampleDepths = List<Depth> where it.size <= max_samples and goes_down(it)
 
 fn goes_down(depths: [Depth]) -> Bool {
+  claim result == every j in 0..depths.size {
+    every i in 0..j { depths[i] < depths[j] }
+  }
+
   for i in 1..depths.size {
     if depths[i - 1] >= depths[i] { return false }
   }
