@@ -6,7 +6,7 @@ import ./depths { Depth, Length }
 pub data Dated { depth: Depth, age: Int }
 
 // Rock gets older with depth, so a result conflicts if it's younger than one above it.
-spec fn is_conflict(results: [Dated], dated: Dated) -> Bool {
+pub spec fn is_conflict(results: [Dated], dated: Dated) -> Bool {
   any other in results { other.depth < dated.depth and other.age > dated.age }
 }
 
@@ -86,7 +86,7 @@ pub fn left_after(top: Depth, base: Depth, depth: Depth) -> Length {
 }
 
 // Twice the distance from the middle, which keeps it a whole number.
-spec fn off_middle(top: Depth, base: Depth, depth: Depth) -> Int {
+pub spec fn off_middle(top: Depth, base: Depth, depth: Depth) -> Int {
   (2 * depth.units - top.units - base.units).abs()
 }
 

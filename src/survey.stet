@@ -1,7 +1,7 @@
 // What a well's results say about its boundaries, and which sample to examine next.
 import ../share/depths { Depth, Length }
-import ../share/ranges { Range }
-import ./samples { Sample }
+import ../share/ranges { Dated, Range, off_middle }
+import ./samples { Sample, has_result, is_below_older }
 
 // What examining a sample is for. Until a well's ends are dated, a boundary may be beyond them.
 pub type Aim = narrow(Range) | date_top | date_bottom
@@ -23,11 +23,44 @@ pub data Survey {
   next: Suggestion?,
 }
 
-// `all_samples` are in order of depth.
 pub fn Survey.new(all_samples: [Sample], age_count: Int) -> Survey {
+  proved require are_in_order(all_samples)
+  proved require every sample in all_samples {
+    if sample.age is some(age) { 0 <= age < age_count }
+  }
+
+  claim is_survey_of(result, all_samples)
+
+  // Nobody is told to pay for a sample that has been ordered, or that isn't there.
+  claim if result.next is some(next) { is_in_store(all_samples, next.depth) }
+
   results = samples.results_of(all_samples)
   var boundaries = List<Boundary>()
   for age in 0..age_count {
+    invariant every boundary in boundaries {
+      boundary.range.top.age < age
+        and is_change_of_age(all_samples, boundary.range)
+        and has_right_advice(boundary, all_samples)
+    }
+
+    invariant every range: Range {
+      if is_change_of_age(all_samples, range) and range.top.age < age {
+        any boundary in boundaries { boundary.range == range }
+      }
+    }
+
+    invariant every j in 0..boundaries.size {
+      every i in 0..j { boundaries[i].range.top.age < boundaries[j].range.top.age }
+    }
+
+    prove every range: Range {
+      if range.top.age == age {
+        is_change_of_age(all_samples, range) == (ranges.range_below(results, age) == range)
+      }
+    } by {
+      finds_the_change_of_age(all_samples, results, range)
+    }
+
     range = ranges.range_below(results, age) else continue
     if range.top.age == age { boundaries.push(Boundary(all_samples, range)) }
   }
@@ -42,9 +75,15 @@ pub fn Survey.suggests(self, suggestion: Suggestion) -> Bool {
 }
 
 fn Boundary.new(all_samples: [Sample], range: Range) -> Boundary {
+  claim result.range == range and has_right_advice(result, all_samples)
+
   (top, base) = (range.top.depth, range.base.depth)
   inside = all_samples.filter(sample => top < sample.depth < base)
   stored = inside.filter(sample => sample.status is :stored).map(sample => sample.depth)
+  prove inside == all_samples.filter(sample => is_inside(sample, range))
+  prove stored == stored_inside(all_samples, range)
+  prove every depth in stored { is_in_store(all_samples, depth) }
+  prove if stored.size > 0 { top < stored[0] < base }
   Boundary {
     range,
     stored_count: stored.size,
@@ -60,6 +99,9 @@ fn Boundary.new(all_samples: [Sample], range: Range) -> Boundary {
 // Returns the suggestion that's sure to take the most off its range. A range that has a sample at
 // the lab is passed over, since that result may make another order pointless.
 fn best_narrowing(boundaries: [Boundary]) -> Suggestion? {
+  claim (result is none) == every boundary in boundaries { not is_ready(boundary) }
+  claim if result is some(next) { narrows_most(next, boundaries) }
+
   ready = boundaries.filter(it => it.at_lab.is_empty() and it.suggestion is not none)
   ready.min_by(it => (-sure_gain(it).units, it.range.top.depth))?.suggestion
 }
@@ -72,6 +114,9 @@ fn sure_gain(boundary: Boundary) -> Length {
 
 // Suggests the well's shallowest and deepest samples, unless they couldn't show another age.
 fn open_ends(all_samples: [Sample], age_count: Int) -> List<Suggestion> {
+  proved require are_in_order(all_samples)
+  claim every end in result { is_open_end(end, all_samples) }
+
   useful = all_samples.filter(sample => sample.status is not :no_age | :conflict)
   ages = useful.filter_map(sample => sample.age)
   var ends = List<Suggestion>()
@@ -87,4 +132,162 @@ fn open_ends(all_samples: [Sample], age_count: Int) -> List<Suggestion> {
   }
 
   ends
+}
+
+// ## What the claims above mean
+
+pub spec fn is_survey_of(survey: Survey, all_samples: [Sample]) -> Bool {
+  lists_each_change_of_age(survey.boundaries, all_samples)
+    and (every boundary in survey.boundaries { has_right_advice(boundary, all_samples) })
+    and (every end in survey.ends { is_open_end(end, all_samples) })
+    and is_the_best_next(survey)
+}
+
+spec fn are_in_order(all_samples: [Sample]) -> Bool {
+  every j in 0..all_samples.size {
+    every i in 0..j { all_samples[i].depth < all_samples[j].depth }
+  }
+}
+
+spec fn is_usable(all_samples: [Sample], dated: Dated) -> Bool {
+  has_result(all_samples, dated) and not is_below_older(all_samples, dated.depth, dated.age)
+}
+
+spec fn is_inside(sample: Sample, range: Range) -> Bool {
+  range.top.depth < sample.depth < range.base.depth
+}
+
+// The ends are usable results of different ages, and any result between them is a conflict.
+spec fn is_change_of_age(all_samples: [Sample], range: Range) -> Bool {
+  is_usable(all_samples, range.top)
+    and is_usable(all_samples, range.base)
+    and range.top.age < range.base.age
+    and range.top.depth < range.base.depth
+    and every sample in all_samples {
+      if is_inside(sample, range) and sample.age is some(age) {
+        is_below_older(all_samples, sample.depth, age)
+      }
+    }
+}
+
+// Each is listed once, from the top down, and nothing else is.
+spec fn lists_each_change_of_age(boundaries: [Boundary], all_samples: [Sample]) -> Bool {
+  (every boundary in boundaries { is_change_of_age(all_samples, boundary.range) })
+    and (every range: Range {
+      if is_change_of_age(all_samples, range) {
+        any boundary in boundaries { boundary.range == range }
+      }
+    })
+    and (every j in 0..boundaries.size {
+      every i in 0..j {
+        boundaries[i].range.top.depth < boundaries[j].range.top.depth
+      }
+    })
+}
+
+spec fn stored_inside(all_samples: [Sample], range: Range) -> [Depth] {
+  all_samples
+    .filter(sample => is_inside(sample, range))
+    .filter(sample => sample.status is :stored)
+    .map(sample => sample.depth)
+}
+
+spec fn has_right_advice(boundary: Boundary, all_samples: [Sample]) -> Bool {
+  range = boundary.range
+  stored = stored_inside(all_samples, range)
+  boundary.stored_count == stored.size
+    and boundary.examinations_needed
+      == ranges.examinations_needed(stored, range.top.depth, range.base.depth)
+    and boundary.at_lab
+      == all_samples
+        .filter(sample => is_inside(sample, range))
+        .filter(sample => sample.status is :ordered | :started)
+        .map(sample => sample.depth)
+    and match boundary.suggestion {
+      none => stored.is_empty()
+      some(suggestion) => suggestion.aim == :narrow(range)
+        and is_in_store(all_samples, suggestion.depth)
+        and is_nearest_the_middle(suggestion.depth, stored, range)
+    }
+}
+
+// Of two that are equally near, it's the shallower.
+spec fn is_nearest_the_middle(best: Depth, stored: [Depth], range: Range) -> Bool {
+  (top, base) = (range.top.depth, range.base.depth)
+  stored.has(best) and every depth in stored {
+    off_middle(top, base, best) < off_middle(top, base, depth)
+      or (off_middle(top, base, best) == off_middle(top, base, depth) and best <= depth)
+  }
+}
+
+spec fn is_in_store(all_samples: [Sample], depth: Depth) -> Bool {
+  any sample in all_samples { sample.depth == depth and sample.status is :stored }
+}
+
+// It's in store, and every sample beyond it has turned out to be of no use.
+spec fn is_open_end(end: Suggestion, all_samples: [Sample]) -> Bool {
+  is_in_store(all_samples, end.depth) and every sample in all_samples {
+    sample.status is :no_age | :conflict or match end.aim {
+      :date_top => sample.depth >= end.depth
+      :date_bottom => sample.depth <= end.depth
+      :narrow(_) => false
+    }
+  }
+}
+
+// An end of the well comes next only if there's no range to narrow.
+spec fn is_the_best_next(survey: Survey) -> Bool {
+  if survey.boundaries.any(is_ready) {
+    survey.next is some(next) and narrows_most(next, survey.boundaries)
+  } else {
+    survey.next == survey.ends.first()
+  }
+}
+
+spec fn is_ready(boundary: Boundary) -> Bool {
+  boundary.suggestion is not none and boundary.at_lab.is_empty()
+}
+
+spec fn narrows_most(next: Suggestion, boundaries: [Boundary]) -> Bool {
+  any best in boundaries {
+    is_ready(best) and best.suggestion == next and every other in boundaries {
+      if is_ready(other) { least_removed(other) <= least_removed(best) }
+    }
+  }
+}
+
+// Either the part of the range above the suggested sample is ruled out, or the part below it.
+spec fn least_removed(boundary: Boundary) -> Int {
+  depth = boundary.suggestion?.depth else return 0
+  min(depth.units - boundary.range.top.depth.units, boundary.range.base.depth.units - depth.units)
+}
+
+proof fn finds_the_change_of_age(all_samples: [Sample], results: [Dated], range: Range) {
+  require are_in_order(all_samples)
+  require every dated: Dated { results.has(dated) == has_result(all_samples, dated) }
+  claim is_change_of_age(all_samples, range)
+    == (ranges.range_below(results, range.top.age) == range)
+
+  prove every a in results {
+    every b in results {
+      if a.depth == b.depth { a == b }
+    }
+  }
+
+  prove every sample in all_samples {
+    if sample.age is some(age) { results.has(Dated { depth: sample.depth, age }) }
+  }
+
+  prove if ranges.range_below(results, range.top.age) == range {
+    is_change_of_age(all_samples, range)
+  }
+
+  if not is_change_of_age(all_samples, range) { return }
+  prove results.has(range.top) and results.has(range.base)
+  prove every dated in results {
+    if range.top.depth < dated.depth < range.base.depth { ranges.is_conflict(results, dated) }
+  }
+
+  prove ranges.range_below(results, range.top.age) is some(found) and found.base == range.base
+  prove ranges.range_below(results, range.top.age) is some(found) and found.top == range.top
 }
