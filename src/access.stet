@@ -18,6 +18,10 @@ pub spec fn may_see(db: State, user: User, team_id: Str) -> Bool {
   db.memberships.row(user.id) == team_id or user.role >= Role.staff.rank()
 }
 
+pub spec fn may_see_well(db: State, user: User, id: Str) -> Bool {
+  db.wells.row(id) is some(stored) and may_see(db, user, stored.owner)
+}
+
 // This is the only way to look inside a team's row (see main.stet).
 pub fn open<T>(db: State, user: User, stored: Private<T>) -> read T? {
   from stored
@@ -90,6 +94,8 @@ pub fn OpenWell.allows(self, action: Action) -> Bool {
 pub fn OpenWell.holding<T>(self, take row: T) -> Private<T> { Private(@team_id, row) }
 
 pub fn visible_well_ids(db: State, user: User) -> List<Text> {
+  claim every id: Text { result.has(id) == may_see_well(db, user, id) }
+
   if is_lab(user) { return db.wells.all().keys() }
   team_id = db.memberships.get(user.id) else return []
   db.wells.all_with_key(it => it.team, team_id).keys()
@@ -108,6 +114,16 @@ pub fn examination(db: State, user: User, well: OpenWell, depth: Depth) -> Exami
 
 // Every team's orders that have no result yet, the oldest first.
 pub fn waiting_keys(db: State, user: User) -> List<SampleKey> {
+  claim succeeds == (user.role >= Role.staff.rank())
+
+  // No order that has been paid for is missing from the queue.
+  claim if succeeds {
+    every key: SampleKey {
+      result.has(key)
+        == (db.examinations.row(key) is some(stored) and held(stored).reports.is_empty())
+    }
+  }
+
   if not is_lab(user) { fail calls.forbidden("Only the lab can see its queue.") }
   db.examinations.all_by(it => it.waiting_since).keys()
 }

@@ -13,12 +13,17 @@ fn Terms.new(team: Team) -> Terms { Terms { name: team.name, budget: team.budget
 pub data Funds { budget: Int, used: Int, left: Int }
 
 pub fn Funds.new(db: State, team_id: Str) -> Funds {
-  // The meter shows the team's budget, and counts every one of its orders.
-  claim result.budget == db.budget_of(team_id) and result.left == result.budget - result.used
-  claim result.used == min(db.orders_of(team_id), 1 << 50)
+  claim are_funds_of(result, db, team_id)
 
   (budget, used) = (db.team(team_id).budget, db.used_by(team_id))
   Funds { budget, used, left: budget - used }
+}
+
+// The meter shows the team's budget, and counts every one of its orders.
+pub spec fn are_funds_of(funds: Funds, db: State, team_id: Str) -> Bool {
+  funds.budget == db.budget_of(team_id)
+    and funds.used == min(db.orders_of(team_id), 1 << 50)
+    and funds.left == funds.budget - funds.used
 }
 
 pub data ListedTeam { key id: Text, terms: Terms, funds: Funds, members: List<Text> }
@@ -31,6 +36,9 @@ fn ListedTeam.new(db: State, id: Str) -> ListedTeam {
 
 // The user's own team, if they're on one.
 export query mine(user: User, db: State) -> ListedTeam? {
+  claim succeeds and result?.id == db.memberships.row(user.id)
+  claim if succeeds and result is some(team) { are_funds_of(team.funds, db, team.id) }
+
   ListedTeam(db, try db.memberships.get(user.id))
 }
 

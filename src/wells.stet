@@ -7,7 +7,7 @@ import ../share/depths { Depth, Unit }
 import ../share/ranges { Range }
 import ./access
 import ./samples { Sample, Tally }
-import ./state { Ages, Name, State, Well }
+import ./state { Ages, Name, State, Well, held }
 import ./survey { Survey }
 import ./teams { Funds }
 
@@ -40,6 +40,10 @@ fn ListedWell.new(well: ShownWell) -> ListedWell {
 }
 
 export query list(user: User, db: State) -> List<ListedWell> {
+  claim succeeds and every id: Text {
+    result.any(well => well.id == id) == access.may_see_well(db, user, id)
+  }
+
   wells = access.visible_well_ids(db, user).map(id => ListedWell(ShownWell(db, user, id)))
   wells.sorted_by(well => (unicode.name_key(well.team), unicode.name_key(well.name)))
 }
@@ -59,9 +63,17 @@ pub data ShownWell {
   survey: Survey,
 }
 
-export query one(user: User, db: State, id: Text) -> ShownWell { ShownWell(db, user, id) }
+export query one(user: User, db: State, id: Text) -> ShownWell {
+  claim succeeds == access.may_see_well(db, user, id)
+  claim if succeeds { is_true_picture(result, db, id) }
+
+  ShownWell(db, user, id)
+}
 
 pub fn ShownWell.new(db: State, user: User, id: Str) -> ShownWell {
+  claim succeeds == access.may_see_well(db, user, id)
+  claim if succeeds { is_true_picture(result, db, id) }
+
   well = access.well(db, user, id)
   all_samples = samples.in_well(db, user, well)
   ShownWell {
@@ -78,6 +90,19 @@ pub fn ShownWell.new(db: State, user: User, id: Str) -> ShownWell {
     tally: Tally(all_samples),
     survey: Survey(all_samples, well.row.ages.size),
   }
+}
+
+// The samples, conflicts, ranges, suggestions and funds all follow from what's saved.
+spec fn is_true_picture(shown: ShownWell, db: State, id: Str) -> Bool {
+  stored = db.wells.row(id) else return false
+  well = held(stored)
+  shown.id == id
+    and shown.details.ages == well.ages
+    and shown.unit == well.unit
+    and samples.shows_the_well(shown.samples, db, id, well)
+    and samples.conflicts_are_flagged(shown.samples)
+    and survey.is_survey_of(shown.survey, shown.samples)
+    and teams.are_funds_of(shown.funds, db, stored.owner)
 }
 
 export mutation add(user: User, edit db: State, edit tx: Tx, details: Details, unit: Unit) -> Text {
