@@ -87,6 +87,12 @@ pub State is saved_state.Stored {
 
     kept_work = tx.keeps_rule("no report is erased, and no started order is canceled", work_stays)
     proved require kept_work
+
+    // No change parts an order from its sample, or a result from its age. `invariants` tests that
+    // of the rows that a release starts with. Only a test that breaks a rule on purpose skips this.
+    if not tx.skips_proof {
+      proved require if before.is_valid() { after.is_valid() }
+    }
   }
 
   // How rows agree with one another. A new release tests these on all the rows it starts with, too.
@@ -119,6 +125,22 @@ pub State is saved_state.Stored {
   }
 }
 
+// Every order is for a listed sample in a well of its team, and any result is on that well's list.
+pub spec fn State.is_valid(self) -> Bool {
+  every key: SampleKey {
+    if @examinations.row(key) is some(order) { @has_its_sample(key, order) }
+  }
+}
+
+spec fn State.has_its_sample(self, key: SampleKey, order: Private<Examination>) -> Bool {
+  stored = @wells.row(key.0) else return false
+  stored.owner == order.owner
+    and (any depth in held(stored).depths { depth.units == key.1 })
+    and (if held(order).reports.last()?.age is some(age) { held(stored).ages.has(age) })
+}
+
+pub proof fn new_state_is_valid() { claim State {}.is_valid() }
+
 fn State.is_within_budget(self, team_id: Str) -> Bool {
   claim result == (@orders_of(team_id) <= @budget_of(team_id))
 
@@ -126,6 +148,8 @@ fn State.is_within_budget(self, team_id: Str) -> Bool {
 }
 
 fn State.fits_its_well(self, key: SampleKey) -> Bool {
+  claim result == (if @examinations.row(key) is some(order) { @has_its_sample(key, order) })
+
   (well_id, units) = key
   stored = @examinations.get(key) else return true
   stored_well = @wells.get(well_id) else return false

@@ -129,6 +129,9 @@ test "an examination has a sample and an age from its team's well" {
   expect broken_rule("ann", db => db.wells.remove("north")) == rule
   expect broken_rule("sam", :staff, db => db.examinations.put(("north", 100), reported(["Albian"])))
     == rule
+
+  lacking = each(well_of("skua", depths: [2, 3, 4]), well_of("skua", ages: ["Miocene", "Albian"]))
+  expect broken_rule("ann", :staff, db => db.wells.put("north", lacking)) == rule
 }
 
 test "only the lab starts on a sample or reports on it" {

@@ -133,8 +133,13 @@ export mutation remove(user: User, edit db: State, well_id: Text, depths: List<D
 
 // Returns each depth once, the shallowest first.
 fn merged(listed: [Depth], added: [Depth]) -> List<Depth> {
+  claim every depth: Depth { result.has(depth) == (listed.has(depth) or added.has(depth)) }
+
   var depths = List<Depth>()
-  for depth in (listed + added).sorted() {
+  in_order = (listed + added).sorted()
+  for at, depth in in_order {
+    invariant every other: Depth { depths.has(other) == in_order[..at].has(other) }
+
     if depths.last() != depth { depths.push(depth) }
   }
 

@@ -128,6 +128,13 @@ export mutation update(user: User, edit db: State, id: Text, change: Edit<Detail
     }
   }
 
+  prove every depth in well.row.depths {
+    if db.examinations.row((id, depth.units)) is some(order)
+        and held(order).reports.last()?.age is some(age) {
+      details.ages.has(age)
+    }
+  }
+
   db.wells.put(id, well.holding(Well { ..well.row, name: details.name, ages: details.ages }))
   details
 }
