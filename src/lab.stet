@@ -4,8 +4,9 @@ import server/backend { Now, User }
 import ../share/depths { Depth, Unit }
 import ./access { OpenWell }
 import ./account
+import ./roles { Role }
 import ./samples { Signature }
-import ./state { Examination, Name, Note, Report, Stamp, State }
+import ./state { Examination, Name, Note, Report, SampleKey, Stamp, State, held }
 
 pub data QueuedSample {
   well_id: Text,
@@ -69,6 +70,23 @@ export mutation report(
   seen: Seen<Int>,
   finding: Finding,
 ) {
+  spec key = (well_id, depth.units)
+  spec earlier = reports_on(old db, key)
+  claim succeeds == may_report(old db, user, key, seen.value, finding)
+
+  // It's saved as it was sent, under the specialist's name, and on that sample alone.
+  claim if succeeds {
+    reports_on(db, key)
+        == earlier + [
+          Report {
+            age: finding.age,
+            note: finding.note,
+            stamp: Stamp { user_id: user.id, at: now },
+          },
+        ]
+      and db.examinations.differs_only_at((old db).examinations, key)
+  }
+
   well = access.well(db, user, well_id, :examine)
   var examination = ordered(db, user, well, depth)
   seen.check_unchanged(
@@ -93,4 +111,22 @@ export mutation report(
 fn ordered(db: State, user: User, well: OpenWell, depth: Depth) -> Examination {
   access.examination(db, user, well, depth)
     else fail calls.invalid("There's no order for that sample. The team may have canceled it.")
+}
+
+// ## What the claims above mean
+
+spec fn reports_on(db: State, key: SampleKey) -> [Report] {
+  stored = db.examinations.row(key) else return []
+  held(stored).reports
+}
+
+// Someone from the lab has read any earlier reports on an ordered sample. They give one of the
+// well's ages or none, and a note if it's a correction.
+spec fn may_report(db: State, user: User, key: SampleKey, seen: Int, finding: Finding) -> Bool {
+  well = db.wells.row(key.0) else return false
+  user.role >= Role.staff.rank()
+    and db.examinations.row(key) is not none
+    and seen == reports_on(db, key).size
+    and (if finding.age is some(age) { held(well).ages.has(age) })
+    and (seen == 0 or not finding.note.is_blank())
 }

@@ -113,6 +113,12 @@ table status_of(is_started: Bool, is_reported: Bool, has_age: Bool) -> Status {
 
 // Skips any depth that's already listed, and returns how many were new.
 export mutation add(user: User, edit db: State, well_id: Text, depths: List<Depth>) -> Int {
+  claim if succeeds {
+    every depth: Depth {
+      is_listed(db, well_id, depth) == (is_listed(old db, well_id, depth) or depths.has(depth))
+    }
+  }
+
   well = access.well(db, user, well_id, :list_samples)
   listed = SampleDepths.of(merged(well.row.depths, depths))
     else fail calls.invalid("A well can have at most {max_samples.with_commas()} samples.")
@@ -121,12 +127,19 @@ export mutation add(user: User, edit db: State, well_id: Text, depths: List<Dept
 }
 
 export mutation remove(user: User, edit db: State, well_id: Text, depths: List<Depth>) {
+  claim if succeeds {
+    every depth: Depth {
+      is_listed(db, well_id, depth) == (is_listed(old db, well_id, depth) and not depths.has(depth))
+    }
+  }
+
   well = access.well(db, user, well_id, :list_samples)
   if depths.first_where(depth => db.examinations.has(well.key(depth))) is some(ordered) {
     fail calls.invalid("{well.row.unit.text(ordered)} has been ordered, so it can't be removed.")
   }
 
   unwanted = Set.of(depths.map(depth => depth.units))
+  prove every depth in well.row.depths { unwanted.has(depth.units) == depths.has(depth) }
   kept = SampleDepths(well.row.depths.filter(depth => not unwanted.has(depth.units)))
   db.wells.put(well_id, well.holding(Well { ..well.row, depths: kept }))
 }
@@ -147,6 +160,10 @@ fn merged(listed: [Depth], added: [Depth]) -> List<Depth> {
 }
 
 // ## What the claims above mean
+
+spec fn is_listed(db: State, well_id: Str, depth: Depth) -> Bool {
+  db.wells.row(well_id) is some(stored) and held(stored).depths.has(depth)
+}
 
 // Each listed sample is there once, in order, as it's saved.
 pub spec fn shows_the_well(samples: [Sample], db: State, well_id: Str, well: Well) -> Bool {

@@ -114,6 +114,13 @@ export mutation add(user: User, edit db: State, edit tx: Tx, details: Details, u
 }
 
 export mutation update(user: User, edit db: State, id: Text, change: Edit<Details>) -> Details {
+  // The name and ages that it returns are saved, and the well's samples are left alone.
+  claim if succeeds {
+    (old db).wells.row(id) is some(was)
+      and db.wells.row(id) is some(now)
+      and held(now) == Well { ..held(was), name: result.name, ages: result.ages }
+  }
+
   well = access.well(db, user, id, :rename)
   details = change.over(Details(well.row))
   check_name_is_free(db, user, well.team_id, id, details.name)
