@@ -1,0 +1,130 @@
+// Proves that one team's wells make no difference to what another is told. Nothing calls this code.
+import calls { CallError, Edit, Seen }
+import server/backend { Now, User }
+import server/private_rows { Private }
+import ../share/depths { Depth }
+import ./access { may_see, may_see_well }
+import ./lab { Finding }
+import ./orders
+import ./samples
+import ./state { Examination, SampleKey, State, Well }
+import ./survey { Suggestion }
+import ./teams
+import ./wells { Details, Outline }
+
+// Every export that takes a well's id, with its other arguments. Add a case for each new one.
+pub type WellCall =
+  | one
+  | update(Edit<Details>)
+  | delete(name: Text, sample_count: Int)
+  | add_samples(List<Depth>)
+  | remove_samples(List<Depth>)
+  | place(Depth)
+  | follow(Suggestion)
+  | cancel(Depth)
+  | start(Depth)
+  | put_back(Depth)
+  | report(depth: Depth, seen: Seen<Int>, finding: Finding)
+
+fn make_call(edit db: State, user: User, now: Now, id: Text, call: WellCall) {
+  match call {
+    :one => _ = wells.one(user, db, id)
+    :update(change) => _ = wells.update(user, edit db, id, change)
+    :delete(name, sample_count) =>
+      wells.delete(user, edit db, Seen.of(Outline { id, name, sample_count }))
+    :add_samples(depths) => _ = samples.add(user, edit db, id, depths)
+    :remove_samples(depths) => samples.remove(user, edit db, id, depths)
+    :place(depth) => orders.place(user, edit db, now, id, depth)
+    :follow(suggestion) => orders.follow(user, edit db, now, id, suggestion)
+    :cancel(depth) => orders.cancel(user, edit db, id, depth)
+    :start(depth) => lab.start(user, edit db, now, id, depth)
+    :put_back(depth) => lab.put_back(user, edit db, id, depth)
+    :report(depth, seen, finding) => lab.report(user, edit db, now, id, depth, seen, finding)
+  }
+}
+
+// Whatever someone asks of another team's well, they get the refusal that they would if there were
+// no such well.
+pub fn a_hidden_well_seems_missing(
+  edit db: State,
+  user: User,
+  now: Now,
+  id: Text,
+  call: WellCall,
+) -> Bool fails nothing {
+  proved require not may_see_well(db, user, id)
+  claim result
+
+  make_call(edit db, user, now, id, call) catch refusal {
+    return refusal is CallError(told)
+      and told == calls.not_found("There's no such well. It may have been deleted.")
+  }
+
+  false
+}
+
+// Adding, changing or deleting another team's well makes no difference to a well that's asked for.
+pub fn a_hidden_well_changes_no_reply(
+  edit db: State,
+  user: User,
+  asked_id: Text,
+  id: Text,
+  other: Private<Well>?,
+) -> ProofOnly<Bool> fails nothing {
+  proved require not may_see_well(db, user, id)
+  proved require if other is some(well) { not may_see(db, user, well.owner) }
+  claim result
+
+  before = outcome(() => wells.one(user, db, asked_id))
+  if other is some(well) { db.wells.put(id, well) } else { db.wells.remove(id) }
+  after = outcome(() => wells.one(user, db, asked_id))
+  proof_only(identical(before, after))
+}
+
+// Nor does placing, examining or canceling one of its orders.
+pub fn a_hidden_order_changes_no_reply(
+  edit db: State,
+  user: User,
+  asked_id: Text,
+  key: SampleKey,
+  other: Private<Examination>?,
+) -> ProofOnly<Bool> fails nothing {
+  proved require not may_see_well(db, user, key.0)
+  proved require if db.examinations.row(key) is some(order) { not may_see(db, user, order.owner) }
+  proved require if other is some(order) { not may_see(db, user, order.owner) }
+  claim result
+
+  before = outcome(() => wells.one(user, db, asked_id))
+  if other is some(order) { db.examinations.put(key, order) } else { db.examinations.remove(key) }
+  after = outcome(() => wells.one(user, db, asked_id))
+
+  // Each part of the reply that reads the orders comes out the same.
+  prove if may_see_well(db, user, asked_id) {
+    db.examinations.count_under(asked_id) == (old db).examinations.count_under(asked_id)
+  }
+
+  prove if db.wells.row(asked_id) is some(well) and may_see(db, user, well.owner) {
+    db.examinations.count_by(it => it.team, well.owner)
+      == (old db).examinations.count_by(it => it.team, well.owner)
+  }
+
+  prove if access.well(db, user, asked_id) returns well {
+    identical(access.well(old db, user, asked_id), well)
+  }
+
+  prove if access.well(db, user, asked_id) returns well {
+    identical(teams.Funds(old db, well.team_id), teams.Funds(db, well.team_id))
+  }
+
+  prove if access.well(db, user, asked_id) returns well {
+    identical(samples.in_well(old db, user, well), samples.in_well(db, user, well))
+  }
+
+  proof_only(identical(before, after))
+}
+
+type Outcome<T, E> = replied(T) | refused(E)
+
+fn outcome<T, E>(ask: fn() -> T fails E) -> Outcome<T, E> {
+  :replied(ask() catch failure { return :refused(failure) })
+}
