@@ -1,4 +1,4 @@
-import calls { Edit, Seen }
+import calls { Edit, ExportCall, Seen }
 import server/access_test { Customer }
 import server/request_search
 import server/scenarios { anonymous }
@@ -8,6 +8,8 @@ import ./account { joined, signed_in }
 import ./lab { Finding }
 import ./main { play }
 import ./people { invited }
+import ./state { Name }
+import ./survey { Suggestion }
 import ./teams { new_team }
 import ./wells { Details, Outline, epochs, member_of, new_well, specialist }
 import ./samples
@@ -28,34 +30,62 @@ test "each route keeps teams apart" with scenarios {
 test "only staff can tell what a member's email address is" with scenarios {
   set_time_limit(5m)
   two_worlds.run(play, worlds => {
-    (admin, (bo, _)) = (signed_in("admin"), invited("bo"))
+    (admin, (bo, _)) = (signed_in("admin"), invited("bo", :member, new_team("Tern", 5)))
     _ = worlds.secretly_either(
       owner: admin,
       outsiders: [bo, anonymous()],
       () => admin.post_call(Server.people.invite("Ann", "ann@example.com", :member)),
       () => admin.post_call(Server.people.invite("Ann", "amy@example.com", :member)),
     )
+
+    // The test can't make up these arguments, so Bo sends them, with a well named after each
+    // address.
+    well = new_well(bo, "ann@example.com")
+    _ = bo.send(renaming(well, "ann@example.com", "amy@example.com"))
+    _ = bo.send(Server.samples.add(well, [100]))
+    bo.send(Server.orders.follow(well, Suggestion { depth: 100, aim: :date_top }))
+    bo.send(Server.orders.cancel(well, 100))
+    bo.send(deleting(well, "amy@example.com", sample_count: 1))
   })
 }
 
-// Tom's team has a well of its own, and he tries to take the secret one's name.
+// Tom's team has a well of its own. He tries to change the secret one, and to take its name.
 test "another team can't tell that a well exists, or what was found in it" with scenarios {
   set_time_limit(5m)
   two_worlds.run(play, worlds => {
     (ann, tom) = (member_of(new_team("Skua", 5), "ann"), member_of(new_team("Tern", 5), "tom"))
     (sam, toms_well) = (specialist("sam"), new_well(tom, "East-2"))
-    _ = worlds.secretly(owner: ann, outsiders: [tom, anonymous()], () => {
-      well = new_well(ann, "North-1")
+    added = worlds.secretly(owner: ann, outsiders: [tom, anonymous()], () => {
+      reply = ann.post_call(Server.wells.add(Details { name: "North-1", ages: epochs }, :metres))
+      well = reply.text_at("")
       _ = ann.send(Server.samples.add(well, [100, 200]))
       ann.send(Server.orders.place(well, 100))
-      sam.post_call(Server.lab.report(well, 100, Seen.of(0), Finding { age: "Eocene" }))
+      sam.send(Server.lab.report(well, 100, Seen.of(0), Finding { age: "Eocene" }))
+      reply
     })
 
-    (east, north) =
-      (Details { name: "East-2", ages: epochs }, Details { name: "North-1", ages: epochs })
-    _ = tom.send(Server.wells.update(toms_well, Edit.of(east, north)))
+    // He guesses the well's name and size both rightly and wrongly.
+    secret = added.text_at("")
+    for (name, sample_count) in [("North-1", 2), ("South-1", 0)] {
+      expect tom.send(renaming(secret, name, "Mine")) fails e and e.kind is :not_found
+      expect tom.send(deleting(secret, name, sample_count)) fails e and e.kind is :not_found
+    }
+
+    _ = tom.send(renaming(toms_well, "East-2", "North-1"))
     expect new_well(tom, "North-1") fails _
+
+    // The secret well has an order, which mustn't stop him from deleting one of his own.
+    tom.send(deleting(new_well(tom, "East-3"), "East-3", sample_count: 0))
   })
+}
+
+fn renaming(well_id: Str, name: Name, new_name: Name) -> ExportCall<Details> {
+  details = Details { name, ages: epochs }
+  Server.wells.update(well_id, Edit.of(details, Details { ..details, name: new_name }))
+}
+
+fn deleting(well_id: Str, name: Str, sample_count: Int) -> ExportCall<()> {
+  Server.wells.delete(Seen.of(Outline { id: well_id, name, sample_count }))
 }
 
 // Thousands of generated requests, with restarts between them, never get a 500. One that broke a
