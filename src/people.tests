@@ -1,6 +1,7 @@
+import tasks
 import test_tabs { css, open_tab }
 import server/scenarios { TestClient, anonymous, checkpoint }
-import ./account { mailed_code, signed_in }
+import ./account { joined, mailed_code, signed_in }
 import ./main { play }
 import ./people
 import ./reset
@@ -13,6 +14,13 @@ pub fn invited(name: Str, role: Role = :member, team_id: Text? = none) -> (TestC
   admin.send(Server.people.invite(name, "{name}@example.com", role, team_id))
   anonymous().send(Server.reset.set_password(mailed_code(name, since), "a-password"))
   (signed_in(name), id_of(admin, name))
+}
+
+// Invites someone who doesn't accept yet. Returns their account's id, and the code in their link.
+pub fn pending(name: Str, role: Role = :member, team_id: Text? = none) -> (Text, Text) {
+  (admin, since) = (signed_in("admin"), checkpoint())
+  admin.send(Server.people.invite(name, "{name}@example.com", role, team_id))
+  (id_of(admin, name), mailed_code(name, since))
 }
 
 fn id_of(staff: TestClient, name: Str) -> Text {
@@ -97,5 +105,71 @@ test "only the manager puts someone on a team, and only on one that exists" with
 
     misplacing = Server.people.set_team(ann_id, Edit.of(none, "nowhere"))
     expect signed_in("admin").send(misplacing) fails e and e.message == "There's no such team."
+  })
+}
+
+test "withdrawing an invitation ends its link, takes them off their team, and frees the address"
+    with scenarios, test_tabs {
+  play(() => {
+    (admin, skua) = (signed_in("admin"), new_team("Skua", 5))
+    _ = invited("bo", :member, skua)
+    (_, code) = pending("ann", :member, skua)
+    expect admin.send(Server.teams.list())[0].members.sorted() == ["ann", "bo"]
+
+    office = admin.open_tab("/people")
+    office.click("Change ann@example.com")
+    office.click("Withdraw the invitation")
+    expect not office.is_visible("ann@example.com") and office.is_visible("bo@example.com")
+    expect admin.send(Server.teams.list())[0].members == ["bo"]
+    expect anonymous().send(Server.reset.set_password(code, "a-password")) fails _
+    expect anonymous().send(Server.account.sign_in("ann@example.com", "a-password")) fails _
+
+    // Whoever has the address next doesn't inherit the place on the team.
+    expect joined("ann").send(Server.teams.mine()) is none
+  })
+}
+
+test "a specialist withdraws only the invitation of a member who is on no team" with scenarios {
+  play(() => {
+    ((sam, _), (bo, _)) = (invited("sam", :staff), invited("bo"))
+    (ann_id, _) = pending("ann")
+    expect bo.send(Server.people.withdraw(ann_id)) fails e and e.kind is :forbidden
+    sam.send(Server.people.withdraw(ann_id))
+    expect not sam.send(Server.people.list()).any(person => person.id == ann_id)
+
+    // A refusal leaves the link working.
+    for (id, code) in [pending("cy", :member, new_team("Skua", 5)), pending("sue", :staff)] {
+      expect sam.send(Server.people.withdraw(id)) fails e and e.kind is :forbidden
+      anonymous().send(Server.reset.set_password(code, "a-password"))
+    }
+
+    expect signed_in("cy").send(Server.teams.mine())?.terms.name == "Skua"
+  })
+}
+
+test "an invitation that's accepted as it's withdrawn leaves a whole account, or none"
+    with scenarios {
+  play(() => {
+    (admin, (id, code)) = (signed_in("admin"), pending("ann", :member, new_team("Skua", 5)))
+    racing = [
+      (copy admin, Server.people.withdraw(id)),
+      (anonymous(), Server.reset.set_password(code, "a-password")),
+    ]
+    simulate(only: [], () => {
+      are_saved = tasks.map_index(2, i => racing[i].0.post_call(racing[i].1).status() == 200)
+      has_joined = are_saved[1]
+      expect are_saved == [not has_joined, has_joined]
+      expect admin.send(Server.people.list()).any(person => person.id == id) == has_joined
+      members: List<Text> = if has_joined { ["ann"] } else { [] }
+      expect admin.send(Server.teams.list())[0].members == members
+    })
+  })
+}
+
+test "an invitation can't be withdrawn once it has been accepted" with scenarios {
+  play(() => {
+    (ann, ann_id) = invited("ann", :member, new_team("Skua", 5))
+    expect signed_in("admin").send(Server.people.withdraw(ann_id)) fails _
+    expect ann.send(Server.teams.mine())?.members == ["ann"]
   })
 }
