@@ -7,7 +7,8 @@ import ../share/depths { Depth }
 import ./account { joined, signed_in }
 import ./lab { Finding }
 import ./main { play }
-import ./people { invited }
+import ./people { invited, pending }
+import ./roles { Role }
 import ./state { Name }
 import ./survey { Suggestion }
 import ./teams { new_team }
@@ -111,6 +112,7 @@ fn set_up_team(name: Str) -> Customer {
   for spare in ["{name}-2", "{name}-3"] {
     id = member.send(Server.wells.add(Details { name: spare, ages: epochs }, :feet))
     outline = Outline { id, name: spare, sample_count: 0 }
+    if spare == "{name}-2" { _ = member.send(renaming(id, spare, "{name}-4")) }
     if spare == "{name}-3" { member.send(Server.wells.delete(Seen.of(outline))) }
   }
 
@@ -123,6 +125,12 @@ fn set_up_team(name: Str) -> Customer {
   sam.send(Server.lab.report(well, 5, Seen.of(0), Finding { age: "Eocene" }))
   suggestion = member.send(Server.wells.one(well)).survey.boundaries[0].suggestion else never
   member.send(Server.orders.follow(well, suggestion))
+
+  // The search repeats these on the invitation that's left open.
+  ((gone_id, _), (open_id, _)) =
+    (pending("gone-{name}", :member, team_id), pending("open-{name}", :member, team_id))
+  admin.send(Server.people.withdraw(gone_id))
+  for role in [Role.staff, :member] { admin.send(Server.people.set_role(open_id, role)) }
 
   Customer {
     people: [member],
