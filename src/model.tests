@@ -1,0 +1,241 @@
+// Takes generated steps on the real server and on a plain list, and compares all that the team and
+// the lab are told after each one.
+import calls { Edit, Seen }
+import server/scenarios { TestClient, kill, start, wait }
+import ../share/depths { Depth }
+import ./account { signed_in }
+import ./lab { Finding }
+import ./main { play }
+import ./orders
+import ./plain { Age, Progress, Slot }
+import ./samples { Tally }
+import ./state { Ages, Budget, Name }
+import ./teams { Funds, Terms, new_team }
+import ./wells { Details, epochs, member_of, new_well, specialist }
+
+// The gaps are uneven, and 130 and 160 are equally far from the middle.
+const all_depths: List<Depth> = [100, 105, 130, 160, 161.5, 180, 190]
+
+type Position = Int where 0 <= it <= 6
+type SmallBudget = Int where 0 <= it <= 9
+
+type Step =
+  | order(Position)
+  | order_next
+  | cancel(Position)
+  | start(Position)
+  | put_back(Position)
+  | report(Position, Age?)   // a correction, if the sample has a result
+  | examine(Position, Age?)  // an order and then a report
+  | list(Position)
+  | unlist(Position)
+  | set_budget(SmallBudget)
+  | team_reverses_ages
+  | lab_reverses_ages
+  | crash
+
+type Steps = List<Step> where it.size <= 24
+
+data Entry {
+  depth: Depth,
+  is_listed: Bool = true,
+  is_ordered: Bool = false,
+  is_started: Bool = false,
+  reports: List<Name?> = [],
+}
+
+data Model {
+  entries: List<Entry>,
+  ages: Ages = epochs,
+  budget: Budget = 6,
+  queue: List<Depth> = [],
+}
+
+// The team has one more order, in another well.
+fn Model.used(self) -> Int { 1 + @entries.count(entry => entry.is_ordered) }
+
+fn Model.slots(self) -> List<Slot> {
+  @entries
+    .filter(entry => entry.is_listed)
+    .map(entry => Slot { depth: entry.depth, progress: @progress_of(entry) })
+}
+
+fn Model.progress_of(self, entry: Entry) -> Progress {
+  if not entry.is_ordered { return :stored }
+  if not entry.is_started { return :ordered }
+  last = entry.reports.last() else return :started
+  name = last else return :no_age
+  :found(Age(@ages.find(name) else never))
+}
+
+// Returns whether the step is allowed.
+fn Model.take_step(edit self, step: Step) -> Bool {
+  match step {
+    :order(at) => {
+      entry = copy @entries[at]
+      if not entry.is_listed or entry.is_ordered or @used() >= @budget { return false }
+      @entries[at].is_ordered = true
+      @queue.push(entry.depth)
+    }
+    :cancel(at) => {
+      if @entries[at].is_started { return false }
+      @entries[at].is_ordered = false
+      @queue.retain(depth => depth != all_depths[at])
+    }
+    :start(at) => {
+      if not @entries[at].is_ordered or @entries[at].is_started { return false }
+      @entries[at].is_started = true
+    }
+    :put_back(at) => {
+      if not @entries[at].is_ordered or not @entries[at].reports.is_empty() { return false }
+      @entries[at].is_started = false
+    }
+    :report(at, age) => {
+      if not @entries[at].is_ordered { return false }
+      @entries[at].is_started = true
+      @entries[at].reports.push(age.map(it => epochs[it]))
+      @queue.retain(depth => depth != all_depths[at])
+    }
+    :list(at) => @entries[at].is_listed = true
+    :unlist(at) => {
+      if @entries[at].is_ordered { return false }
+      @entries[at].is_listed = false
+    }
+    :set_budget(budget) => {
+      if budget < @used() { return false }
+      @budget = budget
+    }
+    :team_reverses_ages | :lab_reverses_ages => {
+      if step is :team_reverses_ages and @entries.any(entry => entry.is_ordered) { return false }
+      @ages = Ages(@ages.reversed())
+    }
+    :order_next => {
+      next = plain.survey_of(@slots()).next else return false
+      return @take_step(:order(Position(all_depths.find(next.depth) else never)))
+    }
+    :examine(at, age) => {
+      _ = @take_step(:order(at))
+      return @take_step(:report(at, age))
+    }
+    :crash => {}
+  }
+
+  true
+}
+
+data Portal { team: Text, well: Text, ann: TestClient, sam: TestClient, admin: TestClient }
+
+// The team's other well, and another team, each have a sample with a result.
+fn new_portal() -> Portal {
+  (team, sam) = (new_team("Skua", 6), specialist("sam"))
+  (ann, tom) = (member_of(team, "ann"), member_of(new_team("Tern", 6), "tom"))
+  for member in [copy ann, tom] {
+    other = new_well(member, "South-2")
+    _ = member.send(Server.samples.add(other, [100]))
+    member.send(Server.orders.place(other, 100))
+    sam.send(Server.lab.report(other, 100, Seen.of(0), Finding { age: "Eocene" }))
+  }
+
+  well = new_well(ann, "North-1")
+  _ = ann.send(Server.samples.add(well, all_depths))
+  Portal { team, well, ann, sam, admin: signed_in("admin") }
+}
+
+// Fails if the step is refused. `model` is as it was before the step.
+fn Portal.take_step(self, step: Step, model: Model) {
+  match step {
+    :order(at) => @ann.send(Server.orders.place(@well, all_depths[at]))
+    :order_next => {
+      next = @ann.send(Server.wells.one(@well)).survey.next
+        else fail calls.invalid("There's no suggestion.")
+      @ann.send(Server.orders.follow(@well, next))
+    }
+    :cancel(at) => @ann.send(Server.orders.cancel(@well, all_depths[at]))
+    :start(at) => @sam.send(Server.lab.start(@well, all_depths[at]))
+    :put_back(at) => @sam.send(Server.lab.put_back(@well, all_depths[at]))
+    :report(at, age) => {
+      finding = Finding { age: age.map(it => epochs[it]), note: "Seen." }
+      @sam.send(
+        Server.lab.report(@well, all_depths[at], Seen.of(model.entries[at].reports.size), finding)
+      )
+    }
+    :examine(at, age) => {
+      _ = @ann.post_call(Server.orders.place(@well, all_depths[at]))
+      @take_step(:report(at, age), model)
+    }
+    :list(at) => _ = @ann.send(Server.samples.add(@well, [all_depths[at]]))
+    :unlist(at) => @ann.send(Server.samples.remove(@well, [all_depths[at]]))
+    :set_budget(budget) => {
+      terms = Terms { name: "Skua", budget: model.budget }
+      _ = @admin.send(Server.teams.update(@team, Edit.of(terms, Terms { ..terms, budget })))
+    }
+    :team_reverses_ages => _ = @ann.send(@reversing(model.ages))
+    :lab_reverses_ages => _ = @sam.send(@reversing(model.ages))
+    :crash => {
+      kill()
+      start([])
+    }
+  }
+}
+
+fn Portal.reversing(self, ages: Ages) -> calls.ExportCall<Details> {
+  details = Details { name: "North-1", ages }
+  Server.wells.update(@well, Edit.of(details, Details { ..details, ages: Ages(ages.reversed()) }))
+}
+
+fn Portal.expect_to_show(self, model: Model) {
+  (shown, slots) = (@ann.send(Server.wells.one(@well)), model.slots())
+  (listed, statuses, survey) =
+    (model.entries.filter(entry => entry.is_listed), plain.statuses(slots), plain.survey_of(slots))
+  expect shown.samples.map(it => it.depth) == listed.map(it => it.depth)
+  expect shown.samples.map(it => it.status) == statuses
+  expect shown.samples.map(it => it.reports.map(report => report.age))
+    == listed.map(it => it.reports)
+  expect shown.survey == survey
+  expect shown.funds
+    == Funds { budget: model.budget, used: model.used(), left: model.budget - model.used() }
+  expect shown.tally == Tally {
+    samples: listed.size,
+    examined: listed.count(entry => entry.is_ordered) - model.queue.size,
+    at_lab: model.queue.size,
+    conflicts: statuses.count(status => status is :conflict),
+  }
+
+  summary = @ann.send(Server.wells.list())[0]
+  expect summary.ranges == survey.boundaries.map(it => it.range)
+    and summary.next == survey.next?.depth
+  expect summary.ages == model.ages and summary.tally == shown.tally
+  expect @sam.send(Server.lab.queue()).map(it => it.depth) == model.queue
+}
+
+fn follow_steps(steps: [Step]) {
+  play(() => {
+    portal = new_portal()
+    var model = Model { entries: all_depths.map(depth => Entry { depth }) }
+    for step in steps {
+      wait(1s)  // so that no two orders are placed at the same time
+      before = copy model
+      if model.take_step(step) {
+        portal.take_step(step, before)
+      } else {
+        expect portal.take_step(step, before) fails e and e.kind is :invalid | :forbidden
+      }
+
+      portal.expect_to_show(model)
+    }
+  })
+}
+
+test "the server agrees with a plain list of samples" (steps: Steps) with scenarios {
+  set_time_limit(2m)
+  follow_steps(steps)
+}
+
+test "it agrees through a conflict, a barren sample, a waiting order and two corrections"
+    with scenarios {
+  follow_steps([
+    :set_budget(8), :examine(0, 0), :examine(6, 3), :order_next, :report(2, 2), :examine(4, 1),
+    :examine(5, none), :order(3), :start(3), :cancel(3), :crash, :team_reverses_ages,
+    :report(2, 1), :report(0, none), :order_next, :order(1), :lab_reverses_ages, :set_budget(7),
+  ])
+}
