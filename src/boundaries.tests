@@ -59,6 +59,28 @@ test "each range is shown with its best sample, and a conflict narrows none of t
   })
 }
 
+test "barren samples can cost more than the estimate, and the page warns of that" {
+  play(() => {
+    (site, sam) = (new_site(budget: 9), specialist("sam"))
+    site.examine(sam, 100, "Pliocene")
+    site.examine(sam, 140, "Miocene")
+    tab = site.ann.open_tab("/wells/{site.well}")
+    expect tab.has_text(css(".advice"), "3 in store here, and up to 2 to examine.")
+    expect tab.has_text(css(".caveat"), "if a sample has no age")
+
+    // It can't take more than the two that are left.
+    site.examine(sam, site.suggestion().depth, none)
+    tab.reload()
+    expect tab.has_text(css(".advice"), "2 in store here, and up to 2 to examine.")
+    expect tab.count(css(".caveat")) == 0
+
+    for _ in 0..2 { site.examine(sam, site.suggestion().depth, none) }
+    tab.reload()
+    expect tab.texts(css(".range")) == ["100–140 m · 40 m wide"] and site.used() == 5
+    expect tab.count(css(".pinned")) == 1 and tab.count(css(".caveat")) == 0
+  })
+}
+
 test "a range with a sample at the lab says so, and the next sample is from another" {
   play(() => {
     site = site_with_results()

@@ -31,6 +31,9 @@ pub view BoundaryCard(well: ShownWell, boundary: Boundary) {
       </p>
     }
     <Advice well={well} boundary={boundary}/>
+    if has_estimate(boundary) and boundary.examinations_needed < boundary.stored_count {
+      <small class="muted caveat">"It can take more if a sample has no age, or some other age."</small>
+    }
   </article>
 }
 
@@ -67,10 +70,17 @@ view Advice(well: ShownWell, boundary: Boundary) {
   </div>
 }
 
+// Whether the card says how many examinations the range may take.
+fn has_estimate(boundary: Boundary) -> Bool {
+  boundary.at_lab.is_empty()
+    and boundary.stored_count > 1
+    and boundary.range.base.age == boundary.range.top.age + 1
+}
+
 fn outlook(boundary: Boundary) -> Text {
   if boundary.stored_count == 1 { return "It's the only one left here." }
   stored = "{boundary.stored_count} in store here"
-  if boundary.range.base.age > boundary.range.top.age + 1 { return "{stored}." }
+  if not has_estimate(boundary) { return "{stored}." }
   "{stored}, and up to {boundary.examinations_needed} to examine."
 }
 
