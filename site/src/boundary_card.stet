@@ -32,7 +32,9 @@ pub view BoundaryCard(well: ShownWell, boundary: Boundary) {
     }
     <Advice well={well} boundary={boundary}/>
     if has_estimate(boundary) and boundary.examinations_needed < boundary.stored_count {
-      <small class="muted caveat">"It can take more if a sample has no age, or some other age."</small>
+      <small class="muted caveat">
+        "It can take more if a sample has no age, or some other age."
+      </small>
     }
   </article>
 }
