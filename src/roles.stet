@@ -15,6 +15,11 @@ pub table Role.rank(self) -> Int {
   :admin  => 5
 }
 
+// The claims about who may do what compare ranks, so they rest on this. A new account's rank is 0.
+pub proof fn ranks_are_in_order() {
+  claim 0 == Role.member.rank() and Role.member.rank() < Role.staff.rank() < Role.admin.rank()
+}
+
 pub fn with_rank(rank: Int) -> Role {
   Role.all.filter(role => role.rank() <= rank).max_by(role => role.rank()) else :member
 }

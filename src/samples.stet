@@ -119,6 +119,8 @@ export mutation add(user: User, edit db: State, well_id: Text, depths: List<Dept
     }
   }
 
+  claim if succeeds and (old db).is_valid() { db.is_valid() }
+
   well = access.well(db, user, well_id, :list_samples)
   listed = SampleDepths.of(merged(well.row.depths, depths))
     else fail calls.invalid("A well can have at most {max_samples.with_commas()} samples.")
@@ -132,6 +134,8 @@ export mutation remove(user: User, edit db: State, well_id: Text, depths: List<D
       is_listed(db, well_id, depth) == (is_listed(old db, well_id, depth) and not depths.has(depth))
     }
   }
+
+  claim if succeeds and (old db).is_valid() { db.is_valid() }
 
   well = access.well(db, user, well_id, :list_samples)
   if depths.first_where(depth => db.examinations.has(well.key(depth))) is some(ordered) {
