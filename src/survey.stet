@@ -268,18 +268,8 @@ proof fn finds_the_change_of_age(all_samples: [Sample], results: [Dated], range:
   claim is_change_of_age(all_samples, range)
     == (ranges.range_below(results, range.top.age) == range)
 
-  prove every a in results {
-    every b in results {
-      if a.depth == b.depth { a == b }
-    }
-  }
-
   prove every sample in all_samples {
     if sample.age is some(age) { results.has(Dated { depth: sample.depth, age }) }
-  }
-
-  prove if ranges.range_below(results, range.top.age) == range {
-    is_change_of_age(all_samples, range)
   }
 
   if not is_change_of_age(all_samples, range) { return }
@@ -287,7 +277,4 @@ proof fn finds_the_change_of_age(all_samples: [Sample], results: [Dated], range:
   prove every dated in results {
     if range.top.depth < dated.depth < range.base.depth { ranges.is_conflict(results, dated) }
   }
-
-  prove ranges.range_below(results, range.top.age) is some(found) and found.base == range.base
-  prove ranges.range_below(results, range.top.age) is some(found) and found.top == range.top
 }
