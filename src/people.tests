@@ -173,3 +173,14 @@ test "an invitation can't be withdrawn once it has been accepted" with scenarios
     expect ann.send(Server.teams.mine())?.members == ["ann"]
   })
 }
+
+test "inviting someone again ends their first link, and leaves them on their team" with scenarios {
+  play(() => {
+    (id, first_code) = pending("ann", :member, new_team("Skua", 5))
+    (same_id, code) = pending("ann")
+    expect same_id == id
+    expect anonymous().send(Server.reset.set_password(first_code, "a-password")) fails _
+    anonymous().send(Server.reset.set_password(code, "a-password"))
+    expect signed_in("ann").send(Server.teams.mine())?.terms.name == "Skua"
+  })
+}
