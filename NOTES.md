@@ -11,6 +11,9 @@
    set by the lab's manager. A team that could raise its own budget wouldn't have one.
 3. **What if a sample can't be dated?** The brief gives each examined sample an age. Here a specialist
    may also report "No age", as for a barren sample. That uses an examination and narrows nothing.
+4. **Should "up to N to examine" allow for samples with no age?** It supposes that each sample gives
+   one of the two ages at its range's ends. One that doesn't can make it take more, and the page
+   says so. The only figure that always holds is the number in store, which is shown beside it.
 
 ## Rules that must always hold
 
@@ -24,7 +27,8 @@
 - A team's orders never exceed its budget, even when two teammates order at once.
 - Nobody pays twice for a sample.
 - Only a team can spend its budget, and only the lab's manager can change it.
-- A team sees and changes only its own wells.
+- A team sees and changes only its own wells. Only it lists their samples, or deletes one.
+- A well's team and unit never change. Once it has orders, only the lab changes its ages.
 - Only the lab reports results. A correction never erases what was reported before.
 - An order can't be canceled once the lab has started on it.
 - A result always has its sample, and its age is on its well's list.
@@ -37,7 +41,7 @@
 
 - A person is on one team at most. Teams are never removed.
 - Team names are unique, and so are the names of a team's wells, ignoring case.
-- A well has 2 to 60 ages, and its depths are all in metres or all in feet, which can't be changed.
+- A well has 2 to 60 ages, and its depths are all in metres or all in feet.
 - A sample is known by its depth, from 0 to 50000 with up to two decimals. A well has at most 5,000.
   Listing a depth again changes nothing.
 - An order uses one examination from the budget at once. Canceling it gives that back, and anyone on
@@ -49,9 +53,13 @@
 - A correction needs a note that says why, and costs the team nothing. Only the last report counts.
 - If no result has an age between two that were found, its boundaries are shown as one range.
 - A well's "next sample" is the suggestion that's sure to take the most depth off its range, leaving
-  out any range that has a sample at the lab. If there's none, it's the well's top sample, and then
-  its bottom one, for as long as that could show another age. Any stored sample can still be ordered.
+  out any range that has a sample at the lab. Of two that are as good, it's the shallower. If there's
+  none, it's the well's top sample, and then its bottom one, for as long as that could show another
+  age. Any stored sample can still be ordered.
 - Ordering a suggestion is refused if it's no longer made for the same range.
 - A team can change a well's ages, or delete it, only while it has no orders. The lab can change the
   ages at any time, but can't remove one that's a current result. Ranges and conflicts follow at once.
 - Someone from the lab may also be on a team, and then has the rights of both.
+- An invitation can be withdrawn until it's accepted, which ends its link and frees the address. A
+  specialist can only withdraw that of a team member who is on no team yet.
+- Inviting someone again ends their first link. They stay on their team, unless another is chosen.

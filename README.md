@@ -16,30 +16,57 @@ Anyone can also create an account, but sees nothing until the manager puts them 
 
 ## What's proved
 
-For every change that the server can make (src/rules.stet):
+The proofs are about the server's queries and mutations, for calls that don't panic. They take the store's word for what it saves, and sign-in's for who is calling. They stop at the reply, so none covers the page.
 
-- A team's orders never exceed its budget.
+**For every change that the server can make** (src/rules.stet):
+
+- A team's orders never exceed its budget. They're counted through an index, and that count is proved to equal the saved orders.
 - Only a team places or cancels its orders, and only it or the lab changes its wells.
+- A well's team and unit never change. Only its team lists its samples or deletes it. Once it has orders, only the lab changes its ages.
 - Only the lab's manager sets a budget, or says who is on a team.
 - Only the lab starts on a sample or reports on it. No report is erased, and an order that has been started isn't canceled.
+- No order loses its sample or its well, and a current result's age stays on that well's list. This supposes that the rows were right when the server started, which is checked and not proved.
 
-For any list of results or samples (share/ranges.stet):
+**That valid work is accepted, and saved as it was sent** (src/orders.stet, lab.stet and samples.stet):
 
-- A result is found to be a conflict exactly when there's an older one above it.
-- A range ends at two results that aren't conflicts, and no other usable result would narrow it. There's a range whenever there's a usable result on each side.
+- An order is accepted exactly when the sample is listed in one of the team's wells, hasn't been ordered, and there's budget left. It changes no other order. Ordering a suggestion needs all that too.
+- A cancellation is accepted exactly when it's from the team, and the lab hasn't started.
+- A report is accepted exactly when it's from the lab, is on an ordered sample, follows the reports that were read, has one of the well's ages or none, and has a note if it's a correction.
+- If adding or removing samples is accepted, it adds or removes just those.
+
+**What a team is told about a well,** from the saved rows to the reply (`wells.one`, src/samples.stet and survey.stet):
+
+- Every listed sample is there, with its status and reports. Only its last report counts.
+- A result is flagged as a conflict exactly when there's an older one above it.
+- There's one range for each change of age, from the top down. It ends at two results that aren't conflicts, and any result between those is one.
+- A range's suggestion is the stored sample in it that's nearest the middle, or the shallower of two. There's one whenever any is stored there.
+- The next sample is in store. If a range has a suggestion and nothing at the lab, it's the one of those that's sure to take the most off its range.
+- The meter has the team's budget, and counts all of its orders. The lab's queue has exactly the orders with no report.
+
+**For any results and samples** (share/ranges.stet):
+
 - Adding a conflicting result moves no range. If the results are right, the real boundary is in its range.
-- The best sample for a range is the one inside it that's nearest the middle, and there's one whenever any is inside.
+- Following the suggestions never takes more than "up to N to examine", and can take just that many. That's if each sample gives one of the two ages at its range's ends.
 
-A saved well or examination opens only for its team and the lab (`access.open`), and the compiler checks that no query has another way to look inside one.
+**That teams are kept apart** (src/access.stet and privacy.stet):
+
+- A saved well or examination opens only for its team and the lab, and the compiler checks that no query has another way to look inside one. The list of wells has exactly those that the person may see.
+- Each of the eleven queries and mutations that take a well's id refuses another team's well just as it does a missing one. A new one is only covered once it's added to `WellCall`.
+- Changing another team's wells or orders makes no difference to the reply about any well. That says nothing of how long a reply takes.
+
+## What's checked as the server runs
+
+- The rules in src/rules.stet are also checked before each change is saved. One is only checked: that only the lab sets someone else's name.
+- When a release first starts on saved rows, it checks the budgets, and each order's sample and age. It doesn't start if one is wrong.
 
 ## What's only tested
 
-- Gathering a well's results and stored samples for those functions, and choosing which range to narrow first.
-- That a permitted order or result is accepted, and saved as it was sent, once, through races, lost replies and crashes.
-- That no reply tells another team anything about a well, even that it exists.
-- That an examination has its sample, and an age from its well's list. This is also checked on every change.
-- Who may list samples, change ages or delete a well, within a team and the lab.
-- Signing in, the spreadsheets, and all that the page shows.
+- Whether a well's top or bottom sample is suggested, and which of two equally good ranges comes first. src/plain.tests compares whole surveys with a plain version.
+- The first screen's summaries, the counts of samples, and the queue's order. src/model.tests compares them with a plain list, after each of a generated run of orders, cancellations, corrections and crashes.
+- That ordering a suggestion is accepted while it's current, and refused once it isn't. That the other permitted changes are accepted, and that a well with orders isn't deleted.
+- That an order or a result is saved once, through races, lost replies and crashes.
+- That no other reply tells another team anything about a well: the summaries, the spreadsheets, and those to its own changes.
+- Signing in, invitations and withdrawing them, roles, the spreadsheets, and all that the page shows.
 
 `stet prove` checks the proofs, and `stet test --scripts` runs the tests. Its scripts open the built server's page in Chromium, and fill a well of 5,000 samples, which needs Python 3.
 
