@@ -20,6 +20,13 @@ pub data QueuedSample {
 
 // The orders that have no result yet, the oldest first.
 export query queue(user: User, db: State) -> List<QueuedSample> {
+  claim if succeeds {
+    every key: SampleKey {
+      result.any(queued => queued.well_id == key.0 and queued.depth.units == key.1)
+        == (db.examinations.row(key) is not none and reports_on(db, key).is_empty())
+    }
+  }
+
   access.waiting_keys(db, user).map(((well_id, units)) => {
     (well, depth) = (access.well(db, user, well_id), Depth(Depth.units(units)))
     examination = ordered(db, user, well, depth)
