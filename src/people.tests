@@ -2,11 +2,13 @@ import tasks
 import test_tabs { css, open_tab }
 import server/scenarios { TestClient, anonymous, checkpoint }
 import ./account { joined, mailed_code, signed_in }
+import ./helpers { new_site }
 import ./main { play }
 import ./people
 import ./reset
 import ./roles { Role }
 import ./teams { new_team }
+import ./wells
 
 // Returns someone whom the admin has invited, and their account's id.
 pub fn invited(name: Str, role: Role = :member, team_id: Text? = none) -> (TestClient, Text) {
@@ -182,5 +184,20 @@ test "inviting someone again ends their first link, and leaves them on their tea
     expect anonymous().send(Server.reset.set_password(first_code, "a-password")) fails _
     anonymous().send(Server.reset.set_password(code, "a-password"))
     expect signed_in("ann").send(Server.teams.mine())?.terms.name == "Skua"
+  })
+}
+
+test "someone who is invited again with no team doesn't see the first team's wells"
+    with scenarios, test_tabs {
+  play(() => {
+    _ = pending("eve", :member, new_site(budget: 5).team)
+    (office, since) = (signed_in("admin").open_tab("/people"), checkpoint())
+    office.click("Invite someone")
+    office.type("Their name", "eve")
+    office.type("Their email", "eve@example.com")
+    office.type("Their team", "No team")
+    office.click("Invite")
+    anonymous().send(Server.reset.set_password(mailed_code("eve", since), "a-password"))
+    expect signed_in("eve").send(Server.wells.list()).map(well => well.name) == []
   })
 }
