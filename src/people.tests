@@ -201,3 +201,25 @@ test "someone who is invited again with no team doesn't see the first team's wel
     expect signed_in("eve").send(Server.wells.list()).map(well => well.name) == []
   })
 }
+
+test "an invitation gives just the name, role and team that it says, whatever came before it"
+    with scenarios {
+  play(() => {
+    (admin, skua, tern) = (signed_in("admin"), new_team("Skua", 5), new_team("Tern", 5))
+    (first_role, first_team) = (each(Role.member, Role.staff, Role.admin), each(none, some(skua)))
+    (role, team_id) = (each(Role.member, Role.staff), each(none, some(skua), some(tern)))
+    is_manager = each(true, false)
+    sender = if is_manager { copy admin } else { invited("sam", :staff).0 }
+    (id, _) = pending("ann", first_role, first_team)
+
+    inviting = Server.people.invite("Ann Lee", "ann@example.com", role, team_id)
+    is_sent = sender.post_call(inviting).status() == 200
+    ann = admin.send(Server.people.list()).first_where(person => person.id == id) else never
+    expect (ann.name, ann.role, ann.team_id)
+      == if is_sent { ("Ann Lee", role, team_id) } else { ("ann", first_role, first_team) }
+
+    // A specialist's is refused if it would change a role or a team.
+    expect is_sent
+      == (is_manager or (first_role is :member and role is :member and team_id == first_team))
+  })
+}
