@@ -62,4 +62,6 @@
 - Someone from the lab may also be on a team, and then has the rights of both.
 - An invitation can be withdrawn until it's accepted, which ends its link and frees the address. A
   specialist can only withdraw that of a team member who is on no team yet.
-- Inviting someone again ends their first link. They stay on their team, unless another is chosen.
+- Inviting someone again ends their first link, and gives them just the name, role and team that the
+  new invitation says, even if that's no team. A specialist can only invite again a team member who
+  is on no team yet.

@@ -53,7 +53,9 @@ export query list(staff: Staff) -> List<Person> {
   })
 }
 
-// Adds a member, and mails them a link. Until they've used it, inviting them again sends a new one.
+// Adds a member, and mails them a link. Until they've used it, inviting them again sends a new one,
+// and replaces their name, role and team.
+//
 // Checking the mail settings needs a port, which a transaction can't use. So this returns `After`,
 // and Invitation's `save` is the transaction.
 export mutation invite(
@@ -75,7 +77,9 @@ Invitation is backend.Change {
     member = password_reset.invite(edit tx, @email, members.as_staff(staff), database)
     members.set_role(edit tx, member.id, @role.rank(), members.as_staff(staff), database)
     db.names.put(member.id, @name)
-    if @team_id is not none { put_on_team(staff, edit db, member.id, @team_id) }
+    if db.memberships.get(member.id) != @team_id {
+      put_on_team(staff, edit db, member.id, @team_id)
+    }
   }
 }
 

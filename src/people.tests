@@ -176,10 +176,11 @@ test "an invitation can't be withdrawn once it has been accepted" with scenarios
   })
 }
 
-test "inviting someone again ends their first link, and leaves them on their team" with scenarios {
+test "inviting someone again ends their first link" with scenarios {
   play(() => {
-    (id, first_code) = pending("ann", :member, new_team("Skua", 5))
-    (same_id, code) = pending("ann")
+    skua = new_team("Skua", 5)
+    (id, first_code) = pending("ann", :member, skua)
+    (same_id, code) = pending("ann", :member, skua)
     expect same_id == id
     expect anonymous().send(Server.reset.set_password(first_code, "a-password")) fails _
     anonymous().send(Server.reset.set_password(code, "a-password"))
