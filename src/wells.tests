@@ -67,6 +67,21 @@ test "a member adds a well, starting from a standard list of ages" with test_tab
   })
 }
 
+test "a standard list doesn't repeat an age that was typed in another case" with test_tabs {
+  play(() => {
+    ann = member_of(new_team("Skua", 5), "ann")
+    tab = ann.open_tab("/wells/new")
+    tab.type("Well name", "North-1")
+    tab.type("Another age", "albian")
+    tab.click("Add age")
+    tab.click("Add a standard list")
+    tab.click("Early Cretaceous stages")
+    tab.click("Add well")
+    expect ann.send(Server.wells.list())[0].ages
+      == ["albian", "Aptian", "Barremian", "Hauterivian", "Valanginian", "Berriasian"]
+  })
+}
+
 fn set_ages(person: TestClient, well_id: Str, ages: Ages) {
   before = person.send(Server.wells.one(well_id)).details
   _ = person.send(Server.wells.update(well_id, Edit.of(before, Details { ..before, ages })))
