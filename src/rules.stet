@@ -59,6 +59,13 @@ pub State is saved_state.Stored {
     kept_ages = tx.keeps_rule("once a well has orders, only the lab changes its ages", ages_stay)
     proved require kept_ages
 
+    // Two spellings of one age would show a boundary that isn't there. This isn't part of `Ages`,
+    // so that a well that was saved with both still loads, and can be put right.
+    no_repeats =
+      wells.all_new_values(before.wells, it => inside(it).ages, ages => repeated_age(ages) is none)
+    kept_distinct = tx.keeps_rule("no well is given an age twice, in any case", no_repeats)
+    proved require kept_distinct
+
     only_own_orders = examinations.all_changes(before.examinations, (_, was, now) => {
       match (was?.owner, now?.owner) {
         (some(team), some(new_team)) => new_team == team

@@ -101,6 +101,13 @@ test "once a well has orders, only the lab changes its ages" {
     == "once a well has orders, only the lab changes its ages"
 }
 
+test "no well is given an age twice, in any case" {
+  repeating = each("eocene", " Eocene", "PALÉOCÈNE")
+  changed = well_of("skua", ages: ["Eocene", "Paléocène", repeating])
+  expect broken_rule("ann", db => db.wells.put(each("spare", "south"), changed))
+    == "no well is given an age twice, in any case"
+}
+
 test "only a team places or cancels its orders" {
   expect broken_rule("ann", db => db.examinations.put(("north", 200), order_of("skua"))) == ""
   expect broken_rule("ann", db => db.examinations.remove(("north", 100))) == ""

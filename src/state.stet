@@ -2,6 +2,7 @@
 // the reply is sent. rules.stet says what every change has to keep true.
 part rules
 
+import unicode
 import server/members
 import server/private_rows { Private }
 import server/saved_state
@@ -25,6 +26,11 @@ pub data Team { name: Name, budget: Budget }
 pub type Ages = List<Name>
   where 2 <= it.size <= 60 and it.all(age => it.count(other => other == age) == 1),
     "List 2 to 60 ages, each of them once."
+
+// Returns an age that's listed twice, ignoring case and any spaces around it.
+pub fn repeated_age(ages: [Name]) -> Name? {
+  ages.first_where(age => ages.count(other => unicode.name_key(other) == unicode.name_key(age)) > 1)
+}
 
 pub type SampleDepths = List<Depth> where it.size <= max_samples and goes_down(it)
 
