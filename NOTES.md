@@ -32,6 +32,7 @@
 - Only the lab reports results. A correction never erases what was reported before.
 - An order can't be canceled once the lab has started on it.
 - A result always has its sample, and its age is on its well's list.
+- No well is given the same age twice, ignoring case.
 - A younger result below an older one is flagged as a conflict, and never narrows a boundary.
 - A boundary's range runs from the deepest usable result on its younger side to the shallowest on its
   older side.

@@ -23,6 +23,7 @@ The proofs are about the server's queries and mutations, for calls that don't pa
 - A team's orders never exceed its budget. They're counted through an index, and that count is proved to equal the saved orders.
 - Only a team places or cancels its orders, and only it or the lab changes its wells.
 - A well's team and unit never change. Only its team lists its samples or deletes it. Once it has orders, only the lab changes its ages.
+- No well is given the same age twice, ignoring case.
 - Only the lab's manager sets a budget, or says who is on a team.
 - Only the lab starts on a sample or reports on it. No report is erased, and an order that has been started isn't canceled.
 - No order loses its sample or its well, and a current result's age stays on that well's list. This supposes that the rows were right when the server started, which is checked and not proved.

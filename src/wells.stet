@@ -109,6 +109,7 @@ export mutation add(user: User, edit db: State, edit tx: Tx, details: Details, u
   team_id = access.own_team(db, user)
   id = tx.new_id()
   check_name_is_free(db, user, team_id, id, details.name)
+  check_no_age_repeats(details.ages)
   db.wells.insert(id, Private(team_id, Well { name: details.name, unit, ages: details.ages }))
   id
 }
@@ -124,7 +125,10 @@ export mutation update(user: User, edit db: State, id: Text, change: Edit<Detail
   well = access.well(db, user, id, :rename)
   details = change.over(Details(well.row))
   check_name_is_free(db, user, well.team_id, id, details.name)
-  if details.ages != well.row.ages { well.permit(:change_ages) }
+  if details.ages != well.row.ages {
+    well.permit(:change_ages)
+    check_no_age_repeats(details.ages)
+  }
 
   for sample in samples.in_well(db, user, well) {
     age = sample.reports.last()?.age else continue
@@ -168,4 +172,8 @@ fn check_name_is_free(db: State, user: User, team_id: Str, id: Str, name: Str) {
       fail calls.invalid("The team already has a well with that name.", field: "name")
     }
   }
+}
+
+fn check_no_age_repeats(ages: Ages) {
+  if state.repeated_age(ages) is some(age) { fail calls.invalid("{age} is on the list twice.") }
 }

@@ -87,6 +87,17 @@ fn set_ages(person: TestClient, well_id: Str, ages: Ages) {
   _ = person.send(Server.wells.update(well_id, Edit.of(before, Details { ..before, ages })))
 }
 
+test "a list that has an age twice is refused, for a new well or an old one" {
+  play(() => {
+    site = new_site(budget: 5)
+    ages: Ages = ["Miocene", "Eocene", "miocene "]
+    told = "Miocene is on the list twice."
+    expect set_ages(site.ann, site.well, ages) fails e and e.message == told
+    expect site.ann.send(Server.wells.add(Details { name: "North-2", ages }, :metres)) fails e
+      and e.message == told
+  })
+}
+
 test "after the first order only the lab changes the ages, and results keep theirs" {
   play(() => {
     (site, sam) = (new_site(budget: 5), specialist("sam"))

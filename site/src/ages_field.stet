@@ -1,6 +1,7 @@
 // A form's field for a well's ordered list of ages.
 import editing { Draft }
 import icons { Icon }
+import unicode
 import extra/sortable { Sortable }
 import widgets/menus { Menu, MenuItem }
 import ../../src/state { Ages }
@@ -70,7 +71,7 @@ pub view AgesField(edit list: Draft<Ages>) {
       <Menu>
         view label() { "Add a standard list" }
         for standard in standard_lists {
-          <MenuItem on.click={replace(@names + standard.ages.filter(age => not @names.has(age)))}>
+          <MenuItem on.click={replace(@names + standard.ages.filter(age => not is_listed(age, @names)))}>
             {standard.title}
           </MenuItem>
         }
@@ -82,9 +83,10 @@ pub view AgesField(edit list: Draft<Ages>) {
 
 fn problem_with(name: Str, listed: [Text]) -> Text? {
   if name.is_empty() { return "Type the age's name first." }
-  if listed.any(other => other.equals_no_case_ascii(name)) {
-    return "That age is already on the list."
-  }
-
+  if is_listed(name, listed) { return "That age is already on the list." }
   none
+}
+
+fn is_listed(name: Str, listed: [Text]) -> Bool {
+  listed.any(other => unicode.name_key(other) == unicode.name_key(name))
 }
