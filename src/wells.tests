@@ -82,6 +82,19 @@ test "a standard list doesn't repeat an age that was typed in another case" with
   })
 }
 
+test "a standard list puts back an age that was removed where it belongs" with test_tabs {
+  play(() => {
+    site = new_site(budget: 5)
+    tab = site.ann.open_tab("/wells/{site.well}/edit")
+    tab.click("Remove Miocene")
+    tab.click("Add a standard list")
+    tab.click("Cenozoic epochs")
+    tab.click("Save")
+    expect site.ann.send(Server.wells.one(site.well)).details.ages
+      == ["Holocene", "Pleistocene", "Pliocene", "Miocene", "Oligocene", "Eocene", "Paleocene"]
+  })
+}
+
 fn set_ages(person: TestClient, well_id: Str, ages: Ages) {
   before = person.send(Server.wells.one(well_id)).details
   _ = person.send(Server.wells.update(well_id, Edit.of(before, Details { ..before, ages })))
