@@ -1,5 +1,6 @@
 // Lists of ages that a well can start from, youngest first, as in the International
 // Chronostratigraphic Chart.
+import unicode
 
 pub data AgeList { key title: Text, ages: List<Text> }
 
@@ -26,4 +27,12 @@ pub const standard_lists: List<AgeList> = [
 
 fn AgeList.new(title: Str, names: Str) -> AgeList {
   AgeList { title, ages: names.words().list().map(name => Text(name)) }
+}
+
+pub fn AgeList.added_to(self, listed: [Text]) -> List<Text> {
+  listed + @ages.filter(age => not is_listed(age, listed))
+}
+
+pub fn is_listed(name: Str, listed: [Text]) -> Bool {
+  listed.any(other => unicode.name_key(other) == unicode.name_key(name))
 }

@@ -1,11 +1,10 @@
 // A form's field for a well's ordered list of ages.
 import editing { Draft }
 import icons { Icon }
-import unicode
 import extra/sortable { Sortable }
 import widgets/menus { Menu, MenuItem }
 import ../../src/state { Ages }
-import ./age_lists { standard_lists }
+import ./age_lists { is_listed, standard_lists }
 import ./ages { AgeChip }
 
 pub view AgesField(edit list: Draft<Ages>) {
@@ -71,7 +70,7 @@ pub view AgesField(edit list: Draft<Ages>) {
       <Menu>
         view label() { "Add a standard list" }
         for standard in standard_lists {
-          <MenuItem on.click={replace(@names + standard.ages.filter(age => not is_listed(age, @names)))}>
+          <MenuItem on.click={replace(standard.added_to(@names))}>
             {standard.title}
           </MenuItem>
         }
@@ -85,8 +84,4 @@ fn problem_with(name: Str, listed: [Text]) -> Text? {
   if name.is_empty() { return "Type the age's name first." }
   if is_listed(name, listed) { return "That age is already on the list." }
   none
-}
-
-fn is_listed(name: Str, listed: [Text]) -> Bool {
-  listed.any(other => unicode.name_key(other) == unicode.name_key(name))
 }
