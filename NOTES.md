@@ -43,6 +43,8 @@
 - A person is on one team at most. Teams are never removed.
 - Team names are unique, and so are the names of a team's wells, ignoring case.
 - A well has 2 to 60 ages, and its depths are all in metres or all in feet.
+- A standard list's ages go in by their dates among any standard ones that the well has, and otherwise
+  at the end. An age that's typed always goes at the end. Any can then be moved.
 - A sample is known by its depth, from 0 to 50000 with up to two decimals. A well has at most 5,000.
   Listing a depth again changes nothing.
 - An order uses one examination from the budget at once. Canceling it gives that back, and anyone on
