@@ -15,6 +15,10 @@ test "nothing is guessed at" {
   expect read_list(each("", "1,200", "10 -5", "10 m", "50000.01", "1.005")) is :problem(_)
 }
 
+test "a sample's number, or the thousands of its depth, isn't taken for another sample" {
+  expect read_list(each("1\t1200\n2\t1210\n", "1 200\n1 210\n")) is :problem(_)
+}
+
 test "a series stops at its last depth, or just above it" {
   expect series(10, 15, 2.5) == :depths([10, 12.5, 15])
   expect series(10, 14.99, 2.5) == :depths([10, 12.5])
