@@ -19,6 +19,21 @@ test "a sample's number, or the thousands of its depth, isn't taken for another 
   expect read_list(each("1\t1200\n2\t1210\n", "1 200\n1 210\n")) is :problem(_)
 }
 
+type Row = List<Depth> where it.size <= 4
+
+test "one row or one column is read exactly, and any wider table is refused" (rows: List<Row>) {
+  (gap, line_end) = (each("\t", " ", ", "), each("\n", "\r\n"))
+  entry = read_list(rows.map(row => row.map(depth => number(depth)).join(gap)).join(line_end))
+  filled = rows.filter(row => not row.is_empty())
+  if filled.size == 1 {
+    expect entry == :depths(filled[0])
+  } else if filled.size > 1 and filled.all(row => row.size == 1) {
+    expect entry == :depths(filled.map(row => row[0]))
+  } else {
+    expect entry is :problem(_)
+  }
+}
+
 test "a series stops at its last depth, or just above it" {
   expect series(10, 15, 2.5) == :depths([10, 12.5, 15])
   expect series(10, 14.99, 2.5) == :depths([10, 12.5])
