@@ -47,6 +47,8 @@
   at the end. An age that's typed always goes at the end. Any can then be moved.
 - A sample is known by its depth, from 0 to 50000 with up to two decimals. A well has at most 5,000.
   Listing a depth again changes nothing.
+- Depths are pasted as one column or one row, and a wider table is refused. A point is always a
+  decimal point, so 1.200 is 1.2.
 - An order uses one examination from the budget at once. Canceling it gives that back, and anyone on
   the team may cancel. A sample that has been ordered can't be removed.
 - A budget can't be lowered below what the team has already ordered.

@@ -26,8 +26,13 @@ pub fn Unit.range_text(self, top: Length, base: Length) -> Text { "{number(top)}
 pub type Entry = depths(List<Depth>) | problem(Text)
 
 // Reads depths that were typed, or pasted from a spreadsheet. A comma inside one is refused, since
-// 1,200 could be one depth, another, or two.
+// 1,200 could be one depth, another, or two. So is a table, whose other columns may not be depths.
 pub fn read_list(text: Str) -> Entry {
+  rows = text.lines().filter(line => not line.is_blank())
+  if rows.size > 1 and rows.first_where(row => row.words().list().size > 1) is some(wide) {
+    return :problem("“{wide.trim()}” isn't one depth. Paste one column, with a depth on each line.")
+  }
+
   var depths = List<Depth>()
   for word in text.words() {
     depth = read_depth(word.strip_suffix(",") else word) else return :problem(
