@@ -1,9 +1,9 @@
 // What someone enters in a well's form is what's saved.
-import test_tabs { css }
+import test_tabs { BrowserTab, css }
 import server/scenarios { wait }
 import ./helpers { new_site }
 import ./main { play }
-import ./wells
+import ./wells { epochs }
 
 with scenarios, test_tabs
 
@@ -31,5 +31,55 @@ test "a new well's ages are still there after a reload" {
     wait(2s)
     tab.reload()
     expect tab.texts(css(".age-chip")) == ["NN12", "NN11"]
+  })
+}
+
+type Interruption = nothing | reload | look_at_wells
+
+fn interrupt(tab: BrowserTab, interruption: Interruption) {
+  wait(2s)
+  match interruption {
+    :nothing => {}
+    :reload => tab.reload()
+    :look_at_wells => {
+      tab.click("Wells")
+      tab.back()
+    }
+  }
+}
+
+test "each part of either form is saved as it was entered, whatever came in between" {
+  play(() => {
+    (site, is_new) = (new_site(budget: 5), each(true, false))
+    tab = site.ann.open_tab(if is_new { "/wells/new" } else { "/wells/{site.well}/edit" })
+    tab.type("Well name", "North-2")
+    if is_new { tab.type("Depths are in", "feet") } else { tab.click("Remove Pliocene") }
+    for zone in ["NP9", "NP8"] {
+      tab.type("Another age", zone)
+      tab.click("Add age")
+    }
+
+    interrupt(tab, each(Interruption.nothing, Interruption.reload, Interruption.look_at_wells))
+    tab.click(if is_new { "Add well" } else { "Save" })
+    saved = site.ann.send(Server.wells.list()).filter(well => well.name == "North-2")
+    kept: List<Text> = if is_new { [] } else { epochs[1..] }
+    expect saved.map(well => (well.unit is :feet, well.ages)) == [(is_new, kept + ["NP9", "NP8"])]
+
+    // The next well starts afresh.
+    tab.visit("/wells/new")
+    expect tab.value("Well name") == "" and tab.count(css(".age-chip")) == 0
+  })
+}
+
+test "Cancel discards what was entered in either form" {
+  play(() => {
+    site = new_site(budget: 5)
+    (address, name) = each(("/wells/new", ""), ("/wells/{site.well}/edit", "North-1"))
+    tab = site.ann.open_tab(address)
+    tab.type("Well name", "North-2")
+    wait(2s)
+    tab.click("Cancel")
+    tab.visit(address)
+    expect tab.value("Well name") == name
   })
 }
