@@ -29,3 +29,6 @@ fieldset[name=code] { display: contents }
 .age-6 { --age: #86d5c3 }
 .age-7 { --age: #cfc2a3 }
 .age-chip { padding: .1em .55em; border-radius: .35em; background: var(--age); color: #1c1917; font-weight: 500 }
+
+/* A message about the age that's being typed goes under its buttons. */
+.adding .field-error { order: 1; flex-basis: 100%; color: var(--danger) }

@@ -65,7 +65,9 @@ test "each part of either form is saved as it was entered, whatever came in betw
     kept: List<Text> = if is_new { [] } else { epochs[1..] }
     expect saved.map(well => (well.unit is :feet, well.ages)) == [(is_new, kept + ["NP9", "NP8"])]
 
-    // The next well starts afresh.
+    // Both forms then start afresh.
+    tab.visit("/wells/{site.well}/edit")
+    expect not tab.has_text(css("main"), "hasn't been saved")
     tab.visit("/wells/new")
     expect tab.value("Well name") == "" and tab.count(css(".age-chip")) == 0
   })

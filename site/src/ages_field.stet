@@ -7,6 +7,10 @@ import ../../src/state { Ages }
 import ./age_lists { is_listed, standard_lists }
 import ./ages { AgeChip }
 
+// A form that has this field takes one of these as `another_age`, so that no typed age is dropped.
+pub type NothingTyped = Text
+  where it.is_blank(), "Press “Add age” to put that on the list, or clear it."
+
 pub view AgesField(edit list: Draft<Ages>) {
   live names: List<Text> = @list.map(age => age.text())
   var typed = ""
@@ -60,6 +64,7 @@ pub view AgesField(edit list: Draft<Ages>) {
         aria-label="Another age"
         placeholder="Another age or zone"
         maxlength="60"
+        name="another_age"
         value={edit @typed}
         on.keydown.enter={
           event.prevent_default()

@@ -1,15 +1,24 @@
 // The forms that add a well and edit one.
-import calls
+import calls { Edit }
+import drafts
 import editing { Draft }
 import router
 import widgets/dialog
 import ../../share/depths { Unit }
+import ../../src/state { Ages, Name }
 import ../../src/wells { Details, Outline, ShownWell }
-import ./ages_field { AgesField }
+import ./ages_field { AgesField, NothingTyped }
 import ./layout { Field, Shell }
 
+// The unit is in the draft so that it's kept with the rest. It can't be changed afterward.
+data NewWell { name: Name, ages: Ages, unit: Unit = :metres }
+
+fn add_well(well: NewWell, another_age: NothingTyped) -> Text {
+  await Server.wells.add(Details { name: well.name, ages: well.ages }, well.unit)
+}
+
 view NewWellScreen() at "/wells/new" in Shell {
-  var draft = Draft<Details>.blank()
+  var draft = Draft<NewWell>.blank()
 
   <title>"New well"</title>
   <h1>"New well"</h1>
@@ -18,23 +27,29 @@ view NewWellScreen() at "/wells/new" in Shell {
     edits={edit @draft}
     key={1}
     on.submit={
-      id = await Server.wells.add(form)
+      id = await add_well(form)
+      form.reset()
       router.push("/wells/{id}")
     }
   >
     <Field label="Well name" value={edit @draft.name} required autocomplete="off"/>
     <label>
       "Depths are in"
-      <select name="unit" value="metres">
+      <select value={edit @draft.unit}>
         for unit in Unit.all { <option value={unit}>{unit.name}</option> }
       </select>
     </label>
     <AgesField list={edit @draft.ages}/>
+    <drafts.Autosave name="new well"/>
     <footer>
-      <button type="button" on.click={router.push("/")}>"Cancel"</button>
+      <button type="button" on.click={form.reset(); router.push("/")}>"Cancel"</button>
       <button class="primary">"Add well"</button>
     </footer>
   </form>
+}
+
+fn update_well(id: Text, change: Edit<Details>, another_age: NothingTyped = "") {
+  _ = await Server.wells.update(id, change)
 }
 
 view EditWellScreen(id: Text) at "/wells/{id}/edit" in Shell {
@@ -48,7 +63,7 @@ view EditWellScreen(id: Text) at "/wells/{id}/edit" in Shell {
     edits={edit @draft}
     key={id}
     on.submit={
-      await Server.wells.update(id, form)
+      await update_well(id, form)
       router.push("/wells/{id}")
     }
   >
@@ -59,9 +74,10 @@ view EditWellScreen(id: Text) at "/wells/{id}/edit" in Shell {
       <p>"Ages: {@well.details.ages.join(", ")}"</p>
       <p class="muted">"Samples have been ordered, so only the lab can change the ages now."</p>
     }
+    <drafts.Autosave name="well"/>
     <footer>
       if @well.may_delete { <DeleteButton well={@well}/> }
-      <button type="button" on.click={router.push("/wells/{id}")}>"Cancel"</button>
+      <button type="button" on.click={form.reset(); router.push("/wells/{id}")}>"Cancel"</button>
       <button class="primary">"Save"</button>
     </footer>
   </form>
