@@ -85,3 +85,17 @@ test "Cancel discards what was entered in either form" {
     expect tab.value("Well name") == name
   })
 }
+
+test "a well can be renamed though a teammate's order has locked the ages that were being edited" {
+  play(() => {
+    site = new_site(budget: 5)
+    tab = site.ann.open_tab("/wells/{site.well}/edit")
+    tab.click("Remove Eocene")
+    tab.type("Well name", "North-9")
+    site.order(100)
+    wait(5s)
+    expect tab.is_visible("Samples have been ordered, so only the lab can change the ages now.")
+    tab.click("Save")
+    expect tab.texts(css("h1")) == ["North-9"]
+  })
+}
