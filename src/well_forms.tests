@@ -99,3 +99,26 @@ test "a well can be renamed though a teammate's order has locked the ages that w
     expect tab.texts(css("h1")) == ["North-9"]
   })
 }
+
+test "once the ages lock, the form saves what it shows, whatever was done to them" {
+  play(() => {
+    site = new_site(budget: 5)
+    tab = site.ann.open_tab("/wells/{site.well}/edit")
+    tab.type("Well name", "North-9")
+
+    // This leaves four ages, three, or too few to save.
+    for age in epochs[..each(0, 1, 3)] { tab.click("Remove {age}") }
+    tab.type("Another age", each("", "Paleocene"))
+    is_away = each(false, true)
+    wait(2s)
+    if is_away { tab.click("Wells") }
+    site.order(100)
+    wait(5s)
+    if is_away { tab.back() }
+
+    expect tab.is_visible("Ages: Pliocene, Miocene, Oligocene, Eocene")
+    tab.click("Save")
+    saved = site.ann.send(Server.wells.one(site.well)).details
+    expect saved.name == "North-9" and saved.ages == epochs
+  })
+}
