@@ -46,7 +46,8 @@
 - A standard list's ages go in by their dates among any standard ones that the well has, and otherwise
   at the end. An age that's typed always goes at the end. Any can then be moved.
 - A well's form keeps its name, unit and list of ages on the device, until it's saved or canceled. It
-  isn't saved while an age has been typed but not added.
+  isn't saved while an age has been typed but not added. If an order locks the ages meanwhile, the
+  form says so and drops its edit to them.
 - A sample is known by its depth, from 0 to 50000 with up to two decimals. A well has at most 5,000.
   Listing a depth again changes nothing.
 - Depths are pasted as one column or one row, and a wider table is refused. A point is always a

@@ -56,6 +56,13 @@ view EditWellScreen(id: Text) at "/wells/{id}/edit" in Shell {
   live well = await Server.wells.one(id)
   var draft = Draft.of(@well.details)
 
+  // A teammate's order locks the ages. An edit that's left in them would have every save refused.
+  task drop_locked_edit {
+    run while not @well.may_change_ages and @draft.ages.value() != @well.details.ages
+
+    @draft.ages.set(@well.details.ages)
+  }
+
   <title>"Edit {@well.details.name}"</title>
   <h1>"Edit {@well.details.name}"</h1>
   <form
