@@ -41,7 +41,7 @@ The proofs are about the server's queries and mutations, for calls that don't pa
 - A result is flagged as a conflict exactly when there's an older one above it.
 - There's one range for each change of age, from the top down. It ends at two results that aren't conflicts, and any result between those is one.
 - A range's suggestion is the stored sample in it that's nearest the middle, or the shallower of two. There's one whenever any is stored there.
-- The next sample is in store. If a range has a suggestion and nothing at the lab, it's the one of those that's sure to take the most off its range.
+- The next sample is in store. If a range has a suggestion and nothing at the lab, it's the one of those that's sure to take the most off its range, or the shallower of two.
 - The meter has the team's budget, and counts all of its orders. The lab's queue has exactly the orders with no report.
 
 **For any results and samples** (share/ranges.stet):
@@ -62,7 +62,7 @@ The proofs are about the server's queries and mutations, for calls that don't pa
 
 ## What's only tested
 
-- Whether a well's top or bottom sample is suggested, and which of two equally good ranges comes first. src/plain.tests compares whole surveys with a plain version.
+- Whether a well's top or bottom sample is suggested. src/plain.tests compares whole surveys with a plain version.
 - The first screen's summaries, the counts of samples, and the queue's order. src/model.tests compares them with a plain list, after each of a generated run of orders, cancellations, corrections and crashes.
 - That ordering a suggestion is accepted while it's current, and refused once it isn't. That the other permitted changes are accepted, and that a well with orders isn't deleted.
 - That an order or a result is saved once, through races, lost replies and crashes.

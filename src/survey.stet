@@ -248,10 +248,15 @@ spec fn is_ready(boundary: Boundary) -> Bool {
   boundary.suggestion is not none and boundary.at_lab.is_empty()
 }
 
+// Of two that are as good, it's the shallower.
 spec fn narrows_most(next: Suggestion, boundaries: [Boundary]) -> Bool {
   any best in boundaries {
     is_ready(best) and best.suggestion == next and every other in boundaries {
-      if is_ready(other) { least_removed(other) <= least_removed(best) }
+      if is_ready(other) {
+        least_removed(other) < least_removed(best)
+          or (least_removed(other) == least_removed(best)
+            and best.range.top.depth <= other.range.top.depth)
+      }
     }
   }
 }
