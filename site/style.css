@@ -31,4 +31,4 @@ fieldset[name=code] { display: contents }
 .age-chip { padding: .1em .55em; border-radius: .35em; background: var(--age); color: #1c1917; font-weight: 500 }
 
 /* A message about the age that's being typed goes under its buttons. */
-.adding .field-error { order: 1; flex-basis: 100%; color: var(--danger) }
+.adding .field-error { order: 1; flex-basis: 100%; color: var(--destructive) }

@@ -1,4 +1,5 @@
 // A form's field for a well's ordered list of ages.
+import calls
 import editing { Draft }
 import icons { Icon }
 import extra/sortable { Sortable }
@@ -7,9 +8,11 @@ import ../../src/state { Ages }
 import ./age_lists { is_listed, standard_lists }
 import ./ages { AgeChip }
 
-// A form that has this field takes one of these as `another_age`, so that no typed age is dropped.
-pub type NothingTyped = Text
-  where it.is_blank(), "Press “Add age” to put that on the list, or clear it."
+// A form that has this field passes its `another_age` here, so that no typed age is dropped.
+pub fn check_is_added(another_age: Str, listed: Ages) {
+  if another_age.is_blank() or is_listed(another_age, listed) { return }
+  fail calls.invalid("Press “Add age” to put that on the list, or clear it.", field: "another_age")
+}
 
 pub view AgesField(edit list: Draft<Ages>) {
   live names: List<Text> = @list.map(age => age.text())
@@ -75,9 +78,7 @@ pub view AgesField(edit list: Draft<Ages>) {
       <Menu>
         view label() { "Add a standard list" }
         for standard in standard_lists {
-          <MenuItem on.click={replace(standard.added_to(@names))}>
-            {standard.title}
-          </MenuItem>
+          <MenuItem on.click={replace(standard.added_to(@names))}>{standard.title}</MenuItem>
         }
       </Menu>
     </div>

@@ -2,18 +2,20 @@
 import calls { Edit }
 import drafts
 import editing { Draft }
+import form_state
 import router
 import widgets/dialog
 import ../../share/depths { Unit }
 import ../../src/state { Ages, Name }
 import ../../src/wells { Details, Outline, ShownWell }
-import ./ages_field { AgesField, NothingTyped }
+import ./ages_field { AgesField, check_is_added }
 import ./layout { Field, Shell }
 
 // The unit is in the draft so that it's kept with the rest. It can't be changed afterward.
 data NewWell { name: Name, ages: Ages, unit: Unit = :metres }
 
-fn add_well(well: NewWell, another_age: NothingTyped) -> Text {
+fn add_well(well: NewWell, another_age: Text) -> Text {
+  check_is_added(another_age, well.ages)
   await Server.wells.add(Details { name: well.name, ages: well.ages }, well.unit)
 }
 
@@ -42,13 +44,22 @@ view NewWellScreen() at "/wells/new" in Shell {
     <AgesField list={edit @draft.ages}/>
     <drafts.Autosave name="new well"/>
     <footer>
-      <button type="button" on.click={form.reset(); router.push("/")}>"Cancel"</button>
+      <button
+        type="button"
+        on.click={
+          form.reset()
+          router.push("/")
+        }
+      >
+        "Cancel"
+      </button>
       <button class="primary">"Add well"</button>
     </footer>
   </form>
 }
 
-fn update_well(id: Text, change: Edit<Details>, another_age: NothingTyped = "") {
+fn update_well(id: Text, change: Edit<Details>, another_age: Text = "") {
+  check_is_added(another_age, form_state.typed(change).ages)
   _ = await Server.wells.update(id, change)
 }
 
@@ -84,7 +95,15 @@ view EditWellScreen(id: Text) at "/wells/{id}/edit" in Shell {
     <drafts.Autosave name="well"/>
     <footer>
       if @well.may_delete { <DeleteButton well={@well}/> }
-      <button type="button" on.click={form.reset(); router.push("/wells/{id}")}>"Cancel"</button>
+      <button
+        type="button"
+        on.click={
+          form.reset()
+          router.push("/wells/{id}")
+        }
+      >
+        "Cancel"
+      </button>
       <button class="primary">"Save"</button>
     </footer>
   </form>
