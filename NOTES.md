@@ -6,7 +6,10 @@
    only the younger, deeper result is flagged and left out, whichever was reported first. The older
    one still counts. That's right if the cause is caving. If the older one is the mistake, as with
    reworked fossils, a boundary is drawn too high until the lab corrects that result. So each
-   conflict names both samples. Should both be left out?
+   conflict names both samples, though the boundaries' spreadsheet has no warning. It can cost money
+   too: if a well's top result is too old, the suggestions go up from the bottom one sample at a time,
+   each a new conflict, and can use the whole budget. Should both be left out, or the suggestions stop
+   until the lab has looked again?
 2. **Who sets the budget, and for what?** Here it belongs to the team, covers all its wells, and is
    set by the lab's manager. A team that could raise its own budget wouldn't have one.
 3. **What if a sample can't be dated?** The brief gives each examined sample an age. Here a specialist
@@ -14,6 +17,12 @@
 4. **Should "up to N to examine" allow for samples with no age?** It supposes that each sample gives
    one of the two ages at its range's ends. One that doesn't can make it take more, and the page
    says so. The only figure that always holds is the number in store, which is shown beside it.
+5. **Should disabling a manager end the invitations that they sent?** Here it doesn't, so one who has
+   invited a second address of their own as a manager can come back by it. It's listed under People,
+   where another manager can withdraw or disable it.
+6. **Should a team's wells be limited?** They aren't, and the lab's first screen surveys every well
+   after each save. That's about 1.3 s for 4,000 wells of 5,000 samples, which a script adds in a
+   minute, and up to 0.1 s more for each that's fully examined. So one team could slow it for the lab.
 
 ## Rules that must always hold
 

@@ -25,7 +25,7 @@ The proofs are about the server's queries and mutations, for calls that don't pa
 - A well's team and unit never change. Only its team lists its samples or deletes it. Once it has orders, only the lab changes its ages.
 - No well is given the same age twice, ignoring case.
 - Only the lab's manager sets a budget, or says who is on a team.
-- Only the lab starts on a sample or reports on it. No report is erased, and an order that has been started isn't canceled.
+- Only the lab starts on a sample or reports on it. No report is erased, and an order that has been started isn't canceled, unless the lab first puts it back.
 - No order loses its sample or its well, and a current result's age stays on that well's list. This supposes that the rows were right when the server started, which is checked and not proved.
 
 **That valid work is accepted, and saved as it was sent** (src/orders.stet, lab.stet and samples.stet):
@@ -46,7 +46,8 @@ The proofs are about the server's queries and mutations, for calls that don't pa
 
 **For any results and samples** (share/ranges.stet):
 
-- Adding a conflicting result moves no range. If the results are right, the real boundary is in its range.
+- Adding a result that's younger than one above it moves no range. A wrong result that's too old can move one, or hide it (question 1 in NOTES.md).
+- If the results are right, the real boundary is in its range.
 - Following the suggestions never takes more than "up to N to examine", and can take just that many. That's if each sample gives one of the two ages at its range's ends.
 
 **That teams are kept apart** (src/access.stet and privacy.stet):
@@ -65,9 +66,10 @@ The proofs are about the server's queries and mutations, for calls that don't pa
 - Whether a well's top or bottom sample is suggested. src/plain.tests compares whole surveys with a plain version.
 - The first screen's summaries, the counts of samples, and the queue's order. src/model.tests compares them with a plain list, after each of a generated run of orders, cancellations, corrections and crashes.
 - That ordering a suggestion is accepted while it's current, and refused once it isn't. That the other permitted changes are accepted, and that a well with orders isn't deleted.
+- That a new well, a budget, a start on a sample and an invitation are saved as they were sent. The names and times in a sample's history.
 - That an order or a result is saved once, through races, lost replies and crashes.
 - That no other reply tells another team anything about a well: the summaries, the spreadsheets, and those to its own changes.
-- Signing in, invitations and withdrawing them, roles, the spreadsheets, and all that the page shows.
+- Signing in, invitations and withdrawing them, roles, the spreadsheets, reading pasted depths, the order of the standard ages, and all that the page shows.
 
 `stet prove` checks the proofs, and `stet test --scripts` runs the tests. Its scripts open the built server's page in Chromium, and fill a well of 5,000 samples, which needs Python 3.
 
