@@ -49,3 +49,16 @@ pub fn site_with_results() -> Site {
   site.examine(sam, 200, "Eocene")
   site
 }
+
+// A well with a sample every 10 m from 100 to 400, and a budget for them all. `results` gives the
+// depths at which Sam has found each age.
+pub fn long_site(sam: TestClient, results: [(Name, List<Depth>)]) -> Site {
+  site = new_site(budget: 31)
+  deeper = List.filled_by(20, i => Depth(Depth.units((210 + 10 * i) * 100)))
+  _ = site.ann.send(Server.samples.add(site.well, deeper))
+  for (age, found_at) in results {
+    for depth in found_at { site.examine(sam, depth, age) }
+  }
+
+  site
+}
