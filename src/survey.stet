@@ -29,10 +29,18 @@ pub fn Survey.new(all_samples: [Sample], age_count: Int) -> Survey {
     if sample.age is some(age) { 0 <= age < age_count }
   }
 
+  proved require samples.conflicts_are_flagged(all_samples)
+  proved require every sample in all_samples {
+    (sample.age is not none) == (sample.status is :dated | :conflict)
+  }
+
   claim is_survey_of(result, all_samples)
 
   // Nobody is told to pay for a sample that has been ordered, or that isn't there.
   claim if result.next is some(next) { is_in_store(all_samples, next.depth) }
+
+  // Nor for one where they've already paid for two conflicts.
+  claim if result.next is some(next) { not is_among_conflicts(all_samples, next.depth) }
 
   results = samples.results_of(all_samples)
   var boundaries = List<Boundary>()
@@ -222,6 +230,19 @@ spec fn is_nearest_the_middle(best: Depth, stored: [Depth], range: Range) -> Boo
 
 spec fn is_in_store(all_samples: [Sample], depth: Depth) -> Bool {
   any sample in all_samples { sample.depth == depth and sample.status is :stored }
+}
+
+// No usable result separates this depth from some two conflicts.
+spec fn is_among_conflicts(all_samples: [Sample], depth: Depth) -> Bool {
+  any upper in all_samples {
+    upper.status is :conflict and any lower in all_samples {
+      lower.status is :conflict and upper.depth < lower.depth and every sample in all_samples {
+        if sample.status is :dated {
+          sample.depth < min(upper.depth, depth) or sample.depth > max(lower.depth, depth)
+        }
+      }
+    }
+  }
 }
 
 // It's in store, and every sample beyond it has turned out to be of no use.

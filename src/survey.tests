@@ -76,3 +76,29 @@ test "following the suggestions finds every boundary, and then stops" (
   expect ranges_in(known.utf8_lossy()) == ranges_in(rock)
   expect known.count(mark => mark != '.') <= 2 + 3 * 7
 }
+
+type Position = Int where 0 <= it < 120
+
+// The lab reports one sample first, with any age at all. It's right about the rest, or finds none.
+test "whatever one result says, following the suggestions pays for two conflicts at most" (
+  a: Thickness,
+  b: Thickness,
+  c: Thickness,
+  d: Thickness,
+  barren: List<Position>,
+  first: Position,
+) {
+  var reports = ("0".repeat(a) + "1".repeat(b) + "2".repeat(c) + "3".repeat(d)).into_bytes()
+  if reports.is_empty() { return }
+  for at in barren { reports[at % reports.size] = 'x' }
+
+  var known = ".".repeat(reports.size).into_bytes(), conflicts = 0
+  known[first % known.size] = each('0', '1', '2', '3')
+  while next_in(known.utf8_lossy()) is some(depth) {
+    at = depth.units / 100
+    known[at] = reports[at]
+    if known[..at].any(above => above.is_digit() and above > reports[at]) { conflicts += 1 }
+  }
+
+  expect conflicts <= 2
+}
