@@ -2,14 +2,6 @@
 
 ## Open questions
 
-1. **Which half of a conflict is left out?** The brief says "a younger result below an older one", so
-   only the younger, deeper result is flagged and left out, whichever was reported first. The older
-   one still counts. That's right if the cause is caving. If the older one is the mistake, as with
-   reworked fossils, a boundary is drawn too high until the lab corrects that result. So each
-   conflict names both samples, though the boundaries' spreadsheet has no warning. It can cost money
-   too: if a well's top result is too old, the suggestions go up from the bottom one sample at a time,
-   each a new conflict, and can use the whole budget. Should both be left out, or the suggestions stop
-   until the lab has looked again?
 2. **Who sets the budget, and for what?** Here it belongs to the team, covers all its wells, and is
    set by the lab's manager. A team that could raise its own budget wouldn't have one.
 3. **What if a sample can't be dated?** The brief gives each examined sample an age. Here a specialist
@@ -42,7 +34,10 @@
 - An order can't be canceled once the lab has started on it.
 - A result always has its sample, and its age is on its well's list.
 - No well is given the same age twice, ignoring case.
-- A younger result below an older one is flagged as a conflict, and never narrows a boundary.
+- A younger result below an older one is flagged as a conflict, and never narrows a boundary. Only
+  that younger, deeper result is left out, whichever was reported first.
+- The well's next sample is never one from a range or a bottom that's on hold.
+- A hold never changes a range, or stops the team from ordering a stored sample.
 - A boundary's range runs from the deepest usable result on its younger side to the shallowest on its
   older side.
 - The sample that's suggested for a boundary is the stored one nearest the middle of its range.
@@ -70,9 +65,14 @@
 - A correction needs a note that says why, and costs the team nothing. Only the last report counts.
 - If no result has an age between two that were found, its boundaries are shown as one range.
 - A well's "next sample" is the suggestion that's sure to take the most depth off its range, leaving
-  out any range that has a sample at the lab. Of two that are as good, it's the shallower. If there's
-  none, it's the well's top sample, and then its bottom one, for as long as that could show another
-  age. Any stored sample can still be ordered.
+  out any range that has a sample at the lab or is on hold. Of two that are as good, it's the
+  shallower. If there's none, it's the well's top sample, and then its bottom one, for as long as that
+  could show another age. Any stored sample can still be ordered.
+- A range is on hold while it has a stored sample and two or more conflicts inside it.
+- The well's bottom is on hold while two or more conflicts lie below its deepest usable result, and
+  its bottom sample would otherwise be suggested. That sample then isn't suggested at all. So there's
+  no hold while that sample is at the lab, or once the well's oldest age has been found.
+- A hold follows from the current results alone, so a correction can end it at once.
 - Ordering a suggestion is refused if it's no longer made for the same range.
 - A team can change a well's ages, or delete it, only while it has no orders. The lab can change the
   ages at any time, but can't remove one that's a current result. Ranges and conflicts follow at once.

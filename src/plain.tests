@@ -2,7 +2,7 @@
 import ../share/depths { Depth }
 import ../share/ranges { Dated, Range }
 import ./samples { Sample, Status }
-import ./survey { Boundary, Suggestion, Survey }
+import ./survey { Boundary, Hold, Suggestion, Survey }
 
 // Ages are few, so that results often agree, and often conflict.
 pub type Age = Int where 0 <= it <= 3
@@ -31,30 +31,39 @@ pub fn statuses(slots: [Slot]) -> List<Status> {
 
 pub fn survey_of(slots: [Slot]) -> Survey {
   var boundaries = List<Boundary>(), above: Dated? = none
+  var conflicts = List<Depth>()  // since `above`
   for i, status in statuses(slots) {
+    if status is :conflict { conflicts.push(slots[i].depth) }
     if status is :dated and slots[i].progress is :found(age) {
       base = Dated { depth: slots[i].depth, age }
       if above is some(top) and top.age != age {
-        boundaries.push(boundary_of(slots, Range { top, base }))
+        boundaries.push(boundary_of(slots, Range { top, base }, conflicts))
       }
 
       above = base
+      conflicts.clear()
     }
   }
 
-  ends = ends_of(slots)
+  var ends = ends_of(slots), bottom_hold: Hold? = none
+  if above is some(older) and conflicts.size > 1 and ends.last()?.aim == :date_bottom {
+    bottom_hold = Hold { older, conflicts }
+    _ = ends.pop()
+  }
+
   var next = ends.first(), best_gain = 0
   for boundary in boundaries {
+    if boundary.hold is not none { continue }
     suggestion = boundary.suggestion else continue
     (at, range) = (suggestion.depth.units, boundary.range)
     gain = min(at - range.top.depth.units, range.base.depth.units - at)
     if boundary.at_lab.is_empty() and gain > best_gain { (next, best_gain) = (suggestion, gain) }
   }
 
-  Survey { boundaries, ends, next }
+  Survey { boundaries, ends, bottom_hold, next }
 }
 
-fn boundary_of(slots: [Slot], range: Range) -> Boundary {
+fn boundary_of(slots: [Slot], range: Range, conflicts: [Depth]) -> Boundary {
   (top, base) = (range.top.depth, range.base.depth)
   var stored = List<Depth>(), at_lab = List<Depth>()
   for slot in slots {
@@ -72,6 +81,11 @@ fn boundary_of(slots: [Slot], range: Range) -> Boundary {
     suggestion: middlemost(stored, top, base)
       .map(depth => Suggestion { depth, aim: :narrow(range) }),
     examinations_needed: costs.max() else 0,
+    hold: if stored.size > 0 and conflicts.size > 1 {
+      Hold { older: range.top, conflicts }
+    } else {
+      none
+    },
   }
 }
 

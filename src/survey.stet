@@ -8,6 +8,10 @@ pub type Aim = narrow(Range) | date_top | date_bottom
 
 pub data Suggestion { depth: Depth, aim: Aim }
 
+// Two or more conflicts below a usable result. One may be caving, but with two it may be that older
+// result that's wrong, and each sample that's ordered there would be another conflict.
+pub data Hold { older: Dated, conflicts: List<Depth> }
+
 // A change of age. If no result has the ages between its two ends, their boundaries are in it too.
 pub data Boundary {
   range: Range,
@@ -15,11 +19,13 @@ pub data Boundary {
   at_lab: List<Depth>,
   suggestion: Suggestion?,
   examinations_needed: Int,
+  hold: Hold?,
 }
 
 pub data Survey {
   boundaries: List<Boundary>,  // from the top down
   ends: List<Suggestion>,
+  bottom_hold: Hold?,
   next: Suggestion?,
 }
 
@@ -29,10 +35,7 @@ pub fn Survey.new(all_samples: [Sample], age_count: Int) -> Survey {
     if sample.age is some(age) { 0 <= age < age_count }
   }
 
-  proved require samples.conflicts_are_flagged(all_samples)
-  proved require every sample in all_samples {
-    (sample.age is not none) == (sample.status is :dated | :conflict)
-  }
+  proved require have_right_statuses(all_samples)
 
   claim is_survey_of(result, all_samples)
 
@@ -73,9 +76,25 @@ pub fn Survey.new(all_samples: [Sample], age_count: Int) -> Survey {
     if range.top.age == age { boundaries.push(Boundary(all_samples, range)) }
   }
 
-  ends = open_ends(all_samples, age_count)
-  next = best_narrowing(boundaries) else return Survey { boundaries, ends, next: ends.first() }
-  Survey { boundaries, ends, next }
+  var ends = open_ends(all_samples, age_count), bottom_hold: Hold? = none
+  if ends.any(end => end.aim is :date_bottom) { bottom_hold = hold_at_bottom(all_samples) }
+  if bottom_hold is not none { ends.retain(end => end.aim is not :date_bottom) }
+
+  prove every end in ends { not is_among_conflicts(all_samples, end.depth) } by {
+    an_open_end_is_clear(all_samples, end)
+  }
+
+  prove every boundary in boundaries {
+    if is_ready(boundary) and boundary.suggestion is some(best) {
+      not is_among_conflicts(all_samples, best.depth)
+    }
+  } by {
+    a_ready_range_is_clear(all_samples, boundary)
+  }
+
+  next = best_narrowing(boundaries)
+    else return Survey { boundaries, ends, bottom_hold, next: ends.first() }
+  Survey { boundaries, ends, bottom_hold, next }
 }
 
 pub fn Survey.suggests(self, suggestion: Suggestion) -> Bool {
@@ -101,16 +120,34 @@ fn Boundary.new(all_samples: [Sample], range: Range) -> Boundary {
     suggestion: ranges.best_sample(stored, top, base)
       .map(depth => Suggestion { depth, aim: :narrow(range) }),
     examinations_needed: ranges.examinations_needed(stored, top, base),
+    hold: if stored.is_empty() { none } else { hold_among(inside, range.top) },
   }
 }
 
+fn hold_at_bottom(all_samples: [Sample]) -> Hold? {
+  deepest = try all_samples.last_where(sample => sample.status is :dated)
+  below = all_samples.filter(sample => sample.depth > deepest.depth)
+  hold_among(below, Dated { depth: deepest.depth, age: try deepest.age })
+}
+
+fn hold_among(below: [Sample], older: Dated) -> Hold? {
+  claim (result is not none) == (conflicts_among(below).size >= 2)
+  claim if result is some(hold) {
+    hold.older == older and hold.conflicts == conflicts_among(below)
+  }
+
+  conflicts = below.filter(sample => sample.status is :conflict).map(sample => sample.depth)
+  if conflicts.size >= 2 { Hold { older, conflicts } } else { none }
+}
+
 // Returns the suggestion that's sure to take the most off its range. A range that has a sample at
-// the lab is passed over, since that result may make another order pointless.
+// the lab is passed over, since that result may make another order pointless. So is one on hold.
 fn best_narrowing(boundaries: [Boundary]) -> Suggestion? {
   claim (result is none) == every boundary in boundaries { not is_ready(boundary) }
   claim if result is some(next) { narrows_most(next, boundaries) }
 
-  ready = boundaries.filter(it => it.at_lab.is_empty() and it.suggestion is not none)
+  ready =
+    boundaries.filter(it => it.at_lab.is_empty() and it.hold is none and it.suggestion is not none)
   ready.min_by(it => (-sure_gain(it).units, it.range.top.depth))?.suggestion
 }
 
@@ -148,12 +185,19 @@ pub spec fn is_survey_of(survey: Survey, all_samples: [Sample]) -> Bool {
   lists_each_change_of_age(survey.boundaries, all_samples)
     and (every boundary in survey.boundaries { has_right_advice(boundary, all_samples) })
     and (every end in survey.ends { is_open_end(end, all_samples) })
+    and has_right_bottom_hold(survey, all_samples)
     and is_the_best_next(survey)
 }
 
 spec fn are_in_order(all_samples: [Sample]) -> Bool {
   every j in 0..all_samples.size {
     every i in 0..j { all_samples[i].depth < all_samples[j].depth }
+  }
+}
+
+spec fn have_right_statuses(all_samples: [Sample]) -> Bool {
+  samples.conflicts_are_flagged(all_samples) and every sample in all_samples {
+    (sample.age is not none) == (sample.status is :dated | :conflict)
   }
 }
 
@@ -211,12 +255,40 @@ spec fn has_right_advice(boundary: Boundary, all_samples: [Sample]) -> Bool {
         .filter(sample => is_inside(sample, range))
         .filter(sample => sample.status is :ordered | :started)
         .map(sample => sample.depth)
+    and has_right_hold(boundary, all_samples)
     and match boundary.suggestion {
       none => stored.is_empty()
       some(suggestion) => suggestion.aim == :narrow(range)
         and is_in_store(all_samples, suggestion.depth)
         and is_nearest_the_middle(suggestion.depth, stored, range)
     }
+}
+
+// A range is on hold while it has a stored sample and two or more conflicts inside it.
+spec fn has_right_hold(boundary: Boundary, all_samples: [Sample]) -> Bool {
+  range = boundary.range
+  conflicts = conflicts_among(all_samples.filter(sample => is_inside(sample, range)))
+  is_held = not stored_inside(all_samples, range).is_empty() and conflicts.size >= 2
+  match boundary.hold {
+    none => not is_held
+    some(hold) => is_held and hold.older == range.top and hold.conflicts == conflicts
+  }
+}
+
+// A hold on the bottom has the deepest usable result and the two or more conflicts below it, and
+// the bottom sample is then not suggested.
+spec fn has_right_bottom_hold(survey: Survey, all_samples: [Sample]) -> Bool {
+  hold = survey.bottom_hold else return true
+  below = all_samples.filter(sample => sample.depth > hold.older.depth)
+  is_usable(all_samples, hold.older)
+    and (every sample in below { sample.status is not :dated })
+    and hold.conflicts == conflicts_among(below)
+    and hold.conflicts.size >= 2
+    and every end in survey.ends { end.aim is not :date_bottom }
+}
+
+spec fn conflicts_among(some_samples: [Sample]) -> [Depth] {
+  some_samples.filter(sample => sample.status is :conflict).map(sample => sample.depth)
 }
 
 // Of two that are equally near, it's the shallower.
@@ -266,7 +338,7 @@ spec fn is_the_best_next(survey: Survey) -> Bool {
 }
 
 spec fn is_ready(boundary: Boundary) -> Bool {
-  boundary.suggestion is not none and boundary.at_lab.is_empty()
+  boundary.suggestion is not none and boundary.at_lab.is_empty() and boundary.hold is none
 }
 
 // Of two that are as good, it's the shallower.
@@ -302,5 +374,57 @@ proof fn finds_the_change_of_age(all_samples: [Sample], results: [Dated], range:
   prove results.has(range.top) and results.has(range.base)
   prove every dated in results {
     if range.top.depth < dated.depth < range.base.depth { ranges.is_conflict(results, dated) }
+  }
+}
+
+proof fn a_ready_range_is_clear(all_samples: [Sample], boundary: Boundary) {
+  require have_right_statuses(all_samples)
+  require is_change_of_age(all_samples, boundary.range) and has_right_advice(boundary, all_samples)
+  claim if is_ready(boundary) and boundary.suggestion is some(best) {
+    not is_among_conflicts(all_samples, best.depth)
+  }
+
+  range = boundary.range
+  if not is_ready(boundary) { return }
+  best = boundary.suggestion else return
+  prove range.top.depth < best.depth < range.base.depth
+  prove any top in all_samples { top.status is :dated and top.depth == range.top.depth }
+  prove any base in all_samples { base.status is :dated and base.depth == range.base.depth }
+  inside = all_samples.filter(sample => is_inside(sample, range))
+  prove conflicts_among(inside).size < 2
+  has_one_conflict_at_most(inside)
+}
+
+proof fn an_open_end_is_clear(all_samples: [Sample], end: Suggestion) {
+  require are_in_order(all_samples) and have_right_statuses(all_samples)
+  require is_open_end(end, all_samples)
+  require if end.aim is :date_bottom { hold_at_bottom(all_samples) is none }
+  claim not is_among_conflicts(all_samples, end.depth)
+
+  // The shallowest result is usable, so it separates the top of the well from every conflict.
+  first = all_samples.first_where(sample => sample.age is not none) else return
+  prove every sample in all_samples {
+    if sample.age is not none { first.depth <= sample.depth }
+  }
+
+  prove first.status is :dated
+  if end.aim is not :date_bottom { return }
+
+  deepest = all_samples.last_where(sample => sample.status is :dated) else return
+  below = all_samples.filter(sample => sample.depth > deepest.depth)
+  prove conflicts_among(below).size < 2
+  has_one_conflict_at_most(below)
+}
+
+proof fn has_one_conflict_at_most(some_samples: [Sample]) {
+  require conflicts_among(some_samples).size < 2
+  claim every a in some_samples {
+    every b in some_samples {
+      if a.status is :conflict and b.status is :conflict { a.depth == b.depth }
+    }
+  }
+
+  prove every sample in some_samples {
+    if sample.status is :conflict { conflicts_among(some_samples).has(sample.depth) }
   }
 }

@@ -57,6 +57,29 @@ test "a range that's waiting for the lab keeps its suggestion, but another comes
   expect survey.next?.depth == 2 and next_in("01..o..3") is none
 }
 
+// Each hold's older result, and then its conflicts.
+fn holds_in(picture: Str) -> List<List<Depth>> {
+  survey = survey_of(picture)
+  holds = survey.boundaries.map(it => it.hold) + [survey.bottom_hold]
+  holds.filter_map(hold => hold.map(it => [it.older.depth] + it.conflicts))
+}
+
+test "a range is on hold while it has a stored sample and two conflicts" {
+  expect holds_in("0..2.1.0..3") == [[3, 5, 7]] and next_in("0..2.1.0..3") == 1
+  expect holds_in("2.1o1.3") == [[0, 2, 4]] and holds_in("2.1.1.1.3") == [[0, 2, 4, 6]]
+  expect holds_in(each("2.1.x.3", "21o1x3", "2.1.1.2.3", "1.0.2.1.3")).is_empty()
+
+  // The top of the well is still worth dating.
+  expect next_in(".2.1.1.3") == 0
+}
+
+test "the bottom is on hold while it would be suggested, with two conflicts below the last result" {
+  expect holds_in(".2.2..11") == [[3, 6, 7]] and ends_in(".2.2..11") == [0]
+  expect holds_in("211..") == [[0, 1, 2]] and ends_in("211..").is_empty()
+  expect holds_in("1.00.2.11") == [[0, 2, 3], [5, 7, 8]]
+  expect holds_in(each("2..x1", "2.1.2.1", "3..11", "2.o11", "2x11")).is_empty()
+}
+
 type Thickness = Int where 0 <= it <= 30
 
 test "following the suggestions finds every boundary, and then stops" (
