@@ -73,6 +73,10 @@
   its bottom sample would otherwise be suggested. That sample then isn't suggested at all. So there's
   no hold while that sample is at the lab, or once the well's oldest age has been found.
 - A hold follows from the current results alone, so a correction can end it at once.
+- The well's page says what is on hold, names the older result and its conflicts, and says that the
+  lab should look at them again. It doesn't then say that every boundary is pinned, or that no sample
+  is likely to show one. The well's card on the first screen says "On hold", to the team and the lab.
+- A held range's card says so, gives no "up to N", and still offers the sample nearest its middle.
 - Ordering a suggestion is refused if it's no longer made for the same range.
 - A team can change a well's ages, or delete it, only while it has no orders. The lab can change the
   ages at any time, but can't remove one that's a current result. Ranges and conflicts follow at once.

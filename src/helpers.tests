@@ -33,6 +33,11 @@ pub fn Site.sample(self, depth: Depth) -> Sample {
   all_samples.first_where(sample => sample.depth == depth) else panic("it isn't listed")
 }
 
+// Has a specialist correct a sample's first result.
+pub fn Site.correct(self, sam: TestClient, depth: Depth, age: Name?) {
+  sam.send(Server.lab.report(@well, depth, Seen.of(1), Finding { age, note: "Looked again." }))
+}
+
 // Has Ann order a sample, and a specialist report its age.
 pub fn Site.examine(self, sam: TestClient, depth: Depth, age: Name?) {
   @order(depth)
@@ -61,4 +66,14 @@ pub fn long_site(sam: TestClient, results: [(Name, List<Depth>)]) -> Site {
   }
 
   site
+}
+
+// The Oligocene result at 250 m makes conflicts of the two below it. The other ranges are pinned.
+pub fn site_on_hold(sam: TestClient) -> Site {
+  long_site(sam, [
+    ("Pliocene", [100, 170, 190]),
+    ("Miocene", [200, 210, 230, 240, 320, 330]),
+    ("Oligocene", [250]),
+    ("Eocene", [400]),
+  ])
 }

@@ -204,6 +204,8 @@ fn Portal.expect_to_show(self, model: Model) {
   summary = @ann.send(Server.wells.list())[0]
   expect summary.ranges == survey.boundaries.map(it => it.range)
     and summary.next == survey.next?.depth
+  expect summary.is_on_hold
+    == (survey.bottom_hold is not none or survey.boundaries.any(it => it.hold is not none))
   expect summary.ages == model.ages and summary.tally == shown.tally
   expect @sam.send(Server.lab.queue()).map(it => it.depth) == model.queue
 }
@@ -237,5 +239,13 @@ test "it agrees through a conflict, a barren sample, a waiting order and two cor
     :set_budget(8), :examine(0, 0), :examine(6, 3), :order_next, :report(2, 2), :examine(4, 1),
     :examine(5, none), :order(3), :start(3), :cancel(3), :crash, :team_reverses_ages,
     :report(2, 1), :report(0, none), :order_next, :order(1), :lab_reverses_ages, :set_budget(7),
+  ])
+}
+
+test "it agrees as holds begin and end" with scenarios {
+  follow_steps([
+    :set_budget(8), :examine(0, 2), :examine(6, 1), :examine(5, 1), :order_next, :order(4),
+    :cancel(4), :crash, :examine(4, 3), :examine(1, 0), :examine(2, 1), :order_next,
+    :report(1, none), :report(1, 1), :lab_reverses_ages,
   ])
 }

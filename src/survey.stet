@@ -101,6 +101,10 @@ pub fn Survey.suggests(self, suggestion: Suggestion) -> Bool {
   @ends.has(suggestion) or @boundaries.any(boundary => boundary.suggestion == suggestion)
 }
 
+pub fn Survey.has_hold(self) -> Bool {
+  @bottom_hold is not none or @boundaries.any(boundary => boundary.hold is not none)
+}
+
 fn Boundary.new(all_samples: [Sample], range: Range) -> Boundary {
   claim result.range == range and has_right_advice(result, all_samples)
 

@@ -24,6 +24,7 @@ pub data ListedWell {
   tally: Tally,
   ranges: List<Range>,
   next: Depth?,
+  is_on_hold: Bool,
 }
 
 fn ListedWell.new(well: ShownWell) -> ListedWell {
@@ -36,6 +37,7 @@ fn ListedWell.new(well: ShownWell) -> ListedWell {
     tally: well.tally,
     ranges: well.survey.boundaries.map(boundary => boundary.range),
     next: well.survey.next?.depth,
+    is_on_hold: well.is_on_hold,
   }
 }
 
@@ -61,6 +63,7 @@ pub data ShownWell {
   samples: List<Sample>,
   tally: Tally,
   survey: Survey,
+  is_on_hold: Bool,  // whether any range is, or the bottom
 }
 
 export query one(user: User, db: State, id: Text) -> ShownWell {
@@ -76,6 +79,7 @@ pub fn ShownWell.new(db: State, user: User, id: Str) -> ShownWell {
 
   well = access.well(db, user, id)
   all_samples = samples.in_well(db, user, well)
+  well_survey = Survey(all_samples, well.row.ages.size)
   ShownWell {
     id,
     details: Details(well.row),
@@ -88,7 +92,8 @@ pub fn ShownWell.new(db: State, user: User, id: Str) -> ShownWell {
     may_delete: well.allows(:delete),
     samples: all_samples,
     tally: Tally(all_samples),
-    survey: Survey(all_samples, well.row.ages.size),
+    survey: well_survey,
+    is_on_hold: well_survey.has_hold(),
   }
 }
 

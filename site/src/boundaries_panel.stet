@@ -1,9 +1,9 @@
 // What's known about a well's boundaries, and what to do about each.
 import icons { Icon }
-import ../../src/survey { Suggestion }
+import ../../src/survey { Hold, Suggestion }
 import ../../src/wells { ShownWell }
 import ./boundary_card { BoundaryCard }
-import ./sample_parts { ConflictText }
+import ./sample_parts { ConflictText, SampleLink }
 import ./suggestions { FollowButton, NextSample }
 
 pub view BoundariesPanel(well: ShownWell) {
@@ -11,6 +11,14 @@ pub view BoundariesPanel(well: ShownWell) {
 
   <div class="stack">
     <NextSample well={well}/>
+    for boundary in well.survey.boundaries key boundary.range.top.age {
+      hold = boundary.hold else continue
+      range = well.unit.range_text(boundary.range.top.depth, boundary.range.base.depth)
+      <HoldNotice well={well} what="The range {range}" hold={hold}/>
+    }
+    if well.survey.bottom_hold is some(hold) {
+      <HoldNotice well={well} what="The bottom of the well" hold={hold}/>
+    }
     <Conflicts well={well}/>
     for end in other_ends if end.aim is :date_top key end.depth { <OpenEnd well={well} end={end}/> }
     for boundary in well.survey.boundaries key boundary.range.top.age {
@@ -24,6 +32,25 @@ pub view BoundariesPanel(well: ShownWell) {
         "A boundary appears here once the lab has found an older age below a younger one."
       </p>
     }
+  </div>
+}
+
+view HoldNotice(well: ShownWell, what: Str, hold: Hold) {
+  <div class="alert warning hold">
+    <Icon name={icons.circle_pause}/>
+    <div>
+      <strong>"{what} is on hold."</strong>
+      <p>
+        "{well.details.ages[hold.older.age]} at "
+        <SampleLink well={well} depth={hold.older.depth}/>
+        " conflicts with the younger results at "
+        for i, depth in hold.conflicts key depth {
+          if i == hold.conflicts.size - 1 { " and " } else if i > 0 { ", " }
+          <SampleLink well={well} depth={depth}/>
+        }
+        ". The lab should look at these samples again."
+      </p>
+    </div>
   </div>
 }
 

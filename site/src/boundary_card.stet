@@ -30,6 +30,11 @@ pub view BoundaryCard(well: ShownWell, boundary: Boundary) {
         "Not found yet: {unseen.join(", ")}. That rock is inside this range, or missing from the well."
       </p>
     }
+    if boundary.hold is not none {
+      <p class="status warning held">
+        "On hold. Another sample here may only be another conflict."
+      </p>
+    }
     <Advice well={well} boundary={boundary}/>
     if has_estimate(boundary) and boundary.examinations_needed < boundary.stored_count {
       <small class="muted caveat">
@@ -75,6 +80,7 @@ view Advice(well: ShownWell, boundary: Boundary) {
 // Whether the card says how many examinations the range may take.
 fn has_estimate(boundary: Boundary) -> Bool {
   boundary.at_lab.is_empty()
+    and boundary.hold is none
     and boundary.stored_count > 1
     and boundary.range.base.age == boundary.range.top.age + 1
 }

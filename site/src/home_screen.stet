@@ -79,6 +79,7 @@ view WellCard(well: ListedWell, shows_team: Bool) {
       if well.next is some(depth) {
         <span class="badge primary">"Next: {well.unit.text(depth)}"</span>
       }
+      if well.is_on_hold { <span class="badge warning">"On hold"</span> }
       if well.tally.at_lab > 0 {
         <span class="badge warning">"{well.tally.at_lab} at the lab"</span>
       }

@@ -60,6 +60,8 @@ pub fn reason(well: ShownWell, suggestion: Suggestion) -> Text {
 fn why_none(well: ShownWell) -> Text {
   if well.tally.at_lab > 0 {
     "Wait for the lab, which has {well.tally.at_lab.with_noun("sample", "samples")} from this well."
+  } else if well.is_on_hold {
+    "There's no next sample while part of this well is on hold."
   } else if well.survey.boundaries.is_empty() {
     "No change of age has been found, and no stored sample is likely to show one."
   } else {
