@@ -20,9 +20,18 @@ pub fn invited(name: Str, role: Role = :member, team_id: Text? = none) -> (TestC
 
 // Invites someone who doesn't accept yet. Returns their account's id, and the code in their link.
 pub fn pending(name: Str, role: Role = :member, team_id: Text? = none) -> (Text, Text) {
-  (admin, since) = (signed_in("admin"), checkpoint())
-  admin.send(Server.people.invite(name, "{name}@example.com", role, team_id))
-  (id_of(admin, name), mailed_code(name, since))
+  pending_from(signed_in("admin"), name, role, team_id)
+}
+
+pub fn pending_from(
+  sender: TestClient,
+  name: Str,
+  role: Role = :member,
+  team_id: Text? = none,
+) -> (Text, Text) {
+  since = checkpoint()
+  sender.send(Server.people.invite(name, "{name}@example.com", role, team_id))
+  (id_of(sender, name), mailed_code(name, since))
 }
 
 fn id_of(staff: TestClient, name: Str) -> Text {
