@@ -9,9 +9,6 @@
 4. **Should "up to N to examine" allow for samples with no age?** It supposes that each sample gives
    one of the two ages at its range's ends. One that doesn't can make it take more, and the page
    says so. The only figure that always holds is the number in store, which is shown beside it.
-5. **Should disabling a manager end the invitations that they sent?** Here it doesn't, so one who has
-   invited a second address of their own as a manager can come back by it. It's listed under People,
-   where another manager can withdraw or disable it.
 6. **Should a team's wells be limited?** They aren't, and the lab's first screen surveys every well
    after each save. That's about 1.3 s for 4,000 wells of 5,000 samples, which a script adds in a
    minute, and up to 0.1 s more for each that's fully examined. So one team could slow it for the lab.
@@ -41,6 +38,8 @@
 - A boundary's range runs from the deepest usable result on its younger side to the shallowest on its
   older side.
 - The sample that's suggested for a boundary is the stored one nearest the middle of its range.
+- No invitation whose sender is known can be accepted once that sender has been disabled or given a
+  lower role.
 
 ## Other rules
 
@@ -86,3 +85,7 @@
 - Inviting someone again ends their first link, and gives them just the name, role and team that the
   new invitation says, even if that's no team. A specialist can only invite again a team member who
   is on no team yet.
+- When someone is disabled or given a lower role, each unaccepted invitation that they were the last
+  to send is withdrawn in the same change. The page says how many, if there were any. Enabling or
+  promoting them again brings none back. Accepted invitations stay, and so do older ones whose sender
+  isn't known.

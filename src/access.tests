@@ -130,7 +130,7 @@ fn set_up_team(name: Str) -> Customer {
   ((gone_id, _), (open_id, _)) =
     (pending("gone-{name}", :member, team_id), pending("open-{name}", :member, team_id))
   admin.send(Server.people.withdraw(gone_id))
-  for role in [Role.staff, :member] { admin.send(Server.people.set_role(open_id, role)) }
+  for role in [Role.staff, :member] { _ = admin.send(Server.people.set_role(open_id, role)) }
 
   Customer {
     people: [member],

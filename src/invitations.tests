@@ -1,8 +1,10 @@
 // What becomes of the invitations that someone has sent, once they're disabled or demoted.
-import server/scenarios { TestClient, anonymous, kill, start }
+import tasks
+import test_tabs
+import server/scenarios { TestClient, anonymous, becomes_true, kill, start, wait }
 import ./account { signed_in }
 import ./main { play }
-import ./people { invited, pending_from }
+import ./people { invited, pending, pending_from }
 import ./reset
 import ./roles { Role }
 import ./teams { new_team }
@@ -18,8 +20,100 @@ test "a former manager can't come back by a link that they sent to a second addr
     (admin, (max, max_id)) = (signed_in("admin"), invited("max", :admin))
     (_, code) = pending_from(max, "max-again", :admin)
     ousting = each(Server.people.set_disabled(max_id, true), Server.people.set_role(max_id, :staff))
-    expect admin.post_call(ousting).status() == 200
+    expect admin.send(ousting) == 1
     expect accept(code) fails _
+  })
+}
+
+fn addresses(admin: TestClient) -> List<Text> {
+  admin.send(Server.people.list()).map(person => Text(person.email.cut('@').0)).sorted()
+}
+
+test "the page says how many were withdrawn, and undoing the change brings none back"
+    with test_tabs {
+  play(() => {
+    (admin, (max, _), skua) = (signed_in("admin"), invited("max", :admin), new_team("Skua", 5))
+    sent = [pending_from(max, "ann", :admin), pending_from(max, "bo", :member, skua)]
+    (change, undo) = each(("Disable", "Enable"), ("Make a specialist", "Make a lab manager"))
+    office = admin.open_tab("/people")
+    office.click("Change max@example.com")
+    office.set_network(each(:ok, :lost_reply(1)))
+    office.click(change)
+    expect becomes_true(30s, () => office.is_visible("2 invitations were withdrawn."))
+    expect not office.is_visible("ann@example.com") and not office.is_visible("bo@example.com")
+
+    wait(1m)
+    office.click("Change max@example.com")
+    office.click(undo)
+    expect not office.screen().contains("withdrawn")
+    expect admin.send(Server.people.list()).all(it => it.role is :admin and not it.is_disabled)
+    expect addresses(admin) == ["admin", "max"]
+      and admin.send(Server.teams.list())[0].members.is_empty()
+    for (_, code) in sent { expect accept(code) fails _ }
+
+    // Both can be invited afresh, and get only what the new invitation says.
+    for name in ["ann", "bo"] {
+      guest = invited(name).0
+      expect guest.send(Server.teams.mine()) is none and not guest.send(Server.account.is_staff())
+    }
+  })
+}
+
+test "an invitation stays if it was accepted, or sent again by someone else" with test_tabs {
+  play(() => {
+    (max, _) = invited("max", :admin)
+    (first, _, third) = (pending_from(max, "ann"), pending_from(max, "bo"), pending_from(max, "cy"))
+    accept(first.1)
+    (_, newer_code) = pending("bo")
+    kill()
+    start([])
+
+    admin = signed_in("admin")
+    office = admin.open_tab("/people")
+    office.click("Change max@example.com")
+    office.click("Disable")
+    expect office.is_visible("1 invitation was withdrawn.")
+    expect signed_in("ann").send(Server.account.my_name()) == "ann"
+    accept(newer_code)
+    expect accept(third.1) fails _
+    expect addresses(admin) == ["admin", "ann", "bo", "max"]
+  })
+}
+
+test "a change that's refused withdraws nothing" {
+  play(() => {
+    ((max, max_id), (sue, _)) = (invited("max", :admin), invited("sue", :staff))
+    (_, code) = pending_from(max, "ann")
+    for caller in [max, sue] {
+      for ousting in [
+        Server.people.set_disabled(max_id, true),
+        Server.people.set_role(max_id, :member),
+      ] {
+        expect caller.send(ousting) fails e and e.kind is :forbidden
+      }
+    }
+
+    accept(code)
+  })
+}
+
+test "no invitation is left open by one that's sent or accepted as its sender is removed" {
+  play(() => {
+    (admin, (max, max_id)) = (signed_in("admin"), invited("max", :admin))
+    (_, code) = pending_from(max, "ann", :admin)
+    ousting = each(Server.people.set_disabled(max_id, true), Server.people.set_role(max_id, :staff))
+    simulate(only: [], () => {
+      replies = tasks.map_index(3, i => match i {
+        0 => admin.post_call(ousting)
+        1 => max.post_call(Server.people.invite("bo", "bo@example.com", :admin))
+        else => anonymous().post_call(Server.reset.set_password(code, "a-password"))
+      })
+
+      (is_sent, has_joined) = (replies[1].status() == 200, replies[2].status() == 200)
+      expect replies[0].body == "{Int(is_sent) + Int(not has_joined)}"
+      left: List<Text> = if has_joined { ["admin", "ann", "max"] } else { ["admin", "max"] }
+      expect addresses(admin) == left
+    })
   })
 }
 
@@ -69,15 +163,15 @@ fn Office.take_step(edit self, step: Step) {
     }
     :set_role(subject, role) => {
       var account = @accounts.get(subject.name) else return
-      @admin.send(Server.people.set_role(account.id, role))
-      if Int(role) < Int(account.role) { @drop_invitations_from(subject.name) }
+      withdrawn = if Int(role) < Int(account.role) { @drop_sent_by(subject.name) } else { 0 }
+      expect @admin.send(Server.people.set_role(account.id, role)) == withdrawn
       account.role = role
       @accounts[subject.name] = account
     }
     :set_disabled(subject, is_disabled) => {
       var account = @accounts.get(subject.name) else return
-      @admin.send(Server.people.set_disabled(account.id, is_disabled))
-      if is_disabled { @drop_invitations_from(subject.name) }
+      withdrawn = if is_disabled { @drop_sent_by(subject.name) } else { 0 }
+      expect @admin.send(Server.people.set_disabled(account.id, is_disabled)) == withdrawn
 
       // Disabling an invitee ends their own link.
       if is_disabled { _ = @codes.swap_remove(subject.name) }
@@ -116,8 +210,11 @@ fn Office.try_link(edit self, guest: Str) {
   }
 }
 
-fn Office.drop_invitations_from(edit self, sender: Str) {
+// Returns how many invitations it dropped.
+fn Office.drop_sent_by(edit self, sender: Str) -> Int {
+  before = @accounts.size
   @accounts.retain((_, account) => account.sender != sender)
+  before - @accounts.size
 }
 
 fn Office.expect_to_agree(self) {

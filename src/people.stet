@@ -77,6 +77,7 @@ Invitation is backend.Change {
     member = password_reset.invite(edit tx, @email, members.as_staff(staff), database)
     members.set_role(edit tx, member.id, @role.rank(), members.as_staff(staff), database)
     db.names.put(member.id, @name)
+    db.inviters.put(member.id, tx.user_id)
     if db.memberships.get(member.id) != @team_id {
       put_on_team(staff, edit db, member.id, @team_id)
     }
@@ -87,6 +88,7 @@ Invitation is backend.Change {
 export mutation withdraw(staff: Staff, edit db: State, edit tx: Tx, id: Text) {
   members.withdraw_invitation(edit tx, id, members.as_staff(staff), database)
   db.names.remove(id)
+  db.inviters.remove(id)
   if db.memberships.has(id) { put_on_team(staff, edit db, id, none) }
 }
 
@@ -115,22 +117,38 @@ fn put_on_team(staff: Staff, edit db: State, id: Str, team_id: Text?) {
   }
 }
 
-export mutation set_role(staff: Staff, edit _db: State, edit tx: Tx, id: Text, role: Role) {
+// Returns how many invitations were withdrawn, as they are if the new role is lower.
+export mutation set_role(staff: Staff, edit db: State, edit tx: Tx, id: Text, role: Role) -> Int {
   roles.check_at_least(staff.role, :admin)
+  is_lower = tx.members.get(id) is some(member) and role.rank() < member.role
   members.set_role(edit tx, id, role.rank(), members.as_staff(staff), database)
+  if is_lower { withdraw_sent_by(staff, edit db, edit tx, id) } else { 0 }
 }
 
-// For someone who has left. They're signed out and can't sign in, and their rows stay.
+// For someone who has left. They're signed out and can't sign in, and their rows stay. Returns
+// how many of their invitations were withdrawn.
 export mutation set_disabled(
   staff: Staff,
-  edit _db: State,
+  edit db: State,
   edit tx: Tx,
   id: Text,
   is_disabled: Bool,
-) {
+) -> Int {
   if is_disabled {
     members.disable(edit tx, id, members.as_staff(staff), database)
+    withdraw_sent_by(staff, edit db, edit tx, id)
   } else {
     members.enable(edit tx, id, members.as_staff(staff), database)
+    0
   }
+}
+
+// Any of someone's open invitations may be to a second address of their own, by which they could
+// take back what they've lost. Returns how many there were.
+fn withdraw_sent_by(staff: Staff, edit db: State, edit tx: Tx, sender_id: Str) -> Int {
+  sent = db.inviters.all().keys().filter(id => db.inviters.get(id) == sender_id)
+  unaccepted = sent.filter(id => tx.members.get(id)?.invited == true)
+  for id in unaccepted { withdraw(staff, edit db, edit tx, id) }
+
+  unaccepted.size
 }

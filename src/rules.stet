@@ -9,7 +9,7 @@ pub State is saved_state.Stored {
 
   // Who may change what.
   fn rules(before: State, after: State, edit tx: saved_state.Tx) {
-    State { names, teams, memberships, wells, examinations } = after
+    State { names, teams, memberships, inviters, wells, examinations } = after
     (is_lab, is_manager) = (tx.role >= Role.staff.rank(), tx.role >= Role.admin.rank())
     own_team = before.memberships.get(tx.user_id)
 
@@ -24,6 +24,15 @@ pub State is saved_state.Stored {
     sets_teams = memberships.all_changes(before.memberships, (_, _, _) => is_manager)
     kept_memberships = tx.keeps_rule("only the lab's manager says who is on a team", sets_teams)
     proved require kept_memberships
+
+    // Otherwise someone could keep an invitation from being withdrawn when they leave.
+    signs_invitations = inviters.all_changes(before.inviters, (id, _, now) => {
+      if now is some(sender) { sender == tx.user_id } else { not names.has(id) }
+    })
+
+    kept_inviters =
+      tx.keeps_rule("an invitation is kept under whoever last sent it", signs_invitations)
+    proved require kept_inviters
 
     only_own_wells = wells.all_old_rows(before.wells, well => is_lab or well.owner == own_team)
       and wells.all_new_values(before.wells, well => well.owner, team => team == own_team)

@@ -7,6 +7,8 @@ fn sample_state() -> State {
   sample.teams.insert("tern", Team { name: "Tern", budget: 2 })
   sample.memberships.insert("ann", "skua")
   sample.memberships.insert("tom", "tern")
+  sample.names.insert("cy", "Cy")
+  sample.inviters.insert("cy", "max")
   sample.wells.insert("north", well_of("skua"))
   sample.wells.insert("spare", well_of("skua", "Spare-1"))  // This one has no orders.
   sample.examinations.insert(("north", 100), order_of("skua"))
@@ -62,6 +64,18 @@ test "only the manager says who is on a team" {
   expect broken_rule("tom", each(:member, :staff), db => db.memberships.put("tom", "skua"))
     .contains("who is on a team")
   expect broken_rule("tom", db => db.memberships.remove("ann")).contains("who is on a team")
+}
+
+test "an invitation is kept under whoever last sent it" {
+  expect broken_rule("sam", :staff, db => db.inviters.put(each("cy", "di"), "sam")) == ""
+  expect "" == broken_rule("sam", :staff, db => {
+    db.names.remove("cy")
+    db.inviters.remove("cy")
+  })
+
+  rule = "an invitation is kept under whoever last sent it"
+  expect broken_rule("max", :admin, db => db.inviters.put(each("cy", "di"), "sam")) == rule
+  expect broken_rule("max", :admin, db => db.inviters.remove("cy")) == rule
 }
 
 test "only its team or the lab changes a well" {

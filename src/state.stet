@@ -88,6 +88,9 @@ pub type State {
   pub names: store.Table<Text, UserName> = store.Table(),
   pub teams: store.Table<Text, Team> = store.Table(),
   pub memberships: store.Table<Text, Text> = store.Table(),  // each person's team, by user id
+  // Who last invited each person, by user id. It stays once they've accepted. An invitation from
+  // before this table was added has no row.
+  pub inviters: store.Table<Text, Text> = store.Table(),
   pub wells: store.Table<Text, Private<Well>, store.InMemory, WellIndexes> = store.Table(),
   pub examinations: store.Table<SampleKey, Private<Examination>, store.InMemory, ExaminationIndexes> =
     store.Table(),

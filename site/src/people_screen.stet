@@ -3,6 +3,7 @@ import fields
 import icons { Icon }
 import extra/data_table { DataTable }
 import widgets/menus { Menu, MenuItem }
+import widgets/toasts
 import ../../src/account
 import ../../src/people { Person }
 import ../../src/roles { Role }
@@ -84,16 +85,24 @@ view PersonMenu(person: Person, is_manager: Bool, on.move) {
 
 view AccountItems(person: Person, is_manager: Bool) {
   for role in Role.all if is_manager and role != person.role {
-    <MenuItem on.click={await Server.people.set_role(person.id, role)}>
+    <MenuItem on.click={tell_withdrawn(await Server.people.set_role(person.id, role))}>
       "Make a {role.title.lower_ascii()}"
     </MenuItem>
   }
-  <MenuItem on.click={await Server.people.set_disabled(person.id, not person.is_disabled)}>
+  <MenuItem
+    on.click={tell_withdrawn(await Server.people.set_disabled(person.id, not person.is_disabled))}
+  >
     if person.is_disabled { "Enable" } else { "Disable" }
   </MenuItem>
   if person.is_invited and (is_manager or person.team_id is none) {
     <MenuItem on.click={await Server.people.withdraw(person.id)}>
       "Withdraw the invitation"
     </MenuItem>
+  }
+}
+
+fn tell_withdrawn(count: Int) {
+  if count > 0 {
+    toasts.show("{count.with_noun("invitation was", "invitations were")} withdrawn.")
   }
 }
