@@ -1,8 +1,12 @@
 import server/scenarios { anonymous }
+import ../share/depths { Depth }
 import ./helpers { long_site, site_on_hold, site_with_results }
 import ./main { play }
-import ./teams { new_team }
-import ./wells { member_of, specialist }
+import ./plain { Age }
+import ./samples { Sample, Tally }
+import ./survey { Survey }
+import ./teams { Funds, new_team }
+import ./wells { Details, epochs, member_of, specialist }
 
 with scenarios
 
@@ -62,6 +66,52 @@ test "a conflict with a range's top and another with its base both count" {
     ])
     expect doubts_in(site.ann.get("/sheets/{site.well}/boundaries.csv").body) == [(100, 250, 2)]
   })
+}
+
+// A well with a sample every metre from 0, which is in store if it has no result.
+fn well_with(results: [Age?]) -> ShownWell {
+  var all_samples = List.filled_by(results.size, i => Sample {
+    depth: Depth(Depth.units(i * 100)),
+    status: if results[i] is none { :stored } else { :dated },
+    age: results[i].map(age => Int(age)),
+  })
+
+  samples.flag_conflicts(edit all_samples)
+  well_survey = Survey(all_samples, epochs.size)
+  ShownWell {
+    id: "north",
+    details: Details { name: "North-1", ages: epochs },
+    unit: :metres,
+    team: "Skua",
+    funds: Funds { budget: 0, used: 0, left: 0 },
+    is_own: true,
+    may_examine: false,
+    may_change_ages: false,
+    may_delete: false,
+    samples: all_samples,
+    tally: Tally(all_samples),
+    survey: well_survey,
+    is_on_hold: well_survey.has_hold(),
+  }
+}
+
+test "in any well, each result that contradicts an end of a range is counted once" (
+  results: List<Age?>,
+) {
+  well = well_with(results)
+  var sheet = boundaries_sheet(well)
+  rows = doubts_in(sheet.take_text())
+  expect rows.size == well.survey.boundaries.size
+  for (top, base, conflicts) in rows {
+    var doubters = Set<Int>()
+    for end in [top, base] {
+      for below in end + 1..results.size {
+        if results[below] is some(age) and age < (results[end] else never) { doubters.add(below) }
+      }
+    }
+
+    expect conflicts == doubters.size
+  }
 }
 
 test "nobody else downloads them" {
