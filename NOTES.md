@@ -76,6 +76,8 @@
   lab should look at them again. It doesn't then say that every boundary is pinned, or that no sample
   is likely to show one. The well's card on the first screen says "On hold", to the team and the lab.
 - A held range's card says so, gives no "up to N", and still offers the sample nearest its middle.
+- The last column of the boundaries' spreadsheet, "Conflicts", counts those that are both deeper and
+  younger than the range's top result, or than its base result. Each counts once, and none is 0.
 - Ordering a suggestion is refused if it's no longer made for the same range.
 - A team can change a well's ages, or delete it, only while it has no orders. The lab can change the
   ages at any time, but can't remove one that's a current result. Ranges and conflicts follow at once.
