@@ -309,7 +309,7 @@ spec fn is_in_store(all_samples: [Sample], depth: Depth) -> Bool {
 }
 
 // No usable result separates this depth from some two conflicts.
-spec fn is_among_conflicts(all_samples: [Sample], depth: Depth) -> Bool {
+pub spec fn is_among_conflicts(all_samples: [Sample], depth: Depth) -> Bool {
   any upper in all_samples {
     upper.status is :conflict and any lower in all_samples {
       lower.status is :conflict and upper.depth < lower.depth and every sample in all_samples {

@@ -107,6 +107,9 @@ spec fn is_true_picture(shown: ShownWell, db: State, id: Str) -> Bool {
     and samples.shows_the_well(shown.samples, db, id, well)
     and samples.conflicts_are_flagged(shown.samples)
     and survey.is_survey_of(shown.survey, shown.samples)
+    and (if shown.survey.next is some(next) {
+      not survey.is_among_conflicts(shown.samples, next.depth)
+    })
     and teams.are_funds_of(shown.funds, db, stored.owner)
 }
 
