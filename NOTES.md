@@ -2,16 +2,7 @@
 
 ## Open questions
 
-2. **Who sets the budget, and for what?** Here it belongs to the team, covers all its wells, and is
-   set by the lab's manager. A team that could raise its own budget wouldn't have one.
-3. **What if a sample can't be dated?** The brief gives each examined sample an age. Here a specialist
-   may also report "No age", as for a barren sample. That uses an examination and narrows nothing.
-4. **Should "up to N to examine" allow for samples with no age?** It supposes that each sample gives
-   one of the two ages at its range's ends. One that doesn't can make it take more, and the page
-   says so. The only figure that always holds is the number in store, which is shown beside it.
-6. **Should a team's wells be limited?** They aren't, and the lab's first screen surveys every well
-   after each save. That's about 1.3 s for 4,000 wells of 5,000 samples, which a script adds in a
-   minute, and up to 0.1 s more for each that's fully examined. So one team could slow it for the lab.
+None.
 
 ## Rules that must always hold
 
@@ -44,6 +35,8 @@
 ## Other rules
 
 - A person is on one team at most. Teams are never removed.
+- The budget is the team's, covers all its wells, and is set by the lab's manager.
+- A team may have any number of wells.
 - Team names are unique, and so are the names of a team's wells, ignoring case.
 - A well has 2 to 60 ages, and its depths are all in metres or all in feet.
 - A standard list's ages go in by their dates among any standard ones that the well has, and otherwise
@@ -61,8 +54,12 @@
 - Of two samples that are equally near the middle of a range, the shallower is suggested.
 - A specialist may start on a sample, which tells the others that it's taken, or report on it at once.
   Any specialist can put a started sample back in the queue, and the team can then cancel it again.
+- A specialist may report "No age", as for a barren sample. That uses an examination and narrows
+  nothing.
 - A correction needs a note that says why, and costs the team nothing. Only the last report counts.
 - If no result has an age between two that were found, its boundaries are shown as one range.
+- "Up to N to examine" supposes that each sample gives one of the two ages at its range's ends. One
+  that doesn't can make it take more, and the page says so, and shows the number in store.
 - A well's "next sample" is the suggestion that's sure to take the most depth off its range, leaving
   out any range that has a sample at the lab or is on hold. Of two that are as good, it's the
   shallower. If there's none, it's the well's top sample, and then its bottom one, for as long as that

@@ -1,6 +1,6 @@
 # Which Sample Next
 
-A microfossil lab's portal. A drilling team lists the depths of its samples, and orders examinations from its budget. The lab's specialists assign each one an age. The team sees the range in which each change of age must lie, and which stored sample would narrow it most. [NOTES.md](NOTES.md) has the rules, and the open questions.
+A microfossil lab's portal. A drilling team lists the depths of its samples, and orders examinations from its budget. The lab's specialists assign each one an age. The team sees the range in which each change of age must lie, and which stored sample would narrow it most. [NOTES.md](NOTES.md) has the rules.
 
 ## Starting it
 
@@ -14,6 +14,8 @@ That needs Node 22.15 or later. Open http://127.0.0.1:8081 and sign in. You're t
 
 Anyone can also create an account, but sees nothing until the manager puts them on a team. Any manager can demote or disable another.
 
+Disabling or demoting someone withdraws the unaccepted invitations that they were the last to send. **An invitation from before the app recorded senders stays,** since its sender isn't known. So after upgrading, look under **People** for anyone marked "Invited", and withdraw the invitation or send it again.
+
 ## What's proved
 
 The proofs are about the server's queries and mutations, for calls that don't panic. They take the store's word for what it saves, and sign-in's for who is calling. They stop at the reply, so none covers the page.
@@ -25,6 +27,7 @@ The proofs are about the server's queries and mutations, for calls that don't pa
 - A well's team and unit never change. Only its team lists its samples or deletes it. Once it has orders, only the lab changes its ages.
 - No well is given the same age twice, ignoring case.
 - Only the lab's manager sets a budget, or says who is on a team.
+- An invitation's sender is only ever recorded as the person who is making the change, and is only forgotten along with the invitee's name.
 - Only the lab starts on a sample or reports on it. No report is erased, and an order that has been started isn't canceled, unless the lab first puts it back.
 - No order loses its sample or its well, and a current result's age stays on that well's list. This supposes that the rows were right when the server started, which is checked and not proved.
 
@@ -41,12 +44,15 @@ The proofs are about the server's queries and mutations, for calls that don't pa
 - A result is flagged as a conflict exactly when there's an older one above it.
 - There's one range for each change of age, from the top down. It ends at two results that aren't conflicts, and any result between those is one.
 - A range's suggestion is the stored sample in it that's nearest the middle, or the shallower of two. There's one whenever any is stored there.
-- The next sample is in store. If a range has a suggestion and nothing at the lab, it's the one of those that's sure to take the most off its range, or the shallower of two.
+- A range is on hold exactly when it has a stored sample and two or more conflicts inside it. The hold names those conflicts and the range's top result. All that's said here of ranges and their suggestions, and above of orders, is true during a hold too.
+- If the bottom is on hold, the hold names the deepest usable result and the two or more conflicts below it, and the bottom sample isn't suggested.
+- The next sample is in store. If a range has a suggestion, nothing at the lab and no hold, it's the one of those that's sure to take the most off its range, or the shallower of two.
+- The next sample is never among two conflicts, with no usable result to separate it from them.
 - The meter has the team's budget, and counts all of its orders. The lab's queue has exactly the orders with no report.
 
 **For any results and samples** (share/ranges.stet):
 
-- Adding a result that's younger than one above it moves no range. A wrong result that's too old can move one, or hide it (question 1 in NOTES.md).
+- Adding a result that's younger than one above it moves no range. A wrong result that's too old can move one, or hide it.
 - If the results are right, the real boundary is in its range.
 - Following the suggestions never takes more than "up to N to examine", and can take just that many. That's if each sample gives one of the two ages at its range's ends.
 
@@ -63,8 +69,10 @@ The proofs are about the server's queries and mutations, for calls that don't pa
 
 ## What's only tested
 
-- Whether a well's top or bottom sample is suggested. src/plain.tests compares whole surveys with a plain version.
-- The first screen's summaries, the counts of samples, and the queue's order. src/model.tests compares them with a plain list, after each of a generated run of orders, cancellations, corrections and crashes.
+- Whether a well's top or bottom sample is suggested, and so just when its bottom is on hold. src/plain.tests compares whole surveys with a plain version.
+- That following the next samples after one wrong result pays for two more conflicts at most.
+- That disabling or demoting someone withdraws just their open invitations, and ends those links. src/invitations.tests compares generated runs with a plain list, and the compiler checks that no code outside src/people.stet disables an account or changes its role. That older invitations stay was tried by hand, on the last version's data.
+- The first screen's summaries, including "On hold", the counts of samples, and the queue's order. src/model.tests compares them with a plain list, after each of a generated run of orders, cancellations, corrections and crashes.
 - That ordering a suggestion is accepted while it's current, and refused once it isn't. That the other permitted changes are accepted, and that a well with orders isn't deleted.
 - That a new well, a budget, a start on a sample and an invitation are saved as they were sent. The names and times in a sample's history.
 - That an order or a result is saved once, through races, lost replies and crashes.
@@ -72,6 +80,10 @@ The proofs are about the server's queries and mutations, for calls that don't pa
 - Signing in, invitations and withdrawing them, roles, the spreadsheets, reading pasted depths, the order of the standard ages, and all that the page shows.
 
 `stet prove` checks the proofs, and `stet test --scripts` runs the tests. Its scripts open the built server's page in Chromium, and fill a well of 5,000 samples, which needs Python 3.
+
+## What many wells cost
+
+A team's wells have no limit, and the lab's first screen surveys every well after each save. With 4,000 wells of 5,000 samples, which a script adds in a minute, that has been measured at 1.0 to 1.3 s. Each well that's fully examined adds 0.02 to 0.1 s. So one team could slow that screen for the lab.
 
 ## The code
 
