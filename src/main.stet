@@ -26,8 +26,8 @@ claim never uses private_rows.read_as except [
   state.State.invariants,
 ]
 
-// These withdraw the person's invitations. Only someone who hasn't accepted can be invited again,
-// and they've sent none.
+// Disabling or demoting someone has to withdraw their invitations. Inviting them again can lower
+// their role too, but only before they've accepted, when they've sent none.
 claim never uses members.disable except [people.set_disabled]
 claim never uses members.set_role except [people.set_role, people.Invitation.save]
 

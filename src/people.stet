@@ -117,7 +117,7 @@ fn put_on_team(staff: Staff, edit db: State, id: Str, team_id: Text?) {
   }
 }
 
-// Returns how many invitations were withdrawn, as they are if the new role is lower.
+// Giving someone a lower role withdraws their open invitations. Returns how many.
 export mutation set_role(staff: Staff, edit db: State, edit tx: Tx, id: Text, role: Role) -> Int {
   roles.check_at_least(staff.role, :admin)
   is_lower = tx.members.get(id) is some(member) and role.rank() < member.role
