@@ -9,8 +9,8 @@ None.
 | Who | May see | May do |
 |-|-|-|
 | A visitor, or someone on no team | Nothing but their own account | Join, and sign in |
-| A team member | Their team's wells, budget and teammates' names | Add wells and samples, and order or cancel examinations |
-| A specialist | Every team's wells and budget, and all the accounts | Report and correct results, change a well's name and ages, and invite or disable team members' accounts |
+| A team member | Their team's wells, budget and teammates' names | Add wells and samples, order or cancel examinations, and ask for or withdraw second looks |
+| A specialist | Every team's wells and budget, and all the accounts | Report, confirm, set aside and correct results, change a well's name and ages, and invite or disable team members' accounts |
 | The lab's manager | The same | The same, and add teams, set budgets, give roles and put people on teams |
 
 - A team's orders never exceed its budget, even when two teammates order at once.
@@ -18,8 +18,13 @@ None.
 - Only a team can spend its budget, and only the lab's manager can change it.
 - A team sees and changes only its own wells. Only it lists their samples, or deletes one.
 - A well's team and unit never change. Once it has orders, only the lab changes its ages.
-- Only the lab reports results. A correction never erases what was reported before.
-- An order can't be canceled once the lab has started on it.
+- Only the lab reports, confirms or sets aside a result. No answer erases an earlier one, or a request.
+- An order can't be canceled, nor a request withdrawn, once the lab has started on it.
+- Only its team asks for a second look at a sample, or withdraws the request. Neither ever changes a
+  result, a range or the budget used.
+- No sample has two open requests, even when teammates ask at once.
+- A result that's set aside never bounds a range, or makes another a conflict.
+- A range says "Confirmed" only while both its ends are confirmed and no result contradicts either.
 - A result always has its sample, and its age is on its well's list.
 - No well is given the same age twice, ignoring case.
 - A younger result below an older one is flagged as a conflict, and never narrows a boundary. Only
@@ -56,25 +61,55 @@ None.
   Any specialist can put a started sample back in the queue, and the team can then cancel it again.
 - A specialist may report "No age", as for a barren sample. That uses an examination and narrows
   nothing.
-- A correction needs a note that says why, and costs the team nothing. Only the last report counts.
+- A correction needs a note that says why, and costs the team nothing. It confirms nothing, even with
+  the same age.
+- A team can ask for a second look at a result that has an age, isn't confirmed and has no open
+  request. It's free, even with no budget left.
+- A sample's page asks with an optional note, and names every result that it conflicts with, above or
+  below. A hold's button asks about all the samples that it names, and a range's about its two ends,
+  in one press and with no note. Each skips those that can't be asked about. If that's all of them it
+  isn't shown, and a press that comes too late is refused.
+- Requests are in the queue among the orders, oldest first, marked "Second look", with their notes.
+  They're started and put back as orders are. Anyone on the team may withdraw one that isn't started,
+  and is refused if it has been answered or withdrawn already.
+- A result counts while its request is open. The well's page and its card on the first screen say how
+  many are open, if any are. They aren't counted as "at the lab".
+- Asked or not, a specialist can confirm a result that has an age, with an optional note, or set it
+  aside as caved or reworked, with a note. Either, or a correction, closes any open request, and is
+  refused if a colleague has answered since the specialist read the sample.
+- Only the last answer counts, so a correction ends a confirmation, or brings back a sample that was
+  set aside. The history has every answer, and every request that wasn't withdrawn, with who and when.
+- A sample that's set aside counts everywhere as "No age" does, so only a correction can follow. Its
+  status is "Caved" or "Reworked", and its age is blank, in the list and the samples' spreadsheet.
+- The list of samples marks a confirmed result, and an open request. The note there and in the
+  spreadsheet is the last answer's, but a confirmation with no note leaves the one before it.
+- Confirming never ends a conflict or a hold.
 - If no result has an age between two that were found, its boundaries are shown as one range.
 - "Up to N to examine" supposes that each sample gives one of the two ages at its range's ends. One
   that doesn't can make it take more, and the page says so, and shows the number in store.
 - A well's "next sample" is the suggestion that's sure to take the most depth off its range, leaving
-  out any range that has a sample at the lab or is on hold. Of two that are as good, it's the
-  shallower. If there's none, it's the well's top sample, and then its bottom one, for as long as that
-  could show another age. Any stored sample can still be ordered.
+  out any range that has a sample at the lab, has an open request at either end or inside it, or is on
+  hold. Of two that are as good, it's the shallower. If there's none, it's the well's top sample, and
+  then its bottom one, for as long as that could show another age. Any stored sample can still be
+  ordered.
+- The card of a range with such a request says that it's waiting, and still offers its sample.
 - A range is on hold while it has a stored sample and two or more conflicts inside it.
 - The well's bottom is on hold while two or more conflicts lie below its deepest usable result, and
   its bottom sample would otherwise be suggested. That sample then isn't suggested at all. So there's
   no hold while that sample is at the lab, or once the well's oldest age has been found.
 - A hold follows from the current results alone, so a correction can end it at once.
 - The well's page says what is on hold, names the older result and its conflicts, and says that the
-  lab should look at them again. It doesn't then say that every boundary is pinned, or that no sample
-  is likely to show one. The well's card on the first screen says "On hold", to the team and the lab.
+  lab should look at them again, or if they're all confirmed, that faulting may have repeated the
+  rock. It doesn't then say that every boundary is pinned, or that no sample is likely to show one.
+  The well's card on the first screen says "On hold", to the team and the lab.
 - A held range's card says so, gives no "up to N", and still offers the sample nearest its middle.
-- The last column of the boundaries' spreadsheet, "Conflicts", counts those that are both deeper and
-  younger than the range's top result, or than its base result. Each counts once, and none is 0.
+- In the boundaries' spreadsheet, "Conflicts" counts those that are both deeper and younger than the
+  range's top result, or than its base result. Each counts once, and none is 0. The last column,
+  "Confirmed ends", is 0, 1 or 2.
+- A range whose count of conflicts isn't 0 says "In doubt", with that count, and never "Pinned".
+  Otherwise it says "Confirmed" if both its ends are, whether or not it's pinned. The first screen
+  shows "In doubt" and "Confirmed" too.
+- While a range is in doubt or a request is open, the page doesn't say that every boundary is pinned.
 - Ordering a suggestion is refused if it's no longer made for the same range.
 - A team can change a well's ages, or delete it, only while it has no orders. The lab can change the
   ages at any time, but can't remove one that's a current result. Ranges and conflicts follow at once.
