@@ -130,6 +130,8 @@ test "the first screen sums up each well that a person may see" {
     tab = site.ann.open_tab("/")
     expect tab.texts(css(".well small")) == ["5 of 11 samples examined"]
     expect tab.texts(css(".well .age-chip")) == ["Pliocene", "Miocene", "Miocene", "Eocene"]
+    expect tab.texts(css(".well li > :first-child"))
+      == ["Pliocene over Miocene", "Miocene over Eocene"]
     expect tab.texts(css(".well .number")) == ["100–130 m", "130–200 m"]
     expect tab.texts(css(".well .badge")) == ["Next: 110 m", "1 at the lab", "1 conflict"]
     expect tab.texts(css(".funds p")) == ["3 of 9 examinations left"]

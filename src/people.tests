@@ -233,3 +233,18 @@ test "an invitation gives just the name, role and team that it says, whatever ca
       == (is_manager or (first_role is :member and role is :member and team_id == first_team))
   })
 }
+
+test "the badges under People stand clear of the name, and of each other"
+    with scenarios, test_tabs {
+  play(() => {
+    (admin, (id, _)) = (signed_in("admin"), pending("cyril"))
+    _ = admin.send(Server.people.set_disabled(id, true))
+    tab = admin.open_tab("/people")
+    for width in [1280, 390] {
+      tab.resize(width, 800)
+      boxes = tab.bounding_boxes(css("tbody tr:first-child :is(.name, .badge)"))
+      expect boxes.size == 3
+      for i in 1..3 { expect boxes[i].x > boxes[i - 1].x + boxes[i - 1].width }
+    }
+  })
+}

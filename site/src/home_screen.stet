@@ -68,7 +68,7 @@ view WellCard(well: ListedWell, shows_team: Bool) {
         <li>
           <span>
             <AgeChip name={well.ages[range.top.age]} position={range.top.age}/>
-            " "
+            <span class="muted">" over "</span>
             <AgeChip name={well.ages[range.base.age]} position={range.base.age}/>
           </span>
           <span class="number">{well.unit.range_text(range.top.depth, range.base.depth)}</span>

@@ -69,9 +69,10 @@ view PeopleScreen() at "/people" in Shell {
 }
 
 view NameCell(person: Person) {
-  "{person.name} "
-  if person.is_invited { <span class="badge">"Invited"</span> }
-  if person.is_disabled { <span class="badge danger">"Disabled"</span> }
+  // The table pulls a badge to the left if it's the first element in its cell.
+  <span class="name">{person.name}</span>
+  if person.is_invited { " " <span class="badge">"Invited"</span> }
+  if person.is_disabled { " " <span class="badge danger">"Disabled"</span> }
 }
 
 view PersonMenu(person: Person, is_manager: Bool, on.move) {
