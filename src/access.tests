@@ -123,6 +123,7 @@ fn set_up_team(name: Str) -> Customer {
 
   sam.send(Server.lab.report(well, 1, Seen.of(0), Finding { age: "Miocene", note: "{name} forms" }))
   sam.send(Server.lab.report(well, 5, Seen.of(0), Finding { age: "Eocene" }))
+  sam.send(Server.lab.judge(well, 1, Seen.of(1), :confirmed, "{name} again"))
   suggestion = member.send(Server.wells.one(well)).survey.boundaries[0].suggestion else never
   member.send(Server.orders.follow(well, suggestion))
 

@@ -5,10 +5,10 @@ import ../share/depths { Depth }
 import ./lab { Finding }
 import ./orders
 import ./samples { Sample }
-import ./state { Name }
+import ./state { Name, Note, Verdict }
 import ./survey { Suggestion }
 import ./teams { new_team }
-import ./wells { member_of, new_well, specialist }
+import ./wells { ShownWell, member_of, new_well, specialist }
 
 // Ann and the well of her team, which has a sample every 10 m from 100 to 200.
 pub data Site { team: Text, well: Text, ann: TestClient }
@@ -22,7 +22,18 @@ pub fn new_site(budget: Int) -> Site {
 }
 
 pub fn Site.order(self, depth: Depth) { @ann.send(Server.orders.place(@well, depth)) }
-pub fn Site.used(self) -> Int { @ann.send(Server.wells.one(@well)).funds.used }
+pub fn Site.shown(self) -> ShownWell { @ann.send(Server.wells.one(@well)) }
+pub fn Site.used(self) -> Int { @shown().funds.used }
+pub fn Site.next(self) -> Depth? { @shown().survey.next?.depth }
+
+pub fn Site.ranges(self) -> List<(Depth, Depth)> {
+  @shown().survey.boundaries.map(it => (it.range.top.depth, it.range.base.depth))
+}
+
+// The rows of "boundaries" or "samples", without the headings.
+pub fn Site.sheet(self, name: Str) -> List<Text> {
+  @ann.get("/sheets/{@well}/{name}.csv").body.lines()[1..].map(line => Text(line))
+}
 
 pub fn Site.suggestion(self) -> Suggestion {
   @ann.send(Server.wells.one(@well)).survey.next else panic("nothing is suggested")
@@ -33,9 +44,15 @@ pub fn Site.sample(self, depth: Depth) -> Sample {
   all_samples.first_where(sample => sample.depth == depth) else panic("it isn't listed")
 }
 
-// Has a specialist correct a sample's first result.
+// Has a specialist correct a sample's result.
 pub fn Site.correct(self, sam: TestClient, depth: Depth, age: Name?) {
-  sam.send(Server.lab.report(@well, depth, Seen.of(1), Finding { age, note: "Looked again." }))
+  seen = Seen.of(@sample(depth).reports.size)
+  sam.send(Server.lab.report(@well, depth, seen, Finding { age, note: "Looked again." }))
+}
+
+// Has a specialist confirm a sample's result, or set it aside.
+pub fn Site.judge(self, sam: TestClient, depth: Depth, verdict: Verdict, note: Note = "Looked again.") {
+  sam.send(Server.lab.judge(@well, depth, Seen.of(@sample(depth).reports.size), verdict, note))
 }
 
 // Has Ann order a sample, and a specialist report its age.

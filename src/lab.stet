@@ -6,7 +6,7 @@ import ./access { OpenWell }
 import ./account
 import ./roles { Role }
 import ./samples { Signature }
-import ./state { Examination, Name, Note, Report, SampleKey, Stamp, State, held }
+import ./state { Examination, Name, Note, Report, SampleKey, Stamp, State, Verdict, held }
 
 pub data QueuedSample {
   well_id: Text,
@@ -96,10 +96,7 @@ export mutation report(
 
   well = access.well(db, user, well_id, :examine)
   var examination = ordered(db, user, well, depth)
-  seen.check_unchanged(
-    examination.reports.size,
-    "Someone has just reported on this sample. Read their result first.",
-  )
+  check_has_read(seen, examination)
 
   if finding.age is some(age) and not well.row.ages.has(age) {
     fail calls.invalid("{age} isn't one of this well's ages.")
@@ -113,6 +110,62 @@ export mutation report(
   if examination.started is none { examination.started = stamp }
   examination.reports.push(Report { age: finding.age, note: finding.note, stamp })
   db.examinations.put(well.key(depth), well.holding(examination))
+}
+
+// Confirms a result, or sets it aside. That's one more report, so `seen` is as for `report`.
+export mutation judge(
+  user: User,
+  edit db: State,
+  now: Now,
+  well_id: Text,
+  depth: Depth,
+  seen: Seen<Int>,
+  verdict: Verdict,
+  note: Note,
+) {
+  spec key = (well_id, depth.units)
+  spec earlier = reports_on(old db, key)
+  claim succeeds == may_judge(old db, user, key, seen.value, verdict, note)
+
+  // A confirmation keeps the age, and setting aside leaves none. No other sample changes.
+  claim if succeeds {
+    reports_on(db, key)
+        == earlier + [
+          Report {
+            age: if verdict is :confirmed { earlier.last()?.age } else { none },
+            note,
+            stamp: Stamp { user_id: user.id, at: now },
+            verdict,
+          },
+        ]
+      and db.examinations.differs_only_at((old db).examinations, key)
+  }
+
+  well = access.well(db, user, well_id, :examine)
+  var examination = ordered(db, user, well, depth)
+  check_has_read(seen, examination)
+  found = examination.age()
+    else fail calls.invalid("Only a result that has an age can be confirmed or set aside.")
+  if verdict is not :confirmed and note.is_blank() {
+    fail calls.invalid("Tell the team why the result is set aside.", field: "note")
+  }
+
+  age: Name? = if verdict is :confirmed { found } else { none }
+  examination.reports.push(Report {
+    age,
+    note,
+    stamp: Stamp { user_id: user.id, at: now },
+    verdict,
+  })
+
+  db.examinations.put(well.key(depth), well.holding(examination))
+}
+
+fn check_has_read(seen: Seen<Int>, examination: Examination) {
+  seen.check_unchanged(
+    examination.reports.size,
+    "Someone has just reported on this sample. Read their result first.",
+  )
 }
 
 fn ordered(db: State, user: User, well: OpenWell, depth: Depth) -> Examination {
@@ -136,4 +189,21 @@ spec fn may_report(db: State, user: User, key: SampleKey, seen: Int, finding: Fi
     and seen == reports_on(db, key).size
     and (if finding.age is some(age) { held(well).ages.has(age) })
     and (seen == 0 or not finding.note.is_blank())
+}
+
+// Someone from the lab has read every report on a sample whose result has an age. They give a note,
+// unless they confirm it.
+spec fn may_judge(
+  db: State,
+  user: User,
+  key: SampleKey,
+  seen: Int,
+  verdict: Verdict,
+  note: Str,
+) -> Bool {
+  user.role >= Role.staff.rank()
+    and db.wells.row(key.0) is not none
+    and seen == reports_on(db, key).size
+    and reports_on(db, key).last()?.age is not none
+    and (verdict is :confirmed or not note.is_blank())
 }

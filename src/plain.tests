@@ -8,7 +8,7 @@ import ./survey { Boundary, Hold, Suggestion, Survey }
 pub type Age = Int where 0 <= it <= 3
 pub const age_count = 4
 
-pub type Progress = stored | ordered | started | no_age | found(Age)
+pub type Progress = stored | ordered | started | no_age | caved | reworked | found(Age)
 pub data Slot { depth: Depth, progress: Progress }
 
 // Reads down the well, remembering the oldest age so far.
@@ -20,6 +20,8 @@ pub fn statuses(slots: [Slot]) -> List<Status> {
       :ordered => :ordered
       :started => :started
       :no_age => :no_age
+      :caved => :caved
+      :reworked => :reworked
       :found(age) => if age < oldest { :conflict } else { :dated }
     })
 
@@ -113,7 +115,7 @@ fn cost_to_pin(stored: [Depth], top: Depth, base: Depth, real: Depth) -> Int {
 fn ends_of(slots: [Slot]) -> List<Suggestion> {
   var useful = List<Slot>(), ends = List<Suggestion>()
   for i, status in statuses(slots) {
-    if status is not :no_age | :conflict { useful.push(slots[i]) }
+    if status is :stored | :ordered | :started | :dated { useful.push(slots[i]) }
   }
 
   for i, slot in useful {
@@ -157,6 +159,8 @@ test "a survey matches the plain one, with uneven gaps, conflicts, barren sample
     :ordered => Sample { depth: slot.depth, status: :ordered }
     :started => Sample { depth: slot.depth, status: :started }
     :no_age => Sample { depth: slot.depth, status: :no_age }
+    :caved => Sample { depth: slot.depth, status: :caved }
+    :reworked => Sample { depth: slot.depth, status: :reworked }
     :found(age) => Sample { depth: slot.depth, status: :dated, age }
   })
 

@@ -7,7 +7,7 @@ import ./access { may_see, may_see_well }
 import ./lab { Finding }
 import ./orders
 import ./samples
-import ./state { Examination, SampleKey, State, Well }
+import ./state { Examination, Note, SampleKey, State, Verdict, Well }
 import ./survey { Suggestion }
 import ./teams
 import ./wells { Details, Outline }
@@ -25,6 +25,7 @@ pub type WellCall =
   | start(Depth)
   | put_back(Depth)
   | report(depth: Depth, seen: Seen<Int>, finding: Finding)
+  | judge(depth: Depth, seen: Seen<Int>, verdict: Verdict, note: Note)
 
 fn make_call(edit db: State, user: User, now: Now, id: Text, call: WellCall) {
   match call {
@@ -40,6 +41,7 @@ fn make_call(edit db: State, user: User, now: Now, id: Text, call: WellCall) {
     :start(depth) => lab.start(user, edit db, now, id, depth)
     :put_back(depth) => lab.put_back(user, edit db, id, depth)
     :report(depth, seen, finding) => lab.report(user, edit db, now, id, depth, seen, finding)
+    :judge(depth, seen, verdict, note) => lab.judge(user, edit db, now, id, depth, seen, verdict, note)
   }
 }
 

@@ -5,7 +5,7 @@ import ../share/depths { Depth, max_samples }
 import ../share/ranges { Dated }
 import ./access { OpenWell }
 import ./account
-import ./state { Examination, Name, SampleDepths, Stamp, State, Well, held }
+import ./state { Examination, Name, SampleDepths, Stamp, State, Verdict, Well, held }
 
 pub table Status | title: Str {
   stored         | "In store"
@@ -13,6 +13,8 @@ pub table Status | title: Str {
   started        | "Being examined"
   dated          | "Dated"
   no_age         | "No age"
+  caved          | "Caved"
+  reworked       | "Reworked"
   conflict       | "Conflict"
 }
 
@@ -22,13 +24,14 @@ pub fn Signature.new(db: State, stamp: Stamp) -> Signature {
   Signature { name: account.name_of(db, stamp.user_id), at: stamp.at }
 }
 
-pub data ShownReport { age: Name?, note: Text, signed: Signature }
+pub data ShownReport { age: Name?, note: Text, signed: Signature, verdict: Verdict? }
 
 pub data Sample {
   key depth: Depth,
   status: Status = :stored,
   age: Int? = none,            // a position in the well's list
   older_above: Dated? = none,  // what it conflicts with
+  is_confirmed: Bool = false,
   ordered: Signature? = none,
   started: Signature? = none,
   reports: List<ShownReport> = [],
@@ -94,21 +97,25 @@ fn describe(db: State, well: Well, depth: Depth, examination: Examination) -> Sa
       examination.started is not none,
       not examination.reports.is_empty(),
       age is not none,
+      examination.verdict(),
     ),
     age,
+    is_confirmed: examination.verdict() == :confirmed,
     ordered: Signature(db, examination.ordered),
     started: examination.started.map(stamp => Signature(db, stamp)),
     reports: examination.reports.map(report => {
-      ShownReport { age: report.age, note: report.note, signed: Signature(db, report.stamp) }
+      ShownReport { age: report.age, note: report.note, signed: Signature(db, report.stamp), verdict: report.verdict }
     }),
   }
 }
 
-table status_of(is_started: Bool, is_reported: Bool, has_age: Bool) -> Status {
-  _    | _    | true => :dated
-  _    | true | _    => :no_age
-  true | _    | _    => :started
-  _    | _    | _    => :ordered
+table status_of(is_started: Bool, is_reported: Bool, has_age: Bool, verdict: Verdict?) -> Status {
+  _    | _    | true | _ => :dated
+  _ | _ | _ | some(:caved) => :caved
+  _ | _ | _ | some(:reworked) => :reworked
+  _    | true | _  | _  => :no_age
+  true | _    | _  | _  => :started
+  _    | _    | _  | _  => :ordered
 }
 
 // Skips any depth that's already listed, and returns how many were new.
@@ -173,7 +180,7 @@ spec fn is_listed(db: State, well_id: Str, depth: Depth) -> Bool {
 pub spec fn shows_the_well(samples: [Sample], db: State, well_id: Str, well: Well) -> Bool {
   samples.size == well.depths.size and every i, sample in samples {
     sample.depth == well.depths[i] and match db.examinations.row((well_id, sample.depth.units)) {
-      none => sample.status is :stored and sample.age is none and sample.reports.is_empty()
+      none => sample == Sample { depth: sample.depth }
       some(stored) =>
         shows_the_order(sample, well, held(stored)) and shows_the_reports(sample, held(stored))
     }
@@ -182,16 +189,19 @@ pub spec fn shows_the_well(samples: [Sample], db: State, well_id: Str, well: Wel
 
 // Only the last report counts, and it's shown with the age that it names.
 spec fn shows_the_order(sample: Sample, well: Well, order: Examination) -> Bool {
+  if sample.is_confirmed != (order.reports.last()?.verdict == :confirmed) { return false }
   last = order.reports.last()
     else return sample.age is none
       and sample.status == if order.started is none { Status.ordered } else { Status.started }
+  if last.verdict == :caved { return sample.age is none and sample.status is :caved }
+  if last.verdict == :reworked { return sample.age is none and sample.status is :reworked }
   name = last.age else return sample.age is none and sample.status is :no_age
   sample.status is :dated | :conflict and sample.age is some(age) and well.ages.get(age) == name
 }
 
 spec fn shows_the_reports(sample: Sample, order: Examination) -> Bool {
   sample.reports.size == order.reports.size and every i, report in order.reports {
-    sample.reports[i].age == report.age and sample.reports[i].note == report.note
+    sample.reports[i].age == report.age and sample.reports[i].note == report.note and sample.reports[i].verdict == report.verdict
   }
 }
 

@@ -59,15 +59,21 @@ pub data Stamp { user_id: Text, at: Moment }
 
 pub type Note = Text where it.char_count() <= 1_000, "Keep the note to 1,000 characters."
 
-// `age` is none if the sample couldn't be dated.
-pub data Report { age: Name?, note: Note, stamp: Stamp }
+// What a specialist makes of a result on looking again. The last two set it aside.
+pub type Verdict = confirmed | caved | reworked
+
+// One of the lab's answers. `age` is none if the sample couldn't be dated, or is set aside. A first
+// result and a correction have no verdict.
+pub data Report { age: Name?, note: Note, stamp: Stamp, verdict: Verdict? = none }
+  where verdict is none or (verdict is some(:confirmed)) == (age is not none)
 
 // A sample that has been ordered. Each one counts against its team's budget. Its last report is
-// its result, and any before that were corrected.
+// its result, and any before that are only history.
 pub data Examination { ordered: Stamp, started: Stamp? = none, reports: List<Report> = [] }
   where started is not none or reports.is_empty()
 
 pub fn Examination.age(self) -> Name? { @reports.last()?.age }
+pub fn Examination.verdict(self) -> Verdict? { @reports.last()?.verdict }
 
 // A well's id, and a depth in hundredths. A key can be used once, so no sample is paid for twice.
 pub type SampleKey = (Text, Int)

@@ -166,7 +166,7 @@ fn open_ends(all_samples: [Sample], age_count: Int) -> List<Suggestion> {
   proved require are_in_order(all_samples)
   claim every end in result { is_open_end(end, all_samples) }
 
-  useful = all_samples.filter(sample => sample.status is not :no_age | :conflict)
+  useful = all_samples.filter(sample => sample.status is not :no_age | :caved | :reworked | :conflict)
   ages = useful.filter_map(sample => sample.age)
   var ends = List<Suggestion>()
   if useful.first() is some(top) and top.status is :stored and not ages.has(0) {
@@ -324,7 +324,7 @@ pub spec fn is_among_conflicts(all_samples: [Sample], depth: Depth) -> Bool {
 // It's in store, and every sample beyond it has turned out to be of no use.
 spec fn is_open_end(end: Suggestion, all_samples: [Sample]) -> Bool {
   is_in_store(all_samples, end.depth) and every sample in all_samples {
-    sample.status is :no_age | :conflict or match end.aim {
+    sample.status is :no_age | :caved | :reworked | :conflict or match end.aim {
       :date_top => sample.depth >= end.depth
       :date_bottom => sample.depth <= end.depth
       :narrow(_) => false
