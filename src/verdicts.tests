@@ -1,6 +1,7 @@
 // A specialist confirms a result, or sets it aside. The answers were worked out by hand.
 import calls { Edit, Seen }
-import server/scenarios
+import test_tabs { css }
+import server/scenarios { becomes_true }
 import ../share/depths { Depth }
 import ./helpers { long_site, new_site, site_on_hold }
 import ./lab
@@ -90,5 +91,57 @@ test "an age can leave the well's list once its result is set aside, but not onc
     expect sam.send(dropping) fails e and e.message.contains("Eocene has to stay on the list")
     site.judge(sam, 100, :reworked)
     expect sam.send(dropping) == shorter and site.sample(100).reports[0].age == "Eocene"
+  })
+}
+
+// ## Through the page
+
+test "a specialist confirms a result, sets it aside and brings it back, and the history has it all"
+    with test_tabs {
+  play(() => {
+    (site, sam) = (new_site(budget: 1), specialist("sam"))
+    site.examine(sam, 100, "Miocene")
+    site.correct(sam, 100, "Eocene")
+    (bench, list) =
+      (sam.open_tab("/wells/{site.well}/100"), site.ann.open_tab("/wells/{site.well}?tab=samples"))
+    bench.click("Send the correction")
+    expect bench.is_visible("Choose an answer first.")
+    bench.click("Confirm it")
+    bench.click("Send the confirmation")
+    expect bench.texts(css("hgroup p")) == ["Dated Confirmed"]
+    expect becomes_true(15s, () => list.texts(css("td.state"))[0] == "Dated Confirmed")
+    expect list.is_visible("Looked again.")
+
+    bench.click("Set it aside as caved")
+    bench.click("Set the result aside")
+    expect bench.is_visible("Tell the team why the result is set aside.")
+    bench.type("Why it's set aside", "Fell from above.")
+    bench.click("Set the result aside")
+    expect not bench.is_visible("Confirm it")
+    expect becomes_true(15s, () => list.texts(css("td.state"))[0] == "Caved")
+    expect list.count(css("td .age-chip")) == 0 and list.is_visible("Fell from above.")
+
+    bench.click("Eocene")
+    bench.type("Why it has changed", "In place after all.")
+    bench.click("Send the correction")
+    expect bench.texts(css("hgroup p")) == ["Dated"]
+    expect bench.texts(css(".what")) == [
+      "Ordered", "Reported as Miocene", "Corrected to Eocene", "Confirmed as Eocene",
+      "Set aside as caved", "Corrected to Eocene",
+    ]
+  })
+}
+
+test "a confirmation doesn't follow a correction that the specialist may not have noticed"
+    with test_tabs {
+  play(() => {
+    (site, sam) = (new_site(budget: 1), specialist("sam"))
+    site.examine(sam, 100, "Miocene")
+    slow = specialist("sue").open_tab("/wells/{site.well}/100")
+    slow.click("Confirm it")
+    site.correct(sam, 100, "Eocene")
+    expect becomes_true(15s, () => slow.is_visible("The result is Eocene"))
+    slow.click("Send the confirmation")
+    expect not site.sample(100).is_confirmed and site.sample(100).reports.size == 2
   })
 }

@@ -13,7 +13,7 @@ text { dominant-baseline: central; fill: var(--foreground); font-size: 13px }
 
 .is-ordered, .is-started { --fill: var(--at-lab); --edge: var(--at-lab) }
 .is-dated { --fill: var(--age); --edge: var(--foreground) }
-.is-no_age { --fill: var(--card); --edge: var(--muted-foreground) }
+.is-no_age, .is-caved, .is-reworked { --fill: var(--card); --edge: var(--muted-foreground) }
 .is-conflict { --fill: var(--destructive); --edge: var(--destructive) }
 .mark { fill: var(--fill); stroke: var(--edge) }
 .suggested { fill: var(--card); stroke: var(--primary); stroke-width: 3 }

@@ -137,7 +137,7 @@ view Legend(unit: Str) {
     <span><i class="key is-stored"></i>"In store"</span>
     <span><i class="key is-ordered"></i>"At the lab"</span>
     <span><i class="key is-dated age-0"></i>"Dated"</span>
-    <span><i class="key is-no_age"></i>"No age"</span>
+    <span><i class="key is-no_age"></i>"No age, or set aside"</span>
     <span><i class="key is-conflict"></i>"Conflict"</span>
     <span>"Depths in {unit}"</span>
   </figcaption>

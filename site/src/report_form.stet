@@ -1,16 +1,31 @@
-// The form in which a specialist reports a sample's age, or corrects it.
+// The form in which a specialist reports a sample's age, and later confirms it, sets it aside or
+// corrects it.
 import calls
 import router
 import widgets/toasts
 import ../../share/ranges { Dated }
 import ../../src/lab { Finding }
 import ../../src/samples { Sample }
-import ../../src/state { Name, Note }
+import ../../src/state { Name, Note, Verdict }
 import ../../src/wells { ShownWell }
 import ./ages { AgeChip }
 
 // Nothing is chosen at first, so that no result is sent by accident.
-type Choice = undecided | age(Name) | no_age
+type Choice = undecided | age(Name) | no_age | verdict(Verdict)
+
+table offer(verdict: Verdict) -> Str {
+  :confirmed => "Confirm it"
+  :caved => "Set it aside as caved"
+  :reworked => "Set it aside as reworked"
+}
+
+// The labels of the note and the button.
+table wording(choice: Choice, is_correction: Bool) -> (Str, Str) {
+  :verdict(:confirmed) | _ => ("Note for the team", "Send the confirmation")
+  :verdict(_) | _ => ("Why it's set aside", "Set the result aside")
+  _ | true => ("Why it has changed", "Send the correction")
+  _ | false => ("Note for the team", "Send the result")
+}
 
 pub view ReportForm(well: ShownWell, sample: Sample) {
   live decision = calls.deciding_on(sample.reports.size)
@@ -18,14 +33,14 @@ pub view ReportForm(well: ShownWell, sample: Sample) {
   var choice = Choice.undecided
 
   fn send(note: Note) {
-    finding = match @choice {
-      :undecided => fail calls.invalid("Choose an age first.")
-      :age(name) => Finding { age: name, note }
-      :no_age => Finding { age: none, note }
+    (was_correction, seen) = (@is_correction, @decision.seen)
+    match @choice {
+      :undecided => fail calls.invalid(if sample.age is none { "Choose an age first." } else { "Choose an answer first." })
+      :age(name) => await Server.lab.report(well.id, sample.depth, seen, Finding { age: name, note })
+      :no_age => await Server.lab.report(well.id, sample.depth, seen, Finding { age: none, note })
+      :verdict(verdict) => await Server.lab.judge(well.id, sample.depth, seen, verdict, note)
     }
 
-    was_correction = @is_correction
-    await Server.lab.report(well.id, sample.depth, @decision.seen, finding)
     @choice = :undecided
     toasts.show(
       "{well.team} can now see the result for {well.unit.text(sample.depth)}.",
@@ -33,6 +48,8 @@ pub view ReportForm(well: ShownWell, sample: Sample) {
     )
     if not was_correction { router.push("/queue") }
   }
+
+  (note_label, button_label) = wording(@choice, @is_correction)
 
   // allow(unchecked-edit): it starts blank, and adds a report without replacing any.
   <form
@@ -43,10 +60,21 @@ pub view ReportForm(well: ShownWell, sample: Sample) {
     }
   >
     <h2>
-      if @is_correction { "Correct the result" } else { "Report the result" }
+      if sample.age is not none { "Review the result" } else if @is_correction { "Correct the result" } else { "Report the result" }
     </h2>
+    if sample.age is some(position) {
+      <fieldset class="choices">
+        <legend>"The result is {well.details.ages[position]}"</legend>
+        for verdict in Verdict.all {
+          <label>
+            <input type="radio" name="age" checked={@choice == :verdict(verdict)} on.change={@choice = :verdict(verdict)}/>
+            {offer(verdict)}
+          </label>
+        }
+      </fieldset>
+    }
     <fieldset class="choices">
-      <legend>"Age, youngest first"</legend>
+      <legend>if sample.age is none { "Age, youngest first" } else { "Or correct it to" }</legend>
       for position, name in well.details.ages key name {
         <label>
           <input
@@ -68,7 +96,7 @@ pub view ReportForm(well: ShownWell, sample: Sample) {
     }
     <div>
       <label>
-        if @is_correction { "Why it has changed" } else { "Note for the team" }
+        {note_label}
         <textarea
           name="note"
           rows="3"
@@ -77,9 +105,7 @@ pub view ReportForm(well: ShownWell, sample: Sample) {
       </label>
     </div>
     <footer>
-      <button class="primary">
-        if @is_correction { "Send the correction" } else { "Send the result" }
-      </button>
+      <button class="primary">{button_label}</button>
     </footer>
   </form>
 }

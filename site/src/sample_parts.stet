@@ -17,6 +17,11 @@ table tone(status: Status) -> Literal {
   :conflict            => "danger"
 }
 
+// Goes after a sample's status.
+pub view Marks(is_confirmed: Bool) {
+  if is_confirmed { " " <span class="badge success">"Confirmed"</span> }
+}
+
 // Draws nothing unless the sample is a conflict.
 pub view ConflictText(well: ShownWell, sample: Sample) {
   (age, older) = (sample.age else return, sample.older_above else return)

@@ -1,14 +1,14 @@
-// One sample: its history, and for the lab, the form that reports its age.
+// One sample: its history, and for the lab, the form that reports on it.
 import icons { Icon }
 import locale
 import ../../share/depths { Depth }
 import ../../src/lab
-import ../../src/samples { Sample, Signature }
+import ../../src/samples { Sample, ShownReport, Signature }
 import ../../src/wells { ShownWell }
 import ./ages { AgeChip }
 import ./layout { Shell }
 import ./report_form { ReportForm }
-import ./sample_parts { ConflictText, OrderButton, StatusLabel }
+import ./sample_parts { ConflictText, Marks, OrderButton, StatusLabel }
 
 view SampleScreen(id: Text, depth: Depth) at "/wells/{id}/{depth}" in Shell {
   live well = await Server.wells.one(id)
@@ -28,7 +28,7 @@ view SampleDetails(well: ShownWell, sample: Sample) {
   <header>
     <hgroup>
       <h1>"Sample at {well.unit.text(sample.depth)}"</h1>
-      <p><StatusLabel status={sample.status}/></p>
+      <p><StatusLabel status={sample.status}/><Marks is_confirmed={sample.is_confirmed}/></p>
     </hgroup>
     <OrderButton well={well} depth={sample.depth} status={sample.status}/>
     if well.may_examine and sample.status is :started {
@@ -59,17 +59,26 @@ view History(well: ShownWell, sample: Sample) {
       }
       for i, report in sample.reports key i {
         <Event signed={report.signed} note={report.note}>
-          if i == 0 { "Reported as " } else { "Corrected to " }
-          if report.age is some(age) and well.details.ages.find(age) is some(position) {
-            <AgeChip name={age} position={position}/>
-          } else {
-            // A corrected result's age may since have left the list.
-            <strong>{report.age else "no age"}</strong>
-          }
+          <ReportText well={well} report={report} is_first={i == 0}/>
         </Event>
       }
     </ol>
   </section>
+}
+
+view ReportText(well: ShownWell, report: ShownReport, is_first: Bool) {
+  if report.verdict is some(verdict) and verdict is not :confirmed {
+    "Set aside as " <strong>{verdict.name}</strong>
+    return
+  }
+
+  if is_first { "Reported as " } else if report.verdict is none { "Corrected to " } else { "Confirmed as " }
+  if report.age is some(age) and well.details.ages.find(age) is some(position) {
+    <AgeChip name={age} position={position}/>
+  } else {
+    // An earlier result's age may since have left the list.
+    <strong>{report.age else "no age"}</strong>
+  }
 }
 
 view Event(signed: Signature, note: Str = "", children: view()) {

@@ -6,7 +6,7 @@ import ../../share/depths { Depth }
 import ../../src/samples { Sample, Status }
 import ../../src/wells { ShownWell }
 import ./ages { AgeChip }
-import ./sample_parts { OrderButton, SampleLink, StatusLabel }
+import ./sample_parts { Marks, OrderButton, SampleLink, StatusLabel }
 
 data Row {
   depth: Depth,
@@ -16,19 +16,23 @@ data Row {
   note: Text,
   ordered_by: Text,
   status: Status,
+  is_confirmed: Bool,
 }
 
 Row is fields.Fields
 
 fn Row.new(sample: Sample) -> Row {
+  // A confirmation with no note leaves the one before it.
+  noted = sample.reports.last_where(it => it.verdict != :confirmed or not it.note.is_blank())
   Row {
     depth: sample.depth,
     state: sample.status.title,
     age: sample.reports.last()?.age else "",
     age_position: sample.age,
-    note: sample.reports.last()?.note else "",
+    note: noted?.note else "",
     ordered_by: sample.ordered?.name else "",
     status: sample.status,
+    is_confirmed: sample.is_confirmed,
   }
 }
 
@@ -62,7 +66,7 @@ pub view SamplesTable(well: ShownWell) {
     view cell(row, field) {
       match field {
         "depth" => <SampleLink well={well} depth={row.depth}/>
-        "state" => <StatusLabel status={row.status}/>
+        "state" => { <StatusLabel status={row.status}/><Marks is_confirmed={row.is_confirmed}/> }
         "age" => if row.age_position is some(position) {
           <AgeChip name={row.age} position={position}/>
         }
