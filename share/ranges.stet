@@ -26,6 +26,12 @@ pub fn older_above(results: [Dated], dated: Dated) -> Dated? {
 // The two results that a change of age lies between.
 pub data Range { top: Dated, base: Dated }
 
+// How far a range's ends can be relied on. `conflicts` counts the results that contradict either.
+pub data Trust { conflicts: Int, confirmed_ends: Int }
+
+pub fn Trust.is_in_doubt(self) -> Bool { @conflicts != 0 }
+pub fn Trust.is_confirmed(self) -> Bool { @confirmed_ends == 2 and not @is_in_doubt() }
+
 // Returns where rock of this age, or younger, gives way to older rock. That's none until there's a
 // usable result on each side.
 pub fn range_below(results: [Dated], age: Int) -> Range? {

@@ -6,8 +6,6 @@ import server/http { Request }
 import server/sheets
 import server/verbs { Verbs }
 import ../share/depths
-import ../share/ranges { Dated }
-import ./samples { Sample }
 import ./state { database }
 import ./wells { ShownWell }
 
@@ -28,8 +26,17 @@ fn read_well(user: User, request: Request, id: Str) -> ShownWell {
 
 fn boundaries_sheet(well: ShownWell) -> csv.Writer {
   (ages, unit) = (well.details.ages, well.unit.symbol)
-  var sheet = csv.Writer.for_people(',', [:words, :words, :words, :general, :general, :general])
-  sheet.write_row(["Well", "Age above", "Age below", "Top ({unit})", "Base ({unit})", "Conflicts"])
+  var sheet =
+    csv.Writer.for_people(',', [:words, :words, :words, :general, :general, :general, :general])
+  sheet.write_row([
+    "Well",
+    "Age above",
+    "Age below",
+    "Top ({unit})",
+    "Base ({unit})",
+    "Conflicts",
+    "Confirmed ends",
+  ])
   for boundary in well.survey.boundaries {
     (top, base) = (boundary.range.top, boundary.range.base)
     sheet.write_row([
@@ -38,16 +45,12 @@ fn boundaries_sheet(well: ShownWell) -> csv.Writer {
       ages[base.age],
       depths.number(top.depth),
       depths.number(base.depth),
-      "{well.samples.count(sample => contradicts(sample, top) or contradicts(sample, base))}",
+      "{boundary.trust.conflicts}",
+      "{boundary.trust.confirmed_ends}",
     ])
   }
 
   sheet
-}
-
-// Such a sample is a conflict, and may be outside the range that it puts in doubt.
-fn contradicts(sample: Sample, end: Dated) -> Bool {
-  sample.depth > end.depth and sample.age is some(age) and age < end.age
 }
 
 fn samples_sheet(well: ShownWell) -> csv.Writer {

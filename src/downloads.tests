@@ -44,12 +44,12 @@ fn doubts_in(sheet: Str) -> List<(Int, Int, Int)> {
   csv.decode<DoubtRow>(sheet, ',').map(row => (row.top, row.base, row.conflicts))
 }
 
-test "the last column counts the conflicts that put each range in doubt" {
+test "a column counts the conflicts that put each range in doubt" {
   play(() => {
     sam = specialist("sam")
     site = site_on_hold(sam)
     path: Text = "/sheets/{site.well}/boundaries.csv"
-    expect site.ann.get(path).body.lines()[0].ends_with("Top (m),Base (m),Conflicts")
+    expect site.ann.get(path).body.lines()[0].ends_with("Top (m),Base (m),Conflicts,Confirmed ends")
     expect doubts_in(site.ann.get(path).body) == [(190, 200, 0), (240, 250, 2), (250, 400, 2)]
 
     site.correct(sam, 330, none)

@@ -1,6 +1,6 @@
 // A slow, plain survey, written from NOTES.md. It calls none of the code that it checks.
 import ../share/depths { Depth }
-import ../share/ranges { Dated, Range }
+import ../share/ranges { Dated, Range, Trust }
 import ./samples { Sample, Status }
 import ./survey { Boundary, Hold, Suggestion, Survey }
 
@@ -9,7 +9,7 @@ pub type Age = Int where 0 <= it <= 3
 pub const age_count = 4
 
 pub type Progress = stored | ordered | started | no_age | caved | reworked | found(Age)
-pub data Slot { depth: Depth, progress: Progress }
+pub data Slot { depth: Depth, progress: Progress, is_confirmed: Bool = false }
 
 // Reads down the well, remembering the oldest age so far.
 pub fn statuses(slots: [Slot]) -> List<Status> {
@@ -88,7 +88,22 @@ fn boundary_of(slots: [Slot], range: Range, conflicts: [Depth]) -> Boundary {
     } else {
       none
     },
+    trust: trust_of(slots, range),
   }
+}
+
+fn trust_of(slots: [Slot], range: Range) -> Trust {
+  var doubters = Set<Int>(), confirmed_ends = 0
+  for end in [range.top, range.base] {
+    for i, slot in slots {
+      if slot.depth == end.depth and slot.is_confirmed { confirmed_ends += 1 }
+      if slot.progress is :found(age) and slot.depth > end.depth and age < end.age {
+        doubters.add(i)
+      }
+    }
+  }
+
+  Trust { conflicts: doubters.size, confirmed_ends }
 }
 
 fn middlemost(stored: [Depth], top: Depth, base: Depth) -> Depth? {
@@ -138,7 +153,8 @@ fn ends_of(slots: [Slot]) -> List<Suggestion> {
 type Gap = Int where 1 <= it <= 6
 
 // A sample that isn't in store, and the gaps down to each of the stored ones that follow it.
-data Stretch { progress: Progress, gap: Gap, stored_gaps: List<Gap> } where stored_gaps.size <= 8
+data Stretch { progress: Progress, is_confirmed: Bool, gap: Gap, stored_gaps: List<Gap> }
+  where stored_gaps.size <= 8
 
 test "a survey matches the plain one, with uneven gaps, conflicts, barren samples and waiting orders" (
   stretches: List<Stretch>,
@@ -150,6 +166,7 @@ test "a survey matches the plain one, with uneven gaps, conflicts, barren sample
       slots.push(Slot {
         depth: Depth.units(units),
         progress: if i == 0 { stretch.progress } else { :stored },
+        is_confirmed: i == 0 and stretch.progress is :found(_) and stretch.is_confirmed,
       })
     }
   }
@@ -161,7 +178,12 @@ test "a survey matches the plain one, with uneven gaps, conflicts, barren sample
     :no_age => Sample { depth: slot.depth, status: :no_age }
     :caved => Sample { depth: slot.depth, status: :caved }
     :reworked => Sample { depth: slot.depth, status: :reworked }
-    :found(age) => Sample { depth: slot.depth, status: :dated, age }
+    :found(age) => Sample {
+      depth: slot.depth,
+      status: :dated,
+      age,
+      is_confirmed: slot.is_confirmed,
+    }
   })
 
   samples.flag_conflicts(edit all_samples)

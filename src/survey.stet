@@ -1,6 +1,6 @@
 // What a well's results say about its boundaries, and which sample to examine next.
 import ../share/depths { Depth, Length }
-import ../share/ranges { Dated, Range, off_middle }
+import ../share/ranges { Dated, Range, Trust, off_middle }
 import ./samples { Sample, has_result, is_below_older }
 
 // What examining a sample is for. Until a well's ends are dated, a boundary may be beyond them.
@@ -20,6 +20,7 @@ pub data Boundary {
   suggestion: Suggestion?,
   examinations_needed: Int,
   hold: Hold?,
+  trust: Trust,
 }
 
 pub data Survey {
@@ -125,7 +126,23 @@ fn Boundary.new(all_samples: [Sample], range: Range) -> Boundary {
       .map(depth => Suggestion { depth, aim: :narrow(range) }),
     examinations_needed: ranges.examinations_needed(stored, top, base),
     hold: if stored.is_empty() { none } else { hold_among(inside, range.top) },
+    trust: trust_in(all_samples, range),
   }
+}
+
+fn trust_in(all_samples: [Sample], range: Range) -> Trust {
+  claim is_trust_in(result, all_samples, range)
+
+  ends = [range.top, range.base]
+  Trust {
+    conflicts: all_samples.count(it => contradicts(it, range.top) or contradicts(it, range.base)),
+    confirmed_ends: ends.count(end => all_samples.any(it => it.depth == end.depth and it.is_confirmed)),
+  }
+}
+
+// Such a sample is a conflict, and may be outside the range that it puts in doubt.
+fn contradicts(sample: Sample, end: Dated) -> Bool {
+  sample.depth > end.depth and sample.age is some(age) and age < end.age
 }
 
 fn hold_at_bottom(all_samples: [Sample]) -> Hold? {
@@ -260,12 +277,25 @@ spec fn has_right_advice(boundary: Boundary, all_samples: [Sample]) -> Bool {
         .filter(sample => sample.status is :ordered | :started)
         .map(sample => sample.depth)
     and has_right_hold(boundary, all_samples)
+    and is_trust_in(boundary.trust, all_samples, range)
     and match boundary.suggestion {
       none => stored.is_empty()
       some(suggestion) => suggestion.aim == :narrow(range)
         and is_in_store(all_samples, suggestion.depth)
         and is_nearest_the_middle(suggestion.depth, stored, range)
     }
+}
+
+// It counts the results that are deeper and younger than either end, and the ends that are
+// confirmed.
+spec fn is_trust_in(trust: Trust, all_samples: [Sample], range: Range) -> Bool {
+  (top, base) = (range.top, range.base)
+  trust.conflicts == all_samples.count(sample => sample.age is some(age) and ((sample.depth > top.depth and age < top.age) or (sample.depth > base.depth and age < base.age)))
+    and trust.confirmed_ends == (if is_confirmed_at(all_samples, top.depth) { 1 } else { 0 }) + (if is_confirmed_at(all_samples, base.depth) { 1 } else { 0 })
+}
+
+spec fn is_confirmed_at(all_samples: [Sample], depth: Depth) -> Bool {
+  any sample in all_samples { sample.depth == depth and sample.is_confirmed }
 }
 
 // A range is on hold while it has a stored sample and two or more conflicts inside it.

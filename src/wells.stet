@@ -4,7 +4,7 @@ import unicode
 import server/backend { Tx, User }
 import server/private_rows { Private }
 import ../share/depths { Depth, Unit }
-import ../share/ranges { Range }
+import ../share/ranges { Range, Trust }
 import ./access
 import ./samples { Sample, Tally }
 import ./state { Ages, Name, State, Well, held }
@@ -15,6 +15,8 @@ pub data Details { name: Name, ages: Ages }
 
 fn Details.new(well: Well) -> Details { Details { name: well.name, ages: well.ages } }
 
+pub data ListedRange { range: Range, trust: Trust }
+
 pub data ListedWell {
   key id: Text,
   name: Text,
@@ -22,7 +24,7 @@ pub data ListedWell {
   unit: Unit,
   ages: List<Text>,
   tally: Tally,
-  ranges: List<Range>,
+  ranges: List<ListedRange>,
   next: Depth?,
   is_on_hold: Bool,
 }
@@ -35,7 +37,7 @@ fn ListedWell.new(well: ShownWell) -> ListedWell {
     unit: well.unit,
     ages: well.details.ages,
     tally: well.tally,
-    ranges: well.survey.boundaries.map(boundary => boundary.range),
+    ranges: well.survey.boundaries.map(it => ListedRange { range: it.range, trust: it.trust }),
     next: well.survey.next?.depth,
     is_on_hold: well.is_on_hold,
   }

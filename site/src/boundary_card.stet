@@ -1,6 +1,7 @@
 // One change of age: its range, the samples inside it, and what would narrow it.
 import icons { Icon }
 import ../../share/depths { Depth }
+import ../../share/ranges { Trust }
 import ../../src/survey { Boundary }
 import ../../src/wells { ShownWell }
 import ./ages { AgeChip, shade }
@@ -30,6 +31,7 @@ pub view BoundaryCard(well: ShownWell, boundary: Boundary) {
         "Not found yet: {unseen.join(", ")}. That rock is inside this range, or missing from the well."
       </p>
     }
+    <TrustLabel trust={boundary.trust}/>
     if boundary.hold is not none {
       <p class="status warning held">
         "On hold. Another sample here may only be another conflict."
@@ -42,6 +44,15 @@ pub view BoundaryCard(well: ShownWell, boundary: Boundary) {
       </small>
     }
   </article>
+}
+
+// Draws nothing for a range that's neither in doubt nor confirmed.
+pub view TrustLabel(trust: Trust) {
+  if trust.is_in_doubt() {
+    <p class="status danger trust">"In doubt: {trust.conflicts.with_noun("conflict", "conflicts")}"</p>
+  } else if trust.is_confirmed() {
+    <p class="status success trust">"Confirmed"</p>
+  }
 }
 
 view Advice(well: ShownWell, boundary: Boundary) {
@@ -58,6 +69,8 @@ view Advice(well: ShownWell, boundary: Boundary) {
         <strong>{well.unit.text(suggestion.depth)}</strong> ". "
         <span class="muted">{outlook(boundary)}</span>
       </p>
+    } else if boundary.trust.is_in_doubt() {
+      <p>"There's no stored sample left inside this range."</p>
     } else {
       <p class="success pinned">
         <Icon name={icons.check}/>"Pinned. There's no stored sample left inside this range."

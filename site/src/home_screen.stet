@@ -5,6 +5,7 @@ import ../../src/account
 import ../../src/teams
 import ../../src/wells { ListedWell }
 import ./ages { AgeChip }
+import ./boundary_card { TrustLabel }
 import ./funds { FundsMeter }
 import ./layout { Shell }
 
@@ -64,7 +65,8 @@ view WellCard(well: ListedWell, shows_team: Bool) {
     </div>
     if well.ranges.is_empty() { <p class="muted">"No boundary has been found yet."</p> }
     <ul>
-      for range in well.ranges key range.top.age {
+      for listed in well.ranges key listed.range.top.age {
+        range = listed.range
         <li>
           <span>
             <AgeChip name={well.ages[range.top.age]} position={range.top.age}/>
@@ -72,6 +74,7 @@ view WellCard(well: ListedWell, shows_team: Bool) {
             <AgeChip name={well.ages[range.base.age]} position={range.base.age}/>
           </span>
           <span class="number">{well.unit.range_text(range.top.depth, range.base.depth)}</span>
+          <TrustLabel trust={listed.trust}/>
         </li>
       }
     </ul>
