@@ -51,7 +51,13 @@ pub fn Site.correct(self, sam: TestClient, depth: Depth, age: Name?) {
 }
 
 // Has a specialist confirm a sample's result, or set it aside.
-pub fn Site.judge(self, sam: TestClient, depth: Depth, verdict: Verdict, note: Note = "Looked again.") {
+pub fn Site.judge(
+  self,
+  sam: TestClient,
+  depth: Depth,
+  verdict: Verdict,
+  note: Note = "Looked again.",
+) {
   sam.send(Server.lab.judge(@well, depth, Seen.of(@sample(depth).reports.size), verdict, note))
 }
 

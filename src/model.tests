@@ -202,7 +202,8 @@ fn Portal.expect_to_show(self, model: Model) {
   }
 
   summary = @ann.send(Server.wells.list())[0]
-  expect summary.ranges.map(it => (it.range, it.trust)) == survey.boundaries.map(it => (it.range, it.trust))
+  expect summary.ranges.map(it => (it.range, it.trust))
+      == survey.boundaries.map(it => (it.range, it.trust))
     and summary.next == survey.next?.depth
   expect summary.is_on_hold
     == (survey.bottom_hold is not none or survey.boundaries.any(it => it.hold is not none))

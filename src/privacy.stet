@@ -41,7 +41,8 @@ fn make_call(edit db: State, user: User, now: Now, id: Text, call: WellCall) {
     :start(depth) => lab.start(user, edit db, now, id, depth)
     :put_back(depth) => lab.put_back(user, edit db, id, depth)
     :report(depth, seen, finding) => lab.report(user, edit db, now, id, depth, seen, finding)
-    :judge(depth, seen, verdict, note) => lab.judge(user, edit db, now, id, depth, seen, verdict, note)
+    :judge(depth, seen, verdict, note) =>
+      lab.judge(user, edit db, now, id, depth, seen, verdict, note)
   }
 }
 

@@ -104,18 +104,23 @@ fn describe(db: State, well: Well, depth: Depth, examination: Examination) -> Sa
     ordered: Signature(db, examination.ordered),
     started: examination.started.map(stamp => Signature(db, stamp)),
     reports: examination.reports.map(report => {
-      ShownReport { age: report.age, note: report.note, signed: Signature(db, report.stamp), verdict: report.verdict }
+      ShownReport {
+        age: report.age,
+        note: report.note,
+        signed: Signature(db, report.stamp),
+        verdict: report.verdict,
+      }
     }),
   }
 }
 
 table status_of(is_started: Bool, is_reported: Bool, has_age: Bool, verdict: Verdict?) -> Status {
-  _    | _    | true | _ => :dated
-  _ | _ | _ | some(:caved) => :caved
-  _ | _ | _ | some(:reworked) => :reworked
-  _    | true | _  | _  => :no_age
-  true | _    | _  | _  => :started
-  _    | _    | _  | _  => :ordered
+  _    | _    | true | _               => :dated
+  _    | _    | _    | some(:caved)    => :caved
+  _    | _    | _    | some(:reworked) => :reworked
+  _    | true | _    | _               => :no_age
+  true | _    | _    | _               => :started
+  _    | _    | _    | _               => :ordered
 }
 
 // Skips any depth that's already listed, and returns how many were new.
@@ -201,7 +206,9 @@ spec fn shows_the_order(sample: Sample, well: Well, order: Examination) -> Bool 
 
 spec fn shows_the_reports(sample: Sample, order: Examination) -> Bool {
   sample.reports.size == order.reports.size and every i, report in order.reports {
-    sample.reports[i].age == report.age and sample.reports[i].note == report.note and sample.reports[i].verdict == report.verdict
+    sample.reports[i].age == report.age
+      and sample.reports[i].note == report.note
+      and sample.reports[i].verdict == report.verdict
   }
 }
 

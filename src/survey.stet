@@ -136,7 +136,9 @@ fn trust_in(all_samples: [Sample], range: Range) -> Trust {
   ends = [range.top, range.base]
   Trust {
     conflicts: all_samples.count(it => contradicts(it, range.top) or contradicts(it, range.base)),
-    confirmed_ends: ends.count(end => all_samples.any(it => it.depth == end.depth and it.is_confirmed)),
+    confirmed_ends: ends.count(
+      end => all_samples.any(it => it.depth == end.depth and it.is_confirmed)
+    ),
   }
 }
 
@@ -183,7 +185,8 @@ fn open_ends(all_samples: [Sample], age_count: Int) -> List<Suggestion> {
   proved require are_in_order(all_samples)
   claim every end in result { is_open_end(end, all_samples) }
 
-  useful = all_samples.filter(sample => sample.status is not :no_age | :caved | :reworked | :conflict)
+  useful =
+    all_samples.filter(sample => sample.status is not :no_age | :caved | :reworked | :conflict)
   ages = useful.filter_map(sample => sample.age)
   var ends = List<Suggestion>()
   if useful.first() is some(top) and top.status is :stored and not ages.has(0) {
@@ -290,8 +293,14 @@ spec fn has_right_advice(boundary: Boundary, all_samples: [Sample]) -> Bool {
 // confirmed.
 spec fn is_trust_in(trust: Trust, all_samples: [Sample], range: Range) -> Bool {
   (top, base) = (range.top, range.base)
-  trust.conflicts == all_samples.count(sample => sample.age is some(age) and ((sample.depth > top.depth and age < top.age) or (sample.depth > base.depth and age < base.age)))
-    and trust.confirmed_ends == (if is_confirmed_at(all_samples, top.depth) { 1 } else { 0 }) + (if is_confirmed_at(all_samples, base.depth) { 1 } else { 0 })
+  trust.conflicts == all_samples.count(
+    sample => sample.age is some(age)
+      and ((sample.depth > top.depth and age < top.age)
+        or (sample.depth > base.depth and age < base.age))
+  )
+    and trust.confirmed_ends
+      == (if is_confirmed_at(all_samples, top.depth) { 1 } else { 0 })
+        + (if is_confirmed_at(all_samples, base.depth) { 1 } else { 0 })
 }
 
 spec fn is_confirmed_at(all_samples: [Sample], depth: Depth) -> Bool {

@@ -49,7 +49,9 @@ pub view BoundaryCard(well: ShownWell, boundary: Boundary) {
 // Draws nothing for a range that's neither in doubt nor confirmed.
 pub view TrustLabel(trust: Trust) {
   if trust.is_in_doubt() {
-    <p class="status danger trust">"In doubt: {trust.conflicts.with_noun("conflict", "conflicts")}"</p>
+    <p class="status danger trust">
+      "In doubt: {trust.conflicts.with_noun("conflict", "conflicts")}"
+    </p>
   } else if trust.is_confirmed() {
     <p class="status success trust">"Confirmed"</p>
   }

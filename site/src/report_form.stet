@@ -15,16 +15,16 @@ type Choice = undecided | age(Name) | no_age | verdict(Verdict)
 
 table offer(verdict: Verdict) -> Str {
   :confirmed => "Confirm it"
-  :caved => "Set it aside as caved"
-  :reworked => "Set it aside as reworked"
+  :caved     => "Set it aside as caved"
+  :reworked  => "Set it aside as reworked"
 }
 
 // The labels of the note and the button.
 table wording(choice: Choice, is_correction: Bool) -> (Str, Str) {
-  :verdict(:confirmed) | _ => ("Note for the team", "Send the confirmation")
-  :verdict(_) | _ => ("Why it's set aside", "Set the result aside")
-  _ | true => ("Why it has changed", "Send the correction")
-  _ | false => ("Note for the team", "Send the result")
+  :verdict(:confirmed) | _     => ("Note for the team", "Send the confirmation")
+  :verdict(_)          | _     => ("Why it's set aside", "Set the result aside")
+  _                    | true  => ("Why it has changed", "Send the correction")
+  _                    | false => ("Note for the team", "Send the result")
 }
 
 pub view ReportForm(well: ShownWell, sample: Sample) {
@@ -35,8 +35,11 @@ pub view ReportForm(well: ShownWell, sample: Sample) {
   fn send(note: Note) {
     (was_correction, seen) = (@is_correction, @decision.seen)
     match @choice {
-      :undecided => fail calls.invalid(if sample.age is none { "Choose an age first." } else { "Choose an answer first." })
-      :age(name) => await Server.lab.report(well.id, sample.depth, seen, Finding { age: name, note })
+      :undecided => fail calls.invalid(
+        if sample.age is none { "Choose an age first." } else { "Choose an answer first." }
+      )
+      :age(name) =>
+        await Server.lab.report(well.id, sample.depth, seen, Finding { age: name, note })
       :no_age => await Server.lab.report(well.id, sample.depth, seen, Finding { age: none, note })
       :verdict(verdict) => await Server.lab.judge(well.id, sample.depth, seen, verdict, note)
     }
@@ -60,21 +63,34 @@ pub view ReportForm(well: ShownWell, sample: Sample) {
     }
   >
     <h2>
-      if sample.age is not none { "Review the result" } else if @is_correction { "Correct the result" } else { "Report the result" }
+      if sample.age is not none {
+        "Review the result"
+      } else if @is_correction {
+        "Correct the result"
+      } else {
+        "Report the result"
+      }
     </h2>
     if sample.age is some(position) {
       <fieldset class="choices">
         <legend>"The result is {well.details.ages[position]}"</legend>
         for verdict in Verdict.all {
           <label>
-            <input type="radio" name="age" checked={@choice == :verdict(verdict)} on.change={@choice = :verdict(verdict)}/>
+            <input
+              type="radio"
+              name="age"
+              checked={@choice == :verdict(verdict)}
+              on.change={@choice = :verdict(verdict)}
+            />
             {offer(verdict)}
           </label>
         }
       </fieldset>
     }
     <fieldset class="choices">
-      <legend>if sample.age is none { "Age, youngest first" } else { "Or correct it to" }</legend>
+      <legend>
+        if sample.age is none { "Age, youngest first" } else { "Or correct it to" }
+      </legend>
       for position, name in well.details.ages key name {
         <label>
           <input

@@ -11,10 +11,10 @@ pub view SampleLink(well: ShownWell, depth: Depth) {
 pub view StatusLabel(status: Status) { <span class="status {tone(status)}">{status.title}</span> }
 
 table tone(status: Status) -> Literal {
-  :stored or :no_age or :caved or :reworked   => "muted"
-  :ordered or :started => "warning"
-  :dated               => "success"
-  :conflict            => "danger"
+  :stored or :no_age or :caved or :reworked => "muted"
+  :ordered or :started                      => "warning"
+  :dated                                    => "success"
+  :conflict                                 => "danger"
 }
 
 // Goes after a sample's status.

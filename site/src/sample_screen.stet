@@ -72,7 +72,13 @@ view ReportText(well: ShownWell, report: ShownReport, is_first: Bool) {
     return
   }
 
-  if is_first { "Reported as " } else if report.verdict is none { "Corrected to " } else { "Confirmed as " }
+  if is_first {
+    "Reported as "
+  } else if report.verdict is none {
+    "Corrected to "
+  } else {
+    "Confirmed as "
+  }
   if report.age is some(age) and well.details.ages.find(age) is some(position) {
     <AgeChip name={age} position={position}/>
   } else {

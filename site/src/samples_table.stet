@@ -66,7 +66,9 @@ pub view SamplesTable(well: ShownWell) {
     view cell(row, field) {
       match field {
         "depth" => <SampleLink well={well} depth={row.depth}/>
-        "state" => { <StatusLabel status={row.status}/><Marks is_confirmed={row.is_confirmed}/> }
+        "state" => {
+          <StatusLabel status={row.status}/><Marks is_confirmed={row.is_confirmed}/>
+        }
         "age" => if row.age_position is some(position) {
           <AgeChip name={row.age} position={position}/>
         }
