@@ -39,7 +39,7 @@ pub fn own_team(db: State, user: User) -> Text {
 
 // ## Wells
 
-pub type Action = see | rename | change_ages | delete | list_samples | order | examine
+pub type Action = see | rename | change_ages | delete | list_samples | order | ask | examine
 
 // The first row that matches wins. Anyone who gets this far is on the well's team, or in the lab.
 table refusal(action: Action, is_on_team: Bool, is_lab: Bool, has_orders: Bool) -> Str? {
@@ -48,6 +48,7 @@ table refusal(action: Action, is_on_team: Bool, is_lab: Bool, has_orders: Bool) 
   :delete       | _     | _     | true => "Samples have been ordered, so the well can't be deleted."
   :list_samples | false | _     | _    => "Only the well's team can change its samples."
   :order        | false | _     | _    => "Only the well's team can spend its budget."
+  :ask          | false | _     | _    => "Only the well's team can ask for a second look, or withdraw one."
   :examine      | _     | false | _    => "Only the lab examines samples."
   _             | _     | _     | _    => none
 }
@@ -112,15 +113,16 @@ pub fn examination(db: State, user: User, well: OpenWell, depth: Depth) -> Exami
   open(db, user, stored)
 }
 
-// Every team's orders that have no result yet, the oldest first.
+// Every team's orders that have no result yet, and open requests, the oldest first.
 pub fn waiting_keys(db: State, user: User) -> List<SampleKey> {
   claim succeeds == (user.role >= Role.staff.rank())
 
-  // No order that has been paid for is missing from the queue.
+  // No order that has been paid for, and no open request, is missing from the queue.
   claim if succeeds {
     every key: SampleKey {
       result.has(key)
-        == (db.examinations.row(key) is some(stored) and held(stored).reports.is_empty())
+        == (db.examinations.row(key) is some(stored)
+          and (held(stored).reports.is_empty() or held(stored).request is not none))
     }
   }
 

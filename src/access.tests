@@ -15,6 +15,7 @@ import ./teams { new_team }
 import ./wells { Details, Outline, epochs, member_of, new_well, specialist }
 import ./samples
 import ./orders
+import ./second_looks
 
 // This fails if a team can see or change what's another's, or use what's only for staff. It finds
 // each export by itself.
@@ -62,6 +63,7 @@ test "another team can't tell that a well exists, or what was found in it" with 
       _ = ann.send(Server.samples.add(well, [100, 200]))
       ann.send(Server.orders.place(well, 100))
       sam.send(Server.lab.report(well, 100, Seen.of(0), Finding { age: "Eocene" }))
+      _ = ann.send(Server.second_looks.ask(well, [100], "Caved?"))
       reply
     })
 
@@ -123,6 +125,9 @@ fn set_up_team(name: Str) -> Customer {
 
   sam.send(Server.lab.report(well, 1, Seen.of(0), Finding { age: "Miocene", note: "{name} forms" }))
   sam.send(Server.lab.report(well, 5, Seen.of(0), Finding { age: "Eocene" }))
+  _ = member.send(Server.second_looks.ask(well, [1, 5], "{name} doubts"))
+  member.send(Server.second_looks.withdraw(well, 5))
+  _ = member.send(Server.second_looks.ask(well, [5], ""))
   sam.send(Server.lab.judge(well, 1, Seen.of(1), :confirmed, "{name} again"))
   suggestion = member.send(Server.wells.one(well)).survey.boundaries[0].suggestion else never
   member.send(Server.orders.follow(well, suggestion))

@@ -5,6 +5,7 @@ import ../share/depths { Depth }
 import ./lab { Finding }
 import ./orders
 import ./samples { Sample }
+import ./second_looks
 import ./state { Name, Note, Verdict }
 import ./survey { Suggestion }
 import ./teams { new_team }
@@ -22,6 +23,12 @@ pub fn new_site(budget: Int) -> Site {
 }
 
 pub fn Site.order(self, depth: Depth) { @ann.send(Server.orders.place(@well, depth)) }
+
+pub fn Site.ask(self, depths: List<Depth>, note: Note = "") -> Int {
+  @ann.send(Server.second_looks.ask(@well, depths, note))
+}
+
+pub fn Site.withdraw(self, depth: Depth) { @ann.send(Server.second_looks.withdraw(@well, depth)) }
 pub fn Site.shown(self) -> ShownWell { @ann.send(Server.wells.one(@well)) }
 pub fn Site.used(self) -> Int { @shown().funds.used }
 pub fn Site.next(self) -> Depth? { @shown().survey.next?.depth }

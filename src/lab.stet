@@ -6,7 +6,7 @@ import ./access { OpenWell }
 import ./account
 import ./roles { Role }
 import ./samples { Signature }
-import ./state { Examination, Name, Note, Report, SampleKey, Stamp, State, Verdict, held }
+import ./state { Examination, Name, Note, Report, Request, SampleKey, Stamp, State, Verdict, held }
 
 pub data QueuedSample {
   well_id: Text,
@@ -14,16 +14,19 @@ pub data QueuedSample {
   unit: Unit,
   well: Text,
   team: Text,
-  ordered: Signature,
+  ordered: Signature,  // or asked for, if it's a second look
   started: Signature?,
+  is_second_look: Bool,
+  note: Text,
 }
 
-// The orders that have no result yet, the oldest first.
+// The orders that have no result yet, and the open requests, the oldest first.
 export query queue(user: User, db: State) -> List<QueuedSample> {
   claim if succeeds {
     every key: SampleKey {
       result.any(queued => queued.well_id == key.0 and queued.depth.units == key.1)
-        == (db.examinations.row(key) is not none and reports_on(db, key).is_empty())
+        == (db.examinations.row(key) is not none
+          and (reports_on(db, key).is_empty() or request_on(db, key) is not none))
     }
   }
 
@@ -36,31 +39,46 @@ export query queue(user: User, db: State) -> List<QueuedSample> {
       unit: well.row.unit,
       well: well.row.name,
       team: db.team(well.team_id).name,
-      ordered: Signature(db, examination.ordered),
-      started: examination.started.map(stamp => Signature(db, stamp)),
+      ordered: Signature(db, examination.request?.asked else examination.ordered),
+      started: start_of_work(examination).map(stamp => Signature(db, stamp)),
+      is_second_look: examination.request is not none,
+      note: examination.request?.note else "",
     }
   })
 }
 
-// Tells the other specialists that this sample is taken, and stops the team from canceling it.
+// Tells the other specialists that this sample is taken, and stops the team from canceling its
+// order, or withdrawing its request.
 export mutation start(user: User, edit db: State, now: Now, well_id: Text, depth: Depth) {
   well = access.well(db, user, well_id, :examine)
-  var examination = ordered(db, user, well, depth)
-  if examination.started is some(stamp) {
+  var examination = waiting(db, user, well, depth)
+  if start_of_work(examination) is some(stamp) {
     fail calls.invalid("{account.name_of(db, stamp.user_id)} has already started on that sample.")
   }
 
-  examination.started = Stamp { user_id: user.id, at: now }
+  set_start_of_work(edit examination, Stamp { user_id: user.id, at: now })
   db.examinations.put(well.key(depth), well.holding(examination))
 }
 
 // Undoes `start`. Any specialist may, since whoever started may have left.
 export mutation put_back(user: User, edit db: State, well_id: Text, depth: Depth) {
   well = access.well(db, user, well_id, :examine)
-  var examination = ordered(db, user, well, depth)
-  if not examination.reports.is_empty() { fail calls.invalid("That sample already has a result.") }
-  examination.started = none
+  var examination = waiting(db, user, well, depth)
+  set_start_of_work(edit examination, none)
   db.examinations.put(well.key(depth), well.holding(examination))
+}
+
+// The work on a sample in the queue is its open request, or else its order.
+fn start_of_work(examination: Examination) -> Stamp? {
+  if examination.request is some(request) { request.started } else { examination.started }
+}
+
+fn set_start_of_work(edit examination: Examination, started: Stamp?) {
+  if examination.request is some(request) {
+    examination.request = Request { ..request, started }
+  } else {
+    examination.started = started
+  }
 }
 
 // `age` is none for a sample that can't be dated.
@@ -81,7 +99,8 @@ export mutation report(
   spec earlier = reports_on(old db, key)
   claim succeeds == may_report(old db, user, key, seen.value, finding)
 
-  // It's saved as it was sent, under the specialist's name, and on that sample alone.
+  // It's saved as it was sent, under the specialist's name, and on that sample alone. It closes
+  // any open request.
   claim if succeeds {
     reports_on(db, key)
         == earlier + [
@@ -89,8 +108,10 @@ export mutation report(
             age: finding.age,
             note: finding.note,
             stamp: Stamp { user_id: user.id, at: now },
+            request: request_on(old db, key),
           },
         ]
+      and request_on(db, key) is none
       and db.examinations.differs_only_at((old db).examinations, key)
   }
 
@@ -108,7 +129,8 @@ export mutation report(
 
   stamp = Stamp { user_id: user.id, at: now }
   if examination.started is none { examination.started = stamp }
-  examination.reports.push(Report { age: finding.age, note: finding.note, stamp })
+  request = examination.request.take()
+  examination.reports.push(Report { age: finding.age, note: finding.note, stamp, request })
   db.examinations.put(well.key(depth), well.holding(examination))
 }
 
@@ -136,8 +158,10 @@ export mutation judge(
             note,
             stamp: Stamp { user_id: user.id, at: now },
             verdict,
+            request: request_on(old db, key),
           },
         ]
+      and request_on(db, key) is none
       and db.examinations.differs_only_at((old db).examinations, key)
   }
 
@@ -151,11 +175,13 @@ export mutation judge(
   }
 
   age: Name? = if verdict is :confirmed { found } else { none }
+  request = examination.request.take()
   examination.reports.push(Report {
     age,
     note,
     stamp: Stamp { user_id: user.id, at: now },
     verdict,
+    request,
   })
 
   db.examinations.put(well.key(depth), well.holding(examination))
@@ -173,7 +199,20 @@ fn ordered(db: State, user: User, well: OpenWell, depth: Depth) -> Examination {
     else fail calls.invalid("There's no order for that sample. The team may have canceled it.")
 }
 
+fn waiting(db: State, user: User, well: OpenWell, depth: Depth) -> Examination {
+  examination = ordered(db, user, well, depth)
+  if not examination.reports.is_empty() and examination.request is none {
+    fail calls.invalid("That sample already has a result, and no open request for a second look.")
+  }
+
+  examination
+}
+
 // ## What the claims above mean
+
+spec fn request_on(db: State, key: SampleKey) -> Request? {
+  held(try db.examinations.row(key)).request
+}
 
 spec fn reports_on(db: State, key: SampleKey) -> [Report] {
   stored = db.examinations.row(key) else return []

@@ -185,8 +185,8 @@ test "the queue and the well's table show where each sample has got to" with tes
 
     bench = sam.open_tab("/queue")
     cells = bench.texts(css("tbody td"))
-    expect cells[..5] == ["North-1", "120 m", "Skua", "5 minutes ago", ""]
-    expect cells[6..11] == ["North-1", "110 m", "Skua", "now", "sam"]
+    expect cells[..6] == ["North-1", "120 m", "Skua", "5 minutes ago", "", ""]
+    expect cells[7..13] == ["North-1", "110 m", "Skua", "now", "sam", ""]
 
     bench.visit("/wells/{site.well}?tab=samples")
     expect bench.texts(css(".summary")) == ["Skua · 11 samples · 1 examined · 2 at the lab"]

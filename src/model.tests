@@ -199,6 +199,7 @@ fn Portal.expect_to_show(self, model: Model) {
     examined: listed.count(entry => entry.is_ordered) - model.queue.size,
     at_lab: model.queue.size,
     conflicts: statuses.count(status => status is :conflict),
+    second_looks: 0,
   }
 
   summary = @ann.send(Server.wells.list())[0]

@@ -7,6 +7,7 @@ import ./access { may_see, may_see_well }
 import ./lab { Finding }
 import ./orders
 import ./samples
+import ./second_looks
 import ./state { Examination, Note, SampleKey, State, Verdict, Well }
 import ./survey { Suggestion }
 import ./teams
@@ -22,6 +23,8 @@ pub type WellCall =
   | place(Depth)
   | follow(Suggestion)
   | cancel(Depth)
+  | ask(depths: List<Depth>, note: Note)
+  | withdraw(Depth)
   | start(Depth)
   | put_back(Depth)
   | report(depth: Depth, seen: Seen<Int>, finding: Finding)
@@ -38,6 +41,8 @@ fn make_call(edit db: State, user: User, now: Now, id: Text, call: WellCall) {
     :place(depth) => orders.place(user, edit db, now, id, depth)
     :follow(suggestion) => orders.follow(user, edit db, now, id, suggestion)
     :cancel(depth) => orders.cancel(user, edit db, id, depth)
+    :ask(depths, note) => _ = second_looks.ask(user, edit db, now, id, depths, note)
+    :withdraw(depth) => second_looks.withdraw(user, edit db, id, depth)
     :start(depth) => lab.start(user, edit db, now, id, depth)
     :put_back(depth) => lab.put_back(user, edit db, id, depth)
     :report(depth, seen, finding) => lab.report(user, edit db, now, id, depth, seen, finding)

@@ -9,6 +9,7 @@ import ./orders
 import ./people
 import ./reset
 import ./samples
+import ./second_looks
 import ./state { database }
 import ./teams
 import ./wells
@@ -28,6 +29,7 @@ pub fn add(edit router: backend.Router) {
   people.add_routes(edit router)
   reset.add_routes(edit router)
   samples.add_routes(edit router)
+  second_looks.add_routes(edit router)
   teams.add_routes(edit router)
   wells.add_routes(edit router)
   downloads.add_sheets(edit router)

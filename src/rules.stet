@@ -88,7 +88,8 @@ pub State is saved_state.Stored {
 
     only_lab_examines = examinations.all_changes(before.examinations, (_, was, now) => {
       changed = now else return true
-      if was is none { inside(changed).started is none } else { is_lab }
+      earlier = was else return inside(changed).started is none
+      is_lab or has_same_lab_work(inside(changed), inside(earlier))
     })
 
     kept_lab_work =
@@ -103,6 +104,17 @@ pub State is saved_state.Stored {
 
     kept_work = tx.keeps_rule("no report is erased, and no started order is canceled", work_stays)
     proved require kept_work
+
+    only_team_asks = examinations.all_changes(before.examinations, (_, was, now) => {
+      (earlier, later) = (was else return true, now else return true)
+      keeps_request(inside(later), inside(earlier), is_by_team: earlier.owner == own_team)
+    })
+
+    kept_requests = tx.keeps_rule(
+      "only its team asks or withdraws, and an answer keeps the request that it closes",
+      only_team_asks,
+    )
+    proved require kept_requests
 
     // No change parts an order from its sample, or a result from its age. `invariants` tests that
     // of the rows that a release starts with. Only a test that breaks a rule on purpose skips this.
@@ -180,6 +192,25 @@ fn goes_on_from(later: Examination, earlier: Examination) -> Bool {
   later.ordered == earlier.ordered
     and later.reports.size >= count
     and later.reports[..count] == earlier.reports
+}
+
+// They may differ only by a request that hasn't been started.
+fn has_same_lab_work(later: Examination, earlier: Examination) -> Bool {
+  later.started == earlier.started
+    and later.reports == earlier.reports
+    and later.request?.started == earlier.request?.started
+}
+
+fn keeps_request(later: Examination, earlier: Examination, is_by_team: Bool) -> Bool {
+  if later.reports.get(earlier.reports.size) is some(answer) {
+    return answer.request == earlier.request and later.request is none
+  }
+
+  match (earlier.request, later.request) {
+    (some(was), some(now)) => now.asked == was.asked and now.note == was.note
+    (some(request), none) | (none, some(request)) => is_by_team and request.started is none
+    (none, none) => true
+  }
 }
 
 // The rules look at every team's rows. main.stet's claim keeps any other code from calling this.

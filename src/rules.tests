@@ -38,8 +38,12 @@ fn well_of(
 }
 
 // Returns the name of the rule that stops this user from making this edit, or "" if none does.
-fn broken_rule(user_id: Str, role: Role = :member, make_edit: fn(edit State)) -> Text {
-  before = sample_state()
+fn broken_rule(
+  user_id: Str,
+  role: Role = :member,
+  before: State = sample_state(),
+  make_edit: fn(edit State),
+) -> Text {
   var after = copy before, tx = saved_state.fake_tx(user_id, Moment.epoch(), role.rank())
   make_edit(edit after)
   saved_state.run_rules(before, after, edit tx)
@@ -171,4 +175,54 @@ test "no report is erased, and no started order is canceled" {
   rewritten = each(reported([]), reported(["Miocene"]), reported(["Miocene", "Eocene"]))
   expect broken_rule("sam", :staff, db => db.examinations.put(key, rewritten)) == rule
   expect broken_rule("ann", db => db.examinations.remove(key)) == rule
+}
+
+const request = Request { asked: stamp, note: "Caved?" }
+const begun = Request { ..request, started: stamp }
+
+// A result, with any open request, and then any answer that closed one.
+fn questioned(open: Request?, closed: List<Request?> = []) -> Private<Examination> {
+  reports = ([none] + closed).map(it => Report { age: "Eocene", note: "", stamp, request: it })
+  Private("skua", Examination { ordered: stamp, started: stamp, reports, request: open })
+}
+
+// As `broken_rule`, for a change to a result that has this request open.
+fn rule_broken_from(
+  open: Request?,
+  user_id: Str,
+  role: Role,
+  changed: Private<Examination>,
+) -> Text {
+  var before = sample_state()
+  before.examinations.put(("north", 400), questioned(open))
+  broken_rule(user_id, role, before: before, db => db.examinations.put(("north", 400), changed))
+}
+
+test "only the lab starts on a request, puts it back or answers it" {
+  (open, changed) = each(
+    (request, questioned(begun)),
+    (begun, questioned(request)),
+    (request, questioned(none, [request])),
+  )
+  expect rule_broken_from(open, "sam", :staff, changed) == ""
+  expect rule_broken_from(open, "ann", :member, changed).starts_with("only the lab starts")
+}
+
+test "only its team asks or withdraws, and an answer keeps the request that it closes" {
+  rule = "only its team asks or withdraws, and an answer keeps the request that it closes"
+  for open in [some(request), none] {
+    changed = questioned(if open is none { request } else { none })
+    expect rule_broken_from(open, "ann", :member, changed) == ""
+    expect rule_broken_from(open, "tom", each(:member, :admin), changed) == rule
+  }
+
+  // Not even someone who is both on the team and in the lab can do these.
+  expect rule_broken_from(begun, "ann", :staff, questioned(none)) == rule
+  for changed in [
+    questioned(Request { ..request, note: "" }),
+    questioned(none, [none]),
+    questioned(request, [request]),
+  ] {
+    expect rule_broken_from(request, "ann", :staff, changed) == rule
+  }
 }

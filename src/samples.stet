@@ -5,7 +5,7 @@ import ../share/depths { Depth, max_samples }
 import ../share/ranges { Dated }
 import ./access { OpenWell }
 import ./account
-import ./state { Examination, Name, SampleDepths, Stamp, State, Verdict, Well, held }
+import ./state { Examination, Name, Request, SampleDepths, Stamp, State, Verdict, Well, held }
 
 pub table Status | title: Str {
   stored         | "In store"
@@ -24,7 +24,23 @@ pub fn Signature.new(db: State, stamp: Stamp) -> Signature {
   Signature { name: account.name_of(db, stamp.user_id), at: stamp.at }
 }
 
-pub data ShownReport { age: Name?, note: Text, signed: Signature, verdict: Verdict? }
+pub data ShownRequest { note: Text, asked: Signature, started: Signature? }
+
+fn ShownRequest.new(db: State, request: Request) -> ShownRequest {
+  ShownRequest {
+    note: request.note,
+    asked: Signature(db, request.asked),
+    started: request.started.map(stamp => Signature(db, stamp)),
+  }
+}
+
+pub data ShownReport {
+  age: Name?,
+  note: Text,
+  signed: Signature,
+  verdict: Verdict?,
+  request: ShownRequest?,
+}
 
 pub data Sample {
   key depth: Depth,
@@ -32,9 +48,11 @@ pub data Sample {
   age: Int? = none,            // a position in the well's list
   older_above: Dated? = none,  // what it conflicts with
   is_confirmed: Bool = false,
+  can_be_asked_about: Bool = false,
   ordered: Signature? = none,
   started: Signature? = none,
   reports: List<ShownReport> = [],
+  request: ShownRequest? = none,  // the open one
 }
 
 // The shallowest comes first.
@@ -72,7 +90,7 @@ pub fn flag_conflicts(edit samples: List<Sample>) {
   }
 }
 
-pub data Tally { samples: Int, examined: Int, at_lab: Int, conflicts: Int }
+pub data Tally { samples: Int, examined: Int, at_lab: Int, conflicts: Int, second_looks: Int }
 
 pub fn Tally.new(samples: [Sample]) -> Tally {
   Tally {
@@ -80,6 +98,7 @@ pub fn Tally.new(samples: [Sample]) -> Tally {
     examined: samples.count(sample => not sample.reports.is_empty()),
     at_lab: samples.count(sample => sample.status is :ordered | :started),
     conflicts: samples.count(sample => sample.status is :conflict),
+    second_looks: samples.count(sample => sample.request is not none),
   }
 }
 
@@ -101,6 +120,7 @@ fn describe(db: State, well: Well, depth: Depth, examination: Examination) -> Sa
     ),
     age,
     is_confirmed: examination.verdict() == :confirmed,
+    can_be_asked_about: examination.can_be_asked_about(),
     ordered: Signature(db, examination.ordered),
     started: examination.started.map(stamp => Signature(db, stamp)),
     reports: examination.reports.map(report => {
@@ -109,8 +129,10 @@ fn describe(db: State, well: Well, depth: Depth, examination: Examination) -> Sa
         note: report.note,
         signed: Signature(db, report.stamp),
         verdict: report.verdict,
+        request: report.request.map(request => ShownRequest(db, request)),
       }
     }),
+    request: examination.request.map(request => ShownRequest(db, request)),
   }
 }
 
@@ -205,11 +227,14 @@ spec fn shows_the_order(sample: Sample, well: Well, order: Examination) -> Bool 
 }
 
 spec fn shows_the_reports(sample: Sample, order: Examination) -> Bool {
-  sample.reports.size == order.reports.size and every i, report in order.reports {
-    sample.reports[i].age == report.age
-      and sample.reports[i].note == report.note
-      and sample.reports[i].verdict == report.verdict
-  }
+  sample.request?.note == order.request?.note
+    and sample.reports.size == order.reports.size
+    and every i, report in order.reports {
+      sample.reports[i].age == report.age
+        and sample.reports[i].note == report.note
+        and sample.reports[i].verdict == report.verdict
+        and sample.reports[i].request?.note == report.request?.note
+    }
 }
 
 pub spec fn has_result(samples: [Sample], dated: Dated) -> Bool {

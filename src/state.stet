@@ -59,21 +59,41 @@ pub data Stamp { user_id: Text, at: Moment }
 
 pub type Note = Text where it.char_count() <= 1_000, "Keep the note to 1,000 characters."
 
+// A team's request for a second look at a result.
+pub data Request { asked: Stamp, note: Note, started: Stamp? = none }
+
 // What a specialist makes of a result on looking again. The last two set it aside.
 pub type Verdict = confirmed | caved | reworked
 
 // One of the lab's answers. `age` is none if the sample couldn't be dated, or is set aside. A first
-// result and a correction have no verdict.
-pub data Report { age: Name?, note: Note, stamp: Stamp, verdict: Verdict? = none }
-  where verdict is none or (verdict is some(:confirmed)) == (age is not none)
+// result and a correction have no verdict. `request` is the one that this answer closed.
+pub data Report {
+  age: Name?,
+  note: Note,
+  stamp: Stamp,
+  verdict: Verdict? = none,
+  request: Request? = none,
+} where verdict is none or (verdict is some(:confirmed)) == (age is not none)
 
 // A sample that has been ordered. Each one counts against its team's budget. Its last report is
-// its result, and any before that are only history.
-pub data Examination { ordered: Stamp, started: Stamp? = none, reports: List<Report> = [] }
-  where started is not none or reports.is_empty()
+// its result, and any before that are only history. `request` is the open one, so there can't be
+// two.
+pub data Examination {
+  ordered: Stamp,
+  started: Stamp? = none,
+  reports: List<Report> = [],
+  request: Request? = none,
+}
+  where (started is not none or reports.is_empty())
+    and (request is none
+      or (reports.last() is some(last) and last.age is not none and last.verdict is none))
 
 pub fn Examination.age(self) -> Name? { @reports.last()?.age }
 pub fn Examination.verdict(self) -> Verdict? { @reports.last()?.verdict }
+
+pub fn Examination.can_be_asked_about(self) -> Bool {
+  @age() is not none and @verdict() != :confirmed and @request is none
+}
 
 // A well's id, and a depth in hundredths. A key can be used once, so no sample is paid for twice.
 pub type SampleKey = (Text, Int)
@@ -85,6 +105,7 @@ pub ExaminationIndexes is store.Indexes<SampleKey, Private<Examination>> {
     @team.add(stored.owner)
     examination = stored.read_for_index(@waiting_since)
     if examination.reports.is_empty() { @waiting_since.add(examination.ordered.at) }
+    if examination.request is some(request) { @waiting_since.add(request.asked.at) }
   }
 }
 

@@ -1,4 +1,4 @@
-// The orders that are waiting for the lab.
+// The orders and second looks that are waiting for the lab.
 import fields
 import extra/data_table { DataTable }
 import widgets/relative_time { RelativeTime }
@@ -14,13 +14,25 @@ data Row {
   team: Text,
   ordered: Moment,
   started_by: Text,
+  request: Text,
+  note: Text,
 }
 
 Row is fields.Fields
 
 fn Row.new(queued: QueuedSample) -> Row {
-  QueuedSample { well_id, well, depth, unit, team, ordered, started } = queued
-  Row { well_id, well, depth, unit, team, ordered: ordered.at, started_by: started?.name else "" }
+  QueuedSample { well_id, well, depth, unit, team, ordered, started, is_second_look, note } = queued
+  Row {
+    well_id,
+    well,
+    depth,
+    unit,
+    team,
+    ordered: ordered.at,
+    started_by: started?.name else "",
+    request: if is_second_look { "Second look" } else { "" },
+    note,
+  }
 }
 
 view QueueScreen() at "/queue" in Shell {
@@ -32,6 +44,7 @@ view QueueScreen() at "/queue" in Shell {
     data_table.column("team", "Team", filter: true),
     data_table.column("ordered", "Ordered"),
     data_table.column("started_by", "Started by"),
+    data_table.column("request", "Request", cell_class: "wrap", also_shows: ["note"]),
     data_table.actions_column("Actions", width: 180),
   ]
   live table =
@@ -44,12 +57,20 @@ view QueueScreen() at "/queue" in Shell {
       <p>"{@queue.size.with_noun("sample is", "samples are")} waiting for a result."</p>
     </hgroup>
   </header>
-  <DataTable table={@table} label="Queue" empty="Nothing is waiting. New orders appear here.">
+  <DataTable
+    table={@table}
+    label="Queue"
+    empty="Nothing is waiting. New orders and second looks appear here."
+  >
     view cell(row, field) {
       match field {
         "well" => <a href="/wells/{row.well_id}">{row.well}</a>
         "depth" => "{row.unit.text(row.depth)}"
         "ordered" => <RelativeTime at={row.ordered} is_past={true}/>
+        "request" => if not row.request.is_empty() {
+          <span class="badge warning">{row.request}</span>
+          if not row.note.is_blank() { <div class="note">{row.note}</div> }
+        }
         "actions" => <RowActions row={row}/>
         else => "{@table.cell_text(row, field)}"
       }

@@ -1,0 +1,165 @@
+// Asking for a second look, and withdrawing it. The answers were worked out by hand.
+import calls { Seen }
+import tasks
+import test_tabs { css }
+import server/scenarios { TestClient, kill, start, wait }
+import ./helpers { Site, long_site, new_site, site_on_hold }
+import ./lab { Finding }
+import ./main { play }
+import ./orders
+import ./teams { new_team }
+import ./wells { member_of, specialist }
+
+with scenarios
+
+fn queue_of(sam: TestClient) -> List<(Depth, Bool, Text)> {
+  sam.send(Server.lab.queue()).map(it => (it.depth, it.is_second_look, it.note))
+}
+
+fn site_with_a_result(sam: TestClient) -> Site {
+  site = new_site(budget: 9)
+  site.examine(sam, 100, "Miocene")
+  site
+}
+
+test "requests join the queue among the orders, and any answer closes one and keeps it" {
+  play(() => {
+    sam = specialist("sam")
+    site = site_with_a_result(sam)
+    site.order(150)
+    wait(1m)
+    expect site.ask([100, 100, 150], "Caved?") == 1
+    wait(1m)
+    site.order(110)
+    expect queue_of(sam) == [(150, false, ""), (100, true, "Caved?"), (110, false, "")]
+
+    if each(none, some(state.Verdict.confirmed), some(state.Verdict.caved)) is some(verdict) {
+      site.judge(sam, 100, verdict)
+    } else {
+      site.correct(sam, 100, "Miocene")
+    }
+
+    expect queue_of(sam) == [(150, false, ""), (110, false, "")] and site.used() == 3
+    expect site.sample(100).request is none
+    expect site.sample(100).reports.map(it => it.request?.note) == [none, some("Caved?")]
+    expect site.withdraw(100) fails e and e.message.contains("no open request")
+  })
+}
+
+test "a request that's refused changes nothing" {
+  play(() => {
+    (sam, tom) = (specialist("sam"), member_of(new_team("Tern", 5), "tom"))
+    site = long_site(sam, [("Miocene", [100, 110, 120, 130, 140])])
+    site.judge(sam, 110, :confirmed)
+    site.judge(sam, 120, :caved)
+    site.examine(sam, 150, none)
+    site.order(160)
+    _ = site.ask([130])
+    before = site.shown()
+
+    for depth in [110, 120, 130, 150, 160, 170, 175] {
+      expect site.ask([Depth.units(depth * 100)], "Again?") fails e and e.kind is :invalid
+    }
+
+    expect site.ask([]) fails e and e.kind is :invalid
+    expect site.ann.send(Server.orders.cancel(site.well, 130)) fails e and e.kind is :invalid
+    expect sam.send(Server.second_looks.ask(site.well, [100], "")) fails e and e.kind is :forbidden
+    expect sam.send(Server.second_looks.withdraw(site.well, 130)) fails e and e.kind is :forbidden
+    missing = tom.post_call(Server.second_looks.ask("no-such-well", [100], ""))
+    for reply in [
+      tom.post_call(Server.second_looks.ask(site.well, [100], "")),
+      tom.post_call(Server.second_looks.withdraw(site.well, 130)),
+    ] {
+      expect reply.status() == 404 and missing.status() == 404 and reply.body == missing.body
+    }
+
+    expect site.shown() == before
+  })
+}
+
+test "teammates who ask at once open one request for each sample" {
+  play(() => {
+    sam = specialist("sam")
+    site = site_on_hold(sam)
+    mates = ["bo", "cy", "di"].map(name => member_of(site.team, name))
+    asked: List<List<Depth>> = [[250, 320, 330], [250, 320, 330], [240, 250]]
+    simulate(only: [], () => {
+      opened = tasks.map_index(
+        3,
+        i => mates[i].send(Server.second_looks.ask(site.well, asked[i], "")) catch _ { 0 },
+      )
+      expect opened.sum() == 4 and queue_of(sam).map(it => it.0).sorted() == [240, 250, 320, 330]
+    })
+  })
+}
+
+test "of two specialists who answer one request at once, just one is accepted" {
+  play(() => {
+    lab = [specialist("sam"), specialist("sue")]
+    site = site_with_a_result(lab[0])
+    _ = site.ask([100])
+    answers = [
+      Server.lab.judge(site.well, 100, Seen.of(1), :confirmed, ""),
+      each(
+        Server.lab.judge(site.well, 100, Seen.of(1), :caved, "Loose."),
+        Server.lab.report(site.well, 100, Seen.of(1), Finding { age: "Eocene", note: "Older." }),
+      ),
+    ]
+    simulate(only: [], () => {
+      statuses = tasks.map_index(2, i => lab[i].post_call(answers[i]).status())
+      expect statuses.count(it => it == 200) == 1 and site.sample(100).reports.size == 2
+      expect site.sample(100).is_confirmed == (statuses[0] == 200) and queue_of(lab[0]).is_empty()
+    })
+  })
+}
+
+test "a request that's withdrawn as it's started is one or the other" {
+  play(() => {
+    sam = specialist("sam")
+    site = site_with_a_result(sam)
+    _ = site.ask([100])
+    racing = [
+      (copy site.ann, Server.second_looks.withdraw(site.well, 100)),
+      (copy sam, Server.lab.start(site.well, 100)),
+    ]
+    simulate(only: [], () => {
+      statuses = tasks.map_index(2, i => racing[i].0.post_call(racing[i].1).status())
+      expect statuses.sorted() == [200, 400]
+      expect (site.sample(100).request is none) == (statuses[0] == 200)
+    })
+  })
+}
+
+test "a hold's requests are saved once and together, even if the server crashes or its disk fails" {
+  play(() => {
+    sam = specialist("sam")
+    site = long_site(sam, [("Oligocene", [100]), ("Miocene", [390, 400])])
+    asking = Server.second_looks.ask(site.well, [100, 390, 400], "")
+    same_call = site.ann.with_header("idempotency-key", "the-hold")
+    _ = simulate(() => same_call.post_call(asking))
+    expect same_call.send(asking) == 3
+    kill()
+    start([])
+    expect queue_of(sam).map(it => it.0) == [100, 390, 400] and site.used() == 3
+  })
+}
+
+// ## Through the page
+
+test "the queue marks a second look, with its note and the time that it was asked for"
+    with test_tabs {
+  play(() => {
+    sam = specialist("sam")
+    site = site_with_a_result(sam)
+    wait(10m)
+    site.order(150)
+    wait(5m)
+    _ = site.ask([100], "Caved?")
+
+    bench = sam.open_tab("/queue")
+    bench.click("Start on North-1 100 m")
+    cells = bench.texts(css("tbody td"))
+    expect cells[..6] == ["North-1", "150 m", "Skua", "5 minutes ago", "", ""]
+    expect cells[7..13] == ["North-1", "100 m", "Skua", "now", "sam", "Second look Caved?"]
+  })
+}
