@@ -9,7 +9,8 @@ import ./main { play }
 import ./orders
 import ./plain { Age, Progress, Slot }
 import ./samples { Tally }
-import ./state { Ages, Budget, Name }
+import ./second_looks
+import ./state { Ages, Budget, Name, Verdict }
 import ./teams { Funds, Terms, new_team }
 import ./wells { Details, epochs, member_of, new_well, specialist }
 
@@ -27,6 +28,9 @@ type Step =
   | put_back(Position)
   | report(Position, Age?)   // a correction, if the sample has a result
   | examine(Position, Age?)  // an order and then a report
+  | ask(Position, Position)
+  | withdraw(Position)
+  | judge(Position, Verdict)
   | list(Position)
   | unlist(Position)
   | set_budget(SmallBudget)
@@ -42,6 +46,10 @@ data Entry {
   is_ordered: Bool = false,
   is_started: Bool = false,
   reports: List<Name?> = [],
+  verdict: Verdict? = none,
+  is_asked: Bool = false,
+  is_being_looked_at: Bool = false,
+  answered_requests: Int = 0,
 }
 
 data Model {
@@ -55,17 +63,37 @@ data Model {
 fn Model.used(self) -> Int { 1 + @entries.count(entry => entry.is_ordered) }
 
 fn Model.slots(self) -> List<Slot> {
-  @entries
-    .filter(entry => entry.is_listed)
-    .map(entry => Slot { depth: entry.depth, progress: @progress_of(entry) })
+  @entries.filter(entry => entry.is_listed).map(entry => Slot {
+    depth: entry.depth,
+    progress: @progress_of(entry),
+    is_confirmed: entry.verdict == :confirmed,
+    is_asked: entry.is_asked,
+  })
 }
 
 fn Model.progress_of(self, entry: Entry) -> Progress {
   if not entry.is_ordered { return :stored }
   if not entry.is_started { return :ordered }
   last = entry.reports.last() else return :started
+  if entry.verdict == :caved { return :caved }
+  if entry.verdict == :reworked { return :reworked }
   name = last else return :no_age
   :found(Age(@ages.find(name) else never))
+}
+
+fn Entry.age(self) -> Name? { @reports.last() else none }
+
+fn Entry.can_be_asked_about(self) -> Bool {
+  @age() is not none and @verdict is none and not @is_asked
+}
+
+fn Model.answer(edit self, at: Position, age: Name?, verdict: Verdict?) {
+  edit entry = @entries[at]
+  entry.reports.push(age)
+  if entry.is_asked { entry.answered_requests += 1 }
+  (entry.is_started, entry.verdict) = (true, verdict)
+  (entry.is_asked, entry.is_being_looked_at) = (false, false)
+  @queue.retain(depth => depth != all_depths[at])
 }
 
 // Returns whether the step is allowed.
@@ -82,6 +110,11 @@ fn Model.take_step(edit self, step: Step) -> Bool {
       @entries[at].is_ordered = false
       @queue.retain(depth => depth != all_depths[at])
     }
+    :start(at) if @entries[at].is_asked => {
+      if @entries[at].is_being_looked_at { return false }
+      @entries[at].is_being_looked_at = true
+    }
+    :put_back(at) if @entries[at].is_asked => @entries[at].is_being_looked_at = false
     :start(at) => {
       if not @entries[at].is_ordered or @entries[at].is_started { return false }
       @entries[at].is_started = true
@@ -92,8 +125,25 @@ fn Model.take_step(edit self, step: Step) -> Bool {
     }
     :report(at, age) => {
       if not @entries[at].is_ordered { return false }
-      @entries[at].is_started = true
-      @entries[at].reports.push(age.map(it => epochs[it]))
+      @answer(at, age.map(it => epochs[it]), none)
+    }
+    :judge(at, verdict) => {
+      age = copy (@entries[at].age() else return false)
+      @answer(at, if verdict is :confirmed { age } else { none }, verdict)
+    }
+    :ask(first, second) => {
+      waiting = @queue.size
+      for at in [first, second].sorted() {
+        if not @entries[at].can_be_asked_about() { continue }
+        @entries[at].is_asked = true
+        @queue.push(all_depths[at])
+      }
+
+      return @queue.size > waiting
+    }
+    :withdraw(at) => {
+      if not @entries[at].is_asked or @entries[at].is_being_looked_at { return false }
+      @entries[at].is_asked = false
       @queue.retain(depth => depth != all_depths[at])
     }
     :list(at) => @entries[at].is_listed = true
@@ -163,6 +213,13 @@ fn Portal.take_step(self, step: Step, model: Model) {
       _ = @ann.post_call(Server.orders.place(@well, all_depths[at]))
       @take_step(:report(at, age), model)
     }
+    :ask(first, second) =>
+      _ = @ann.send(Server.second_looks.ask(@well, [all_depths[first], all_depths[second]], ""))
+    :withdraw(at) => @ann.send(Server.second_looks.withdraw(@well, all_depths[at]))
+    :judge(at, verdict) => {
+      seen = Seen.of(model.entries[at].reports.size)
+      @sam.send(Server.lab.judge(@well, all_depths[at], seen, verdict, "Seen."))
+    }
     :list(at) => _ = @ann.send(Server.samples.add(@well, [all_depths[at]]))
     :unlist(at) => @ann.send(Server.samples.remove(@well, [all_depths[at]]))
     :set_budget(budget) => {
@@ -191,15 +248,23 @@ fn Portal.expect_to_show(self, model: Model) {
   expect shown.samples.map(it => it.status) == statuses
   expect shown.samples.map(it => it.reports.map(report => report.age))
     == listed.map(it => it.reports)
+  for i, sample in shown.samples {
+    expect sample.is_confirmed == slots[i].is_confirmed
+    expect sample.can_be_asked_about == listed[i].can_be_asked_about()
+    expect (sample.request is not none) == listed[i].is_asked
+    expect (sample.request?.started is not none) == listed[i].is_being_looked_at
+    expect sample.reports.count(it => it.request is not none) == listed[i].answered_requests
+  }
+
   expect shown.survey == survey
   expect shown.funds
     == Funds { budget: model.budget, used: model.used(), left: model.budget - model.used() }
   expect shown.tally == Tally {
     samples: listed.size,
-    examined: listed.count(entry => entry.is_ordered) - model.queue.size,
-    at_lab: model.queue.size,
+    examined: listed.count(entry => not entry.reports.is_empty()),
+    at_lab: listed.count(entry => entry.is_ordered and entry.reports.is_empty()),
     conflicts: statuses.count(status => status is :conflict),
-    second_looks: 0,
+    second_looks: listed.count(entry => entry.is_asked),
   }
 
   summary = @ann.send(Server.wells.list())[0]
@@ -233,6 +298,26 @@ fn follow_steps(steps: [Step]) {
 test "the server agrees with a plain list of samples" (steps: Steps) with scenarios {
   set_time_limit(2m)
   follow_steps(steps)
+}
+
+// A run from an empty well seldom gets as far as a second look.
+test "it agrees from a well that has a conflict and two open requests" (steps: Steps)
+    with scenarios {
+  set_time_limit(2m)
+  opening: List<Step> = [
+    :set_budget(9), :examine(0, 0), :examine(2, 2), :examine(4, 1), :examine(6, 3), :ask(2, 4),
+  ]
+  follow_steps(opening + steps)
+}
+
+test "it agrees as requests are started, put back, withdrawn and answered" with scenarios {
+  follow_steps([
+    :examine(0, 0), :examine(3, 1), :examine(6, 3), :ask(6, 1), :order_next, :ask(3, 6), :start(6),
+    :start(6), :withdraw(6), :cancel(6), :crash, :put_back(6), :cancel(6), :withdraw(6), :start(6),
+    :judge(3, :confirmed), :ask(3, 3), :judge(0, :confirmed), :judge(3, :caved),
+    :judge(3, :reworked), :report(3, 1), :ask(0, 3), :start(3), :report(3, none),
+    :lab_reverses_ages,
+  ])
 }
 
 test "it agrees through a conflict, a barren sample, a waiting order and two corrections"

@@ -1,7 +1,7 @@
 // A slow, plain survey, written from NOTES.md. It calls none of the code that it checks.
 import ../share/depths { Depth }
 import ../share/ranges { Dated, Range, Trust }
-import ./samples { Sample, Status }
+import ./samples { Sample, ShownRequest, Signature, Status }
 import ./survey { Boundary, Hold, Suggestion, Survey }
 
 // Ages are few, so that results often agree, and often conflict.
@@ -9,7 +9,13 @@ pub type Age = Int where 0 <= it <= 3
 pub const age_count = 4
 
 pub type Progress = stored | ordered | started | no_age | caved | reworked | found(Age)
-pub data Slot { depth: Depth, progress: Progress, is_confirmed: Bool = false }
+
+pub data Slot {
+  depth: Depth,
+  progress: Progress,
+  is_confirmed: Bool = false,
+  is_asked: Bool = false,
+}
 
 // Reads down the well, remembering the oldest age so far.
 pub fn statuses(slots: [Slot]) -> List<Status> {
@@ -55,7 +61,7 @@ pub fn survey_of(slots: [Slot]) -> Survey {
 
   var next = ends.first(), best_gain = 0
   for boundary in boundaries {
-    if boundary.hold is not none { continue }
+    if boundary.hold is not none or boundary.second_looks.size > 0 { continue }
     suggestion = boundary.suggestion else continue
     (at, range) = (suggestion.depth.units, boundary.range)
     gain = min(at - range.top.depth.units, range.base.depth.units - at)
@@ -67,9 +73,10 @@ pub fn survey_of(slots: [Slot]) -> Survey {
 
 fn boundary_of(slots: [Slot], range: Range, conflicts: [Depth]) -> Boundary {
   (top, base) = (range.top.depth, range.base.depth)
-  var stored = List<Depth>(), at_lab = List<Depth>()
+  var stored = List<Depth>(), at_lab = List<Depth>(), second_looks = List<Depth>()
   for slot in slots {
-    if slot.depth <= top or slot.depth >= base { continue }
+    if slot.depth < top or slot.depth > base { continue }
+    if slot.is_asked { second_looks.push(slot.depth) }
     if slot.progress is :stored { stored.push(slot.depth) }
     if slot.progress is :ordered | :started { at_lab.push(slot.depth) }
   }
@@ -80,6 +87,7 @@ fn boundary_of(slots: [Slot], range: Range, conflicts: [Depth]) -> Boundary {
     range,
     stored_count: stored.size,
     at_lab,
+    second_looks,
     suggestion: middlemost(stored, top, base)
       .map(depth => Suggestion { depth, aim: :narrow(range) }),
     examinations_needed: costs.max() else 0,
@@ -152,8 +160,10 @@ fn ends_of(slots: [Slot]) -> List<Suggestion> {
 // Gaps are short, so that two samples are often equally near a middle.
 type Gap = Int where 1 <= it <= 6
 
+type Review = untouched | asked | confirmed
+
 // A sample that isn't in store, and the gaps down to each of the stored ones that follow it.
-data Stretch { progress: Progress, is_confirmed: Bool, gap: Gap, stored_gaps: List<Gap> }
+data Stretch { progress: Progress, review: Review, gap: Gap, stored_gaps: List<Gap> }
   where stored_gaps.size <= 8
 
 test "a survey matches the plain one, with uneven gaps, conflicts, barren samples and waiting orders" (
@@ -163,12 +173,25 @@ test "a survey matches the plain one, with uneven gaps, conflicts, barren sample
   for stretch in stretches {
     for i, gap in [stretch.gap] + stretch.stored_gaps {
       units += gap
+      review = if i == 0 and stretch.progress is :found(_) {
+        stretch.review
+      } else {
+        Review.untouched
+      }
+
       slots.push(Slot {
         depth: Depth.units(units),
         progress: if i == 0 { stretch.progress } else { :stored },
-        is_confirmed: i == 0 and stretch.progress is :found(_) and stretch.is_confirmed,
+        is_confirmed: review is :confirmed,
+        is_asked: review is :asked,
       })
     }
+  }
+
+  request = ShownRequest {
+    note: "",
+    asked: Signature { name: "ann", at: Moment.epoch() },
+    started: none,
   }
 
   var all_samples = slots.map(slot => match slot.progress {
@@ -183,6 +206,7 @@ test "a survey matches the plain one, with uneven gaps, conflicts, barren sample
       status: :dated,
       age,
       is_confirmed: slot.is_confirmed,
+      request: if slot.is_asked { request } else { none },
     }
   })
 

@@ -17,6 +17,7 @@ pub data Boundary {
   range: Range,
   stored_count: Int,
   at_lab: List<Depth>,
+  second_looks: List<Depth>,  // the open requests, at either end or inside
   suggestion: Suggestion?,
   examinations_needed: Int,
   hold: Hold?,
@@ -122,6 +123,9 @@ fn Boundary.new(all_samples: [Sample], range: Range) -> Boundary {
     at_lab: inside
       .filter(sample => sample.status is :ordered | :started)
       .map(sample => sample.depth),
+    second_looks: all_samples
+      .filter(sample => top <= sample.depth <= base and sample.request is not none)
+      .map(sample => sample.depth),
     suggestion: ranges.best_sample(stored, top, base)
       .map(depth => Suggestion { depth, aim: :narrow(range) }),
     examinations_needed: ranges.examinations_needed(stored, top, base),
@@ -164,13 +168,18 @@ fn hold_among(below: [Sample], older: Dated) -> Hold? {
 }
 
 // Returns the suggestion that's sure to take the most off its range. A range that has a sample at
-// the lab is passed over, since that result may make another order pointless. So is one on hold.
+// the lab is passed over, since that result may make another order pointless. So is one that's
+// waiting for a second look, or is on hold.
 fn best_narrowing(boundaries: [Boundary]) -> Suggestion? {
   claim (result is none) == every boundary in boundaries { not is_ready(boundary) }
   claim if result is some(next) { narrows_most(next, boundaries) }
 
-  ready =
-    boundaries.filter(it => it.at_lab.is_empty() and it.hold is none and it.suggestion is not none)
+  ready = boundaries.filter(
+    it => it.at_lab.is_empty()
+      and it.second_looks.is_empty()
+      and it.hold is none
+      and it.suggestion is not none
+  )
   ready.min_by(it => (-sure_gain(it).units, it.range.top.depth))?.suggestion
 }
 
@@ -279,6 +288,13 @@ spec fn has_right_advice(boundary: Boundary, all_samples: [Sample]) -> Bool {
         .filter(sample => is_inside(sample, range))
         .filter(sample => sample.status is :ordered | :started)
         .map(sample => sample.depth)
+    and boundary.second_looks
+      == all_samples
+        .filter(
+          sample => range.top.depth <= sample.depth <= range.base.depth
+            and sample.request is not none
+        )
+        .map(sample => sample.depth)
     and has_right_hold(boundary, all_samples)
     and is_trust_in(boundary.trust, all_samples, range)
     and match boundary.suggestion {
@@ -381,7 +397,10 @@ spec fn is_the_best_next(survey: Survey) -> Bool {
 }
 
 spec fn is_ready(boundary: Boundary) -> Bool {
-  boundary.suggestion is not none and boundary.at_lab.is_empty() and boundary.hold is none
+  boundary.suggestion is not none
+    and boundary.at_lab.is_empty()
+    and boundary.second_looks.is_empty()
+    and boundary.hold is none
 }
 
 // Of two that are as good, it's the shallower.
