@@ -2,7 +2,7 @@
 import calls { Seen }
 import tasks
 import test_tabs { css }
-import server/scenarios { TestClient, kill, start, wait }
+import server/scenarios { TestClient, becomes_true, kill, start, wait }
 import ./helpers { Site, long_site, new_site, site_on_hold }
 import ./lab { Finding }
 import ./main { play }
@@ -161,5 +161,71 @@ test "the queue marks a second look, with its note and the time that it was aske
     cells = bench.texts(css("tbody td"))
     expect cells[..6] == ["North-1", "150 m", "Skua", "5 minutes ago", "", ""]
     expect cells[7..13] == ["North-1", "100 m", "Skua", "now", "sam", "Second look Caved?"]
+  })
+}
+
+test "a team asks with a note from a sample's page, and the history has all but what was withdrawn"
+    with test_tabs {
+  play(() => {
+    sam = specialist("sam")
+    site = site_with_a_result(sam)
+    path: Text = "/wells/{site.well}/100"
+    (team, bench) = (site.ann.open_tab(path), sam.open_tab(path))
+    expect not bench.is_visible("Ask for a second look")
+    team.type("Note for the lab (optional)", "Never mind.")
+    team.click("Ask for a second look")
+    expect not team.is_visible("Ask for a second look") and team.is_visible("Never mind.")
+    team.click("Withdraw the request")
+    expect team.texts(css(".what")) == ["Ordered", "Reported as Miocene"]
+    expect team.value("Note for the lab (optional)") == ""
+
+    team.type("Note for the lab (optional)", "Caved?")
+    team.click("Ask for a second look")
+    expect becomes_true(15s, () => bench.is_visible("Caved?"))
+    expect not bench.is_visible("Withdraw the request")
+      and not bench.is_visible("Put back in the queue")
+    expect site.ann.open_tab("/wells/{site.well}?tab=samples").texts(css("td.state"))[0]
+      == "Dated Second look"
+
+    sam.send(Server.lab.start(site.well, 100))
+    expect becomes_true(15s, () => team.is_visible("sam has started the second look."))
+    expect not team.is_visible("Withdraw the request")
+    bench.reload()
+    bench.click("Put back in the queue")
+    expect becomes_true(15s, () => team.is_visible("Withdraw the request"))
+
+    sam.send(Server.lab.start(site.well, 100))
+    bench.click("Confirm it")
+    bench.click("Send the confirmation")
+    expect bench.is_visible("0 samples are waiting for a result.")
+    team.reload()
+    expect team.texts(css(".what"))[2..]
+      == ["Second look asked for", "Second look started", "Confirmed as Miocene"]
+    expect team.texts(css(".history small")).map(it => Text(it.cut(' ').0))
+      == ["ann", "sam", "ann", "sam", "sam"]
+    expect team.is_visible("Caved?") and not team.is_visible("Ask for a second look")
+  })
+}
+
+test "a sample's page names every result that it conflicts with, above or below" with test_tabs {
+  play(() => {
+    sam = specialist("sam")
+    site = long_site(sam, [
+      ("Eocene", [100]),
+      ("Oligocene", [110, 120]),
+      ("Miocene", [130, 150]),
+      ("Pliocene", [140, 160]),
+    ])
+    site.judge(sam, 120, :reworked)
+    site.examine(sam, 170, "Eocene")
+    expect site.ann.open_tab("/wells/{site.well}/130").texts(css(".opponents")) == [
+      "It conflicts with the older results above it, at 100 m and 110 m.",
+      "It conflicts with the younger results below it, at 140 m and 160 m.",
+    ]
+    expect site.ann.open_tab("/wells/{site.well}/110").texts(css(".opponents"))[0]
+      == "It conflicts with the older result above it, at 100 m."
+    for depth in [120, 170] {
+      expect site.ann.open_tab("/wells/{site.well}/{depth}").count(css(".alert")) == 0
+    }
   })
 }

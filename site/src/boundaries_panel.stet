@@ -3,7 +3,7 @@ import icons { Icon }
 import ../../src/survey { Hold, Suggestion }
 import ../../src/wells { ShownWell }
 import ./boundary_card { BoundaryCard }
-import ./sample_parts { ConflictText, SampleLink }
+import ./sample_parts { ConflictText, SampleLink, SampleLinks }
 import ./suggestions { FollowButton, NextSample }
 
 pub view BoundariesPanel(well: ShownWell) {
@@ -44,10 +44,7 @@ view HoldNotice(well: ShownWell, what: Str, hold: Hold) {
         "{well.details.ages[hold.older.age]} at "
         <SampleLink well={well} depth={hold.older.depth}/>
         " conflicts with the younger results at "
-        for i, depth in hold.conflicts key depth {
-          if i == hold.conflicts.size - 1 { " and " } else if i > 0 { ", " }
-          <SampleLink well={well} depth={depth}/>
-        }
+        <SampleLinks well={well} listed={hold.conflicts}/>
         ". The lab should look at these samples again."
       </p>
     </div>

@@ -33,7 +33,7 @@ pub view ReportForm(well: ShownWell, sample: Sample) {
   var choice = Choice.undecided
 
   fn send(note: Note) {
-    (was_correction, seen) = (@is_correction, @decision.seen)
+    (was_queued, seen) = (not @is_correction or sample.request is not none, @decision.seen)
     match @choice {
       :undecided => fail calls.invalid(
         if sample.age is none { "Choose an age first." } else { "Choose an answer first." }
@@ -49,7 +49,7 @@ pub view ReportForm(well: ShownWell, sample: Sample) {
       "{well.team} can now see the result for {well.unit.text(sample.depth)}.",
       kind: :success,
     )
-    if not was_correction { router.push("/queue") }
+    if was_queued { router.push("/queue") }
   }
 
   (note_label, button_label) = wording(@choice, @is_correction)

@@ -8,6 +8,15 @@ pub view SampleLink(well: ShownWell, depth: Depth) {
   <a href="/wells/{well.id}/{depths.number(depth)}">{well.unit.text(depth)}</a>
 }
 
+pub view SampleLinks(well: ShownWell, listed: [Depth]) {
+  for i, depth in listed key depth {
+    if i > 0 {
+      if i == listed.size - 1 { " and " } else { ", " }
+    }
+    <SampleLink well={well} depth={depth}/>
+  }
+}
+
 pub view StatusLabel(status: Status) { <span class="status {tone(status)}">{status.title}</span> }
 
 table tone(status: Status) -> Literal {
@@ -18,8 +27,9 @@ table tone(status: Status) -> Literal {
 }
 
 // Goes after a sample's status.
-pub view Marks(is_confirmed: Bool) {
+pub view Marks(is_confirmed: Bool, is_asked_about: Bool = false) {
   if is_confirmed { " " <span class="badge success">"Confirmed"</span> }
+  if is_asked_about { " " <span class="badge warning">"Second look"</span> }
 }
 
 // Draws nothing unless the sample is a conflict.

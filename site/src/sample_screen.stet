@@ -3,12 +3,13 @@ import icons { Icon }
 import locale
 import ../../share/depths { Depth }
 import ../../src/lab
-import ../../src/samples { Sample, ShownReport, Signature }
+import ../../src/samples { Sample, ShownReport, ShownRequest, Signature }
 import ../../src/wells { ShownWell }
 import ./ages { AgeChip }
+import ./asking { AskForm, OpenRequest }
 import ./layout { Shell }
 import ./report_form { ReportForm }
-import ./sample_parts { ConflictText, Marks, OrderButton, StatusLabel }
+import ./sample_parts { ConflictText, Marks, OrderButton, SampleLinks, StatusLabel }
 
 view SampleScreen(id: Text, depth: Depth) at "/wells/{id}/{depth}" in Shell {
   live well = await Server.wells.one(id)
@@ -31,21 +32,51 @@ view SampleDetails(well: ShownWell, sample: Sample) {
       <p><StatusLabel status={sample.status}/><Marks is_confirmed={sample.is_confirmed}/></p>
     </hgroup>
     <OrderButton well={well} depth={sample.depth} status={sample.status}/>
-    if well.may_examine and sample.status is :started {
+    if well.may_examine and (sample.status is :started or sample.request?.started is not none) {
       <button on.click={await Server.lab.put_back(well.id, sample.depth)}>
         "Put back in the queue"
       </button>
     }
   </header>
-  if sample.status is :conflict {
-    <div class="alert danger"><p><ConflictText well={well} sample={sample}/></p></div>
-  }
+  <OpenRequest well={well} sample={sample}/>
+  <Conflicts well={well} sample={sample}/>
   <div class="columns">
     if well.may_examine and sample.status is not :stored {
       <ReportForm well={well} sample={sample}/>
     }
+    <AskForm well={well} sample={sample}/>
     <History well={well} sample={sample}/>
   </div>
+}
+
+// Names every result that this one conflicts with.
+view Conflicts(well: ShownWell, sample: Sample) {
+  age = sample.age else return
+  above =
+    well.samples.filter(it => it.depth < sample.depth and it.age is some(other) and other > age)
+  below =
+    well.samples.filter(it => it.depth > sample.depth and it.age is some(other) and other < age)
+
+  if above.is_empty() and below.is_empty() { return }
+  <div class="alert {if above.is_empty() { "warning" } else { "danger" }}">
+    <div>
+      if not above.is_empty() {
+        <p><ConflictText well={well} sample={sample}/></p>
+        <Opponents well={well} others={above} kind="older" side="above"/>
+      }
+      if not below.is_empty() {
+        <Opponents well={well} others={below} kind="younger" side="below"/>
+      }
+    </div>
+  </div>
+}
+
+view Opponents(well: ShownWell, others: [Sample], kind: Str, side: Str) {
+  <p class="opponents">
+    "It conflicts with the {kind} {if others.size == 1 { "result" } else { "results" }} {side} it, at "
+    <SampleLinks well={well} listed={others.map(other => other.depth)}/>
+    "."
+  </p>
 }
 
 view History(well: ShownWell, sample: Sample) {
@@ -58,12 +89,19 @@ view History(well: ShownWell, sample: Sample) {
         <Event signed={signed}>"Started"</Event>
       }
       for i, report in sample.reports key i {
+        if report.request is some(request) { <RequestEvents request={request}/> }
         <Event signed={report.signed} note={report.note}>
           <ReportText well={well} report={report} is_first={i == 0}/>
         </Event>
       }
+      if sample.request is some(request) { <RequestEvents request={request}/> }
     </ol>
   </section>
+}
+
+view RequestEvents(request: ShownRequest) {
+  <Event signed={request.asked} note={request.note}>"Second look asked for"</Event>
+  if request.started is some(signed) { <Event signed={signed}>"Second look started"</Event> }
 }
 
 view ReportText(well: ShownWell, report: ShownReport, is_first: Bool) {

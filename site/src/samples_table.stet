@@ -17,6 +17,7 @@ data Row {
   ordered_by: Text,
   status: Status,
   is_confirmed: Bool,
+  is_asked_about: Bool,
 }
 
 Row is fields.Fields
@@ -33,6 +34,7 @@ fn Row.new(sample: Sample) -> Row {
     ordered_by: sample.ordered?.name else "",
     status: sample.status,
     is_confirmed: sample.is_confirmed,
+    is_asked_about: sample.request is not none,
   }
 }
 
@@ -67,7 +69,8 @@ pub view SamplesTable(well: ShownWell) {
       match field {
         "depth" => <SampleLink well={well} depth={row.depth}/>
         "state" => {
-          <StatusLabel status={row.status}/><Marks is_confirmed={row.is_confirmed}/>
+          <StatusLabel status={row.status}/>
+          <Marks is_confirmed={row.is_confirmed} is_asked_about={row.is_asked_about}/>
         }
         "age" => if row.age_position is some(position) {
           <AgeChip name={row.age} position={position}/>

@@ -1,0 +1,58 @@
+// How a team asks for a second look, and withdraws it.
+import widgets/toasts
+import ../../src/samples { Sample }
+import ../../src/second_looks
+import ../../src/state { Note }
+import ../../src/wells { ShownWell }
+
+// Goes on a sample's page. Draws nothing unless this person can ask about the sample.
+pub view AskForm(well: ShownWell, sample: Sample) {
+  fn send(note: Note) {
+    tell_asked(await Server.second_looks.ask(well.id, [sample.depth], note))
+  }
+
+  if not well.is_own or not sample.can_be_asked_about { return }
+
+  // allow(unchecked-edit): it starts blank, and adds a request without replacing any.
+  <form
+    class="card"
+    on.submit={
+      await send(form)
+      form.reset()
+    }
+  >
+    <h2>"Question the result"</h2>
+    <p class="muted">"A second look is free, and the result counts until the lab has answered."</p>
+    <div>
+      <label>"Note for the lab (optional)" <textarea name="note" rows="3"></textarea></label>
+    </div>
+    <footer><button>"Ask for a second look"</button></footer>
+  </form>
+}
+
+// Draws nothing unless the sample has an open request.
+pub view OpenRequest(well: ShownWell, sample: Sample) {
+  request = sample.request else return
+
+  <div class="row request">
+    <p class="status warning">
+      if request.started is some(signed) {
+        "{signed.name} has started the second look."
+      } else {
+        "Waiting for a second look."
+      }
+    </p>
+    if well.is_own and request.started is none {
+      <button class="small" on.click={await Server.second_looks.withdraw(well.id, sample.depth)}>
+        "Withdraw the request"
+      </button>
+    }
+  </div>
+}
+
+fn tell_asked(count: Int) {
+  toasts.show(
+    "The lab has been asked for {count.with_noun("second look", "second looks")}.",
+    kind: :success,
+  )
+}
