@@ -1,1 +1,2 @@
 p { margin: 0 }
+.ask { justify-self: start; white-space: normal }

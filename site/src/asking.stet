@@ -5,6 +5,22 @@ import ../../src/second_looks
 import ../../src/state { Note }
 import ../../src/wells { ShownWell }
 
+// One press asks about each of these samples that can be asked about. If none can, it draws
+// nothing.
+pub view AskButton(well: ShownWell, about: [Sample]) {
+  open = about.filter(sample => sample.can_be_asked_about).map(sample => sample.depth)
+
+  if not well.is_own or open.is_empty() { return }
+  <button class="small ask" on.click={tell_asked(await Server.second_looks.ask(well.id, open, ""))}>
+    "Ask for a second look at "
+    if open.size > 2 {
+      "{open.size} samples"
+    } else {
+      {open.map(depth => well.unit.text(depth)).join(" and ")}
+    }
+  </button>
+}
+
 // Goes on a sample's page. Draws nothing unless this person can ask about the sample.
 pub view AskForm(well: ShownWell, sample: Sample) {
   fn send(note: Note) {

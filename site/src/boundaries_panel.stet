@@ -2,6 +2,7 @@
 import icons { Icon }
 import ../../src/survey { Hold, Suggestion }
 import ../../src/wells { ShownWell }
+import ./asking { AskButton }
 import ./boundary_card { BoundaryCard }
 import ./sample_parts { ConflictText, SampleLink, SampleLinks }
 import ./suggestions { FollowButton, NextSample }
@@ -36,6 +37,9 @@ pub view BoundariesPanel(well: ShownWell) {
 }
 
 view HoldNotice(well: ShownWell, what: Str, hold: Hold) {
+  named_units = Set.of(([hold.older.depth] + hold.conflicts).map(depth => depth.units))
+  named = well.samples.filter(sample => named_units.has(sample.depth.units))
+
   <div class="alert warning hold">
     <Icon name={icons.circle_pause}/>
     <div>
@@ -45,8 +49,13 @@ view HoldNotice(well: ShownWell, what: Str, hold: Hold) {
         <SampleLink well={well} depth={hold.older.depth}/>
         " conflicts with the younger results at "
         <SampleLinks well={well} listed={hold.conflicts}/>
-        ". The lab should look at these samples again."
+        if named.all(sample => sample.is_confirmed) {
+          ". The lab has confirmed them all, so faulting may have repeated the rock."
+        } else {
+          ". The lab should look at these samples again."
+        }
       </p>
+      <AskButton well={well} about={named}/>
     </div>
   </div>
 }

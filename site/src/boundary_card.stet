@@ -5,11 +5,13 @@ import ../../share/ranges { Trust }
 import ../../src/survey { Boundary }
 import ../../src/wells { ShownWell }
 import ./ages { AgeChip, shade }
+import ./asking { AskButton }
 import ./suggestions { FollowButton }
 
 pub view BoundaryCard(well: ShownWell, boundary: Boundary) {
   (top, base, ages) = (boundary.range.top, boundary.range.base, well.details.ages)
   unseen = ages[top.age + 1..base.age]
+  ends = well.samples.filter(sample => sample.depth == top.depth or sample.depth == base.depth)
 
   <article class="card boundary">
     <div class="heading">
@@ -37,12 +39,18 @@ pub view BoundaryCard(well: ShownWell, boundary: Boundary) {
         "On hold. Another sample here may only be another conflict."
       </p>
     }
+    if not boundary.second_looks.is_empty() {
+      <p class="status warning second-looks">
+        "Waiting for a second look at {boundary.second_looks.map(depth => well.unit.text(depth)).join(", ")}."
+      </p>
+    }
     <Advice well={well} boundary={boundary}/>
     if has_estimate(boundary) and boundary.examinations_needed < boundary.stored_count {
       <small class="muted caveat">
         "It can take more if a sample has no age, or some other age."
       </small>
     }
+    <AskButton well={well} about={ends}/>
   </article>
 }
 

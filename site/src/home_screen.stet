@@ -86,6 +86,11 @@ view WellCard(well: ListedWell, shows_team: Bool) {
       if well.tally.at_lab > 0 {
         <span class="badge warning">"{well.tally.at_lab} at the lab"</span>
       }
+      if well.tally.second_looks > 0 {
+        <span class="badge warning">
+          "{well.tally.second_looks.with_noun("second look", "second looks")} open"
+        </span>
+      }
       if well.tally.conflicts > 0 {
         <span class="badge danger">{well.tally.conflicts.with_noun("conflict", "conflicts")}</span>
       }

@@ -64,6 +64,8 @@ fn why_none(well: ShownWell) -> Text {
     "There's no next sample while part of this well is on hold."
   } else if well.survey.boundaries.is_empty() {
     "No change of age has been found, and no stored sample is likely to show one."
+  } else if well.tally.second_looks > 0 {
+    "Wait for the lab, which has been asked for {well.tally.second_looks.with_noun("second look", "second looks")}."
   } else if well.survey.boundaries.any(boundary => boundary.trust.is_in_doubt()) {
     "No stored sample would narrow a range, but a conflict puts at least one in doubt."
   } else {

@@ -74,5 +74,7 @@ view WellScreen(id: Text, edit tab: Tab = :boundaries) at "/wells/{id}" in Shell
 
 fn summary(well: ShownWell) -> Text {
   (examined, at_lab) = (well.tally.examined, well.tally.at_lab)
-  "{well.team} · {well.samples.size.with_noun("sample", "samples")} · {examined} examined · {at_lab} at the lab"
+  counts = "{well.team} · {well.samples.size.with_noun("sample", "samples")} · {examined} examined · {at_lab} at the lab"
+  if well.tally.second_looks == 0 { return counts }
+  "{counts} · {well.tally.second_looks.with_noun("second look", "second looks")} open"
 }
