@@ -222,8 +222,10 @@ test "a sample's page names every result that it conflicts with, above or below"
       "It conflicts with the older results above it, at 100 m and 110 m.",
       "It conflicts with the younger results below it, at 140 m and 160 m.",
     ]
-    expect site.ann.open_tab("/wells/{site.well}/110").texts(css(".opponents"))[0]
-      == "It conflicts with the older result above it, at 100 m."
+    expect site.ann.open_tab("/wells/{site.well}/110").texts(css(".alert p")) == [
+      "110 m is Oligocene, but lies below Eocene at 100 m. It isn't used to narrow any boundary.",
+      "It conflicts with the younger results below it, at 130 m, 140 m, 150 m and 160 m.",
+    ]
     for depth in [120, 170] {
       expect site.ann.open_tab("/wells/{site.well}/{depth}").count(css(".alert")) == 0
     }

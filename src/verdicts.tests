@@ -104,7 +104,7 @@ test "a specialist confirms a result, sets it aside and brings it back, and the 
     site.correct(sam, 100, "Eocene")
     (bench, list) =
       (sam.open_tab("/wells/{site.well}/100"), site.ann.open_tab("/wells/{site.well}?tab=samples"))
-    bench.click("Send the correction")
+    bench.click("Send the answer")
     expect bench.is_visible("Choose an answer first.")
     bench.click("Confirm it")
     bench.click("Send the confirmation")

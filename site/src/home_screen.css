@@ -9,6 +9,6 @@ h2 a { color: inherit; text-decoration: none }
 /* The link covers the whole card. */
 h2 a::after { content: ""; position: absolute; inset: 0 }
 
-ul { display: grid; gap: .5rem; padding: 0; list-style: none; font-size: .85rem }
+ul { display: grid; gap: .75rem; padding: 0; list-style: none; font-size: .85rem }
 li { display: flex; flex-wrap: wrap; gap: .25rem .5rem; justify-content: space-between; margin: 0 }
 .well > .badges { margin-top: auto }

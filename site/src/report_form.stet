@@ -23,6 +23,7 @@ table offer(verdict: Verdict) -> Str {
 table wording(choice: Choice, is_correction: Bool) -> (Str, Str) {
   :verdict(:confirmed) | _     => ("Note for the team", "Send the confirmation")
   :verdict(_)          | _     => ("Why it's set aside", "Set the result aside")
+  :undecided           | true  => ("Note for the team", "Send the answer")
   _                    | true  => ("Why it has changed", "Send the correction")
   _                    | false => ("Note for the team", "Send the result")
 }

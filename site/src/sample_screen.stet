@@ -60,8 +60,9 @@ view Conflicts(well: ShownWell, sample: Sample) {
   if above.is_empty() and below.is_empty() { return }
   <div class="alert {if above.is_empty() { "warning" } else { "danger" }}">
     <div>
-      if not above.is_empty() {
-        <p><ConflictText well={well} sample={sample}/></p>
+      if not above.is_empty() { <p><ConflictText well={well} sample={sample}/></p> }
+      // That has named one of those above.
+      if above.size > 1 {
         <Opponents well={well} others={above} kind="older" side="above"/>
       }
       if not below.is_empty() {
