@@ -198,3 +198,11 @@ test "the bottom's hold has a button too, which skips a sample that's confirmed"
     expect second_looks_for(sam) == [100, 400] and site.shown().survey.bottom_hold is not none
   })
 }
+
+test "a card that's on hold and waiting fits on a phone" {
+  play(() => {
+    tab = questioned_site(specialist("sam")).page()
+    tab.resize(390, 800)
+    expect not tab.overflows_horizontally(css(".boundary:last-child"))
+  })
+}

@@ -1,2 +1,2 @@
-p { margin: 0 }
+p { margin: 0; white-space: normal }
 .ask { justify-self: start; white-space: normal }

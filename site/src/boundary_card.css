@@ -7,6 +7,7 @@ h3 { font: 400 1rem/1.8 var(--font-sans) }
 .range { font-variant-numeric: tabular-nums }
 .range strong { font-size: 1.15rem }
 .unseen { color: var(--muted-foreground) }
+.status { white-space: normal }
 .trust { flex-basis: 100% }
 .pinned { display: flex; gap: .4rem; align-items: center }
 
