@@ -206,7 +206,7 @@ test "a survey matches the plain one, with uneven gaps, conflicts, barren sample
       status: :dated,
       age,
       is_confirmed: slot.is_confirmed,
-      request: if slot.is_asked { request } else { none },
+      request: if slot.is_asked { Box.of(request) } else { none },
     }
   })
 

@@ -52,7 +52,8 @@ pub data Sample {
   ordered: Signature? = none,
   started: Signature? = none,
   reports: List<ShownReport> = [],
-  request: ShownRequest? = none,  // the open one
+  // The open one. It's boxed to keep a Sample small, since the first screen makes millions.
+  request: Box<ShownRequest>? = none,
 }
 
 // The shallowest comes first.
@@ -132,7 +133,7 @@ fn describe(db: State, well: Well, depth: Depth, examination: Examination) -> Sa
         request: report.request.map(request => ShownRequest(db, request)),
       }
     }),
-    request: examination.request.map(request => ShownRequest(db, request)),
+    request: examination.request.map(request => Box.of(ShownRequest(db, request))),
   }
 }
 
