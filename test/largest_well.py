@@ -1,7 +1,8 @@
 #!/usr/bin/env python3
 """Runs the built server on the largest well: 5,000 samples and 60 ages, nearly all of them examined.
 
-Eight clients order at once, and together they try to spend more than the budget.
+Eight clients order at once, and together they try to spend more than the budget. Then the team asks for
+a second look at every result.
 """
 import json
 import os
@@ -81,6 +82,21 @@ def check_largest_well():
     # Changing the well has the rules look at every examination in it.
     renaming = {"was": shown["details"], "now": shown["details"] | {"name": "Deep-2"}}
     assert timed("wells/update", id=well, change=renaming)["name"] == "Deep-2"
+    check_largest_hold(well, dated)
+
+
+def check_largest_hold(well, dated):
+    """Makes the top result the oldest, and asks about it and every conflict below it at once."""
+    finding = {"age": AGES[-1], "note": "Older than it seemed."}
+    call("lab/report", well_id=well, depth=dated[0], seen=1, finding=finding)
+    assert timed("second_looks/ask", well_id=well, depths=list(range(SAMPLES)), note="?" * 1000) == BUDGET
+    assert [queued["depth"] for queued in timed("lab/queue")] == dated
+    assert timed("wells/one", id=well)["tally"]["second_looks"] == BUDGET
+
+    timed("second_looks/withdraw", well_id=well, depth=dated[1])
+    timed("lab/judge", well_id=well, depth=dated[0], seen=2, verdict="reworked", note="Abraded.")
+    tally = timed("wells/list")[0]["tally"]
+    assert (tally["conflicts"], tally["second_looks"]) == (0, BUDGET - 2), tally
 
 
 settings = {"ADMIN_EMAIL": LOGIN["email"], "ADMIN_PASSWORD": LOGIN["password"]}
