@@ -4,43 +4,14 @@
 Eight clients order at once, and together they try to spend more than the budget. Then the team asks for
 a second look at every result.
 """
-import json
-import os
-import subprocess
 import time
 import urllib.error
-import urllib.request
-import uuid
 from concurrent.futures import ThreadPoolExecutor
 
-URL = os.environ["URL"]
+from built_server import call, running
+
 SAMPLES, BUDGET = 5000, 4990
 AGES = [f"Zone {number}" for number in range(60)]
-LOGIN = {"email": "manager@example.com", "password": "a-password"}
-headers = {"content-type": "application/json"}
-
-
-def post(export, arguments):
-    unique = {"idempotency-key": str(uuid.uuid4())}
-    body = json.dumps(arguments).encode()
-    request = urllib.request.Request(f"{URL}/_calls/{export}", body, headers | unique)
-    return urllib.request.urlopen(request, timeout=60)
-
-
-def call(export, **arguments):
-    with post(export, arguments) as reply:
-        return json.load(reply)
-
-
-def sign_in():
-    for _ in range(300):
-        try:
-            with post("account/sign_in", LOGIN) as reply:
-                headers["cookie"] = reply.headers["set-cookie"].split(";")[0]
-                return reply.headers["stet-signed-in"]
-        except OSError:
-            time.sleep(0.1)
-    raise SystemExit("the server didn't start")
 
 
 def examine(well, depth):
@@ -62,8 +33,7 @@ def timed(export, **arguments):
     return result
 
 
-def check_largest_well():
-    me = sign_in()
+def check_largest_well(me):
     team = call("teams/add", terms={"name": "Skua", "budget": BUDGET})
     call("people/set_team", id=me, team_id={"was": None, "now": team})
     well = call("wells/add", details={"name": "Deep-1", "ages": AGES}, unit="metres")
@@ -99,11 +69,5 @@ def check_largest_hold(well, dated):
     assert (tally["conflicts"], tally["second_looks"]) == (0, BUDGET - 2), tally
 
 
-settings = {"ADMIN_EMAIL": LOGIN["email"], "ADMIN_PASSWORD": LOGIN["password"]}
-with open("server.log", "w") as log:
-    server = subprocess.Popen([os.environ["PROGRAM"]], env=os.environ | settings, stderr=log)
-    try:
-        check_largest_well()
-    finally:
-        server.terminate()
-        server.wait()
+with running() as manager:
+    check_largest_well(manager)
