@@ -7,8 +7,8 @@ import ../share/depths { Depth, Unit }
 import ../share/ranges { Range, Trust }
 import ./access
 import ./samples { Sample, Tally }
-import ./state { Ages, Name, State, Well, held }
-import ./survey { Survey }
+import ./state { Ages, Name, State, Verdict, Well, held }
+import ./survey { Boundary, Survey }
 import ./teams { Funds }
 
 pub data Details { name: Name, ages: Ages }
@@ -113,6 +113,61 @@ spec fn is_true_picture(shown: ShownWell, db: State, id: Str) -> Bool {
       not survey.is_among_conflicts(shown.samples, next.depth)
     })
     and teams.are_funds_of(shown.funds, db, stored.owner)
+}
+
+// A result that's set aside never bounds a range, or makes another a conflict.
+pub proof fn a_set_aside_result_counts_for_nothing(
+  shown: ShownWell,
+  db: State,
+  id: Str,
+  depth: Depth,
+) {
+  require is_true_picture(shown, db, id)
+  require verdict_at(db, id, depth) is some(:caved | :reworked)
+  claim every boundary in shown.survey.boundaries {
+    boundary.range.top.depth != depth and boundary.range.base.depth != depth
+  }
+
+  claim every sample in shown.samples {
+    if sample.status is :conflict { sample.older_above is some(older) and older.depth != depth }
+  }
+}
+
+// A range is only called confirmed while the lab has confirmed both its ends, and no result, above
+// or below, contradicts either.
+pub proof fn a_confirmed_range_can_be_trusted(
+  shown: ShownWell,
+  db: State,
+  id: Str,
+  boundary: Boundary,
+) {
+  require is_true_picture(shown, db, id)
+  require shown.survey.boundaries.has(boundary) and boundary.trust.is_confirmed()
+  claim every end in [boundary.range.top, boundary.range.base] {
+    verdict_at(db, id, end.depth) == :confirmed and every sample in shown.samples {
+      if sample.age is some(age) {
+        (if sample.depth < end.depth { age <= end.age })
+          and (if sample.depth > end.depth { age >= end.age })
+      }
+    }
+  }
+}
+
+// Nobody is told to pay for narrowing a range that a second look may be about to move.
+pub proof fn the_next_sample_waits_for_no_request(shown: ShownWell, db: State, id: Str) {
+  require is_true_picture(shown, db, id)
+  claim if shown.survey.next?.aim is some(:narrow(range)) {
+    every sample in shown.samples {
+      if range.top.depth <= sample.depth <= range.base.depth
+          and db.examinations.row((id, sample.depth.units)) is some(order) {
+        held(order).request is none
+      }
+    }
+  }
+}
+
+spec fn verdict_at(db: State, id: Str, depth: Depth) -> Verdict? {
+  held(try db.examinations.row((id, depth.units))).reports.last()?.verdict
 }
 
 export mutation add(user: User, edit db: State, edit tx: Tx, details: Details, unit: Unit) -> Text {
