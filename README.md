@@ -11,10 +11,13 @@ That needs Node 22.15 or later. Open http://127.0.0.1:8081 and sign in. You're t
 1. Under **Teams**, add a team and give it a budget.
 2. Under **People**, invite its members, and the lab's specialists. `stet run` prints the mail with their links. To try it alone, put yourself on the team.
 3. The team adds a well and its samples under **Wells**, and orders the one that's suggested. The lab reports its age from the **Queue**.
+4. If a result looks wrong, the team asks for a free second look, from the sample's page, a range's card or a hold. That joins the queue, and the lab confirms the result, corrects it or sets it aside.
 
 Anyone can also create an account, but sees nothing until the manager puts them on a team. Any manager can demote or disable another.
 
 Disabling or demoting someone withdraws the unaccepted invitations that they were the last to send. **An invitation from before the app recorded senders stays,** since its sender isn't known. So after upgrading, look under **People** for anyone marked "Invited", and withdraw the invitation or send it again.
+
+**Take a backup before upgrading to second looks.** Older data opens as it is, with nothing confirmed. But once a request is open or answered, or a result has been confirmed or set aside, an earlier version refuses the data.
 
 ## What's proved
 
@@ -28,27 +31,33 @@ The proofs are about the server's queries and mutations, for calls that don't pa
 - No well is given the same age twice, ignoring case.
 - Only the lab's manager sets a budget, or says who is on a team.
 - An invitation's sender is only ever recorded as the person who is making the change, and is only forgotten along with the invitee's name.
-- Only the lab starts on a sample or reports on it. No report is erased, and an order that has been started isn't canceled, unless the lab first puts it back.
+- Only the lab starts on a sample or a second look, or reports on it, which includes confirming it and setting it aside. No report is erased, and an order that has been started isn't canceled, unless the lab first puts it back.
+- Only its team asks for a second look, or withdraws one, and not while it's started. An answer closes the open request, and keeps it in the history. A sample's row has room for just one open request.
 - No order loses its sample or its well, and a current result's age stays on that well's list. This supposes that the rows were right when the server started, which is checked and not proved.
 
-**That valid work is accepted, and saved as it was sent** (src/orders.stet, lab.stet and samples.stet):
+**That valid work is accepted, and saved as it was sent** (src/orders.stet, lab.stet, second_looks.stet and samples.stet):
 
 - An order is accepted exactly when the sample is listed in one of the team's wells, hasn't been ordered, and there's budget left. It changes no other order. Ordering a suggestion needs all that too.
 - A cancellation is accepted exactly when it's from the team, and the lab hasn't started.
 - A report is accepted exactly when it's from the lab, is on an ordered sample, follows the reports that were read, has one of the well's ages or none, and has a note if it's a correction.
+- Confirming or setting aside is accepted exactly when it's from the lab, follows the reports that were read, is of a result that has an age, and has a note if it sets that aside. A correction confirms nothing.
+- Asking is accepted exactly when it's from the team, and some sample that it names has an unconfirmed result with an age, and no open request. It opens one on just those. Withdrawing is accepted exactly when it's from the team, and a request is open and not started.
+- Neither asking nor withdrawing changes a well, a result or the number of a team's orders. The ranges follow from those alone, as below.
 - If adding or removing samples is accepted, it adds or removes just those.
 
 **What a team is told about a well,** from the saved rows to the reply (`wells.one`, src/samples.stet and survey.stet):
 
-- Every listed sample is there, with its status and reports. Only its last report counts.
+- Every listed sample is there, with its status, its reports, whether it's confirmed, and any open request. Only its last report counts.
 - A result is flagged as a conflict exactly when there's an older one above it.
 - There's one range for each change of age, from the top down. It ends at two results that aren't conflicts, and any result between those is one.
+- A result that's set aside never bounds a range, or makes another a conflict.
+- A range's counts of conflicts and of confirmed ends are right. It only counts as confirmed while the lab has confirmed both ends, and no result contradicts either.
 - A range's suggestion is the stored sample in it that's nearest the middle, or the shallower of two. There's one whenever any is stored there.
 - A range is on hold exactly when it has a stored sample and two or more conflicts inside it. The hold names those conflicts and the range's top result. All that's said here of ranges and their suggestions, and above of orders, is true during a hold too.
 - If the bottom is on hold, the hold names the deepest usable result and the two or more conflicts below it, and the bottom sample isn't suggested.
-- The next sample is in store. If a range has a suggestion, nothing at the lab and no hold, it's the one of those that's sure to take the most off its range, or the shallower of two.
+- The next sample is in store. If a range has a suggestion, nothing at the lab, no open request at its ends or inside it, and no hold, it's the one of those that's sure to take the most off its range, or the shallower of two.
 - The next sample is never among two conflicts, with no usable result to separate it from them.
-- The meter has the team's budget, and counts all of its orders. The lab's queue has exactly the orders with no report.
+- The meter has the team's budget, and counts all of its orders. The lab's queue has exactly the orders with no report, and the open requests.
 
 **For any results and samples** (share/ranges.stet):
 
@@ -59,7 +68,7 @@ The proofs are about the server's queries and mutations, for calls that don't pa
 **That teams are kept apart** (src/access.stet and privacy.stet):
 
 - A saved well or examination opens only for its team and the lab, and the compiler checks that no query has another way to look inside one. The list of wells has exactly those that the person may see.
-- Each of the eleven queries and mutations that take a well's id refuses another team's well just as it does a missing one. A new one is only covered once it's added to `WellCall`.
+- Each of the fourteen queries and mutations that take a well's id refuses another team's well just as it does a missing one. A new one is only covered once it's added to `WellCall`.
 - Changing another team's wells or orders makes no difference to the reply about any well. That says nothing of how long a reply takes.
 
 ## What's checked as the server runs
@@ -72,14 +81,15 @@ The proofs are about the server's queries and mutations, for calls that don't pa
 - Whether a well's top or bottom sample is suggested, and so just when its bottom is on hold. src/plain.tests compares whole surveys with a plain version.
 - That following the next samples after one wrong result pays for two more conflicts at most.
 - That disabling or demoting someone withdraws just their open invitations, and ends those links. src/invitations.tests compares generated runs with a plain list, and the compiler checks that no code outside src/people.stet disables an account or changes its role. That older invitations stay was tried by hand, on the last version's data.
-- The first screen's summaries, including "On hold", the counts of samples, and the queue's order. src/model.tests compares them with a plain list, after each of a generated run of orders, cancellations, corrections and crashes.
+- The first screen's summaries, including "On hold" and each range's counts, the counts of samples and of second looks, which samples the page offers to ask about, and the queue's order. src/model.tests compares them with a plain list, after each of a generated run of orders, cancellations, requests, answers and crashes.
 - That ordering a suggestion is accepted while it's current, and refused once it isn't. That the other permitted changes are accepted, and that a well with orders isn't deleted.
-- That a new well, a budget, a start on a sample and an invitation are saved as they were sent. The names and times in a sample's history.
-- That an order or a result is saved once, through races, lost replies and crashes.
+- That a new well, a budget, a start on a sample or a request, and an invitation are saved as they were sent. The names and times in a sample's history, and the queue's marks and notes.
+- That an order or a result is saved once, through races, lost replies and crashes, and a request through races and crashes.
+- That the last version's data opens. test/older_data.py starts on a small store that it saved.
 - That no other reply tells another team anything about a well: the summaries, the spreadsheets, and those to its own changes.
-- Signing in, invitations and withdrawing them, roles, the spreadsheets, reading pasted depths, the order of the standard ages, and all that the page shows.
+- Signing in, invitations and withdrawing them, roles, the spreadsheets, reading pasted depths, the order of the standard ages, and all that the page shows, including the words "In doubt" and "Confirmed".
 
-`stet prove` checks the proofs, and `stet test --scripts` runs the tests. Its scripts open the built server's page in Chromium, and fill a well of 5,000 samples, which needs Python 3.
+`stet prove` checks the proofs, and `stet test --scripts` runs the tests. Its scripts open the built server's page in Chromium, fill a well of 5,000 samples, and open the older store. The last two need Python 3.
 
 ## What many wells cost
 
