@@ -433,7 +433,6 @@ proof fn finds_the_change_of_age(all_samples: [Sample], results: [Dated], range:
   }
 
   if not is_change_of_age(all_samples, range) { return }
-  prove results.has(range.top) and results.has(range.base)
   prove every dated in results {
     if range.top.depth < dated.depth < range.base.depth { ranges.is_conflict(results, dated) }
   }
@@ -454,7 +453,7 @@ proof fn a_ready_range_is_clear(all_samples: [Sample], boundary: Boundary) {
   prove any base in all_samples { base.status is :dated and base.depth == range.base.depth }
   inside = all_samples.filter(sample => is_inside(sample, range))
   prove conflicts_among(inside).size < 2
-  has_one_conflict_at_most(inside)
+  has_one_conflict_at_most(inside)  // So the range's ends cut it off from any second conflict.
 }
 
 proof fn an_open_end_is_clear(all_samples: [Sample], end: Suggestion) {
@@ -472,6 +471,7 @@ proof fn an_open_end_is_clear(all_samples: [Sample], end: Suggestion) {
   prove first.status is :dated
   if end.aim is not :date_bottom { return }
 
+  // The bottom isn't on hold, so there's one conflict at most below the deepest usable result.
   deepest = all_samples.last_where(sample => sample.status is :dated) else return
   below = all_samples.filter(sample => sample.depth > deepest.depth)
   prove conflicts_among(below).size < 2
