@@ -2,14 +2,18 @@
 
 ## Open questions
 
-None.
+- **What if a sample's depth is changed to that of another, and both have been ordered?** The ticket
+  says that the two become one sample. But one sample has one order, so that would erase the other's
+  order and answers, or charge twice for one sample. Those rules outrank the ticket, so the change is
+  refused, and says why. The team can first cancel an order that isn't started, or give the other
+  sample another depth.
 
 ## Rules that must always hold
 
 | Who | May see | May do |
 |-|-|-|
 | A visitor, or someone on no team | Nothing but their own account | Join, and sign in |
-| A team member | Their team's wells, budget and teammates' names | Add wells and samples, order or cancel examinations, and ask for or withdraw second looks |
+| A team member | Their team's wells, budget and teammates' names | Add wells and samples, change a sample's depth, order or cancel examinations, and ask for or withdraw second looks |
 | A specialist | Every team's wells and budget, and all the accounts | Report, confirm, set aside and correct results, change a well's name and ages, and invite or disable team members' accounts |
 | The lab's manager | The same | The same, and add teams, set budgets, give roles and put people on teams |
 
@@ -17,6 +21,10 @@ None.
 - Nobody pays twice for a sample.
 - Only a team can spend its budget, and only the lab's manager can change it.
 - A team sees and changes only its own wells. Only it lists their samples, or deletes one.
+- Only a sample's own team changes its depth, and an ordered sample's history shows every change made
+  since it was ordered.
+- After a change of depth, the conflicts, ranges and next sample are what they'd be if the depth had
+  been typed right at first.
 - A well's team and unit never change. Once it has orders, only the lab changes its ages.
 - Only the lab reports, confirms or sets aside a result. No answer erases an earlier one, or a request.
 - An order can't be canceled, nor a request withdrawn, once the lab has started on it.
@@ -51,6 +59,18 @@ None.
   form says so and drops its edit to them.
 - A sample is known by its depth, from 0 to 50000 with up to two decimals. A well has at most 5,000.
   Listing a depth again changes nothing.
+- Anyone on the team can change a sample's depth from its page, whatever its status. It's free, even
+  with no budget left. Giving the same depth changes nothing, and a depth that's no longer listed is
+  refused.
+- The sample takes its order, answers, confirmation and open request to the new depth, and the old one
+  is no longer listed. It keeps its place in the queue, even among requests that were made in one press.
+- If the new depth is listed already, the two become one sample, which has the order and history of
+  whichever was ordered. If both were, the change is refused.
+- A change adds a line to the history, by its time, only if the sample that's changed has been ordered.
+  Canceling the order drops those lines with the rest.
+- The page at an ordered sample's old depth links to where it is now, unless that depth is listed again.
+- A specialist's answer is refused if the order at that depth isn't the one that their page showed, as
+  when the team has just swapped two depths.
 - Depths are pasted as one column or one row, and a wider table is refused. A point is always a
   decimal point, so 1.200 is 1.2.
 - An order uses one examination from the budget at once. Canceling it gives that back, and anyone on
@@ -72,6 +92,7 @@ None.
 - Requests are in the queue among the orders, oldest first, marked "Second look", with their notes.
   They're started and put back as orders are. Anyone on the team may withdraw one that isn't started,
   and is refused if it has been answered or withdrawn already.
+- The queue says how many samples are waiting for a result, and if any are, how many for a second look.
 - A result counts while its request is open. The well's page and its card on the first screen say how
   many are open, if any are. They aren't counted as "at the lab".
 - Asked or not, a specialist can confirm a result that has an age, with an optional note, or set it
@@ -99,8 +120,9 @@ None.
   no hold while that sample is at the lab, or once the well's oldest age has been found.
 - A hold follows from the current results alone, so a correction can end it at once.
 - The well's page says what is on hold, names the older result and its conflicts, and says that the
-  lab should look at them again, or if they're all confirmed, that faulting may have repeated the
-  rock. It doesn't then say that every boundary is pinned, or that no sample is likely to show one.
+  lab should look at them again. If they're all confirmed, it says instead that faulting may have
+  repeated the rock, and if each that isn't has an open request, that the lab has been asked. It
+  doesn't then say that every boundary is pinned, or that no sample is likely to show one.
   The well's card on the first screen says "On hold", to the team and the lab.
 - A held range's card says so, gives no "up to N", and still offers the sample nearest its middle.
 - In the boundaries' spreadsheet, "Conflicts" counts those that are both deeper and younger than the
