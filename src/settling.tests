@@ -115,7 +115,7 @@ test "a hold whose results are all confirmed stays, and says that the rock may b
       if depth != last { site.judge(sam, depth, :confirmed) }
     }
 
-    expect site.page().has_text(css(".hold"), "The lab should look at these samples again.")
+    expect site.page().has_text(css(".hold"), "The lab has been asked for a second look.")
     site.judge(sam, last, :confirmed)
     tab = site.page()
     expect tab.texts(css(".hold p")) == [
@@ -127,6 +127,29 @@ test "a hold whose results are all confirmed stays, and says that the rock may b
 
     tab.click(css(".boundary:last-child .ask"))
     expect second_looks_for(sam) == [400]
+  })
+}
+
+test "a hold says that the lab has been asked once it has about them all, and the queue counts apart" {
+  play(() => {
+    sam = specialist("sam")
+    site = long_site(sam, [("Miocene", [100, 320, 330]), ("Oligocene", [250]), ("Eocene", [400])])
+    named = "Oligocene at 250 m conflicts with the younger results at 320 m and 330 m."
+    _ = site.ask([250])
+    tab = site.page()
+    expect tab.texts(css(".hold p")) == ["{named} The lab should look at these samples again."]
+
+    tab.click(css(".hold button"))
+    expect tab.texts(css(".hold p")) == ["{named} The lab has been asked for a second look."]
+    expect sam.open_tab("/queue")
+      .is_visible("0 samples are waiting for a result, and 3 for a second look.")
+    site.order(170)
+    expect sam.open_tab("/queue")
+      .is_visible("1 sample is waiting for a result, and 3 for a second look.")
+
+    // A correction closes its request, and confirms nothing.
+    site.correct(sam, 330, "Miocene")
+    expect site.page().has_text(css(".hold"), "The lab should look at these samples again.")
   })
 }
 

@@ -51,6 +51,8 @@ view HoldNotice(well: ShownWell, what: Str, hold: Hold) {
         <SampleLinks well={well} listed={hold.conflicts}/>
         if named.all(sample => sample.is_confirmed) {
           ". The lab has confirmed them all, so faulting may have repeated the rock."
+        } else if named.all(sample => sample.is_confirmed or sample.request is not none) {
+          ". The lab has been asked for a second look."
         } else {
           ". The lab should look at these samples again."
         }

@@ -54,7 +54,7 @@ view QueueScreen() at "/queue" in Shell {
   <header>
     <hgroup>
       <h1>"Queue"</h1>
-      <p>"{@queue.size.with_noun("sample is", "samples are")} waiting for a result."</p>
+      <p>{summary(@queue)}</p>
     </hgroup>
   </header>
   <DataTable
@@ -76,6 +76,12 @@ view QueueScreen() at "/queue" in Shell {
       }
     }
   </DataTable>
+}
+
+fn summary(queue: [QueuedSample]) -> Text {
+  second_looks = queue.count(queued => queued.is_second_look)
+  orders = "{(queue.size - second_looks).with_noun("sample is", "samples are")} waiting for a result"
+  if second_looks == 0 { "{orders}." } else { "{orders}, and {second_looks} for a second look." }
 }
 
 view RowActions(row: Row) {
