@@ -64,6 +64,7 @@ test "another team can't tell that a well exists, or what was found in it" with 
       ann.send(Server.orders.place(well, 100))
       sam.send(Server.lab.report(well, 100, Seen.of(0), Finding { age: "Eocene" }))
       _ = ann.send(Server.second_looks.ask(well, [100], "Caved?"))
+      ann.send(Server.samples.change_depth(well, 100, 150))
       reply
     })
 
@@ -129,6 +130,7 @@ fn set_up_team(name: Str) -> Customer {
   member.send(Server.second_looks.withdraw(well, 5))
   _ = member.send(Server.second_looks.ask(well, [5], ""))
   sam.send(Server.lab.judge(well, 1, Seen.of(1), :confirmed, "{name} again"))
+  member.send(Server.samples.change_depth(well, 5, 6))
   suggestion = member.send(Server.wells.one(well)).survey.boundaries[0].suggestion else never
   member.send(Server.orders.follow(well, suggestion))
 

@@ -29,6 +29,11 @@ pub fn Site.ask(self, depths: List<Depth>, note: Note = "") -> Int {
 }
 
 pub fn Site.withdraw(self, depth: Depth) { @ann.send(Server.second_looks.withdraw(@well, depth)) }
+
+pub fn Site.change_depth(self, from: Depth, to: Depth) {
+  @ann.send(Server.samples.change_depth(@well, from, to))
+}
+
 pub fn Site.shown(self) -> ShownWell { @ann.send(Server.wells.one(@well)) }
 pub fn Site.used(self) -> Int { @shown().funds.used }
 pub fn Site.next(self) -> Depth? { @shown().survey.next?.depth }

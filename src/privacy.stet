@@ -20,6 +20,7 @@ pub type WellCall =
   | delete(name: Text, sample_count: Int)
   | add_samples(List<Depth>)
   | remove_samples(List<Depth>)
+  | change_depth(from: Depth, to: Depth)
   | place(Depth)
   | follow(Suggestion)
   | cancel(Depth)
@@ -38,6 +39,7 @@ fn make_call(edit db: State, user: User, now: Now, id: Text, call: WellCall) {
       wells.delete(user, edit db, Seen.of(Outline { id, name, sample_count }))
     :add_samples(depths) => _ = samples.add(user, edit db, id, depths)
     :remove_samples(depths) => samples.remove(user, edit db, id, depths)
+    :change_depth(from, to) => samples.change_depth(user, edit db, now, id, from, to)
     :place(depth) => orders.place(user, edit db, now, id, depth)
     :follow(suggestion) => orders.follow(user, edit db, now, id, suggestion)
     :cancel(depth) => orders.cancel(user, edit db, id, depth)

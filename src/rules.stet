@@ -86,9 +86,29 @@ pub State is saved_state.Stored {
     kept_own_orders = tx.keeps_rule("only a team places or cancels its orders", only_own_orders)
     proved require kept_own_orders
 
-    only_lab_examines = examinations.all_changes(before.examinations, (_, was, now) => {
+    // An order that changes its depth is removed under one key, and added under another. The rules
+    // after this one follow it there.
+    moves_whole = examinations.all_changes(before.examinations, (key, was, now) => {
+      later = inside(now else return true)
+      if was is some(earlier) { return later.depth_changes == inside(earlier).depth_changes }
+      change = later.depth_changes.last() else return true
+      former = (key.0, change.from.units)
+      earlier = before.examinations.get(former) else return false
+      change.to.units == key.1
+        and change.stamp.user_id == tx.user_id
+        and later == inside(earlier).with_change(change)
+        and not examinations.has(former)
+        and examinations.all_changes(before.examinations, (it, _, _) => it == key or it == former)
+    })
+
+    kept_whole =
+      tx.keeps_rule("an order changes its depth whole, and its history says so", moves_whole)
+    proved require kept_whole
+
+    only_lab_examines = examinations.all_changes(before.examinations, (key, was, now) => {
       changed = now else return true
-      earlier = was else return inside(changed).started is none
+      earlier =
+        was else return inside(changed).started is none or former_key(key, changed) is not none
       is_lab or has_same_lab_work(inside(changed), inside(earlier))
     })
 
@@ -96,9 +116,9 @@ pub State is saved_state.Stored {
       tx.keeps_rule("only the lab starts on a sample or reports on it", only_lab_examines)
     proved require kept_lab_work
 
-    work_stays = examinations.all_changes(before.examinations, (_, was, now) => {
+    work_stays = examinations.all_changes(before.examinations, (key, was, now) => {
       earlier = was else return true
-      later = now else return inside(earlier).started is none
+      later = now else return inside(earlier).started is none or has_moved(before, after, key)
       goes_on_from(inside(later), inside(earlier))
     })
 
@@ -185,6 +205,18 @@ fn State.fits_its_well(self, key: SampleKey) -> Bool {
   stored_well.owner == stored.owner
     and well.depths.any(depth => depth.units == units)
     and (inside(stored).age().map(age => well.ages.has(age)) else true)
+}
+
+// Where an order was before its last change of depth.
+fn former_key(key: SampleKey, stored: Private<Examination>) -> SampleKey? {
+  (key.0, (try inside(stored).depth_changes.last()).from.units)
+}
+
+// Whether some row that's new has come from this key.
+fn has_moved(before: State, after: State, from: SampleKey) -> Bool {
+  not after.examinations.all_changes(before.examinations, (key, was, now) => {
+    was is not none or former_key(key, now else return true) != from
+  })
 }
 
 fn goes_on_from(later: Examination, earlier: Examination) -> Bool {

@@ -226,3 +226,61 @@ test "only its team asks or withdraws, and an answer keeps the request that it c
     expect rule_broken_from(request, "ann", :staff, changed) == rule
   }
 }
+
+// The result at 4 m, after this person has changed its depth.
+fn moved(user_id: Str, from: Depth = 4, to: Depth = 3) -> Examination {
+  change = DepthChange { from, to, stamp: Stamp { ..stamp, user_id } }
+  inside(reported(["Eocene"])).with_change(change)
+}
+
+fn move_result(edit db: State, order: Examination) {
+  db.examinations.remove(("north", 400))
+  db.examinations.put(("north", 300), Private("skua", order))
+}
+
+test "only its team changes an order's depth" {
+  expect broken_rule("ann", db => move_result(edit db, moved("ann"))) == ""
+  expect broken_rule("tom", each(:member, :admin), db => move_result(edit db, moved("tom")))
+    == "only a team places or cancels its orders"
+}
+
+test "an order changes its depth whole, and its history says so" {
+  (rule, right) = ("an order changes its depth whole, and its history says so", moved("ann"))
+  for wrong in [
+    moved("bo"),
+    moved("ann", from: 1),
+    moved("ann", from: 2),
+    moved("ann", to: 2),
+    Examination { ..right, reports: [] },
+    Examination { ..right, request },
+    Examination { ..right, depth_changes: right.depth_changes + right.depth_changes },
+  ] {
+    expect broken_rule("ann", :staff, db => move_result(edit db, wrong)) == rule
+  }
+
+  expect broken_rule("ann", db => move_result(edit db, Examination { ..right, depth_changes: [] }))
+    .starts_with("only the lab starts")
+
+  // It can't stay where it was as well, go to two depths, or take another order's place.
+  expect rule
+    == broken_rule("ann", db => db.examinations.put(("north", 300), Private("skua", right)))
+  for (units, to) in [(200, Depth(2)), (100, Depth(1))] {
+    expect rule == broken_rule("ann", db => {
+      if units == 200 {
+        move_result(edit db, right)
+      } else {
+        db.examinations.remove(("north", 400))
+      }
+
+      db.examinations.put(("north", units), Private("skua", moved("ann", to: to)))
+    })
+  }
+
+  // Nor can its line be erased later.
+  var before = sample_state()
+  move_result(edit before, right)
+  expect rule
+    == broken_rule("ann", before: before, db => db.examinations.put(("north", 300), reported([
+      "Eocene",
+    ])))
+}

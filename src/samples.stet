@@ -1,11 +1,13 @@
 // The samples that a team has in store. Each is known by its well and its depth.
 import calls
-import server/backend { User }
+import server/backend { Now, User }
 import ../share/depths { Depth, max_samples }
 import ../share/ranges { Dated }
 import ./access { OpenWell }
 import ./account
-import ./state { Examination, Name, Request, SampleDepths, Stamp, State, Verdict, Well, held }
+import ./state {
+  DepthChange, Examination, Name, Request, SampleDepths, Stamp, State, Verdict, Well, held,
+}
 
 pub table Status | title: Str {
   stored         | "In store"
@@ -42,6 +44,8 @@ pub data ShownReport {
   request: ShownRequest?,
 }
 
+pub data ShownChange { from: Depth, to: Depth, signed: Signature }
+
 pub data Sample {
   key depth: Depth,
   status: Status = :stored,
@@ -52,6 +56,7 @@ pub data Sample {
   ordered: Signature? = none,
   started: Signature? = none,
   reports: List<ShownReport> = [],
+  depth_changes: List<ShownChange> = [],
   // The open one. It's boxed to keep a Sample small, since the first screen makes millions.
   request: Box<ShownRequest>? = none,
 }
@@ -133,6 +138,9 @@ fn describe(db: State, well: Well, depth: Depth, examination: Examination) -> Sa
         request: report.request.map(request => ShownRequest(db, request)),
       }
     }),
+    depth_changes: examination.depth_changes.map(change => {
+      ShownChange { from: change.from, to: change.to, signed: Signature(db, change.stamp) }
+    }),
     request: examination.request.map(request => Box.of(ShownRequest(db, request))),
   }
 }
@@ -181,6 +189,40 @@ export mutation remove(user: User, edit db: State, well_id: Text, depths: List<D
   prove every depth in well.row.depths { unwanted.has(depth.units) == depths.has(depth) }
   kept = SampleDepths(well.row.depths.filter(depth => not unwanted.has(depth.units)))
   db.wells.put(well_id, well.holding(Well { ..well.row, depths: kept }))
+}
+
+// Puts right a mistyped depth. If the right one is listed too, the two become one sample.
+export mutation change_depth(
+  user: User,
+  edit db: State,
+  now: Now,
+  well_id: Text,
+  from: Depth,
+  to: Depth,
+) {
+  well = access.well(db, user, well_id, :list_samples)
+  if not well.row.depths.has(from) {
+    fail calls.invalid(
+      "{well.row.unit.text(from)} is no longer listed. A teammate may have changed or removed it."
+    )
+  }
+
+  if to == from { return }
+  if access.examination(db, user, well, from) is some(examination) {
+    // A sample has room for one order, so the other would be lost, along with its answers.
+    if db.examinations.has(well.key(to)) {
+      fail calls.invalid(
+        "The sample at {well.row.unit.text(to)} has been ordered too, so the two can't become one."
+      )
+    }
+
+    change = DepthChange { from, to, stamp: Stamp { user_id: user.id, at: now } }
+    db.examinations.remove(well.key(from))
+    db.examinations.insert(well.key(to), well.holding(examination.with_change(change)))
+  }
+
+  listed = SampleDepths(merged(well.row.depths.filter(depth => depth != from), [to]))
+  db.wells.put(well_id, well.holding(Well { ..well.row, depths: listed }))
 }
 
 // Returns each depth once, the shallowest first.

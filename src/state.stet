@@ -75,6 +75,9 @@ pub data Report {
   request: Request? = none,
 } where verdict is none or (verdict is some(:confirmed)) == (age is not none)
 
+// A team's correction of an ordered sample's depth.
+pub data DepthChange { from: Depth, to: Depth, stamp: Stamp }
+
 // A sample that has been ordered. Each one counts against its team's budget. Its last report is
 // its result, and any before that are only history. `request` is the open one, so there can't be
 // two.
@@ -83,6 +86,7 @@ pub data Examination {
   started: Stamp? = none,
   reports: List<Report> = [],
   request: Request? = none,
+  depth_changes: List<DepthChange> = [],  // the earliest first
 }
   where (started is not none or reports.is_empty())
     and (request is none
@@ -93,6 +97,10 @@ pub fn Examination.verdict(self) -> Verdict? { @reports.last()?.verdict }
 
 pub fn Examination.can_be_asked_about(self) -> Bool {
   @age() is not none and @verdict() != :confirmed and @request is none
+}
+
+pub fn Examination.with_change(self, change: DepthChange) -> Examination {
+  Examination { ..self, depth_changes: @depth_changes + [change] }
 }
 
 // A well's id, and a depth in hundredths. A key can be used once, so no sample is paid for twice.
