@@ -1,6 +1,7 @@
 // Putting right a mistyped depth. The answers were worked out by hand.
 import calls { Edit, Seen }
 import tasks
+import test_tabs { css }
 import server/scenarios { TestClient, kill, start }
 import ../share/depths { Depth }
 import ./account { signed_in }
@@ -159,5 +160,25 @@ test "a change is saved once and whole, even if the server crashes or its disk f
     kill()
     start([])
     expect site.changes(230) == [(320, 230, "ann")] and site.depths().size == 30
+  })
+}
+
+test "a request keeps its place among those that were made in the same press" with test_tabs {
+  play(() => {
+    sam = specialist("sam")
+    site = long_site(sam, [("Miocene", [320, 330, 340]), ("Oligocene", [250])])
+    site.change_depth(250, 255)
+    site.change_depth(340, 250)
+    _ = site.ask([250, 255, 320, 330])
+    site.change_depth(330, 230)
+    site.change_depth(250, 345)
+    site.change_depth(230, 240)
+    for _ in 0..2 {
+      expect queued(sam) == [345, 255, 320, 240]
+      expect sam.open_tab("/queue").texts(css("tbody td:nth-child(2)"))
+        == ["345 m", "255 m", "320 m", "240 m"]
+      kill()
+      start([])
+    }
   })
 }

@@ -33,6 +33,7 @@ type Step =
   | judge(Position, Verdict)
   | list(Position)
   | unlist(Position)
+  | change_depth(from: Position, to: Position)
   | set_budget(SmallBudget)
   | team_reverses_ages
   | lab_reverses_ages
@@ -50,6 +51,7 @@ data Entry {
   is_asked: Bool = false,
   is_being_looked_at: Bool = false,
   answered_requests: Int = 0,
+  changes: List<(Depth, Depth)> = [],
 }
 
 data Model {
@@ -107,7 +109,7 @@ fn Model.take_step(edit self, step: Step) -> Bool {
     }
     :cancel(at) => {
       if @entries[at].is_started { return false }
-      @entries[at].is_ordered = false
+      (@entries[at].is_ordered, @entries[at].changes) = (false, [])
       @queue.retain(depth => depth != all_depths[at])
     }
     :start(at) if @entries[at].is_asked => {
@@ -150,6 +152,18 @@ fn Model.take_step(edit self, step: Step) -> Bool {
     :unlist(at) => {
       if @entries[at].is_ordered { return false }
       @entries[at].is_listed = false
+    }
+    :change_depth(from, to) => {
+      var entry = copy @entries[from]
+      if not entry.is_listed { return false }
+      if from == to { return true }
+      if entry.is_ordered and @entries[to].is_ordered { return false }
+      @entries[from] = Entry { depth: entry.depth, is_listed: false }
+      @entries[to].is_listed = true
+      if not entry.is_ordered { return true }
+      @queue = @queue.map(depth => if depth == entry.depth { all_depths[to] } else { depth })
+      entry.changes.push((entry.depth, all_depths[to]))
+      @entries[to] = Entry { ..entry, depth: all_depths[to] }
     }
     :set_budget(budget) => {
       if budget < @used() { return false }
@@ -222,6 +236,8 @@ fn Portal.take_step(self, step: Step, model: Model) {
     }
     :list(at) => _ = @ann.send(Server.samples.add(@well, [all_depths[at]]))
     :unlist(at) => @ann.send(Server.samples.remove(@well, [all_depths[at]]))
+    :change_depth(from, to) =>
+      @ann.send(Server.samples.change_depth(@well, all_depths[from], all_depths[to]))
     :set_budget(budget) => {
       terms = Terms { name: "Skua", budget: model.budget }
       _ = @admin.send(Server.teams.update(@team, Edit.of(terms, Terms { ..terms, budget })))
@@ -254,6 +270,7 @@ fn Portal.expect_to_show(self, model: Model) {
     expect (sample.request is not none) == listed[i].is_asked
     expect (sample.request?.started is not none) == listed[i].is_being_looked_at
     expect sample.reports.count(it => it.request is not none) == listed[i].answered_requests
+    expect sample.depth_changes.map(it => (it.from, it.to)) == listed[i].changes
   }
 
   expect shown.survey == survey
@@ -334,5 +351,15 @@ test "it agrees as holds begin and end" with scenarios {
     :set_budget(8), :examine(0, 2), :examine(6, 1), :examine(5, 1), :order_next, :order(4),
     :cancel(4), :crash, :examine(4, 3), :examine(1, 0), :examine(2, 1), :order_next,
     :report(1, none), :report(1, 1), :lab_reverses_ages,
+  ])
+}
+
+test "it agrees as depths are changed, joined and swapped" with scenarios {
+  follow_steps([
+    :set_budget(9), :examine(0, 0), :examine(2, 2), :examine(4, 1), :order(5), :ask(2, 4),
+    :start(4), :change_depth(4, 1), :change_depth(4, 3), :change_depth(2, 1), :change_depth(2, 4),
+    :change_depth(1, 2), :crash, :change_depth(3, 0), :change_depth(5, 6), :cancel(6), :order(6),
+    :judge(2, :confirmed), :change_depth(2, 3), :judge(4, :caved), :change_depth(4, 1),
+    :change_depth(0, 0),
   ])
 }

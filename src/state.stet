@@ -106,14 +106,23 @@ pub fn Examination.with_change(self, change: DepthChange) -> Examination {
 // A well's id, and a depth in hundredths. A key can be used once, so no sample is paid for twice.
 pub type SampleKey = (Text, Int)
 
-pub data ExaminationIndexes { team: store.Index<Text>, waiting_since: store.Index<Moment> }
+// When a sample joined the queue, and its key at the time. The requests from one press share a
+// time, so their present depths would let a change of depth reorder them.
+pub type QueuePlace = (Moment, Text, Int)
+
+fn Examination.place_in_queue(self, key: SampleKey, joined: Moment) -> QueuePlace {
+  next_change = @depth_changes.first_where(change => change.stamp.at >= joined)
+  (joined, key.0, next_change?.from.units else key.1)
+}
+
+pub data ExaminationIndexes { team: store.Index<Text>, waiting_since: store.Index<QueuePlace> }
 
 pub ExaminationIndexes is store.Indexes<SampleKey, Private<Examination>> {
-  fn add_keys(edit self, _key: SampleKey, stored: Private<Examination>) {
+  fn add_keys(edit self, key: SampleKey, stored: Private<Examination>) {
     @team.add(stored.owner)
     examination = stored.read_for_index(@waiting_since)
-    if examination.reports.is_empty() { @waiting_since.add(examination.ordered.at) }
-    if examination.request is some(request) { @waiting_since.add(request.asked.at) }
+    if examination.reports.is_empty() { @waiting_since.add(examination.place_in_queue(key, examination.ordered.at)) }
+    if examination.request is some(request) { @waiting_since.add(examination.place_in_queue(key, request.asked.at)) }
   }
 }
 
