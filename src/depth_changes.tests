@@ -1,17 +1,17 @@
 // Putting right a mistyped depth. The answers were worked out by hand.
 import calls { Edit, Seen }
 import tasks
-import test_tabs { css }
-import server/scenarios { TestClient, kill, start }
+import test_tabs { BrowserTab, css }
+import server/scenarios { TestClient, becomes_true, kill, start }
 import ../share/depths { Depth }
 import ./account { signed_in }
 import ./helpers { Site, long_site }
 import ./lab { Finding }
 import ./main { play }
-import ./orders
 import ./samples { Sample }
-import ./teams { new_team }
-import ./wells { member_of, new_well, specialist }
+import ./teams { Terms, new_team }
+import ./trust { trust_shown }
+import ./wells { member_of, specialist }
 
 with scenarios
 
@@ -180,5 +180,141 @@ test "a request keeps its place among those that were made in the same press" wi
       kill()
       start([])
     }
+  })
+}
+
+// ## Through the page
+
+fn Site.open_sample(self, person: TestClient, depth: Str) -> BrowserTab {
+  person.open_tab("/wells/{@well}/{depth}")
+}
+
+fn change_to(tab: BrowserTab, typed: Str) {
+  tab.click("Change depth")
+  tab.type("New depth in metres", typed)
+  tab.click("Save")
+}
+
+fn signers(tab: BrowserTab) -> List<Text> {
+  tab.texts(css(".history small")).map(it => Text(it.cut(' ').0))
+}
+
+test "a team with no budget left changes a depth, and a teammate changes it back" with test_tabs {
+  play(() => {
+    sam = specialist("sam")
+    site = long_site(sam, [("Pliocene", [100, 200]), ("Miocene", [300, 400])])
+    lowering = Edit.of(Terms { name: "Skua", budget: 31 }, Terms { name: "Skua", budget: 4 })
+    _ = signed_in("admin").send(Server.teams.update(site.team, lowering))
+    tab = site.open_sample(site.ann, "200")
+    change_to(tab, " 222.5 ")
+    expect tab.address() == "/wells/{site.well}/222.5" and tab.count(css("dialog")) == 0
+
+    history: List<Text> = ["Ordered", "Reported as Pliocene", "Depth changed from 200 m to 222.5 m"]
+    for _ in 0..2 {
+      expect tab.texts(css("h1")) == ["Sample at 222.5 m"] and tab.texts(css(".what")) == history
+      expect site.ann.open_tab("/wells/{site.well}").texts(css(".range strong")) == ["222.5–300 m"]
+      expect site.ann.open_tab("/").has_text(css(".well"), "222.5–300 m")
+      expect site.sheet("boundaries") == ["North-1,Pliocene,Miocene,222.5,300,0,0"]
+      expect site.next() == 260 and site.used() == 4
+      kill()
+      start([])
+      tab.reload()
+    }
+
+    change_to(site.open_sample(member_of(site.team, "bo"), "222.5"), "200")
+    bench = site.open_sample(sam, "200")
+    expect bench.texts(css(".what")) == history + ["Depth changed from 222.5 m to 200 m"]
+    expect signers(bench) == ["ann", "sam", "ann", "bo"] and not bench.is_visible("Change depth")
+    expect site.next() == 250
+  })
+}
+
+test "a confirmation and an open request go with their samples" with test_tabs {
+  play(() => {
+    sam = specialist("sam")
+    site = long_site(sam, [("Pliocene", [100, 190]), ("Miocene", [200, 400])])
+    site.judge(sam, 190, :confirmed)
+    _ = site.ask([200], "Caved?")
+    site.change_depth(190, 185)
+    site.change_depth(200, 205)
+    expect site.sheet("boundaries") == ["North-1,Pliocene,Miocene,185,205,0,1"]
+    expect sam.send(Server.lab.queue()).map(it => (it.depth, it.is_second_look, it.note))
+      == [(205, true, "Caved?")]
+
+    bench = sam.open_tab("/queue")
+    bench.click("Report on North-1 205 m")
+    bench.click("Confirm it")
+    bench.click("Send the confirmation")
+    expect trust_shown(site) == ["Confirmed"] and queued(sam).is_empty()
+  })
+}
+
+test "each change since the order is in its place in the history" with test_tabs {
+  play(() => {
+    sam = specialist("sam")
+    site = long_site(sam, [])
+    site.change_depth(100, 1)
+    site.order(1)
+    site.change_depth(1, 2)
+    sam.send(Server.lab.start(site.well, 2))
+    site.change_depth(2, 3)
+    site.correct(sam, 3, "Miocene")
+    site.change_depth(3, 4)
+    _ = site.ask([4])
+    site.change_depth(4, 5)
+    sam.send(Server.lab.start(site.well, 5))
+    site.change_depth(5, 6)
+    site.change_depth(6, 7)
+    site.judge(sam, 7, :caved)
+    expect site.open_sample(site.ann, "7").texts(css(".what")) == [
+      "Ordered",
+      "Depth changed from 1 m to 2 m",
+      "Started",
+      "Depth changed from 2 m to 3 m",
+      "Reported as Miocene",
+      "Depth changed from 3 m to 4 m",
+      "Second look asked for",
+      "Depth changed from 4 m to 5 m",
+      "Second look started",
+      "Depth changed from 5 m to 6 m",
+      "Depth changed from 6 m to 7 m",
+      "Set aside as caved",
+    ]
+  })
+}
+
+test "the dialog says why a depth is refused, and the same depth changes nothing" with test_tabs {
+  play(() => {
+    site = long_site(specialist("sam"), [("Pliocene", [100, 200])])
+    (before, tab) = (site.shown(), site.open_sample(site.ann, "200"))
+    tab.click("Change depth")
+    for typed in ["-1", "50000.01", "12.345", "", "1,200", "201 202", "100"] {
+      tab.type("New depth in metres", typed)
+      tab.click("Save")
+      why = if typed == "100" { "has been ordered too" } else { "Enter one depth from 0 to 50000" }
+      expect tab.has_text(css("dialog"), why)
+    }
+
+    tab.type("New depth in metres", "200.00")
+    tab.click("Save")
+    expect tab.count(css("dialog")) == 0 and tab.texts(css("h1")) == ["Sample at 200 m"]
+    expect site.shown() == before
+  })
+}
+
+test "someone whose teammate has just changed the depth is told so" with test_tabs {
+  play(() => {
+    site = long_site(specialist("sam"), [])
+    (first, second) =
+      (site.open_sample(site.ann, "250"), site.open_sample(member_of(site.team, "bo"), "250"))
+    second.click("Change depth")
+    second.type("New depth in metres", "406")
+    change_to(first, "405")
+    expect first.texts(css("h1")) == ["Sample at 405 m"]
+    expect first.is_visible("This sample hasn't been ordered.") and first.count(css(".what")) == 0
+
+    expect becomes_true(15s, () => second.screen().contains("This well has no sample at 250 m."))
+    second.click("Save")
+    expect second.has_text(css("dialog"), "250 m is no longer listed.")
   })
 }

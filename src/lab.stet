@@ -195,8 +195,9 @@ fn check_has_read(seen: Seen<Int>, examination: Examination) {
 }
 
 fn ordered(db: State, user: User, well: OpenWell, depth: Depth) -> Examination {
-  access.examination(db, user, well, depth)
-    else fail calls.invalid("There's no order for that sample. The team may have canceled it, or changed its depth.")
+  access.examination(db, user, well, depth) else fail calls.invalid(
+    "There's no order for that sample. The team may have canceled it, or changed its depth."
+  )
 }
 
 fn waiting(db: State, user: User, well: OpenWell, depth: Depth) -> Examination {

@@ -121,8 +121,13 @@ pub ExaminationIndexes is store.Indexes<SampleKey, Private<Examination>> {
   fn add_keys(edit self, key: SampleKey, stored: Private<Examination>) {
     @team.add(stored.owner)
     examination = stored.read_for_index(@waiting_since)
-    if examination.reports.is_empty() { @waiting_since.add(examination.place_in_queue(key, examination.ordered.at)) }
-    if examination.request is some(request) { @waiting_since.add(examination.place_in_queue(key, request.asked.at)) }
+    if examination.reports.is_empty() {
+      @waiting_since.add(examination.place_in_queue(key, examination.ordered.at))
+    }
+
+    if examination.request is some(request) {
+      @waiting_since.add(examination.place_in_queue(key, request.asked.at))
+    }
   }
 }
 

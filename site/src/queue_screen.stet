@@ -80,7 +80,8 @@ view QueueScreen() at "/queue" in Shell {
 
 fn summary(queue: [QueuedSample]) -> Text {
   second_looks = queue.count(queued => queued.is_second_look)
-  orders = "{(queue.size - second_looks).with_noun("sample is", "samples are")} waiting for a result"
+  orders =
+    "{(queue.size - second_looks).with_noun("sample is", "samples are")} waiting for a result"
   if second_looks == 0 { "{orders}." } else { "{orders}, and {second_looks} for a second look." }
 }
 

@@ -1,37 +1,47 @@
 // One sample: its history, and for the lab, the form that reports on it.
 import icons { Icon }
 import locale
-import ../../share/depths { Depth }
+import ../../share/depths { Depth, Unit }
 import ../../src/lab
 import ../../src/samples { Sample, ShownReport, ShownRequest, Signature }
 import ../../src/wells { ShownWell }
 import ./ages { AgeChip }
 import ./asking { AskForm, OpenRequest }
+import ./change_depth { ChangeDepthDialog }
 import ./layout { Shell }
 import ./report_form { ReportForm }
 import ./sample_parts { ConflictText, Marks, OrderButton, SampleLinks, StatusLabel }
 
 view SampleScreen(id: Text, depth: Depth) at "/wells/{id}/{depth}" in Shell {
   live well = await Server.wells.one(id)
+  var is_changing_depth = false
 
   <title>"{@well.unit.text(depth)} in {@well.details.name}"</title>
   <a class="back" href="/wells/{id}">
     <Icon name={icons.arrow_left}/>"{@well.details.name} · {@well.team}"
   </a>
   if @well.samples.first_where(it => it.depth == depth) is some(sample) {
-    <SampleDetails well={@well} sample={sample}/>
+    <SampleDetails well={@well} sample={sample} on.change_depth={@is_changing_depth = true}/>
   } else {
     <p class="empty">"This well has no sample at {@well.unit.text(depth)}."</p>
   }
+
+  // This stays open if a teammate gets there first, so that the refusal can be read.
+  if @is_changing_depth {
+    <ChangeDepthDialog well={@well} from={depth} on.close={@is_changing_depth = false}/>
+  }
 }
 
-view SampleDetails(well: ShownWell, sample: Sample) {
+view SampleDetails(well: ShownWell, sample: Sample, on.change_depth) {
   <header>
     <hgroup>
       <h1>"Sample at {well.unit.text(sample.depth)}"</h1>
       <p><StatusLabel status={sample.status}/><Marks is_confirmed={sample.is_confirmed}/></p>
     </hgroup>
     <OrderButton well={well} depth={sample.depth} status={sample.status}/>
+    if well.is_own {
+      <button class="small" on.click={on.change_depth()}>"Change depth"</button>
+    }
     if well.may_examine and (sample.status is :started or sample.request?.started is not none) {
       <button on.click={await Server.lab.put_back(well.id, sample.depth)}>
         "Put back in the queue"
@@ -80,29 +90,61 @@ view Opponents(well: ShownWell, others: [Sample], kind: Str, side: Str) {
   </p>
 }
 
+type Happening = step(Text) | report(ShownReport, is_first: Bool)
+
+data Line { what: Happening, signed: Signature, note: Text = "" }
+
 view History(well: ShownWell, sample: Sample) {
   <section class="history">
     <h2>"History"</h2>
     if sample.ordered is none { <p class="empty">"This sample hasn't been ordered."</p> }
     <ol>
-      if sample.ordered is some(signed) { <Event signed={signed}>"Ordered"</Event> }
-      if sample.started is some(signed) and signed.at != sample.reports.first()?.signed.at {
-        <Event signed={signed}>"Started"</Event>
-      }
-      for i, report in sample.reports key i {
-        if report.request is some(request) { <RequestEvents request={request}/> }
-        <Event signed={report.signed} note={report.note}>
-          <ReportText well={well} report={report} is_first={i == 0}/>
+      for i, line in history_of(sample, well.unit) key i {
+        <Event signed={line.signed} note={line.note}>
+          match line.what {
+            :step(text) => "{text}"
+            :report(report, is_first) => <ReportText
+              well={well}
+              report={report}
+              is_first={is_first}
+            />
+          }
         </Event>
       }
-      if sample.request is some(request) { <RequestEvents request={request}/> }
     </ol>
   </section>
 }
 
-view RequestEvents(request: ShownRequest) {
-  <Event signed={request.asked} note={request.note}>"Second look asked for"</Event>
-  if request.started is some(signed) { <Event signed={signed}>"Second look started"</Event> }
+fn history_of(sample: Sample, unit: Unit) -> List<Line> {
+  ordered = sample.ordered else return []
+  var lines: List<Line> = [Line { what: :step("Ordered"), signed: ordered }]
+  if sample.started is some(signed) and signed.at != sample.reports.first()?.signed.at {
+    lines.push(Line { what: :step("Started"), signed })
+  }
+
+  for i, report in sample.reports {
+    if report.request is some(request) { lines += request_lines(request) }
+    lines.push(Line { what: :report(report, i == 0), signed: report.signed, note: report.note })
+  }
+
+  if sample.request is some(request) { lines += request_lines(request) }
+
+  // The changes go in by their times. Sorting could reorder the rest, if the clock was put back.
+  var at = 1
+  for change in sample.depth_changes {
+    while at < lines.size and lines[at].signed.at <= change.signed.at { at += 1 }
+    text = "Depth changed from {unit.text(change.from)} to {unit.text(change.to)}"
+    lines.insert(at, Line { what: :step(text), signed: change.signed })
+    at += 1
+  }
+
+  lines
+}
+
+fn request_lines(request: ShownRequest) -> List<Line> {
+  asked = Line { what: :step("Second look asked for"), signed: request.asked, note: request.note }
+  signed = request.started else return [asked]
+  [asked, Line { what: :step("Second look started"), signed }]
 }
 
 view ReportText(well: ShownWell, report: ShownReport, is_first: Bool) {
