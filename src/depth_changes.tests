@@ -2,7 +2,7 @@
 import calls { Edit, Seen }
 import tasks
 import test_tabs { BrowserTab, css }
-import server/scenarios { TestClient, becomes_true, kill, start }
+import server/scenarios { TestClient, becomes_true, kill, start, wait }
 import ../share/depths { Depth }
 import ./account { signed_in }
 import ./helpers { Site, long_site }
@@ -316,5 +316,76 @@ test "someone whose teammate has just changed the depth is told so" with test_ta
     expect becomes_true(15s, () => second.screen().contains("This well has no sample at 250 m."))
     second.click("Save")
     expect second.has_text(css("dialog"), "250 m is no longer listed.")
+  })
+}
+
+// Both have a result if `is_examined`, and are otherwise on order.
+fn site_to_swap(sam: TestClient, is_examined: Bool) -> Site {
+  site = long_site(sam, [])
+  for depth in [Depth(200), 210] {
+    if is_examined { site.examine(sam, depth, "Miocene") } else { site.order(depth) }
+  }
+
+  site
+}
+
+fn Site.swap_depths(self) {
+  @change_depth(200, 999)
+  @change_depth(210, 200)
+  @change_depth(999, 210)
+}
+
+test "an answer that's on its way doesn't land on another sample that takes its depth"
+    with test_tabs {
+  play(() => {
+    (choice, button, is_examined) =
+      each(("Eocene", "Send the result", false), ("Confirm it", "Send the confirmation", true))
+    sam = specialist("sam")
+    site = site_to_swap(sam, is_examined)
+    slow = site.open_sample(sam, "200")
+    slow.click(choice)
+    slow.set_network(:late_request(2s))
+    slow.click(button)
+    site.swap_depths()
+    before = site.shown()
+    wait(15s)
+    expect site.shown() == before and slow.has_text(css("body"), "isn't the one that you were")
+  })
+}
+
+test "an age that's chosen for one sample isn't left ready to send for another" with test_tabs {
+  play(() => {
+    sam = specialist("sam")
+    site = site_to_swap(sam, is_examined: false)
+    bench = site.open_sample(sam, "200")
+    bench.click("Eocene")
+    bench.set_network(:offline)
+    site.swap_depths()
+    bench.set_network(:ok)
+    expect becomes_true(1m, () => bench.is_visible("Depth changed from 210 m to 200 m"))
+    expect not bench.is_checked("Eocene")
+
+    bench.click("Miocene")
+    bench.click("Send the result")
+    expect site.sample(200).age == 1 and site.sample(210).reports.is_empty()
+  })
+}
+
+test "a specialist whose sample has moved is shown where it is now" with test_tabs {
+  play(() => {
+    sam = specialist("sam")
+    site = site_to_swap(sam, is_examined: false)
+    bench = site.open_sample(sam, "210")
+    site.change_depth(210, 5)
+    site.change_depth(200, 210)
+    site.change_depth(210, 215)
+    site.change_depth(215, 216)
+    expect becomes_true(15s, () => {
+      bench.texts(css(".empty"))
+        == ["This well has no sample at 210 m. The one that was here is now at 216 m."]
+    })
+
+    bench.click("216 m")
+    expect bench.texts(css("h1")) == ["Sample at 216 m"]
   })
 }

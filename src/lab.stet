@@ -85,7 +85,8 @@ fn set_start_of_work(edit examination: Examination, started: Stamp?) {
 pub data Finding { age: Name?, note: Note = "" }
 
 // Reports a sample's result, or corrects it. `seen` is how many reports the specialist could see,
-// so that nobody replaces a colleague's without having read it.
+// so that nobody replaces a colleague's without having read it. `ordered_at` says which order they
+// saw, since another can take its depth. A page from before depths could change doesn't send that.
 export mutation report(
   user: User,
   edit db: State,
@@ -94,10 +95,13 @@ export mutation report(
   depth: Depth,
   seen: Seen<Int>,
   finding: Finding,
+  ordered_at: Moment? = none,
 ) {
   spec key = (well_id, depth.units)
   spec earlier = reports_on(old db, key)
-  claim succeeds == may_report(old db, user, key, seen.value, finding)
+  claim succeeds
+    == (may_report(old db, user, key, seen.value, finding)
+      and is_the_order(old db, key, ordered_at))
 
   // It's saved as it was sent, under the specialist's name, and on that sample alone. It closes
   // any open request.
@@ -117,7 +121,7 @@ export mutation report(
 
   well = access.well(db, user, well_id, :examine)
   var examination = ordered(db, user, well, depth)
-  check_has_read(seen, examination)
+  check_has_read(seen, ordered_at, examination)
 
   if finding.age is some(age) and not well.row.ages.has(age) {
     fail calls.invalid("{age} isn't one of this well's ages.")
@@ -134,7 +138,8 @@ export mutation report(
   db.examinations.put(well.key(depth), well.holding(examination))
 }
 
-// Confirms a result, or sets it aside. That's one more report, so `seen` is as for `report`.
+// Confirms a result, or sets it aside. That's one more report, so `seen` and `ordered_at`
+// are as for `report`.
 export mutation judge(
   user: User,
   edit db: State,
@@ -144,10 +149,13 @@ export mutation judge(
   seen: Seen<Int>,
   verdict: Verdict,
   note: Note,
+  ordered_at: Moment? = none,
 ) {
   spec key = (well_id, depth.units)
   spec earlier = reports_on(old db, key)
-  claim succeeds == may_judge(old db, user, key, seen.value, verdict, note)
+  claim succeeds
+    == (may_judge(old db, user, key, seen.value, verdict, note)
+      and is_the_order(old db, key, ordered_at))
 
   // A confirmation keeps the age, and setting aside leaves none. No other sample changes.
   claim if succeeds {
@@ -167,7 +175,7 @@ export mutation judge(
 
   well = access.well(db, user, well_id, :examine)
   var examination = ordered(db, user, well, depth)
-  check_has_read(seen, examination)
+  check_has_read(seen, ordered_at, examination)
   found = examination.age()
     else fail calls.invalid("Only a result that has an age can be confirmed or set aside.")
   if verdict is not :confirmed and note.is_blank() {
@@ -187,7 +195,13 @@ export mutation judge(
   db.examinations.put(well.key(depth), well.holding(examination))
 }
 
-fn check_has_read(seen: Seen<Int>, examination: Examination) {
+fn check_has_read(seen: Seen<Int>, ordered_at: Moment?, examination: Examination) {
+  if ordered_at is some(at) and at != examination.ordered.at {
+    fail calls.invalid(
+      "The order at this depth isn't the one that you were looking at. Read its history first."
+    )
+  }
+
   seen.check_unchanged(
     examination.reports.size,
     "Someone has just reported on this sample. Read their result first.",
@@ -218,6 +232,12 @@ spec fn request_on(db: State, key: SampleKey) -> Request? {
 spec fn reports_on(db: State, key: SampleKey) -> [Report] {
   stored = db.examinations.row(key) else return []
   held(stored).reports
+}
+
+// If they say when the sample that they mean was ordered, that's the one at this key.
+spec fn is_the_order(db: State, key: SampleKey, ordered_at: Moment?) -> Bool {
+  at = ordered_at else return true
+  db.examinations.row(key) is some(stored) and held(stored).ordered.at == at
 }
 
 // Someone from the lab has read any earlier reports on an ordered sample. They give one of the

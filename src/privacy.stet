@@ -28,8 +28,8 @@ pub type WellCall =
   | withdraw(Depth)
   | start(Depth)
   | put_back(Depth)
-  | report(depth: Depth, seen: Seen<Int>, finding: Finding)
-  | judge(depth: Depth, seen: Seen<Int>, verdict: Verdict, note: Note)
+  | report(depth: Depth, seen: Seen<Int>, finding: Finding, ordered_at: Moment?)
+  | judge(depth: Depth, seen: Seen<Int>, verdict: Verdict, note: Note, ordered_at: Moment?)
 
 fn make_call(edit db: State, user: User, now: Now, id: Text, call: WellCall) {
   match call {
@@ -47,9 +47,10 @@ fn make_call(edit db: State, user: User, now: Now, id: Text, call: WellCall) {
     :withdraw(depth) => second_looks.withdraw(user, edit db, id, depth)
     :start(depth) => lab.start(user, edit db, now, id, depth)
     :put_back(depth) => lab.put_back(user, edit db, id, depth)
-    :report(depth, seen, finding) => lab.report(user, edit db, now, id, depth, seen, finding)
-    :judge(depth, seen, verdict, note) =>
-      lab.judge(user, edit db, now, id, depth, seen, verdict, note)
+    :report(depth, seen, finding, ordered_at) =>
+      lab.report(user, edit db, now, id, depth, seen, finding, ordered_at: ordered_at)
+    :judge(depth, seen, verdict, note, ordered_at) =>
+      lab.judge(user, edit db, now, id, depth, seen, verdict, note, ordered_at: ordered_at)
   }
 }
 

@@ -35,14 +35,27 @@ pub view ReportForm(well: ShownWell, sample: Sample) {
 
   fn send(note: Note) {
     (was_queued, seen) = (not @is_correction or sample.request is not none, @decision.seen)
+    ordered_at = sample.ordered?.at
     match @choice {
       :undecided => fail calls.invalid(
         if sample.age is none { "Choose an age first." } else { "Choose an answer first." }
       )
-      :age(name) =>
-        await Server.lab.report(well.id, sample.depth, seen, Finding { age: name, note })
-      :no_age => await Server.lab.report(well.id, sample.depth, seen, Finding { age: none, note })
-      :verdict(verdict) => await Server.lab.judge(well.id, sample.depth, seen, verdict, note)
+      :age(name) => await Server.lab.report(
+        well.id,
+        sample.depth,
+        seen,
+        Finding { age: name, note },
+        ordered_at,
+      )
+      :no_age => await Server.lab.report(
+        well.id,
+        sample.depth,
+        seen,
+        Finding { age: none, note },
+        ordered_at,
+      )
+      :verdict(verdict) =>
+        await Server.lab.judge(well.id, sample.depth, seen, verdict, note, ordered_at)
     }
 
     @choice = :undecided

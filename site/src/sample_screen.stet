@@ -10,7 +10,7 @@ import ./asking { AskForm, OpenRequest }
 import ./change_depth { ChangeDepthDialog }
 import ./layout { Shell }
 import ./report_form { ReportForm }
-import ./sample_parts { ConflictText, Marks, OrderButton, SampleLinks, StatusLabel }
+import ./sample_parts { ConflictText, Marks, OrderButton, SampleLink, SampleLinks, StatusLabel }
 
 view SampleScreen(id: Text, depth: Depth) at "/wells/{id}/{depth}" in Shell {
   live well = await Server.wells.one(id)
@@ -23,13 +23,29 @@ view SampleScreen(id: Text, depth: Depth) at "/wells/{id}/{depth}" in Shell {
   if @well.samples.first_where(it => it.depth == depth) is some(sample) {
     <SampleDetails well={@well} sample={sample} on.change_depth={@is_changing_depth = true}/>
   } else {
-    <p class="empty">"This well has no sample at {@well.unit.text(depth)}."</p>
+    <NoSample well={@well} depth={depth}/>
   }
 
   // This stays open if a teammate gets there first, so that the refusal can be read.
   if @is_changing_depth {
     <ChangeDepthDialog well={@well} from={depth} on.close={@is_changing_depth = false}/>
   }
+}
+
+view NoSample(well: ShownWell, depth: Depth) {
+  departures = well.samples.filter_map(sample => {
+    change = try sample.depth_changes.last_where(it => it.from == depth)
+    (change.signed.at, sample.depth)
+  })
+
+  <p class="empty">
+    <span>
+      "This well has no sample at {well.unit.text(depth)}."
+      if departures.max() is some((_, now_at)) {
+        " The one that was here is now at " <SampleLink well={well} depth={now_at}/> "."
+      }
+    </span>
+  </p>
 }
 
 view SampleDetails(well: ShownWell, sample: Sample, on.change_depth) {
@@ -51,8 +67,9 @@ view SampleDetails(well: ShownWell, sample: Sample, on.change_depth) {
   <OpenRequest well={well} sample={sample}/>
   <Conflicts well={well} sample={sample}/>
   <div class="columns">
-    if well.may_examine and sample.status is not :stored {
-      <ReportForm well={well} sample={sample}/>
+    if well.may_examine and sample.ordered is some(ordered) {
+      // The form starts over if another order takes this depth.
+      <ReportForm well={well} sample={sample} key={ordered.at.ms()}/>
     }
     <AskForm well={well} sample={sample}/>
     <History well={well} sample={sample}/>
