@@ -221,6 +221,7 @@ export mutation change_depth(
     db.examinations.insert(well.key(to), well.holding(examination.with_change(change)))
   }
 
+  // allow(slow-guard): one more pass over the depths costs less than sorting them.
   listed = SampleDepths(merged(well.row.depths.filter(depth => depth != from), [to]))
   db.wells.put(well_id, well.holding(Well { ..well.row, depths: listed }))
 }

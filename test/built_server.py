@@ -25,6 +25,7 @@ def call(export, **arguments):
 
 
 def sign_in():
+    headers.pop("cookie", None)  # With an earlier session, the reply wouldn't set a new one.
     for _ in range(300):
         try:
             with post("account/sign_in", LOGIN) as reply:

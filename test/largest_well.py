@@ -2,7 +2,7 @@
 """Runs the built server on the largest well: 5,000 samples and 60 ages, nearly all of them examined.
 
 Eight clients order at once, and together they try to spend more than the budget. Then the team asks for
-a second look at every result.
+a second look at every result, and changes a depth.
 """
 import time
 import urllib.error
@@ -67,6 +67,10 @@ def check_largest_hold(well, dated):
     timed("lab/judge", well_id=well, depth=dated[0], seen=2, verdict="reworked", note="Abraded.")
     tally = timed("wells/list")[0]["tally"]
     assert (tally["conflicts"], tally["second_looks"]) == (0, BUDGET - 2), tally
+
+    # The well is full, and the last request is in the same press as all the others.
+    timed("samples/change_depth", well_id=well, **{"from": dated[-1], "to": 0.5})
+    assert [queued["depth"] for queued in call("lab/queue")] == dated[2:-1] + [0.5]
 
 
 with running() as manager:
