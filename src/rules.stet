@@ -214,8 +214,17 @@ fn former_key(key: SampleKey, stored: Private<Examination>) -> SampleKey? {
 
 // Whether some row that's new has come from this key.
 fn has_moved(before: State, after: State, from: SampleKey) -> Bool {
-  not after.examinations.all_changes(before.examinations, (key, was, now) => {
-    was is not none or former_key(key, now else return true) != from
+  claim result == any key: SampleKey {
+    key.0 == from.0
+      and before.examinations.row(key) is none
+      and after.examinations.row(key) is some(stored)
+      and held(stored).depth_changes.last()?.from.units == from.1
+  }
+
+  after.examinations.all().under(from.0).keys().any(key => {
+    not before.examinations.has(key)
+      and after.examinations.get(key) is some(stored)
+      and former_key(key, stored) == from
   })
 }
 

@@ -6,7 +6,8 @@ import ../share/ranges { Dated }
 import ./access { OpenWell }
 import ./account
 import ./state {
-  DepthChange, Examination, Name, Request, SampleDepths, Stamp, State, Verdict, Well, held,
+  DepthChange, Examination, Name, Request, SampleDepths, SampleKey, Stamp, State, Verdict, Well,
+  held,
 }
 
 pub table Status | title: Str {
@@ -200,6 +201,29 @@ export mutation change_depth(
   from: Depth,
   to: Depth,
 ) {
+  claim succeeds == may_change_depth(old db, user, well_id, from, to)
+  claim if fails or to == from { identical(db, old db) }
+  claim if succeeds {
+    every depth: Depth {
+      is_listed(db, well_id, depth)
+        == (depth == to or (is_listed(old db, well_id, depth) and depth != from))
+    }
+  }
+
+  claim if succeeds and to != from {
+    takes_its_order(old db, db, well_id, DepthChange {
+      from,
+      to,
+      stamp: Stamp { user_id: user.id, at: now },
+    })
+  }
+
+  claim changes_only_samples(old db, db, well_id)
+
+  // No team gains or loses an examination, so it's free, and nothing that was paid for is lost.
+  claim every team_id: Text { db.used_by(team_id) == (old db).used_by(team_id) }
+  claim if succeeds and (old db).is_valid() { db.is_valid() }
+
   well = access.well(db, user, well_id, :list_samples)
   if not well.row.depths.has(from) {
     fail calls.invalid(
@@ -208,22 +232,44 @@ export mutation change_depth(
   }
 
   if to == from { return }
-  if access.examination(db, user, well, from) is some(examination) {
-    // A sample has room for one order, so the other would be lost, along with its answers.
-    if db.examinations.has(well.key(to)) {
-      fail calls.invalid(
-        "The sample at {well.row.unit.text(to)} has been ordered too, so the two can't become one."
-      )
-    }
-
-    change = DepthChange { from, to, stamp: Stamp { user_id: user.id, at: now } }
-    db.examinations.remove(well.key(from))
-    db.examinations.insert(well.key(to), well.holding(examination.with_change(change)))
-  }
+  stamp = Stamp { user_id: user.id, at: now }
+  move_order(edit db, user, well, DepthChange { from, to, stamp })
 
   // allow(slow-guard): one more pass over the depths costs less than sorting them.
   listed = SampleDepths(merged(well.row.depths.filter(depth => depth != from), [to]))
   db.wells.put(well_id, well.holding(Well { ..well.row, depths: listed }))
+}
+
+// Does nothing if the sample is in store.
+fn move_order(edit db: State, user: User, well: OpenWell, change: DepthChange) {
+  proved require access.may_see(db, user, well.team_id) and change.from != change.to
+  spec from = (well.id, change.from.units)
+  spec to = (well.id, change.to.units)
+  claim succeeds
+    == ((old db).examinations.row(from) is none or (old db).examinations.row(to) is none)
+  claim if succeeds { takes_its_order(old db, db, well.id, change) } else { identical(db, old db) }
+  claim identical(db, State { ..old db, examinations: db.examinations })
+  claim every team_id: Text { db.used_by(team_id) == (old db).used_by(team_id) }
+  claim if (old db).examinations.row(from) is some(order) {
+    order.owner == well.team_id and db.used_by(well.team_id) <= db.budget_of(well.team_id)
+  }
+
+  examination = access.examination(db, user, well, change.from) else return
+
+  // The budget's rule takes the moved row for a new order, and its proof starts from any rows.
+  if db.used_by(well.team_id) > db.team(well.team_id).budget {
+    panic("a team's orders never exceed its budget")
+  }
+
+  // A sample has room for one order, so the other would be lost, along with its answers.
+  if db.examinations.has(well.key(change.to)) {
+    fail calls.invalid(
+      "The sample at {well.row.unit.text(change.to)} has been ordered too, so the two can't become one."
+    )
+  }
+
+  db.examinations.remove(well.key(change.from))
+  db.examinations.put(well.key(change.to), well.holding(examination.with_change(change)))
 }
 
 // Returns each depth once, the shallowest first.
@@ -247,13 +293,53 @@ spec fn is_listed(db: State, well_id: Str, depth: Depth) -> Bool {
   db.wells.row(well_id) is some(stored) and held(stored).depths.has(depth)
 }
 
+// The sample is listed in a well of the user's team, and two orders wouldn't be at one depth.
+spec fn may_change_depth(db: State, user: User, well_id: Str, from: Depth, to: Depth) -> Bool {
+  stored = db.wells.row(well_id) else return false
+  db.memberships.row(user.id) == stored.owner
+    and held(stored).depths.has(from)
+    and (to == from
+      or db.examinations.row((well_id, from.units)) is none
+      or db.examinations.row((well_id, to.units)) is none)
+}
+
+// Any order is at the new depth as it was, with one more line in its history. No other has changed.
+spec fn takes_its_order(before: State, after: State, well_id: Str, change: DepthChange) -> Bool {
+  from: SampleKey = (well_id, change.from.units)
+  to: SampleKey = (well_id, change.to.units)
+  was = before.examinations.row(from) else return identical(after.examinations, before.examinations)
+  now = after.examinations.row(to) else return false
+  after.examinations.row(from) is none
+    and now.owner == was.owner
+    and held(now).ordered == held(was).ordered
+    and held(now).started == held(was).started
+    and held(now).reports == held(was).reports
+    and held(now).request == held(was).request
+    and held(now).depth_changes == held(was).depth_changes + [change]
+    and every key: SampleKey {
+      key == from
+        or key == to
+        or identical(after.examinations.row(key), before.examinations.row(key))
+    }
+}
+
+// The well keeps its name and ages, and no other well or budget changes.
+spec fn changes_only_samples(before: State, after: State, well_id: Str) -> Bool {
+  was = before.wells.row(well_id) else return identical(after, before)
+  now = after.wells.row(well_id) else return false
+  identical(after, State { ..before, wells: after.wells, examinations: after.examinations })
+    and after.wells.differs_only_at(before.wells, well_id)
+    and held(now) == Well { ..held(was), depths: held(now).depths }
+}
+
 // Each listed sample is there once, in order, as it's saved.
 pub spec fn shows_the_well(samples: [Sample], db: State, well_id: Str, well: Well) -> Bool {
   samples.size == well.depths.size and every i, sample in samples {
     sample.depth == well.depths[i] and match db.examinations.row((well_id, sample.depth.units)) {
       none => sample == Sample { depth: sample.depth }
-      some(stored) =>
-        shows_the_order(sample, well, held(stored)) and shows_the_reports(sample, held(stored))
+      some(stored) => shows_the_order(sample, well, held(stored))
+        and shows_the_reports(sample, held(stored))
+        and shows_the_changes(sample, held(stored))
     }
   }
 }
@@ -279,6 +365,12 @@ spec fn shows_the_reports(sample: Sample, order: Examination) -> Bool {
         and sample.reports[i].verdict == report.verdict
         and sample.reports[i].request?.note == report.request?.note
     }
+}
+
+spec fn shows_the_changes(sample: Sample, order: Examination) -> Bool {
+  sample.depth_changes.size == order.depth_changes.size and every i, change in order.depth_changes {
+    sample.depth_changes[i].from == change.from and sample.depth_changes[i].to == change.to
+  }
 }
 
 pub spec fn has_result(samples: [Sample], dated: Dated) -> Bool {

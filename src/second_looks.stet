@@ -140,6 +140,7 @@ spec fn differs_by_request(before: State, after: State, key: SampleKey, request:
     and held(now).ordered == held(was).ordered
     and held(now).started == held(was).started
     and held(now).reports == held(was).reports
+    and held(now).depth_changes == held(was).depth_changes
     and held(now).request == request
 }
 
