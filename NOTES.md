@@ -70,7 +70,7 @@
   Canceling the order drops those lines with the rest.
 - The page at an ordered sample's old depth links to where it is now, unless that depth is listed again.
 - A specialist's answer is refused if the order at that depth isn't the one that their page showed, as
-  when the team has just swapped two depths.
+  when the team has just swapped two depths. Once the page shows the other order, its form starts over.
 - Depths are pasted as one column or one row, and a wider table is refused. A point is always a
   decimal point, so 1.200 is 1.2.
 - An order uses one examination from the budget at once. Canceling it gives that back, and anyone on

@@ -12,12 +12,13 @@ That needs Node 22.15 or later. Open http://127.0.0.1:8081 and sign in. You're t
 2. Under **People**, invite its members, and the lab's specialists. `stet run` prints the mail with their links. To try it alone, put yourself on the team.
 3. The team adds a well and its samples under **Wells**, and orders the one that's suggested. The lab reports its age from the **Queue**.
 4. If a result looks wrong, the team asks for a free second look, from the sample's page, a range's card or a hold. That joins the queue, and the lab confirms the result, corrects it or sets it aside.
+5. If it's the depth that was mistyped, the team presses **Change depth** on the sample's page. That's free, and the sample keeps its order and results.
 
 Anyone can also create an account, but sees nothing until the manager puts them on a team. Any manager can demote or disable another.
 
 Disabling or demoting someone withdraws the unaccepted invitations that they were the last to send. **An invitation from before the app recorded senders stays,** since its sender isn't known. So after upgrading, look under **People** for anyone marked "Invited", and withdraw the invitation or send it again.
 
-**Take a backup before upgrading to second looks.** Older data opens as it is, with nothing confirmed. But once a request is open or answered, or a result has been confirmed or set aside, an earlier version refuses the data.
+**Take a backup before upgrading.** Older data opens as it is. But once an ordered sample's depth has been changed, a version from before that was possible refuses the data. The same goes for second looks, once a request is open or answered, or a result has been confirmed or set aside.
 
 ## What's proved
 
@@ -33,6 +34,7 @@ The proofs are about the server's queries and mutations, for calls that don't pa
 - An invitation's sender is only ever recorded as the person who is making the change, and is only forgotten along with the invitee's name.
 - Only the lab starts on a sample or a second look, or reports on it, which includes confirming it and setting it aside. No report is erased, and an order that has been started isn't canceled, unless the lab first puts it back.
 - Only its team asks for a second look, or withdraws one, and not while it's started. An answer closes the open request, and keeps it in the history. A sample's row has room for just one open request.
+- Only its team moves an order to another depth. It arrives whole, at one depth that had no order, with one more line in its history, in the name of whoever moved it. No such line is changed or erased while the order stands.
 - No order loses its sample or its well, and a current result's age stays on that well's list. This supposes that the rows were right when the server started, which is checked and not proved.
 
 **That valid work is accepted, and saved as it was sent** (src/orders.stet, lab.stet, second_looks.stet and samples.stet):
@@ -41,13 +43,15 @@ The proofs are about the server's queries and mutations, for calls that don't pa
 - A cancellation is accepted exactly when it's from the team, and the lab hasn't started.
 - A report is accepted exactly when it's from the lab, is on an ordered sample, follows the reports that were read, has one of the well's ages or none, and has a note if it's a correction.
 - Confirming or setting aside is accepted exactly when it's from the lab, follows the reports that were read, is of a result that has an age, and has a note if it sets that aside. A correction confirms nothing.
+- Each of those answers also has to be for the order that the page showed, if the page says which that was.
 - Asking is accepted exactly when it's from the team, and some sample that it names has an unconfirmed result with an age, and no open request. It opens one on just those. Withdrawing is accepted exactly when it's from the team, and a request is open and not started.
 - Neither asking nor withdrawing changes a well, a result or the number of a team's orders. The ranges follow from those alone, as below.
 - If adding or removing samples is accepted, it adds or removes just those.
+- A change of depth is accepted exactly when it's from the team, the old depth is listed, and it wouldn't put two orders at one depth. The new depth is then listed in place of the old, and any order is there with its answers, its open request and one more line in its history. No other order, well or budget used changes, and a refusal or the same depth changes nothing. The conflicts and ranges then follow from the present depths alone, as below.
 
 **What a team is told about a well,** from the saved rows to the reply (`wells.one`, src/samples.stet and survey.stet):
 
-- Every listed sample is there, with its status, its reports, whether it's confirmed, and any open request. Only its last report counts.
+- Every listed sample is there, with its status, its reports, its changes of depth, whether it's confirmed, and any open request. Only its last report counts.
 - A result is flagged as a conflict exactly when there's an older one above it.
 - There's one range for each change of age, from the top down. It ends at two results that aren't conflicts, and any result between those is one.
 - A result that's set aside never bounds a range, or makes another a conflict.
@@ -68,7 +72,7 @@ The proofs are about the server's queries and mutations, for calls that don't pa
 **That teams are kept apart** (src/access.stet and privacy.stet):
 
 - A saved well or examination opens only for its team and the lab, and the compiler checks that no query has another way to look inside one. The list of wells has exactly those that the person may see.
-- Each of the fourteen queries and mutations that take a well's id refuses another team's well just as it does a missing one. A new one is only covered once it's added to `WellCall`.
+- Each of the fifteen queries and mutations that take a well's id refuses another team's well just as it does a missing one. A new one is only covered once it's added to `WellCall`.
 - Changing another team's wells or orders makes no difference to the reply about any well. That says nothing of how long a reply takes.
 
 ## What's checked as the server runs
@@ -81,15 +85,16 @@ The proofs are about the server's queries and mutations, for calls that don't pa
 - Whether a well's top or bottom sample is suggested, and so just when its bottom is on hold. src/plain.tests compares whole surveys with a plain version.
 - That following the next samples after one wrong result pays for two more conflicts at most.
 - That disabling or demoting someone withdraws just their open invitations, and ends those links. src/invitations.tests compares generated runs with a plain list, and the compiler checks that no code outside src/people.stet disables an account or changes its role. That older invitations stay was tried by hand, on the last version's data.
-- The first screen's summaries, including "On hold" and each range's counts, the counts of samples and of second looks, which samples the page offers to ask about, and the queue's order. src/model.tests compares them with a plain list, after each of a generated run of orders, cancellations, requests, answers and crashes.
+- The first screen's summaries, including "On hold" and each range's counts, the counts of samples and of second looks, which samples the page offers to ask about, and the queue's order. src/model.tests compares them with a plain list, after each of a generated run of orders, cancellations, requests, answers, changes of depth and crashes.
 - That ordering a suggestion is accepted while it's current, and refused once it isn't. That the other permitted changes are accepted, and that a well with orders isn't deleted.
-- That a new well, a budget, a start on a sample or a request, and an invitation are saved as they were sent. The names and times in a sample's history, and the queue's marks and notes.
-- That an order or a result is saved once, through races, lost replies and crashes, and a request through races and crashes.
-- That the last version's data opens. test/older_data.py starts on a small store that it saved.
+- That a new well, a budget, a start on a sample or a request, and an invitation are saved as they were sent. The names, times and order of the lines in a sample's history, and the queue's marks and notes.
+- That an order or a result is saved once, through races, lost replies and crashes, and a request or a change of depth through races and crashes.
+- That a sample keeps its place in the queue when its depth changes, and that the page says which order an answer is for.
+- That earlier versions' data opens. test/older_data.py and older_requests.py each start on a small store that one of them saved.
 - That no other reply tells another team anything about a well: the summaries, the spreadsheets, and those to its own changes.
 - Signing in, invitations and withdrawing them, roles, the spreadsheets, reading pasted depths, the order of the standard ages, and all that the page shows, including the words "In doubt" and "Confirmed".
 
-`stet prove` checks the proofs, and `stet test --scripts` runs the tests. Its scripts open the built server's page in Chromium, fill a well of 5,000 samples, and open the older store. The last two need Python 3.
+`stet prove` checks the proofs, and `stet test --scripts` runs the tests. Its scripts open the built server's page in Chromium, fill a well of 5,000 samples, and open the older stores. All but the first need Python 3.
 
 ## What many wells cost
 
