@@ -140,6 +140,12 @@ fn set_up_team(name: Str) -> Customer {
   admin.send(Server.people.withdraw(gone_id))
   for role in [Role.staff, :member] { _ = admin.send(Server.people.set_role(open_id, role)) }
 
+  // Each of these answers only works once, so they come last.
+  member.send(Server.orders.place(well, 4))
+  shown = member.send(Server.wells.one(well)).samples
+  sam.send(Server.lab.report(well, 4, Seen.of(0), Finding { age: "Miocene" }, shown[3].ordered?.at))
+  sam.send(Server.lab.judge(well, 1, Seen.of(2), :confirmed, "", shown[0].ordered?.at))
+
   Customer {
     people: [member],
     staff: [copy admin, copy sam],  // They may see every team's data.
