@@ -24,26 +24,28 @@ Disabling or demoting someone withdraws the unaccepted invitations that they wer
 
 The proofs are about the server's queries and mutations, for calls that don't panic. They take the store's word for what it saves, and sign-in's for who is calling. They stop at the reply, so none covers the page.
 
+**They don't show that a press acts on the sample that the person saw.** A call names its sample by depth, so each rule below is about whichever sample is at that depth when the call arrives. After a change of depth, that may be another sample, or none. [REVIEWS.md](REVIEWS.md) has examples.
+
 **For every change that the server can make** (src/rules.stet):
 
-- A team's orders never exceed its budget. They're counted through an index, and that count is proved to equal the saved orders.
+- A team's orders never exceed its budget. Every saved order is counted.
 - Only a team places or cancels its orders, and only it or the lab changes its wells.
 - A well's team and unit never change. Only its team lists its samples or deletes it. Once it has orders, only the lab changes its ages.
-- No well is given the same age twice, ignoring case.
+- No well is given the same age twice. Spotting two that differ only in case or spaces is only tested.
 - Only the lab's manager sets a budget, or says who is on a team.
-- An invitation's sender is only ever recorded as the person who is making the change, and is only forgotten along with the invitee's name.
+- Nobody can record an invitation as sent by someone else. Its sender is forgotten only when the invitee's name is removed too.
 - Only the lab starts on a sample or a second look, or reports on it, which includes confirming it and setting it aside. No report is erased, and an order that has been started isn't canceled, unless the lab first puts it back.
-- Only its team asks for a second look, or withdraws one, and not while it's started. An answer closes the open request, and keeps it in the history. A sample's row has room for just one open request.
+- Only its team asks for a second look, or withdraws one, and not while it's started. A sample has one open request at most. An answer closes it, and keeps it in the history.
 - Only its team moves an order to another depth. It arrives whole, at one depth that had no order, with one more line in its history, in the name of whoever moved it. No such line is changed or erased while the order stands.
 - No order loses its sample or its well, and a current result's age stays on that well's list. This supposes that the rows were right when the server started, which is checked and not proved.
 
 **That valid work is accepted, and saved as it was sent** (src/orders.stet, lab.stet, second_looks.stet and samples.stet):
 
 - An order is accepted exactly when the sample is listed in one of the team's wells, hasn't been ordered, and there's budget left. It changes no other order. Ordering a suggestion needs all that too.
-- A cancellation is accepted exactly when it's from the team, and the lab hasn't started.
-- A report is accepted exactly when it's from the lab, is on an ordered sample, follows the reports that were read, has one of the well's ages or none, and has a note if it's a correction.
-- Confirming or setting aside is accepted exactly when it's from the lab, follows the reports that were read, is of a result that has an age, and has a note if it sets that aside. A correction confirms nothing.
-- Each of those answers also has to be for the order that the page showed, if the page says which that was.
+- A cancellation is accepted exactly when it's from the team, and the lab hasn't started. If there's no order at that depth, it's accepted and does nothing.
+- A report that's up to date is accepted exactly when it's from the lab, is on an ordered sample, has one of the well's ages or none, and has a note if it's a correction.
+- Confirming or setting aside, if it's up to date, is accepted exactly when it's from the lab and the result has an age. Setting aside also needs a note. A correction confirms nothing.
+- An answer that's out of date is refused. That's when the sample has had an answer that the page didn't show, or was ordered at a different time than it showed. So two orders from the same millisecond aren't told apart, and nor are any two in a tab that was opened before depths could be changed.
 - Asking is accepted exactly when it's from the team, and some sample that it names has an unconfirmed result with an age, and no open request. It opens one on just those. Withdrawing is accepted exactly when it's from the team, and a request is open and not started.
 - Neither asking nor withdrawing changes a well, a result or the number of a team's orders. The ranges follow from those alone, as below.
 - If adding or removing samples is accepted, it adds or removes just those.
@@ -59,8 +61,8 @@ The proofs are about the server's queries and mutations, for calls that don't pa
 - A range's suggestion is the stored sample in it that's nearest the middle, or the shallower of two. There's one whenever any is stored there.
 - A range is on hold exactly when it has a stored sample and two or more conflicts inside it. The hold names those conflicts and the range's top result. All that's said here of ranges and their suggestions, and above of orders, is true during a hold too.
 - If the bottom is on hold, the hold names the deepest usable result and the two or more conflicts below it, and the bottom sample isn't suggested.
-- The next sample is in store. If a range has a suggestion, nothing at the lab, no open request at its ends or inside it, and no hold, it's the one of those that's sure to take the most off its range, or the shallower of two.
-- The next sample is never among two conflicts, with no usable result to separate it from them.
+- The next sample is in store. It's the suggestion that's sure to take the most off its range, or the shallower of two. That passes over any range that's on hold, has a sample at the lab, or has an open request at an end or inside it. The well's top or bottom sample comes next only if no range is left.
+- The next sample is never from a stretch of the well that already has two conflicts. A stretch runs from one usable result to the next, or to the well's end.
 - The meter has the team's budget, and counts all of its orders. The lab's queue has exactly the orders with no report, and the open requests.
 
 **For any results and samples** (share/ranges.stet):
@@ -73,7 +75,7 @@ The proofs are about the server's queries and mutations, for calls that don't pa
 
 - A saved well or examination opens only for its team and the lab, and the compiler checks that no query has another way to look inside one. The list of wells has exactly those that the person may see.
 - Each of the fifteen queries and mutations that take a well's id refuses another team's well just as it does a missing one. A new one is only covered once it's added to `WellCall`.
-- Changing another team's wells or orders makes no difference to the reply about any well. That says nothing of how long a reply takes.
+- Changing another team's wells or orders makes no difference to what a team is told when it opens a well. That says nothing of the first screen, or of how long a reply takes.
 
 ## What's checked as the server runs
 
