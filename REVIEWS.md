@@ -38,3 +38,47 @@ I saw each of these. They look deliberate, but could hurt someone.
 - **May a specialist enable a team member whom the manager has disabled?** They can, and that person then spent the team's budget again. NOTES.md gives specialists only "invite or disable".
 - **Should older invitations outlive their sender?** On a version from before senders were recorded, a manager invited a second address as a manager. After the upgrade they were disabled, and that link still made them a manager. README.md warns of this.
 - **Should there be limits on wells and on changes of depth?** One team added 1,000 wells of 5,000 samples in 4 s, and the lab's list of wells then took 0.3 s. README.md warns of that. 1,000 changes to one sample took 1 s, and left a data folder of 3.6 MB.
+
+## 2027-01-09, a second review, of a767604
+
+The program is the one that was reviewed above, so I looked elsewhere, on the built server, from Chromium and by direct calls.
+
+- **Presses and forms:** double clicks, double taps and a held Enter on the order buttons, a note or an edit to the ages under a colleague's change, removing samples, and 24 odd ways to paste depths.
+- **Accounts:** being moved, demoted or disabled with a page open, another team on the same browser, two managers removing each other at once, and restarts with other values of ADMIN_EMAIL.
+- **Outages:** ordering while the server was down, inviting while the mail relay was down, and a second server on the same folder.
+- **Answers and size:** the cards, spreadsheets and conflict warnings of 60 random wells all matched a separate calculation. The report form stayed quick among 5,000 results, and real zone names fit on a phone.
+
+Nobody was charged twice, and no team saw another's wells. I didn't try a backup and restore.
+
+### Bugs, worst first
+
+The wells and people are as above, unless other ages are given.
+
+**1. An open "Remove" question takes a different sample off the list, or leaves one, with no message.** It's like bug 1 above, but in another dialog, and needs no race either.
+
+- **Input:** under Samples, Ann ticks 110 and 250, which are in store, and presses "Remove 2 samples". While the question is open, Bo changes 250 to 255, and then 240 to 250. Five seconds later, Ann presses Remove.
+- **Right answer:** the two that she ticked are removed, or she's told that the list has changed. The one that was at 240 stays, since nobody asked to remove it.
+- **What it did:** it removed 110 and the sample that had been at 240, which leaves no record. The one that she ticked is still listed at 255, and can be ordered. With only Bo's first change, it removed just 110, and didn't say so.
+
+**2. A well can have the same age twice, if the two differ by a space inside the name.** That shows a boundary and a conflict that aren't there.
+
+- **Input:** in a new well's form, add the ages Pliocene, `Late Miocene`, `Late  Miocene` (with two spaces) and Oligocene. The lab reports 100 as the first Late Miocene, 400 as the second, and a sample at 410 as the first.
+- **Right answer:** the second is refused with "That age is already on the list", as `late miocene ` is. NOTES.md says that no well is given the same age twice, and README.md counts two that "differ only in case or spaces" as the same.
+- **What it did:** it took both, and shows them with the same words. After the first two results, it showed "Late Miocene over Late Miocene" at 100–400, and suggested paying for 250. After the third, it said "410 m is Late Miocene, but lies below Late Miocene at 400 m."
+- **Also seen:** a no-break space, as from pasted text, gets through too. So do the teams `North Sea` and `North  Sea`, though team names are meant to be unique. The invitation's list of teams then has "North Sea" twice, so the manager can't tell whose wells they're giving someone. A team can have the wells `Skua 1` and `Skua  1` as well.
+
+**3. Searching for a depth as it's shown finds nothing.** This is a small one.
+
+- **Input:** under Samples, type `250 m` in the search box, while 250 is in store.
+- **Right answer:** the row that says "250 m".
+- **What it did:** it listed no rows, as if there were no such sample. A depth without its unit is found. The queue's search also misses `101 m` while that's on order. Under Samples, `Confirmed` and `Second look` find nothing either, though rows have those marks.
+
+### For the owner to decide
+
+I saw each of these. They follow the rules, but could hurt someone.
+
+- **Should a team be able to have new samples examined for free?** Its budget is 2, and both are used, on 100 and 400. It changes 400 to 250, which was in store, and asks for a second look. The queue says "250 m, Second look", so the lab takes out 250 and corrects the result. I repeated that for 320, 280 and 260, which finds the boundary, and 2 were still used. Only the sample's history shows the changes. The queue doesn't, and nothing limits them.
+- **Should an epoch and its own stages be allowed in one list?** Adding the standard lists "Cenozoic epochs" and "Neogene stages" puts Miocene above Tortonian, which is part of it, with no warning. 100 is Miocene, 300 is Tortonian and 400 is Miocene, and all three may be right. The page flags 400 as a conflict, shows a boundary "Miocene over Tortonian", and suggests paying for 200.
+- **Should the lab be able to respell an age?** Once a result is "Miocine", changing that to "Miocene" is refused, even for the lab. The only way is to add the right age and correct each result, which ends any confirmation.
+- **Should `1 200` be two depths?** On one line it's read as 1 and 200, and only the preview says so. `1,200` is refused for being unclear.
+- **Should the column tell long names apart?** Three zones that are named after species of Globigerinoides are all labeled "Globigerinoides …". The cards have their whole names.
