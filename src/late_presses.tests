@@ -1,0 +1,223 @@
+// A press acts only on the sample that the person chose, or is refused with a reason.
+import test_tabs { BrowserTab, css }
+import server/scenarios { becomes_true, move_clock, wait }
+import ../share/depths { Depth }
+import ./helpers { Site, long_site }
+import ./lab
+import ./main { play }
+import ./orders
+import ./samples
+import ./wells { member_of, specialist }
+
+with scenarios, test_tabs
+
+const replaced = "isn't the one that you were looking at"
+
+// The same well, with Bo in Ann's place.
+fn Site.as_teammate(self) -> Site { Site { ..self, ann: member_of(@team, "bo") } }
+
+fn Site.count(self) -> Int { @shown().samples.size }
+
+fn Site.start_changing(self, from: Str, to: Str) -> BrowserTab {
+  tab = @ann.open_tab("/wells/{@well}/{from}")
+  tab.click("Change depth")
+  tab.type("New depth in metres", to)
+  tab
+}
+
+test "an open dialog doesn't move a result that has taken its sample's depth" {
+  play(() => {
+    site = long_site(specialist("sam"), [("Pliocene", [100, 190]), ("Miocene", [400])])
+    (bo, tab) = (site.as_teammate(), site.start_changing("200", "205"))
+    bo.change_depth(200, 205)
+    bo.change_depth(190, 200)
+    expect becomes_true(15s, () => tab.screen().contains("Depth changed from 190 m to 200 m"))
+    for _ in 0..2 {
+      wait(1s)
+      tab.click("Save")
+      expect site.count() == 31 and site.ranges() == [(200, 400)] and site.next() == 300
+      expect tab.has_text(css("dialog"), replaced)
+    }
+
+    tab.click("Cancel")
+    tab.click("Change depth")
+    tab.type("New depth in metres", "202")
+    tab.click("Save")
+    expect site.ranges() == [(202, 400)]
+  })
+}
+
+test "an open dialog doesn't move a sample that has been listed at its depth since" {
+  play(() => {
+    site = long_site(specialist("sam"), [
+      ("Pliocene", [100, 320]),
+      ("Miocene", [250]),
+      ("Eocene", [400]),
+    ])
+    (bo, tab) = (site.as_teammate(), site.start_changing("320", "230"))
+    bo.change_depth(320, 230)
+    _ = bo.ann.send(Server.samples.add(site.well, [320]))
+    wait(5s)
+    tab.click("Save")
+    expect site.count() == 31 and site.sample(320).status is :stored and site.next() == 320
+    expect tab.has_text(css("dialog"), replaced)
+  })
+}
+
+fn Site.tick_110_and_250(self) -> BrowserTab {
+  tab = @ann.open_tab("/wells/{@well}?tab=samples")
+  for row in [2, 16] { tab.click(css("tbody tr:nth-child({row}) input")) }
+  tab
+}
+
+test "an open question removes the samples that were ticked, or none" {
+  play(() => {
+    (changes, refusal): (List<(Depth, Depth)>, Str?) = each(
+      ([(250, 255), (240, 250)], replaced),
+      ([(250, 255)], "250 m is no longer listed."),
+      ([(300, 305)], none),
+    )
+    site = long_site(specialist("sam"), [])
+    (bo, tab) = (site.as_teammate(), site.tick_110_and_250())
+    tab.click("Remove 2 samples")
+    for (from, to) in changes { bo.change_depth(from, to) }
+    wait(5s)
+    tab.click("Remove")
+    expect site.count() == if refusal is none { 29 } else { 31 }
+    if refusal is some(why) { expect tab.has_text(css("body"), why) }
+  })
+}
+
+test "a tick doesn't pass to another sample that takes its depth" {
+  play(() => {
+    site = long_site(specialist("sam"), [])
+    (bo, tab) = (site.as_teammate(), site.tick_110_and_250())
+    tab.set_network(:offline)
+    bo.change_depth(250, 255)
+    bo.change_depth(240, 250)
+    tab.set_network(:ok)
+    expect becomes_true(1m, () => tab.is_visible("255 m"))
+    wait(1s)
+    tab.click("Remove 1 sample")
+    tab.click("Remove")
+    expect site.count() == 30 and site.sample(250).status is :stored
+  })
+}
+
+test "a late cancellation is refused, and both orders stand" {
+  play(() => {
+    (site, is_replaced) = (long_site(specialist("sam"), []), each(true, false))
+    for depth in [Depth(150), 160] { site.order(depth) }
+    (bo, slow) = (site.as_teammate(), site.ann.open_tab("/wells/{site.well}/150"))
+    slow.set_network(:late_request(2s))
+    slow.click("Cancel the order for 150 m")
+    bo.change_depth(150, 155)
+    if is_replaced { bo.change_depth(160, 150) }
+    wait(15s)
+    expect site.used() == 2
+    expect slow.has_text(css("body"), if is_replaced { replaced } else { "no longer listed" })
+  })
+}
+
+test "two teammates who both cancel an order see no error, and get one examination back" {
+  play(() => {
+    site = long_site(specialist("sam"), [])
+    for depth in [Depth(150), 160] { site.order(depth) }
+    tabs = [copy site, site.as_teammate()].map(it => it.ann.open_tab("/wells/{site.well}/150"))
+    tabs[0].set_network(:late_request(2s))
+    for tab in tabs { tab.click("Cancel the order for 150 m") }
+    wait(15s)
+    expect site.used() == 1
+    expect tabs.all(tab => tab.is_visible("Order 150 m") and tab.count(css("#notices")) == 0)
+  })
+}
+
+type Stage = stored | ordered | started | dated | asked_about
+
+test "every other late press is refused too, though both samples would allow it" {
+  play(() => {
+    (stage, path, button): (Stage, Str, Str) = each(
+      (:stored, "/150", "Order 150 m"),
+      (:ordered, "queue", "Start on North-1 150 m"),
+      (:started, "/150", "Put back in the queue"),
+      (:dated, "/150", "Ask for a second look"),
+      (:dated, "", "Ask for a second look at 100 m and 150 m"),
+      (:asked_about, "/150", "Withdraw the request"),
+    )
+    sam = specialist("sam")
+    site = long_site(sam, [("Pliocene", [100])])
+    for depth in [Depth(150), 160] {
+      if stage is :ordered | :started { site.order(depth) }
+      if stage is :started { sam.send(Server.lab.start(site.well, depth)) }
+      if stage is :dated | :asked_about { site.examine(sam, depth, "Miocene") }
+      if stage is :asked_about { _ = site.ask([depth]) }
+    }
+
+    person = if stage is :ordered | :started { copy sam } else { copy site.ann }
+    slow = person.open_tab(if path == "queue" { "/queue" } else { "/wells/{site.well}{path}" })
+    slow.set_network(:late_request(2s))
+    slow.click(button)
+    site.change_depth(150, 155)
+    site.change_depth(160, 150)
+    before = site.shown()
+    wait(15s)
+    expect site.shown() == before and slow.has_text(css("body"), replaced)
+  })
+}
+
+test "a late order isn't placed on another sample that's suggested at the same depth" {
+  play(() => {
+    site = long_site(specialist("sam"), [("Pliocene", [100]), ("Miocene", [200])])
+    slow = site.ann.open_tab("/wells/{site.well}")
+    slow.set_network(:late_request(2s))
+    slow.click("Order this sample")
+    site.change_depth(150, 155)
+    site.change_depth(160, 150)
+    wait(15s)
+    expect site.next() == 150 and site.used() == 2 and slow.has_text(css("body"), replaced)
+  })
+}
+
+test "a note that was begun for one sample isn't sent about another without a word" {
+  play(() => {
+    site = long_site(specialist("sam"), [("Miocene", [150, 160])])
+    tab = site.ann.open_tab("/wells/{site.well}/150")
+    tab.type("Note for the lab (optional)", "Caved?")
+    tab.set_network(:offline)
+    site.change_depth(150, 155)
+    site.change_depth(160, 150)
+    tab.set_network(:ok)
+    expect becomes_true(1m, () => tab.is_visible("Depth changed from 160 m to 150 m"))
+    wait(1s)
+    tab.click("Ask for a second look")
+    expect site.shown().tally.second_looks == 0 and tab.has_text(css("form"), replaced)
+
+    wait(1s)
+    tab.click("Ask for a second look")
+    expect site.sample(150).request?.note == "Caved?"
+  })
+}
+
+test "an answer doesn't land on another order from the same millisecond" {
+  play(() => {
+    sam = specialist("sam")
+    site = long_site(sam, [])
+    (bo, began) = (site.as_teammate(), Clock.now())
+    site.order(200)
+    move_clock(began - Clock.now())
+    bo.order(210)
+    expect site.sample(200).ordered?.at == site.sample(210).ordered?.at
+
+    slow = sam.open_tab("/wells/{site.well}/200")
+    slow.click("Eocene")
+    slow.set_network(:late_request(2s))
+    slow.click("Send the result")
+    for (from, to) in [(Depth(200), Depth(999)), (210, 200), (999, 210)] {
+      site.change_depth(from, to)
+    }
+
+    wait(15s)
+    expect sam.send(Server.lab.queue()).size == 2 and slow.has_text(css("body"), replaced)
+    expect not slow.is_checked("Eocene")
+  })
+}
