@@ -1,13 +1,16 @@
 // A press acts only on the sample that the person chose, or is refused with a reason.
+import calls { Seen }
 import test_tabs { BrowserTab, css }
-import server/scenarios { becomes_true, move_clock, wait }
+import server/scenarios { TestClient, becomes_true, kill, move_clock, start, wait }
 import ../share/depths { Depth }
-import ./helpers { Site, long_site }
-import ./lab
+import ./helpers { Site, long_site, new_site }
+import ./lab { Finding }
 import ./main { play }
 import ./orders
 import ./samples
-import ./wells { member_of, specialist }
+import ./second_looks
+import ./survey { Suggestion }
+import ./wells { ShownWell, member_of, specialist }
 
 with scenarios, test_tabs
 
@@ -17,6 +20,135 @@ const replaced = "isn't the one that you were looking at"
 fn Site.as_teammate(self) -> Site { Site { ..self, ann: member_of(@team, "bo") } }
 
 fn Site.count(self) -> Int { @shown().samples.size }
+
+type Stage = stored | ordered | started | dated | asked_about
+
+fn Site.bring_to(self, sam: TestClient, depth: Depth, stage: Stage) {
+  if stage is :ordered | :started { @order(depth) }
+  if stage is :started { sam.send(Server.lab.start(@well, depth)) }
+  if stage is :dated | :asked_about { @examine(sam, depth, "Miocene") }
+  if stage is :asked_about { _ = @ask([depth]) }
+}
+
+// ## Any press, after any changes
+
+// Every press on a sample, with a stage at which it's allowed.
+table Press   | stage: Stage | is_by_lab: Bool | is_on_two: Bool {
+  order       | :stored      | false           | false
+  follow      | :stored      | false           | false
+  remove      | :stored      | false           | true
+  move_stored | :stored      | false           | false
+  move_result | :dated       | false           | false
+  cancel      | :ordered     | false           | false
+  start       | :ordered     | true            | false
+  put_back    | :started     | true            | false
+  report      | :ordered     | true            | false
+  judge       | :dated       | true            | false
+  ask         | :dated       | false           | true
+  withdraw    | :asked_about | false           | false
+}
+
+// A press is on the first of these, or the first two. The third is at the same stage as they are,
+// the fourth is in store, and the last isn't listed.
+const spots: List<Depth> = [100, 110, 120, 130, 135]
+
+type Spot = Int where 0 <= it <= 4
+type Change = change_depth(from: Spot, to: Spot) | unlist(Spot) | list(Spot) | restart
+type Changes = List<Change> where it.size <= 4
+
+// Returns the depths that a sample has left, or that one has taken.
+fn Site.make(self, change: Change) -> List<Depth> {
+  match change {
+    :change_depth(from, to) => {
+      @change_depth(spots[from], spots[to]) catch _ { return [] }
+      if from == to { [] } else { [spots[from], spots[to]] }
+    }
+    :unlist(at) => {
+      @ann.send(Server.samples.remove(@well, [spots[at]])) catch _ { return [] }
+      [spots[at]]
+    }
+    :list(at) => if @ann.send(Server.samples.add(@well, [spots[at]])) == 0 {
+      []
+    } else {
+      [spots[at]]
+    }
+    :restart => {
+      kill()
+      start([])
+      []
+    }
+  }
+}
+
+// Sends the press for what `seen` showed. Returns why it's refused, if it is.
+fn Site.refusal_of(self, person: TestClient, press: Press, seen: ShownWell) -> Text? {
+  (first, second, id) = (seen.samples[0].depth, seen.samples[1].depth, @well)
+  ordered_at = seen.samples[0].ordered?.at
+  reply = match press {
+    :order => person.post_call(Server.orders.place(id, first))
+    :follow =>
+      person.post_call(Server.orders.follow(id, Suggestion { depth: first, aim: :date_top }))
+    :remove => person.post_call(Server.samples.remove(id, [first, second]))
+    :move_stored | :move_result => person.post_call(Server.samples.change_depth(id, first, 5))
+    :cancel => person.post_call(Server.orders.cancel(id, first))
+    :start => person.post_call(Server.lab.start(id, first))
+    :put_back => person.post_call(Server.lab.put_back(id, first))
+    :report => person.post_call(
+      Server.lab.report(id, first, Seen.of(0), Finding { age: "Eocene" }, ordered_at)
+    )
+    :judge => person.post_call(Server.lab.judge(id, first, Seen.of(1), :confirmed, "", ordered_at))
+    :ask => person.post_call(Server.second_looks.ask(id, [first, second], ""))
+    :withdraw => person.post_call(Server.second_looks.withdraw(id, first))
+  }
+
+  if reply.status() == 200 { return none }
+  expect reply.status() == 400
+  reply.body
+}
+
+fn press_late(press: Press, earlier: [Change], meanwhile: [Change]) {
+  play(() => {
+    (site, sam) = (new_site(budget: 9), specialist("sam"))
+    for change in earlier { _ = site.make(change) }
+    _ = site.ann.send(Server.samples.add(site.well, spots[..4]))
+    for depth in spots[..3] { site.bring_to(sam, depth, press.stage) }
+
+    seen = site.shown()
+    chosen = spots[..if press.is_on_two { 2 } else { 1 }]
+    var disturbed = List<Depth>()
+    for change in meanwhile { disturbed += site.make(change) }
+    before = site.shown()
+    refusal = site.refusal_of(if press.is_by_lab { sam } else { site.ann }, press, seen)
+    if chosen.any(depth => disturbed.has(depth)) {
+      expect refusal is some(why) and (why.contains(replaced) or why.contains("no longer listed"))
+      expect site.shown() == before
+    } else {
+      expect refusal is none and site.shown() != before
+    }
+  })
+}
+
+test "a press is refused exactly when its sample has left its depth, or another has taken it" (
+  press: Press,
+  earlier: Changes,
+  meanwhile: Changes,
+) {
+  set_time_limit(2m)
+  press_late(press, earlier, meanwhile)
+}
+
+test "each press is refused after a swap, a return or a join, and not after other changes" {
+  set_time_limit(2m)
+  meanwhile: List<Change> = each(
+    [:change_depth(0, 4), :change_depth(2, 0), :restart],
+    [:change_depth(0, 4), :change_depth(4, 0)],
+    [:change_depth(3, 0)],
+    [:change_depth(2, 4), :unlist(3), :list(0), :change_depth(0, 0)],
+  )
+  press_late(Press.all[each(0..Press.all.size)], [], meanwhile)
+}
+
+// ## Through the page
 
 fn Site.start_changing(self, from: Str, to: Str) -> BrowserTab {
   tab = @ann.open_tab("/wells/{@well}/{from}")
@@ -132,8 +264,6 @@ test "two teammates who both cancel an order see no error, and get one examinati
   })
 }
 
-type Stage = stored | ordered | started | dated | asked_about
-
 test "every other late press is refused too, though both samples would allow it" {
   play(() => {
     (stage, path, button): (Stage, Str, Str) = each(
@@ -146,12 +276,7 @@ test "every other late press is refused too, though both samples would allow it"
     )
     sam = specialist("sam")
     site = long_site(sam, [("Pliocene", [100])])
-    for depth in [Depth(150), 160] {
-      if stage is :ordered | :started { site.order(depth) }
-      if stage is :started { sam.send(Server.lab.start(site.well, depth)) }
-      if stage is :dated | :asked_about { site.examine(sam, depth, "Miocene") }
-      if stage is :asked_about { _ = site.ask([depth]) }
-    }
+    for depth in [Depth(150), 160] { site.bring_to(sam, depth, stage) }
 
     person = if stage is :ordered | :started { copy sam } else { copy site.ann }
     slow = person.open_tab(if path == "queue" { "/queue" } else { "/wells/{site.well}{path}" })
