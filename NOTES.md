@@ -21,6 +21,7 @@
 - Nobody pays twice for a sample.
 - Only a team can spend its budget, and only the lab's manager can change it.
 - A team sees and changes only its own wells. Only it lists their samples, or deletes one.
+- A press acts only on the sample that the person chose, or is refused with a reason.
 - Only a sample's own team changes its depth, and an ordered sample's history shows every change made
   since it was ordered.
 - After a change of depth, the conflicts, ranges and next sample are what they'd be if the depth had
@@ -60,8 +61,7 @@
 - A sample is known by its depth, from 0 to 50000 with up to two decimals. A well has at most 5,000.
   Listing a depth again changes nothing.
 - Anyone on the team can change a sample's depth from its page, whatever its status. It's free, even
-  with no budget left. Giving the same depth changes nothing, and a depth that's no longer listed is
-  refused.
+  with no budget left. Giving the same depth changes nothing.
 - The sample takes its order, answers, confirmation and open request to the new depth, and the old one
   is no longer listed. It keeps its place in the queue, even among requests that were made in one press.
 - If the new depth is listed already, the two become one sample, which has the order and history of
@@ -69,8 +69,16 @@
 - A change adds a line to the history, by its time, only if the sample that's changed has been ordered.
   Canceling the order drops those lines with the rest.
 - The page at an ordered sample's old depth links to where it is now, unless that depth is listed again.
-- A specialist's answer is refused if the order at that depth isn't the one that their page showed, as
-  when the team has just swapped two depths. Once the page shows the other order, its form starts over.
+- A press on a sample is refused if, since it was chosen, it has been moved or removed, or another has
+  been moved to its depth. That's so even if it has come back, or the two were joined. The refusal says
+  why, and changes nothing for any sample in that press. Changes to other samples refuse nothing.
+- A sample is chosen by opening "Change depth", ticking it or beginning a note for the lab, and otherwise
+  by the press itself, as the page then showed it. The dialog has to be opened afresh after a refusal.
+  A note stays, and can be sent again about the sample that's now shown.
+- A tick is dropped once the list shows that its sample has gone, and never passes to another.
+- A specialist's answer is also refused if the order that their page showed has been canceled and placed
+  again. Once the page shows another order or sample, its form starts over.
+- A page from before presses named their samples is told to reload.
 - Depths are pasted as one column or one row, and a wider table is refused. A point is always a
   decimal point, so 1.200 is 1.2.
 - An order uses one examination from the budget at once. Canceling it gives that back, and anyone on

@@ -18,13 +18,13 @@ Anyone can also create an account, but sees nothing until the manager puts them 
 
 Disabling or demoting someone withdraws the unaccepted invitations that they were the last to send. **An invitation from before the app recorded senders stays,** since its sender isn't known. So after upgrading, look under **People** for anyone marked "Invited", and withdraw the invitation or send it again.
 
-**Take a backup before upgrading.** Older data opens as it is. But once an ordered sample's depth has been changed, a version from before that was possible refuses the data. The same goes for second looks, once a request is open or answered, or a result has been confirmed or set aside.
+**Take a backup before upgrading.** Older data opens as it is. But once a sample has been removed or its depth changed, a version from before turnovers were kept refuses the data. The same goes for second looks, once a request is open or answered, or a result has been confirmed or set aside.
 
 ## What's proved
 
 The proofs are about the server's queries and mutations, for calls that don't panic. They take the store's word for what it saves, and sign-in's for who is calling. They stop at the reply, so none covers the page.
 
-**They don't show that a press acts on the sample that the person saw.** A call names its sample by depth, so each rule below is about whichever sample is at that depth when the call arrives. After a change of depth, that may be another sample, or none. [REVIEWS.md](REVIEWS.md) has examples.
+A press names its sample by its depth and that depth's *turnover*, which counts the times that a sample has left it or been moved to it. The sample is *still there* if that depth is listed, and its turnover is the same. That the page sends the turnover that it showed when the person chose is only tested.
 
 **For every change that the server can make** (src/rules.stet):
 
@@ -37,23 +37,26 @@ The proofs are about the server's queries and mutations, for calls that don't pa
 - Only the lab starts on a sample or a second look, or reports on it, which includes confirming it and setting it aside. No report is erased, and an order that has been started isn't canceled, unless the lab first puts it back.
 - Only its team asks for a second look, or withdraws one, and not while it's started. A sample has one open request at most. An answer closes it, and keeps it in the history.
 - Only its team moves an order to another depth. It arrives whole, at one depth that had no order, with one more line in its history, in the name of whoever moved it. No such line is changed or erased while the order stands.
+- A depth's turnover rises whenever it stops being listed or an order is moved there, and never falls while the well exists.
 - No order loses its sample or its well, and a current result's age stays on that well's list. This supposes that the rows were right when the server started, which is checked and not proved.
 
 **That valid work is accepted, and saved as it was sent** (src/orders.stet, lab.stet, second_looks.stet and samples.stet):
 
-- An order is accepted exactly when the sample is listed in one of the team's wells, hasn't been ordered, and there's budget left. It changes no other order. Ordering a suggestion needs all that too.
-- A cancellation is accepted exactly when it's from the team, and the lab hasn't started. If there's no order at that depth, it's accepted and does nothing.
+- Ordering, canceling, removing, changing a depth, asking, withdrawing, starting, putting back and answering are each refused unless every sample that the press names is still there. The rest of this list is about presses that pass that test.
+- A removal or a change of depth raises the turnover at just the depths that it names, even when it joins two samples.
+- An order is accepted exactly when the sample is in one of the team's wells, hasn't been ordered, and there's budget left. It changes no other order. Ordering a suggestion needs all that too.
+- A cancellation is accepted exactly when it's from the team, and the lab hasn't started. If the sample has no order, it's accepted and does nothing.
 - A report that's up to date is accepted exactly when it's from the lab, is on an ordered sample, has one of the well's ages or none, and has a note if it's a correction.
 - Confirming or setting aside, if it's up to date, is accepted exactly when it's from the lab and the result has an age. Setting aside also needs a note. A correction confirms nothing.
-- An answer that's out of date is refused. That's when the sample has had an answer that the page didn't show, or was ordered at a different time than it showed. So two orders from the same millisecond aren't told apart, and nor are any two in a tab that was opened before depths could be changed.
+- An answer that's out of date is refused. That's when the sample has had an answer that the page didn't show, or was ordered at a different time than it showed.
 - Asking is accepted exactly when it's from the team, and some sample that it names has an unconfirmed result with an age, and no open request. It opens one on just those. Withdrawing is accepted exactly when it's from the team, and a request is open and not started.
 - Neither asking nor withdrawing changes a well, a result or the number of a team's orders. The ranges follow from those alone, as below.
 - If adding or removing samples is accepted, it adds or removes just those.
-- A change of depth is accepted exactly when it's from the team, the old depth is listed, and it wouldn't put two orders at one depth. The new depth is then listed in place of the old, and any order is there with its answers, its open request and one more line in its history. No other order, well or budget used changes, and a refusal or the same depth changes nothing. The conflicts and ranges then follow from the present depths alone, as below.
+- A change of depth is accepted exactly when it's from the team, and it wouldn't put two orders at one depth. The new depth is then listed in place of the old, and any order is there with its answers, its open request and one more line in its history. No other order, well or budget used changes, and a refusal or the same depth changes nothing. The conflicts and ranges then follow from the present depths alone, as below.
 
 **What a team is told about a well,** from the saved rows to the reply (`wells.one`, src/samples.stet and survey.stet):
 
-- Every listed sample is there, with its status, its reports, its changes of depth, whether it's confirmed, and any open request. Only its last report counts.
+- Every listed sample is there, with its turnover, its status, its reports, its changes of depth, whether it's confirmed, and any open request. Only its last report counts.
 - A result is flagged as a conflict exactly when there's an older one above it.
 - There's one range for each change of age, from the top down. It ends at two results that aren't conflicts, and any result between those is one.
 - A result that's set aside never bounds a range, or makes another a conflict.
@@ -91,7 +94,8 @@ The proofs are about the server's queries and mutations, for calls that don't pa
 - That ordering a suggestion is accepted while it's current, and refused once it isn't. That the other permitted changes are accepted, and that a well with orders isn't deleted.
 - That a new well, a budget, a start on a sample or a request, and an invitation are saved as they were sent. The names, times and order of the lines in a sample's history, and the queue's marks and notes.
 - That an order or a result is saved once, through races, lost replies and crashes, and a request or a change of depth through races and crashes.
-- That a sample keeps its place in the queue when its depth changes, and that the page says which order an answer is for.
+- That a sample keeps its place in the queue when its depth changes.
+- That each button, tick, note and dialog names the sample that was chosen, and an answer its order. src/late_presses.tests also sends each kind of press after generated changes to the list.
 - That earlier versions' data opens. test/older_data.py and older_requests.py each start on a small store that one of them saved.
 - That no other reply tells another team anything about a well: the summaries, the spreadsheets, and those to its own changes.
 - Signing in, invitations and withdrawing them, roles, the spreadsheets, reading pasted depths, the order of the standard ages, and all that the page shows, including the words "In doubt" and "Confirmed".

@@ -5,7 +5,7 @@ import server/backend { User }
 import server/private_rows { Private }
 import ../share/depths { Depth }
 import ./roles { Role }
-import ./state { Examination, SampleKey, State, Well, held }
+import ./state { Chosen, Examination, SampleKey, State, Well, held }
 
 pub fn check_is_manager(rank: Int) {
   if rank < Role.admin.rank() { fail calls.forbidden("Only the lab's manager can do that.") }
@@ -102,9 +102,41 @@ pub fn visible_well_ids(db: State, user: User) -> List<Text> {
   db.wells.all_with_key(it => it.team, team_id).keys()
 }
 
-// ## Examinations
+// ## Samples and examinations
 
 pub fn OpenWell.key(self, depth: Depth) -> SampleKey { (@id, depth.units) }
+
+// The sample is listed, and none has left its depth or been moved there since it was chosen.
+pub spec fn is_still_there(db: State, well_id: Str, chosen: Chosen) -> Bool {
+  db.wells.row(well_id) is some(stored)
+    and held(stored).depths.has(chosen.depth)
+    and (db.turnovers.row((well_id, chosen.depth.units)) else 0) == chosen.turnover
+}
+
+// Every press on a sample gets its depth from here, and so is refused if it's too late.
+pub fn depth_of(db: State, well: OpenWell, chosen: Chosen) -> Depth {
+  depth = chosen.depth
+  if not well.row.depths.has(depth) {
+    fail calls.invalid(
+      "{well.row.unit.text(depth)} is no longer listed. The team has removed that sample, or changed its depth."
+    )
+  }
+
+  if db.turnover(well.key(depth)) != chosen.turnover {
+    fail calls.invalid(
+      "The sample at {well.row.unit.text(depth)} isn't the one that you were looking at, or has been moved or joined since. Nothing was changed."
+    )
+  }
+
+  depth
+}
+
+// The same, for a press on several samples. It's refused if it's too late for any.
+pub fn depths_of(db: State, well: OpenWell, all_chosen: [Chosen]) -> List<Depth> {
+  claim if succeeds { result == all_chosen.map(chosen => chosen.depth) }
+
+  all_chosen.map(chosen => depth_of(db, well, chosen))
+}
 
 // Returns none if the sample hasn't been ordered.
 pub fn examination(db: State, user: User, well: OpenWell, depth: Depth) -> Examination? {

@@ -5,12 +5,12 @@ import server/scenarios { anonymous }
 import server/two_worlds
 import ../share/depths { Depth }
 import ./account { joined, signed_in }
+import ./helpers { original }
 import ./lab { Finding }
 import ./main { play }
 import ./people { invited, pending }
 import ./roles { Role }
 import ./state { Name }
-import ./survey { Suggestion }
 import ./teams { new_team }
 import ./wells { Details, Outline, epochs, member_of, new_well, specialist }
 import ./samples
@@ -45,8 +45,8 @@ test "only staff can tell what a member's email address is" with scenarios {
     well = new_well(bo, "ann@example.com")
     _ = bo.send(renaming(well, "ann@example.com", "amy@example.com"))
     _ = bo.send(Server.samples.add(well, [100]))
-    bo.send(Server.orders.follow(well, Suggestion { depth: 100, aim: :date_top }))
-    bo.send(Server.orders.cancel(well, 100))
+    bo.send(Server.orders.follow(well, original(100), :date_top))
+    bo.send(Server.orders.cancel(well, original(100)))
     bo.send(deleting(well, "amy@example.com", sample_count: 1))
   })
 }
@@ -61,10 +61,10 @@ test "another team can't tell that a well exists, or what was found in it" with 
       reply = ann.post_call(Server.wells.add(Details { name: "North-1", ages: epochs }, :metres))
       well = reply.text_at("")
       _ = ann.send(Server.samples.add(well, [100, 200]))
-      ann.send(Server.orders.place(well, 100))
-      sam.send(Server.lab.report(well, 100, Seen.of(0), Finding { age: "Eocene" }))
-      _ = ann.send(Server.second_looks.ask(well, [100], "Caved?"))
-      ann.send(Server.samples.change_depth(well, 100, 150))
+      ann.send(Server.orders.place(well, original(100)))
+      sam.send(Server.lab.report(well, original(100), Seen.of(0), Finding { age: "Eocene" }))
+      _ = ann.send(Server.second_looks.ask(well, [original(100)], "Caved?"))
+      ann.send(Server.samples.change_depth(well, original(100), 150))
       reply
     })
 
@@ -119,20 +119,30 @@ fn set_up_team(name: Str) -> Customer {
     if spare == "{name}-3" { member.send(Server.wells.delete(Seen.of(outline))) }
   }
 
-  _ = member.send(Server.samples.add(well, [1, 2, 3, 4, 5]))
-  for depth in [1, 2, 5] {
-    member.send(Server.orders.place(well, Depth.units(depth * 100)))
+  // The test takes a depth for an id, so it would see a leak if both teams listed the same one.
+  listed: List<Depth> = if name == access_test.names[0] {
+    [1, 2, 3, 4, 5]
+  } else {
+    [11, 12, 13, 14, 15]
   }
 
-  sam.send(Server.lab.report(well, 1, Seen.of(0), Finding { age: "Miocene", note: "{name} forms" }))
-  sam.send(Server.lab.report(well, 5, Seen.of(0), Finding { age: "Eocene" }))
-  _ = member.send(Server.second_looks.ask(well, [1, 5], "{name} doubts"))
-  member.send(Server.second_looks.withdraw(well, 5))
-  _ = member.send(Server.second_looks.ask(well, [5], ""))
-  sam.send(Server.lab.judge(well, 1, Seen.of(1), :confirmed, "{name} again"))
-  member.send(Server.samples.change_depth(well, 5, 6))
+  _ = member.send(Server.samples.add(well, listed))
+  (top, fourth, bottom) = (original(listed[0]), original(listed[3]), original(listed[4]))
+  for at in [0, 1, 4] { member.send(Server.orders.place(well, original(listed[at]))) }
+
+  sam.send(Server.lab.report(well, top, Seen.of(0), Finding {
+    age: "Miocene",
+    note: "{name} forms",
+  }))
+
+  sam.send(Server.lab.report(well, bottom, Seen.of(0), Finding { age: "Eocene" }))
+  _ = member.send(Server.second_looks.ask(well, [top, bottom], "{name} doubts"))
+  member.send(Server.second_looks.withdraw(well, bottom))
+  _ = member.send(Server.second_looks.ask(well, [bottom], ""))
+  sam.send(Server.lab.judge(well, top, Seen.of(1), :confirmed, "{name} again"))
+  member.send(Server.samples.change_depth(well, bottom, Depth(bottom.depth + 1)))
   suggestion = member.send(Server.wells.one(well)).survey.boundaries[0].suggestion else never
-  member.send(Server.orders.follow(well, suggestion))
+  member.send(Server.orders.follow(well, original(suggestion.depth), suggestion.aim))
 
   // The search repeats these on the invitation that's left open.
   ((gone_id, _), (open_id, _)) =
@@ -141,10 +151,12 @@ fn set_up_team(name: Str) -> Customer {
   for role in [Role.staff, :member] { _ = admin.send(Server.people.set_role(open_id, role)) }
 
   // Each of these answers only works once, so they come last.
-  member.send(Server.orders.place(well, 4))
+  member.send(Server.orders.place(well, fourth))
   shown = member.send(Server.wells.one(well)).samples
-  sam.send(Server.lab.report(well, 4, Seen.of(0), Finding { age: "Miocene" }, shown[3].ordered?.at))
-  sam.send(Server.lab.judge(well, 1, Seen.of(2), :confirmed, "", shown[0].ordered?.at))
+  sam.send(
+    Server.lab.report(well, fourth, Seen.of(0), Finding { age: "Miocene" }, shown[3].ordered?.at)
+  )
+  sam.send(Server.lab.judge(well, top, Seen.of(2), :confirmed, "", shown[0].ordered?.at))
 
   Customer {
     people: [member],

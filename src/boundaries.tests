@@ -25,7 +25,7 @@ test "a team pins a boundary by following the suggestions" {
       expect becomes_true(15s, () => next_sample(tab)[0] == "{metres} m")
       tab.click("Order this sample")
       depth = Depth.units(metres * 100)
-      sam.send(Server.lab.report(site.well, depth, Seen.of(0), Finding { age }))
+      sam.send(Server.lab.report(site.well, site.at(depth), Seen.of(0), Finding { age }))
     }
 
     pinned = "Every boundary is pinned as tightly as the stored samples allow."

@@ -5,7 +5,7 @@ import test_tabs { BrowserTab, css }
 import server/scenarios { TestClient, becomes_true, kill, start, wait }
 import ../share/depths { Depth }
 import ./account { signed_in }
-import ./helpers { Site, long_site }
+import ./helpers { Site, long_site, original }
 import ./lab { Finding }
 import ./main { play }
 import ./samples { Sample }
@@ -29,7 +29,7 @@ test "a sample in store changes its depth, and has no history" {
     expect site.next() == 250
     site.change_depth(250, 405)
     expect site.depths().size == 31 and not site.depths().has(250)
-    expect site.sample(405) == Sample { depth: 405 } and site.next() == 240
+    expect site.sample(405) == Sample { depth: 405, turnover: 1 } and site.next() == 240
   })
 }
 
@@ -61,7 +61,8 @@ test "a sample in store that moves to an ordered one leaves that as it was" {
     site.change_depth(320, 230)
     site.change_depth(330, 240)
     expect site.depths().size == 29 and site.used() == 1
-    expect site.sample(230) == examined and site.sample(240) == stored
+    expect site.sample(230) == Sample { ..examined, turnover: 1 }
+    expect site.sample(240) == Sample { ..stored, turnover: 1 }
   })
 }
 
@@ -70,16 +71,16 @@ test "an order keeps its place in the queue, and whoever started on it" {
     sam = specialist("sam")
     site = long_site(sam, [])
     for depth in [Depth(150), 250, 350] { site.order(depth) }
-    sam.send(Server.lab.start(site.well, 250))
+    sam.send(Server.lab.start(site.well, site.at(250)))
     site.change_depth(250, 95)
     expect sam.send(Server.lab.queue()).map(it => (it.depth, it.started?.name else ""))
       == [(150, ""), (95, "sam"), (350, "")]
     expect site.used() == 3
 
     finding = Finding { age: "Pliocene" }
-    expect sam.send(Server.lab.report(site.well, 250, Seen.of(0), finding)) fails e
+    expect sam.send(Server.lab.report(site.well, site.at(250), Seen.of(0), finding)) fails e
       and e.message.contains("changed its depth")
-    sam.send(Server.lab.report(site.well, 95, Seen.of(0), finding))
+    sam.send(Server.lab.report(site.well, site.at(95), Seen.of(0), finding))
     expect site.sample(95).age == 0 and site.used() == 3 and queued(sam) == [150, 350]
   })
 }
@@ -105,14 +106,14 @@ test "a change that's refused says why, and changes nothing" {
     for (to, status) in [
       ("200", 200), ("-1", 400), ("50000.01", 400), ("12.345", 400), ("null", 400),
     ] {
-      body = "\{\"well_id\": \"{site.well}\", \"from\": 200, \"to\": {to}}"
+      body = "\{\"well_id\": \"{site.well}\", \"chosen\": \{\"depth\": 200, \"turnover\": 0\}, \"to\": {to}}"
       expect site.ann.post("/_calls/samples/change_depth", body).status() == status
     }
 
-    expect sam.send(Server.samples.change_depth(site.well, 200, 201)) fails e
+    expect sam.send(Server.samples.change_depth(site.well, site.at(200), 201)) fails e
       and e.message == "Only the well's team can change its samples."
-    missing = tom.post_call(Server.samples.change_depth("no-such-well", 200, 201))
-    hidden = tom.post_call(Server.samples.change_depth(site.well, 200, 201))
+    missing = tom.post_call(Server.samples.change_depth("no-such-well", original(200), 201))
+    hidden = tom.post_call(Server.samples.change_depth(site.well, site.at(200), 201))
     expect hidden.status() == 404 and missing.status() == 404 and hidden.body == missing.body
     expect site.shown() == before
   })
@@ -125,7 +126,8 @@ test "of two teammates who change one depth at once, just one is accepted" {
     simulate(only: [], () => {
       statuses = tasks.map_index(
         2,
-        i => mates[i].post_call(Server.samples.change_depth(site.well, 200, targets[i])).status(),
+        i => mates[i].post_call(Server.samples.change_depth(site.well, original(200), targets[i]))
+          .status(),
       )
       expect statuses.sorted() == [200, 400] and site.used() == 1
       expect site.depths().filter(it => 200 <= it < 210) == [targets[statuses.find(200) else never]]
@@ -139,8 +141,8 @@ test "a result that's sent as its depth is changed goes with the sample, or is r
     site = long_site(sam, [])
     site.order(200)
     racing = [
-      (copy site.ann, Server.samples.change_depth(site.well, 200, 210)),
-      (copy sam, Server.lab.report(site.well, 200, Seen.of(0), Finding { age: "Eocene" })),
+      (copy site.ann, Server.samples.change_depth(site.well, site.at(200), 210)),
+      (copy sam, Server.lab.report(site.well, site.at(200), Seen.of(0), Finding { age: "Eocene" })),
     ]
     simulate(only: [], () => {
       statuses = tasks.map_index(2, i => racing[i].0.post_call(racing[i].1).status())
@@ -153,7 +155,7 @@ test "a result that's sent as its depth is changed goes with the sample, or is r
 test "a change is saved once and whole, even if the server crashes or its disk fails" {
   play(() => {
     site = long_site(specialist("sam"), [("Pliocene", [320])])
-    changing = Server.samples.change_depth(site.well, 320, 230)
+    changing = Server.samples.change_depth(site.well, site.at(320), 230)
     same_call = site.ann.with_header("idempotency-key", "the-change")
     _ = simulate(() => same_call.post_call(changing))
     same_call.send(changing)
@@ -256,13 +258,13 @@ test "each change since the order is in its place in the history" with test_tabs
     site.change_depth(100, 1)
     site.order(1)
     site.change_depth(1, 2)
-    sam.send(Server.lab.start(site.well, 2))
+    sam.send(Server.lab.start(site.well, site.at(2)))
     site.change_depth(2, 3)
     site.correct(sam, 3, "Miocene")
     site.change_depth(3, 4)
     _ = site.ask([4])
     site.change_depth(4, 5)
-    sam.send(Server.lab.start(site.well, 5))
+    sam.send(Server.lab.start(site.well, site.at(5)))
     site.change_depth(5, 6)
     site.change_depth(6, 7)
     site.judge(sam, 7, :caved)

@@ -1,12 +1,12 @@
 // The well that most scenes start from.
-import calls { Seen }
+import calls { ExportCall, Seen }
 import server/scenarios { TestClient }
 import ../share/depths { Depth }
 import ./lab { Finding }
 import ./orders
 import ./samples { Sample }
 import ./second_looks
-import ./state { Name, Note, Verdict }
+import ./state { Chosen, Name, Note, Verdict }
 import ./survey { Suggestion }
 import ./teams { new_team }
 import ./wells { ShownWell, member_of, new_well, specialist }
@@ -22,16 +22,36 @@ pub fn new_site(budget: Int) -> Site {
   Site { team, well, ann }
 }
 
-pub fn Site.order(self, depth: Depth) { @ann.send(Server.orders.place(@well, depth)) }
+// Chooses a sample whose depth no other has had.
+pub fn original(depth: Depth) -> Chosen { Chosen { depth, turnover: 0 } }
 
-pub fn Site.ask(self, depths: List<Depth>, note: Note = "") -> Int {
-  @ann.send(Server.second_looks.ask(@well, depths, note))
+// Chooses whichever sample the page showed at that depth.
+pub fn chosen_in(shown: ShownWell, depth: Depth) -> Chosen {
+  Chosen { depth, turnover: shown.samples.first_where(it => it.depth == depth)?.turnover else 0 }
 }
 
-pub fn Site.withdraw(self, depth: Depth) { @ann.send(Server.second_looks.withdraw(@well, depth)) }
+pub fn Site.at(self, depth: Depth) -> Chosen { chosen_in(@shown(), depth) }
+
+pub fn Site.order(self, depth: Depth) { @ann.send(Server.orders.place(@well, @at(depth))) }
+
+pub fn Site.ask(self, depths: List<Depth>, note: Note = "") -> Int {
+  @ann.send(Server.second_looks.ask(@well, depths.map(depth => @at(depth)), note))
+}
+
+pub fn Site.withdraw(self, depth: Depth) {
+  @ann.send(Server.second_looks.withdraw(@well, @at(depth)))
+}
 
 pub fn Site.change_depth(self, from: Depth, to: Depth) {
-  @ann.send(Server.samples.change_depth(@well, from, to))
+  @ann.send(Server.samples.change_depth(@well, @at(from), to))
+}
+
+pub fn Site.remove(self, depths: List<Depth>) {
+  @ann.send(Server.samples.remove(@well, depths.map(depth => @at(depth))))
+}
+
+pub fn Site.following(self, suggestion: Suggestion) -> ExportCall<()> {
+  Server.orders.follow(@well, @at(suggestion.depth), suggestion.aim)
 }
 
 pub fn Site.shown(self) -> ShownWell { @ann.send(Server.wells.one(@well)) }
@@ -59,7 +79,7 @@ pub fn Site.sample(self, depth: Depth) -> Sample {
 // Has a specialist correct a sample's result.
 pub fn Site.correct(self, sam: TestClient, depth: Depth, age: Name?) {
   seen = Seen.of(@sample(depth).reports.size)
-  sam.send(Server.lab.report(@well, depth, seen, Finding { age, note: "Looked again." }))
+  sam.send(Server.lab.report(@well, @at(depth), seen, Finding { age, note: "Looked again." }))
 }
 
 // Has a specialist confirm a sample's result, or set it aside.
@@ -70,13 +90,13 @@ pub fn Site.judge(
   verdict: Verdict,
   note: Note = "Looked again.",
 ) {
-  sam.send(Server.lab.judge(@well, depth, Seen.of(@sample(depth).reports.size), verdict, note))
+  sam.send(Server.lab.judge(@well, @at(depth), Seen.of(@sample(depth).reports.size), verdict, note))
 }
 
 // Has Ann order a sample, and a specialist report its age.
 pub fn Site.examine(self, sam: TestClient, depth: Depth, age: Name?) {
   @order(depth)
-  sam.send(Server.lab.report(@well, depth, Seen.of(0), Finding { age }))
+  sam.send(Server.lab.report(@well, @at(depth), Seen.of(0), Finding { age }))
 }
 
 // The Pliocene result at 160 m is a conflict, and the sample at 170 m has no age.

@@ -61,7 +61,7 @@ test "a second conflict puts the bottom on hold, and its sample can still be ord
     tab.click("Order 380 m")
     expect site.sample(380).status is :ordered
 
-    sam.send(Server.lab.report(site.well, 380, Seen.of(0), Finding { age: "Pliocene" }))
+    sam.send(Server.lab.report(site.well, site.at(380), Seen.of(0), Finding { age: "Pliocene" }))
     tab.visit("/wells/{site.well}")
     expect tab.has_text(css(".hold"), "the younger results at 380 m, 390 m and 400 m.")
   })

@@ -2,15 +2,18 @@
 import calls { Seen }
 import server/backend { Now, User }
 import ../share/depths { Depth, Unit }
-import ./access { OpenWell }
+import ./access { OpenWell, is_still_there }
 import ./account
 import ./roles { Role }
 import ./samples { Signature }
-import ./state { Examination, Name, Note, Report, Request, SampleKey, Stamp, State, Verdict, held }
+import ./state {
+  Chosen, Examination, Name, Note, Report, Request, SampleKey, Stamp, State, Verdict, held,
+}
 
 pub data QueuedSample {
   well_id: Text,
   depth: Depth,
+  turnover: Int,
   unit: Unit,
   well: Text,
   team: Text,
@@ -36,6 +39,7 @@ export query queue(user: User, db: State) -> List<QueuedSample> {
     QueuedSample {
       well_id,
       depth,
+      turnover: db.turnover(well.key(depth)),
       unit: well.row.unit,
       well: well.row.name,
       team: db.team(well.team_id).name,
@@ -49,8 +53,15 @@ export query queue(user: User, db: State) -> List<QueuedSample> {
 
 // Tells the other specialists that this sample is taken, and stops the team from canceling its
 // order, or withdrawing its request.
-export mutation start(user: User, edit db: State, now: Now, well_id: Text, depth: Depth) {
+export mutation start(user: User, edit db: State, now: Now, well_id: Text, chosen: Chosen) {
+  spec key = (well_id, chosen.depth.units)
+  claim if succeeds {
+    is_still_there(old db, well_id, chosen)
+      and db.examinations.differs_only_at((old db).examinations, key)
+  }
+
   well = access.well(db, user, well_id, :examine)
+  depth = access.depth_of(db, well, chosen)
   var examination = waiting(db, user, well, depth)
   if start_of_work(examination) is some(stamp) {
     fail calls.invalid("{account.name_of(db, stamp.user_id)} has already started on that sample.")
@@ -61,8 +72,15 @@ export mutation start(user: User, edit db: State, now: Now, well_id: Text, depth
 }
 
 // Undoes `start`. Any specialist may, since whoever started may have left.
-export mutation put_back(user: User, edit db: State, well_id: Text, depth: Depth) {
+export mutation put_back(user: User, edit db: State, well_id: Text, chosen: Chosen) {
+  spec key = (well_id, chosen.depth.units)
+  claim if succeeds {
+    is_still_there(old db, well_id, chosen)
+      and db.examinations.differs_only_at((old db).examinations, key)
+  }
+
   well = access.well(db, user, well_id, :examine)
+  depth = access.depth_of(db, well, chosen)
   var examination = waiting(db, user, well, depth)
   set_start_of_work(edit examination, none)
   db.examinations.put(well.key(depth), well.holding(examination))
@@ -86,21 +104,22 @@ pub data Finding { age: Name?, note: Note = "" }
 
 // Reports a sample's result, or corrects it. `seen` is how many reports the specialist could see,
 // so that nobody replaces a colleague's without having read it. `ordered_at` says which order they
-// saw, since another can take its depth. A page from before depths could change doesn't send that.
+// saw, since the team can cancel one and order the sample again.
 export mutation report(
   user: User,
   edit db: State,
   now: Now,
   well_id: Text,
-  depth: Depth,
+  chosen: Chosen,
   seen: Seen<Int>,
   finding: Finding,
   ordered_at: Moment? = none,
 ) {
-  spec key = (well_id, depth.units)
+  spec key = (well_id, chosen.depth.units)
   spec earlier = reports_on(old db, key)
   claim succeeds
     == (may_report(old db, user, key, seen.value, finding)
+      and is_still_there(old db, well_id, chosen)
       and is_the_order(old db, key, ordered_at))
 
   // It's saved as it was sent, under the specialist's name, and on that sample alone. It closes
@@ -120,6 +139,7 @@ export mutation report(
   }
 
   well = access.well(db, user, well_id, :examine)
+  depth = access.depth_of(db, well, chosen)
   var examination = ordered(db, user, well, depth)
   check_has_read(seen, ordered_at, examination)
 
@@ -145,16 +165,17 @@ export mutation judge(
   edit db: State,
   now: Now,
   well_id: Text,
-  depth: Depth,
+  chosen: Chosen,
   seen: Seen<Int>,
   verdict: Verdict,
   note: Note,
   ordered_at: Moment? = none,
 ) {
-  spec key = (well_id, depth.units)
+  spec key = (well_id, chosen.depth.units)
   spec earlier = reports_on(old db, key)
   claim succeeds
     == (may_judge(old db, user, key, seen.value, verdict, note)
+      and is_still_there(old db, well_id, chosen)
       and is_the_order(old db, key, ordered_at))
 
   // A confirmation keeps the age, and setting aside leaves none. No other sample changes.
@@ -174,6 +195,7 @@ export mutation judge(
   }
 
   well = access.well(db, user, well_id, :examine)
+  depth = access.depth_of(db, well, chosen)
   var examination = ordered(db, user, well, depth)
   check_has_read(seen, ordered_at, examination)
   found = examination.age()
@@ -209,9 +231,8 @@ fn check_has_read(seen: Seen<Int>, ordered_at: Moment?, examination: Examination
 }
 
 fn ordered(db: State, user: User, well: OpenWell, depth: Depth) -> Examination {
-  access.examination(db, user, well, depth) else fail calls.invalid(
-    "There's no order for that sample. The team may have canceled it, or changed its depth."
-  )
+  access.examination(db, user, well, depth)
+    else fail calls.invalid("There's no order for that sample. The team may have canceled it.")
 }
 
 fn waiting(db: State, user: User, well: OpenWell, depth: Depth) -> Examination {

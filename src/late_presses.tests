@@ -3,13 +3,12 @@ import calls { Seen }
 import test_tabs { BrowserTab, css }
 import server/scenarios { TestClient, becomes_true, kill, move_clock, start, wait }
 import ../share/depths { Depth }
-import ./helpers { Site, long_site, new_site }
+import ./helpers { Site, chosen_in, long_site, new_site }
 import ./lab { Finding }
 import ./main { play }
 import ./orders
 import ./samples
 import ./second_looks
-import ./survey { Suggestion }
 import ./wells { ShownWell, member_of, specialist }
 
 with scenarios, test_tabs
@@ -25,7 +24,7 @@ type Stage = stored | ordered | started | dated | asked_about
 
 fn Site.bring_to(self, sam: TestClient, depth: Depth, stage: Stage) {
   if stage is :ordered | :started { @order(depth) }
-  if stage is :started { sam.send(Server.lab.start(@well, depth)) }
+  if stage is :started { sam.send(Server.lab.start(@well, @at(depth))) }
   if stage is :dated | :asked_about { @examine(sam, depth, "Miocene") }
   if stage is :asked_about { _ = @ask([depth]) }
 }
@@ -64,7 +63,7 @@ fn Site.make(self, change: Change) -> List<Depth> {
       if from == to { [] } else { [spots[from], spots[to]] }
     }
     :unlist(at) => {
-      @ann.send(Server.samples.remove(@well, [spots[at]])) catch _ { return [] }
+      @remove([spots[at]]) catch _ { return [] }
       [spots[at]]
     }
     :list(at) => if @ann.send(Server.samples.add(@well, [spots[at]])) == 0 {
@@ -82,12 +81,11 @@ fn Site.make(self, change: Change) -> List<Depth> {
 
 // Sends the press for what `seen` showed. Returns why it's refused, if it is.
 fn Site.refusal_of(self, person: TestClient, press: Press, seen: ShownWell) -> Text? {
-  (first, second, id) = (seen.samples[0].depth, seen.samples[1].depth, @well)
+  (first, second, id) = (chosen_in(seen, spots[0]), chosen_in(seen, spots[1]), @well)
   ordered_at = seen.samples[0].ordered?.at
   reply = match press {
     :order => person.post_call(Server.orders.place(id, first))
-    :follow =>
-      person.post_call(Server.orders.follow(id, Suggestion { depth: first, aim: :date_top }))
+    :follow => person.post_call(Server.orders.follow(id, first, :date_top))
     :remove => person.post_call(Server.samples.remove(id, [first, second]))
     :move_stored | :move_result => person.post_call(Server.samples.change_depth(id, first, 5))
     :cancel => person.post_call(Server.orders.cancel(id, first))

@@ -4,13 +4,14 @@ import calls { Edit, Seen }
 import server/scenarios { TestClient, kill, start, wait }
 import ../share/depths { Depth }
 import ./account { signed_in }
+import ./helpers { chosen_in, original }
 import ./lab { Finding }
 import ./main { play }
 import ./orders
 import ./plain { Age, Progress, Slot }
 import ./samples { Tally }
 import ./second_looks
-import ./state { Ages, Budget, Name, Verdict }
+import ./state { Ages, Budget, Chosen, Name, Verdict }
 import ./teams { Funds, Terms, new_team }
 import ./wells { Details, epochs, member_of, new_well, specialist }
 
@@ -108,7 +109,7 @@ fn Model.take_step(edit self, step: Step) -> Bool {
       @queue.push(entry.depth)
     }
     :cancel(at) => {
-      if @entries[at].is_started { return false }
+      if not @entries[at].is_listed or @entries[at].is_started { return false }
       (@entries[at].is_ordered, @entries[at].changes) = (false, [])
       @queue.retain(depth => depth != all_depths[at])
     }
@@ -134,6 +135,7 @@ fn Model.take_step(edit self, step: Step) -> Bool {
       @answer(at, if verdict is :confirmed { age } else { none }, verdict)
     }
     :ask(first, second) => {
+      if not @entries[first].is_listed or not @entries[second].is_listed { return false }
       waiting = @queue.size
       for at in [first, second].sorted() {
         if not @entries[at].can_be_asked_about() { continue }
@@ -150,7 +152,7 @@ fn Model.take_step(edit self, step: Step) -> Bool {
     }
     :list(at) => @entries[at].is_listed = true
     :unlist(at) => {
-      if @entries[at].is_ordered { return false }
+      if not @entries[at].is_listed or @entries[at].is_ordered { return false }
       @entries[at].is_listed = false
     }
     :change_depth(from, to) => {
@@ -196,8 +198,8 @@ fn new_portal() -> Portal {
   for member in [copy ann, tom] {
     other = new_well(member, "South-2")
     _ = member.send(Server.samples.add(other, [100]))
-    member.send(Server.orders.place(other, 100))
-    sam.send(Server.lab.report(other, 100, Seen.of(0), Finding { age: "Eocene" }))
+    member.send(Server.orders.place(other, original(100)))
+    sam.send(Server.lab.report(other, original(100), Seen.of(0), Finding { age: "Eocene" }))
   }
 
   well = new_well(ann, "North-1")
@@ -205,39 +207,43 @@ fn new_portal() -> Portal {
   Portal { team, well, ann, sam, admin: signed_in("admin") }
 }
 
+fn Portal.choose(self, at: Position) -> Chosen {
+  chosen_in(@ann.send(Server.wells.one(@well)), all_depths[at])
+}
+
 // Fails if the step is refused. `model` is as it was before the step.
 fn Portal.take_step(self, step: Step, model: Model) {
   match step {
-    :order(at) => @ann.send(Server.orders.place(@well, all_depths[at]))
+    :order(at) => @ann.send(Server.orders.place(@well, @choose(at)))
     :order_next => {
-      next = @ann.send(Server.wells.one(@well)).survey.next
-        else fail calls.invalid("There's no suggestion.")
-      @ann.send(Server.orders.follow(@well, next))
+      shown = @ann.send(Server.wells.one(@well))
+      next = shown.survey.next else fail calls.invalid("There's no suggestion.")
+      @ann.send(Server.orders.follow(@well, chosen_in(shown, next.depth), next.aim))
     }
-    :cancel(at) => @ann.send(Server.orders.cancel(@well, all_depths[at]))
-    :start(at) => @sam.send(Server.lab.start(@well, all_depths[at]))
-    :put_back(at) => @sam.send(Server.lab.put_back(@well, all_depths[at]))
+    :cancel(at) => @ann.send(Server.orders.cancel(@well, @choose(at)))
+    :start(at) => @sam.send(Server.lab.start(@well, @choose(at)))
+    :put_back(at) => @sam.send(Server.lab.put_back(@well, @choose(at)))
     :report(at, age) => {
       finding = Finding { age: age.map(it => epochs[it]), note: "Seen." }
       @sam.send(
-        Server.lab.report(@well, all_depths[at], Seen.of(model.entries[at].reports.size), finding)
+        Server.lab.report(@well, @choose(at), Seen.of(model.entries[at].reports.size), finding)
       )
     }
     :examine(at, age) => {
-      _ = @ann.post_call(Server.orders.place(@well, all_depths[at]))
+      _ = @ann.post_call(Server.orders.place(@well, @choose(at)))
       @take_step(:report(at, age), model)
     }
     :ask(first, second) =>
-      _ = @ann.send(Server.second_looks.ask(@well, [all_depths[first], all_depths[second]], ""))
-    :withdraw(at) => @ann.send(Server.second_looks.withdraw(@well, all_depths[at]))
+      _ = @ann.send(Server.second_looks.ask(@well, [@choose(first), @choose(second)], ""))
+    :withdraw(at) => @ann.send(Server.second_looks.withdraw(@well, @choose(at)))
     :judge(at, verdict) => {
       seen = Seen.of(model.entries[at].reports.size)
-      @sam.send(Server.lab.judge(@well, all_depths[at], seen, verdict, "Seen."))
+      @sam.send(Server.lab.judge(@well, @choose(at), seen, verdict, "Seen."))
     }
     :list(at) => _ = @ann.send(Server.samples.add(@well, [all_depths[at]]))
-    :unlist(at) => @ann.send(Server.samples.remove(@well, [all_depths[at]]))
+    :unlist(at) => @ann.send(Server.samples.remove(@well, [@choose(at)]))
     :change_depth(from, to) =>
-      @ann.send(Server.samples.change_depth(@well, all_depths[from], all_depths[to]))
+      @ann.send(Server.samples.change_depth(@well, @choose(from), all_depths[to]))
     :set_budget(budget) => {
       terms = Terms { name: "Skua", budget: model.budget }
       _ = @admin.send(Server.teams.update(@team, Edit.of(terms, Terms { ..terms, budget })))

@@ -2,17 +2,18 @@
 import calls
 import server/backend { Now, User }
 import ../share/depths { Depth }
-import ./access { OpenWell }
+import ./access { OpenWell, is_still_there }
 import ./account
 import ./samples
-import ./state { Examination, SampleKey, Stamp, State, held }
-import ./survey { Suggestion, Survey }
+import ./state { Chosen, Examination, SampleKey, Stamp, State, held }
+import ./survey { Aim, Suggestion, Survey }
 
-export mutation place(user: User, edit db: State, now: Now, well_id: Text, depth: Depth) {
-  claim succeeds == may_order(old db, user, well_id, depth)
-  claim if succeeds { is_placed(old db, db, user, now, well_id, depth) }
+export mutation place(user: User, edit db: State, now: Now, well_id: Text, chosen: Chosen) {
+  claim succeeds == may_order(old db, user, well_id, chosen)
+  claim if succeeds { is_placed(old db, db, user, now, well_id, chosen.depth) }
 
   well = access.well(db, user, well_id, :order)
+  depth = access.depth_of(db, well, chosen)
   check_can_order(db, user, well, depth)
   save(edit db, well, depth, Stamp { user_id: user.id, at: now })
 }
@@ -24,12 +25,14 @@ export mutation follow(
   edit db: State,
   now: Now,
   well_id: Text,
-  suggestion: Suggestion,
+  chosen: Chosen,
+  aim: Aim,
 ) {
-  claim if succeeds { may_order(old db, user, well_id, suggestion.depth) }
-  claim if succeeds { is_placed(old db, db, user, now, well_id, suggestion.depth) }
+  claim if succeeds { may_order(old db, user, well_id, chosen) }
+  claim if succeeds { is_placed(old db, db, user, now, well_id, chosen.depth) }
 
   well = access.well(db, user, well_id, :order)
+  suggestion = Suggestion { depth: access.depth_of(db, well, chosen), aim }
   check_can_order(db, user, well, suggestion.depth)
   if not Survey(samples.in_well(db, user, well), well.row.ages.size).suggests(suggestion) {
     fail calls.invalid("The well has changed since that was suggested, so nothing was ordered.")
@@ -41,8 +44,6 @@ export mutation follow(
 // Changes take effect one at a time, so of two teammates who order at once, the second is checked
 // against the first one's order.
 fn check_can_order(db: State, user: User, well: OpenWell, depth: Depth) {
-  if not well.row.depths.has(depth) { fail calls.invalid("That sample is no longer listed.") }
-
   if access.examination(db, user, well, depth) is some(earlier) {
     who = account.name_of(db, earlier.ordered.user_id)
     fail calls.invalid("{who} has already ordered that sample, so you weren't charged again.")
@@ -58,14 +59,15 @@ fn save(edit db: State, well: OpenWell, depth: Depth, ordered: Stamp) {
 }
 
 // Gives the examination back to the budget. Anyone on the team may cancel any of its orders.
-export mutation cancel(user: User, edit db: State, well_id: Text, depth: Depth) {
-  spec key = (well_id, depth.units)
-  claim succeeds == may_cancel(old db, user, well_id, depth)
+export mutation cancel(user: User, edit db: State, well_id: Text, chosen: Chosen) {
+  spec key = (well_id, chosen.depth.units)
+  claim succeeds == may_cancel(old db, user, well_id, chosen)
   claim if succeeds {
     db.examinations.row(key) is none and db.examinations.differs_only_at((old db).examinations, key)
   }
 
   well = access.well(db, user, well_id, :order)
+  depth = access.depth_of(db, well, chosen)
   examination = access.examination(db, user, well, depth) else return
   if examination.started is not none {
     fail calls.invalid("The lab has started on that sample, so it's too late to cancel.")
@@ -77,13 +79,13 @@ export mutation cancel(user: User, edit db: State, well_id: Text, depth: Depth) 
 // ## What the claims above mean
 // The rules would all hold if every order were refused, so these say exactly when one is accepted.
 
-// The sample is listed in a well of the user's team, nobody has ordered it, and there's budget
-// left.
-spec fn may_order(db: State, user: User, well_id: Str, depth: Depth) -> Bool {
+// The sample is still there, in a well of the user's team, nobody has ordered it, and there's
+// budget left.
+spec fn may_order(db: State, user: User, well_id: Str, chosen: Chosen) -> Bool {
   stored = db.wells.row(well_id) else return false
   db.memberships.row(user.id) == stored.owner
-    and held(stored).depths.has(depth)
-    and db.examinations.row((well_id, depth.units)) is none
+    and is_still_there(db, well_id, chosen)
+    and db.examinations.row((well_id, chosen.depth.units)) is none
     and db.orders_of(stored.owner) < db.budget_of(stored.owner)
 }
 
@@ -103,10 +105,11 @@ spec fn is_placed(
     and held(stored) == Examination { ordered: Stamp { user_id: user.id, at: now } }
 }
 
-// The well is the user's team's, and the lab hasn't started on the sample.
-spec fn may_cancel(db: State, user: User, well_id: Str, depth: Depth) -> Bool {
+// The well is the user's team's, the sample is still there, and the lab hasn't started on it.
+spec fn may_cancel(db: State, user: User, well_id: Str, chosen: Chosen) -> Bool {
   stored = db.wells.row(well_id) else return false
   db.memberships.row(user.id) == stored.owner
-    and not (db.examinations.row((well_id, depth.units)) is some(order)
+    and is_still_there(db, well_id, chosen)
+    and not (db.examinations.row((well_id, chosen.depth.units)) is some(order)
       and held(order).started is not none)
 }

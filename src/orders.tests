@@ -3,7 +3,7 @@ import tasks
 import test_tabs { css }
 import server/scenarios { TestClient, becomes_true, kill, start, wait }
 import ./account { signed_in }
-import ./helpers { new_site }
+import ./helpers { new_site, original }
 import ./main { play }
 import ./teams { Terms, new_team }
 import ./wells { member_of, new_well, specialist }
@@ -35,11 +35,11 @@ test "five teammates order at once from two wells, and only the budget's three s
     second = new_well(site.ann, "North-2")
     _ = site.ann.send(Server.samples.add(second, [100, 110]))
     orders = [
-      Server.orders.place(site.well, 100),
-      Server.orders.place(second, 100),
-      Server.orders.place(site.well, 110),
-      Server.orders.place(second, 110),
-      Server.orders.place(site.well, 120),
+      Server.orders.place(site.well, site.at(100)),
+      Server.orders.place(second, original(100)),
+      Server.orders.place(site.well, site.at(110)),
+      Server.orders.place(second, original(110)),
+      Server.orders.place(site.well, site.at(120)),
     ]
     mates = ["bo", "cy", "di", "ed", "flo"].map(name => member_of(site.team, name))
     simulate(only: [], () => {
@@ -76,8 +76,9 @@ test "the last examination is spent once, even if the server crashes or its disk
   play(() => {
     site = new_site(budget: 1)
     same_call = site.ann.with_header("idempotency-key", "last-order")
-    _ = simulate(() => same_call.post_call(Server.orders.place(site.well, 150)))
-    same_call.send(Server.orders.place(site.well, 150))
+    ordering = Server.orders.place(site.well, site.at(150))
+    _ = simulate(() => same_call.post_call(ordering))
+    same_call.send(ordering)
     kill()
     start([])
     expect site.used() == 1
@@ -91,9 +92,9 @@ test "neither another team nor the lab can place or cancel a team's order" {
       (new_site(budget: 5), member_of(new_team("Tern", 5), "tom"), specialist("sam"))
     site.order(100)
     for call in [
-      Server.orders.place(site.well, 150),
-      Server.orders.follow(site.well, site.suggestion()),
-      Server.orders.cancel(site.well, 100),
+      Server.orders.place(site.well, site.at(150)),
+      site.following(site.suggestion()),
+      Server.orders.cancel(site.well, site.at(100)),
     ] {
       expect tom.send(call) fails e and e.kind is :not_found
       expect sam.send(call) fails e and e.kind is :forbidden
@@ -106,9 +107,11 @@ test "neither another team nor the lab can place or cancel a team's order" {
 test "only a listed sample is ordered, and one that's ordered stays listed" {
   play(() => {
     site = new_site(budget: 5)
-    expect site.order(105) fails e and e.message == "That sample is no longer listed."
+    expect site.order(105) fails e
+      and e.message
+        == "105 m is no longer listed. The team has removed that sample, or changed its depth."
     site.order(110)
-    expect site.ann.send(Server.samples.remove(site.well, [100, 110])) fails e
+    expect site.ann.send(Server.samples.remove(site.well, [site.at(100), site.at(110)])) fails e
       and e.message == "110 m has been ordered, so it can't be removed."
     expect site.ann.send(Server.wells.one(site.well)).samples.size == 11
   })
@@ -142,11 +145,11 @@ test "a suggestion isn't ordered once a result has changed its range, or with no
     stale = site.suggestion()
     site.examine(sam, 120, "Miocene")
     expect stale.depth == 150 and site.suggestion().depth == 110
-    expect site.ann.send(Server.orders.follow(site.well, stale)) fails e
+    expect site.ann.send(site.following(stale)) fails e
       and e.message.contains("nothing was ordered")
 
     site.order(190)
-    expect site.ann.send(Server.orders.follow(site.well, site.suggestion())) fails e
+    expect site.ann.send(site.following(site.suggestion())) fails e
       and e.message.contains("no examinations left")
   })
 }

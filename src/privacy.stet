@@ -8,8 +8,8 @@ import ./lab { Finding }
 import ./orders
 import ./samples
 import ./second_looks
-import ./state { Examination, Note, SampleKey, State, Verdict, Well }
-import ./survey { Suggestion }
+import ./state { Chosen, Examination, Note, SampleKey, State, Verdict, Well }
+import ./survey { Aim }
 import ./teams
 import ./wells { Details, Outline }
 
@@ -19,17 +19,17 @@ pub type WellCall =
   | update(Edit<Details>)
   | delete(name: Text, sample_count: Int)
   | add_samples(List<Depth>)
-  | remove_samples(List<Depth>)
-  | change_depth(from: Depth, to: Depth)
-  | place(Depth)
-  | follow(Suggestion)
-  | cancel(Depth)
-  | ask(depths: List<Depth>, note: Note)
-  | withdraw(Depth)
-  | start(Depth)
-  | put_back(Depth)
-  | report(depth: Depth, seen: Seen<Int>, finding: Finding, ordered_at: Moment?)
-  | judge(depth: Depth, seen: Seen<Int>, verdict: Verdict, note: Note, ordered_at: Moment?)
+  | remove_samples(List<Chosen>)
+  | change_depth(chosen: Chosen, to: Depth)
+  | place(Chosen)
+  | follow(chosen: Chosen, aim: Aim)
+  | cancel(Chosen)
+  | ask(all_chosen: List<Chosen>, note: Note)
+  | withdraw(Chosen)
+  | start(Chosen)
+  | put_back(Chosen)
+  | report(chosen: Chosen, seen: Seen<Int>, finding: Finding, ordered_at: Moment?)
+  | judge(chosen: Chosen, seen: Seen<Int>, verdict: Verdict, note: Note, ordered_at: Moment?)
 
 fn make_call(edit db: State, user: User, now: Now, id: Text, call: WellCall) {
   match call {
@@ -38,19 +38,19 @@ fn make_call(edit db: State, user: User, now: Now, id: Text, call: WellCall) {
     :delete(name, sample_count) =>
       wells.delete(user, edit db, Seen.of(Outline { id, name, sample_count }))
     :add_samples(depths) => _ = samples.add(user, edit db, id, depths)
-    :remove_samples(depths) => samples.remove(user, edit db, id, depths)
-    :change_depth(from, to) => samples.change_depth(user, edit db, now, id, from, to)
-    :place(depth) => orders.place(user, edit db, now, id, depth)
-    :follow(suggestion) => orders.follow(user, edit db, now, id, suggestion)
-    :cancel(depth) => orders.cancel(user, edit db, id, depth)
-    :ask(depths, note) => _ = second_looks.ask(user, edit db, now, id, depths, note)
-    :withdraw(depth) => second_looks.withdraw(user, edit db, id, depth)
-    :start(depth) => lab.start(user, edit db, now, id, depth)
-    :put_back(depth) => lab.put_back(user, edit db, id, depth)
-    :report(depth, seen, finding, ordered_at) =>
-      lab.report(user, edit db, now, id, depth, seen, finding, ordered_at: ordered_at)
-    :judge(depth, seen, verdict, note, ordered_at) =>
-      lab.judge(user, edit db, now, id, depth, seen, verdict, note, ordered_at: ordered_at)
+    :remove_samples(all_chosen) => samples.remove(user, edit db, id, all_chosen)
+    :change_depth(chosen, to) => samples.change_depth(user, edit db, now, id, chosen, to)
+    :place(chosen) => orders.place(user, edit db, now, id, chosen)
+    :follow(chosen, aim) => orders.follow(user, edit db, now, id, chosen, aim)
+    :cancel(chosen) => orders.cancel(user, edit db, id, chosen)
+    :ask(all_chosen, note) => _ = second_looks.ask(user, edit db, now, id, all_chosen, note)
+    :withdraw(chosen) => second_looks.withdraw(user, edit db, id, chosen)
+    :start(chosen) => lab.start(user, edit db, now, id, chosen)
+    :put_back(chosen) => lab.put_back(user, edit db, id, chosen)
+    :report(chosen, seen, finding, ordered_at) =>
+      lab.report(user, edit db, now, id, chosen, seen, finding, ordered_at: ordered_at)
+    :judge(chosen, seen, verdict, note, ordered_at) =>
+      lab.judge(user, edit db, now, id, chosen, seen, verdict, note, ordered_at: ordered_at)
   }
 }
 

@@ -9,7 +9,7 @@ pub State is saved_state.Stored {
 
   // Who may change what.
   fn rules(before: State, after: State, edit tx: saved_state.Tx) {
-    State { names, teams, memberships, inviters, wells, examinations } = after
+    State { names, teams, memberships, inviters, wells, examinations, turnovers } = after
     (is_lab, is_manager) = (tx.role >= Role.staff.rank(), tx.role >= Role.admin.rank())
     own_team = before.memberships.get(tx.user_id)
 
@@ -136,6 +136,30 @@ pub State is saved_state.Stored {
     )
     proved require kept_requests
 
+    // Otherwise a press that was meant for one sample could act on the next to have its depth.
+    counts_departures = wells.all_changes(before.wells, (id, was, now) => {
+      (earlier, later) = (was else return true, now else return true)
+      still_listed = Set.of(inside(later).depths.map(depth => depth.units))
+      inside(earlier).depths.all(depth => {
+        still_listed.has(depth.units) or has_turned_over(before, after, (id, depth.units))
+      })
+    })
+
+    counts_arrivals = examinations.all_changes(before.examinations, (key, was, now) => {
+      later = now else return true
+      was is not none or former_key(key, later) is none or has_turned_over(before, after, key)
+    })
+
+    never_goes_back = turnovers.all_changes(before.turnovers, (key, _, _) => {
+      has_turned_over(before, after, key) or not wells.has(key.0)
+    })
+
+    kept_turnovers = tx.keeps_rule(
+      "a depth's turnover rises when its sample leaves or an order is moved there, and never falls",
+      counts_departures and counts_arrivals and never_goes_back,
+    )
+    proved require kept_turnovers
+
     // No change parts an order from its sample, or a result from its age. `invariants` tests that
     // of the rows that a release starts with. Only a test that breaks a rule on purpose skips this.
     if not tx.skips_proof {
@@ -210,6 +234,10 @@ fn State.fits_its_well(self, key: SampleKey) -> Bool {
 // Where an order was before its last change of depth.
 fn former_key(key: SampleKey, stored: Private<Examination>) -> SampleKey? {
   (key.0, (try inside(stored).depth_changes.last()).from.units)
+}
+
+fn has_turned_over(before: State, after: State, key: SampleKey) -> Bool {
+  after.turnover(key) > before.turnover(key)
 }
 
 // Whether some row that's new has come from this key.

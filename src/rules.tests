@@ -103,7 +103,11 @@ test "a well's team and unit never change" {
 
 test "only its team lists a well's samples or deletes it" {
   relisted = well_of("skua", depths: each([1, 4], [1, 2, 3, 4, 5]))
-  expect broken_rule("ann", db => db.wells.put("north", relisted)) == ""
+  expect "" == broken_rule("ann", db => {
+    db.wells.put("north", relisted)
+    for units in [200, 300] { db.turnovers.put(("north", units), 1) }
+  })
+
   expect broken_rule("ann", db => db.wells.remove("spare")) == ""
 
   (rule, outsider) = ("only its team lists a well's samples or deletes it", each("max", "tom"))
@@ -156,7 +160,10 @@ test "an examination has a sample and an age from its team's well" {
     == rule
 
   lacking = each(well_of("skua", depths: [2, 3, 4]), well_of("skua", ages: ["Miocene", "Albian"]))
-  expect broken_rule("ann", :staff, db => db.wells.put("north", lacking)) == rule
+  expect rule == broken_rule("ann", :staff, db => {
+    db.wells.put("north", lacking)
+    db.turnovers.put(("north", 100), 1)
+  })
 }
 
 test "only the lab starts on a sample or reports on it" {
@@ -236,6 +243,7 @@ fn moved(user_id: Str, from: Depth = 4, to: Depth = 3) -> Examination {
 fn move_result(edit db: State, order: Examination) {
   db.examinations.remove(("north", 400))
   db.examinations.put(("north", 300), Private("skua", order))
+  db.turnovers.put(("north", 300), 1)
 }
 
 test "only its team changes an order's depth" {
@@ -283,4 +291,28 @@ test "an order changes its depth whole, and its history says so" {
     == broken_rule("ann", before: before, db => db.examinations.put(("north", 300), reported([
       "Eocene",
     ])))
+}
+
+test "a depth's turnover rises when its sample leaves or an order is moved there, and never falls" {
+  rule =
+    "a depth's turnover rises when its sample leaves or an order is moved there, and never falls"
+  var before = sample_state()
+  before.turnovers.put(("spare", 200), 2)
+  expect rule
+    == broken_rule(
+      "ann",
+      before: before,
+      db => db.wells.put("spare", well_of("skua", "Spare-1", depths: [1, 3, 4])),
+    )
+  expect rule == broken_rule("ann", db => {
+    move_result(edit db, moved("ann"))
+    db.turnovers.remove(("north", 300))
+  })
+
+  expect broken_rule("ann", before: before, db => db.turnovers.put(("spare", 200), 1)) == rule
+  expect broken_rule("ann", before: before, db => db.turnovers.remove(("spare", 200))) == rule
+  expect "" == broken_rule("ann", before: before, db => {
+    db.wells.remove("spare")
+    db.turnovers.remove(("spare", 200))
+  })
 }

@@ -1,13 +1,13 @@
-// The samples that a team has in store. Each is known by its well and its depth.
+// The samples that a team has in store. Each is kept under its well and its depth.
 import calls
 import server/backend { Now, User }
 import ../share/depths { Depth, max_samples }
 import ../share/ranges { Dated }
-import ./access { OpenWell }
+import ./access { OpenWell, is_still_there }
 import ./account
 import ./state {
-  DepthChange, Examination, Name, Request, SampleDepths, SampleKey, Stamp, State, Verdict, Well,
-  held,
+  Chosen, DepthChange, Examination, Name, Request, SampleDepths, SampleKey, Stamp, State, Verdict,
+  Well, held,
 }
 
 pub table Status | title: Str {
@@ -49,6 +49,7 @@ pub data ShownChange { from: Depth, to: Depth, signed: Signature }
 
 pub data Sample {
   key depth: Depth,
+  turnover: Int = 0,  // for a `Chosen`
   status: Status = :stored,
   age: Int? = none,            // a position in the well's list
   older_above: Dated? = none,  // what it conflicts with
@@ -73,8 +74,21 @@ pub fn in_well(db: State, user: User, well: OpenWell) -> List<Sample> {
     none => Sample { depth }
   })
 
+  add_turnovers(edit samples, db, well.id)
   flag_conflicts(edit samples)
   samples
+}
+
+fn add_turnovers(edit samples: List<Sample>, db: State, well_id: Str) {
+  proved require every sample in samples { sample.turnover == 0 }
+  claim samples.size == (old samples).size
+  claim every i, sample in old samples {
+    samples[i] == Sample { ..sample, turnover: db.turnover((well_id, sample.depth.units)) }
+  }
+
+  // Most wells have none, and the first screen would look one up for millions of samples.
+  if db.turnovers.count_under(well_id) == 0 { return }
+  for edit sample in samples { sample.turnover = db.turnover((well_id, sample.depth.units)) }
 }
 
 pub fn flag_conflicts(edit samples: List<Sample>) {
@@ -172,16 +186,27 @@ export mutation add(user: User, edit db: State, well_id: Text, depths: List<Dept
   listed.size - well.row.depths.size
 }
 
-export mutation remove(user: User, edit db: State, well_id: Text, depths: List<Depth>) {
+export mutation remove(user: User, edit db: State, well_id: Text, all_chosen: List<Chosen>) {
+  claim if succeeds {
+    every chosen in all_chosen { is_still_there(old db, well_id, chosen) }
+  }
+
   claim if succeeds {
     every depth: Depth {
-      is_listed(db, well_id, depth) == (is_listed(old db, well_id, depth) and not depths.has(depth))
+      is_listed(db, well_id, depth)
+        == (is_listed(old db, well_id, depth) and not all_chosen.any(it => it.depth == depth))
     }
   }
 
+  claim if succeeds {
+    turns_over(old db, db, well_id, all_chosen.map(it => it.depth))
+  }
+
+  claim changes_only_samples(old db, db, well_id)
   claim if succeeds and (old db).is_valid() { db.is_valid() }
 
   well = access.well(db, user, well_id, :list_samples)
+  depths = access.depths_of(db, well, all_chosen)
   if depths.first_where(depth => db.examinations.has(well.key(depth))) is some(ordered) {
     fail calls.invalid("{well.row.unit.text(ordered)} has been ordered, so it can't be removed.")
   }
@@ -190,6 +215,7 @@ export mutation remove(user: User, edit db: State, well_id: Text, depths: List<D
   prove every depth in well.row.depths { unwanted.has(depth.units) == depths.has(depth) }
   kept = SampleDepths(well.row.depths.filter(depth => not unwanted.has(depth.units)))
   db.wells.put(well_id, well.holding(Well { ..well.row, depths: kept }))
+  turn_over(edit db, well_id, depths)
 }
 
 // Puts right a mistyped depth. If the right one is listed too, the two become one sample.
@@ -198,24 +224,25 @@ export mutation change_depth(
   edit db: State,
   now: Now,
   well_id: Text,
-  from: Depth,
+  chosen: Chosen,
   to: Depth,
 ) {
-  claim succeeds == may_change_depth(old db, user, well_id, from, to)
-  claim if fails or to == from { identical(db, old db) }
+  claim succeeds == may_change_depth(old db, user, well_id, chosen, to)
+  claim if fails or to == chosen.depth { identical(db, old db) }
   claim if succeeds {
     every depth: Depth {
       is_listed(db, well_id, depth)
-        == (depth == to or (is_listed(old db, well_id, depth) and depth != from))
+        == (depth == to or (is_listed(old db, well_id, depth) and depth != chosen.depth))
     }
   }
 
-  claim if succeeds and to != from {
-    takes_its_order(old db, db, well_id, DepthChange {
-      from,
-      to,
-      stamp: Stamp { user_id: user.id, at: now },
-    })
+  claim if succeeds and to != chosen.depth {
+    turns_over(old db, db, well_id, [chosen.depth, to])
+      and takes_its_order(old db, db, well_id, DepthChange {
+        from: chosen.depth,
+        to,
+        stamp: Stamp { user_id: user.id, at: now },
+      })
   }
 
   claim changes_only_samples(old db, db, well_id)
@@ -225,12 +252,7 @@ export mutation change_depth(
   claim if succeeds and (old db).is_valid() { db.is_valid() }
 
   well = access.well(db, user, well_id, :list_samples)
-  if not well.row.depths.has(from) {
-    fail calls.invalid(
-      "{well.row.unit.text(from)} is no longer listed. A teammate may have changed or removed it."
-    )
-  }
-
+  from = access.depth_of(db, well, chosen)
   if to == from { return }
   stamp = Stamp { user_id: user.id, at: now }
   move_order(edit db, user, well, DepthChange { from, to, stamp })
@@ -238,6 +260,21 @@ export mutation change_depth(
   // allow(slow-guard): one more pass over the depths costs less than sorting them.
   listed = SampleDepths(merged(well.row.depths.filter(depth => depth != from), [to]))
   db.wells.put(well_id, well.holding(Well { ..well.row, depths: listed }))
+  turn_over(edit db, well_id, [from, to])
+}
+
+// Any press that's still to come, for a sample that was at one of these depths, is then refused.
+fn turn_over(edit db: State, well_id: Str, depths: [Depth]) {
+  claim turns_over(old db, db, well_id, depths)
+  claim identical(db, State { ..old db, turnovers: db.turnovers })
+
+  for at, depth in depths {
+    invariant turns_over(old db, db, well_id, depths[..at])
+    invariant identical(db, State { ..old db, turnovers: db.turnovers })
+
+    key: SampleKey = (well_id, depth.units)
+    db.turnovers.put(key, db.turnover(key) + 1)
+  }
 }
 
 // Does nothing if the sample is in store.
@@ -293,11 +330,23 @@ spec fn is_listed(db: State, well_id: Str, depth: Depth) -> Bool {
   db.wells.row(well_id) is some(stored) and held(stored).depths.has(depth)
 }
 
-// The sample is listed in a well of the user's team, and two orders wouldn't be at one depth.
-spec fn may_change_depth(db: State, user: User, well_id: Str, from: Depth, to: Depth) -> Bool {
+// The turnover has risen at each of those depths, and at no other.
+spec fn turns_over(before: State, after: State, well_id: Str, depths: [Depth]) -> Bool {
+  every key: SampleKey {
+    if key.0 == well_id and any depth in depths { depth.units == key.1 } {
+      after.turnover(key) > before.turnover(key)
+    } else {
+      after.turnovers.row(key) == before.turnovers.row(key)
+    }
+  }
+}
+
+// The sample is still there, in a well of the user's team, and two orders wouldn't be at one depth.
+spec fn may_change_depth(db: State, user: User, well_id: Str, chosen: Chosen, to: Depth) -> Bool {
+  from = chosen.depth
   stored = db.wells.row(well_id) else return false
   db.memberships.row(user.id) == stored.owner
-    and held(stored).depths.has(from)
+    and is_still_there(db, well_id, chosen)
     and (to == from
       or db.examinations.row((well_id, from.units)) is none
       or db.examinations.row((well_id, to.units)) is none)
@@ -327,7 +376,12 @@ spec fn takes_its_order(before: State, after: State, well_id: Str, change: Depth
 spec fn changes_only_samples(before: State, after: State, well_id: Str) -> Bool {
   was = before.wells.row(well_id) else return identical(after, before)
   now = after.wells.row(well_id) else return false
-  identical(after, State { ..before, wells: after.wells, examinations: after.examinations })
+  identical(after, State {
+    ..before,
+    wells: after.wells,
+    examinations: after.examinations,
+    turnovers: after.turnovers,
+  })
     and after.wells.differs_only_at(before.wells, well_id)
     and held(now) == Well { ..held(was), depths: held(now).depths }
 }
@@ -335,12 +389,15 @@ spec fn changes_only_samples(before: State, after: State, well_id: Str) -> Bool 
 // Each listed sample is there once, in order, as it's saved.
 pub spec fn shows_the_well(samples: [Sample], db: State, well_id: Str, well: Well) -> Bool {
   samples.size == well.depths.size and every i, sample in samples {
-    sample.depth == well.depths[i] and match db.examinations.row((well_id, sample.depth.units)) {
-      none => sample == Sample { depth: sample.depth }
-      some(stored) => shows_the_order(sample, well, held(stored))
-        and shows_the_reports(sample, held(stored))
-        and shows_the_changes(sample, held(stored))
-    }
+    key: SampleKey = (well_id, sample.depth.units)
+    sample.depth == well.depths[i]
+      and sample.turnover == (db.turnovers.row(key) else 0)
+      and match db.examinations.row(key) {
+        none => sample == Sample { depth: sample.depth, turnover: sample.turnover }
+        some(stored) => shows_the_order(sample, well, held(stored))
+          and shows_the_reports(sample, held(stored))
+          and shows_the_changes(sample, held(stored))
+      }
   }
 }
 

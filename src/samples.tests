@@ -1,5 +1,6 @@
 import test_tabs { css }
 import server/scenarios { TestClient }
+import ./helpers { original }
 import ./main { play }
 import ./teams { new_team }
 import ./wells { member_of, new_well, specialist }
@@ -46,9 +47,9 @@ test "only its team lists a well's samples" {
 
     expect depths_in(tom, well) fails e and e.kind is :not_found
     expect tom.send(Server.samples.add(well, [30])) fails e and e.kind is :not_found
-    expect tom.send(Server.samples.remove(well, [10])) fails e and e.kind is :not_found
+    expect tom.send(Server.samples.remove(well, [original(10)])) fails e and e.kind is :not_found
     expect sam.send(Server.samples.add(well, [30])) fails e and e.kind is :forbidden
-    expect sam.send(Server.samples.remove(well, [10])) fails e and e.kind is :forbidden
+    expect sam.send(Server.samples.remove(well, [original(10)])) fails e and e.kind is :forbidden
     expect depths_in(sam, well) == [10, 20]
   })
 }
@@ -62,7 +63,7 @@ test "a well takes 5,000 samples and no more" {
     expect ann.send(Server.samples.add(well, [900])) fails e and e.message.contains("at most 5,000")
 
     // A full well can still have a depth changed.
-    ann.send(Server.samples.change_depth(well, 0, 50_000))
+    ann.send(Server.samples.change_depth(well, original(0), 50_000))
     expect depths_in(ann, well) == many[1..] + [50_000]
   })
 }

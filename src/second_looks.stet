@@ -2,8 +2,8 @@
 import calls
 import server/backend { Now, User }
 import ../share/depths { Depth }
-import ./access { OpenWell }
-import ./state { Examination, Note, Request, SampleKey, Stamp, State, held }
+import ./access { OpenWell, is_still_there }
+import ./state { Chosen, Examination, Note, Request, SampleKey, Stamp, State, held }
 
 // Skips any sample that can't be asked about, and is refused if that's all of them. Returns how
 // many requests it opened.
@@ -12,14 +12,15 @@ export mutation ask(
   edit db: State,
   now: Now,
   well_id: Text,
-  depths: List<Depth>,
+  all_chosen: List<Chosen>,
   note: Note,
 ) -> Int {
   claim succeeds
     == (is_own_well(old db, user, well_id)
-      and any depth in depths { may_be_asked_about(old db, (well_id, depth.units)) })
+      and (every chosen in all_chosen { is_still_there(old db, well_id, chosen) })
+      and any chosen in all_chosen { may_be_asked_about(old db, (well_id, chosen.depth.units)) })
   claim if succeeds {
-    are_asked_about(old db, db, well_id, depths, Request {
+    are_asked_about(old db, db, well_id, all_chosen.map(it => it.depth), Request {
       asked: Stamp { user_id: user.id, at: now },
       note,
     })
@@ -28,6 +29,7 @@ export mutation ask(
   claim keeps_results_and_budgets(old db, db)
 
   well = access.well(db, user, well_id, :ask)
+  depths = access.depths_of(db, well, all_chosen)
   request = Request { asked: Stamp { user_id: user.id, at: now }, note }
   var opened = 0
   for at, depth in depths {
@@ -71,9 +73,12 @@ fn open_request(
 }
 
 // Anyone on the team may withdraw any of its requests, which leaves no trace.
-export mutation withdraw(user: User, edit db: State, well_id: Text, depth: Depth) {
-  spec key = (well_id, depth.units)
-  claim succeeds == (is_own_well(old db, user, well_id) and has_unstarted_request(old db, key))
+export mutation withdraw(user: User, edit db: State, well_id: Text, chosen: Chosen) {
+  spec key = (well_id, chosen.depth.units)
+  claim succeeds
+    == (is_own_well(old db, user, well_id)
+      and is_still_there(old db, well_id, chosen)
+      and has_unstarted_request(old db, key))
   claim if succeeds {
     differs_by_request(old db, db, key, none)
       and db.examinations.differs_only_at((old db).examinations, key)
@@ -82,6 +87,7 @@ export mutation withdraw(user: User, edit db: State, well_id: Text, depth: Depth
   claim keeps_results_and_budgets(old db, db)
 
   well = access.well(db, user, well_id, :ask)
+  depth = access.depth_of(db, well, chosen)
   closed = calls.invalid("That sample has no open request. It may have been answered or withdrawn.")
   examination = access.examination(db, user, well, depth) else fail closed
   request = examination.request else fail closed

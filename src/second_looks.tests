@@ -3,7 +3,7 @@ import calls { Seen }
 import tasks
 import test_tabs { css }
 import server/scenarios { TestClient, becomes_true, kill, start, wait }
-import ./helpers { Site, long_site, new_site, site_on_hold }
+import ./helpers { Site, long_site, new_site, site_on_hold, original }
 import ./lab { Finding }
 import ./main { play }
 import ./orders
@@ -62,13 +62,16 @@ test "a request that's refused changes nothing" {
     }
 
     expect site.ask([]) fails e and e.kind is :invalid
-    expect site.ann.send(Server.orders.cancel(site.well, 130)) fails e and e.kind is :invalid
-    expect sam.send(Server.second_looks.ask(site.well, [100], "")) fails e and e.kind is :forbidden
-    expect sam.send(Server.second_looks.withdraw(site.well, 130)) fails e and e.kind is :forbidden
-    missing = tom.post_call(Server.second_looks.ask("no-such-well", [100], ""))
+    expect site.ann.send(Server.orders.cancel(site.well, site.at(130))) fails e
+      and e.kind is :invalid
+    expect sam.send(Server.second_looks.ask(site.well, [site.at(100)], "")) fails e
+      and e.kind is :forbidden
+    expect sam.send(Server.second_looks.withdraw(site.well, site.at(130))) fails e
+      and e.kind is :forbidden
+    missing = tom.post_call(Server.second_looks.ask("no-such-well", [original(100)], ""))
     for reply in [
-      tom.post_call(Server.second_looks.ask(site.well, [100], "")),
-      tom.post_call(Server.second_looks.withdraw(site.well, 130)),
+      tom.post_call(Server.second_looks.ask(site.well, [site.at(100)], "")),
+      tom.post_call(Server.second_looks.withdraw(site.well, site.at(130))),
     ] {
       expect reply.status() == 404 and missing.status() == 404 and reply.body == missing.body
     }
@@ -86,7 +89,9 @@ test "teammates who ask at once open one request for each sample" {
     simulate(only: [], () => {
       opened = tasks.map_index(
         3,
-        i => mates[i].send(Server.second_looks.ask(site.well, asked[i], "")) catch _ { 0 },
+        i => mates[i].send(Server.second_looks.ask(site.well, asked[i].map(original), "")) catch _ {
+          0
+        },
       )
       expect opened.sum() == 4 and queue_of(sam).map(it => it.0).sorted() == [240, 250, 320, 330]
     })
@@ -99,10 +104,13 @@ test "of two specialists who answer one request at once, just one is accepted" {
     site = site_with_a_result(lab[0])
     _ = site.ask([100])
     answers = [
-      Server.lab.judge(site.well, 100, Seen.of(1), :confirmed, ""),
+      Server.lab.judge(site.well, site.at(100), Seen.of(1), :confirmed, ""),
       each(
-        Server.lab.judge(site.well, 100, Seen.of(1), :caved, "Loose."),
-        Server.lab.report(site.well, 100, Seen.of(1), Finding { age: "Eocene", note: "Older." }),
+        Server.lab.judge(site.well, site.at(100), Seen.of(1), :caved, "Loose."),
+        Server.lab.report(site.well, site.at(100), Seen.of(1), Finding {
+          age: "Eocene",
+          note: "Older.",
+        }),
       ),
     ]
     simulate(only: [], () => {
@@ -119,8 +127,8 @@ test "a request that's withdrawn as it's started is one or the other" {
     site = site_with_a_result(sam)
     _ = site.ask([100])
     racing = [
-      (copy site.ann, Server.second_looks.withdraw(site.well, 100)),
-      (copy sam, Server.lab.start(site.well, 100)),
+      (copy site.ann, Server.second_looks.withdraw(site.well, site.at(100))),
+      (copy sam, Server.lab.start(site.well, site.at(100))),
     ]
     simulate(only: [], () => {
       statuses = tasks.map_index(2, i => racing[i].0.post_call(racing[i].1).status())
@@ -134,7 +142,7 @@ test "a hold's requests are saved once and together, even if the server crashes 
   play(() => {
     sam = specialist("sam")
     site = long_site(sam, [("Oligocene", [100]), ("Miocene", [390, 400])])
-    asking = Server.second_looks.ask(site.well, [100, 390, 400], "")
+    asking = Server.second_looks.ask(site.well, [site.at(100), site.at(390), site.at(400)], "")
     same_call = site.ann.with_header("idempotency-key", "the-hold")
     _ = simulate(() => same_call.post_call(asking))
     expect same_call.send(asking) == 3
@@ -187,14 +195,14 @@ test "a team asks with a note from a sample's page, and the history has all but 
     expect site.ann.open_tab("/wells/{site.well}?tab=samples").texts(css("td.state"))[0]
       == "Dated Second look"
 
-    sam.send(Server.lab.start(site.well, 100))
+    sam.send(Server.lab.start(site.well, site.at(100)))
     expect becomes_true(15s, () => team.is_visible("sam has started the second look."))
     expect not team.is_visible("Withdraw the request")
     bench.reload()
     bench.click("Put back in the queue")
     expect becomes_true(15s, () => team.is_visible("Withdraw the request"))
 
-    sam.send(Server.lab.start(site.well, 100))
+    sam.send(Server.lab.start(site.well, site.at(100)))
     bench.click("Confirm it")
     bench.click("Send the confirmation")
     expect bench.is_visible("0 samples are waiting for a result.")

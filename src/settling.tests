@@ -170,13 +170,13 @@ test "the next sample passes over the ranges that are waiting, and their cards s
     expect tab.texts(css(".advice button")) == ["Order 150 m", "Order 300 m"]
     tab.click("Order 300 m")
     expect site.sample(300).status is :ordered
-    site.ann.send(Server.orders.cancel(site.well, 300))
+    site.ann.send(Server.orders.cancel(site.well, site.at(300)))
 
     site.withdraw(200)
     expect site.next() == 150
-    sam.send(Server.lab.start(site.well, 400))
+    sam.send(Server.lab.start(site.well, site.at(400)))
     expect site.withdraw(400) fails e and e.message.contains("has started")
-    sam.send(Server.lab.put_back(site.well, 400))
+    sam.send(Server.lab.put_back(site.well, site.at(400)))
     site.withdraw(400)
     expect site.shown() == before
   })

@@ -106,6 +106,10 @@ pub fn Examination.with_change(self, change: DepthChange) -> Examination {
 // A well's id, and a depth in hundredths. A key can be used once, so no sample is paid for twice.
 pub type SampleKey = (Text, Int)
 
+// The sample that someone chose. Another may have its depth by the time that their press arrives,
+// so this also has that depth's turnover, as their page showed it.
+pub data Chosen { depth: Depth, turnover: Int }
+
 // When a sample joined the queue, and its key at the time. The requests from one press share a
 // time, so their present depths would let a change of depth reorder them.
 pub type QueuePlace = (Moment, Text, Int)
@@ -143,6 +147,8 @@ pub type State {
   pub wells: store.Table<Text, Private<Well>, store.InMemory, WellIndexes> = store.Table(),
   pub examinations: store.Table<SampleKey, Private<Examination>, store.InMemory, ExaminationIndexes> =
     store.Table(),
+  // How many times a sample has left each depth, or been moved to it. There's no row for 0.
+  pub turnovers: store.Table<SampleKey, Int> = store.Table(),
 }
 
 pub State is store.Tables
@@ -153,6 +159,8 @@ pub spec fn held<T>(stored: Private<T>) -> T {
 }
 
 pub fn State.team(self, id: Str) -> Team { @teams.get(id) else panic("teams are never removed") }
+
+pub fn State.turnover(self, key: SampleKey) -> Int { @turnovers.get(key) else 0 }
 
 // How many examinations a team has ordered. This counts the rows themselves, and reads no index.
 pub spec fn State.orders_of(self, team_id: Str) -> Int {

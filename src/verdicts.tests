@@ -69,8 +69,9 @@ test "only the lab gives a verdict, on a result that has an age, and says why it
         expect site.judge(sam, Depth.units(depth * 100), verdict) fails e and e.kind is :invalid
       }
 
-      expect sam.send(Server.lab.judge(site.well, 100, Seen.of(0), verdict, "Late.")) fails e
-        and e.message.contains("Read their result first")
+      expect sam.send(
+        Server.lab.judge(site.well, site.at(100), Seen.of(0), verdict, "Late.")
+      ) fails e and e.message.contains("Read their result first")
       if verdict is not :confirmed {
         expect site.judge(sam, 100, verdict, " ") fails e and e.field == "note"
       }

@@ -227,6 +227,7 @@ export mutation delete(user: User, edit db: State, seen: Seen<Outline>) {
   })
 
   db.wells.remove(well.id)
+  _ = db.turnovers.remove_range(:under(well.id))
 }
 
 // The lab finds a sample by its team, well and depth, so a team's wells need different names.

@@ -159,7 +159,7 @@ test "only its team deletes a well, as they saw it, and only while it has no ord
     expect specialist("sam").send(deleting) fails e and e.kind is :forbidden
     site.order(100)
     expect site.ann.send(deleting) fails e and e.message.contains("can't be deleted")
-    site.ann.send(Server.orders.cancel(site.well, 100))
+    site.ann.send(Server.orders.cancel(site.well, site.at(100)))
     _ = site.ann.send(Server.samples.add(site.well, [300]))
     expect site.ann.send(deleting) fails e and e.code == "changed_elsewhere"
 

@@ -24,6 +24,11 @@ def call(export, **arguments):
         return json.load(reply)
 
 
+def chosen(depth, turnover=0):
+    """Names a sample in a press. The turnover is 0 unless a sample has left that depth, or been moved there."""
+    return {"depth": depth, "turnover": turnover}
+
+
 def sign_in():
     headers.pop("cookie", None)  # With an earlier session, the reply wouldn't set a new one.
     for _ in range(300):

@@ -2,27 +2,28 @@
 """Runs the built server on the largest well: 5,000 samples and 60 ages, nearly all of them examined.
 
 Eight clients order at once, and together they try to spend more than the budget. Then the team asks for
-a second look at every result, and changes a depth.
+a second look at every result, and changes a depth. In another full well, it removes every sample at once.
 """
 import time
 import urllib.error
 from concurrent.futures import ThreadPoolExecutor
 
-from built_server import call, running
+from built_server import call, chosen, running
 
 SAMPLES, BUDGET = 5000, 4990
+EVERY_SAMPLE = [chosen(depth) for depth in range(SAMPLES)]
 AGES = [f"Zone {number}" for number in range(60)]
 
 
 def examine(well, depth):
     """Returns whether the order was accepted. Each age is 84 m thick."""
     try:
-        call("orders/place", well_id=well, depth=depth)
+        call("orders/place", well_id=well, chosen=chosen(depth))
     except urllib.error.HTTPError as refusal:
         assert "no examinations left" in refusal.read().decode(), refusal
         return False
     finding = {"age": AGES[depth // 84], "note": ""}
-    call("lab/report", well_id=well, depth=depth, seen=0, finding=finding)
+    call("lab/report", well_id=well, chosen=chosen(depth), seen=0, finding=finding)
     return True
 
 
@@ -58,20 +59,30 @@ def check_largest_well(me):
 def check_largest_hold(well, dated):
     """Makes the top result the oldest, and asks about it and every conflict below it at once."""
     finding = {"age": AGES[-1], "note": "Older than it seemed."}
-    call("lab/report", well_id=well, depth=dated[0], seen=1, finding=finding)
-    assert timed("second_looks/ask", well_id=well, depths=list(range(SAMPLES)), note="?" * 1000) == BUDGET
+    call("lab/report", well_id=well, chosen=chosen(dated[0]), seen=1, finding=finding)
+    assert timed("second_looks/ask", well_id=well, all_chosen=EVERY_SAMPLE, note="?" * 1000) == BUDGET
     assert [queued["depth"] for queued in timed("lab/queue")] == dated
     assert timed("wells/one", id=well)["tally"]["second_looks"] == BUDGET
 
-    timed("second_looks/withdraw", well_id=well, depth=dated[1])
-    timed("lab/judge", well_id=well, depth=dated[0], seen=2, verdict="reworked", note="Abraded.")
+    timed("second_looks/withdraw", well_id=well, chosen=chosen(dated[1]))
+    timed("lab/judge", well_id=well, chosen=chosen(dated[0]), seen=2, verdict="reworked", note="Abraded.")
     tally = timed("wells/list")[0]["tally"]
     assert (tally["conflicts"], tally["second_looks"]) == (0, BUDGET - 2), tally
 
     # The well is full, and the last request is in the same press as all the others.
-    timed("samples/change_depth", well_id=well, **{"from": dated[-1], "to": 0.5})
+    timed("samples/change_depth", well_id=well, chosen=chosen(dated[-1]), to=0.5)
     assert [queued["depth"] for queued in call("lab/queue")] == dated[2:-1] + [0.5]
+
+
+def check_largest_removal():
+    well = call("wells/add", details={"name": "Deep-3", "ages": AGES}, unit="metres")
+    call("samples/add", well_id=well, depths=list(range(SAMPLES)))
+    timed("samples/remove", well_id=well, all_chosen=EVERY_SAMPLE)
+    assert timed("samples/add", well_id=well, depths=list(range(SAMPLES))) == SAMPLES
+    assert [sample["turnover"] for sample in timed("wells/one", id=well)["samples"]] == [1] * SAMPLES
+    timed("wells/delete", seen={"id": well, "name": "Deep-3", "sample_count": SAMPLES})
 
 
 with running() as manager:
     check_largest_well(manager)
+    check_largest_removal()

@@ -7,7 +7,7 @@ The team asked about 250 m and 320 m in one press, the lab started on 320 m, and
 import pathlib
 import tarfile
 
-from built_server import call, running
+from built_server import call, chosen, running
 
 with tarfile.open(pathlib.Path(__file__).parent / "data/before_depth_changes.tar.gz") as saved:
     saved.extractall("data")
@@ -23,17 +23,18 @@ with running():
     assert shown["tally"]["conflicts"] == 1 and shown["samples"][-1]["is_confirmed"], shown["tally"]
     assert not any(sample["depth_changes"] for sample in shown["samples"])
     assert queue() == [(250, "Caved?", False), (320, "Caved?", True), (170, "", False)], queue()
-    call("samples/change_depth", well_id=well, **{"from": 320, "to": 230})
+    call("samples/change_depth", well_id=well, chosen=chosen(320), to=230)
 
 with running():
     assert queue() == [(250, "Caved?", False), (230, "Caved?", True), (170, "", False)], queue()
 
     # The page sends back the time of the order as it was shown, which has to match the saved one.
-    call("orders/place", well_id=well, depth=330)
+    call("orders/place", well_id=well, chosen=chosen(330))
     samples = {sample["depth"]: sample for sample in call("wells/one", id=well)["samples"]}
     for depth, seen, age in [(230, 1, "Pliocene"), (330, 0, "Miocene")]:
         finding, ordered_at = {"age": age, "note": "Seen."}, samples[depth]["ordered"]["at"]
-        call("lab/report", well_id=well, depth=depth, seen=seen, finding=finding, ordered_at=ordered_at)
+        sample = chosen(depth, samples[depth]["turnover"])
+        call("lab/report", well_id=well, chosen=sample, seen=seen, finding=finding, ordered_at=ordered_at)
 
     assert call("wells/one", id=well)["tally"] == {
         "samples": 30, "examined": 5, "at_lab": 1, "conflicts": 0, "second_looks": 1,

@@ -2,13 +2,14 @@
 import widgets/toasts
 import ../../src/samples { Sample }
 import ../../src/second_looks
-import ../../src/state { Note }
+import ../../src/state { Chosen, Note }
 import ../../src/wells { ShownWell }
+import ./sample_parts { choose }
 
 // One press asks about each of these samples that can be asked about. If none can, it draws
 // nothing.
 pub view AskButton(well: ShownWell, about: [Sample]) {
-  open = about.filter(sample => sample.can_be_asked_about).map(sample => sample.depth)
+  open = about.filter(sample => sample.can_be_asked_about).map(sample => choose(sample))
 
   if not well.is_own or open.is_empty() { return }
   <button class="small ask" on.click={tell_asked(await Server.second_looks.ask(well.id, open, ""))}>
@@ -16,15 +17,24 @@ pub view AskButton(well: ShownWell, about: [Sample]) {
     if open.size > 2 {
       "{open.size} samples"
     } else {
-      {open.map(depth => well.unit.text(depth)).join(" and ")}
+      {open.map(chosen => well.unit.text(chosen.depth)).join(" and ")}
     }
   </button>
 }
 
 // Goes on a sample's page. Draws nothing unless this person can ask about the sample.
 pub view AskForm(well: ShownWell, sample: Sample) {
+  // The sample that the note was begun for, until the server has answered.
+  var noted: Chosen? = none
+
   fn send(note: Note) {
-    tell_asked(await Server.second_looks.ask(well.id, [sample.depth], note))
+    count = await Server.second_looks.ask(well.id, [@noted else choose(sample)], note) catch e {
+      if e.kind is :invalid { @noted = none }
+      fail e
+    }
+
+    @noted = none
+    tell_asked(count)
   }
 
   if not well.is_own or not sample.can_be_asked_about { return }
@@ -40,7 +50,14 @@ pub view AskForm(well: ShownWell, sample: Sample) {
     <h2>"Question the result"</h2>
     <p class="muted">"A second look is free, and the result counts until the lab has answered."</p>
     <div>
-      <label>"Note for the lab (optional)" <textarea name="note" rows="3"></textarea></label>
+      <label>
+        "Note for the lab (optional)"
+        <textarea
+          name="note"
+          rows="3"
+          on.input={@noted = if value.is_empty() { none } else { @noted else choose(sample) }}
+        ></textarea>
+      </label>
     </div>
     <footer><button>"Ask for a second look"</button></footer>
   </form>
@@ -59,7 +76,7 @@ pub view OpenRequest(well: ShownWell, sample: Sample) {
       }
     </p>
     if well.is_own and request.started is none {
-      <button class="small" on.click={await Server.second_looks.withdraw(well.id, sample.depth)}>
+      <button class="small" on.click={await Server.second_looks.withdraw(well.id, choose(sample))}>
         "Withdraw the request"
       </button>
     }

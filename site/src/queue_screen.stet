@@ -4,12 +4,14 @@ import extra/data_table { DataTable }
 import widgets/relative_time { RelativeTime }
 import ../../share/depths { Depth, Unit }
 import ../../src/lab { QueuedSample }
+import ../../src/state { Chosen }
 import ./layout { Shell }
 
 data Row {
   well_id: Text,
   well: Text,
   depth: Depth,
+  turnover: Int,
   unit: Unit,
   team: Text,
   ordered: Moment,
@@ -21,11 +23,24 @@ data Row {
 Row is fields.Fields
 
 fn Row.new(queued: QueuedSample) -> Row {
-  QueuedSample { well_id, well, depth, unit, team, ordered, started, is_second_look, note } = queued
+  QueuedSample {
+    well_id,
+    well,
+    depth,
+    turnover,
+    unit,
+    team,
+    ordered,
+    started,
+    is_second_look,
+    note,
+  } = queued
+
   Row {
     well_id,
     well,
     depth,
+    turnover,
     unit,
     team,
     ordered: ordered.at,
@@ -92,7 +107,10 @@ view RowActions(row: Row) {
     <button
       class="small ghost"
       aria-label="Start on {name}"
-      on.click={await Server.lab.start(row.well_id, row.depth)}
+      on.click={await Server.lab.start(row.well_id, Chosen {
+        depth: row.depth,
+        turnover: row.turnover,
+      })}
     >
       "Start"
     </button>

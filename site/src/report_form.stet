@@ -9,6 +9,7 @@ import ../../src/samples { Sample }
 import ../../src/state { Name, Note, Verdict }
 import ../../src/wells { ShownWell }
 import ./ages { AgeChip }
+import ./sample_parts { choose }
 
 // Nothing is chosen at first, so that no result is sent by accident.
 type Choice = undecided | age(Name) | no_age | verdict(Verdict)
@@ -35,27 +36,16 @@ pub view ReportForm(well: ShownWell, sample: Sample) {
 
   fn send(note: Note) {
     (was_queued, seen) = (not @is_correction or sample.request is not none, @decision.seen)
-    ordered_at = sample.ordered?.at
+    (chosen, ordered_at) = (choose(sample), sample.ordered?.at)
     match @choice {
       :undecided => fail calls.invalid(
         if sample.age is none { "Choose an age first." } else { "Choose an answer first." }
       )
-      :age(name) => await Server.lab.report(
-        well.id,
-        sample.depth,
-        seen,
-        Finding { age: name, note },
-        ordered_at,
-      )
-      :no_age => await Server.lab.report(
-        well.id,
-        sample.depth,
-        seen,
-        Finding { age: none, note },
-        ordered_at,
-      )
-      :verdict(verdict) =>
-        await Server.lab.judge(well.id, sample.depth, seen, verdict, note, ordered_at)
+      :age(name) =>
+        await Server.lab.report(well.id, chosen, seen, Finding { age: name, note }, ordered_at)
+      :no_age =>
+        await Server.lab.report(well.id, chosen, seen, Finding { age: none, note }, ordered_at)
+      :verdict(verdict) => await Server.lab.judge(well.id, chosen, seen, verdict, note, ordered_at)
     }
 
     @choice = :undecided

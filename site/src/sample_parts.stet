@@ -2,7 +2,17 @@
 import ../../share/depths { Depth }
 import ../../src/orders
 import ../../src/samples { Sample, Status }
+import ../../src/state { Chosen }
 import ../../src/wells { ShownWell }
+
+// What a press sends, so that it can't act on another sample that takes this one's depth.
+pub fn choose(sample: Sample) -> Chosen {
+  Chosen { depth: sample.depth, turnover: sample.turnover }
+}
+
+pub fn sample_at(well: ShownWell, depth: Depth) -> read Sample? {
+  well.samples.first_where(sample => sample.depth == depth)
+}
 
 pub view SampleLink(well: ShownWell, depth: Depth) {
   <a href="/wells/{well.id}/{depths.number(depth)}">{well.unit.text(depth)}</a>
@@ -43,15 +53,15 @@ pub view ConflictText(well: ShownWell, sample: Sample) {
 }
 
 // Orders a sample or cancels its order, if this person can do either.
-pub view OrderButton(well: ShownWell, depth: Depth, status: Status) {
-  name = well.unit.text(depth)
+pub view OrderButton(well: ShownWell, chosen: Chosen, status: Status) {
+  name = well.unit.text(chosen.depth)
 
   if well.is_own and status is :stored {
     <button
       class="small"
       aria-label="Order {name}"
       disabled={well.funds.left == 0}
-      on.click={await Server.orders.place(well.id, depth)}
+      on.click={await Server.orders.place(well.id, chosen)}
     >
       "Order"
     </button>
@@ -59,7 +69,7 @@ pub view OrderButton(well: ShownWell, depth: Depth, status: Status) {
     <button
       class="small ghost"
       aria-label="Cancel the order for {name}"
-      on.click={await Server.orders.cancel(well.id, depth)}
+      on.click={await Server.orders.cancel(well.id, chosen)}
     >
       "Cancel order"
     </button>

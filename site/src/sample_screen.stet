@@ -4,31 +4,34 @@ import locale
 import ../../share/depths { Depth, Unit }
 import ../../src/lab
 import ../../src/samples { Sample, ShownReport, ShownRequest, Signature }
+import ../../src/state { Chosen }
 import ../../src/wells { ShownWell }
 import ./ages { AgeChip }
 import ./asking { AskForm, OpenRequest }
 import ./change_depth { ChangeDepthDialog }
 import ./layout { Shell }
 import ./report_form { ReportForm }
-import ./sample_parts { ConflictText, Marks, OrderButton, SampleLink, SampleLinks, StatusLabel }
+import ./sample_parts {
+  ConflictText, Marks, OrderButton, SampleLink, SampleLinks, StatusLabel, choose, sample_at,
+}
 
 view SampleScreen(id: Text, depth: Depth) at "/wells/{id}/{depth}" in Shell {
   live well = await Server.wells.one(id)
-  var is_changing_depth = false
+  var changing: Chosen? = none
 
   <title>"{@well.unit.text(depth)} in {@well.details.name}"</title>
   <a class="back" href="/wells/{id}">
     <Icon name={icons.arrow_left}/>"{@well.details.name} · {@well.team}"
   </a>
-  if @well.samples.first_where(it => it.depth == depth) is some(sample) {
-    <SampleDetails well={@well} sample={sample} on.change_depth={@is_changing_depth = true}/>
+  if sample_at(@well, depth) is some(sample) {
+    <SampleDetails well={@well} sample={sample} on.change_depth={@changing = choose(sample)}/>
   } else {
     <NoSample well={@well} depth={depth}/>
   }
 
   // This stays open if a teammate gets there first, so that the refusal can be read.
-  if @is_changing_depth {
-    <ChangeDepthDialog well={@well} from={depth} on.close={@is_changing_depth = false}/>
+  if @changing is some(chosen) {
+    <ChangeDepthDialog well={@well} chosen={chosen} on.close={@changing = none}/>
   }
 }
 
@@ -54,12 +57,12 @@ view SampleDetails(well: ShownWell, sample: Sample, on.change_depth) {
       <h1>"Sample at {well.unit.text(sample.depth)}"</h1>
       <p><StatusLabel status={sample.status}/><Marks is_confirmed={sample.is_confirmed}/></p>
     </hgroup>
-    <OrderButton well={well} depth={sample.depth} status={sample.status}/>
+    <OrderButton well={well} chosen={choose(sample)} status={sample.status}/>
     if well.is_own {
       <button class="small" on.click={on.change_depth()}>"Change depth"</button>
     }
     if well.may_examine and (sample.status is :started or sample.request?.started is not none) {
-      <button on.click={await Server.lab.put_back(well.id, sample.depth)}>
+      <button on.click={await Server.lab.put_back(well.id, choose(sample))}>
         "Put back in the queue"
       </button>
     }
@@ -68,8 +71,8 @@ view SampleDetails(well: ShownWell, sample: Sample, on.change_depth) {
   <Conflicts well={well} sample={sample}/>
   <div class="columns">
     if well.may_examine and sample.ordered is some(ordered) {
-      // The form starts over if another order takes this depth.
-      <ReportForm well={well} sample={sample} key={ordered.at.ms()}/>
+      // The form starts over if another sample takes this depth, or this one is ordered again.
+      <ReportForm well={well} sample={sample} key="{sample.turnover} {ordered.at}"/>
     }
     <AskForm well={well} sample={sample}/>
     <History well={well} sample={sample}/>

@@ -4,12 +4,14 @@ import extra/data_table { DataTable }
 import widgets/dialog
 import ../../share/depths { Depth }
 import ../../src/samples { Sample, Status }
+import ../../src/state { Chosen }
 import ../../src/wells { ShownWell }
 import ./ages { AgeChip }
 import ./sample_parts { Marks, OrderButton, SampleLink, StatusLabel }
 
 data Row {
   depth: Depth,
+  turnover: Int,
   state: Text,
   age: Text,
   age_position: Int?,
@@ -27,6 +29,7 @@ fn Row.new(sample: Sample) -> Row {
   noted = sample.reports.last_where(it => it.verdict != :confirmed or not it.note.is_blank())
   Row {
     depth: sample.depth,
+    turnover: sample.turnover,
     state: sample.status.title,
     age: sample.reports.last()?.age else "",
     age_position: sample.age,
@@ -37,6 +40,8 @@ fn Row.new(sample: Sample) -> Row {
     is_asked_about: sample.request is not none,
   }
 }
+
+fn Row.chosen(self) -> Chosen { Chosen { depth: @depth, turnover: @turnover } }
 
 pub view SamplesTable(well: ShownWell) {
   live columns = [
@@ -50,14 +55,14 @@ pub view SamplesTable(well: ShownWell) {
   live rows = well.samples.map(sample => Row(sample))
   live table = data_table.table(
     @rows,
-    row => "{row.depth}",
+    row => "{row.depth} {row.turnover}",  // so that a tick never passes to another sample
     @columns,
     default_sort: "depth",
     selectable: well.is_own,
   )
 
   fn remove_selected() {
-    chosen = @table.rows_when_selected().map(row => row.depth)
+    chosen = @table.rows_when_selected().map(row => row.chosen())
     question = "Remove {chosen.size.with_noun("sample", "samples")} from the list?"
     if not await dialog.confirm(question, accept: "Remove", is_destructive: true) { return }
     await Server.samples.remove(well.id, chosen)
@@ -75,7 +80,7 @@ pub view SamplesTable(well: ShownWell) {
         "age" => if row.age_position is some(position) {
           <AgeChip name={row.age} position={position}/>
         }
-        "actions" => <OrderButton well={well} depth={row.depth} status={row.status}/>
+        "actions" => <OrderButton well={well} chosen={row.chosen()} status={row.status}/>
         else => "{@table.cell_text(row, field)}"
       }
     }
