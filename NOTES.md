@@ -31,6 +31,7 @@
 - An order can't be canceled, nor a request withdrawn, once the lab has started on it.
 - Only its team asks for a second look at a sample, or withdraws the request. Neither ever changes a
   result, a range or the budget used.
+- The lab is told whenever a second look's sample isn't at the depth where it was first examined.
 - No sample has two open requests, even when teammates ask at once.
 - A result that's set aside never bounds a range, or makes another a conflict.
 - A range says "Confirmed" only while both its ends are confirmed and no result contradicts either.
@@ -100,6 +101,8 @@
 - Requests are in the queue among the orders, oldest first, marked "Second look", with their notes.
   They're started and put back as orders are. Anyone on the team may withdraw one that isn't started,
   and is refused if it has been answered or withdrawn already.
+- While a request is open on a sample that isn't where it got its first result, even "No age", its row
+  in the queue and the specialist's form say "First examined as 400 m". Nothing is refused for that.
 - The queue says how many samples are waiting for a result, and if any are, how many for a second look.
 - A result counts while its request is open. The well's page and its card on the first screen say how
   many are open, if any are. They aren't counted as "at the lab".

@@ -14,11 +14,13 @@ That needs Node 22.15 or later. Open http://127.0.0.1:8081 and sign in. You're t
 4. If a result looks wrong, the team asks for a free second look, from the sample's page, a range's card or a hold. That joins the queue, and the lab confirms the result, corrects it or sets it aside.
 5. If it's the depth that was mistyped, the team presses **Change depth** on the sample's page. That's free, and the sample keeps its order and results.
 
+**It's up to the lab to look at the same material again.** The app can't tell a mistyped depth from a result that was moved to get another sample examined for nothing. So if a second look's sample isn't where it got its first result, the queue and the form say so, as in "First examined as 400 m".
+
 Anyone can also create an account, but sees nothing until the manager puts them on a team. Any manager can demote or disable another.
 
 Disabling or demoting someone withdraws the unaccepted invitations that they were the last to send. **An invitation from before the app recorded senders stays,** since its sender isn't known. So after upgrading, look under **People** for anyone marked "Invited", and withdraw the invitation or send it again.
 
-**Take a backup before upgrading.** Older data opens as it is. But once a sample has been removed or its depth changed, a version from before turnovers were kept refuses the data. The same goes for second looks, once a request is open or answered, or a result has been confirmed or set aside.
+**Take a backup before upgrading.** Older data opens as it is. But once the lab has given an answer, or a sample has been removed or its depth changed, an earlier version refuses the data. One from before second looks also does once a request is open.
 
 ## What's proved
 
@@ -66,6 +68,7 @@ A press names its sample by its depth and that depth's *turnover*, which counts 
 - If the bottom is on hold, the hold names the deepest usable result and the two or more conflicts below it, and the bottom sample isn't suggested.
 - The next sample is in store. It's the suggestion that's sure to take the most off its range, or the shallower of two. That passes over any range that's on hold, has a sample at the lab, or has an open request at an end or inside it. The well's top or bottom sample comes next only if no range is left.
 - The next sample is never from a stretch of the well that already has two conflicts. A stretch runs from one usable result to the next, or to the well's end.
+- Each answer is saved with its sample's depth. An open request, here and in the lab's queue, has the first answer's depth exactly when the sample isn't there. That leaves out a first answer from before depths were saved with them.
 - The meter has the team's budget, and counts all of its orders. The lab's queue has exactly the orders with no report, and the open requests.
 
 **For any results and samples** (share/ranges.stet):
@@ -96,6 +99,7 @@ A press names its sample by its depth and that depth's *turnover*, which counts 
 - That an order or a result is saved once, through races, lost replies and crashes, and a request or a change of depth through races and crashes.
 - That a sample keeps its place in the queue when its depth changes.
 - That each button, tick, note and dialog names the sample that was chosen, and an answer its order. src/late_presses.tests also sends each kind of press after generated changes to the list.
+- Where an older result was first examined. That's worked out from the times in its history, so it can be wrong if the depth was changed in the same millisecond, or the clock was put back.
 - That earlier versions' data opens. test/older_data.py and older_requests.py each start on a small store that one of them saved.
 - That no other reply tells another team anything about a well: the summaries, the spreadsheets, and those to its own changes.
 - Signing in, invitations and withdrawing them, roles, the spreadsheets, reading pasted depths, the order of the standard ages, and all that the page shows, including the words "In doubt" and "Confirmed".

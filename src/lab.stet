@@ -20,6 +20,7 @@ pub data QueuedSample {
   ordered: Signature,  // or asked for, if it's a second look
   started: Signature?,
   is_second_look: Bool,
+  first_examined_as: Depth?,  // if it was examined at another depth
   note: Text,
 }
 
@@ -30,6 +31,14 @@ export query queue(user: User, db: State) -> List<QueuedSample> {
       result.any(queued => queued.well_id == key.0 and queued.depth.units == key.1)
         == (db.examinations.row(key) is not none
           and (reports_on(db, key).is_empty() or request_on(db, key) is not none))
+    }
+  }
+
+  claim if succeeds {
+    every queued in result {
+      key: SampleKey = (queued.well_id, queued.depth.units)
+      queued.turnover == db.turnover(key)
+        and samples.tells_first_depth(queued.first_examined_as, queued.depth, reports_on(db, key))
     }
   }
 
@@ -46,6 +55,7 @@ export query queue(user: User, db: State) -> List<QueuedSample> {
       ordered: Signature(db, examination.request?.asked else examination.ordered),
       started: start_of_work(examination).map(stamp => Signature(db, stamp)),
       is_second_look: examination.request is not none,
+      first_examined_as: examination.first_examined_as(depth),
       note: examination.request?.note else "",
     }
   })
@@ -132,6 +142,7 @@ export mutation report(
             note: finding.note,
             stamp: Stamp { user_id: user.id, at: now },
             request: request_on(old db, key),
+            depth: chosen.depth,
           },
         ]
       and request_on(db, key) is none
@@ -154,7 +165,7 @@ export mutation report(
   stamp = Stamp { user_id: user.id, at: now }
   if examination.started is none { examination.started = stamp }
   request = examination.request.take()
-  examination.reports.push(Report { age: finding.age, note: finding.note, stamp, request })
+  examination.reports.push(Report { age: finding.age, note: finding.note, stamp, request, depth })
   db.examinations.put(well.key(depth), well.holding(examination))
 }
 
@@ -188,6 +199,7 @@ export mutation judge(
             stamp: Stamp { user_id: user.id, at: now },
             verdict,
             request: request_on(old db, key),
+            depth: chosen.depth,
           },
         ]
       and request_on(db, key) is none
@@ -212,6 +224,7 @@ export mutation judge(
     stamp: Stamp { user_id: user.id, at: now },
     verdict,
     request,
+    depth,
   })
 
   db.examinations.put(well.key(depth), well.holding(examination))

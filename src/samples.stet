@@ -6,8 +6,8 @@ import ../share/ranges { Dated }
 import ./access { OpenWell, is_still_there }
 import ./account
 import ./state {
-  Chosen, DepthChange, Examination, Name, Request, SampleDepths, SampleKey, Stamp, State, Verdict,
-  Well, held,
+  Chosen, DepthChange, Examination, Name, Report, Request, SampleDepths, SampleKey, Stamp, State,
+  Verdict, Well, held,
 }
 
 pub table Status | title: Str {
@@ -27,13 +27,19 @@ pub fn Signature.new(db: State, stamp: Stamp) -> Signature {
   Signature { name: account.name_of(db, stamp.user_id), at: stamp.at }
 }
 
-pub data ShownRequest { note: Text, asked: Signature, started: Signature? }
+pub data ShownRequest {
+  note: Text,
+  asked: Signature,
+  started: Signature?,
+  first_examined_as: Depth? = none,  // if it's open, and the sample has been moved since
+}
 
-fn ShownRequest.new(db: State, request: Request) -> ShownRequest {
+fn ShownRequest.new(db: State, request: Request, first_examined_as: Depth? = none) -> ShownRequest {
   ShownRequest {
     note: request.note,
     asked: Signature(db, request.asked),
     started: request.started.map(stamp => Signature(db, stamp)),
+    first_examined_as,
   }
 }
 
@@ -156,7 +162,9 @@ fn describe(db: State, well: Well, depth: Depth, examination: Examination) -> Sa
     depth_changes: examination.depth_changes.map(change => {
       ShownChange { from: change.from, to: change.to, signed: Signature(db, change.stamp) }
     }),
-    request: examination.request.map(request => Box.of(ShownRequest(db, request))),
+    request: examination.request.map(request => {
+      Box.of(ShownRequest(db, request, first_examined_as: examination.first_examined_as(depth)))
+    }),
   }
 }
 
@@ -415,6 +423,9 @@ spec fn shows_the_order(sample: Sample, well: Well, order: Examination) -> Bool 
 
 spec fn shows_the_reports(sample: Sample, order: Examination) -> Bool {
   sample.request?.note == order.request?.note
+    and (if sample.request is some(request) {
+      tells_first_depth(request.first_examined_as, sample.depth, order.reports)
+    })
     and sample.reports.size == order.reports.size
     and every i, report in order.reports {
       sample.reports[i].age == report.age
@@ -422,6 +433,13 @@ spec fn shows_the_reports(sample: Sample, order: Examination) -> Bool {
         and sample.reports[i].verdict == report.verdict
         and sample.reports[i].request?.note == report.request?.note
     }
+}
+
+// The first result's depth is told exactly when the sample isn't there, if that was saved with it.
+pub spec fn tells_first_depth(told: Depth?, present: Depth, reports: [Report]) -> Bool {
+  first = reports.first() else return told is none
+  then = first.depth else return true
+  if then == present { told is none } else { told == then }
 }
 
 spec fn shows_the_changes(sample: Sample, order: Examination) -> Bool {

@@ -66,13 +66,15 @@ pub data Request { asked: Stamp, note: Note, started: Stamp? = none }
 pub type Verdict = confirmed | caved | reworked
 
 // One of the lab's answers. `age` is none if the sample couldn't be dated, or is set aside. A first
-// result and a correction have no verdict. `request` is the one that this answer closed.
+// result and a correction have no verdict. `request` is the one that this answer closed. `depth` is
+// where the sample was at the time, and is none in an answer from before that was kept.
 pub data Report {
   age: Name?,
   note: Note,
   stamp: Stamp,
   verdict: Verdict? = none,
   request: Request? = none,
+  depth: Depth? = none,
 } where verdict is none or (verdict is some(:confirmed)) == (age is not none)
 
 // A team's correction of an ordered sample's depth.
@@ -97,6 +99,15 @@ pub fn Examination.verdict(self) -> Verdict? { @reports.last()?.verdict }
 
 pub fn Examination.can_be_asked_about(self) -> Bool {
   @age() is not none and @verdict() != :confirmed and @request is none
+}
+
+// Where the sample got its first result, unless that's its present depth.
+pub fn Examination.first_examined_as(self, present: Depth) -> Depth? {
+  first = try @reports.first()
+
+  // For an older answer, that has to be worked out from the times.
+  then = first.depth else try @depth_changes.first_where(it => it.stamp.at >= first.stamp.at)?.from
+  if then == present { none } else { then }
 }
 
 pub fn Examination.with_change(self, change: DepthChange) -> Examination {

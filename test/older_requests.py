@@ -27,6 +27,7 @@ with running():
 
 with running():
     assert queue() == [(250, "Caved?", False), (230, "Caved?", True), (170, "", False)], queue()
+    assert [it.get("first_examined_as") for it in call("lab/queue")] == [None, 320, None]
 
     # The page sends back the time of the order as it was shown, which has to match the saved one.
     call("orders/place", well_id=well, chosen=chosen(330))

@@ -6,6 +6,7 @@ import ../../share/depths { Depth, Unit }
 import ../../src/lab { QueuedSample }
 import ../../src/state { Chosen }
 import ./layout { Shell }
+import ./sample_parts { first_examined_text }
 
 data Row {
   well_id: Text,
@@ -17,6 +18,7 @@ data Row {
   ordered: Moment,
   started_by: Text,
   request: Text,
+  first_examined: Text,
   note: Text,
 }
 
@@ -33,6 +35,7 @@ fn Row.new(queued: QueuedSample) -> Row {
     ordered,
     started,
     is_second_look,
+    first_examined_as,
     note,
   } = queued
 
@@ -46,6 +49,7 @@ fn Row.new(queued: QueuedSample) -> Row {
     ordered: ordered.at,
     started_by: started?.name else "",
     request: if is_second_look { "Second look" } else { "" },
+    first_examined: first_examined_as.map(first => first_examined_text(unit, first)) else "",
     note,
   }
 }
@@ -59,7 +63,9 @@ view QueueScreen() at "/queue" in Shell {
     data_table.column("team", "Team", filter: true),
     data_table.column("ordered", "Ordered"),
     data_table.column("started_by", "Started by"),
-    data_table.column("request", "Request", cell_class: "wrap", also_shows: ["note"]),
+    data_table.column("request", "Request", cell_class: "wrap", also_shows: [
+      "first_examined", "note",
+    ]),
     data_table.actions_column("Actions", width: 180),
   ]
   live table =
@@ -84,6 +90,9 @@ view QueueScreen() at "/queue" in Shell {
         "ordered" => <RelativeTime at={row.ordered} is_past={true}/>
         "request" => if not row.request.is_empty() {
           <span class="badge warning">{row.request}</span>
+          if not row.first_examined.is_empty() {
+            <div class="first-examined"><strong>{row.first_examined}</strong></div>
+          }
           if not row.note.is_blank() { <div class="note">{row.note}</div> }
         }
         "actions" => <RowActions row={row}/>

@@ -9,7 +9,7 @@ import ../../src/samples { Sample }
 import ../../src/state { Name, Note, Verdict }
 import ../../src/wells { ShownWell }
 import ./ages { AgeChip }
-import ./sample_parts { choose }
+import ./sample_parts { choose, first_examined_text }
 
 // Nothing is chosen at first, so that no result is sent by accident.
 type Choice = undecided | age(Name) | no_age | verdict(Verdict)
@@ -75,6 +75,9 @@ pub view ReportForm(well: ShownWell, sample: Sample) {
         "Report the result"
       }
     </h2>
+    if sample.request?.first_examined_as is some(first) {
+      <p class="alert warning first-examined">{first_examined_text(well.unit, first)}</p>
+    }
     if sample.age is some(position) {
       <fieldset class="choices">
         <legend>"The result is {well.details.ages[position]}"</legend>

@@ -1,5 +1,5 @@
 // The ways of showing a sample that several screens share.
-import ../../share/depths { Depth }
+import ../../share/depths { Depth, Unit }
 import ../../src/orders
 import ../../src/samples { Sample, Status }
 import ../../src/state { Chosen }
@@ -25,6 +25,11 @@ pub view SampleLinks(well: ShownWell, listed: [Depth]) {
     }
     <SampleLink well={well} depth={depth}/>
   }
+}
+
+// Tells the lab that a second look's sample has had its depth changed since its first result.
+pub fn first_examined_text(unit: Unit, first: Depth) -> Text {
+  "First examined as {unit.text(first)}"
 }
 
 pub view StatusLabel(status: Status) { <span class="status {tone(status)}">{status.title}</span> }
