@@ -70,10 +70,40 @@ pub State is saved_state.Stored {
 
     // Two spellings of one age would show a boundary that isn't there. This isn't part of `Ages`,
     // so that a well that was saved with both still loads, and can be put right.
-    no_repeats =
-      wells.all_new_values(before.wells, it => inside(it).ages, ages => repeated_age(ages) is none)
-    kept_distinct = tx.keeps_rule("no well is given an age twice, in any case", no_repeats)
+    no_repeats = wells.all_changes(before.wells, (_, was, now) => {
+      ages = inside(now else return true).ages
+      earlier = inside(was else return new_twin(ages, []) is none).ages
+      ages == earlier or new_twin(ages, earlier) is none
+    })
+
+    kept_distinct =
+      tx.keeps_rule("no well is given an age twice, in any case or spacing", no_repeats)
     proved require kept_distinct
+
+    // These two are about changes too, so that twins that are already saved can still be used.
+    team_names_differ = teams.all_changes(before.teams, (id, was, now) => {
+      name = (now else return true).name
+      if was?.name == name { return true }
+      key = naming.key(name)
+      teams.all().keys().all(other => other == id or naming.key(after.team(other).name) != key)
+    })
+
+    kept_team_names = tx.keeps_rule("no team is given another's name", team_names_differ)
+    proved require kept_team_names
+
+    well_names_differ = wells.all_changes(before.wells, (id, was, now) => {
+      named = now else return true
+      if was is some(earlier) and inside(earlier).name == inside(named).name { return true }
+      key = naming.key(inside(named).name)
+      wells.all_with_key(it => it.team, named.owner).keys().all(other => {
+        other == id
+          or not (wells.get(other) is some(stored) and naming.key(inside(stored).name) == key)
+      })
+    })
+
+    kept_well_names =
+      tx.keeps_rule("no well is given the name of another of its team's", well_names_differ)
+    proved require kept_well_names
 
     only_own_orders = examinations.all_changes(before.examinations, (_, was, now) => {
       match (was?.owner, now?.owner) {

@@ -94,7 +94,7 @@ test "only its team or the lab changes a well" {
 
 test "a well's team and unit never change" {
   (rule, in_feet) = ("a well's team and unit never change", well_of("skua", unit: :feet))
-  expect broken_rule("ann", db => db.wells.put("south", in_feet)) == ""
+  expect broken_rule("ann", db => db.wells.put("south", well_of("skua", "South-1", :feet))) == ""
   expect broken_rule("ann", each(:member, :admin), db => db.wells.put("spare", in_feet)) == rule
 
   // Someone from the lab who is on a team can't take a well for it.
@@ -116,18 +116,48 @@ test "only its team lists a well's samples or deletes it" {
 }
 
 test "once a well has orders, only the lab changes its ages" {
-  changed = well_of("skua", ages: each(["Eocene", "Miocene"], ["Miocene", "Eocene", "Albian"]))
-  expect broken_rule("ann", db => db.wells.put("spare", changed)) == ""
+  ages: Ages = each(["Eocene", "Miocene"], ["Miocene", "Eocene", "Albian"])
+  changed = well_of("skua", ages: ages)
+  expect broken_rule("ann", db => db.wells.put("spare", well_of("skua", "Spare-1", ages: ages)))
+    == ""
   expect broken_rule("sam", :staff, db => db.wells.put("north", changed)) == ""
   expect broken_rule("ann", db => db.wells.put("north", changed))
     == "once a well has orders, only the lab changes its ages"
 }
 
-test "no well is given an age twice, in any case" {
-  repeating = each("eocene", " Eocene", "PALÉOCÈNE")
-  changed = well_of("skua", ages: ["Eocene", "Paléocène", repeating])
+test "no well is given an age twice, in any case or spacing" {
+  repeating = each("eocene", " Eocene", "PALÉOCÈNE", "Late\u{a0} Miocene")
+  changed = well_of("skua", ages: ["Eocene", "Paléocène", "Late Miocene", repeating])
   expect broken_rule("ann", db => db.wells.put(each("spare", "south"), changed))
-    == "no well is given an age twice, in any case"
+    == "no well is given an age twice, in any case or spacing"
+}
+
+test "no team is given another's name" {
+  twin = Team { name: each("Skua", "SKUA\u{a0}"), budget: 2 }
+  expect broken_rule("max", :admin, db => db.teams.put(each("tern", "gull"), twin))
+    == "no team is given another's name"
+}
+
+test "no well is given the name of another of its team's" {
+  name = each("North-1", "north-1\t")
+  expect broken_rule("tom", db => db.wells.put("south", well_of("tern", name))) == ""
+  expect broken_rule("ann", db => db.wells.put(each("spare", "south"), well_of("skua", name)))
+    == "no well is given the name of another of its team's"
+}
+
+test "twins that are already saved may stay, but get no more" {
+  twins: Ages = ["Late Miocene", "Late  Miocene"]
+  var before = sample_state()
+  before.teams.put("tern", Team { name: "Skua ", budget: 2 })
+  before.wells.put("spare", well_of("skua", "North-1 ", ages: twins))
+  expect "" == broken_rule("ann", :admin, before: before, db => {
+    db.teams.put("tern", Team { name: "Skua ", budget: 9 })
+    db.wells.put("spare", well_of("skua", "North-1 ", ages: Ages(twins + ["Eocene"])))
+  })
+
+  triplets = well_of("skua", "North-1 ", ages: Ages(twins + ["late miocene"]))
+  expect broken_rule("ann", before: before, db => db.wells.put("spare", triplets))
+    .contains("an age twice")
 }
 
 test "only a team places or cancels its orders" {

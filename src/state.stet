@@ -8,6 +8,7 @@ import server/private_rows { Private }
 import server/saved_state
 import server/store
 import ../share/depths { Depth, Unit, max_samples }
+import ../share/naming
 import ./roles { Role }
 
 // A form shows the message that follows each `where`.
@@ -30,6 +31,17 @@ pub type Ages = List<Name>
 // Returns an age that's listed twice, ignoring case and any spaces around it.
 pub fn repeated_age(ages: [Name]) -> Name? {
   ages.first_where(age => ages.count(other => unicode.name_key(other) == unicode.name_key(age)) > 1)
+}
+
+// Returns an age that's listed twice, ignoring case and spacing. Twins that were both on the
+// earlier list may stay, since both may be results.
+pub fn new_twin(ages: [Name], earlier: [Name]) -> Name? {
+  keys = ages.map(age => naming.key(age))
+  added = ages.filter(age => not earlier.has(age)).map(age => naming.key(age))
+  ages.first_where(age => {
+    key = naming.key(age)
+    added.has(key) and keys.count(other => other == key) > 1
+  })
 }
 
 pub type SampleDepths = List<Depth> where it.size <= max_samples and goes_down(it)
