@@ -36,7 +36,7 @@
 - A result that's set aside never bounds a range, or makes another a conflict.
 - A range says "Confirmed" only while both its ends are confirmed and no result contradicts either.
 - A result always has its sample, and its age is on its well's list.
-- No well is given the same age twice, ignoring case.
+- No age, team or well is given a name that's taken, ignoring case and spacing.
 - A younger result below an older one is flagged as a conflict, and never narrows a boundary. Only
   that younger, deeper result is left out, whichever was reported first.
 - The well's next sample is never one from a range or a bottom that's on hold.
@@ -52,7 +52,10 @@
 - A person is on one team at most. Teams are never removed.
 - The budget is the team's, covers all its wells, and is set by the lab's manager.
 - A team may have any number of wells.
-- Team names are unique, and so are the names of a team's wells, ignoring case.
+- Teams' names have to differ, and so do those of a team's wells, and of a well's ages. Case doesn't
+  count, nor white space at either end, and any run of it inside counts as one space.
+- Twins that are already saved can be used, and kept through an edit to anything else, including the
+  rest of a well's ages. Giving one of them another spelling of the same name is refused.
 - A well has 2 to 60 ages, and its depths are all in metres or all in feet.
 - A standard list's ages go in by their dates among any standard ones that the well has, and otherwise
   at the end. An age that's typed always goes at the end. Any can then be moved.

@@ -33,7 +33,7 @@ A press names its sample by its depth and that depth's *turnover*, which counts 
 - A team's orders never exceed its budget. Every saved order is counted.
 - Only a team places or cancels its orders, and only it or the lab changes its wells.
 - A well's team and unit never change. Only its team lists its samples or deletes it. Once it has orders, only the lab changes its ages.
-- No well is given the same age twice. Spotting two that differ only in case or spaces is only tested.
+- No team is given another's name, and no well that of another of its team's. No well is given the same age twice. Twins that are already saved may stay. Which names count as the same, and finding a repeat in a list of ages, are only tested.
 - Only the lab's manager sets a budget, or says who is on a team.
 - Nobody can record an invitation as sent by someone else. Its sender is forgotten only when the invitee's name is removed too.
 - Only the lab starts on a sample or a second look, or reports on it, which includes confirming it and setting it aside. No report is erased, and an order that has been started isn't canceled, unless the lab first puts it back.
@@ -100,7 +100,7 @@ A press names its sample by its depth and that depth's *turnover*, which counts 
 - That a sample keeps its place in the queue when its depth changes.
 - That each button, tick, note and dialog names the sample that was chosen, and an answer its order. src/late_presses.tests also sends each kind of press after generated changes to the list.
 - Where an older result was first examined. That's worked out from the times in its history, so it can be wrong if the depth was changed in the same millisecond, or the clock was put back.
-- That earlier versions' data opens. test/older_data.py and older_requests.py each start on a small store that one of them saved.
+- That earlier versions' data opens. test/older_data.py, older_requests.py and older_twins.py each start on a small store that one of them saved.
 - That no other reply tells another team anything about a well: the summaries, the spreadsheets, and those to its own changes.
 - Signing in, invitations and withdrawing them, roles, the spreadsheets, reading pasted depths, the order of the standard ages, and all that the page shows, including the words "In doubt" and "Confirmed".
 

@@ -72,8 +72,8 @@ pub State is saved_state.Stored {
     // so that a well that was saved with both still loads, and can be put right.
     no_repeats = wells.all_changes(before.wells, (_, was, now) => {
       ages = inside(now else return true).ages
-      earlier = inside(was else return new_twin(ages, []) is none).ages
-      ages == earlier or new_twin(ages, earlier) is none
+      earlier = inside(was else return repeated_age(ages, []) is none).ages
+      ages == earlier or repeated_age(ages, earlier) is none
     })
 
     kept_distinct =
@@ -94,11 +94,7 @@ pub State is saved_state.Stored {
     well_names_differ = wells.all_changes(before.wells, (id, was, now) => {
       named = now else return true
       if was is some(earlier) and inside(earlier).name == inside(named).name { return true }
-      key = naming.key(inside(named).name)
-      wells.all_with_key(it => it.team, named.owner).keys().all(other => {
-        other == id
-          or not (wells.get(other) is some(stored) and naming.key(inside(stored).name) == key)
-      })
+      not after.has_namesake(id, named)
     })
 
     kept_well_names =
@@ -259,6 +255,25 @@ fn State.fits_its_well(self, key: SampleKey) -> Bool {
   stored_well.owner == stored.owner
     and well.depths.any(depth => depth.units == units)
     and (inside(stored).age().map(age => well.ages.has(age)) else true)
+}
+
+// One of the team's wells, other than `id`, has that name.
+pub spec fn State.is_well_name_taken(self, team_id: Str, id: Str, name: Str) -> Bool {
+  any other: Text {
+    other != id
+      and @wells.row(other) is some(stored)
+      and stored.owner == team_id
+      and naming.key(held(stored).name) == naming.key(name)
+  }
+}
+
+fn State.has_namesake(self, id: Str, well: Private<Well>) -> Bool {
+  claim result == @is_well_name_taken(well.owner, id, held(well).name)
+
+  key = naming.key(inside(well).name)
+  @wells.all_with_key(it => it.team, well.owner).keys().any(other => {
+    other != id and @wells.get(other) is some(stored) and naming.key(inside(stored).name) == key
+  })
 }
 
 // Where an order was before its last change of depth.

@@ -185,6 +185,7 @@ export mutation add(user: User, edit db: State, well_id: Text, depths: List<Dept
     }
   }
 
+  claim changes_only_samples(old db, db, well_id)
   claim if succeeds and (old db).is_valid() { db.is_valid() }
 
   well = access.well(db, user, well_id, :list_samples)

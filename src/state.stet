@@ -2,7 +2,6 @@
 // the reply is sent. rules.stet says what every change has to keep true.
 part rules
 
-import unicode
 import server/members
 import server/private_rows { Private }
 import server/saved_state
@@ -28,14 +27,9 @@ pub type Ages = List<Name>
   where 2 <= it.size <= 60 and it.all(age => it.count(other => other == age) == 1),
     "List 2 to 60 ages, each of them once."
 
-// Returns an age that's listed twice, ignoring case and any spaces around it.
-pub fn repeated_age(ages: [Name]) -> Name? {
-  ages.first_where(age => ages.count(other => unicode.name_key(other) == unicode.name_key(age)) > 1)
-}
-
 // Returns an age that's listed twice, ignoring case and spacing. Twins that were both on the
 // earlier list may stay, since both may be results.
-pub fn new_twin(ages: [Name], earlier: [Name]) -> Name? {
+pub fn repeated_age(ages: [Name], earlier: [Name]) -> Name? {
   keys = ages.map(age => naming.key(age))
   added = ages.filter(age => not earlier.has(age)).map(age => naming.key(age))
   ages.first_where(age => {

@@ -2,6 +2,7 @@
 import calls { Edit }
 import unicode
 import server/backend { Staff, Tx, User }
+import ../share/naming
 import ./access
 import ./account
 import ./state { Budget, Name, State, Team }
@@ -57,8 +58,9 @@ export mutation add(staff: Staff, edit db: State, edit tx: Tx, terms: Terms) -> 
 
 export mutation update(staff: Staff, edit db: State, id: Text, change: Edit<Terms>) -> Terms {
   access.check_is_manager(staff.role)
-  terms = change.over(Terms(db.teams.get(id) else fail calls.not_found()))
-  check_name_is_free(db, id, terms.name)
+  saved = Terms(db.teams.get(id) else fail calls.not_found())
+  terms = change.over(saved)
+  if terms.name != saved.name { check_name_is_free(db, id, terms.name) }
   used = db.used_by(id)
   if terms.budget < used {
     fail calls.invalid(
@@ -73,9 +75,8 @@ export mutation update(staff: Staff, edit db: State, id: Text, change: Edit<Term
 
 // People are put on a team by its name, so two that look alike could give away a team's wells.
 fn check_name_is_free(db: State, id: Str, name: Str) {
-  for row in db.teams.all() {
-    if row.key() != id and unicode.name_key(row.value().name) == unicode.name_key(name) {
-      fail calls.invalid("Another team has that name.", field: "name")
-    }
+  key = naming.key(name)
+  if db.teams.all().keys().any(other => other != id and naming.key(db.team(other).name) == key) {
+    fail calls.invalid("Another team has that name.", field: "name")
   }
 }

@@ -4,6 +4,7 @@ import unicode
 import server/backend { Tx, User }
 import server/private_rows { Private }
 import ../share/depths { Depth, Unit }
+import ../share/naming
 import ../share/ranges { Range, Trust }
 import ./access
 import ./samples { Sample, Tally }
@@ -171,10 +172,16 @@ spec fn verdict_at(db: State, id: Str, depth: Depth) -> Verdict? {
 }
 
 export mutation add(user: User, edit db: State, edit tx: Tx, details: Details, unit: Unit) -> Text {
+  claim if succeeds {
+    db.wells.differs_only_at((old db).wells, result)
+      and db.wells.row(result) is some(added)
+      and not db.is_well_name_taken(added.owner, result, held(added).name)
+  }
+
   team_id = access.own_team(db, user)
   id = tx.new_id()
   check_name_is_free(db, user, team_id, id, details.name)
-  check_no_age_repeats(details.ages)
+  check_no_age_repeats(details.ages, [])
   db.wells.insert(id, Private(team_id, Well { name: details.name, unit, ages: details.ages }))
   id
 }
@@ -189,10 +196,10 @@ export mutation update(user: User, edit db: State, id: Text, change: Edit<Detail
 
   well = access.well(db, user, id, :rename)
   details = change.over(Details(well.row))
-  check_name_is_free(db, user, well.team_id, id, details.name)
+  if details.name != well.row.name { check_name_is_free(db, user, well.team_id, id, details.name) }
   if details.ages != well.row.ages {
     well.permit(:change_ages)
-    check_no_age_repeats(details.ages)
+    check_no_age_repeats(details.ages, well.row.ages)
   }
 
   for sample in samples.in_well(db, user, well) {
@@ -232,14 +239,17 @@ export mutation delete(user: User, edit db: State, seen: Seen<Outline>) {
 
 // The lab finds a sample by its team, well and depth, so a team's wells need different names.
 fn check_name_is_free(db: State, user: User, team_id: Str, id: Str, name: Str) {
-  for other in db.wells.all_with_key(it => it.team, team_id).keys() {
-    other_name = access.well(db, user, other).row.name
-    if other != id and unicode.name_key(other_name) == unicode.name_key(name) {
-      fail calls.invalid("The team already has a well with that name.", field: "name")
-    }
+  claim if succeeds { not db.is_well_name_taken(team_id, id, name) }
+
+  key = naming.key(name)
+  others = db.wells.all_with_key(it => it.team, team_id).keys().filter(other => other != id)
+  if others.any(other => naming.key(access.well(db, user, other).row.name) == key) {
+    fail calls.invalid("The team already has a well with that name.", field: "name")
   }
 }
 
-fn check_no_age_repeats(ages: Ages) {
-  if state.repeated_age(ages) is some(age) { fail calls.invalid("{age} is on the list twice.") }
+fn check_no_age_repeats(ages: Ages, earlier: [Name]) {
+  if state.repeated_age(ages, earlier) is some(age) {
+    fail calls.invalid("{age} is on the list twice.")
+  }
 }

@@ -1,6 +1,6 @@
 // Lists of ages that a well can start from, youngest first, as in the International
 // Chronostratigraphic Chart.
-import unicode
+import ../../share/naming
 
 pub data AgeList { key title: Text, ages: List<Text> }
 
@@ -56,8 +56,8 @@ const chart = """
   tithonian kimmeridgian oxfordian callovian bathonian bajocian aalenian
   """
 
-fn place_in_chart(name: Str) -> Int? { chart.words().list().find(unicode.name_key(name)) }
+fn place_in_chart(name: Str) -> Int? { chart.words().list().find(naming.key(name)) }
 
 pub fn is_listed(name: Str, listed: [Text]) -> Bool {
-  listed.any(other => unicode.name_key(other) == unicode.name_key(name))
+  listed.any(other => naming.key(other) == naming.key(name))
 }
