@@ -1,7 +1,8 @@
 // Two samples never become one without a word.
 import test_tabs { BrowserTab, css }
-import server/scenarios { wait }
-import ./helpers { Site, long_site }
+import server/scenarios { TestClient, becomes_true, wait }
+import ../share/depths { Depth }
+import ./helpers { Site, long_site, new_site }
 import ./main { play }
 import ./wells { specialist }
 
@@ -40,5 +41,64 @@ test "the dialog names a sample that's in the way, and says whether the two will
     tab.click("Save")
     expect tab.is_visible("The two samples were joined, and are now one at 210 m.")
     expect site.shown().samples.size == 30 and site.ranges() == [(210, 220)] and site.used() == 4
+  })
+}
+
+type Neighbor = unlisted | stored | ordered | dated
+
+fn Site.arrange(self, sam: TestClient, depth: Depth, neighbor: Neighbor) {
+  match neighbor {
+    :unlisted => @remove([depth])
+    :stored => {}
+    :ordered => @order(depth)
+    :dated => @examine(sam, depth, "Miocene")
+  }
+}
+
+test "whatever the two samples are, a join is promised and reported exactly when one leaves the list" {
+  play(() => {
+    (site, sam) = (new_site(budget: 5), specialist("sam"))
+    other = each(Neighbor.unlisted, Neighbor.stored, Neighbor.ordered, Neighbor.dated)
+    site.arrange(sam, 100, each(Neighbor.stored, Neighbor.ordered, Neighbor.dated))
+    site.arrange(sam, 110, other)
+    (count, tab) = (site.shown().samples.size, site.open_dialog("100"))
+    told = told_on_typing(tab, "110")
+    tab.click("Save")
+
+    is_joined = site.shown().samples.size < count
+    expect told.starts_with("110 m is listed") == (other is not :unlisted)
+    expect told.contains("will become one") == is_joined
+    expect tab.has_text(css("body"), "were joined") == is_joined
+  })
+}
+
+test "the message says what happened, though a teammate has changed the list since the dialog spoke" {
+  play(() => {
+    (site, is_joined) = (new_site(budget: 5), each(true, false))
+    tab = site.open_dialog("100")
+    expect told_on_typing(tab, if is_joined { "105" } else { "110" }).is_empty() == is_joined
+    tab.set_network(:late_request(2s))
+    tab.click("Save")
+    site.change_depth(110, 105)
+    expect becomes_true(10s, () => tab.count(css("dialog")) == 0)
+    expect tab.is_visible(
+      if is_joined {
+        "The two samples were joined, and are now one at 105 m."
+      } else {
+        "The sample is now at 110 m."
+      }
+    )
+  })
+}
+
+test "the dialog promises no join once its own sample has gone" {
+  play(() => {
+    site = new_site(budget: 5)
+    tab = site.open_dialog("100")
+    expect told_on_typing(tab, "110").contains("will become one")
+    site.change_depth(100, 105)
+    site.change_depth(120, 100)
+    wait(5s)
+    expect not tab.has_text(css("dialog"), "become one")
   })
 }
