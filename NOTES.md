@@ -2,11 +2,7 @@
 
 ## Open questions
 
-- **What if a sample's depth is changed to that of another, and both have been ordered?** The ticket
-  says that the two become one sample. But one sample has one order, so that would erase the other's
-  order and answers, or charge twice for one sample. Those rules outrank the ticket, so the change is
-  refused, and says why. The team can first cancel an order that isn't started, or give the other
-  sample another depth.
+None.
 
 ## Rules that must always hold
 
@@ -69,7 +65,11 @@
 - The sample takes its order, answers, confirmation and open request to the new depth, and the old one
   is no longer listed. It keeps its place in the queue, even among requests that were made in one press.
 - If the new depth is listed already, the two become one sample, which has the order and history of
-  whichever was ordered. If both were, the change is refused.
+  whichever was ordered. If both were, the change is refused, and the refusal says to cancel an order
+  that isn't started, or give the other sample another depth.
+- While the typed depth is another sample's, the dialog names it. It says that the two will become one,
+  and that changing back won't separate them, or else that the other has been ordered too. The message
+  after Save says so if two were joined, whatever the dialog had said.
 - A change adds a line to the history, by its time, only if the sample that's changed has been ordered.
   Canceling the order drops those lines with the rest.
 - The page at an ordered sample's old depth links to where it is now, unless that depth is listed again.

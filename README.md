@@ -12,7 +12,7 @@ That needs Node 22.15 or later. Open http://127.0.0.1:8081 and sign in. You're t
 2. Under **People**, invite its members, and the lab's specialists. `stet run` prints the mail with their links. To try it alone, put yourself on the team.
 3. The team adds a well and its samples under **Wells**, and orders the one that's suggested. The lab reports its age from the **Queue**.
 4. If a result looks wrong, the team asks for a free second look, from the sample's page, a range's card or a hold. That joins the queue, and the lab confirms the result, corrects it or sets it aside.
-5. If it's the depth that was mistyped, the team presses **Change depth** on the sample's page. That's free, and the sample keeps its order and results.
+5. If it's the depth that was mistyped, the team presses **Change depth** on the sample's page. That's free, and the sample keeps its order and results. If the right depth is listed too, the two become one for good, and the dialog says so first.
 
 **It's up to the lab to look at the same material again.** The app can't tell a mistyped depth from a result that was moved to get another sample examined for nothing. So if a second look's sample isn't where it got its first result, the queue and the form say so, as in "First examined as 400 m".
 
@@ -54,7 +54,7 @@ A press names its sample by its depth and that depth's *turnover*, which counts 
 - Asking is accepted exactly when it's from the team, and some sample that it names has an unconfirmed result with an age, and no open request. It opens one on just those. Withdrawing is accepted exactly when it's from the team, and a request is open and not started.
 - Neither asking nor withdrawing changes a well, a result or the number of a team's orders. The ranges follow from those alone, as below.
 - If adding or removing samples is accepted, it adds or removes just those.
-- A change of depth is accepted exactly when it's from the team, and it wouldn't put two orders at one depth. The new depth is then listed in place of the old, and any order is there with its answers, its open request and one more line in its history. No other order, well or budget used changes, and a refusal or the same depth changes nothing. The conflicts and ranges then follow from the present depths alone, as below.
+- A change of depth is accepted exactly when it's from the team, and it wouldn't put two orders at one depth. The new depth is then listed in place of the old, and any order is there with its answers, its open request and one more line in its history. The reply says whether two samples were joined. No other order, well or budget used changes, and a refusal or the same depth changes nothing. The conflicts and ranges then follow from the present depths alone, as below.
 
 **What a team is told about a well,** from the saved rows to the reply (`wells.one`, src/samples.stet and survey.stet):
 
@@ -102,7 +102,7 @@ A press names its sample by its depth and that depth's *turnover*, which counts 
 - Where an older result was first examined. That's worked out from the times in its history, so it can be wrong if the depth was changed in the same millisecond, or the clock was put back.
 - That earlier versions' data opens. test/older_data.py, older_requests.py and older_twins.py each start on a small store that one of them saved.
 - That no other reply tells another team anything about a well: the summaries, the spreadsheets, and those to its own changes.
-- Signing in, invitations and withdrawing them, roles, the spreadsheets, reading pasted depths, the order of the standard ages, and all that the page shows, including the words "In doubt" and "Confirmed".
+- Signing in, invitations and withdrawing them, roles, the spreadsheets, reading pasted depths, the order of the standard ages, and all that the page shows, including the words "In doubt", "Confirmed" and "First examined as", and the warning of a join.
 
 `stet prove` checks the proofs, and `stet test --scripts` runs the tests. Its scripts open the built server's page in Chromium, fill a well of 5,000 samples, and open the older stores. All but the first need Python 3.
 

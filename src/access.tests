@@ -64,7 +64,7 @@ test "another team can't tell that a well exists, or what was found in it" with 
       ann.send(Server.orders.place(well, original(100)))
       sam.send(Server.lab.report(well, original(100), Seen.of(0), Finding { age: "Eocene" }))
       _ = ann.send(Server.second_looks.ask(well, [original(100)], "Caved?"))
-      ann.send(Server.samples.change_depth(well, original(100), 150))
+      _ = ann.send(Server.samples.change_depth(well, original(100), 150))
       reply
     })
 
@@ -140,7 +140,7 @@ fn set_up_team(name: Str) -> Customer {
   member.send(Server.second_looks.withdraw(well, bottom))
   _ = member.send(Server.second_looks.ask(well, [bottom], ""))
   sam.send(Server.lab.judge(well, top, Seen.of(1), :confirmed, "{name} again"))
-  member.send(Server.samples.change_depth(well, bottom, Depth(bottom.depth + 1)))
+  _ = member.send(Server.samples.change_depth(well, bottom, Depth(bottom.depth + 1)))
   suggestion = member.send(Server.wells.one(well)).survey.boundaries[0].suggestion else never
   member.send(Server.orders.follow(well, original(suggestion.depth), suggestion.aim))
 

@@ -140,12 +140,17 @@ test "a result that's sent as its depth is changed goes with the sample, or is r
     sam = specialist("sam")
     site = long_site(sam, [])
     site.order(200)
-    racing = [
-      (copy site.ann, Server.samples.change_depth(site.well, site.at(200), 210)),
-      (copy sam, Server.lab.report(site.well, site.at(200), Seen.of(0), Finding { age: "Eocene" })),
-    ]
+    changing = Server.samples.change_depth(site.well, site.at(200), 210)
+    reporting = Server.lab.report(site.well, site.at(200), Seen.of(0), Finding { age: "Eocene" })
     simulate(only: [], () => {
-      statuses = tasks.map_index(2, i => racing[i].0.post_call(racing[i].1).status())
+      statuses = tasks.map_index(2, i => {
+        if i == 0 {
+          site.ann.post_call(changing).status()
+        } else {
+          sam.post_call(reporting).status()
+        }
+      })
+
       expect statuses[0] == 200 and statuses[1] is 200 | 400 and site.used() == 1
       expect site.sample(210).reports.size == if statuses[1] == 200 { 1 } else { 0 }
     })
@@ -158,7 +163,7 @@ test "a change is saved once and whole, even if the server crashes or its disk f
     changing = Server.samples.change_depth(site.well, site.at(320), 230)
     same_call = site.ann.with_header("idempotency-key", "the-change")
     _ = simulate(() => same_call.post_call(changing))
-    same_call.send(changing)
+    expect same_call.send(changing)
     kill()
     start([])
     expect site.changes(230) == [(320, 230, "ann")] and site.depths().size == 30

@@ -43,7 +43,7 @@ pub fn Site.withdraw(self, depth: Depth) {
 }
 
 pub fn Site.change_depth(self, from: Depth, to: Depth) {
-  @ann.send(Server.samples.change_depth(@well, @at(from), to))
+  _ = @ann.send(Server.samples.change_depth(@well, @at(from), to))
 }
 
 pub fn Site.remove(self, depths: List<Depth>) {

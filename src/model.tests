@@ -242,8 +242,10 @@ fn Portal.take_step(self, step: Step, model: Model) {
     }
     :list(at) => _ = @ann.send(Server.samples.add(@well, [all_depths[at]]))
     :unlist(at) => @ann.send(Server.samples.remove(@well, [@choose(at)]))
-    :change_depth(from, to) =>
-      @ann.send(Server.samples.change_depth(@well, @choose(from), all_depths[to]))
+    :change_depth(from, to) => {
+      is_joined = @ann.send(Server.samples.change_depth(@well, @choose(from), all_depths[to]))
+      expect is_joined == (from != to and model.entries[to].is_listed)
+    }
     :set_budget(budget) => {
       terms = Terms { name: "Skua", budget: model.budget }
       _ = @admin.send(Server.teams.update(@team, Edit.of(terms, Terms { ..terms, budget })))

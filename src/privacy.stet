@@ -39,7 +39,7 @@ fn make_call(edit db: State, user: User, now: Now, id: Text, call: WellCall) {
       wells.delete(user, edit db, Seen.of(Outline { id, name, sample_count }))
     :add_samples(depths) => _ = samples.add(user, edit db, id, depths)
     :remove_samples(all_chosen) => samples.remove(user, edit db, id, all_chosen)
-    :change_depth(chosen, to) => samples.change_depth(user, edit db, now, id, chosen, to)
+    :change_depth(chosen, to) => _ = samples.change_depth(user, edit db, now, id, chosen, to)
     :place(chosen) => orders.place(user, edit db, now, id, chosen)
     :follow(chosen, aim) => orders.follow(user, edit db, now, id, chosen, aim)
     :cancel(chosen) => orders.cancel(user, edit db, id, chosen)

@@ -228,6 +228,7 @@ export mutation remove(user: User, edit db: State, well_id: Text, all_chosen: Li
 }
 
 // Puts right a mistyped depth. If the right one is listed too, the two become one sample.
+// Returns whether they did.
 export mutation change_depth(
   user: User,
   edit db: State,
@@ -235,8 +236,12 @@ export mutation change_depth(
   well_id: Text,
   chosen: Chosen,
   to: Depth,
-) {
+) -> Bool {
   claim succeeds == may_change_depth(old db, user, well_id, chosen, to)
+  claim if succeeds {
+    result == (to != chosen.depth and is_listed(old db, well_id, to))
+  }
+
   claim if fails or to == chosen.depth { identical(db, old db) }
   claim if succeeds {
     every depth: Depth {
@@ -262,7 +267,7 @@ export mutation change_depth(
 
   well = access.well(db, user, well_id, :list_samples)
   from = access.depth_of(db, well, chosen)
-  if to == from { return }
+  if to == from { return false }
   stamp = Stamp { user_id: user.id, at: now }
   move_order(edit db, user, well, DepthChange { from, to, stamp })
 
@@ -270,6 +275,7 @@ export mutation change_depth(
   listed = SampleDepths(merged(well.row.depths.filter(depth => depth != from), [to]))
   db.wells.put(well_id, well.holding(Well { ..well.row, depths: listed }))
   turn_over(edit db, well_id, [from, to])
+  well.row.depths.has(to)
 }
 
 // Any press that's still to come, for a sample that was at one of these depths, is then refused.
@@ -310,7 +316,7 @@ fn move_order(edit db: State, user: User, well: OpenWell, change: DepthChange) {
   // A sample has room for one order, so the other would be lost, along with its answers.
   if db.examinations.has(well.key(change.to)) {
     fail calls.invalid(
-      "The sample at {well.row.unit.text(change.to)} has been ordered too, so the two can't become one."
+      "The sample at {well.row.unit.text(change.to)} has been ordered too, so the two can't become one. Cancel an order that isn't started, or give the other sample another depth."
     )
   }
 

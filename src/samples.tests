@@ -63,7 +63,7 @@ test "a well takes 5,000 samples and no more" {
     expect ann.send(Server.samples.add(well, [900])) fails e and e.message.contains("at most 5,000")
 
     // A full well can still have a depth changed.
-    ann.send(Server.samples.change_depth(well, original(0), 50_000))
+    expect not ann.send(Server.samples.change_depth(well, original(0), 50_000))
     expect depths_in(ann, well) == many[1..] + [50_000]
   })
 }
