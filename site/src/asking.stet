@@ -22,9 +22,9 @@ pub view AskButton(well: ShownWell, about: [Sample]) {
   </button>
 }
 
-// Goes on a sample's page. Draws nothing unless this person can ask about the sample.
+// Goes on a sample's page, while this person can ask about it.
 pub view AskForm(well: ShownWell, sample: Sample) {
-  // The sample that the note was begun for, until the server has answered.
+  // The sample that the note was begun for, until the server has refused it.
   var noted: Chosen? = none
 
   fn send(note: Note) {
@@ -33,11 +33,8 @@ pub view AskForm(well: ShownWell, sample: Sample) {
       fail e
     }
 
-    @noted = none
     tell_asked(count)
   }
-
-  if not well.is_own or not sample.can_be_asked_about { return }
 
   // allow(unchecked-edit): it starts blank, and adds a request without replacing any.
   <form

@@ -74,7 +74,7 @@ view SampleDetails(well: ShownWell, sample: Sample, on.change_depth) {
       // The form starts over if another sample takes this depth, or this one is ordered again.
       <ReportForm well={well} sample={sample} key="{sample.turnover} {ordered.at}"/>
     }
-    <AskForm well={well} sample={sample}/>
+    if well.is_own and sample.can_be_asked_about { <AskForm well={well} sample={sample}/> }
     <History well={well} sample={sample}/>
   </div>
 }
