@@ -108,7 +108,7 @@ A press names its sample by its depth and that depth's *turnover*, which counts 
 
 ## What many wells cost
 
-A team's wells have no limit, and the lab's first screen surveys every well after each save. With 4,000 wells of 5,000 samples, which a script adds in a minute, that has been measured at 1.0 to 1.3 s. Each well that's fully examined adds 0.02 to 0.1 s. So one team could slow that screen for the lab.
+A team's wells have no limit, and the lab's first screen surveys every well after each save. With 4,000 wells of 5,000 samples, which a script adds in a minute, that has been measured at 1.0 to 1.3 s. Each well that's fully examined adds 0.02 to 0.1 s. A well also keeps a small row for each depth that a sample has ever left or been moved to, until it's deleted, and that screen reads those too. So one team could slow it for the lab.
 
 ## The code
 

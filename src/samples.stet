@@ -92,9 +92,19 @@ fn add_turnovers(edit samples: List<Sample>, db: State, well_id: Str) {
     samples[i] == Sample { ..sample, turnover: db.turnover((well_id, sample.depth.units)) }
   }
 
-  // Most wells have none, and the first screen would look one up for millions of samples.
-  if db.turnovers.count_under(well_id) == 0 { return }
-  for edit sample in samples { sample.turnover = db.turnover((well_id, sample.depth.units)) }
+  // Few depths have one, and the first screen would otherwise search the table millions of times.
+  keys = db.turnovers.all().under(well_id).keys()
+  turned = Set.of(keys.map(key => key.1))
+  prove every units: Int {
+    if db.turnovers.row((well_id, units)) is not none {
+      keys.has((well_id, units)) and turned.has(units)
+    }
+  }
+
+  for edit sample in samples {
+    units = sample.depth.units
+    if turned.has(units) { sample.turnover = db.turnover((well_id, units)) }
+  }
 }
 
 pub fn flag_conflicts(edit samples: List<Sample>) {
