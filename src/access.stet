@@ -133,6 +133,8 @@ pub fn depth_of(db: State, well: OpenWell, chosen: Chosen) -> Depth {
 
 // The same, for a press on several samples. It's refused if it's too late for any.
 pub fn depths_of(db: State, well: OpenWell, all_chosen: [Chosen]) -> List<Depth> {
+  proved require db.wells.row(well.id) is some(stored) and identical(held(stored), well.row)
+  claim succeeds == every chosen in all_chosen { is_still_there(db, well.id, chosen) }
   claim if succeeds { result == all_chosen.map(chosen => chosen.depth) }
 
   all_chosen.map(chosen => depth_of(db, well, chosen))
