@@ -5,14 +5,13 @@ import server/scenarios { anonymous }
 import server/two_worlds
 import ../share/depths { Depth }
 import ./account { joined, signed_in }
-import ./helpers { original }
+import ./helpers { epochs, member_of, new_team, new_well, original, specialist }
 import ./lab { Finding }
 import ./main { play }
 import ./people { invited, pending }
 import ./roles { Role }
 import ./state { Name }
-import ./teams { new_team }
-import ./wells { Details, Outline, epochs, member_of, new_well, specialist }
+import ./wells { Details, Outline }
 import ./samples
 import ./orders
 import ./second_looks

@@ -4,11 +4,9 @@ import test_tabs { BrowserTab, css }
 import server/scenarios { becomes_true }
 import ../share/depths { Depth }
 import ./account { joined }
-import ./helpers { new_site, site_with_results }
+import ./helpers { member_of, new_site, new_team, new_well, site_with_results, specialist }
 import ./lab { Finding }
 import ./main { play }
-import ./teams { new_team }
-import ./wells { member_of, new_well, specialist }
 
 with scenarios, test_tabs
 
@@ -17,7 +15,7 @@ fn next_sample(tab: BrowserTab) -> List<Text> { tab.texts(css(".next p")) }
 test "a team pins a boundary by following the suggestions" {
   play(() => {
     (site, sam) = (new_site(budget: 9), specialist("sam"))
-    tab = site.ann.open_tab("/wells/{site.well}")
+    tab = site.member.open_tab("/wells/{site.well}")
     steps = [
       (100, "Pliocene"), (200, "Miocene"), (150, "Miocene"), (120, "Pliocene"), (130, "Miocene"),
     ]
@@ -38,7 +36,7 @@ test "a team pins a boundary by following the suggestions" {
 test "each range is shown with its best sample, and a conflict narrows none of them" {
   play(() => {
     site = site_with_results()
-    tab = site.ann.open_tab("/wells/{site.well}")
+    tab = site.member.open_tab("/wells/{site.well}")
     expect tab.texts(css(".summary")) == ["Skua · 11 samples · 5 examined · 0 at the lab"]
     expect tab.texts(css(".boundary h3")) == ["Pliocene over Miocene", "Miocene over Eocene"]
     expect tab.texts(css(".range")) == ["100–130 m · 30 m wide", "130–200 m · 70 m wide"]
@@ -64,7 +62,7 @@ test "barren samples can cost more than the estimate, and the page warns of that
     (site, sam) = (new_site(budget: 9), specialist("sam"))
     site.examine(sam, 100, "Pliocene")
     site.examine(sam, 140, "Miocene")
-    tab = site.ann.open_tab("/wells/{site.well}")
+    tab = site.member.open_tab("/wells/{site.well}")
     expect tab.has_text(css(".advice"), "3 in store here, and up to 2 to examine.")
     expect tab.has_text(css(".caveat"), "if a sample has no age")
 
@@ -84,7 +82,7 @@ test "barren samples can cost more than the estimate, and the page warns of that
 test "a range with a sample at the lab says so, and the next sample is from another" {
   play(() => {
     site = site_with_results()
-    tab = site.ann.open_tab("/wells/{site.well}")
+    tab = site.member.open_tab("/wells/{site.well}")
     tab.click("Order 150 m")
     expect tab.is_visible("Waiting for the lab's result at 150 m.")
       and next_sample(tab)[0] == "110 m"
@@ -99,7 +97,7 @@ test "a suggestion is shown but can't be ordered by the lab, or with no budget l
   play(() => {
     site = new_site(budget: 0)
     (team, bench) =
-      (site.ann.open_tab("/wells/{site.well}"), specialist("sam").open_tab("/wells/{site.well}"))
+      (site.member.open_tab("/wells/{site.well}"), specialist("sam").open_tab("/wells/{site.well}"))
     expect team.is_disabled("Order this sample") and team.is_disabled("Order 200 m")
     expect team.has_text(css(".next"), "The budget is used up.")
     expect next_sample(bench)[0] == "100 m" and not bench.is_visible("Order this sample")
@@ -109,7 +107,7 @@ test "a suggestion is shown but can't be ordered by the lab, or with no budget l
 test "the column draws each age and sample at its depth, and no rock for a conflict" {
   play(() => {
     site = site_with_results()
-    tab = site.ann.open_tab("/wells/{site.well}")
+    tab = site.member.open_tab("/wells/{site.well}")
     expect tab.texts(css(".column .label")) == ["Pliocene", "Miocene", "Next: 150 m", "Eocene"]
 
     // The column has 5.4 pixels to the metre, from 100 m.
@@ -127,7 +125,7 @@ test "the first screen sums up each well that a person may see" {
     site = site_with_results()
     site.order(180)
     _ = new_well(member_of(new_team("Tern", 5), "tom"), "East-2")
-    tab = site.ann.open_tab("/")
+    tab = site.member.open_tab("/")
     expect tab.texts(css(".well small")) == ["5 of 11 samples examined"]
     expect tab.texts(css(".well .age-chip")) == ["Pliocene", "Miocene", "Miocene", "Eocene"]
     expect tab.texts(css(".well li > :first-child"))
@@ -153,7 +151,7 @@ test "the first screen sums up each well that a person may see" {
 test "a double click orders one sample, though another suggestion takes its place" {
   play(() => {
     site = new_site(budget: 9)
-    tab = site.ann.open_tab("/wells/{site.well}")
+    tab = site.member.open_tab("/wells/{site.well}")
     tab.double_click("Order this sample")
     expect site.used() == 1 and next_sample(tab)[0] == "200 m"
   })

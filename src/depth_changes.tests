@@ -5,13 +5,11 @@ import test_tabs { BrowserTab, css }
 import server/scenarios { TestClient, becomes_true, kill, start, wait }
 import ../share/depths { Depth }
 import ./account { signed_in }
-import ./helpers { Site, long_site, original }
+import ./helpers { Site, long_site, member_of, new_team, original, specialist }
 import ./lab { Finding }
 import ./main { play }
 import ./samples { Sample }
-import ./teams { Terms, new_team }
-import ./trust { trust_shown }
-import ./wells { member_of, specialist }
+import ./teams { Terms }
 
 with scenarios
 
@@ -107,7 +105,7 @@ test "a change that's refused says why, and changes nothing" {
       ("200", 200), ("-1", 400), ("50000.01", 400), ("12.345", 400), ("null", 400),
     ] {
       body = "\{\"well_id\": \"{site.well}\", \"chosen\": \{\"depth\": 200, \"turnover\": 0\}, \"to\": {to}}"
-      expect site.ann.post("/_calls/samples/change_depth", body).status() == status
+      expect site.member.post("/_calls/samples/change_depth", body).status() == status
     }
 
     expect sam.send(Server.samples.change_depth(site.well, site.at(200), 201)) fails e
@@ -122,7 +120,7 @@ test "a change that's refused says why, and changes nothing" {
 test "of two teammates who change one depth at once, just one is accepted" {
   play(() => {
     site = long_site(specialist("sam"), [("Pliocene", [each(200, 100)])])
-    (mates, targets) = ([copy site.ann, member_of(site.team, "bo")], [Depth(201), 202])
+    (mates, targets) = ([copy site.member, member_of(site.team, "bo")], [Depth(201), 202])
     simulate(only: [], () => {
       statuses = tasks.map_index(
         2,
@@ -145,7 +143,7 @@ test "a result that's sent as its depth is changed goes with the sample, or is r
     simulate(only: [], () => {
       statuses = tasks.map_index(2, i => {
         if i == 0 {
-          site.ann.post_call(changing).status()
+          site.member.post_call(changing).status()
         } else {
           sam.post_call(reporting).status()
         }
@@ -161,7 +159,7 @@ test "a change is saved once and whole, even if the server crashes or its disk f
   play(() => {
     site = long_site(specialist("sam"), [("Pliocene", [320])])
     changing = Server.samples.change_depth(site.well, site.at(320), 230)
-    same_call = site.ann.with_header("idempotency-key", "the-change")
+    same_call = site.member.with_header("idempotency-key", "the-change")
     _ = simulate(() => same_call.post_call(changing))
     expect same_call.send(changing)
     kill()
@@ -212,15 +210,16 @@ test "a team with no budget left changes a depth, and a teammate changes it back
     site = long_site(sam, [("Pliocene", [100, 200]), ("Miocene", [300, 400])])
     lowering = Edit.of(Terms { name: "Skua", budget: 31 }, Terms { name: "Skua", budget: 4 })
     _ = signed_in("admin").send(Server.teams.update(site.team, lowering))
-    tab = site.open_sample(site.ann, "200")
+    tab = site.open_sample(site.member, "200")
     change_to(tab, " 222.5 ")
     expect tab.address() == "/wells/{site.well}/222.5" and tab.count(css("dialog")) == 0
 
     history: List<Text> = ["Ordered", "Reported as Pliocene", "Depth changed from 200 m to 222.5 m"]
     for _ in 0..2 {
       expect tab.texts(css("h1")) == ["Sample at 222.5 m"] and tab.texts(css(".what")) == history
-      expect site.ann.open_tab("/wells/{site.well}").texts(css(".range strong")) == ["222.5–300 m"]
-      expect site.ann.open_tab("/").has_text(css(".well"), "222.5–300 m")
+      expect site.member.open_tab("/wells/{site.well}").texts(css(".range strong"))
+        == ["222.5–300 m"]
+      expect site.member.open_tab("/").has_text(css(".well"), "222.5–300 m")
       expect site.sheet("boundaries") == ["North-1,Pliocene,Miocene,222.5,300,0,0"]
       expect site.next() == 260 and site.used() == 4
       kill()
@@ -252,7 +251,7 @@ test "a confirmation and an open request go with their samples" with test_tabs {
     bench.click("Report on North-1 205 m")
     bench.click("Confirm it")
     bench.click("Send the confirmation")
-    expect trust_shown(site) == ["Confirmed"] and queued(sam).is_empty()
+    expect site.trust_shown() == ["Confirmed"] and queued(sam).is_empty()
   })
 }
 
@@ -273,7 +272,7 @@ test "each change since the order is in its place in the history" with test_tabs
     site.change_depth(5, 6)
     site.change_depth(6, 7)
     site.judge(sam, 7, :caved)
-    expect site.open_sample(site.ann, "7").texts(css(".what")) == [
+    expect site.open_sample(site.member, "7").texts(css(".what")) == [
       "Ordered",
       "Depth changed from 1 m to 2 m",
       "Started",
@@ -293,7 +292,7 @@ test "each change since the order is in its place in the history" with test_tabs
 test "the dialog says why a depth is refused, and the same depth changes nothing" with test_tabs {
   play(() => {
     site = long_site(specialist("sam"), [("Pliocene", [100, 200])])
-    (before, tab) = (site.shown(), site.open_sample(site.ann, "200"))
+    (before, tab) = (site.shown(), site.open_sample(site.member, "200"))
     tab.click("Change depth")
     for typed in ["-1", "50000.01", "12.345", "", "1,200", "201 202", "100"] {
       tab.type("New depth in metres", typed)
@@ -313,7 +312,7 @@ test "someone whose teammate has just changed the depth is told so" with test_ta
   play(() => {
     site = long_site(specialist("sam"), [])
     (first, second) =
-      (site.open_sample(site.ann, "250"), site.open_sample(member_of(site.team, "bo"), "250"))
+      (site.open_sample(site.member, "250"), site.open_sample(member_of(site.team, "bo"), "250"))
     second.click("Change depth")
     second.type("New depth in metres", "406")
     change_to(first, "405")

@@ -1,12 +1,14 @@
 import server/scenarios { anonymous }
 import ../share/depths { Depth }
-import ./helpers { long_site, site_on_hold, site_with_results }
+import ./helpers {
+  epochs, long_site, member_of, new_team, site_on_hold, site_with_results, specialist,
+}
 import ./main { play }
 import ./plain { Age }
 import ./samples { Sample, Tally }
 import ./survey { Survey }
-import ./teams { Funds, new_team }
-import ./wells { Details, epochs, member_of, specialist }
+import ./teams { Funds }
+import ./wells { Details }
 
 with scenarios
 
@@ -22,13 +24,13 @@ SampleRow is csv.Csv { depth as "Depth (m)", status as "Status", age as "Age" }
 test "a team downloads its ranges, and its samples with any conflict marked" {
   play(() => {
     site = site_with_results()
-    expect csv.decode<BoundaryRow>(site.ann.get("/sheets/{site.well}/boundaries.csv").body, ',')
+    expect csv.decode<BoundaryRow>(site.member.get("/sheets/{site.well}/boundaries.csv").body, ',')
       == [
         BoundaryRow { above: "Pliocene", below: "Miocene", top: 100, base: 130 },
         BoundaryRow { above: "Miocene", below: "Eocene", top: 130, base: 200 },
       ]
 
-    rows = csv.decode<SampleRow>(site.ann.get("/sheets/{site.well}/samples.csv").body, ',')
+    rows = csv.decode<SampleRow>(site.member.get("/sheets/{site.well}/samples.csv").body, ',')
     expect rows.size == 11
       and rows[6] == SampleRow { depth: 160, status: "Conflict", age: "Pliocene" }
   })
@@ -49,11 +51,13 @@ test "a column counts the conflicts that put each range in doubt" {
     sam = specialist("sam")
     site = site_on_hold(sam)
     path: Text = "/sheets/{site.well}/boundaries.csv"
-    expect site.ann.get(path).body.lines()[0].ends_with("Top (m),Base (m),Conflicts,Confirmed ends")
-    expect doubts_in(site.ann.get(path).body) == [(190, 200, 0), (240, 250, 2), (250, 400, 2)]
+    expect site.member.get(path).body
+      .lines()[0]
+      .ends_with("Top (m),Base (m),Conflicts,Confirmed ends")
+    expect doubts_in(site.member.get(path).body) == [(190, 200, 0), (240, 250, 2), (250, 400, 2)]
 
     site.correct(sam, 330, none)
-    expect doubts_in(site.ann.get(path).body) == [(190, 200, 0), (240, 250, 1), (250, 400, 1)]
+    expect doubts_in(site.member.get(path).body) == [(190, 200, 0), (240, 250, 1), (250, 400, 1)]
   })
 }
 
@@ -64,7 +68,7 @@ test "a conflict with a range's top and another with its base both count" {
       ("Pliocene", [150]),
       ("Oligocene", [250]),
     ])
-    expect doubts_in(site.ann.get("/sheets/{site.well}/boundaries.csv").body) == [(100, 250, 2)]
+    expect doubts_in(site.member.get("/sheets/{site.well}/boundaries.csv").body) == [(100, 250, 2)]
   })
 }
 

@@ -4,10 +4,9 @@ import test_tabs { css }
 import server/scenarios { TestClient, kill, move_clock, start }
 import ../share/depths { Depth }
 import ./account { signed_in }
-import ./helpers { Site, long_site, new_site }
+import ./helpers { Site, long_site, new_site, specialist }
 import ./main { play }
 import ./teams { Terms }
-import ./wells { specialist }
 
 with scenarios, test_tabs
 

@@ -3,15 +3,15 @@ import calls { Seen }
 import test_tabs { BrowserTab, css }
 import server/scenarios { becomes_true }
 import ../share/depths { Depth }
-import ./helpers { Site, long_site, site_on_hold }
+import ./helpers { Site, long_site, site_on_hold, specialist }
 import ./lab { Finding }
 import ./main { play }
-import ./wells { specialist }
+import ./wells
 
 with scenarios, test_tabs
 
 fn next_in(site: Site) -> Depth? {
-  site.ann.send(Server.wells.one(site.well)).survey.next?.depth
+  site.member.send(Server.wells.one(site.well)).survey.next?.depth
 }
 
 fn next_sample(tab: BrowserTab) -> Text { copy tab.texts(css(".next p"))[0] }
@@ -41,9 +41,9 @@ test "a second conflict puts the bottom on hold, and its sample can still be ord
   play(() => {
     sam = specialist("sam")
     site = long_site(sam, [("Oligocene", [100]), ("Miocene", [400])])
-    tab = site.ann.open_tab("/wells/{site.well}")
+    tab = site.member.open_tab("/wells/{site.well}")
     expect next_sample(tab) == "390 m" and holds(tab).is_empty()
-    expect site.ann.open_tab("/").texts(css(".well .badge")) == ["Next: 390 m", "1 conflict"]
+    expect site.member.open_tab("/").texts(css(".well .badge")) == ["Next: 390 m", "1 conflict"]
 
     site.examine(sam, 390, "Miocene")
     tab.reload()
@@ -52,7 +52,7 @@ test "a second conflict puts the bottom on hold, and its sample can still be ord
     expect tab.texts(css(".hold p")) == [
       "Oligocene at 100 m conflicts with the younger results at 390 m and 400 m. The lab should look at these samples again.",
     ]
-    for person in [copy site.ann, copy sam] {
+    for person in [copy site.member, copy sam] {
       expect person.open_tab("/").texts(css(".well .badge")) == ["On hold", "2 conflicts"]
     }
 
@@ -71,7 +71,7 @@ test "correcting the older result ends a hold at once" {
   play(() => {
     sam = specialist("sam")
     site = long_site(sam, [("Oligocene", [100]), ("Miocene", [390, 400])])
-    tab = site.ann.open_tab("/wells/{site.well}")
+    tab = site.member.open_tab("/wells/{site.well}")
     expect holds(tab).size == 1
 
     site.correct(sam, 100, "Pliocene")
@@ -90,7 +90,7 @@ test "the next sample passes over a held range, whose card still offers its own"
       ("Miocene", [320]),
       ("Eocene", [400]),
     ])
-    (tab, card) = (site.ann.open_tab("/wells/{site.well}"), css(".boundary:last-child"))
+    (tab, card) = (site.member.open_tab("/wells/{site.well}"), css(".boundary:last-child"))
     expect next_sample(tab) == "330 m"
       and tab.has_text(card, "up to")
       and tab.count(css(".held")) == 0
@@ -119,7 +119,7 @@ test "a well with a held range isn't called pinned, and one conflict fewer ends 
   play(() => {
     sam = specialist("sam")
     site = site_on_hold(sam)
-    tab = site.ann.open_tab("/wells/{site.well}")
+    tab = site.member.open_tab("/wells/{site.well}")
     expect next_sample(tab) == no_next and not tab.screen().contains("Every boundary is pinned")
     expect holds(tab) == ["The range 250–400 m is on hold."]
 
@@ -136,7 +136,7 @@ test "a conflict inside a range and another below it hold neither" {
       ("Pliocene", [150]),
       ("Oligocene", [250]),
     ])
-    tab = site.ann.open_tab("/wells/{site.well}")
+    tab = site.member.open_tab("/wells/{site.well}")
     expect next_sample(tab) == "170 m" and not tab.screen().lower_ascii().contains("on hold")
     expect tab.texts(css(".open-end button")) == ["Order 390 m"]
   })

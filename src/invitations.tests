@@ -3,11 +3,12 @@ import tasks
 import test_tabs
 import server/scenarios { TestClient, anonymous, becomes_true, kill, start, wait }
 import ./account { signed_in }
+import ./helpers { new_team }
 import ./main { play }
 import ./people { invited, pending, pending_from }
 import ./reset
 import ./roles { Role }
-import ./teams { new_team }
+import ./teams
 
 with scenarios
 

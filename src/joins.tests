@@ -2,14 +2,13 @@
 import test_tabs { BrowserTab, css }
 import server/scenarios { TestClient, becomes_true, wait }
 import ../share/depths { Depth }
-import ./helpers { Site, long_site, new_site }
+import ./helpers { Site, long_site, new_site, specialist }
 import ./main { play }
-import ./wells { specialist }
 
 with scenarios, test_tabs
 
 fn Site.open_dialog(self, depth: Str) -> BrowserTab {
-  tab = @ann.open_tab("/wells/{@well}/{depth}")
+  tab = @member.open_tab("/wells/{@well}/{depth}")
   tab.click("Change depth")
   tab
 }

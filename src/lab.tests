@@ -1,10 +1,9 @@
 import tasks
 import test_tabs { css }
 import server/scenarios { becomes_true, wait }
-import ./helpers { new_site }
+import ./helpers { new_site, specialist }
 import ./main { play }
 import ./orders
-import ./wells { specialist }
 
 with scenarios
 
@@ -16,7 +15,7 @@ test "the queue has the orders that are waiting, the oldest first" {
       wait(1m)
     }
 
-    site.ann.send(Server.orders.cancel(site.well, site.at(120)))
+    site.member.send(Server.orders.cancel(site.well, site.at(120)))
     sam.send(Server.lab.start(site.well, site.at(110)))
     site.examine(sam, 200, "Eocene")
     expect sam.send(Server.lab.queue()).map(it => (it.depth, it.started?.name else ""))
@@ -28,13 +27,13 @@ test "a team can't see the queue, or do the lab's work on its own sample" {
   play(() => {
     site = new_site(budget: 5)
     site.order(100)
-    expect site.ann.send(Server.lab.queue()) fails e and e.kind is :forbidden
+    expect site.member.send(Server.lab.queue()) fails e and e.kind is :forbidden
     for call in [
       Server.lab.start(site.well, site.at(100)),
       Server.lab.put_back(site.well, site.at(100)),
       Server.lab.report(site.well, site.at(100), Seen.of(0), Finding { age: "Eocene" }),
     ] {
-      expect site.ann.send(call) fails e and e.message == "Only the lab examines samples."
+      expect site.member.send(call) fails e and e.message == "Only the lab examines samples."
     }
   })
 }
@@ -48,9 +47,9 @@ test "an order can't be canceled once it's started, unless the lab puts it back"
       and e.message == "sam has already started on that sample."
 
     cancel = Server.orders.cancel(site.well, site.at(100))
-    expect site.ann.send(cancel) fails e and e.message.contains("has started")
+    expect site.member.send(cancel) fails e and e.message.contains("has started")
     sue.send(Server.lab.put_back(site.well, site.at(100)))
-    site.ann.send(cancel)
+    site.member.send(cancel)
     expect site.used() == 0
   })
 }
@@ -60,7 +59,7 @@ test "a result is never free, even if the order is canceled as it's reported" {
     (site, sam) = (new_site(budget: 5), specialist("sam"))
     site.order(100)
     racing = [
-      (copy site.ann, Server.orders.cancel(site.well, site.at(100))),
+      (copy site.member, Server.orders.cancel(site.well, site.at(100))),
       (copy sam, Server.lab.report(site.well, site.at(100), Seen.of(0), Finding { age: "Eocene" })),
     ]
     simulate(only: [], () => {
@@ -119,7 +118,7 @@ test "a specialist takes a sample from the queue and reports it, and the team se
     site = new_site(budget: 5)
     site.order(150)
     (team, bench) =
-      (site.ann.open_tab("/wells/{site.well}/150"), specialist("sam").open_tab("/queue"))
+      (site.member.open_tab("/wells/{site.well}/150"), specialist("sam").open_tab("/queue"))
     expect bench.is_visible("1 sample is waiting for a result.")
     bench.click("Start on North-1 150 m")
     expect becomes_true(15s, () => team.is_visible("Being examined"))

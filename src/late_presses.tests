@@ -3,20 +3,17 @@ import calls { Seen }
 import test_tabs { BrowserTab, css }
 import server/scenarios { TestClient, becomes_true, kill, move_clock, start, wait }
 import ../share/depths { Depth }
-import ./helpers { Site, chosen_in, long_site, new_site }
+import ./helpers { Site, chosen_in, long_site, new_site, specialist }
 import ./lab { Finding }
 import ./main { play }
 import ./orders
 import ./samples
 import ./second_looks
-import ./wells { ShownWell, member_of, specialist }
+import ./wells { ShownWell }
 
 with scenarios, test_tabs
 
 const replaced = "isn't the one that you were looking at"
-
-// The same well, with Bo in Ann's place.
-fn Site.as_teammate(self) -> Site { Site { ..self, ann: member_of(@team, "bo") } }
 
 fn Site.count(self) -> Int { @shown().samples.size }
 
@@ -66,7 +63,7 @@ fn Site.make(self, change: Change) -> List<Depth> {
       @remove([spots[at]]) catch _ { return [] }
       [spots[at]]
     }
-    :list(at) => if @ann.send(Server.samples.add(@well, [spots[at]])) == 0 {
+    :list(at) => if @member.send(Server.samples.add(@well, [spots[at]])) == 0 {
       []
     } else {
       [spots[at]]
@@ -108,7 +105,7 @@ fn press_late(press: Press, earlier: [Change], meanwhile: [Change]) {
   play(() => {
     (site, sam) = (new_site(budget: 9), specialist("sam"))
     for change in earlier { _ = site.make(change) }
-    _ = site.ann.send(Server.samples.add(site.well, spots[..4]))
+    _ = site.member.send(Server.samples.add(site.well, spots[..4]))
     for depth in spots[..3] { site.bring_to(sam, depth, press.stage) }
 
     seen = site.shown()
@@ -116,7 +113,7 @@ fn press_late(press: Press, earlier: [Change], meanwhile: [Change]) {
     var disturbed = List<Depth>()
     for change in meanwhile { disturbed += site.make(change) }
     before = site.shown()
-    refusal = site.refusal_of(if press.is_by_lab { sam } else { site.ann }, press, seen)
+    refusal = site.refusal_of(if press.is_by_lab { sam } else { site.member }, press, seen)
     if chosen.any(depth => disturbed.has(depth)) {
       expect refusal is some(why) and (why.contains(replaced) or why.contains("no longer listed"))
       expect site.shown() == before
@@ -149,7 +146,7 @@ test "each press is refused after a swap, a return or a join, and not after othe
 // ## Through the page
 
 fn Site.start_changing(self, from: Str, to: Str) -> BrowserTab {
-  tab = @ann.open_tab("/wells/{@well}/{from}")
+  tab = @member.open_tab("/wells/{@well}/{from}")
   tab.click("Change depth")
   tab.type("New depth in metres", to)
   tab
@@ -186,7 +183,7 @@ test "an open dialog doesn't move a sample that has been listed at its depth sin
     ])
     (bo, tab) = (site.as_teammate(), site.start_changing("320", "230"))
     bo.change_depth(320, 230)
-    _ = bo.ann.send(Server.samples.add(site.well, [320]))
+    _ = bo.member.send(Server.samples.add(site.well, [320]))
     wait(5s)
     tab.click("Save")
     expect site.count() == 31 and site.sample(320).status is :stored and site.next() == 320
@@ -195,7 +192,7 @@ test "an open dialog doesn't move a sample that has been listed at its depth sin
 }
 
 fn Site.tick_110_and_250(self) -> BrowserTab {
-  tab = @ann.open_tab("/wells/{@well}?tab=samples")
+  tab = @member.open_tab("/wells/{@well}?tab=samples")
   for row in [2, 16] { tab.click(css("tbody tr:nth-child({row}) input")) }
   tab
 }
@@ -238,7 +235,7 @@ test "a late cancellation is refused, and both orders stand" {
   play(() => {
     (site, is_replaced) = (long_site(specialist("sam"), []), each(true, false))
     for depth in [Depth(150), 160] { site.order(depth) }
-    (bo, slow) = (site.as_teammate(), site.ann.open_tab("/wells/{site.well}/150"))
+    (bo, slow) = (site.as_teammate(), site.member.open_tab("/wells/{site.well}/150"))
     slow.set_network(:late_request(2s))
     slow.click("Cancel the order for 150 m")
     bo.change_depth(150, 155)
@@ -253,7 +250,7 @@ test "two teammates who both cancel an order see no error, and get one examinati
   play(() => {
     site = long_site(specialist("sam"), [])
     for depth in [Depth(150), 160] { site.order(depth) }
-    tabs = [copy site, site.as_teammate()].map(it => it.ann.open_tab("/wells/{site.well}/150"))
+    tabs = [copy site, site.as_teammate()].map(it => it.member.open_tab("/wells/{site.well}/150"))
     tabs[0].set_network(:late_request(2s))
     for tab in tabs { tab.click("Cancel the order for 150 m") }
     wait(15s)
@@ -276,7 +273,7 @@ test "every other late press is refused too, though both samples would allow it"
     site = long_site(sam, [("Pliocene", [100])])
     for depth in [Depth(150), 160] { site.bring_to(sam, depth, stage) }
 
-    person = if stage is :ordered | :started { copy sam } else { copy site.ann }
+    person = if stage is :ordered | :started { copy sam } else { copy site.member }
     slow = person.open_tab(if path == "queue" { "/queue" } else { "/wells/{site.well}{path}" })
     slow.set_network(:late_request(2s))
     slow.click(button)
@@ -291,7 +288,7 @@ test "every other late press is refused too, though both samples would allow it"
 test "a late order isn't placed on another sample that's suggested at the same depth" {
   play(() => {
     site = long_site(specialist("sam"), [("Pliocene", [100]), ("Miocene", [200])])
-    slow = site.ann.open_tab("/wells/{site.well}")
+    slow = site.member.open_tab("/wells/{site.well}")
     slow.set_network(:late_request(2s))
     slow.click("Order this sample")
     site.change_depth(150, 155)
@@ -304,7 +301,7 @@ test "a late order isn't placed on another sample that's suggested at the same d
 test "a note that was begun for one sample isn't sent about another without a word" {
   play(() => {
     site = long_site(specialist("sam"), [("Miocene", [150, 160])])
-    tab = site.ann.open_tab("/wells/{site.well}/150")
+    tab = site.member.open_tab("/wells/{site.well}/150")
     tab.type("Note for the lab (optional)", "Caved?")
     tab.set_network(:offline)
     site.change_depth(150, 155)

@@ -4,7 +4,7 @@ import calls { Edit, Seen }
 import server/scenarios { TestClient, kill, start, wait }
 import ../share/depths { Depth }
 import ./account { signed_in }
-import ./helpers { chosen_in, original }
+import ./helpers { chosen_in, epochs, member_of, new_team, new_well, original, specialist }
 import ./lab { Finding }
 import ./main { play }
 import ./orders
@@ -12,8 +12,8 @@ import ./plain { Age, Progress, Slot }
 import ./samples { Tally }
 import ./second_looks
 import ./state { Ages, Budget, Chosen, Name, Verdict }
-import ./teams { Funds, Terms, new_team }
-import ./wells { Details, epochs, member_of, new_well, specialist }
+import ./teams { Funds, Terms }
+import ./wells { Details }
 
 // The gaps are uneven, and 130 and 160 are equally far from the middle.
 const all_depths: List<Depth> = [100, 105, 130, 160, 161.5, 180, 190]

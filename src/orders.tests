@@ -1,12 +1,12 @@
 import calls { Edit }
 import tasks
 import test_tabs { css }
-import server/scenarios { TestClient, becomes_true, kill, start, wait }
+import server/scenarios { becomes_true, kill, start, wait }
 import ./account { signed_in }
-import ./helpers { new_site, original }
+import ./helpers { member_of, new_site, new_team, new_well, original, specialist }
 import ./main { play }
-import ./teams { Terms, new_team }
-import ./wells { member_of, new_well, specialist }
+import ./teams { Terms }
+import ./wells
 import ./samples
 
 with scenarios
@@ -14,7 +14,7 @@ with scenarios
 test "a member orders until the budget is used up, and a canceled order frees it" with test_tabs {
   play(() => {
     site = new_site(budget: 2)
-    tab = site.ann.open_tab("/wells/{site.well}?tab=samples")
+    tab = site.member.open_tab("/wells/{site.well}?tab=samples")
     tab.click("Order 100 m")
     expect tab.texts(css(".funds p")) == ["1 of 2 examinations left"]
     tab.click("Order 120 m")
@@ -32,8 +32,8 @@ test "a member orders until the budget is used up, and a canceled order frees it
 test "five teammates order at once from two wells, and only the budget's three succeed" {
   play(() => {
     site = new_site(budget: 3)
-    second = new_well(site.ann, "North-2")
-    _ = site.ann.send(Server.samples.add(second, [100, 110]))
+    second = new_well(site.member, "North-2")
+    _ = site.member.send(Server.samples.add(second, [100, 110]))
     orders = [
       Server.orders.place(site.well, site.at(100)),
       Server.orders.place(second, original(100)),
@@ -64,7 +64,7 @@ test "a teammate whose order is overtaken is told, and the sample is paid for on
 test "an order is placed once, whatever the network does" with test_tabs {
   play(() => {
     site = new_site(budget: 5)
-    tab = site.ann.open_tab("/wells/{site.well}?tab=samples")
+    tab = site.member.open_tab("/wells/{site.well}?tab=samples")
     tab.set_network(each(:lost_request(1), :lost_reply(1), :repeat(5s)))
     tab.click("Order 150 m")
     wait(45s)
@@ -75,7 +75,7 @@ test "an order is placed once, whatever the network does" with test_tabs {
 test "the last examination is spent once, even if the server crashes or its disk fails" {
   play(() => {
     site = new_site(budget: 1)
-    same_call = site.ann.with_header("idempotency-key", "last-order")
+    same_call = site.member.with_header("idempotency-key", "last-order")
     ordering = Server.orders.place(site.well, site.at(150))
     _ = simulate(() => same_call.post_call(ordering))
     same_call.send(ordering)
@@ -111,9 +111,9 @@ test "only a listed sample is ordered, and one that's ordered stays listed" {
       and e.message
         == "105 m is no longer listed. The team has removed that sample, or changed its depth."
     site.order(110)
-    expect site.ann.send(Server.samples.remove(site.well, [site.at(100), site.at(110)])) fails e
+    expect site.member.send(Server.samples.remove(site.well, [site.at(100), site.at(110)])) fails e
       and e.message == "110 m has been ordered, so it can't be removed."
-    expect site.ann.send(Server.wells.one(site.well)).samples.size == 11
+    expect site.member.send(Server.wells.one(site.well)).samples.size == 11
   })
 }
 
@@ -131,7 +131,7 @@ test "the manager changes a budget, but not to less than has been ordered" with 
     expect tab.texts(css(".funds p")) == ["5 of 7 examinations left"]
 
     raising = Edit.of(Terms { name: "Skua", budget: 7 }, Terms { name: "Skua", budget: 70 })
-    for outsider in [copy site.ann, specialist("sam")] {
+    for outsider in [copy site.member, specialist("sam")] {
       expect outsider.send(Server.teams.update(site.team, raising)) fails e and e.kind is :forbidden
     }
   })
@@ -145,11 +145,11 @@ test "a suggestion isn't ordered once a result has changed its range, or with no
     stale = site.suggestion()
     site.examine(sam, 120, "Miocene")
     expect stale.depth == 150 and site.suggestion().depth == 110
-    expect site.ann.send(site.following(stale)) fails e
+    expect site.member.send(site.following(stale)) fails e
       and e.message.contains("nothing was ordered")
 
     site.order(190)
-    expect site.ann.send(site.following(site.suggestion())) fails e
+    expect site.member.send(site.following(site.suggestion())) fails e
       and e.message.contains("no examinations left")
   })
 }

@@ -1,13 +1,13 @@
 import tasks
-import test_tabs { css, open_tab }
+import test_tabs { css }
 import server/scenarios { TestClient, anonymous, checkpoint }
 import ./account { joined, mailed_code, signed_in }
-import ./helpers { new_site }
+import ./helpers { new_site, new_team }
 import ./main { play }
 import ./people
 import ./reset
 import ./roles { Role }
-import ./teams { new_team }
+import ./teams
 import ./wells
 
 // Returns someone whom the admin has invited, and their account's id.

@@ -1,9 +1,8 @@
 import test_tabs { css }
 import server/scenarios { TestClient }
-import ./helpers { original }
+import ./helpers { member_of, new_team, new_well, original, specialist }
 import ./main { play }
-import ./teams { new_team }
-import ./wells { member_of, new_well, specialist }
+import ./wells
 
 with scenarios
 

@@ -3,12 +3,12 @@ import calls { Seen }
 import tasks
 import test_tabs { css }
 import server/scenarios { TestClient, becomes_true, kill, start, wait }
-import ./helpers { Site, long_site, new_site, site_on_hold, original }
+import ./helpers {
+  Site, long_site, member_of, new_site, new_team, original, site_on_hold, specialist,
+}
 import ./lab { Finding }
 import ./main { play }
 import ./orders
-import ./teams { new_team }
-import ./wells { member_of, specialist }
 
 with scenarios
 
@@ -62,7 +62,7 @@ test "a request that's refused changes nothing" {
     }
 
     expect site.ask([]) fails e and e.kind is :invalid
-    expect site.ann.send(Server.orders.cancel(site.well, site.at(130))) fails e
+    expect site.member.send(Server.orders.cancel(site.well, site.at(130))) fails e
       and e.kind is :invalid
     expect sam.send(Server.second_looks.ask(site.well, [site.at(100)], "")) fails e
       and e.kind is :forbidden
@@ -127,7 +127,7 @@ test "a request that's withdrawn as it's started is one or the other" {
     site = site_with_a_result(sam)
     _ = site.ask([100])
     racing = [
-      (copy site.ann, Server.second_looks.withdraw(site.well, site.at(100))),
+      (copy site.member, Server.second_looks.withdraw(site.well, site.at(100))),
       (copy sam, Server.lab.start(site.well, site.at(100))),
     ]
     simulate(only: [], () => {
@@ -143,7 +143,7 @@ test "a hold's requests are saved once and together, even if the server crashes 
     sam = specialist("sam")
     site = long_site(sam, [("Oligocene", [100]), ("Miocene", [390, 400])])
     asking = Server.second_looks.ask(site.well, [site.at(100), site.at(390), site.at(400)], "")
-    same_call = site.ann.with_header("idempotency-key", "the-hold")
+    same_call = site.member.with_header("idempotency-key", "the-hold")
     _ = simulate(() => same_call.post_call(asking))
     expect same_call.send(asking) == 3
     kill()
@@ -178,7 +178,7 @@ test "a team asks with a note from a sample's page, and the history has all but 
     sam = specialist("sam")
     site = site_with_a_result(sam)
     path: Text = "/wells/{site.well}/100"
-    (team, bench) = (site.ann.open_tab(path), sam.open_tab(path))
+    (team, bench) = (site.member.open_tab(path), sam.open_tab(path))
     expect not bench.is_visible("Ask for a second look")
     team.type("Note for the lab (optional)", "Never mind.")
     team.click("Ask for a second look")
@@ -192,7 +192,7 @@ test "a team asks with a note from a sample's page, and the history has all but 
     expect becomes_true(15s, () => bench.is_visible("Caved?"))
     expect not bench.is_visible("Withdraw the request")
       and not bench.is_visible("Put back in the queue")
-    expect site.ann.open_tab("/wells/{site.well}?tab=samples").texts(css("td.state"))[0]
+    expect site.member.open_tab("/wells/{site.well}?tab=samples").texts(css("td.state"))[0]
       == "Dated Second look"
 
     sam.send(Server.lab.start(site.well, site.at(100)))
@@ -226,16 +226,16 @@ test "a sample's page names every result that it conflicts with, above or below"
     ])
     site.judge(sam, 120, :reworked)
     site.examine(sam, 170, "Eocene")
-    expect site.ann.open_tab("/wells/{site.well}/130").texts(css(".opponents")) == [
+    expect site.member.open_tab("/wells/{site.well}/130").texts(css(".opponents")) == [
       "It conflicts with the older results above it, at 100 m and 110 m.",
       "It conflicts with the younger results below it, at 140 m and 160 m.",
     ]
-    expect site.ann.open_tab("/wells/{site.well}/110").texts(css(".alert p")) == [
+    expect site.member.open_tab("/wells/{site.well}/110").texts(css(".alert p")) == [
       "110 m is Oligocene, but lies below Eocene at 100 m. It isn't used to narrow any boundary.",
       "It conflicts with the younger results below it, at 130 m, 140 m, 150 m and 160 m.",
     ]
     for depth in [120, 170] {
-      expect site.ann.open_tab("/wells/{site.well}/{depth}").count(css(".alert")) == 0
+      expect site.member.open_tab("/wells/{site.well}/{depth}").count(css(".alert")) == 0
     }
   })
 }

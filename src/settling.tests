@@ -4,17 +4,15 @@ import test_tabs { BrowserTab, css }
 import server/scenarios { TestClient, becomes_true, kill, start }
 import ../share/depths { Depth }
 import ./account { signed_in }
-import ./helpers { Site, long_site, site_on_hold }
+import ./helpers { Site, long_site, member_of, site_on_hold, specialist }
 import ./lab
 import ./main { play }
 import ./teams { Terms }
-import ./trust { trust_shown }
-import ./wells { member_of, specialist }
 import ./orders
 
 with scenarios, test_tabs
 
-fn Site.page(self) -> BrowserTab { @ann.open_tab("/wells/{@well}") }
+fn Site.page(self) -> BrowserTab { @member.open_tab("/wells/{@well}") }
 
 fn second_looks_for(sam: TestClient) -> List<Depth> {
   queue = sam.send(Server.lab.queue())
@@ -35,7 +33,7 @@ test "two teammates with no budget left press a hold's button at once, and three
     site = site_on_hold(sam)
     lowering = Edit.of(Terms { name: "Skua", budget: 31 }, Terms { name: "Skua", budget: 11 })
     _ = signed_in("admin").send(Server.teams.update(site.team, lowering))
-    expect site.ann.open_tab("/wells/{site.well}/250").texts(css(".opponents a"))
+    expect site.member.open_tab("/wells/{site.well}/250").texts(css(".opponents a"))
       == ["320 m", "330 m"]
     expect sam.open_tab("/wells/{site.well}").count(css(".ask")) == 0
 
@@ -50,10 +48,10 @@ test "two teammates with no budget left press a hold's button at once, and three
 
     for _ in 0..2 {
       expect second_looks_for(sam) == [250, 320, 330] and site.used() == 11
-      expect site.ann.open_tab("/").texts(css(".well .badge"))
+      expect site.member.open_tab("/").texts(css(".well .badge"))
         == ["On hold", "3 second looks open", "2 conflicts"]
       expect site.ranges() == [(190, 200), (240, 250), (250, 400)]
-      expect trust_shown(site) == ["", "In doubt: 2 conflicts", "In doubt: 2 conflicts"]
+      expect site.trust_shown() == ["", "In doubt: 2 conflicts", "In doubt: 2 conflicts"]
 
       tab.reload()
       expect tab.texts(css(".summary"))
@@ -78,7 +76,7 @@ test "setting the older result aside ends the hold, and correcting it brings tha
     expect site.shown().tally.conflicts == 0 and not site.shown().is_on_hold
     expect site.ranges() == [(190, 200), (330, 400)] and site.next() is none
     expect site.sheet("samples")[15] == "North-1,250,Reworked,,Abraded."
-    expect site.ann.open_tab("/wells/{site.well}/250").texts(css(".what"))[1..]
+    expect site.member.open_tab("/wells/{site.well}/250").texts(css(".what"))[1..]
       == ["Reported as Oligocene", "Second look asked for", "Set aside as reworked"]
 
     site.judge(sam, 330, :confirmed)
@@ -122,7 +120,7 @@ test "a hold whose results are all confirmed stays, and says that the rock may b
       "Oligocene at 250 m conflicts with the younger results at 320 m and 330 m. The lab has confirmed them all, so faulting may have repeated the rock.",
     ]
     expect tab.count(css(".hold button")) == 0 and tab.count(css(".conflict")) == 2
-    expect trust_shown(site)[2] == "In doubt: 2 conflicts" and tab.count(css(".held")) == 1
+    expect site.trust_shown()[2] == "In doubt: 2 conflicts" and tab.count(css(".held")) == 1
     expect site.ask([250]) fails e and e.kind is :invalid
 
     tab.click(css(".boundary:last-child .ask"))
@@ -170,7 +168,7 @@ test "the next sample passes over the ranges that are waiting, and their cards s
     expect tab.texts(css(".advice button")) == ["Order 150 m", "Order 300 m"]
     tab.click("Order 300 m")
     expect site.sample(300).status is :ordered
-    site.ann.send(Server.orders.cancel(site.well, site.at(300)))
+    site.member.send(Server.orders.cancel(site.well, site.at(300)))
 
     site.withdraw(200)
     expect site.next() == 150
@@ -192,9 +190,9 @@ test "a range's button asks about both its ends, and a correction undoes what wa
     expect not tab.screen().contains("Every boundary is pinned")
 
     site.judge(sam, 190, :confirmed, "")
-    expect trust_shown(site) == [""]
+    expect site.trust_shown() == [""]
     site.judge(sam, 200, :confirmed)
-    expect trust_shown(site) == ["Confirmed"]
+    expect site.trust_shown() == ["Confirmed"]
 
     site.correct(sam, 200, "Pliocene")
     expect site.sheet("boundaries") == ["North-1,Pliocene,Miocene,200,400,0,0"]

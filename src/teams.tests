@@ -6,11 +6,6 @@ import ./people { invited }
 
 with scenarios
 
-// Has the manager add a team, and returns its id.
-pub fn new_team(name: Name, budget: Budget) -> Text {
-  signed_in("admin").send(Server.teams.add(Terms { name, budget }))
-}
-
 test "the manager adds teams, each with a name of its own" with test_tabs {
   play(() => {
     tab = signed_in("admin").open_tab("/teams")

@@ -3,10 +3,11 @@ import calls { Edit }
 import test_tabs { css }
 import server/scenarios
 import ./account { signed_in }
+import ./helpers { epochs, member_of, new_team, new_well }
 import ./main { play }
 import ./state { Ages, Name }
-import ./teams { Terms, new_team }
-import ./wells { Details, epochs, member_of, new_well }
+import ./teams { Terms }
+import ./wells { Details }
 
 with scenarios
 

@@ -3,11 +3,11 @@ import calls { Edit, Seen }
 import test_tabs { css }
 import server/scenarios { becomes_true }
 import ../share/depths { Depth }
-import ./helpers { long_site, new_site, site_on_hold }
+import ./helpers { long_site, new_site, site_on_hold, specialist }
 import ./lab
 import ./main { play }
 import ./state { Verdict }
-import ./wells { Details, specialist }
+import ./wells { Details }
 
 with scenarios
 
@@ -64,7 +64,7 @@ test "only the lab gives a verdict, on a result that has an age, and says why it
     before = site.shown()
 
     for verdict in Verdict.all {
-      expect site.judge(site.ann, 100, verdict) fails e and e.kind is :forbidden
+      expect site.judge(site.member, 100, verdict) fails e and e.kind is :forbidden
       for depth in [110, 120, 130, 140] {
         expect site.judge(sam, Depth.units(depth * 100), verdict) fails e and e.kind is :invalid
       }
@@ -103,8 +103,10 @@ test "a specialist confirms a result, sets it aside and brings it back, and the 
     (site, sam) = (new_site(budget: 1), specialist("sam"))
     site.examine(sam, 100, "Miocene")
     site.correct(sam, 100, "Eocene")
-    (bench, list) =
-      (sam.open_tab("/wells/{site.well}/100"), site.ann.open_tab("/wells/{site.well}?tab=samples"))
+    (bench, list) = (
+      sam.open_tab("/wells/{site.well}/100"),
+      site.member.open_tab("/wells/{site.well}?tab=samples"),
+    )
     bench.click("Send the answer")
     expect bench.is_visible("Choose an answer first.")
     bench.click("Confirm it")

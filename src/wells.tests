@@ -1,22 +1,11 @@
 import test_tabs { css }
 import server/scenarios { TestClient, anonymous }
 import ./account { joined }
-import ./helpers { new_site }
+import ./helpers { epochs, member_of, new_site, new_team, new_well, specialist }
 import ./main { play }
-import ./people { invited }
-import ./teams { new_team }
 import ./orders
 
 with scenarios
-
-pub const epochs: Ages = ["Pliocene", "Miocene", "Oligocene", "Eocene"]
-
-pub fn member_of(team_id: Str, name: Str) -> TestClient { invited(name, :member, team_id).0 }
-pub fn specialist(name: Str) -> TestClient { invited(name, :staff).0 }
-
-pub fn new_well(member: TestClient, name: Name) -> Text {
-  member.send(Server.wells.add(Details { name, ages: epochs }, :metres))
-}
 
 fn well_names(person: TestClient) -> List<Text> {
   person.send(Server.wells.list()).map(well => well.name)
@@ -85,12 +74,12 @@ test "a standard list doesn't repeat an age that was typed in another case" with
 test "a standard list puts back an age that was removed where it belongs" with test_tabs {
   play(() => {
     site = new_site(budget: 5)
-    tab = site.ann.open_tab("/wells/{site.well}/edit")
+    tab = site.member.open_tab("/wells/{site.well}/edit")
     tab.click("Remove Miocene")
     tab.click("Add a standard list")
     tab.click("Cenozoic epochs")
     tab.click("Save")
-    expect site.ann.send(Server.wells.one(site.well)).details.ages
+    expect site.member.send(Server.wells.one(site.well)).details.ages
       == ["Holocene", "Pleistocene", "Pliocene", "Miocene", "Oligocene", "Eocene", "Paleocene"]
   })
 }
@@ -105,8 +94,8 @@ test "a list that has an age twice is refused, for a new well or an old one" {
     site = new_site(budget: 5)
     ages: Ages = ["Miocene", "Eocene", "miocene "]
     told = "Miocene is on the list twice."
-    expect set_ages(site.ann, site.well, ages) fails e and e.message == told
-    expect site.ann.send(Server.wells.add(Details { name: "North-2", ages }, :metres)) fails e
+    expect set_ages(site.member, site.well, ages) fails e and e.message == told
+    expect site.member.send(Server.wells.add(Details { name: "North-2", ages }, :metres)) fails e
       and e.message == told
   })
 }
@@ -114,10 +103,10 @@ test "a list that has an age twice is refused, for a new well or an old one" {
 test "after the first order only the lab changes the ages, and results keep theirs" {
   play(() => {
     (site, sam) = (new_site(budget: 5), specialist("sam"))
-    set_ages(site.ann, site.well, ["Miocene", "Eocene"])
+    set_ages(site.member, site.well, ["Miocene", "Eocene"])
     site.examine(sam, 150, "Eocene")
     longer: Ages = ["Miocene", "Oligocene", "Eocene"]
-    expect set_ages(site.ann, site.well, longer) fails e and e.kind is :forbidden
+    expect set_ages(site.member, site.well, longer) fails e and e.kind is :forbidden
     expect set_ages(sam, site.well, ["Miocene", "Oligocene"]) fails e
       and e.message == "Eocene has to stay on the list, since it's the result at 150 m."
 
@@ -142,7 +131,7 @@ test "a specialist reorders the ages, which clears a conflict, and the team rena
     expect bench.texts(css(".boundary h3")) == ["Miocene over Pliocene"]
     expect bench.count(css(".conflict")) == 0
 
-    team = site.ann.open_tab("/wells/{site.well}/edit")
+    team = site.member.open_tab("/wells/{site.well}/edit")
     expect not team.is_visible("Add age") and not team.is_visible("Delete well")
     team.type("Well name", "North-1A")
     team.click("Save")
@@ -158,14 +147,14 @@ test "only its team deletes a well, as they saw it, and only while it has no ord
       Server.wells.delete(Seen.of(Outline { id: site.well, name: "North-1", sample_count: 11 }))
     expect specialist("sam").send(deleting) fails e and e.kind is :forbidden
     site.order(100)
-    expect site.ann.send(deleting) fails e and e.message.contains("can't be deleted")
-    site.ann.send(Server.orders.cancel(site.well, site.at(100)))
-    _ = site.ann.send(Server.samples.add(site.well, [300]))
-    expect site.ann.send(deleting) fails e and e.code == "changed_elsewhere"
+    expect site.member.send(deleting) fails e and e.message.contains("can't be deleted")
+    site.member.send(Server.orders.cancel(site.well, site.at(100)))
+    _ = site.member.send(Server.samples.add(site.well, [300]))
+    expect site.member.send(deleting) fails e and e.code == "changed_elsewhere"
 
-    tab = site.ann.open_tab("/wells/{site.well}/edit")
+    tab = site.member.open_tab("/wells/{site.well}/edit")
     tab.click("Delete well")
     tab.click("Delete")
-    expect tab.address() == "/" and well_names(site.ann).is_empty()
+    expect tab.address() == "/" and well_names(site.member).is_empty()
   })
 }
