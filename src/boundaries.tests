@@ -1,16 +1,16 @@
 // What a team is shown about its boundaries. The answers here were worked out by hand.
 import calls { Seen }
-import test_tabs { BrowserTab, css }
+import test_tabs { css }
 import server/scenarios { becomes_true }
 import ../share/depths { Depth }
 import ./account { joined }
-import ./helpers { member_of, new_site, new_team, new_well, site_with_results, specialist }
+import ./helpers {
+  member_of, new_site, new_team, new_well, next_sample, site_with_results, specialist,
+}
 import ./lab { Finding }
 import ./main { play }
 
 with scenarios, test_tabs
-
-fn next_sample(tab: BrowserTab) -> List<Text> { tab.texts(css(".next p")) }
 
 test "a team pins a boundary by following the suggestions" {
   play(() => {

@@ -1,15 +1,13 @@
 // Putting right a mistyped depth. The answers were worked out by hand.
-import calls { Edit, Seen }
+import calls { Seen }
 import tasks
-import test_tabs { BrowserTab, css }
+import test_tabs { css }
 import server/scenarios { TestClient, becomes_true, kill, start, wait }
 import ../share/depths { Depth }
-import ./account { signed_in }
-import ./helpers { Site, long_site, member_of, new_team, original, specialist }
+import ./helpers { Site, long_site, member_of, new_team, original, queue_of, signers, specialist }
 import ./lab { Finding }
 import ./main { play }
 import ./samples { Sample }
-import ./teams { Terms }
 
 with scenarios
 
@@ -18,8 +16,6 @@ fn Site.depths(self) -> List<Depth> { @shown().samples.map(sample => sample.dept
 fn Site.changes(self, depth: Depth) -> List<(Depth, Depth, Text)> {
   @sample(depth).depth_changes.map(it => (it.from, it.to, it.signed.name))
 }
-
-fn queued(sam: TestClient) -> List<Depth> { sam.send(Server.lab.queue()).map(it => it.depth) }
 
 test "a sample in store changes its depth, and has no history" {
   play(() => {
@@ -79,7 +75,9 @@ test "an order keeps its place in the queue, and whoever started on it" {
     expect sam.send(Server.lab.report(site.well, site.at(250), Seen.of(0), finding)) fails e
       and e.message.contains("changed its depth")
     sam.send(Server.lab.report(site.well, site.at(95), Seen.of(0), finding))
-    expect site.sample(95).age == 0 and site.used() == 3 and queued(sam) == [150, 350]
+    expect site.sample(95).age == 0
+      and site.used() == 3
+      and queue_of(sam) == [:order(150), :order(350)]
   })
 }
 
@@ -179,7 +177,9 @@ test "a request keeps its place among those that were made in the same press" wi
     site.change_depth(250, 345)
     site.change_depth(230, 240)
     for _ in 0..2 {
-      expect queued(sam) == [345, 255, 320, 240]
+      expect queue_of(sam) == [
+        :second_look(345, ""), :second_look(255, ""), :second_look(320, ""), :second_look(240, ""),
+      ]
       expect sam.open_tab("/queue").texts(css("tbody td:nth-child(2)"))
         == ["345 m", "255 m", "320 m", "240 m"]
       kill()
@@ -190,28 +190,13 @@ test "a request keeps its place among those that were made in the same press" wi
 
 // ## Through the page
 
-fn Site.open_sample(self, person: TestClient, depth: Str) -> BrowserTab {
-  person.open_tab("/wells/{@well}/{depth}")
-}
-
-fn change_to(tab: BrowserTab, typed: Str) {
-  tab.click("Change depth")
-  tab.type("New depth in metres", typed)
-  tab.click("Save")
-}
-
-fn signers(tab: BrowserTab) -> List<Text> {
-  tab.texts(css(".history small")).map(it => Text(it.cut(' ').0))
-}
-
 test "a team with no budget left changes a depth, and a teammate changes it back" with test_tabs {
   play(() => {
     sam = specialist("sam")
     site = long_site(sam, [("Pliocene", [100, 200]), ("Miocene", [300, 400])])
-    lowering = Edit.of(Terms { name: "Skua", budget: 31 }, Terms { name: "Skua", budget: 4 })
-    _ = signed_in("admin").send(Server.teams.update(site.team, lowering))
-    tab = site.open_sample(site.member, "200")
-    change_to(tab, " 222.5 ")
+    site.set_budget(4)
+    tab = site.start_changing("200", " 222.5 ")
+    tab.click("Save")
     expect tab.address() == "/wells/{site.well}/222.5" and tab.count(css("dialog")) == 0
 
     history: List<Text> = ["Ordered", "Reported as Pliocene", "Depth changed from 200 m to 222.5 m"]
@@ -227,8 +212,8 @@ test "a team with no budget left changes a depth, and a teammate changes it back
       tab.reload()
     }
 
-    change_to(site.open_sample(member_of(site.team, "bo"), "222.5"), "200")
-    bench = site.open_sample(sam, "200")
+    site.as_teammate().start_changing("222.5", "200").click("Save")
+    bench = sam.open_tab("/wells/{site.well}/200")
     expect bench.texts(css(".what")) == history + ["Depth changed from 222.5 m to 200 m"]
     expect signers(bench) == ["ann", "sam", "ann", "bo"] and not bench.is_visible("Change depth")
     expect site.next() == 250
@@ -244,14 +229,13 @@ test "a confirmation and an open request go with their samples" with test_tabs {
     site.change_depth(190, 185)
     site.change_depth(200, 205)
     expect site.sheet("boundaries") == ["North-1,Pliocene,Miocene,185,205,0,1"]
-    expect sam.send(Server.lab.queue()).map(it => (it.depth, it.is_second_look, it.note))
-      == [(205, true, "Caved?")]
+    expect queue_of(sam) == [:second_look(205, "Caved?")]
 
     bench = sam.open_tab("/queue")
     bench.click("Report on North-1 205 m")
     bench.click("Confirm it")
     bench.click("Send the confirmation")
-    expect site.trust_shown() == ["Confirmed"] and queued(sam).is_empty()
+    expect site.trust_shown() == ["Confirmed"] and queue_of(sam).is_empty()
   })
 }
 
@@ -272,7 +256,7 @@ test "each change since the order is in its place in the history" with test_tabs
     site.change_depth(5, 6)
     site.change_depth(6, 7)
     site.judge(sam, 7, :caved)
-    expect site.open_sample(site.member, "7").texts(css(".what")) == [
+    expect site.member.open_tab("/wells/{site.well}/7").texts(css(".what")) == [
       "Ordered",
       "Depth changed from 1 m to 2 m",
       "Started",
@@ -292,8 +276,7 @@ test "each change since the order is in its place in the history" with test_tabs
 test "the dialog says why a depth is refused, and the same depth changes nothing" with test_tabs {
   play(() => {
     site = long_site(specialist("sam"), [("Pliocene", [100, 200])])
-    (before, tab) = (site.shown(), site.open_sample(site.member, "200"))
-    tab.click("Change depth")
+    (before, tab) = (site.shown(), site.start_changing("200"))
     for typed in ["-1", "50000.01", "12.345", "", "1,200", "201 202", "100"] {
       tab.type("New depth in metres", typed)
       tab.click("Save")
@@ -312,10 +295,8 @@ test "someone whose teammate has just changed the depth is told so" with test_ta
   play(() => {
     site = long_site(specialist("sam"), [])
     (first, second) =
-      (site.open_sample(site.member, "250"), site.open_sample(member_of(site.team, "bo"), "250"))
-    second.click("Change depth")
-    second.type("New depth in metres", "406")
-    change_to(first, "405")
+      (site.start_changing("250", "405"), site.as_teammate().start_changing("250", "406"))
+    first.click("Save")
     expect first.texts(css("h1")) == ["Sample at 405 m"]
     expect first.is_visible("This sample hasn't been ordered.") and first.count(css(".what")) == 0
 
@@ -348,7 +329,7 @@ test "an answer that's on its way doesn't land on another sample that takes its 
       each(("Eocene", "Send the result", false), ("Confirm it", "Send the confirmation", true))
     sam = specialist("sam")
     site = site_to_swap(sam, is_examined)
-    slow = site.open_sample(sam, "200")
+    slow = sam.open_tab("/wells/{site.well}/200")
     slow.click(choice)
     slow.set_network(:late_request(2s))
     slow.click(button)
@@ -363,7 +344,7 @@ test "an age that's chosen for one sample isn't left ready to send for another" 
   play(() => {
     sam = specialist("sam")
     site = site_to_swap(sam, is_examined: false)
-    bench = site.open_sample(sam, "200")
+    bench = sam.open_tab("/wells/{site.well}/200")
     bench.click("Eocene")
     bench.set_network(:offline)
     site.swap_depths()
@@ -381,7 +362,7 @@ test "a specialist whose sample has moved is shown where it is now" with test_ta
   play(() => {
     sam = specialist("sam")
     site = site_to_swap(sam, is_examined: false)
-    bench = site.open_sample(sam, "210")
+    bench = sam.open_tab("/wells/{site.well}/210")
     site.change_depth(210, 5)
     site.change_depth(200, 210)
     site.change_depth(210, 215)

@@ -1,12 +1,9 @@
 // The lab is told whenever a second look's sample isn't at the depth where it was first examined.
-import calls { Edit }
 import test_tabs { css }
 import server/scenarios { TestClient, kill, move_clock, start }
 import ../share/depths { Depth }
-import ./account { signed_in }
 import ./helpers { Site, long_site, new_site, specialist }
 import ./main { play }
-import ./teams { Terms }
 
 with scenarios, test_tabs
 
@@ -24,8 +21,7 @@ test "the lab is told where a sample was first examined, however often its depth
   play(() => {
     sam = specialist("sam")
     site = long_site(sam, [("Pliocene", [100]), ("Miocene", [400])])
-    lowering = Edit.of(Terms { name: "Skua", budget: 31 }, Terms { name: "Skua", budget: 2 })
-    _ = signed_in("admin").send(Server.teams.update(site.team, lowering))
+    site.set_budget(2)
     told: List<Text> = ["First examined as 400 m", "First examined as 400 m"]
 
     site.change_depth(400, 250)

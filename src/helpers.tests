@@ -1,7 +1,7 @@
 // What the scenes share: a team and its well, what it and the lab do, and what they're then shown.
 // Accounts come from account.tests and people.tests, and `play` from main.tests.
-import calls { ExportCall, Seen }
-import test_tabs { css }
+import calls { Edit, ExportCall, Seen }
+import test_tabs { BrowserTab, css }
 import server/scenarios { TestClient }
 import ../share/depths { Depth }
 import ./account { signed_in }
@@ -118,6 +118,12 @@ pub fn Site.following(self, suggestion: Suggestion) -> ExportCall<()> {
 
 // ## What the lab does
 
+// Has the manager change the team's budget.
+pub fn Site.set_budget(self, budget: Budget) {
+  terms = (@member.send(Server.teams.mine()) else panic("the member has left the team")).terms
+  _ = signed_in("admin").send(Server.teams.update(@team, Edit.of(terms, Terms { ..terms, budget })))
+}
+
 // Has a specialist correct a sample's result.
 pub fn Site.correct(self, sam: TestClient, depth: Depth, age: Name?) {
   seen = Seen.of(@sample(depth).reports.size)
@@ -141,6 +147,17 @@ pub fn Site.examine(self, sam: TestClient, depth: Depth, age: Name?) {
   sam.send(Server.lab.report(@well, @at(depth), Seen.of(0), Finding { age }))
 }
 
+pub type Stage = unlisted | stored | ordered | started | dated | asked_about
+
+// Takes a stored sample to that stage. Any result is Miocene.
+pub fn Site.bring_to(self, sam: TestClient, depth: Depth, stage: Stage) {
+  if stage is :unlisted { @remove([depth]) }
+  if stage is :ordered | :started { @order(depth) }
+  if stage is :started { sam.send(Server.lab.start(@well, @at(depth))) }
+  if stage is :dated | :asked_about { @examine(sam, depth, "Miocene") }
+  if stage is :asked_about { _ = @ask([depth]) }
+}
+
 // ## What the server says
 
 pub fn Site.shown(self) -> ShownWell { @member.send(Server.wells.one(@well)) }
@@ -157,15 +174,40 @@ pub fn Site.sheet(self, name: Str) -> List<Text> {
 }
 
 pub fn Site.suggestion(self) -> Suggestion {
-  @member.send(Server.wells.one(@well)).survey.next else panic("nothing is suggested")
+  @shown().survey.next else panic("nothing is suggested")
 }
 
 pub fn Site.sample(self, depth: Depth) -> Sample {
-  all_samples = @member.send(Server.wells.one(@well)).samples
-  all_samples.first_where(sample => sample.depth == depth) else panic("it isn't listed")
+  @shown().samples.first_where(sample => sample.depth == depth) else panic("it isn't listed")
+}
+
+pub type QueueRow = order(Depth) | second_look(depth: Depth, note: Text)
+
+pub fn queue_of(sam: TestClient) -> List<QueueRow> {
+  sam.send(Server.lab.queue()).map(queued => {
+    if queued.is_second_look { return QueueRow.second_look(queued.depth, queued.note) }
+    expect queued.note.is_empty()
+    QueueRow.order(queued.depth)
+  })
 }
 
 // ## What the page shows
+
+// Opens a sample's "Change depth" dialog, and types in it without saving.
+pub fn Site.start_changing(self, from: Str, typed: Str = "") -> BrowserTab {
+  tab = @member.open_tab("/wells/{@well}/{from}")
+  tab.click("Change depth")
+  tab.type("New depth in metres", typed)
+  tab
+}
+
+// The lines under "Next sample". The first is its depth, or else why there's none.
+pub fn next_sample(tab: BrowserTab) -> List<Text> { tab.texts(css(".next p")) }
+
+// Whose name is on each line of a sample's history.
+pub fn signers(tab: BrowserTab) -> List<Text> {
+  tab.texts(css(".history small")).map(it => Text(it.cut(' ').0))
+}
 
 // What each range says of itself, which has to be the same on its card and on the first screen.
 pub fn Site.trust_shown(self) -> List<Text> {

@@ -2,19 +2,12 @@
 import calls { Seen }
 import test_tabs { BrowserTab, css }
 import server/scenarios { becomes_true }
-import ../share/depths { Depth }
-import ./helpers { Site, long_site, site_on_hold, specialist }
+import ./helpers { long_site, next_sample, site_on_hold, specialist }
 import ./lab { Finding }
 import ./main { play }
-import ./wells
 
 with scenarios, test_tabs
 
-fn next_in(site: Site) -> Depth? {
-  site.member.send(Server.wells.one(site.well)).survey.next?.depth
-}
-
-fn next_sample(tab: BrowserTab) -> Text { copy tab.texts(css(".next p"))[0] }
 fn holds(tab: BrowserTab) -> List<Text> { tab.texts(css(".hold strong")) }
 
 const no_next = "There's no next sample while part of this well is on hold."
@@ -23,7 +16,7 @@ test "a top result that's too old doesn't use up the budget" {
   play(() => {
     sam = specialist("sam")
     site = long_site(sam, [("Oligocene", [100])])
-    while next_in(site) is some(depth) { site.examine(sam, depth, "Miocene") }
+    while site.next() is some(depth) { site.examine(sam, depth, "Miocene") }
     expect site.used() == 3
   })
 }
@@ -32,7 +25,7 @@ test "a result that's too old doesn't have the team order all of the range below
   play(() => {
     sam = specialist("sam")
     site = long_site(sam, [("Miocene", [100, 240]), ("Oligocene", [250]), ("Eocene", [400])])
-    while next_in(site) is some(depth) { site.examine(sam, depth, "Miocene") }
+    while site.next() is some(depth) { site.examine(sam, depth, "Miocene") }
     expect site.used() == 4 + 2
   })
 }
@@ -42,12 +35,12 @@ test "a second conflict puts the bottom on hold, and its sample can still be ord
     sam = specialist("sam")
     site = long_site(sam, [("Oligocene", [100]), ("Miocene", [400])])
     tab = site.member.open_tab("/wells/{site.well}")
-    expect next_sample(tab) == "390 m" and holds(tab).is_empty()
+    expect next_sample(tab)[0] == "390 m" and holds(tab).is_empty()
     expect site.member.open_tab("/").texts(css(".well .badge")) == ["Next: 390 m", "1 conflict"]
 
     site.examine(sam, 390, "Miocene")
     tab.reload()
-    expect next_sample(tab) == no_next and tab.count(css(".open-end")) == 0
+    expect next_sample(tab)[0] == no_next and tab.count(css(".open-end")) == 0
     expect holds(tab) == ["The bottom of the well is on hold."]
     expect tab.texts(css(".hold p")) == [
       "Oligocene at 100 m conflicts with the younger results at 390 m and 400 m. The lab should look at these samples again.",
@@ -76,7 +69,7 @@ test "correcting the older result ends a hold at once" {
 
     site.correct(sam, 100, "Pliocene")
     expect becomes_true(15s, () => holds(tab).is_empty())
-    expect tab.texts(css(".range strong")) == ["100–390 m"] and next_sample(tab) == "240 m"
+    expect tab.texts(css(".range strong")) == ["100–390 m"] and next_sample(tab)[0] == "240 m"
     expect sam.open_tab("/").texts(css(".well .badge")) == ["Next: 240 m"]
   })
 }
@@ -91,13 +84,13 @@ test "the next sample passes over a held range, whose card still offers its own"
       ("Eocene", [400]),
     ])
     (tab, card) = (site.member.open_tab("/wells/{site.well}"), css(".boundary:last-child"))
-    expect next_sample(tab) == "330 m"
+    expect next_sample(tab)[0] == "330 m"
       and tab.has_text(card, "up to")
       and tab.count(css(".held")) == 0
 
     site.examine(sam, 330, "Miocene")
     tab.reload()
-    expect next_sample(tab) == "210 m" and holds(tab) == ["The range 250–400 m is on hold."]
+    expect next_sample(tab)[0] == "210 m" and holds(tab) == ["The range 250–400 m is on hold."]
     expect tab.has_text(
       css(".hold"),
       "Oligocene at 250 m conflicts with the younger results at 320 m and 330 m.",
@@ -120,12 +113,12 @@ test "a well with a held range isn't called pinned, and one conflict fewer ends 
     sam = specialist("sam")
     site = site_on_hold(sam)
     tab = site.member.open_tab("/wells/{site.well}")
-    expect next_sample(tab) == no_next and not tab.screen().contains("Every boundary is pinned")
+    expect next_sample(tab)[0] == no_next and not tab.screen().contains("Every boundary is pinned")
     expect holds(tab) == ["The range 250–400 m is on hold."]
 
     site.correct(sam, 330, none)
     tab.reload()
-    expect next_sample(tab) == "310 m" and not tab.screen().lower_ascii().contains("on hold")
+    expect next_sample(tab)[0] == "310 m" and not tab.screen().lower_ascii().contains("on hold")
   })
 }
 
@@ -137,7 +130,7 @@ test "a conflict inside a range and another below it hold neither" {
       ("Oligocene", [250]),
     ])
     tab = site.member.open_tab("/wells/{site.well}")
-    expect next_sample(tab) == "170 m" and not tab.screen().lower_ascii().contains("on hold")
+    expect next_sample(tab)[0] == "170 m" and not tab.screen().lower_ascii().contains("on hold")
     expect tab.texts(css(".open-end button")) == ["Order 390 m"]
   })
 }

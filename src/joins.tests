@@ -1,17 +1,10 @@
 // Two samples never become one without a word.
 import test_tabs { BrowserTab, css }
-import server/scenarios { TestClient, becomes_true, wait }
-import ../share/depths { Depth }
-import ./helpers { Site, long_site, new_site, specialist }
+import server/scenarios { becomes_true, wait }
+import ./helpers { Stage, long_site, new_site, specialist }
 import ./main { play }
 
 with scenarios, test_tabs
-
-fn Site.open_dialog(self, depth: Str) -> BrowserTab {
-  tab = @member.open_tab("/wells/{@well}/{depth}")
-  tab.click("Change depth")
-  tab
-}
 
 // Returns what the dialog says of that depth, before Save.
 fn told_on_typing(tab: BrowserTab, typed: Str) -> Text {
@@ -22,7 +15,7 @@ fn told_on_typing(tab: BrowserTab, typed: Str) -> Text {
 test "the dialog names a sample that's in the way, and says whether the two will become one" {
   play(() => {
     site = long_site(specialist("sam"), [("Pliocene", [100, 200]), ("Miocene", [220, 400])])
-    tab = site.open_dialog("200")
+    tab = site.start_changing("200")
     for typed in ["205", "200"] {
       expect told_on_typing(tab, typed) == "" and not tab.has_text(css("dialog"), "become one")
     }
@@ -43,24 +36,13 @@ test "the dialog names a sample that's in the way, and says whether the two will
   })
 }
 
-type Neighbor = unlisted | stored | ordered | dated
-
-fn Site.arrange(self, sam: TestClient, depth: Depth, neighbor: Neighbor) {
-  match neighbor {
-    :unlisted => @remove([depth])
-    :stored => {}
-    :ordered => @order(depth)
-    :dated => @examine(sam, depth, "Miocene")
-  }
-}
-
 test "whatever the two samples are, a join is promised and reported exactly when one leaves the list" {
   play(() => {
     (site, sam) = (new_site(budget: 5), specialist("sam"))
-    other = each(Neighbor.unlisted, Neighbor.stored, Neighbor.ordered, Neighbor.dated)
-    site.arrange(sam, 100, each(Neighbor.stored, Neighbor.ordered, Neighbor.dated))
-    site.arrange(sam, 110, other)
-    (count, tab) = (site.shown().samples.size, site.open_dialog("100"))
+    other = each(Stage.unlisted, Stage.stored, Stage.ordered, Stage.dated)
+    site.bring_to(sam, 100, each(Stage.stored, Stage.ordered, Stage.dated))
+    site.bring_to(sam, 110, other)
+    (count, tab) = (site.shown().samples.size, site.start_changing("100"))
     told = told_on_typing(tab, "110")
     tab.click("Save")
 
@@ -74,7 +56,7 @@ test "whatever the two samples are, a join is promised and reported exactly when
 test "the message says what happened, though a teammate has changed the list since the dialog spoke" {
   play(() => {
     (site, is_joined) = (new_site(budget: 5), each(true, false))
-    tab = site.open_dialog("100")
+    tab = site.start_changing("100")
     expect told_on_typing(tab, if is_joined { "105" } else { "110" }).is_empty() == is_joined
     tab.set_network(:late_request(2s))
     tab.click("Save")
@@ -93,7 +75,7 @@ test "the message says what happened, though a teammate has changed the list sin
 test "the dialog promises no join once its own sample has gone" {
   play(() => {
     site = new_site(budget: 5)
-    tab = site.open_dialog("100")
+    tab = site.start_changing("100")
     expect told_on_typing(tab, "110").contains("will become one")
     site.change_depth(100, 105)
     site.change_depth(120, 100)

@@ -3,7 +3,7 @@ import calls { Seen }
 import test_tabs { BrowserTab, css }
 import server/scenarios { TestClient, becomes_true, kill, move_clock, start, wait }
 import ../share/depths { Depth }
-import ./helpers { Site, chosen_in, long_site, new_site, specialist }
+import ./helpers { Site, Stage, chosen_in, long_site, new_site, specialist }
 import ./lab { Finding }
 import ./main { play }
 import ./orders
@@ -16,15 +16,6 @@ with scenarios, test_tabs
 const replaced = "isn't the one that you were looking at"
 
 fn Site.count(self) -> Int { @shown().samples.size }
-
-type Stage = stored | ordered | started | dated | asked_about
-
-fn Site.bring_to(self, sam: TestClient, depth: Depth, stage: Stage) {
-  if stage is :ordered | :started { @order(depth) }
-  if stage is :started { sam.send(Server.lab.start(@well, @at(depth))) }
-  if stage is :dated | :asked_about { @examine(sam, depth, "Miocene") }
-  if stage is :asked_about { _ = @ask([depth]) }
-}
 
 // ## Any press, after any changes
 
@@ -144,13 +135,6 @@ test "each press is refused after a swap, a return or a join, and not after othe
 }
 
 // ## Through the page
-
-fn Site.start_changing(self, from: Str, to: Str) -> BrowserTab {
-  tab = @member.open_tab("/wells/{@well}/{from}")
-  tab.click("Change depth")
-  tab.type("New depth in metres", to)
-  tab
-}
 
 test "an open dialog doesn't move a result that has taken its sample's depth" {
   play(() => {

@@ -6,7 +6,6 @@ import ./account { signed_in }
 import ./helpers { member_of, new_site, new_team, new_well, original, specialist }
 import ./main { play }
 import ./teams { Terms }
-import ./wells
 import ./samples
 
 with scenarios
@@ -113,7 +112,7 @@ test "only a listed sample is ordered, and one that's ordered stays listed" {
     site.order(110)
     expect site.member.send(Server.samples.remove(site.well, [site.at(100), site.at(110)])) fails e
       and e.message == "110 m has been ordered, so it can't be removed."
-    expect site.member.send(Server.wells.one(site.well)).samples.size == 11
+    expect site.shown().samples.size == 11
   })
 }
 

@@ -4,17 +4,14 @@ import tasks
 import test_tabs { css }
 import server/scenarios { TestClient, becomes_true, kill, start, wait }
 import ./helpers {
-  Site, long_site, member_of, new_site, new_team, original, site_on_hold, specialist,
+  Site, long_site, member_of, new_site, new_team, original, queue_of, signers, site_on_hold,
+  specialist,
 }
 import ./lab { Finding }
 import ./main { play }
 import ./orders
 
 with scenarios
-
-fn queue_of(sam: TestClient) -> List<(Depth, Bool, Text)> {
-  sam.send(Server.lab.queue()).map(it => (it.depth, it.is_second_look, it.note))
-}
 
 fn site_with_a_result(sam: TestClient) -> Site {
   site = new_site(budget: 9)
@@ -31,7 +28,7 @@ test "requests join the queue among the orders, and any answer closes one and ke
     expect site.ask([100, 100, 150], "Caved?") == 1
     wait(1m)
     site.order(110)
-    expect queue_of(sam) == [(150, false, ""), (100, true, "Caved?"), (110, false, "")]
+    expect queue_of(sam) == [:order(150), :second_look(100, "Caved?"), :order(110)]
 
     if each(none, some(state.Verdict.confirmed), some(state.Verdict.caved)) is some(verdict) {
       site.judge(sam, 100, verdict)
@@ -39,7 +36,7 @@ test "requests join the queue among the orders, and any answer closes one and ke
       site.correct(sam, 100, "Miocene")
     }
 
-    expect queue_of(sam) == [(150, false, ""), (110, false, "")] and site.used() == 3
+    expect queue_of(sam) == [:order(150), :order(110)] and site.used() == 3
     expect site.sample(100).request is none
     expect site.sample(100).reports.map(it => it.request?.note) == [none, some("Caved?")]
     expect site.withdraw(100) fails e and e.message.contains("no open request")
@@ -93,7 +90,9 @@ test "teammates who ask at once open one request for each sample" {
           0
         },
       )
-      expect opened.sum() == 4 and queue_of(sam).map(it => it.0).sorted() == [240, 250, 320, 330]
+      queue = queue_of(sam)
+      expect opened.sum() == 4 and queue.size == 4
+      for depth in [Depth(240), 250, 320, 330] { expect queue.has(:second_look(depth, "")) }
     })
   })
 }
@@ -148,7 +147,8 @@ test "a hold's requests are saved once and together, even if the server crashes 
     expect same_call.send(asking) == 3
     kill()
     start([])
-    expect queue_of(sam).map(it => it.0) == [100, 390, 400] and site.used() == 3
+    expect queue_of(sam) == [:second_look(100, ""), :second_look(390, ""), :second_look(400, "")]
+      and site.used() == 3
   })
 }
 
@@ -209,8 +209,7 @@ test "a team asks with a note from a sample's page, and the history has all but 
     team.reload()
     expect team.texts(css(".what"))[2..]
       == ["Second look asked for", "Second look started", "Confirmed as Miocene"]
-    expect team.texts(css(".history small")).map(it => Text(it.cut(' ').0))
-      == ["ann", "sam", "ann", "sam", "sam"]
+    expect signers(team) == ["ann", "sam", "ann", "sam", "sam"]
     expect team.is_visible("Caved?") and not team.is_visible("Ask for a second look")
   })
 }

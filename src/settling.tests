@@ -1,24 +1,15 @@
 // Whole stories of a team that questions its results, and the lab that settles them.
-import calls { Edit }
 import test_tabs { BrowserTab, css }
 import server/scenarios { TestClient, becomes_true, kill, start }
 import ../share/depths { Depth }
-import ./account { signed_in }
-import ./helpers { Site, long_site, member_of, site_on_hold, specialist }
+import ./helpers { Site, long_site, member_of, queue_of, site_on_hold, specialist }
 import ./lab
 import ./main { play }
-import ./teams { Terms }
 import ./orders
 
 with scenarios, test_tabs
 
 fn Site.page(self) -> BrowserTab { @member.open_tab("/wells/{@well}") }
-
-fn second_looks_for(sam: TestClient) -> List<Depth> {
-  queue = sam.send(Server.lab.queue())
-  expect queue.all(it => it.is_second_look)
-  queue.map(it => it.depth)
-}
 
 // The well is on hold, and its team has asked about the three samples that the hold names.
 fn questioned_site(sam: TestClient) -> Site {
@@ -31,8 +22,7 @@ test "two teammates with no budget left press a hold's button at once, and three
   play(() => {
     sam = specialist("sam")
     site = site_on_hold(sam)
-    lowering = Edit.of(Terms { name: "Skua", budget: 31 }, Terms { name: "Skua", budget: 11 })
-    _ = signed_in("admin").send(Server.teams.update(site.team, lowering))
+    site.set_budget(11)
     expect site.member.open_tab("/wells/{site.well}/250").texts(css(".opponents a"))
       == ["320 m", "330 m"]
     expect sam.open_tab("/wells/{site.well}").count(css(".ask")) == 0
@@ -47,7 +37,8 @@ test "two teammates with no budget left press a hold's button at once, and three
     )
 
     for _ in 0..2 {
-      expect second_looks_for(sam) == [250, 320, 330] and site.used() == 11
+      expect queue_of(sam) == [:second_look(250, ""), :second_look(320, ""), :second_look(330, "")]
+        and site.used() == 11
       expect site.member.open_tab("/").texts(css(".well .badge"))
         == ["On hold", "3 second looks open", "2 conflicts"]
       expect site.ranges() == [(190, 200), (240, 250), (250, 400)]
@@ -80,7 +71,7 @@ test "setting the older result aside ends the hold, and correcting it brings tha
       == ["Reported as Oligocene", "Second look asked for", "Set aside as reworked"]
 
     site.judge(sam, 330, :confirmed)
-    expect site.next() == 360 and second_looks_for(sam) == [320]
+    expect site.next() == 360 and queue_of(sam) == [:second_look(320, "")]
     site.correct(sam, 250, "Oligocene")
     expect site.page().texts(css(".hold strong")) == ["The range 250–400 m is on hold."]
   })
@@ -109,7 +100,8 @@ test "a hold whose results are all confirmed stays, and says that the rock may b
     sam = specialist("sam")
     site = questioned_site(sam)
     last = each(Depth(250), Depth(330))
-    for depth in second_looks_for(sam) {
+    expect queue_of(sam) == [:second_look(250, ""), :second_look(320, ""), :second_look(330, "")]
+    for depth in [Depth(250), 320, 330] {
       if depth != last { site.judge(sam, depth, :confirmed) }
     }
 
@@ -124,7 +116,7 @@ test "a hold whose results are all confirmed stays, and says that the rock may b
     expect site.ask([250]) fails e and e.kind is :invalid
 
     tab.click(css(".boundary:last-child .ask"))
-    expect second_looks_for(sam) == [400]
+    expect queue_of(sam) == [:second_look(400, "")]
   })
 }
 
@@ -186,7 +178,8 @@ test "a range's button asks about both its ends, and a correction undoes what wa
     site = long_site(sam, [("Pliocene", [100, 190]), ("Miocene", [200, 400])])
     tab = site.page()
     tab.click("Ask for a second look at 190 m and 200 m")
-    expect second_looks_for(sam) == [190, 200] and tab.count(css(".ask")) == 0
+    expect queue_of(sam) == [:second_look(190, ""), :second_look(200, "")]
+      and tab.count(css(".ask")) == 0
     expect not tab.screen().contains("Every boundary is pinned")
 
     site.judge(sam, 190, :confirmed, "")
@@ -216,7 +209,8 @@ test "the bottom's hold has a button too, which skips a sample that's confirmed"
     site = long_site(sam, [("Oligocene", [100]), ("Miocene", [390, 400])])
     site.judge(sam, 390, :confirmed)
     site.page().click("Ask for a second look at 100 m and 400 m")
-    expect second_looks_for(sam) == [100, 400] and site.shown().survey.bottom_hold is not none
+    expect queue_of(sam) == [:second_look(100, ""), :second_look(400, "")]
+      and site.shown().survey.bottom_hold is not none
   })
 }
 

@@ -16,7 +16,7 @@ test "an age that's typed but not added stops the form, and isn't dropped" {
     expect tab.has_text(css("main"), "Press “Add age” to put that on the list")
     tab.click("Add age")
     tab.click("Save")
-    expect site.member.send(Server.wells.one(site.well)).details.ages.last() == "Paleocene"
+    expect site.shown().details.ages.last() == "Paleocene"
   })
 }
 
@@ -118,7 +118,7 @@ test "once the ages lock, the form saves what it shows, whatever was done to the
 
     expect tab.is_visible("Ages: Pliocene, Miocene, Oligocene, Eocene")
     tab.click("Save")
-    saved = site.member.send(Server.wells.one(site.well)).details
+    saved = site.shown().details
     expect saved.name == "North-9" and saved.ages == epochs
   })
 }

@@ -79,7 +79,7 @@ test "a standard list puts back an age that was removed where it belongs" with t
     tab.click("Add a standard list")
     tab.click("Cenozoic epochs")
     tab.click("Save")
-    expect site.member.send(Server.wells.one(site.well)).details.ages
+    expect site.shown().details.ages
       == ["Holocene", "Pleistocene", "Pliocene", "Miocene", "Oligocene", "Eocene", "Paleocene"]
   })
 }
