@@ -1,8 +1,9 @@
-// Putting right a mistyped depth. The answers were worked out by hand.
+// Putting right a mistyped depth. The answers were worked out by hand. late_presses.tests has the
+// presses and answers that cross with a change.
 import calls { Seen }
 import tasks
 import test_tabs { css }
-import server/scenarios { TestClient, becomes_true, kill, start, wait }
+import server/scenarios { becomes_true, kill, start }
 import ../share/depths { Depth }
 import ./helpers { Site, long_site, member_of, new_team, original, queue_of, signers, specialist }
 import ./lab { Finding }
@@ -127,28 +128,6 @@ test "of two teammates who change one depth at once, just one is accepted" {
       )
       expect statuses.sorted() == [200, 400] and site.used() == 1
       expect site.depths().filter(it => 200 <= it < 210) == [targets[statuses.find(200) else never]]
-    })
-  })
-}
-
-test "a result that's sent as its depth is changed goes with the sample, or is refused" {
-  play(() => {
-    sam = specialist("sam")
-    site = long_site(sam, [])
-    site.order(200)
-    changing = Server.samples.change_depth(site.well, site.at(200), 210)
-    reporting = Server.lab.report(site.well, site.at(200), Seen.of(0), Finding { age: "Eocene" })
-    simulate(only: [], () => {
-      statuses = tasks.map_index(2, i => {
-        if i == 0 {
-          site.member.post_call(changing).status()
-        } else {
-          sam.post_call(reporting).status()
-        }
-      })
-
-      expect statuses[0] == 200 and statuses[1] is 200 | 400 and site.used() == 1
-      expect site.sample(210).reports.size == if statuses[1] == 200 { 1 } else { 0 }
     })
   })
 }
@@ -306,62 +285,11 @@ test "someone whose teammate has just changed the depth is told so" with test_ta
   })
 }
 
-// Both have a result if `is_examined`, and are otherwise on order.
-fn site_to_swap(sam: TestClient, is_examined: Bool) -> Site {
-  site = long_site(sam, [])
-  for depth in [Depth(200), 210] {
-    if is_examined { site.examine(sam, depth, "Miocene") } else { site.order(depth) }
-  }
-
-  site
-}
-
-fn Site.swap_depths(self) {
-  @change_depth(200, 999)
-  @change_depth(210, 200)
-  @change_depth(999, 210)
-}
-
-test "an answer that's on its way doesn't land on another sample that takes its depth"
-    with test_tabs {
-  play(() => {
-    (choice, button, is_examined) =
-      each(("Eocene", "Send the result", false), ("Confirm it", "Send the confirmation", true))
-    sam = specialist("sam")
-    site = site_to_swap(sam, is_examined)
-    slow = sam.open_tab("/wells/{site.well}/200")
-    slow.click(choice)
-    slow.set_network(:late_request(2s))
-    slow.click(button)
-    site.swap_depths()
-    before = site.shown()
-    wait(15s)
-    expect site.shown() == before and slow.has_text(css("body"), "isn't the one that you were")
-  })
-}
-
-test "an age that's chosen for one sample isn't left ready to send for another" with test_tabs {
-  play(() => {
-    sam = specialist("sam")
-    site = site_to_swap(sam, is_examined: false)
-    bench = sam.open_tab("/wells/{site.well}/200")
-    bench.click("Eocene")
-    bench.set_network(:offline)
-    site.swap_depths()
-    bench.set_network(:ok)
-    expect becomes_true(1m, () => bench.is_visible("Depth changed from 210 m to 200 m"))
-    expect not bench.is_checked("Eocene")
-
-    bench.click("Miocene")
-    bench.click("Send the result")
-    expect site.sample(200).age == 1 and site.sample(210).reports.is_empty()
-  })
-}
-
 test "a specialist whose sample has moved is shown where it is now" with test_tabs {
   play(() => {
     sam = specialist("sam")
-    site = site_to_swap(sam, is_examined: false)
+    site = long_site(sam, [])
+    for depth in [Depth(200), 210] { site.order(depth) }
     bench = sam.open_tab("/wells/{site.well}/210")
     site.change_depth(210, 5)
     site.change_depth(200, 210)

@@ -1,5 +1,6 @@
 // A press acts only on the sample that the person chose, or is refused with a reason.
 import calls { Seen }
+import tasks
 import test_tabs { BrowserTab, css }
 import server/scenarios { TestClient, becomes_true, kill, move_clock, start, wait }
 import ../share/depths { Depth }
@@ -302,6 +303,75 @@ test "a note that was begun for one sample isn't sent about another without a wo
   })
 }
 
+// ## The lab's answers
+
+test "a result that's sent as its depth is changed goes with the sample, or is refused" {
+  play(() => {
+    sam = specialist("sam")
+    site = long_site(sam, [])
+    site.order(200)
+    changing = Server.samples.change_depth(site.well, site.at(200), 210)
+    reporting = Server.lab.report(site.well, site.at(200), Seen.of(0), Finding { age: "Eocene" })
+    simulate(only: [], () => {
+      statuses = tasks.map_index(2, i => {
+        if i == 0 {
+          site.member.post_call(changing).status()
+        } else {
+          sam.post_call(reporting).status()
+        }
+      })
+
+      expect statuses[0] == 200 and statuses[1] is 200 | 400 and site.used() == 1
+      expect site.sample(210).reports.size == if statuses[1] == 200 { 1 } else { 0 }
+    })
+  })
+}
+
+fn Site.swap_200_and_210(self) {
+  @change_depth(200, 999)
+  @change_depth(210, 200)
+  @change_depth(999, 210)
+}
+
+test "an answer that's on its way doesn't land on another sample that takes its depth" {
+  play(() => {
+    (choice, button, stage) = each(
+      ("Eocene", "Send the result", Stage.ordered),
+      ("Confirm it", "Send the confirmation", Stage.dated),
+    )
+    sam = specialist("sam")
+    site = long_site(sam, [])
+    for depth in [Depth(200), 210] { site.bring_to(sam, depth, stage) }
+    slow = sam.open_tab("/wells/{site.well}/200")
+    slow.click(choice)
+    slow.set_network(:late_request(2s))
+    slow.click(button)
+    site.swap_200_and_210()
+    before = site.shown()
+    wait(15s)
+    expect site.shown() == before and slow.has_text(css("body"), "isn't the one that you were")
+  })
+}
+
+test "an age that's chosen for one sample isn't left ready to send for another" {
+  play(() => {
+    sam = specialist("sam")
+    site = long_site(sam, [])
+    for depth in [Depth(200), 210] { site.order(depth) }
+    bench = sam.open_tab("/wells/{site.well}/200")
+    bench.click("Eocene")
+    bench.set_network(:offline)
+    site.swap_200_and_210()
+    bench.set_network(:ok)
+    expect becomes_true(1m, () => bench.is_visible("Depth changed from 210 m to 200 m"))
+    expect not bench.is_checked("Eocene")
+
+    bench.click("Miocene")
+    bench.click("Send the result")
+    expect site.sample(200).age == 1 and site.sample(210).reports.is_empty()
+  })
+}
+
 test "an answer doesn't land on another order from the same millisecond" {
   play(() => {
     sam = specialist("sam")
@@ -316,10 +386,7 @@ test "an answer doesn't land on another order from the same millisecond" {
     slow.click("Eocene")
     slow.set_network(:late_request(2s))
     slow.click("Send the result")
-    for (from, to) in [(Depth(200), Depth(999)), (210, 200), (999, 210)] {
-      site.change_depth(from, to)
-    }
-
+    site.swap_200_and_210()
     wait(15s)
     expect sam.send(Server.lab.queue()).size == 2 and slow.has_text(css("body"), replaced)
     expect not slow.is_checked("Eocene")
