@@ -100,7 +100,7 @@ A press names its sample by its depth and that depth's *turnover*, which counts 
 - That a sample keeps its place in the queue when its depth changes.
 - That each button, tick, note and dialog names the sample that was chosen, and an answer its order. src/late_presses.tests also sends each kind of press after generated changes to the list.
 - Where an older result was first examined. That's worked out from the times in its history, so it can be wrong if the depth was changed in the same millisecond, or the clock was put back.
-- That earlier versions' data opens. test/older_data.py, older_requests.py and older_twins.py each start on a small store that one of them saved.
+- That earlier versions' data opens. The scripts test/store_before_*.py each start on a small store that one of them saved.
 - That no other reply tells another team anything about a well: the summaries, the spreadsheets, and those to its own changes.
 - Signing in, invitations and withdrawing them, roles, the spreadsheets, reading pasted depths, the order of the standard ages, and all that the page shows, including the words "In doubt", "Confirmed" and "First examined as", and the warning of a join.
 
