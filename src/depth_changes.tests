@@ -9,6 +9,7 @@ import ./helpers { Site, long_site, member_of, new_team, original, queue_of, sig
 import ./lab { Finding }
 import ./main { play }
 import ./samples { Sample }
+import ./orders
 
 with scenarios
 
@@ -302,5 +303,24 @@ test "a specialist whose sample has moved is shown where it is now" with test_ta
 
     bench.click("216 m")
     expect bench.texts(css("h1")) == ["Sample at 216 m"]
+  })
+}
+
+test "canceling an order drops its changes of depth, and the link from where it was"
+    with test_tabs {
+  play(() => {
+    site = long_site(specialist("sam"), [])
+    site.order(200)
+    site.change_depth(200, 205)
+    tab = site.member.open_tab("/wells/{site.well}/200")
+    gone = "This well has no sample at 200 m."
+    expect tab.texts(css(".empty")) == ["{gone} The one that was here is now at 205 m."]
+
+    site.member.send(Server.orders.cancel(site.well, site.at(205)))
+    expect becomes_true(15s, () => tab.texts(css(".empty")) == [gone])
+
+    site.order(205)
+    tab.visit("/wells/{site.well}/205")
+    expect tab.texts(css(".what")) == ["Ordered"]
   })
 }

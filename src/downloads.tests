@@ -1,8 +1,10 @@
+import calls { Seen }
 import server/scenarios { anonymous }
 import ../share/depths { Depth }
 import ./helpers {
   epochs, long_site, member_of, new_team, site_on_hold, site_with_results, specialist,
 }
+import ./lab { Finding }
 import ./main { play }
 import ./plain { Age }
 import ./samples { Sample, Tally }
@@ -33,6 +35,27 @@ test "a team downloads its ranges, and its samples with any conflict marked" {
     rows = csv.decode<SampleRow>(site.member.get("/sheets/{site.well}/samples.csv").body, ',')
     expect rows.size == 11
       and rows[6] == SampleRow { depth: 160, status: "Conflict", age: "Pliocene" }
+  })
+}
+
+data NoteRow { depth: Int, note: Text }
+NoteRow is csv.Csv { depth as "Depth (m)", note as "Note" }
+
+test "a note reads back as one cell, and is never taken for a formula" {
+  play(() => {
+    sam = specialist("sam")
+    site = long_site(sam, [])
+    for (depth, finding) in [
+      (Depth(150), Finding { age: "Miocene", note: `Rare, "worn" forms` }),
+      (Depth(200), Finding { age: none, note: "=barren" }),
+    ] {
+      site.order(depth)
+      sam.send(Server.lab.report(site.well, site.at(depth), Seen.of(0), finding))
+    }
+
+    rows = csv.decode<NoteRow>(site.member.get("/sheets/{site.well}/samples.csv").body, ',')
+    expect rows[5] == NoteRow { depth: 150, note: `Rare, "worn" forms` }
+    expect rows[10] == NoteRow { depth: 200, note: "'=barren" }
   })
 }
 

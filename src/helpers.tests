@@ -124,6 +124,11 @@ pub fn Site.set_budget(self, budget: Budget) {
   _ = signed_in("admin").send(Server.teams.update(@team, Edit.of(terms, Terms { ..terms, budget })))
 }
 
+pub fn Site.set_ages(self, person: TestClient, ages: Ages) {
+  before = person.send(Server.wells.one(@well)).details
+  _ = person.send(Server.wells.update(@well, Edit.of(before, Details { ..before, ages })))
+}
+
 // Has a specialist correct a sample's result.
 pub fn Site.correct(self, sam: TestClient, depth: Depth, age: Name?) {
   seen = Seen.of(@sample(depth).reports.size)

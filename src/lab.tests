@@ -1,9 +1,10 @@
 import tasks
 import test_tabs { css }
 import server/scenarios { becomes_true, wait }
-import ./helpers { new_site, specialist }
+import ./helpers { long_site, member_of, new_site, new_team, new_well, original, specialist }
 import ./main { play }
 import ./orders
+import ./people { invited }
 
 with scenarios
 
@@ -194,5 +195,48 @@ test "the queue and the well's table show where each sample has got to" with tes
     expect bench.texts(css("td.state"))[..4] == ["Dated", "Being examined", "Ordered", "In store"]
     expect bench.texts(css("td .age-chip")) == ["Miocene"] and bench.is_visible("Reworked.")
     expect bench.count(css("tbody button, tbody input")) == 0
+  })
+}
+
+test "the history keeps an age that has left the well's list, without its color" with test_tabs {
+  play(() => {
+    sam = specialist("sam")
+    site = long_site(sam, [("Eocene", [100])])
+    site.correct(sam, 100, "Miocene")
+    site.set_ages(sam, ["Pliocene", "Miocene", "Oligocene"])
+    tab = site.member.open_tab("/wells/{site.well}/100")
+    expect tab.texts(css(".what")) == ["Ordered", "Reported as Eocene", "Corrected to Miocene"]
+    expect tab.texts(css(".history .age-chip")) == ["Miocene"]
+  })
+}
+
+test "a specialist who is on a team has the rights of both, but can't act for another team"
+    with test_tabs {
+  play(() => {
+    site = long_site(specialist("sam"), [])
+    (cy, _) = invited("cy", :staff, site.team)
+    tab = cy.open_tab("/")
+    presses: List<List<Str>> = [
+      ["Order 150 m"],
+      ["Miocene", "Send the result"],
+      ["Ask for a second look"],
+      ["Confirm it", "Send the confirmation"],
+    ]
+    for labels in presses {
+      tab.visit("/wells/{site.well}/150")  // An answer leads back to the queue.
+      for label in labels { tab.click(label) }
+    }
+
+    tab.visit("/wells/{site.well}/150")
+    expect tab.texts(css("hgroup p")) == ["Dated Confirmed"] and site.used() == 1
+
+    tom = member_of(new_team("Tern", 5), "tom")
+    other = new_well(tom, "East-2")
+    _ = tom.send(Server.samples.add(other, [150]))
+    tab.visit("/wells/{other}/150")
+    expect tab.texts(css("hgroup p")) == ["In store"]
+    expect not tab.is_visible("Order 150 m") and not tab.is_visible("Change depth")
+    expect cy.send(Server.orders.place(other, original(150))) fails e
+      and e.message == "Only the well's team can spend its budget."
   })
 }

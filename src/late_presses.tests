@@ -392,3 +392,23 @@ test "an answer doesn't land on another order from the same millisecond" {
     expect not slow.is_checked("Eocene")
   })
 }
+
+test "an answer is refused if its order has been canceled and placed again" {
+  play(() => {
+    sam = specialist("sam")
+    site = long_site(sam, [])
+    site.order(150)
+    slow = sam.open_tab("/wells/{site.well}/150")
+    slow.click("Eocene")
+    slow.set_network(:late_request(2s))
+    slow.click("Send the result")
+    site.member.send(Server.orders.cancel(site.well, site.at(150)))
+    wait(1s)
+    site.order(150)
+
+    wait(15s)
+    expect slow.has_text(css("body"), "The order at this depth {replaced}. Read its history first.")
+    expect not slow.is_checked("Eocene")
+    expect site.sample(150).status is :ordered and site.used() == 1
+  })
+}

@@ -1,6 +1,6 @@
 import test_tabs { css }
 import server/scenarios { TestClient }
-import ./helpers { member_of, new_team, new_well, original, specialist }
+import ./helpers { long_site, member_of, new_team, new_well, original, specialist }
 import ./main { play }
 import ./wells
 
@@ -35,6 +35,21 @@ test "a member pastes depths, adds a series, and removes a mistake" with test_ta
     tab.click("Remove 1 sample")
     tab.click("Remove")
     expect tab.texts(css("td.depth")) == ["990.5 m", "1100 m", "1150 m", "1200 m"]
+  })
+}
+
+test "the preview shows that a point is a decimal point, and that a space parts two depths"
+    with test_tabs {
+  play(() => {
+    site = long_site(specialist("sam"), [])
+    tab = site.member.open_tab("/wells/{site.well}")
+    tab.click("Add samples")
+    tab.type("Depths in metres", "1.200")
+    expect tab.is_visible("1 depth, from 1.2 m to 1.2 m")
+    tab.type("Depths in metres", "1 200")
+    expect tab.is_visible("2 depths, from 1 m to 200 m")
+    tab.click("Add these samples")
+    expect tab.is_visible("Added 1 sample. The rest were already listed.")
   })
 }
 

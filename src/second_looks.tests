@@ -1,7 +1,7 @@
 // Asking for a second look, and withdrawing it. The answers were worked out by hand.
 import calls { Seen }
 import tasks
-import test_tabs { css }
+import test_tabs { BrowserTab, css }
 import server/scenarios { TestClient, becomes_true, kill, start, wait }
 import ./helpers {
   Site, long_site, member_of, new_site, new_team, original, queue_of, signers, site_on_hold,
@@ -236,5 +236,33 @@ test "a sample's page names every result that it conflicts with, above or below"
     for depth in [120, 170] {
       expect site.member.open_tab("/wells/{site.well}/{depth}").count(css(".alert")) == 0
     }
+  })
+}
+
+// Searches a table, and returns the depths that are left in it.
+fn depths_found(tab: BrowserTab, words: Str) -> List<Text> {
+  tab.type(css("input[type=search]"), words)
+  wait(1s)
+  tab.texts(css("tbody td:nth-child(2)"))
+}
+
+test "the queue is searched by its notes and marks, and the samples by depth and age"
+    with test_tabs {
+  play(() => {
+    sam = specialist("sam")
+    site = long_site(sam, [("Pliocene", [100]), ("Miocene", [400])])
+    site.change_depth(400, 250)
+    _ = site.ask([250])
+    _ = site.ask([100], "Caved?")
+    site.order(300)
+
+    bench = sam.open_tab("/queue")
+    expect bench.texts(css("nav a[href='/queue'] .badge")) == ["3"]
+    expect depths_found(bench, "caved") == ["100 m"]
+    expect depths_found(bench, "first examined") == ["250 m"]
+    expect depths_found(bench, "second look") == ["250 m", "100 m"]
+
+    list = site.member.open_tab("/wells/{site.well}?tab=samples")
+    expect depths_found(list, each("250", "miocene")) == ["250 m"]
   })
 }

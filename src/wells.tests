@@ -1,7 +1,7 @@
 import test_tabs { css }
 import server/scenarios { TestClient, anonymous }
 import ./account { joined }
-import ./helpers { epochs, member_of, new_site, new_team, new_well, specialist }
+import ./helpers { Site, epochs, member_of, new_site, new_team, new_well, next_sample, specialist }
 import ./main { play }
 import ./orders
 
@@ -84,17 +84,12 @@ test "a standard list puts back an age that was removed where it belongs" with t
   })
 }
 
-fn set_ages(person: TestClient, well_id: Str, ages: Ages) {
-  before = person.send(Server.wells.one(well_id)).details
-  _ = person.send(Server.wells.update(well_id, Edit.of(before, Details { ..before, ages })))
-}
-
 test "a list that has an age twice is refused, for a new well or an old one" {
   play(() => {
     site = new_site(budget: 5)
     ages: Ages = ["Miocene", "Eocene", "miocene "]
     told = "Miocene is on the list twice."
-    expect set_ages(site.member, site.well, ages) fails e and e.message == told
+    expect site.set_ages(site.member, ages) fails e and e.message == told
     expect site.member.send(Server.wells.add(Details { name: "North-2", ages }, :metres)) fails e
       and e.message == told
   })
@@ -103,14 +98,14 @@ test "a list that has an age twice is refused, for a new well or an old one" {
 test "after the first order only the lab changes the ages, and results keep theirs" {
   play(() => {
     (site, sam) = (new_site(budget: 5), specialist("sam"))
-    set_ages(site.member, site.well, ["Miocene", "Eocene"])
+    site.set_ages(site.member, ["Miocene", "Eocene"])
     site.examine(sam, 150, "Eocene")
     longer: Ages = ["Miocene", "Oligocene", "Eocene"]
-    expect set_ages(site.member, site.well, longer) fails e and e.kind is :forbidden
-    expect set_ages(sam, site.well, ["Miocene", "Oligocene"]) fails e
+    expect site.set_ages(site.member, longer) fails e and e.kind is :forbidden
+    expect site.set_ages(sam, ["Miocene", "Oligocene"]) fails e
       and e.message == "Eocene has to stay on the list, since it's the result at 150 m."
 
-    set_ages(sam, site.well, longer)
+    site.set_ages(sam, longer)
     expect site.sample(150).age == 2
   })
 }
@@ -156,5 +151,37 @@ test "only its team deletes a well, as they saw it, and only while it has no ord
     tab.click("Delete well")
     tab.click("Delete")
     expect tab.address() == "/" and well_names(site.member).is_empty()
+  })
+}
+
+test "a well in feet says so on its card, in its sheets, in the dialog and in the queue"
+    with test_tabs {
+  play(() => {
+    (team, sam) = (new_team("Skua", 5), specialist("sam"))
+    member = member_of(team, "ann")
+    well = member.send(Server.wells.add(Details { name: "North-1", ages: epochs }, :feet))
+    _ = member.send(Server.samples.add(well, [1000, 1030.5, 1060, 1090, 1120]))
+    site = Site { team, well, member }
+    site.examine(sam, 1000, "Pliocene")
+    site.examine(sam, 1120, "Miocene")
+
+    tab = member.open_tab("/wells/{well}")
+    expect tab.texts(css(".range")) == ["1000–1120 ft · 120 ft wide"]
+    expect next_sample(tab)[0] == "1060 ft"
+    for (sheet, headings) in [("boundaries", ",Top (ft),Base (ft),"), ("samples", ",Depth (ft),")] {
+      expect member.get("/sheets/{well}/{sheet}.csv").body.lines()[0].contains(headings)
+    }
+
+    tab.visit("/wells/{well}/1120")
+    tab.click("Change depth")
+    tab.type("New depth in feet", "1090")
+    tab.click("Save")
+    tab.visit("/wells/{well}")
+    expect next_sample(tab)[0] == "1030.5 ft"
+
+    _ = site.ask([1090])
+    bench = sam.open_tab("/queue")
+    expect bench.texts(css("tbody td:nth-child(2)")) == ["1090 ft"]
+    expect bench.texts(css(".first-examined")) == ["First examined as 1120 ft"]
   })
 }
