@@ -4,7 +4,7 @@ part rules
 
 import server/members
 import server/private_rows { Private }
-import server/saved_state
+import server/saved_state { Tx }
 import server/store
 import ../share/depths { Depth, Unit, max_samples }
 import ../share/naming
