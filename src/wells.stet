@@ -239,18 +239,21 @@ export mutation delete(user: User, edit db: State, seen: Seen<Outline>) {
 
 // The lab finds a sample by its team, well and depth, so a team's wells need different names.
 fn check_name_is_free(db: State, user: User, team_id: Str, id: Str, name: Str) {
-  claim if succeeds {
-    every other: Text {
-      if other != id and db.wells.row(other) is some(stored) and stored.owner == team_id {
-        naming.key(held(stored).name) != naming.key(name)
-      }
-    }
-  }
+  claim if succeeds { not db.is_well_name_taken(team_id, id, name) }
 
   key = naming.key(name)
   others = db.wells.all_with_key(it => it.team, team_id).keys().filter(other => other != id)
   if others.any(other => naming.key(access.well(db, user, other).row.name) == key) {
     fail calls.invalid("The team already has a well with that name.", field: "name")
+  }
+
+  // Without these steps, the prover doesn't always get from `others` to the claim's rows.
+  prove every other: Text {
+    others.has(other) == (other != id and db.wells.row(other)?.owner == team_id)
+  }
+
+  prove every other in others {
+    db.wells.row(other) is some(stored) and naming.key(held(stored).name) != key
   }
 }
 
