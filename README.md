@@ -56,7 +56,7 @@ A press names its sample by its depth and that depth's *turnover*, which counts 
 - If adding or removing samples is accepted, it adds or removes just those.
 - A change of depth is accepted exactly when it's from the team, and it wouldn't put two orders at one depth. The new depth is then listed in place of the old, and any order is there with its answers, its open request and one more line in its history. The reply says whether two samples were joined. No other order, well or budget used changes, and a refusal or the same depth changes nothing. The conflicts and ranges then follow from the present depths alone, as below.
 
-**What a team is told about a well,** from the saved rows to the reply (`wells.one`, src/samples.stet and survey.stet):
+**What a team is told about a well,** from the saved rows to the reply (`wells.one`, src/describing.stet and survey.stet):
 
 - Every listed sample is there, with its turnover, its status, its reports, its changes of depth, whether it's confirmed, and any open request. Only its last report counts.
 - A result is flagged as a conflict exactly when there's an older one above it.

@@ -5,10 +5,11 @@ import tasks
 import test_tabs { css }
 import server/scenarios { becomes_true, kill, start }
 import ../share/depths { Depth }
+import ./describing { Sample }
 import ./helpers { Site, long_site, member_of, new_team, original, queue_of, signers, specialist }
 import ./lab { Finding }
 import ./main { play }
-import ./samples { Sample }
+import ./samples
 import ./orders
 
 with scenarios

@@ -1,13 +1,13 @@
 import calls { Seen }
 import server/scenarios { anonymous }
 import ../share/depths { Depth }
+import ./describing { Sample, Tally }
 import ./helpers {
   epochs, long_site, member_of, new_team, site_on_hold, site_with_results, specialist,
 }
 import ./lab { Finding }
 import ./main { play }
 import ./plain { Age }
-import ./samples { Sample, Tally }
 import ./survey { Survey }
 import ./teams { Funds }
 import ./wells { Details }
@@ -103,7 +103,7 @@ fn well_with(results: [Age?]) -> ShownWell {
     age: results[i].map(age => Int(age)),
   })
 
-  samples.flag_conflicts(edit all_samples)
+  describing.flag_conflicts(edit all_samples)
   well_survey = Survey(all_samples, epochs.size)
   ShownWell {
     id: "north",

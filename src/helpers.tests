@@ -5,10 +5,11 @@ import test_tabs { BrowserTab, css }
 import server/scenarios { TestClient }
 import ../share/depths { Depth }
 import ./account { signed_in }
+import ./describing { Sample }
 import ./lab { Finding }
 import ./orders
 import ./people { invited }
-import ./samples { Sample }
+import ./samples
 import ./second_looks
 import ./state { Ages, Budget, Chosen, Name, Note, Verdict }
 import ./survey { Suggestion }

@@ -4,8 +4,8 @@ import server/backend { Now, User }
 import ../share/depths { Depth, Unit }
 import ./access { OpenWell, is_still_there }
 import ./account
+import ./describing { Signature }
 import ./roles { Role }
-import ./samples { Signature }
 import ./state {
   Chosen, Examination, Name, Note, Report, Request, SampleKey, Stamp, State, Verdict, held,
 }
@@ -38,7 +38,11 @@ export query queue(user: User, db: State) -> List<QueuedSample> {
     every queued in result {
       key: SampleKey = (queued.well_id, queued.depth.units)
       queued.turnover == db.turnover(key)
-        and samples.tells_first_depth(queued.first_examined_as, queued.depth, reports_on(db, key))
+        and describing.tells_first_depth(
+          queued.first_examined_as,
+          queued.depth,
+          reports_on(db, key),
+        )
     }
   }
 

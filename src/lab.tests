@@ -5,6 +5,7 @@ import ./helpers { long_site, member_of, new_site, new_team, new_well, original,
 import ./main { play }
 import ./orders
 import ./people { invited }
+import ./samples
 
 with scenarios
 

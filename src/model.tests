@@ -4,12 +4,13 @@ import calls { Edit, Seen }
 import server/scenarios { TestClient, kill, start, wait }
 import ../share/depths { Depth }
 import ./account { signed_in }
+import ./describing { Tally }
 import ./helpers { chosen_in, epochs, member_of, new_team, new_well, original, specialist }
 import ./lab { Finding }
 import ./main { play }
 import ./orders
 import ./plain { Age, Progress, Slot }
-import ./samples { Tally }
+import ./samples
 import ./second_looks
 import ./state { Ages, Budget, Chosen, Name, Verdict }
 import ./teams { Funds, Terms }

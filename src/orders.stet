@@ -4,7 +4,7 @@ import server/backend { Now, User }
 import ../share/depths { Depth }
 import ./access { OpenWell, is_still_there }
 import ./account
-import ./samples
+import ./describing
 import ./state { Chosen, Examination, SampleKey, Stamp, State, held }
 import ./survey { Aim, Suggestion, Survey }
 
@@ -34,7 +34,7 @@ export mutation follow(
   well = access.well(db, user, well_id, :order)
   suggestion = Suggestion { depth: access.depth_of(db, well, chosen), aim }
   check_can_order(db, user, well, suggestion.depth)
-  if not Survey(samples.in_well(db, user, well), well.row.ages.size).suggests(suggestion) {
+  if not Survey(describing.in_well(db, user, well), well.row.ages.size).suggests(suggestion) {
     fail calls.invalid("The well has changed since that was suggested, so nothing was ordered.")
   }
 

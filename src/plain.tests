@@ -1,7 +1,7 @@
 // A slow, plain survey, written from NOTES.md. It calls none of the code that it checks.
 import ../share/depths { Depth }
 import ../share/ranges { Dated, Range, Trust }
-import ./samples { Sample, ShownRequest, Signature, Status }
+import ./describing { Sample, ShownRequest, Signature, Status }
 import ./survey { Boundary, Hold, Suggestion, Survey }
 
 // Ages are few, so that results often agree, and often conflict.
@@ -210,7 +210,7 @@ test "a survey matches the plain one, with uneven gaps, conflicts, barren sample
     }
   })
 
-  samples.flag_conflicts(edit all_samples)
+  describing.flag_conflicts(edit all_samples)
   expect all_samples.map(sample => sample.status) == statuses(slots)
   expect Survey(all_samples, age_count) == survey_of(slots)
 }

@@ -4,6 +4,7 @@ import server/backend { Now, User }
 import server/private_rows { Private }
 import ../share/depths { Depth }
 import ./access { may_see, may_see_well }
+import ./describing
 import ./lab { Finding }
 import ./orders
 import ./samples
@@ -128,7 +129,7 @@ pub fn a_hidden_order_changes_no_reply(
   }
 
   prove if access.well(db, user, asked_id) returns well {
-    identical(samples.in_well(old db, user, well), samples.in_well(db, user, well))
+    identical(describing.in_well(old db, user, well), describing.in_well(db, user, well))
   }
 
   proof_only(identical(before, after))

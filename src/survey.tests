@@ -11,7 +11,7 @@ fn survey_of(picture: Str) -> Survey {
     }
   })
 
-  samples.flag_conflicts(edit all_samples)
+  describing.flag_conflicts(edit all_samples)
   Survey(all_samples, 4)
 }
 

@@ -7,7 +7,7 @@ import ../share/depths { Depth, Unit }
 import ../share/naming
 import ../share/ranges { Range, Trust }
 import ./access
-import ./samples { Sample, Tally }
+import ./describing { Sample, Tally }
 import ./state { Ages, Name, State, Verdict, Well, held }
 import ./survey { Boundary, Survey }
 import ./teams { Funds }
@@ -81,7 +81,7 @@ pub fn ShownWell.new(db: State, user: User, id: Str) -> ShownWell {
   claim if succeeds { is_true_picture(result, db, id) }
 
   well = access.well(db, user, id)
-  all_samples = samples.in_well(db, user, well)
+  all_samples = describing.in_well(db, user, well)
   well_survey = Survey(all_samples, well.row.ages.size)
   ShownWell {
     id,
@@ -107,8 +107,8 @@ spec fn is_true_picture(shown: ShownWell, db: State, id: Str) -> Bool {
   shown.id == id
     and shown.details.ages == well.ages
     and shown.unit == well.unit
-    and samples.shows_the_well(shown.samples, db, id, well)
-    and samples.conflicts_are_flagged(shown.samples)
+    and describing.shows_the_well(shown.samples, db, id, well)
+    and describing.conflicts_are_flagged(shown.samples)
     and survey.is_survey_of(shown.survey, shown.samples)
     and (if shown.survey.next is some(next) {
       not survey.is_among_conflicts(shown.samples, next.depth)
@@ -202,7 +202,7 @@ export mutation update(user: User, edit db: State, id: Text, change: Edit<Detail
     check_no_age_repeats(details.ages, well.row.ages)
   }
 
-  for sample in samples.in_well(db, user, well) {
+  for sample in describing.in_well(db, user, well) {
     age = sample.reports.last()?.age else continue
     if not details.ages.has(age) {
       fail calls.invalid(

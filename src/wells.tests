@@ -4,6 +4,7 @@ import ./account { joined }
 import ./helpers { Site, epochs, member_of, new_site, new_team, new_well, next_sample, specialist }
 import ./main { play }
 import ./orders
+import ./samples
 
 with scenarios
 

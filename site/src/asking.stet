@@ -1,6 +1,6 @@
 // How a team asks for a second look, and withdraws it.
 import widgets/toasts
-import ../../src/samples { Sample }
+import ../../src/describing { Sample }
 import ../../src/second_looks
 import ../../src/state { Chosen, Note }
 import ../../src/wells { ShownWell }

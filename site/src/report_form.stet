@@ -4,8 +4,8 @@ import calls
 import router
 import widgets/toasts
 import ../../share/ranges { Dated }
+import ../../src/describing { Sample }
 import ../../src/lab { Finding }
-import ../../src/samples { Sample }
 import ../../src/state { Name, Note, Verdict }
 import ../../src/wells { ShownWell }
 import ./ages { AgeChip }

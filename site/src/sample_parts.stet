@@ -1,7 +1,7 @@
 // The ways of showing a sample that several screens share.
 import ../../share/depths { Depth, Unit }
+import ../../src/describing { Sample, Status }
 import ../../src/orders
-import ../../src/samples { Sample, Status }
 import ../../src/state { Chosen }
 import ../../src/wells { ShownWell }
 

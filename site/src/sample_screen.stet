@@ -2,8 +2,8 @@
 import icons { Icon }
 import locale
 import ../../share/depths { Depth, Unit }
+import ../../src/describing { Sample, ShownReport, ShownRequest, Signature }
 import ../../src/lab
-import ../../src/samples { Sample, ShownReport, ShownRequest, Signature }
 import ../../src/state { Chosen }
 import ../../src/wells { ShownWell }
 import ./ages { AgeChip }

@@ -3,7 +3,8 @@ import fields
 import extra/data_table { DataTable }
 import widgets/dialog
 import ../../share/depths { Depth }
-import ../../src/samples { Sample, Status }
+import ../../src/describing { Sample, Status }
+import ../../src/samples
 import ../../src/state { Chosen }
 import ../../src/wells { ShownWell }
 import ./ages { AgeChip }
