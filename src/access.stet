@@ -4,8 +4,9 @@ import calls
 import server/backend { User }
 import server/private_rows { Private }
 import ../share/depths { Depth }
+import ../share/shown_samples { Chosen }
 import ./roles { Role }
-import ./state { Chosen, Examination, SampleKey, State, Well, held }
+import ./state { Examination, SampleKey, State, Well, held }
 
 pub fn check_is_manager(rank: Int) {
   if rank < Role.admin.rank() { fail calls.forbidden("Only the lab's manager can do that.") }

@@ -4,13 +4,13 @@ import server/request_search
 import server/scenarios { anonymous }
 import server/two_worlds
 import ../share/depths { Depth }
+import ../share/naming { Name }
 import ./account { joined, signed_in }
 import ./helpers { epochs, member_of, new_team, new_well, original, specialist }
 import ./lab { Finding }
 import ./main { play }
 import ./people { invited, pending }
 import ./roles { Role }
-import ./state { Name }
 import ./wells { Details, Outline }
 import ./samples
 import ./orders

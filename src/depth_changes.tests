@@ -5,7 +5,7 @@ import tasks
 import test_tabs { css }
 import server/scenarios { becomes_true, kill, start }
 import ../share/depths { Depth }
-import ./describing { Sample }
+import ../share/shown_samples { Sample }
 import ./helpers { Site, long_site, member_of, new_team, original, queue_of, signers, specialist }
 import ./lab { Finding }
 import ./main { play }

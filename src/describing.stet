@@ -2,67 +2,25 @@
 import server/backend { User }
 import ../share/depths { Depth }
 import ../share/ranges { Dated }
+import ../share/shown_samples {
+  Sample, ShownChange, ShownReport, ShownRequest, Signature, Status, Verdict, has_result,
+  results_of,
+}
 import ./access { OpenWell }
 import ./account
-import ./state { Examination, Name, Report, Request, SampleKey, Stamp, State, Verdict, Well, held }
+import ./state { Examination, Report, Request, SampleKey, Stamp, State, Well, held }
 
-pub table Status | title: Str {
-  stored         | "In store"
-  ordered        | "Ordered"
-  started        | "Being examined"
-  dated          | "Dated"
-  no_age         | "No age"
-  caved          | "Caved"
-  reworked       | "Reworked"
-  conflict       | "Conflict"
-}
-
-pub data Signature { name: Text, at: Moment }
-
-pub fn Signature.new(db: State, stamp: Stamp) -> Signature {
+pub fn signature(db: State, stamp: Stamp) -> Signature {
   Signature { name: account.name_of(db, stamp.user_id), at: stamp.at }
 }
 
-pub data ShownRequest {
-  note: Text,
-  asked: Signature,
-  started: Signature?,
-  first_examined_as: Depth? = none,  // if it's open, and the sample has been moved since
-}
-
-fn ShownRequest.new(db: State, request: Request, first_examined_as: Depth? = none) -> ShownRequest {
+fn describe_request(db: State, request: Request, first_examined_as: Depth? = none) -> ShownRequest {
   ShownRequest {
     note: request.note,
-    asked: Signature(db, request.asked),
-    started: request.started.map(stamp => Signature(db, stamp)),
+    asked: signature(db, request.asked),
+    started: request.started.map(stamp => signature(db, stamp)),
     first_examined_as,
   }
-}
-
-pub data ShownReport {
-  age: Name?,
-  note: Text,
-  signed: Signature,
-  verdict: Verdict?,
-  request: ShownRequest?,
-}
-
-pub data ShownChange { from: Depth, to: Depth, signed: Signature }
-
-pub data Sample {
-  key depth: Depth,
-  turnover: Int = 0,  // for a `Chosen`
-  status: Status = :stored,
-  age: Int? = none,            // a position in the well's list
-  older_above: Dated? = none,  // what it conflicts with
-  is_confirmed: Bool = false,
-  can_be_asked_about: Bool = false,
-  ordered: Signature? = none,
-  started: Signature? = none,
-  reports: List<ShownReport> = [],
-  depth_changes: List<ShownChange> = [],
-  // The open one. It's boxed to keep a Sample small, since the first screen makes millions.
-  request: Box<ShownRequest>? = none,
 }
 
 // The shallowest comes first.
@@ -135,12 +93,6 @@ pub fn Tally.new(samples: [Sample]) -> Tally {
   }
 }
 
-pub fn results_of(samples: [Sample]) -> List<Dated> {
-  claim every dated: Dated { result.has(dated) == has_result(samples, dated) }
-
-  samples.filter_map(sample => Dated { depth: sample.depth, age: try sample.age })
-}
-
 fn describe(db: State, well: Well, depth: Depth, examination: Examination) -> Sample {
   age = examination.age().map(name => well.ages.find(name) else panic("a result's age is listed"))
   Sample {
@@ -154,22 +106,22 @@ fn describe(db: State, well: Well, depth: Depth, examination: Examination) -> Sa
     age,
     is_confirmed: examination.verdict() == :confirmed,
     can_be_asked_about: examination.can_be_asked_about(),
-    ordered: Signature(db, examination.ordered),
-    started: examination.started.map(stamp => Signature(db, stamp)),
+    ordered: signature(db, examination.ordered),
+    started: examination.started.map(stamp => signature(db, stamp)),
     reports: examination.reports.map(report => {
       ShownReport {
         age: report.age,
         note: report.note,
-        signed: Signature(db, report.stamp),
+        signed: signature(db, report.stamp),
         verdict: report.verdict,
-        request: report.request.map(request => ShownRequest(db, request)),
+        request: report.request.map(request => describe_request(db, request)),
       }
     }),
     depth_changes: examination.depth_changes.map(change => {
-      ShownChange { from: change.from, to: change.to, signed: Signature(db, change.stamp) }
+      ShownChange { from: change.from, to: change.to, signed: signature(db, change.stamp) }
     }),
     request: examination.request.map(request => {
-      Box.of(ShownRequest(db, request, first_examined_as: examination.first_examined_as(depth)))
+      Box.of(describe_request(db, request, first_examined_as: examination.first_examined_as(depth)))
     }),
   }
 }
@@ -237,10 +189,6 @@ spec fn shows_the_changes(sample: Sample, order: Examination) -> Bool {
   sample.depth_changes.size == order.depth_changes.size and every i, change in order.depth_changes {
     sample.depth_changes[i].from == change.from and sample.depth_changes[i].to == change.to
   }
-}
-
-pub spec fn has_result(samples: [Sample], dated: Dated) -> Bool {
-  any sample in samples { sample.depth == dated.depth and sample.age == dated.age }
 }
 
 pub spec fn is_below_older(samples: [Sample], depth: Depth, age: Int) -> Bool {

@@ -57,14 +57,12 @@ fn samples_sheet(well: ShownWell) -> csv.Writer {
   var sheet = csv.Writer.for_people(',', [:words, :general, :words, :words, :words])
   sheet.write_row(["Well", "Depth ({well.unit.symbol})", "Status", "Age", "Note"])
   for sample in well.samples {
-    // A confirmation with no note leaves the one before it.
-    noted = sample.reports.last_where(it => it.verdict != :confirmed or not it.note.is_blank())
     sheet.write_row([
       well.details.name,
       depths.number(sample.depth),
       sample.status.title,
       sample.reports.last()?.age else "",
-      noted?.note else "",
+      sample.note(),
     ])
   }
 

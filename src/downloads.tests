@@ -1,7 +1,8 @@
 import calls { Seen }
 import server/scenarios { anonymous }
 import ../share/depths { Depth }
-import ./describing { Sample, Tally }
+import ../share/shown_samples { Sample }
+import ./describing { Tally }
 import ./helpers {
   epochs, long_site, member_of, new_team, site_on_hold, site_with_results, specialist,
 }

@@ -4,14 +4,15 @@ import calls { Edit, ExportCall, Seen }
 import test_tabs { BrowserTab, css }
 import server/scenarios { TestClient }
 import ../share/depths { Depth }
+import ../share/naming { Name }
+import ../share/shown_samples { Chosen, Sample, Verdict }
 import ./account { signed_in }
-import ./describing { Sample }
 import ./lab { Finding }
 import ./orders
 import ./people { invited }
 import ./samples
 import ./second_looks
-import ./state { Ages, Budget, Chosen, Name, Note, Verdict }
+import ./state { Ages, Budget, Note }
 import ./survey { Suggestion }
 import ./teams { Terms }
 import ./wells { Details, ShownWell }

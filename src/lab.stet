@@ -2,13 +2,13 @@
 import calls { Seen }
 import server/backend { Now, User }
 import ../share/depths { Depth, Unit }
+import ../share/naming { Name }
+import ../share/shown_samples { Chosen, Signature, Verdict }
 import ./access { OpenWell, is_still_there }
 import ./account
-import ./describing { Signature }
+import ./describing { signature }
 import ./roles { Role }
-import ./state {
-  Chosen, Examination, Name, Note, Report, Request, SampleKey, Stamp, State, Verdict, held,
-}
+import ./state { Examination, Note, Report, Request, SampleKey, Stamp, State, held }
 
 pub data QueuedSample {
   well_id: Text,
@@ -56,8 +56,8 @@ export query queue(user: User, db: State) -> List<QueuedSample> {
       unit: well.row.unit,
       well: well.row.name,
       team: db.team(well.team_id).name,
-      ordered: Signature(db, examination.request?.asked else examination.ordered),
-      started: start_of_work(examination).map(stamp => Signature(db, stamp)),
+      ordered: signature(db, examination.request?.asked else examination.ordered),
+      started: start_of_work(examination).map(stamp => signature(db, stamp)),
       is_second_look: examination.request is not none,
       first_examined_as: examination.first_examined_as(depth),
       note: examination.request?.note else "",

@@ -3,6 +3,8 @@
 import calls { Edit, Seen }
 import server/scenarios { TestClient, kill, start, wait }
 import ../share/depths { Depth }
+import ../share/naming { Name }
+import ../share/shown_samples { Chosen, Verdict }
 import ./account { signed_in }
 import ./describing { Tally }
 import ./helpers { chosen_in, epochs, member_of, new_team, new_well, original, specialist }
@@ -12,7 +14,7 @@ import ./orders
 import ./plain { Age, Progress, Slot }
 import ./samples
 import ./second_looks
-import ./state { Ages, Budget, Chosen, Name, Verdict }
+import ./state { Ages, Budget }
 import ./teams { Funds, Terms }
 import ./wells { Details }
 

@@ -2,10 +2,11 @@
 import calls
 import server/backend { Now, User }
 import ../share/depths { Depth }
+import ../share/shown_samples { Chosen }
 import ./access { OpenWell, is_still_there }
 import ./account
 import ./describing
-import ./state { Chosen, Examination, SampleKey, Stamp, State, held }
+import ./state { Examination, SampleKey, Stamp, State, held }
 import ./survey { Aim, Suggestion, Survey }
 
 export mutation place(user: User, edit db: State, now: Now, well_id: Text, chosen: Chosen) {

@@ -1,7 +1,8 @@
 // A slow, plain survey, written from NOTES.md. It calls none of the code that it checks.
 import ../share/depths { Depth }
 import ../share/ranges { Dated, Range, Trust }
-import ./describing { Sample, ShownRequest, Signature, Status }
+import ../share/shown_samples { Sample, ShownRequest, Signature, Status }
+import ./describing
 import ./survey { Boundary, Hold, Suggestion, Survey }
 
 // Ages are few, so that results often agree, and often conflict.

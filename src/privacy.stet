@@ -3,13 +3,14 @@ import calls { CallError, Edit, Seen }
 import server/backend { Now, User }
 import server/private_rows { Private }
 import ../share/depths { Depth }
+import ../share/shown_samples { Chosen, Verdict }
 import ./access { may_see, may_see_well }
 import ./describing
 import ./lab { Finding }
 import ./orders
 import ./samples
 import ./second_looks
-import ./state { Chosen, Examination, Note, SampleKey, State, Verdict, Well }
+import ./state { Examination, Note, SampleKey, State, Well }
 import ./survey { Aim }
 import ./teams
 import ./wells { Details, Outline }

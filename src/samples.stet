@@ -2,8 +2,9 @@
 import calls
 import server/backend { Now, User }
 import ../share/depths { Depth, max_samples }
+import ../share/shown_samples { Chosen }
 import ./access { OpenWell, is_still_there }
-import ./state { Chosen, DepthChange, SampleDepths, SampleKey, Stamp, State, Well, held }
+import ./state { DepthChange, SampleDepths, SampleKey, Stamp, State, Well, held }
 
 // Skips any depth that's already listed, and returns how many were new.
 export mutation add(user: User, edit db: State, well_id: Text, depths: List<Depth>) -> Int {

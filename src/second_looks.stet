@@ -2,8 +2,9 @@
 import calls
 import server/backend { Now, User }
 import ../share/depths { Depth }
+import ../share/shown_samples { Chosen }
 import ./access { OpenWell, is_still_there }
-import ./state { Chosen, Examination, Note, Request, SampleKey, Stamp, State, held }
+import ./state { Examination, Note, Request, SampleKey, Stamp, State, held }
 
 // Skips any sample that can't be asked about, and is refused if that's all of them. Returns how
 // many requests it opened.

@@ -3,6 +3,7 @@ import calls { Seen }
 import tasks
 import test_tabs { BrowserTab, css }
 import server/scenarios { TestClient, becomes_true, kill, start, wait }
+import ../share/shown_samples { Verdict }
 import ./helpers {
   Site, long_site, member_of, new_site, new_team, original, queue_of, signers, site_on_hold,
   specialist,
@@ -30,7 +31,7 @@ test "requests join the queue among the orders, and any answer closes one and ke
     site.order(110)
     expect queue_of(sam) == [:order(150), :second_look(100, "Caved?"), :order(110)]
 
-    if each(none, some(state.Verdict.confirmed), some(state.Verdict.caved)) is some(verdict) {
+    if each(none, some(Verdict.confirmed), some(Verdict.caved)) is some(verdict) {
       site.judge(sam, 100, verdict)
     } else {
       site.correct(sam, 100, "Miocene")

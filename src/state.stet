@@ -7,15 +7,13 @@ import server/private_rows { Private }
 import server/saved_state { Tx }
 import server/store
 import ../share/depths { Depth, Unit, max_samples }
-import ../share/naming
+import ../share/naming { Name }
+import ../share/shown_samples { Verdict }
 import ./roles { Role }
 
 // A form shows the message that follows each `where`.
 pub type UserName = Text
   where not it.is_blank() and it.char_count() <= 100, "Enter a name of up to 100 characters."
-
-pub type Name = Text
-  where not it.is_blank() and it.char_count() <= 60, "Enter a name of up to 60 characters."
 
 // How many examinations a team may order in all.
 pub type Budget = Int where 0 <= it <= 100_000, "Enter a whole number from 0 to 100,000."
@@ -68,9 +66,6 @@ pub type Note = Text where it.char_count() <= 1_000, "Keep the note to 1,000 cha
 // A team's request for a second look at a result.
 pub data Request { asked: Stamp, note: Note, started: Stamp? = none }
 
-// What a specialist makes of a result on looking again. The last two set it aside.
-pub type Verdict = confirmed | caved | reworked
-
 // One of the lab's answers. `age` is none if the sample couldn't be dated, or is set aside. A first
 // result and a correction have no verdict. `request` is the one that this answer closed. `depth` is
 // where the sample was at the time, and is none in an answer from before that was kept.
@@ -122,10 +117,6 @@ pub fn Examination.with_change(self, change: DepthChange) -> Examination {
 
 // A well's id, and a depth in hundredths. A key can be used once, so no sample is paid for twice.
 pub type SampleKey = (Text, Int)
-
-// The sample that someone chose. Another may have its depth by the time that their press arrives,
-// so this also has that depth's turnover, as their page showed it.
-pub data Chosen { depth: Depth, turnover: Int }
 
 // When a sample joined the queue, and its key at the time. The requests from one press share a
 // time, so their present depths would let a change of depth reorder them.

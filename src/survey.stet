@@ -1,7 +1,8 @@
 // What a well's results say about its boundaries, and which sample to examine next.
 import ../share/depths { Depth, Length }
 import ../share/ranges { Dated, Range, Trust, off_middle }
-import ./describing { Sample, has_result, is_below_older }
+import ../share/shown_samples { Sample, has_result, results_of }
+import ./describing { is_below_older }
 
 // What examining a sample is for. Until a well's ends are dated, a boundary may be beyond them.
 pub type Aim = narrow(Range) | date_top | date_bottom
@@ -47,7 +48,7 @@ pub fn Survey.new(all_samples: [Sample], age_count: Int) -> Survey {
   // Nor for one where they've already paid for two conflicts.
   claim if result.next is some(next) { not is_among_conflicts(all_samples, next.depth) }
 
-  results = describing.results_of(all_samples)
+  results = results_of(all_samples)
   var boundaries = List<Boundary>()
   for age in 0..age_count {
     invariant every boundary in boundaries {

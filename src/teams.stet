@@ -2,10 +2,10 @@
 import calls { Edit }
 import unicode
 import server/backend { Staff, Tx, User }
-import ../share/naming
+import ../share/naming { Name }
 import ./access
 import ./account
-import ./state { Budget, Name, State, Team }
+import ./state { Budget, State, Team }
 
 pub data Terms { name: Name, budget: Budget }
 

@@ -2,10 +2,11 @@
 import calls { Edit }
 import test_tabs { css }
 import server/scenarios
+import ../share/naming { Name }
 import ./account { signed_in }
 import ./helpers { epochs, member_of, new_team, new_well }
 import ./main { play }
-import ./state { Ages, Name }
+import ./state { Ages }
 import ./teams { Terms }
 import ./wells { Details }
 

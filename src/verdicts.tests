@@ -3,10 +3,10 @@ import calls { Edit, Seen }
 import test_tabs { css }
 import server/scenarios { becomes_true }
 import ../share/depths { Depth }
+import ../share/shown_samples { Verdict }
 import ./helpers { long_site, new_site, site_on_hold, specialist }
 import ./lab
 import ./main { play }
-import ./state { Verdict }
 import ./wells { Details }
 
 with scenarios

@@ -4,11 +4,12 @@ import unicode
 import server/backend { Tx, User }
 import server/private_rows { Private }
 import ../share/depths { Depth, Unit }
-import ../share/naming
+import ../share/naming { Name }
 import ../share/ranges { Range, Trust }
+import ../share/shown_samples { Sample, Verdict }
 import ./access
-import ./describing { Sample, Tally }
-import ./state { Ages, Name, State, Verdict, Well, held }
+import ./describing { Tally }
+import ./state { Ages, State, Well, held }
 import ./survey { Boundary, Survey }
 import ./teams { Funds }
 

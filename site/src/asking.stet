@@ -1,15 +1,14 @@
 // How a team asks for a second look, and withdraws it.
 import widgets/toasts
-import ../../src/describing { Sample }
+import ../../share/shown_samples { Chosen, Sample }
 import ../../src/second_looks
-import ../../src/state { Chosen, Note }
+import ../../src/state { Note }
 import ../../src/wells { ShownWell }
-import ./sample_parts { choose }
 
 // One press asks about each of these samples that can be asked about. If none can, it draws
 // nothing.
 pub view AskButton(well: ShownWell, about: [Sample]) {
-  open = about.filter(sample => sample.can_be_asked_about).map(sample => choose(sample))
+  open = about.filter(sample => sample.can_be_asked_about).map(sample => sample.chosen())
 
   if not well.is_own or open.is_empty() { return }
   <button class="small ask" on.click={tell_asked(await Server.second_looks.ask(well.id, open, ""))}>
@@ -28,7 +27,7 @@ pub view AskForm(well: ShownWell, sample: Sample) {
   var noted: Chosen? = none
 
   fn send(note: Note) {
-    count = await Server.second_looks.ask(well.id, [@noted else choose(sample)], note) catch e {
+    count = await Server.second_looks.ask(well.id, [@noted else sample.chosen()], note) catch e {
       if e.kind is :invalid { @noted = none }
       fail e
     }
@@ -52,7 +51,7 @@ pub view AskForm(well: ShownWell, sample: Sample) {
         <textarea
           name="note"
           rows="3"
-          on.input={@noted = if value.is_empty() { none } else { @noted else choose(sample) }}
+          on.input={@noted = if value.is_empty() { none } else { @noted else sample.chosen() }}
         ></textarea>
       </label>
     </div>
@@ -73,7 +72,7 @@ pub view OpenRequest(well: ShownWell, sample: Sample) {
       }
     </p>
     if well.is_own and request.started is none {
-      <button class="small" on.click={await Server.second_looks.withdraw(well.id, choose(sample))}>
+      <button class="small" on.click={await Server.second_looks.withdraw(well.id, sample.chosen())}>
         "Withdraw the request"
       </button>
     }

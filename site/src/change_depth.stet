@@ -4,11 +4,11 @@ import router
 import widgets/dialog
 import widgets/toasts
 import ../../share/depths { read_depth }
+import ../../share/shown_samples { Chosen }
 import ../../src/samples
-import ../../src/state { Chosen }
 import ../../src/wells { ShownWell }
 import ./layout { Field }
-import ./sample_parts { choose, sample_at }
+import ./sample_parts { sample_at }
 
 pub view ChangeDepthDialog(well: ShownWell, chosen: Chosen, on.close) {
   var entered = ""
@@ -68,7 +68,7 @@ pub view ChangeDepthDialog(well: ShownWell, chosen: Chosen, on.close) {
 fn outlook(well: ShownWell, chosen: Chosen, typed: Str) -> Text? {
   (sample, other) =
     (try sample_at(well, chosen.depth), try sample_at(well, try read_depth(typed.trim())))
-  if choose(sample) != chosen or other.depth == chosen.depth { return none }
+  if sample.chosen() != chosen or other.depth == chosen.depth { return none }
   listed = "{well.unit.text(other.depth)} is listed already"
   if sample.ordered is not none and other.ordered is not none {
     "{listed}, and has been ordered too."

@@ -1,6 +1,6 @@
 // Where things go in the drawing of a well. A y is in pixels from the top of the column.
 import ../../share/depths { Depth }
-import ../../src/describing { Sample }
+import ../../share/shown_samples { Sample }
 
 pub data Scale { top: Depth, bottom: Depth, height: Int }
 

@@ -2,7 +2,7 @@
 // diagonal, as on a geologist's log.
 import extra/zoomable { Zoomable }
 import ../../share/ranges { Range }
-import ../../src/describing { Sample }
+import ../../share/shown_samples { Sample }
 import ../../src/wells { ShownWell }
 import ./ages { shade }
 import ./column_layout { Band, Scale, line_height }

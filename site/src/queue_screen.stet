@@ -3,8 +3,8 @@ import fields
 import extra/data_table { DataTable }
 import widgets/relative_time { RelativeTime }
 import ../../share/depths { Depth, Unit }
+import ../../share/shown_samples { Chosen }
 import ../../src/lab { QueuedSample }
-import ../../src/state { Chosen }
 import ./layout { Shell }
 import ./sample_parts { first_examined_text }
 

@@ -3,13 +3,14 @@
 import calls
 import router
 import widgets/toasts
+import ../../share/naming { Name }
 import ../../share/ranges { Dated }
-import ../../src/describing { Sample }
+import ../../share/shown_samples { Sample, Verdict, results_of }
 import ../../src/lab { Finding }
-import ../../src/state { Name, Note, Verdict }
+import ../../src/state { Note }
 import ../../src/wells { ShownWell }
 import ./ages { AgeChip }
-import ./sample_parts { choose, first_examined_text }
+import ./sample_parts { first_examined_text }
 
 // Nothing is chosen at first, so that no result is sent by accident.
 type Choice = undecided | age(Name) | no_age | verdict(Verdict)
@@ -36,7 +37,7 @@ pub view ReportForm(well: ShownWell, sample: Sample) {
 
   fn send(note: Note) {
     (was_queued, seen) = (not @is_correction or sample.request is not none, @decision.seen)
-    (chosen, ordered_at) = (choose(sample), sample.ordered?.at)
+    (chosen, ordered_at) = (sample.chosen(), sample.ordered?.at)
     match @choice {
       :undecided => fail calls.invalid(
         if sample.age is none { "Choose an age first." } else { "Choose an answer first." }
@@ -137,14 +138,7 @@ pub view ReportForm(well: ShownWell, sample: Sample) {
 fn warning(well: ShownWell, sample: Sample, age_name: Name) -> Text? {
   ages = well.details.ages
   proposed = Dated { depth: sample.depth, age: try ages.find(age_name) }
-  others = well.samples.filter_map(other => {
-    if other.depth == sample.depth {
-      none
-    } else {
-      Dated { depth: other.depth, age: try other.age }
-    }
-  })
-
+  others = results_of(well.samples).filter(other => other.depth != sample.depth)
   if ranges.older_above(others, proposed) is some(older) {
     return "That's younger than the {ages[older.age]} at {well.unit.text(older.depth)}, so it will be flagged as a conflict."
   }

@@ -1,14 +1,8 @@
 // The ways of showing a sample that several screens share.
 import ../../share/depths { Depth, Unit }
-import ../../src/describing { Sample, Status }
+import ../../share/shown_samples { Chosen, Sample, Status }
 import ../../src/orders
-import ../../src/state { Chosen }
 import ../../src/wells { ShownWell }
-
-// What a press sends, so that it can't act on another sample that takes this one's depth.
-pub fn choose(sample: Sample) -> Chosen {
-  Chosen { depth: sample.depth, turnover: sample.turnover }
-}
 
 pub fn sample_at(well: ShownWell, depth: Depth) -> read Sample? {
   well.samples.first_where(sample => sample.depth == depth)

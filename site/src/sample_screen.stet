@@ -2,9 +2,8 @@
 import icons { Icon }
 import locale
 import ../../share/depths { Depth, Unit }
-import ../../src/describing { Sample, ShownReport, ShownRequest, Signature }
+import ../../share/shown_samples { Chosen, Sample, ShownReport, ShownRequest, Signature }
 import ../../src/lab
-import ../../src/state { Chosen }
 import ../../src/wells { ShownWell }
 import ./ages { AgeChip }
 import ./asking { AskForm, OpenRequest }
@@ -12,7 +11,7 @@ import ./change_depth { ChangeDepthDialog }
 import ./layout { Shell }
 import ./report_form { ReportForm }
 import ./sample_parts {
-  ConflictText, Marks, OrderButton, SampleLink, SampleLinks, StatusLabel, choose, sample_at,
+  ConflictText, Marks, OrderButton, SampleLink, SampleLinks, StatusLabel, sample_at,
 }
 
 view SampleScreen(id: Text, depth: Depth) at "/wells/{id}/{depth}" in Shell {
@@ -24,7 +23,7 @@ view SampleScreen(id: Text, depth: Depth) at "/wells/{id}/{depth}" in Shell {
     <Icon name={icons.arrow_left}/>"{@well.details.name} · {@well.team}"
   </a>
   if sample_at(@well, depth) is some(sample) {
-    <SampleDetails well={@well} sample={sample} on.change_depth={@changing = choose(sample)}/>
+    <SampleDetails well={@well} sample={sample} on.change_depth={@changing = sample.chosen()}/>
   } else {
     <NoSample well={@well} depth={depth}/>
   }
@@ -57,12 +56,12 @@ view SampleDetails(well: ShownWell, sample: Sample, on.change_depth) {
       <h1>"Sample at {well.unit.text(sample.depth)}"</h1>
       <p><StatusLabel status={sample.status}/><Marks is_confirmed={sample.is_confirmed}/></p>
     </hgroup>
-    <OrderButton well={well} chosen={choose(sample)} status={sample.status}/>
+    <OrderButton well={well} chosen={sample.chosen()} status={sample.status}/>
     if well.is_own {
       <button class="small" on.click={on.change_depth()}>"Change depth"</button>
     }
     if well.may_examine and (sample.status is :started or sample.request?.started is not none) {
-      <button on.click={await Server.lab.put_back(well.id, choose(sample))}>
+      <button on.click={await Server.lab.put_back(well.id, sample.chosen())}>
         "Put back in the queue"
       </button>
     }

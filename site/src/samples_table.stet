@@ -3,16 +3,15 @@ import fields
 import extra/data_table { DataTable }
 import widgets/dialog
 import ../../share/depths { Depth }
-import ../../src/describing { Sample, Status }
+import ../../share/shown_samples { Chosen, Sample, Status }
 import ../../src/samples
-import ../../src/state { Chosen }
 import ../../src/wells { ShownWell }
 import ./ages { AgeChip }
 import ./sample_parts { Marks, OrderButton, SampleLink, StatusLabel }
 
 data Row {
   depth: Depth,
-  turnover: Int,
+  chosen: Chosen,
   state: Text,
   age: Text,
   age_position: Int?,
@@ -26,23 +25,19 @@ data Row {
 Row is fields.Fields
 
 fn Row.new(sample: Sample) -> Row {
-  // A confirmation with no note leaves the one before it.
-  noted = sample.reports.last_where(it => it.verdict != :confirmed or not it.note.is_blank())
   Row {
     depth: sample.depth,
-    turnover: sample.turnover,
+    chosen: sample.chosen(),
     state: sample.status.title,
     age: sample.reports.last()?.age else "",
     age_position: sample.age,
-    note: noted?.note else "",
+    note: sample.note(),
     ordered_by: sample.ordered?.name else "",
     status: sample.status,
     is_confirmed: sample.is_confirmed,
     is_asked_about: sample.request is not none,
   }
 }
-
-fn Row.chosen(self) -> Chosen { Chosen { depth: @depth, turnover: @turnover } }
 
 pub view SamplesTable(well: ShownWell) {
   live columns = [
@@ -56,14 +51,14 @@ pub view SamplesTable(well: ShownWell) {
   live rows = well.samples.map(sample => Row(sample))
   live table = data_table.table(
     @rows,
-    row => "{row.depth} {row.turnover}",  // so that a tick never passes to another sample
+    row => "{row.depth} {row.chosen.turnover}",  // so that a tick never passes to another sample
     @columns,
     default_sort: "depth",
     selectable: well.is_own,
   )
 
   fn remove_selected() {
-    chosen = @table.rows_when_selected().map(row => row.chosen())
+    chosen = @table.rows_when_selected().map(row => row.chosen)
     question = "Remove {chosen.size.with_noun("sample", "samples")} from the list?"
     if not await dialog.confirm(question, accept: "Remove", is_destructive: true) { return }
     await Server.samples.remove(well.id, chosen)
@@ -81,7 +76,7 @@ pub view SamplesTable(well: ShownWell) {
         "age" => if row.age_position is some(position) {
           <AgeChip name={row.age} position={position}/>
         }
-        "actions" => <OrderButton well={well} chosen={row.chosen()} status={row.status}/>
+        "actions" => <OrderButton well={well} chosen={row.chosen} status={row.status}/>
         else => "{@table.cell_text(row, field)}"
       }
     }

@@ -5,7 +5,7 @@ import ../../share/ranges
 import ../../src/orders
 import ../../src/survey { Suggestion }
 import ../../src/wells { ShownWell }
-import ./sample_parts { choose, sample_at }
+import ./sample_parts { sample_at }
 
 pub view NextSample(well: ShownWell) {
   <div class="card next" class.has-answer={well.survey.next is not none}>
@@ -35,8 +35,8 @@ pub view FollowButton(well: ShownWell, suggestion: Suggestion, children: view(),
     disabled={well.funds.left == 0}
     on.click={
       ordered = well.unit.text(suggestion.depth)
-      chosen = choose(sample_at(well, suggestion.depth) else panic("a suggested sample is listed"))
-      await Server.orders.follow(well.id, chosen, suggestion.aim)
+      sample = sample_at(well, suggestion.depth) else panic("a suggested sample is listed")
+      await Server.orders.follow(well.id, sample.chosen(), suggestion.aim)
       toasts.show("The sample at {ordered} has been ordered.", kind: :success)
     }
     ...

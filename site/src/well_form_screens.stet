@@ -6,7 +6,8 @@ import form_state
 import router
 import widgets/dialog
 import ../../share/depths { Unit }
-import ../../src/state { Ages, Name }
+import ../../share/naming { Name }
+import ../../src/state { Ages }
 import ../../src/wells { Details, Outline, ShownWell }
 import ./ages_field { AgesField, check_is_added }
 import ./layout { Field, Shell }
