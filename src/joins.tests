@@ -9,7 +9,7 @@ with scenarios, test_tabs
 // Returns what the dialog says of that depth, before Save.
 fn told_on_typing(tab: BrowserTab, typed: Str) -> Text {
   tab.type("New depth in metres", typed)
-  tab.texts(css("dialog .outlook")).join("")
+  tab.texts(css("dialog .join")).join("")
 }
 
 test "the dialog names a sample that's in the way, and says whether the two will become one" {

@@ -20,7 +20,7 @@ pub view BoundariesPanel(well: ShownWell) {
     if well.survey.bottom_hold is some(hold) {
       <HoldNotice well={well} what="The bottom of the well" hold={hold}/>
     }
-    <Conflicts well={well}/>
+    <WellConflicts well={well}/>
     for end in other_ends if end.aim is :date_top key end.depth { <OpenEnd well={well} end={end}/> }
     for boundary in well.survey.boundaries key boundary.range.top.age {
       <BoundaryCard well={well} boundary={boundary}/>
@@ -62,7 +62,7 @@ view HoldNotice(well: ShownWell, what: Str, hold: Hold) {
   </div>
 }
 
-view Conflicts(well: ShownWell) {
+view WellConflicts(well: ShownWell) {
   conflicts = well.samples.filter(sample => sample.status is :conflict)
 
   if conflicts.is_empty() { return }

@@ -4,7 +4,7 @@ import ../../share/depths { Depth }
 import ../../share/ranges { Trust }
 import ../../src/survey { Boundary }
 import ../../src/wells { ShownWell }
-import ./ages { AgeChip, shade }
+import ./ages { ChangeOfAge, shade }
 import ./asking { AskButton }
 import ./suggestions { FollowButton }
 
@@ -15,11 +15,7 @@ pub view BoundaryCard(well: ShownWell, boundary: Boundary) {
 
   <article class="card boundary">
     <div class="heading">
-      <h3>
-        <AgeChip name={ages[top.age]} position={top.age}/>
-        <span class="muted">" over "</span>
-        <AgeChip name={ages[base.age]} position={base.age}/>
-      </h3>
+      <h3><ChangeOfAge ages={ages} range={boundary.range}/></h3>
       <p class="range">
         <strong>{well.unit.range_text(top.depth, base.depth)}</strong>
         <span class="muted">" · {well.unit.text(base.depth - top.depth)} wide"</span>
@@ -77,7 +73,7 @@ view Advice(well: ShownWell, boundary: Boundary) {
       <p>
         "Nearest the middle: "
         <strong>{well.unit.text(suggestion.depth)}</strong> ". "
-        <span class="muted">{outlook(boundary)}</span>
+        <span class="muted">{work_left(boundary)}</span>
       </p>
     } else if boundary.trust.is_in_doubt() {
       <p>"There's no stored sample left inside this range."</p>
@@ -108,7 +104,7 @@ fn has_estimate(boundary: Boundary) -> Bool {
     and boundary.range.base.age == boundary.range.top.age + 1
 }
 
-fn outlook(boundary: Boundary) -> Text {
+fn work_left(boundary: Boundary) -> Text {
   if boundary.stored_count == 1 { return "It's the only one left here." }
   stored = "{boundary.stored_count} in store here"
   if not has_estimate(boundary) { return "{stored}." }

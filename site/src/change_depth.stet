@@ -8,7 +8,7 @@ import ../../share/shown_samples { Chosen }
 import ../../src/samples
 import ../../src/wells { ShownWell }
 import ./layout { Field }
-import ./sample_parts { sample_at }
+import ./sample_parts { sample_address, sample_at }
 
 pub view ChangeDepthDialog(well: ShownWell, chosen: Chosen, on.close) {
   var entered = ""
@@ -28,7 +28,7 @@ pub view ChangeDepthDialog(well: ShownWell, chosen: Chosen, on.close) {
     }
 
     toasts.show("{what} at {well.unit.text(to)}.", kind: :success)
-    router.replace("/wells/{well.id}/{depths.number(to)}")
+    router.replace(sample_address(well.id, to))
   }
 
   <dialog.Dialog aria-label="Change the sample's depth" on.close={on.close()}>
@@ -50,8 +50,8 @@ pub view ChangeDepthDialog(well: ShownWell, chosen: Chosen, on.close) {
         on.input={@entered = value}
       />
       <div role="status">
-        if outlook(well, chosen, @entered) is some(text) {
-          <p class="alert warning outlook">{text}</p>
+        if join_warning(well, chosen, @entered) is some(text) {
+          <p class="alert warning join">{text}</p>
         }
       </div>
       <p class="muted">"It's free, and the sample keeps any order and results."</p>
@@ -65,7 +65,7 @@ pub view ChangeDepthDialog(well: ShownWell, chosen: Chosen, on.close) {
 
 // Says what Save would do, if that's another sample's depth. It says nothing once the chosen sample
 // has gone, since Save is then refused for that.
-fn outlook(well: ShownWell, chosen: Chosen, typed: Str) -> Text? {
+fn join_warning(well: ShownWell, chosen: Chosen, typed: Str) -> Text? {
   (sample, other) =
     (try sample_at(well, chosen.depth), try sample_at(well, try read_depth(typed.trim())))
   if sample.chosen() != chosen or other.depth == chosen.depth { return none }

@@ -4,10 +4,11 @@ import text_search
 import ../../src/account
 import ../../src/teams
 import ../../src/wells { ListedWell }
-import ./ages { AgeChip }
+import ./ages { ChangeOfAge }
 import ./boundary_card { TrustLabel }
 import ./funds { FundsMeter }
 import ./layout { Shell }
+import ./sample_parts { open_requests_text }
 
 view HomeScreen(edit search: Text = "") at "/" in Shell {
   live all_wells = await Server.wells.list()
@@ -68,11 +69,7 @@ view WellCard(well: ListedWell, shows_team: Bool) {
       for listed in well.ranges key listed.range.top.age {
         range = listed.range
         <li>
-          <span>
-            <AgeChip name={well.ages[range.top.age]} position={range.top.age}/>
-            <span class="muted">" over "</span>
-            <AgeChip name={well.ages[range.base.age]} position={range.base.age}/>
-          </span>
+          <span><ChangeOfAge ages={well.ages} range={range}/></span>
           <span class="number">{well.unit.range_text(range.top.depth, range.base.depth)}</span>
           <TrustLabel trust={listed.trust}/>
         </li>
@@ -87,9 +84,7 @@ view WellCard(well: ListedWell, shows_team: Bool) {
         <span class="badge warning">"{well.tally.at_lab} at the lab"</span>
       }
       if well.tally.second_looks > 0 {
-        <span class="badge warning">
-          "{well.tally.second_looks.with_noun("second look", "second looks")} open"
-        </span>
+        <span class="badge warning">{open_requests_text(well.tally.second_looks)}</span>
       }
       if well.tally.conflicts > 0 {
         <span class="badge danger">{well.tally.conflicts.with_noun("conflict", "conflicts")}</span>

@@ -6,7 +6,7 @@ import ../../share/depths { Depth, Unit }
 import ../../share/shown_samples { Chosen }
 import ../../src/lab { QueuedSample }
 import ./layout { Shell }
-import ./sample_parts { first_examined_text }
+import ./sample_parts { first_examined_text, sample_address }
 
 data Row {
   well_id: Text,
@@ -127,7 +127,7 @@ view RowActions(row: Row) {
   <a
     class="button small"
     aria-label="Report on {name}"
-    href="/wells/{row.well_id}/{depths.number(row.depth)}"
+    href={sample_address(row.well_id, row.depth)}
   >
     "Report"
   </a>

@@ -8,8 +8,12 @@ pub fn sample_at(well: ShownWell, depth: Depth) -> read Sample? {
   well.samples.first_where(sample => sample.depth == depth)
 }
 
+pub fn sample_address(well_id: Str, depth: Depth) -> Href {
+  "/wells/{well_id}/{depths.number(depth)}"
+}
+
 pub view SampleLink(well: ShownWell, depth: Depth) {
-  <a href="/wells/{well.id}/{depths.number(depth)}">{well.unit.text(depth)}</a>
+  <a href={sample_address(well.id, depth)}>{well.unit.text(depth)}</a>
 }
 
 pub view SampleLinks(well: ShownWell, listed: [Depth]) {
@@ -24,6 +28,10 @@ pub view SampleLinks(well: ShownWell, listed: [Depth]) {
 // Tells the lab that a second look's sample has had its depth changed since its first result.
 pub fn first_examined_text(unit: Unit, first: Depth) -> Text {
   "First examined as {unit.text(first)}"
+}
+
+pub fn open_requests_text(count: Int) -> Text {
+  "{count.with_noun("second look", "second looks")} open"
 }
 
 pub view StatusLabel(status: Status) { <span class="status {tone(status)}">{status.title}</span> }

@@ -67,7 +67,7 @@ view SampleDetails(well: ShownWell, sample: Sample, on.change_depth) {
     }
   </header>
   <OpenRequest well={well} sample={sample}/>
-  <Conflicts well={well} sample={sample}/>
+  <SampleConflicts well={well} sample={sample}/>
   <div class="columns">
     if well.may_examine and sample.ordered is some(ordered) {
       // The form starts over if another sample takes this depth, or this one is ordered again.
@@ -79,7 +79,7 @@ view SampleDetails(well: ShownWell, sample: Sample, on.change_depth) {
 }
 
 // Names every result that this one conflicts with.
-view Conflicts(well: ShownWell, sample: Sample) {
+view SampleConflicts(well: ShownWell, sample: Sample) {
   age = sample.age else return
   above =
     well.samples.filter(it => it.depth < sample.depth and it.age is some(other) and other > age)

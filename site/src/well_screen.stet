@@ -8,6 +8,7 @@ import ./boundaries_panel { BoundariesPanel }
 import ./depth_column { DepthColumn }
 import ./funds { FundsMeter }
 import ./layout { Shell }
+import ./sample_parts { open_requests_text }
 import ./samples_table { SamplesTable }
 
 table Tab    | title: Str {
@@ -76,5 +77,5 @@ fn summary(well: ShownWell) -> Text {
   (examined, at_lab) = (well.tally.examined, well.tally.at_lab)
   counts = "{well.team} · {well.samples.size.with_noun("sample", "samples")} · {examined} examined · {at_lab} at the lab"
   if well.tally.second_looks == 0 { return counts }
-  "{counts} · {well.tally.second_looks.with_noun("second look", "second looks")} open"
+  "{counts} · {open_requests_text(well.tally.second_looks)}"
 }
