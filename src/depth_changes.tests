@@ -70,7 +70,7 @@ test "an order keeps its place in the queue, and whoever started on it" {
     for depth in [Depth(150), 250, 350] { site.order(depth) }
     sam.send(Server.lab.start(site.well, site.at(250)))
     site.change_depth(250, 95)
-    expect sam.send(Server.lab.queue()).map(it => (it.depth, it.started?.name else ""))
+    expect sam.send(Server.lab.queue()).map(it => (it.chosen.depth, it.started?.name else ""))
       == [(150, ""), (95, "sam"), (350, "")]
     expect site.used() == 3
 

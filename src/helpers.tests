@@ -192,9 +192,12 @@ pub type QueueRow = order(Depth) | second_look(depth: Depth, note: Text)
 
 pub fn queue_of(sam: TestClient) -> List<QueueRow> {
   sam.send(Server.lab.queue()).map(queued => {
-    if queued.is_second_look { return QueueRow.second_look(queued.depth, queued.note) }
+    if queued.is_second_look {
+      return QueueRow.second_look(queued.chosen.depth, queued.note)
+    }
+
     expect queued.note.is_empty()
-    QueueRow.order(queued.depth)
+    QueueRow.order(queued.chosen.depth)
   })
 }
 

@@ -12,12 +12,11 @@ import ./state { Examination, Note, Report, Request, SampleKey, Stamp, State, he
 
 pub data QueuedSample {
   well_id: Text,
-  depth: Depth,
-  turnover: Int,
+  chosen: Chosen,
   unit: Unit,
   well: Text,
   team: Text,
-  ordered: Signature,  // or asked for, if it's a second look
+  queued_by: Signature,  // who placed the order, or asked for the second look
   started: Signature?,
   is_second_look: Bool,
   first_examined_as: Depth?,  // if it was examined at another depth
@@ -28,7 +27,7 @@ pub data QueuedSample {
 export query queue(user: User, db: State) -> List<QueuedSample> {
   claim if succeeds {
     every key: SampleKey {
-      result.any(queued => queued.well_id == key.0 and queued.depth.units == key.1)
+      result.any(queued => queued.well_id == key.0 and queued.chosen.depth.units == key.1)
         == (db.examinations.row(key) is not none
           and (reports_on(db, key).is_empty() or request_on(db, key) is not none))
     }
@@ -36,11 +35,11 @@ export query queue(user: User, db: State) -> List<QueuedSample> {
 
   claim if succeeds {
     every queued in result {
-      key: SampleKey = (queued.well_id, queued.depth.units)
-      queued.turnover == db.turnover(key)
+      key: SampleKey = (queued.well_id, queued.chosen.depth.units)
+      queued.chosen.turnover == db.turnover(key)
         and describing.tells_first_depth(
           queued.first_examined_as,
-          queued.depth,
+          queued.chosen.depth,
           reports_on(db, key),
         )
     }
@@ -48,15 +47,14 @@ export query queue(user: User, db: State) -> List<QueuedSample> {
 
   access.waiting_keys(db, user).map(((well_id, units)) => {
     (well, depth) = (access.well(db, user, well_id), Depth(Depth.units(units)))
-    examination = ordered(db, user, well, depth)
+    examination = order_at(db, user, well, depth)
     QueuedSample {
       well_id,
-      depth,
-      turnover: db.turnover(well.key(depth)),
+      chosen: Chosen { depth, turnover: db.turnover(well.key(depth)) },
       unit: well.row.unit,
       well: well.row.name,
       team: db.team(well.team_id).name,
-      ordered: signature(db, examination.request?.asked else examination.ordered),
+      queued_by: signature(db, examination.request?.asked else examination.ordered),
       started: start_of_work(examination).map(stamp => signature(db, stamp)),
       is_second_look: examination.request is not none,
       first_examined_as: examination.first_examined_as(depth),
@@ -76,7 +74,7 @@ export mutation start(user: User, edit db: State, now: Now, well_id: Text, chose
 
   well = access.well(db, user, well_id, :examine)
   depth = access.depth_of(db, well, chosen)
-  var examination = waiting(db, user, well, depth)
+  var examination = queued_order_at(db, user, well, depth)
   if start_of_work(examination) is some(stamp) {
     fail calls.invalid("{account.name_of(db, stamp.user_id)} has already started on that sample.")
   }
@@ -95,7 +93,7 @@ export mutation put_back(user: User, edit db: State, well_id: Text, chosen: Chos
 
   well = access.well(db, user, well_id, :examine)
   depth = access.depth_of(db, well, chosen)
-  var examination = waiting(db, user, well, depth)
+  var examination = queued_order_at(db, user, well, depth)
   set_start_of_work(edit examination, none)
   db.examinations.put(well.key(depth), well.holding(examination))
 }
@@ -155,7 +153,7 @@ export mutation report(
 
   well = access.well(db, user, well_id, :examine)
   depth = access.depth_of(db, well, chosen)
-  var examination = ordered(db, user, well, depth)
+  var examination = order_at(db, user, well, depth)
   check_has_read(seen, ordered_at, examination)
 
   if finding.age is some(age) and not well.row.ages.has(age) {
@@ -212,7 +210,7 @@ export mutation judge(
 
   well = access.well(db, user, well_id, :examine)
   depth = access.depth_of(db, well, chosen)
-  var examination = ordered(db, user, well, depth)
+  var examination = order_at(db, user, well, depth)
   check_has_read(seen, ordered_at, examination)
   found = examination.age()
     else fail calls.invalid("Only a result that has an age can be confirmed or set aside.")
@@ -247,13 +245,14 @@ fn check_has_read(seen: Seen<Int>, ordered_at: Moment?, examination: Examination
   )
 }
 
-fn ordered(db: State, user: User, well: OpenWell, depth: Depth) -> Examination {
+fn order_at(db: State, user: User, well: OpenWell, depth: Depth) -> Examination {
   access.examination(db, user, well, depth)
     else fail calls.invalid("There's no order for that sample. The team may have canceled it.")
 }
 
-fn waiting(db: State, user: User, well: OpenWell, depth: Depth) -> Examination {
-  examination = ordered(db, user, well, depth)
+// The same, but it has to be in the queue, for its first result or a second look.
+fn queued_order_at(db: State, user: User, well: OpenWell, depth: Depth) -> Examination {
+  examination = order_at(db, user, well, depth)
   if not examination.reports.is_empty() and examination.request is none {
     fail calls.invalid("That sample already has a result, and no open request for a second look.")
   }

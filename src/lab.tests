@@ -20,7 +20,7 @@ test "the queue has the orders that are waiting, the oldest first" {
     site.member.send(Server.orders.cancel(site.well, site.at(120)))
     sam.send(Server.lab.start(site.well, site.at(110)))
     site.examine(sam, 200, "Eocene")
-    expect sam.send(Server.lab.queue()).map(it => (it.depth, it.started?.name else ""))
+    expect sam.send(Server.lab.queue()).map(it => (it.chosen.depth, it.started?.name else ""))
       == [(150, ""), (100, ""), (110, "sam")]
   })
 }

@@ -302,7 +302,7 @@ fn Portal.expect_to_show(self, model: Model) {
   expect summary.is_on_hold
     == (survey.bottom_hold is not none or survey.boundaries.any(it => it.hold is not none))
   expect summary.ages == model.ages and summary.tally == shown.tally
-  expect @sam.send(Server.lab.queue()).map(it => it.depth) == model.queue
+  expect @sam.send(Server.lab.queue()).map(it => it.chosen.depth) == model.queue
 }
 
 fn follow_steps(steps: [Step]) {

@@ -61,7 +61,7 @@ def check_largest_hold(well, dated):
     finding = {"age": AGES[-1], "note": "Older than it seemed."}
     call("lab/report", well_id=well, chosen=chosen(dated[0]), seen=1, finding=finding)
     assert timed("second_looks/ask", well_id=well, all_chosen=EVERY_SAMPLE, note="?" * 1000) == BUDGET
-    assert [queued["depth"] for queued in timed("lab/queue")] == dated
+    assert [queued["chosen"]["depth"] for queued in timed("lab/queue")] == dated
     assert timed("wells/one", id=well)["tally"]["second_looks"] == BUDGET
 
     timed("second_looks/withdraw", well_id=well, chosen=chosen(dated[1]))
@@ -71,7 +71,7 @@ def check_largest_hold(well, dated):
 
     # The well is full, and the last request is in the same press as all the others.
     timed("samples/change_depth", well_id=well, chosen=chosen(dated[-1]), to=0.5)
-    assert [queued["depth"] for queued in call("lab/queue")] == dated[2:-1] + [0.5]
+    assert [queued["chosen"]["depth"] for queued in call("lab/queue")] == dated[2:-1] + [0.5]
 
 
 def check_largest_removal():

@@ -14,7 +14,7 @@ with tarfile.open(pathlib.Path(__file__).parent / "data/before_depth_changes.tar
 
 
 def queue():
-    return [(it["depth"], it["note"], "started" in it) for it in call("lab/queue")]
+    return [(it["chosen"]["depth"], it["note"], "started" in it) for it in call("lab/queue")]
 
 
 with running():

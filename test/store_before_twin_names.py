@@ -28,7 +28,7 @@ def refusal(export, id, was, **changes):
 
 
 with running():
-    assert [(it["depth"], it.get("first_examined_as")) for it in call("lab/queue")] == [(105, None), (350, 400)]
+    assert [(it["chosen"]["depth"], it.get("first_examined_as")) for it in call("lab/queue")] == [(105, None), (350, 400)]
 
     teams, wells = call("teams/list"), call("wells/list")
     assert sorted(team["terms"]["name"] for team in teams) == ["North  Sea", "North Sea"]

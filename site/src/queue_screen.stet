@@ -12,10 +12,10 @@ data Row {
   well_id: Text,
   well: Text,
   depth: Depth,
-  turnover: Int,
+  chosen: Chosen,
   unit: Unit,
   team: Text,
-  ordered: Moment,
+  queued_at: Moment,
   started_by: Text,
   request: Text,
   first_examined: Text,
@@ -25,32 +25,19 @@ data Row {
 Row is fields.Fields
 
 fn Row.new(queued: QueuedSample) -> Row {
-  QueuedSample {
-    well_id,
-    well,
-    depth,
-    turnover,
-    unit,
-    team,
-    ordered,
-    started,
-    is_second_look,
-    first_examined_as,
-    note,
-  } = queued
-
+  unit = queued.unit
   Row {
-    well_id,
-    well,
-    depth,
-    turnover,
+    well_id: queued.well_id,
+    well: queued.well,
+    depth: queued.chosen.depth,
+    chosen: queued.chosen,
     unit,
-    team,
-    ordered: ordered.at,
-    started_by: started?.name else "",
-    request: if is_second_look { "Second look" } else { "" },
-    first_examined: first_examined_as.map(first => first_examined_text(unit, first)) else "",
-    note,
+    team: queued.team,
+    queued_at: queued.queued_by.at,
+    started_by: queued.started?.name else "",
+    request: if queued.is_second_look { "Second look" } else { "" },
+    first_examined: queued.first_examined_as.map(first => first_examined_text(unit, first)) else "",
+    note: queued.note,
   }
 }
 
@@ -61,7 +48,7 @@ view QueueScreen() at "/queue" in Shell {
     data_table.column("well", "Well", filter: true),
     data_table.column("depth", "Depth"),
     data_table.column("team", "Team", filter: true),
-    data_table.column("ordered", "Ordered"),
+    data_table.column("queued_at", "Ordered"),
     data_table.column("started_by", "Started by"),
     data_table.column("request", "Request", cell_class: "wrap", also_shows: [
       "first_examined", "note",
@@ -69,7 +56,7 @@ view QueueScreen() at "/queue" in Shell {
     data_table.actions_column("Actions", width: 180),
   ]
   live table =
-    data_table.table(@rows, row => "{row.well_id} {row.depth}", @columns, default_sort: "ordered")
+    data_table.table(@rows, row => "{row.well_id} {row.depth}", @columns, default_sort: "queued_at")
 
   <title>"Queue"</title>
   <header>
@@ -87,7 +74,7 @@ view QueueScreen() at "/queue" in Shell {
       match field {
         "well" => <a href="/wells/{row.well_id}">{row.well}</a>
         "depth" => "{row.unit.text(row.depth)}"
-        "ordered" => <RelativeTime at={row.ordered} is_past={true}/>
+        "queued_at" => <RelativeTime at={row.queued_at} is_past={true}/>
         "request" => if not row.request.is_empty() {
           <span class="badge warning">{row.request}</span>
           if not row.first_examined.is_empty() {
@@ -116,10 +103,7 @@ view RowActions(row: Row) {
     <button
       class="small ghost"
       aria-label="Start on {name}"
-      on.click={await Server.lab.start(row.well_id, Chosen {
-        depth: row.depth,
-        turnover: row.turnover,
-      })}
+      on.click={await Server.lab.start(row.well_id, row.chosen)}
     >
       "Start"
     </button>
