@@ -6,7 +6,7 @@ import server/two_worlds
 import ../share/depths { Depth }
 import ../share/naming { Name }
 import ./account { joined, signed_in }
-import ./helpers { epochs, member_of, new_team, new_well, original, specialist }
+import ./helpers { epochs, member_of, new_team, new_well, original, specialist, viewed }
 import ./lab { Finding }
 import ./main { play }
 import ./people { invited, pending }
@@ -61,7 +61,7 @@ test "another team can't tell that a well exists, or what was found in it" with 
       well = reply.text_at("")
       _ = ann.send(Server.samples.add(well, [100, 200]))
       ann.send(Server.orders.place(well, original(100)))
-      sam.send(Server.lab.report(well, original(100), Seen.of(0), Finding { age: "Eocene" }))
+      sam.send(Server.lab.report(well, viewed(original(100)), Finding { age: "Eocene" }))
       _ = ann.send(Server.second_looks.ask(well, [original(100)], "Caved?"))
       _ = ann.send(Server.samples.change_depth(well, original(100), 150))
       reply
@@ -129,16 +129,13 @@ fn set_up_team(name: Str) -> Customer {
   (top, fourth, bottom) = (original(listed[0]), original(listed[3]), original(listed[4]))
   for at in [0, 1, 4] { member.send(Server.orders.place(well, original(listed[at]))) }
 
-  sam.send(Server.lab.report(well, top, Seen.of(0), Finding {
-    age: "Miocene",
-    note: "{name} forms",
-  }))
+  sam.send(Server.lab.report(well, viewed(top), Finding { age: "Miocene", note: "{name} forms" }))
 
-  sam.send(Server.lab.report(well, bottom, Seen.of(0), Finding { age: "Eocene" }))
+  sam.send(Server.lab.report(well, viewed(bottom), Finding { age: "Eocene" }))
   _ = member.send(Server.second_looks.ask(well, [top, bottom], "{name} doubts"))
   member.send(Server.second_looks.withdraw(well, bottom))
   _ = member.send(Server.second_looks.ask(well, [bottom], ""))
-  sam.send(Server.lab.judge(well, top, Seen.of(1), :confirmed, "{name} again"))
+  sam.send(Server.lab.judge(well, viewed(top, reports: 1), :confirmed, "{name} again"))
   _ = member.send(Server.samples.change_depth(well, bottom, Depth(bottom.depth + 1)))
   suggestion = member.send(Server.wells.one(well)).survey.boundaries[0].suggestion else never
   member.send(Server.orders.follow(well, original(suggestion.depth), suggestion.aim))
@@ -152,10 +149,18 @@ fn set_up_team(name: Str) -> Customer {
   // Each of these answers only works once, so they come last.
   member.send(Server.orders.place(well, fourth))
   shown = member.send(Server.wells.one(well)).samples
+  sam.send(Server.lab.report(well, viewed(fourth, ordered_at: shown[3].ordered?.at), Finding {
+    age: "Miocene",
+  }))
+
   sam.send(
-    Server.lab.report(well, fourth, Seen.of(0), Finding { age: "Miocene" }, shown[3].ordered?.at)
+    Server.lab.judge(
+      well,
+      viewed(top, reports: 2, ordered_at: shown[0].ordered?.at),
+      :confirmed,
+      "",
+    )
   )
-  sam.send(Server.lab.judge(well, top, Seen.of(2), :confirmed, "", shown[0].ordered?.at))
 
   Customer {
     people: [member],

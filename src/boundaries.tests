@@ -1,5 +1,4 @@
 // What a team is shown about its boundaries. The answers here were worked out by hand.
-import calls { Seen }
 import test_tabs { css }
 import server/scenarios { becomes_true }
 import ../share/depths { Depth }
@@ -23,7 +22,7 @@ test "a team pins a boundary by following the suggestions" {
       expect becomes_true(15s, () => next_sample(tab)[0] == "{metres} m")
       tab.click("Order this sample")
       depth = Depth.units(metres * 100)
-      sam.send(Server.lab.report(site.well, site.at(depth), Seen.of(0), Finding { age }))
+      sam.send(Server.lab.report(site.well, site.viewed(depth), Finding { age }))
     }
 
     pinned = "Every boundary is pinned as tightly as the stored samples allow."

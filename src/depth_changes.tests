@@ -1,6 +1,5 @@
 // Putting right a mistyped depth. The answers were worked out by hand. late_presses.tests has the
 // presses and answers that cross with a change.
-import calls { Seen }
 import tasks
 import test_tabs { css }
 import server/scenarios { becomes_true, kill, start }
@@ -75,9 +74,9 @@ test "an order keeps its place in the queue, and whoever started on it" {
     expect site.used() == 3
 
     finding = Finding { age: "Pliocene" }
-    expect sam.send(Server.lab.report(site.well, site.at(250), Seen.of(0), finding)) fails e
+    expect sam.send(Server.lab.report(site.well, site.viewed(250), finding)) fails e
       and e.message.contains("changed its depth")
-    sam.send(Server.lab.report(site.well, site.at(95), Seen.of(0), finding))
+    sam.send(Server.lab.report(site.well, site.viewed(95), finding))
     expect site.sample(95).age == 0
       and site.used() == 3
       and queue_of(sam) == [:order(150), :order(350)]

@@ -1,4 +1,3 @@
-import calls { Seen }
 import server/scenarios { anonymous }
 import ../share/depths { Depth }
 import ../share/shown_samples { Sample }
@@ -51,7 +50,7 @@ test "a note reads back as one cell, and is never taken for a formula" {
       (Depth(200), Finding { age: none, note: "=barren" }),
     ] {
       site.order(depth)
-      sam.send(Server.lab.report(site.well, site.at(depth), Seen.of(0), finding))
+      sam.send(Server.lab.report(site.well, site.viewed(depth), finding))
     }
 
     rows = csv.decode<NoteRow>(site.member.get("/sheets/{site.well}/samples.csv").body, ',')

@@ -7,7 +7,7 @@ import ../share/depths { Depth }
 import ../share/naming { Name }
 import ../share/shown_samples { Chosen, Sample, Verdict }
 import ./account { signed_in }
-import ./lab { Finding }
+import ./lab { Finding, Viewed }
 import ./orders
 import ./people { invited }
 import ./samples
@@ -131,10 +131,19 @@ pub fn Site.set_ages(self, person: TestClient, ages: Ages) {
   _ = person.send(Server.wells.update(@well, Edit.of(before, Details { ..before, ages })))
 }
 
+// What a specialist saw of a sample that had this many reports.
+pub fn viewed(chosen: Chosen, reports: Int = 0, ordered_at: Moment? = none) -> Seen<Viewed> {
+  Seen.of(Viewed { chosen, report_count: reports, ordered_at })
+}
+
+pub fn Site.viewed(self, depth: Depth, reports: Int = 0) -> Seen<Viewed> {
+  viewed(@at(depth), reports: reports)
+}
+
 // Has a specialist correct a sample's result.
 pub fn Site.correct(self, sam: TestClient, depth: Depth, age: Name?) {
-  seen = Seen.of(@sample(depth).reports.size)
-  sam.send(Server.lab.report(@well, @at(depth), seen, Finding { age, note: "Looked again." }))
+  seen = @viewed(depth, reports: @sample(depth).reports.size)
+  sam.send(Server.lab.report(@well, seen, Finding { age, note: "Looked again." }))
 }
 
 // Has a specialist confirm a sample's result, or set it aside.
@@ -145,13 +154,15 @@ pub fn Site.judge(
   verdict: Verdict,
   note: Note = "Looked again.",
 ) {
-  sam.send(Server.lab.judge(@well, @at(depth), Seen.of(@sample(depth).reports.size), verdict, note))
+  sam.send(
+    Server.lab.judge(@well, @viewed(depth, reports: @sample(depth).reports.size), verdict, note)
+  )
 }
 
 // Has the team order a sample, and a specialist report its age.
 pub fn Site.examine(self, sam: TestClient, depth: Depth, age: Name?) {
   @order(depth)
-  sam.send(Server.lab.report(@well, @at(depth), Seen.of(0), Finding { age }))
+  sam.send(Server.lab.report(@well, @viewed(depth), Finding { age }))
 }
 
 pub type Stage = unlisted | stored | ordered | started | dated | asked_about

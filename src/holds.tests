@@ -1,5 +1,4 @@
 // Two conflicts put a range, or the well's bottom, on hold. The answers were worked out by hand.
-import calls { Seen }
 import test_tabs { BrowserTab, css }
 import server/scenarios { becomes_true }
 import ./helpers { long_site, next_sample, site_on_hold, specialist }
@@ -54,7 +53,7 @@ test "a second conflict puts the bottom on hold, and its sample can still be ord
     tab.click("Order 380 m")
     expect site.sample(380).status is :ordered
 
-    sam.send(Server.lab.report(site.well, site.at(380), Seen.of(0), Finding { age: "Pliocene" }))
+    sam.send(Server.lab.report(site.well, site.viewed(380), Finding { age: "Pliocene" }))
     tab.visit("/wells/{site.well}")
     expect tab.has_text(css(".hold"), "the younger results at 380 m, 390 m and 400 m.")
   })

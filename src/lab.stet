@@ -10,6 +10,8 @@ import ./describing { signature }
 import ./roles { Role }
 import ./state { Examination, Note, Report, Request, SampleKey, Stamp, State, held }
 
+// ## The queue
+
 pub data QueuedSample {
   well_id: Text,
   chosen: Chosen,
@@ -111,140 +113,6 @@ fn set_start_of_work(edit examination: Examination, started: Stamp?) {
   }
 }
 
-// `age` is none for a sample that can't be dated.
-pub data Finding { age: Name?, note: Note = "" }
-
-// Reports a sample's result, or corrects it. `seen` is how many reports the specialist could see,
-// so that nobody replaces a colleague's without having read it. `ordered_at` says which order they
-// saw, since the team can cancel one and order the sample again.
-export mutation report(
-  user: User,
-  edit db: State,
-  now: Now,
-  well_id: Text,
-  chosen: Chosen,
-  seen: Seen<Int>,
-  finding: Finding,
-  ordered_at: Moment? = none,
-) {
-  spec key = (well_id, chosen.depth.units)
-  spec earlier = reports_on(old db, key)
-  claim succeeds
-    == (may_report(old db, user, key, seen.value, finding)
-      and is_still_there(old db, well_id, chosen)
-      and is_the_order(old db, key, ordered_at))
-
-  // It's saved as it was sent, under the specialist's name, and on that sample alone. It closes
-  // any open request.
-  claim if succeeds {
-    reports_on(db, key)
-        == earlier + [
-          Report {
-            age: finding.age,
-            note: finding.note,
-            stamp: Stamp { user_id: user.id, at: now },
-            request: request_on(old db, key),
-            depth: chosen.depth,
-          },
-        ]
-      and request_on(db, key) is none
-      and db.examinations.differs_only_at((old db).examinations, key)
-  }
-
-  well = access.well(db, user, well_id, :examine)
-  depth = access.depth_of(db, well, chosen)
-  var examination = order_at(db, user, well, depth)
-  check_has_read(seen, ordered_at, examination)
-
-  if finding.age is some(age) and not well.row.ages.has(age) {
-    fail calls.invalid("{age} isn't one of this well's ages.")
-  }
-
-  if not examination.reports.is_empty() and finding.note.is_blank() {
-    fail calls.invalid("Tell the team why the result has changed.", field: "note")
-  }
-
-  stamp = Stamp { user_id: user.id, at: now }
-  if examination.started is none { examination.started = stamp }
-  request = examination.request.take()
-  examination.reports.push(Report { age: finding.age, note: finding.note, stamp, request, depth })
-  db.examinations.put(well.key(depth), well.holding(examination))
-}
-
-// Confirms a result, or sets it aside. That's one more report, so `seen` and `ordered_at`
-// are as for `report`.
-export mutation judge(
-  user: User,
-  edit db: State,
-  now: Now,
-  well_id: Text,
-  chosen: Chosen,
-  seen: Seen<Int>,
-  verdict: Verdict,
-  note: Note,
-  ordered_at: Moment? = none,
-) {
-  spec key = (well_id, chosen.depth.units)
-  spec earlier = reports_on(old db, key)
-  claim succeeds
-    == (may_judge(old db, user, key, seen.value, verdict, note)
-      and is_still_there(old db, well_id, chosen)
-      and is_the_order(old db, key, ordered_at))
-
-  // A confirmation keeps the age, and setting aside leaves none. No other sample changes.
-  claim if succeeds {
-    reports_on(db, key)
-        == earlier + [
-          Report {
-            age: if verdict is :confirmed { earlier.last()?.age } else { none },
-            note,
-            stamp: Stamp { user_id: user.id, at: now },
-            verdict,
-            request: request_on(old db, key),
-            depth: chosen.depth,
-          },
-        ]
-      and request_on(db, key) is none
-      and db.examinations.differs_only_at((old db).examinations, key)
-  }
-
-  well = access.well(db, user, well_id, :examine)
-  depth = access.depth_of(db, well, chosen)
-  var examination = order_at(db, user, well, depth)
-  check_has_read(seen, ordered_at, examination)
-  found = examination.age()
-    else fail calls.invalid("Only a result that has an age can be confirmed or set aside.")
-  if verdict is not :confirmed and note.is_blank() {
-    fail calls.invalid("Tell the team why the result is set aside.", field: "note")
-  }
-
-  age: Name? = if verdict is :confirmed { found } else { none }
-  request = examination.request.take()
-  examination.reports.push(Report {
-    age,
-    note,
-    stamp: Stamp { user_id: user.id, at: now },
-    verdict,
-    request,
-    depth,
-  })
-
-  db.examinations.put(well.key(depth), well.holding(examination))
-}
-
-fn check_has_read(seen: Seen<Int>, ordered_at: Moment?, examination: Examination) {
-  if ordered_at is some(at) and at != examination.ordered.at {
-    fail calls.invalid(
-      "The order at this depth isn't the one that you were looking at. Read its history first."
-    )
-  }
-
-  seen.check_unchanged(
-    examination.reports.size,
-    "Someone has just reported on this sample. Read their result first.",
-  )
-}
-
 fn order_at(db: State, user: User, well: OpenWell, depth: Depth) -> Examination {
   access.examination(db, user, well, depth)
     else fail calls.invalid("There's no order for that sample. The team may have canceled it.")
@@ -260,6 +128,133 @@ fn queued_order_at(db: State, user: User, well: OpenWell, depth: Depth) -> Exami
   examination
 }
 
+// ## Answers
+
+// What a specialist saw of the sample that they're answering for. Their answer is refused if any of
+// it has changed.
+pub data Viewed {
+  chosen: Chosen,
+  // So that nobody replaces a colleague's answer without having read it.
+  report_count: Int,
+  // Which order it was, since the team can cancel one and order the sample again. The page always
+  // sends this. Another caller may leave it out, to answer whichever order the sample has now.
+  ordered_at: Moment? = none,
+}
+
+// `age` is none for a sample that can't be dated.
+pub data Finding { age: Name?, note: Note = "" }
+
+// Reports a sample's result, or corrects it.
+export mutation report(
+  user: User,
+  edit db: State,
+  now: Now,
+  well_id: Text,
+  seen: Seen<Viewed>,
+  finding: Finding,
+) {
+  spec key = (well_id, seen.value.chosen.depth.units)
+  claim succeeds
+    == (may_answer(old db, user, well_id, seen.value) and is_valid_finding(old db, key, finding))
+
+  // It's saved as it was sent, under the specialist's name.
+  claim if succeeds {
+    adds_answer(old db, db, key, Report {
+      age: finding.age,
+      note: finding.note,
+      stamp: Stamp { user_id: user.id, at: now },
+      request: request_on(old db, key),
+      depth: seen.value.chosen.depth,
+    })
+  }
+
+  well = access.well(db, user, well_id, :examine)
+  examination = order_as_viewed(db, user, well, seen)
+  if finding.age is some(age) and not well.row.ages.has(age) {
+    fail calls.invalid("{age} isn't one of this well's ages.")
+  }
+
+  if not examination.reports.is_empty() and finding.note.is_blank() {
+    fail calls.invalid("Tell the team why the result has changed.", field: "note")
+  }
+
+  stamp = Stamp { user_id: user.id, at: now }
+  answer = Report { age: finding.age, note: finding.note, stamp }
+  save_answer(edit db, well, seen.value.chosen.depth, examination, answer)
+}
+
+// Confirms a result, or sets it aside.
+export mutation judge(
+  user: User,
+  edit db: State,
+  now: Now,
+  well_id: Text,
+  seen: Seen<Viewed>,
+  verdict: Verdict,
+  note: Note,
+) {
+  spec key = (well_id, seen.value.chosen.depth.units)
+  claim succeeds
+    == (may_answer(old db, user, well_id, seen.value)
+      and is_valid_verdict(old db, key, verdict, note))
+
+  // A confirmation keeps the age, and setting aside leaves none.
+  claim if succeeds {
+    adds_answer(old db, db, key, Report {
+      age: if verdict is :confirmed { reports_on(old db, key).last()?.age } else { none },
+      note,
+      stamp: Stamp { user_id: user.id, at: now },
+      verdict,
+      request: request_on(old db, key),
+      depth: seen.value.chosen.depth,
+    })
+  }
+
+  well = access.well(db, user, well_id, :examine)
+  examination = order_as_viewed(db, user, well, seen)
+  found = examination.age()
+    else fail calls.invalid("Only a result that has an age can be confirmed or set aside.")
+  if verdict is not :confirmed and note.is_blank() {
+    fail calls.invalid("Tell the team why the result is set aside.", field: "note")
+  }
+
+  age: Name? = if verdict is :confirmed { found } else { none }
+  answer = Report { age, note, stamp: Stamp { user_id: user.id, at: now }, verdict }
+  save_answer(edit db, well, seen.value.chosen.depth, examination, answer)
+}
+
+// Returns the order that's being answered, and fails unless it's still as the specialist saw it.
+fn order_as_viewed(db: State, user: User, well: OpenWell, seen: Seen<Viewed>) -> Examination {
+  viewed = seen.value
+  examination = order_at(db, user, well, access.depth_of(db, well, viewed.chosen))
+  if viewed.ordered_at is some(at) and at != examination.ordered.at {
+    fail calls.invalid(
+      "The order at this depth isn't the one that you were looking at. Read its history first."
+    )
+  }
+
+  seen.check_unchanged(
+    Viewed { ..viewed, report_count: examination.reports.size },
+    "Someone has just reported on this sample. Read their result first.",
+  )
+
+  examination
+}
+
+// An answer is saved with the sample's depth, and with any request, which it closes.
+fn save_answer(
+  edit db: State,
+  well: OpenWell,
+  depth: Depth,
+  take examination: Examination,
+  take answer: Report,
+) {
+  if examination.started is none { examination.started = answer.stamp }
+  request = examination.request.take()
+  examination.reports.push(Report { ..answer, request, depth })
+  db.examinations.put(well.key(depth), well.holding(examination))
+}
+
 // ## What the claims above mean
 
 spec fn request_on(db: State, key: SampleKey) -> Request? {
@@ -271,36 +266,31 @@ spec fn reports_on(db: State, key: SampleKey) -> [Report] {
   held(stored).reports
 }
 
-// If they say when the sample that they mean was ordered, that's the one at this key.
-spec fn is_the_order(db: State, key: SampleKey, ordered_at: Moment?) -> Bool {
-  at = ordered_at else return true
-  db.examinations.row(key) is some(stored) and held(stored).ordered.at == at
+// Someone from the lab has read every report on an ordered sample that's still there. If they say
+// when it was ordered, that's its present order.
+spec fn may_answer(db: State, user: User, well_id: Str, viewed: Viewed) -> Bool {
+  order = db.examinations.row((well_id, viewed.chosen.depth.units)) else return false
+  user.role >= Role.staff.rank()
+    and is_still_there(db, well_id, viewed.chosen)
+    and viewed.report_count == held(order).reports.size
+    and (if viewed.ordered_at is some(at) { held(order).ordered.at == at })
 }
 
-// Someone from the lab has read any earlier reports on an ordered sample. They give one of the
-// well's ages or none, and a note if it's a correction.
-spec fn may_report(db: State, user: User, key: SampleKey, seen: Int, finding: Finding) -> Bool {
+// It has one of the well's ages or none, and a note if it's a correction.
+spec fn is_valid_finding(db: State, key: SampleKey, finding: Finding) -> Bool {
   well = db.wells.row(key.0) else return false
-  user.role >= Role.staff.rank()
-    and db.examinations.row(key) is not none
-    and seen == reports_on(db, key).size
-    and (if finding.age is some(age) { held(well).ages.has(age) })
-    and (seen == 0 or not finding.note.is_blank())
+  (if finding.age is some(age) { held(well).ages.has(age) })
+    and (reports_on(db, key).is_empty() or not finding.note.is_blank())
 }
 
-// Someone from the lab has read every report on a sample whose result has an age. They give a note,
-// unless they confirm it.
-spec fn may_judge(
-  db: State,
-  user: User,
-  key: SampleKey,
-  seen: Int,
-  verdict: Verdict,
-  note: Str,
-) -> Bool {
-  user.role >= Role.staff.rank()
-    and db.wells.row(key.0) is not none
-    and seen == reports_on(db, key).size
-    and reports_on(db, key).last()?.age is not none
-    and (verdict is :confirmed or not note.is_blank())
+// The sample's result has an age, and there's a note unless it's being confirmed.
+spec fn is_valid_verdict(db: State, key: SampleKey, verdict: Verdict, note: Str) -> Bool {
+  reports_on(db, key).last()?.age is not none and (verdict is :confirmed or not note.is_blank())
+}
+
+// The sample has that one more report, and no open request. No other sample has changed.
+spec fn adds_answer(before: State, after: State, key: SampleKey, answer: Report) -> Bool {
+  reports_on(after, key) == reports_on(before, key) + [answer]
+    and request_on(after, key) is none
+    and after.examinations.differs_only_at(before.examinations, key)
 }

@@ -33,7 +33,7 @@ test "a team can't see the queue, or do the lab's work on its own sample" {
     for call in [
       Server.lab.start(site.well, site.at(100)),
       Server.lab.put_back(site.well, site.at(100)),
-      Server.lab.report(site.well, site.at(100), Seen.of(0), Finding { age: "Eocene" }),
+      Server.lab.report(site.well, site.viewed(100), Finding { age: "Eocene" }),
     ] {
       expect site.member.send(call) fails e and e.message == "Only the lab examines samples."
     }
@@ -62,7 +62,7 @@ test "a result is never free, even if the order is canceled as it's reported" {
     site.order(100)
     racing = [
       (copy site.member, Server.orders.cancel(site.well, site.at(100))),
-      (copy sam, Server.lab.report(site.well, site.at(100), Seen.of(0), Finding { age: "Eocene" })),
+      (copy sam, Server.lab.report(site.well, site.viewed(100), Finding { age: "Eocene" })),
     ]
     simulate(only: [], () => {
       statuses = tasks.map_index(2, i => racing[i].0.post_call(racing[i].1).status())
@@ -75,7 +75,7 @@ test "a result is never free, even if the order is canceled as it's reported" {
 test "a result needs an order, and an age from the well's list" {
   play(() => {
     (site, sam) = (new_site(budget: 5), specialist("sam"))
-    reporting = Server.lab.report(site.well, site.at(100), Seen.of(0), Finding { age: "Jurassic" })
+    reporting = Server.lab.report(site.well, site.viewed(100), Finding { age: "Jurassic" })
     expect sam.send(reporting) fails e and e.message.contains("There's no order")
     site.order(100)
     expect sam.send(reporting) fails e and e.message == "Jurassic isn't one of this well's ages."
@@ -87,15 +87,15 @@ test "a correction needs a reason, keeps the first result, and costs the team no
     (site, sam, sue) = (new_site(budget: 1), specialist("sam"), specialist("sue"))
     site.examine(sam, 100, "Eocene")
     second_look = Finding { age: "Miocene", note: "The Eocene forms are reworked." }
-    expect sue.send(Server.lab.report(site.well, site.at(100), Seen.of(0), second_look)) fails e
+    expect sue.send(Server.lab.report(site.well, site.viewed(100), second_look)) fails e
       and e.message.contains("Read their result first")
-    expect sue.send(Server.lab.report(site.well, site.at(100), Seen.of(1), Finding {
+    expect sue.send(Server.lab.report(site.well, site.viewed(100, reports: 1), Finding {
       age: none,
     })) fails e and e.field == "note"
 
     expect sue.send(Server.lab.put_back(site.well, site.at(100))) fails e and e.kind is :invalid
 
-    sue.send(Server.lab.report(site.well, site.at(100), Seen.of(1), second_look))
+    sue.send(Server.lab.report(site.well, site.viewed(100, reports: 1), second_look))
     expect site.sample(100).age == 1 and site.used() == 1
     expect site.sample(100).reports.map(it => it.signed.name) == ["sam", "sue"]
   })
@@ -169,7 +169,7 @@ test "a result doesn't replace one that a colleague has just sent" with test_tab
     slow.type("Note for the team", "Sparse.")
     slow.set_network(:late_request(2s))
     slow.click("Send the result")
-    sam.send(Server.lab.report(site.well, site.at(150), Seen.of(0), Finding { age: "Eocene" }))
+    sam.send(Server.lab.report(site.well, site.viewed(150), Finding { age: "Eocene" }))
     expect becomes_true(15s, () => slow.has_text(css("body"), "Read their result first."))
     expect site.sample(150).reports.map(report => report.age) == ["Eocene"]
   })
@@ -180,7 +180,7 @@ test "the queue and the well's table show where each sample has got to" with tes
     (site, sam) = (new_site(budget: 5), specialist("sam"))
     site.examine(sam, 100, "Eocene")
     corrected = Finding { age: "Miocene", note: "Reworked." }
-    sam.send(Server.lab.report(site.well, site.at(100), Seen.of(1), corrected))
+    sam.send(Server.lab.report(site.well, site.viewed(100, reports: 1), corrected))
     site.order(120)
     wait(5m)
     site.order(110)

@@ -1,10 +1,9 @@
 // A press acts only on the sample that the person chose, or is refused with a reason.
-import calls { Seen }
 import tasks
 import test_tabs { BrowserTab, css }
 import server/scenarios { TestClient, becomes_true, kill, move_clock, start, wait }
 import ../share/depths { Depth }
-import ./helpers { Site, Stage, chosen_in, long_site, new_site, specialist }
+import ./helpers { Site, Stage, chosen_in, long_site, new_site, specialist, viewed }
 import ./lab { Finding }
 import ./main { play }
 import ./orders
@@ -81,9 +80,11 @@ fn Site.refusal_of(self, person: TestClient, press: Press, seen: ShownWell) -> T
     :start => person.post_call(Server.lab.start(id, first))
     :put_back => person.post_call(Server.lab.put_back(id, first))
     :report => person.post_call(
-      Server.lab.report(id, first, Seen.of(0), Finding { age: "Eocene" }, ordered_at)
+      Server.lab.report(id, viewed(first, ordered_at: ordered_at), Finding { age: "Eocene" })
     )
-    :judge => person.post_call(Server.lab.judge(id, first, Seen.of(1), :confirmed, "", ordered_at))
+    :judge => person.post_call(
+      Server.lab.judge(id, viewed(first, reports: 1, ordered_at: ordered_at), :confirmed, "")
+    )
     :ask => person.post_call(Server.second_looks.ask(id, [first, second], ""))
     :withdraw => person.post_call(Server.second_looks.withdraw(id, first))
   }
@@ -311,7 +312,7 @@ test "a result that's sent as its depth is changed goes with the sample, or is r
     site = long_site(sam, [])
     site.order(200)
     changing = Server.samples.change_depth(site.well, site.at(200), 210)
-    reporting = Server.lab.report(site.well, site.at(200), Seen.of(0), Finding { age: "Eocene" })
+    reporting = Server.lab.report(site.well, site.viewed(200), Finding { age: "Eocene" })
     simulate(only: [], () => {
       statuses = tasks.map_index(2, i => {
         if i == 0 {

@@ -7,7 +7,7 @@ import ../share/naming { Name }
 import ../share/shown_samples { Chosen, Verdict }
 import ./account { signed_in }
 import ./describing { Tally }
-import ./helpers { chosen_in, epochs, member_of, new_team, new_well, original, specialist }
+import ./helpers { chosen_in, epochs, member_of, new_team, new_well, original, specialist, viewed }
 import ./lab { Finding }
 import ./main { play }
 import ./orders
@@ -202,7 +202,7 @@ fn new_portal() -> Portal {
     other = new_well(member, "South-2")
     _ = member.send(Server.samples.add(other, [100]))
     member.send(Server.orders.place(other, original(100)))
-    sam.send(Server.lab.report(other, original(100), Seen.of(0), Finding { age: "Eocene" }))
+    sam.send(Server.lab.report(other, viewed(original(100)), Finding { age: "Eocene" }))
   }
 
   well = new_well(ann, "North-1")
@@ -229,7 +229,11 @@ fn Portal.take_step(self, step: Step, model: Model) {
     :report(at, age) => {
       finding = Finding { age: age.map(it => epochs[it]), note: "Seen." }
       @sam.send(
-        Server.lab.report(@well, @choose(at), Seen.of(model.entries[at].reports.size), finding)
+        Server.lab.report(
+          @well,
+          viewed(@choose(at), reports: model.entries[at].reports.size),
+          finding,
+        )
       )
     }
     :examine(at, age) => {
@@ -240,8 +244,8 @@ fn Portal.take_step(self, step: Step, model: Model) {
       _ = @ann.send(Server.second_looks.ask(@well, [@choose(first), @choose(second)], ""))
     :withdraw(at) => @ann.send(Server.second_looks.withdraw(@well, @choose(at)))
     :judge(at, verdict) => {
-      seen = Seen.of(model.entries[at].reports.size)
-      @sam.send(Server.lab.judge(@well, @choose(at), seen, verdict, "Seen."))
+      seen = viewed(@choose(at), reports: model.entries[at].reports.size)
+      @sam.send(Server.lab.judge(@well, seen, verdict, "Seen."))
     }
     :list(at) => _ = @ann.send(Server.samples.add(@well, [all_depths[at]]))
     :unlist(at) => @ann.send(Server.samples.remove(@well, [@choose(at)]))

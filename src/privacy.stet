@@ -6,7 +6,7 @@ import ../share/depths { Depth }
 import ../share/shown_samples { Chosen, Verdict }
 import ./access { may_see, may_see_well }
 import ./describing
-import ./lab { Finding }
+import ./lab { Finding, Viewed }
 import ./orders
 import ./samples
 import ./second_looks
@@ -30,8 +30,8 @@ pub type WellCall =
   | withdraw(Chosen)
   | start(Chosen)
   | put_back(Chosen)
-  | report(chosen: Chosen, seen: Seen<Int>, finding: Finding, ordered_at: Moment?)
-  | judge(chosen: Chosen, seen: Seen<Int>, verdict: Verdict, note: Note, ordered_at: Moment?)
+  | report(seen: Seen<Viewed>, finding: Finding)
+  | judge(seen: Seen<Viewed>, verdict: Verdict, note: Note)
 
 fn make_call(edit db: State, user: User, now: Now, id: Text, call: WellCall) {
   match call {
@@ -49,10 +49,8 @@ fn make_call(edit db: State, user: User, now: Now, id: Text, call: WellCall) {
     :withdraw(chosen) => second_looks.withdraw(user, edit db, id, chosen)
     :start(chosen) => lab.start(user, edit db, now, id, chosen)
     :put_back(chosen) => lab.put_back(user, edit db, id, chosen)
-    :report(chosen, seen, finding, ordered_at) =>
-      lab.report(user, edit db, now, id, chosen, seen, finding, ordered_at: ordered_at)
-    :judge(chosen, seen, verdict, note, ordered_at) =>
-      lab.judge(user, edit db, now, id, chosen, seen, verdict, note, ordered_at: ordered_at)
+    :report(seen, finding) => lab.report(user, edit db, now, id, seen, finding)
+    :judge(seen, verdict, note) => lab.judge(user, edit db, now, id, seen, verdict, note)
   }
 }
 

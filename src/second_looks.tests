@@ -1,5 +1,4 @@
 // Asking for a second look, and withdrawing it. The answers were worked out by hand.
-import calls { Seen }
 import tasks
 import test_tabs { BrowserTab, css }
 import server/scenarios { TestClient, becomes_true, kill, start, wait }
@@ -104,10 +103,10 @@ test "of two specialists who answer one request at once, just one is accepted" {
     site = site_with_a_result(lab[0])
     _ = site.ask([100])
     answers = [
-      Server.lab.judge(site.well, site.at(100), Seen.of(1), :confirmed, ""),
+      Server.lab.judge(site.well, site.viewed(100, reports: 1), :confirmed, ""),
       each(
-        Server.lab.judge(site.well, site.at(100), Seen.of(1), :caved, "Loose."),
-        Server.lab.report(site.well, site.at(100), Seen.of(1), Finding {
+        Server.lab.judge(site.well, site.viewed(100, reports: 1), :caved, "Loose."),
+        Server.lab.report(site.well, site.viewed(100, reports: 1), Finding {
           age: "Eocene",
           note: "Older.",
         }),

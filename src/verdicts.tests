@@ -1,5 +1,5 @@
 // A specialist confirms a result, or sets it aside. The answers were worked out by hand.
-import calls { Edit, Seen }
+import calls { Edit }
 import test_tabs { css }
 import server/scenarios { becomes_true }
 import ../share/depths { Depth }
@@ -69,9 +69,8 @@ test "only the lab gives a verdict, on a result that has an age, and says why it
         expect site.judge(sam, Depth.units(depth * 100), verdict) fails e and e.kind is :invalid
       }
 
-      expect sam.send(
-        Server.lab.judge(site.well, site.at(100), Seen.of(0), verdict, "Late.")
-      ) fails e and e.message.contains("Read their result first")
+      expect sam.send(Server.lab.judge(site.well, site.viewed(100), verdict, "Late.")) fails e
+        and e.message.contains("Read their result first")
       if verdict is not :confirmed {
         expect site.judge(sam, 100, verdict, " ") fails e and e.field == "note"
       }

@@ -29,6 +29,11 @@ def chosen(depth, turnover=0):
     return {"depth": depth, "turnover": turnover}
 
 
+def viewed(sample, reports=0, ordered_at=None):
+    """What a specialist saw of a chosen sample, when they answered."""
+    return {"chosen": sample, "report_count": reports, "ordered_at": ordered_at}
+
+
 def sign_in():
     headers.pop("cookie", None)  # With an earlier session, the reply wouldn't set a new one.
     for _ in range(300):

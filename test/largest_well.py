@@ -8,7 +8,7 @@ import time
 import urllib.error
 from concurrent.futures import ThreadPoolExecutor
 
-from built_server import call, chosen, running
+from built_server import call, chosen, running, viewed
 
 SAMPLES, BUDGET = 5000, 4990
 EVERY_SAMPLE = [chosen(depth) for depth in range(SAMPLES)]
@@ -23,7 +23,7 @@ def examine(well, depth):
         assert "no examinations left" in refusal.read().decode(), refusal
         return False
     finding = {"age": AGES[depth // 84], "note": ""}
-    call("lab/report", well_id=well, chosen=chosen(depth), seen=0, finding=finding)
+    call("lab/report", well_id=well, seen=viewed(chosen(depth)), finding=finding)
     return True
 
 
@@ -59,13 +59,13 @@ def check_largest_well(me):
 def check_largest_hold(well, dated):
     """Makes the top result the oldest, and asks about it and every conflict below it at once."""
     finding = {"age": AGES[-1], "note": "Older than it seemed."}
-    call("lab/report", well_id=well, chosen=chosen(dated[0]), seen=1, finding=finding)
+    call("lab/report", well_id=well, seen=viewed(chosen(dated[0]), reports=1), finding=finding)
     assert timed("second_looks/ask", well_id=well, all_chosen=EVERY_SAMPLE, note="?" * 1000) == BUDGET
     assert [queued["chosen"]["depth"] for queued in timed("lab/queue")] == dated
     assert timed("wells/one", id=well)["tally"]["second_looks"] == BUDGET
 
     timed("second_looks/withdraw", well_id=well, chosen=chosen(dated[1]))
-    timed("lab/judge", well_id=well, chosen=chosen(dated[0]), seen=2, verdict="reworked", note="Abraded.")
+    timed("lab/judge", well_id=well, seen=viewed(chosen(dated[0]), reports=2), verdict="reworked", note="Abraded.")
     tally = timed("wells/list")[0]["tally"]
     assert (tally["conflicts"], tally["second_looks"]) == (0, BUDGET - 2), tally
 

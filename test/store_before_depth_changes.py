@@ -7,7 +7,7 @@ The team asked about 250 m and 320 m in one press, the lab started on 320 m, and
 import pathlib
 import tarfile
 
-from built_server import call, chosen, running
+from built_server import call, chosen, running, viewed
 
 with tarfile.open(pathlib.Path(__file__).parent / "data/before_depth_changes.tar.gz") as saved:
     saved.extractall("data")
@@ -35,7 +35,7 @@ with running():
     for depth, seen, age in [(230, 1, "Pliocene"), (330, 0, "Miocene")]:
         finding, ordered_at = {"age": age, "note": "Seen."}, samples[depth]["ordered"]["at"]
         sample = chosen(depth, samples[depth]["turnover"])
-        call("lab/report", well_id=well, chosen=sample, seen=seen, finding=finding, ordered_at=ordered_at)
+        call("lab/report", well_id=well, seen=viewed(sample, seen, ordered_at), finding=finding)
 
     assert call("wells/one", id=well)["tally"] == {
         "samples": 30, "examined": 5, "at_lab": 1, "conflicts": 0, "second_looks": 1,

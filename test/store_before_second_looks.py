@@ -7,7 +7,7 @@ from Miocene to Miocene, with a note.
 import pathlib
 import tarfile
 
-from built_server import call, chosen, running
+from built_server import call, chosen, running, viewed
 
 with tarfile.open(pathlib.Path(__file__).parent / "data/before_second_looks.tar.gz") as saved:
     saved.extractall("data")
@@ -21,7 +21,7 @@ with running():
     assert not any(sample["is_confirmed"] or sample.get("request") for sample in shown["samples"])
     assert call("lab/queue") == []
 
-    call("lab/judge", well_id=well, chosen=chosen(100), seen=1, verdict="reworked", note="Abraded.")
+    call("lab/judge", well_id=well, seen=viewed(chosen(100), reports=1), verdict="reworked", note="Abraded.")
     shown = call("wells/one", id=well)
     assert not shown["is_on_hold"] and shown["tally"]["conflicts"] == 0, shown["tally"]
     assert shown["survey"]["boundaries"] == [] and shown["survey"]["next"]["depth"] == 110

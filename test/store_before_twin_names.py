@@ -9,7 +9,7 @@ import pathlib
 import tarfile
 import urllib.error
 
-from built_server import call, chosen, running
+from built_server import call, chosen, running, viewed
 
 with tarfile.open(pathlib.Path(__file__).parent / "data/before_twin_names.tar.gz") as saved:
     saved.extractall("data")
@@ -43,7 +43,7 @@ with running():
         assert ages[1:3] == ["Late Miocene", "Late\u00a0Miocene"], ages
         for depth, age in [(200, ages[1]), (300, ages[2])]:
             call("orders/place", well_id=id, chosen=chosen(depth))
-            call("lab/report", well_id=id, chosen=chosen(depth), seen=0, finding={"age": age, "note": ""})
+            call("lab/report", well_id=id, seen=viewed(chosen(depth)), finding={"age": age, "note": ""})
         assert [sample["age"] for sample in call("wells/one", id=id)["samples"][1:3]] == [1, 2]
 
         # Both twins are results now, so neither can go, but the list can still be edited.

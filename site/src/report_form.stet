@@ -6,7 +6,7 @@ import widgets/toasts
 import ../../share/naming { Name }
 import ../../share/ranges { Dated }
 import ../../share/shown_samples { Sample, Verdict, results_of }
-import ../../src/lab { Finding }
+import ../../src/lab { Finding, Viewed }
 import ../../src/state { Note }
 import ../../src/wells { ShownWell }
 import ./ages { AgeChip }
@@ -31,22 +31,24 @@ table wording(choice: Choice, is_correction: Bool) -> (Str, Str) {
 }
 
 pub view ReportForm(well: ShownWell, sample: Sample) {
-  live decision = calls.deciding_on(sample.reports.size)
+  live decision = calls.deciding_on(Viewed {
+    chosen: sample.chosen(),
+    report_count: sample.reports.size,
+    ordered_at: sample.ordered?.at,
+  })
+
   live is_correction = not sample.reports.is_empty()
   var choice = Choice.undecided
 
   fn send(note: Note) {
     (was_queued, seen) = (not @is_correction or sample.request is not none, @decision.seen)
-    (chosen, ordered_at) = (sample.chosen(), sample.ordered?.at)
     match @choice {
       :undecided => fail calls.invalid(
         if sample.age is none { "Choose an age first." } else { "Choose an answer first." }
       )
-      :age(name) =>
-        await Server.lab.report(well.id, chosen, seen, Finding { age: name, note }, ordered_at)
-      :no_age =>
-        await Server.lab.report(well.id, chosen, seen, Finding { age: none, note }, ordered_at)
-      :verdict(verdict) => await Server.lab.judge(well.id, chosen, seen, verdict, note, ordered_at)
+      :age(name) => await Server.lab.report(well.id, seen, Finding { age: name, note })
+      :no_age => await Server.lab.report(well.id, seen, Finding { age: none, note })
+      :verdict(verdict) => await Server.lab.judge(well.id, seen, verdict, note)
     }
 
     @choice = :undecided
