@@ -2,7 +2,7 @@
 import test_tabs { css }
 import server/scenarios { becomes_true }
 import ../share/depths { Depth }
-import ./account { joined }
+import ./account { joined, signed_in }
 import ./helpers {
   member_of, new_site, new_team, new_well, next_sample, site_with_results, specialist,
 }
@@ -29,6 +29,45 @@ test "a team pins a boundary by following the suggestions" {
     expect becomes_true(15s, () => next_sample(tab) == [pinned])
     expect tab.texts(css(".range")) == ["120–130 m · 10 m wide"]
     expect tab.texts(css(".funds p")) == ["4 of 9 examinations left"]
+  })
+}
+
+test "the example in README.md goes as it says" {
+  play(() => {
+    tab = signed_in("admin").open_tab("/")
+    for label in ["Teams", "Add a team"] { tab.click(label) }
+    tab.type("Team name", "Skua")
+    tab.type("Budget", "9")
+    tab.click("Add team")
+    tab.click(css("nav a[href='/people']"))
+    for label in ["Change admin@example.com", "Change team…"] { tab.click(label) }
+    tab.type("Their team", "Skua")
+    for label in ["Save", "Wells", "Add a well"] { tab.click(label) }
+    tab.type("Well name", "North-1")
+    for label in ["Add a standard list", "Cenozoic epochs", "Add well"] { tab.click(label) }
+    for label in ["Add samples", "At a regular spacing"] { tab.click(label) }
+    tab.type("From", "100")
+    tab.type("Down to", "200")
+    tab.type("Every", "10")
+    tab.click("Add these samples")
+
+    for (next, age, range) in [
+      ("100 m", "Pliocene", ""),
+      ("200 m", "Miocene", "100–200 m"),
+      ("150 m", "Miocene", "100–150 m"),
+      ("120 m", "Pliocene", "120–150 m"),
+      ("130 m", "Miocene", "120–130 m"),
+    ] {
+      expect next_sample(tab)[0] == next
+      tab.click("Order this sample")
+      tab.click(css("nav a[href='/queue']"))
+      for label in ["Report on North-1 {next}", age, "Send the result"] { tab.click(label) }
+      for label in ["Wells", "North-1"] { tab.click(label) }
+      expect tab.texts(css(".range strong")).join("") == range
+    }
+
+    expect tab.texts(css(".boundary h3")) == ["Pliocene over Miocene"]
+    expect tab.has_text(css(".advice"), "Pinned") and tab.is_visible("4 of 9 examinations left")
   })
 }
 
